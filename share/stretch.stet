@@ -1,0 +1,27 @@
+// Places along a fence, which are known by their kilometer marks.
+
+pub type Km = Decimal(1)
+
+// A place on a fence, to the nearest hundred meters.
+pub type Mark = Km where 0 <= it <= 999.9, "Enter a kilometer mark from 0 to 999.9."
+
+// The fence between two marks.
+pub data Stretch { start: Mark, end: Mark } where start < end
+
+// People travel a fence in either direction, so the marks may come in either order.
+pub fn Stretch.between(one: Mark, other: Mark) -> Stretch? {
+  if one == other { return none }
+  Stretch { start: min(one, other), end: max(one, other) }
+}
+
+pub fn Stretch.length(self) -> Km { @end - @start }
+
+// Leaves out the decimal of a whole number, as the marks on a fence do.
+pub fn km_text(km: Km) -> Text {
+  if km.units % 10 == 0 { "{km.units / 10}" } else { "{km}" }
+}
+
+pub fn Stretch.label(self) -> Text { "km {km_text(@start)}–{km_text(@end)}" }
+
+expect Stretch.between(12.5, 3.0)?.label() == "km 3–12.5"
+expect Stretch.between(4.0, 4.0) is none

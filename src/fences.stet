@@ -1,0 +1,28 @@
+// The group's fences, which its leaders set up.
+import calls
+import server/backend { Staff, Tx, User }
+import ../share/stretch { Mark, Stretch }
+import ./access
+import ./state { Fence, PlaceName, State }
+
+pub data FenceDetails { name: PlaceName, first_mark: Mark, last_mark: Mark }
+pub data ListedFence { key id: Text, name: Text, extent: Stretch }
+
+export query list(user: User, db: State) -> List<ListedFence> {
+  access.fences(db, user)
+    .map(((id, fence)) => { ListedFence { id, name: fence.name, extent: fence.extent } })
+}
+
+export mutation add(_: Staff, edit db: State, edit tx: Tx, details: FenceDetails) -> Text {
+  id = tx.new_id()
+  db.fences.insert(id, Fence { name: details.name, extent: details.extent() })
+  id
+}
+
+fn FenceDetails.extent(self) -> Stretch {
+  if @first_mark >= @last_mark {
+    fail calls.invalid("The last mark has to be higher than the first.", field: "last_mark")
+  }
+
+  Stretch { start: @first_mark, end: @last_mark }
+}
