@@ -10,14 +10,20 @@ import ./roles { Role }
 pub type UserName = Text
   where not it.is_blank() and it.char_count() <= 100, "Enter a name of up to 100 characters."
 
+// This is blank for someone who hasn't said.
+pub type FamilyName = Text where it.char_count() <= 60, "Enter a family of up to 60 characters."
+
+pub data Profile { name: UserName, family: FamilyName = "" }
+
 pub type PlaceName = Text
   where not it.is_blank() and it.char_count() <= 60, "Enter a name of up to 60 characters."
 
 pub data Fence { name: PlaceName, extent: Stretch }
 
+// Everyone in the group may see all of these rows.
 pub type State {
   // By user id. Show these to others, and not email addresses.
-  pub names: store.Table<Text, UserName> = store.Table(),
+  pub profiles: store.Table<Text, Profile> = store.Table(),
   pub fences: store.Table<Text, Fence> = store.Table(),  // by id
 }
 
@@ -30,34 +36,29 @@ pub const store_options: saved_state.Options = saved_state.Options {
   members: members.Options {
     token_transport: :cookie,
     names: :confirmed_emails,
-    // So that an admin who leaves can be removed by another. Any admin can then demote or disable
-    // the rest, so say that in your README.
-    top_role: Role.admin.rank(),
+    // So that a leader who leaves can be removed by another.
+    top_role: Role.leader.rank(),
   },
 }
 
 pub State is saved_state.Stored {
   keeps_members = true
   keeps_jobs = true
-  staff_role = Role.staff.rank()  // The lowest rank for an export that takes `Staff`.
+  staff_role = Role.leader.rank()  // The lowest rank for an export that takes `Staff`.
 
   // This runs after every change, whichever mutation, job or sign-up made it. If a rule is broken,
   // nothing is saved. To add a rule, copy one of these, and test it in state.tests.
   fn rules(before: State, after: State, edit tx: saved_state.Tx) {
     // A new table won't compile until it's listed here. Give it a rule, or write `name: _`.
-    State { names, fences } = after
+    State { profiles, fences } = after
 
-    only_own_name = names.all_changes(before.names, (member_id, _, _) => member_id == tx.user_id)
-    tx.guard_rule(
-      "only staff can set someone else's name",
-      only_own_name or tx.role >= Role.staff.rank(),
-    )
+    is_leader = roles.is_leader(tx.role)
+
+    only_own_profile = profiles.all_changes(before.profiles, (id, _, _) => id == tx.user_id)
+    tx.guard_rule("only a leader names someone else", is_leader or only_own_profile)
 
     fences_unchanged = fences.all_changes(before.fences, (_, _, _) => false)
-    kept_fences = tx.keeps_rule(
-      "only a leader changes a fence",
-      tx.role >= Role.staff.rank() or fences_unchanged,
-    )
+    kept_fences = tx.keeps_rule("only a leader changes a fence", is_leader or fences_unchanged)
     proved require kept_fences
   }
 }

@@ -14,14 +14,15 @@ fn is_allowed(user_id: Str, role: Int = 0, make_edit: fn(edit State)) -> Bool {
   tx.broken_rule is none  // It's an Error, whose text() is the rule's message, or else its name.
 }
 
-test "only staff can set someone else's name" {
-  expect is_allowed("ann", current => current.names.put("ann", "Ann"))
-  expect not is_allowed("bo", current => current.names.put("ann", "Ann"))
-  expect is_allowed("bo", Role.staff.rank(), current => current.names.put("ann", "Ann"))
+test "only a leader names someone else" {
+  ann = Profile { name: "Ann" }
+  expect is_allowed("ann", current => current.profiles.put("ann", ann))
+  expect not is_allowed("bo", current => current.profiles.put("ann", ann))
+  expect is_allowed("bo", Role.leader.rank(), current => current.profiles.put("ann", ann))
 }
 
 test "only a leader changes a fence" {
-  expect is_allowed("ann", Role.staff.rank(), current => current.fences.put("south", north))
+  expect is_allowed("ann", Role.leader.rank(), current => current.fences.put("south", north))
   expect not is_allowed("ann", current => current.fences.put("south", north))
   expect not is_allowed("ann", current => current.fences.remove("north"))
 }

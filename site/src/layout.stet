@@ -1,4 +1,10 @@
 // What the screens share.
+import avatar { Avatar }
+import icons { Icon }
+import router
+import widgets/dialog
+import widgets/toasts
+import ../../src/account
 import ./sign_in { SignInAgain }
 
 // Goes around every screen.
@@ -6,15 +12,55 @@ pub view Layout(children: view()) {
   <title>"The Fence Last Seen"</title>
   if Server.session_ended { <SignInAgain/> }
 
-  // Put any header in here too. An invisible screen keeps its typing and its scroll position.
-  <div class.signed-out={Server.session_ended}>
-    <main class="flow narrow">children()</main>
-  </div>
+  // An invisible screen keeps its typing and its scroll position.
+  <div class.signed-out={Server.session_ended}>children()</div>
+  <dialog.ConfirmDialog/>
+  <toasts.ToastList/>
 
   // The last title wins, and the screen's may be private.
   if Server.session_ended { <title>"Sign in again"</title> }
 }
 
+// Goes around the screens that a visitor can reach.
+pub view Plain(children: view()) in Layout { <main class="flow narrow">children()</main> }
+
+// Goes around the screens that need an account.
+pub view Shell(children: view()) in Layout {
+  live me = await Server.account.me()
+  live section = router.segments().first() else "fences"
+
+  task live { await Server.follow_changes() }
+
+  <div class="shell">
+    <header>
+      <a class="brand" href="/"><Icon name={icons.fence}/>"The Fence Last Seen"</a>
+      <nav>
+        <a href="/" aria-current={if @section == "fences" { "page" }}>
+          <Icon name={icons.fence}/>"Fences"
+        </a>
+        if @me.is_leader {
+          <a href="/people" aria-current={if @section == "people" { "page" }}>
+            <Icon name={icons.user_cog}/>"People"
+          </a>
+        }
+      </nav>
+      <a class="row account-link" href="/account" aria-label="Your account">
+        <Avatar name={@me.details.name}/>
+        <span class="wide-only">{@me.details.name}</span>
+      </a>
+    </header>
+    <main class="flow">children()</main>
+  </div>
+}
+
 // An input and its label. If what's typed is refused, Stet puts the reason after the label, inside
 // the div.
 pub view Field(label: Str, ...input) {<div><label>{label} <input .../></label></div>}
+
+// The buttons at the end of a dialog's form.
+pub view DialogButtons(accept: Str, on.cancel) {
+  <footer>
+    <button type="button" on.click={on.cancel()}>"Cancel"</button>
+    <button class="primary">{accept}</button>
+  </footer>
+}
