@@ -16,6 +16,20 @@ pub fn Stretch.between(one: Mark, other: Mark) -> Stretch? {
 
 pub fn Stretch.length(self) -> Km { @end - @start }
 
+// Step n is the hundred meters that begin n * 100 m from km 0.
+pub fn Stretch.has_step(self, step: Int) -> Bool { @start.units <= step < @end.units }
+
+pub fn Stretch.has_mark(self, mark: Mark) -> Bool { @start <= mark <= @end }
+
+pub fn Stretch.contains(self, other: Stretch) -> Bool { @start <= other.start and other.end <= @end }
+
+// Two stretches that only meet at a mark don't overlap.
+pub fn Stretch.overlaps(self, other: Stretch) -> Bool {
+  claim result == any step in @start.units..@end.units { other.has_step(step) }
+
+  @start < other.end and other.start < @end
+}
+
 // Leaves out the decimal of a whole number, as the marks on a fence do.
 pub fn km_text(km: Km) -> Text {
   if km.units % 10 == 0 { "{km.units / 10}" } else { "{km}" }
