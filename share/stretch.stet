@@ -21,7 +21,9 @@ pub fn Stretch.has_step(self, step: Int) -> Bool { @start.units <= step < @end.u
 
 pub fn Stretch.has_mark(self, mark: Mark) -> Bool { @start <= mark <= @end }
 
-pub fn Stretch.contains(self, other: Stretch) -> Bool { @start <= other.start and other.end <= @end }
+pub fn Stretch.contains(self, other: Stretch) -> Bool {
+  @start <= other.start and other.end <= @end
+}
 
 // Two stretches that only meet at a mark don't overlap.
 pub fn Stretch.overlaps(self, other: Stretch) -> Bool {

@@ -2,6 +2,7 @@ import server/access_test { Customer }
 import server/scenarios { anonymous }
 import server/two_worlds
 import ./account { joined, signed_in }
+import ./helpers { add_fence, patrol }
 import ./main { play }
 import ./people { invited }
 
@@ -14,6 +15,8 @@ test "each route keeps users apart" with scenarios {
     :shared("/_calls/account/join"),
     :shared("/_calls/reset/*"),
     :shared("/_calls/fences/list"),
+    :shared("/_calls/patrols/list"),
+    :shared("/_calls/patrols/log"),
   ])
 }
 
@@ -39,6 +42,8 @@ fn set_up_users(name: Str) -> Customer {
   (user, signed_out, admin) = (joined(name), joined("old-{name}"), signed_in("admin"))
   expect signed_out.post("/_calls/sign_out", "").status() == 204
   (leaver, leaver_id) = invited("left-{name}", :leader)
+  fence_id = add_fence(admin, "{name}'s fence")
+  patrol(user, fence_id, 0, 5, on: -1)
   Customer {
     people: [user],
     staff: [copy admin],  // They may see every user's data.

@@ -3,19 +3,19 @@ import calls { Edit }
 import server/backend { Password, Session, User }
 import ../share/joining { anyone_may_join }
 import ./account_mail
-import ./access
+import ./access { Caller }
 import ./state { database, FamilyName, Profile, State, UserName }
 
 pub data OwnDetails { name: UserName, family: FamilyName }
 pub data Me { details: OwnDetails, is_leader: Bool }
 
 fn own_details(db: State, user: User) -> OwnDetails {
-  Profile { name, family } = access.profile(db, user, user.id)
+  Profile { name, family } = access.profile(db, Caller.of(user), user.id)
   OwnDetails { name, family }
 }
 
 export query me(user: User, db: State) -> Me {
-  Me { details: own_details(db, user), is_leader: access.is_leader(user) }
+  Me { details: own_details(db, user), is_leader: Caller.of(user).is_leader }
 }
 
 export mutation edit_details(user: User, edit db: State, change: Edit<OwnDetails>) -> OwnDetails {

@@ -2,14 +2,14 @@
 import calls
 import server/backend { Staff, Tx, User }
 import ../share/stretch { Mark, Stretch }
-import ./access
+import ./access { Caller }
 import ./state { Fence, PlaceName, State }
 
 pub data FenceDetails { name: PlaceName, first_mark: Mark, last_mark: Mark }
 pub data ListedFence { key id: Text, name: Text, extent: Stretch }
 
 export query list(user: User, db: State) -> List<ListedFence> {
-  access.fences(db, user)
+  access.fences(db, Caller.of(user))
     .map(((id, fence)) => { ListedFence { id, name: fence.name, extent: fence.extent } })
 }
 

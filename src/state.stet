@@ -1,10 +1,13 @@
 // What the server saves, and the rules that it follows. Rows are held in memory, and each change is
 // synced to a log on disk before the reply is sent.
+import calls
+import time { Date }
 import server/members
 import server/saved_state
 import server/store
-import ../share/stretch { Stretch }
+import ../share/stretch { Mark, Stretch }
 import ./roles { Role }
+import ./rules
 
 // A form shows the message that follows each `where`.
 pub type UserName = Text
@@ -20,11 +23,36 @@ pub type PlaceName = Text
 
 pub data Fence { name: PlaceName, extent: Stretch }
 
+// Turns a form's two marks into a stretch, or says which of them is wrong.
+pub fn Fence.stretch_between(self, from: Mark, to: Mark) -> Stretch {
+  @check_has_mark(from, field: "from")
+  @check_has_mark(to, field: "to")
+  Stretch.between(from, to) else fail calls.invalid("Enter two different marks.", field: "to")
+}
+
+pub fn Fence.check_has_mark(self, mark: Mark, field: Str = "at") {
+  if not @extent.has_mark(mark) {
+    fail calls.invalid("This fence covers {@extent.label()}.", field)
+  }
+}
+
+pub type Note = Text where it.char_count() <= 500, "Keep the note to 500 characters."
+
+// `day` is when the herder was out, which may be long before they entered it.
+pub data Patrol { fence_id: Text, stretch: Stretch, day: Date, herder_id: Text, note: Note }
+
+pub data PatrolIndexes { fence: store.Index<Text> }
+
+pub PatrolIndexes is store.Indexes<Text, Patrol> {
+  fn add_keys(edit self, _id: Text, patrol: Patrol) { @fence.add(patrol.fence_id) }
+}
+
 // Everyone in the group may see all of these rows.
 pub type State {
   // By user id. Show these to others, and not email addresses.
   pub profiles: store.Table<Text, Profile> = store.Table(),
-  pub fences: store.Table<Text, Fence> = store.Table(),  // by id
+  pub fences: store.Table<Text, Fence> = store.Table(),                                   // by id
+  pub patrols: store.Table<Text, Patrol, store.InMemory, PatrolIndexes> = store.Table(),  // by id
 }
 
 pub State is store.Tables
@@ -46,19 +74,49 @@ pub State is saved_state.Stored {
   keeps_jobs = true
   staff_role = Role.leader.rank()  // The lowest rank for an export that takes `Staff`.
 
-  // This runs after every change, whichever mutation, job or sign-up made it. If a rule is broken,
-  // nothing is saved. To add a rule, copy one of these, and test it in state.tests.
+  // This runs after every change, whichever mutation made it. If a rule is broken, nothing is
+  // saved. `proved require` also has the prover show that no mutation can break the rule above it.
   fn rules(before: State, after: State, edit tx: saved_state.Tx) {
-    // A new table won't compile until it's listed here. Give it a rule, or write `name: _`.
-    State { profiles, fences } = after
+    // A new table won't compile until it's listed here, so give it its rules then.
+    State { profiles: _, fences: _, patrols: _ } = after
+    (user_id, is_leader) = (copy tx.user_id, roles.is_leader(tx.role))
 
-    is_leader = roles.is_leader(tx.role)
+    tx.guard_rule(
+      "only a leader names someone else",
+      is_leader or rules.only_changes_own_profile(before, after, user_id),
+    )
 
-    only_own_profile = profiles.all_changes(before.profiles, (id, _, _) => id == tx.user_id)
-    tx.guard_rule("only a leader names someone else", is_leader or only_own_profile)
-
-    fences_unchanged = fences.all_changes(before.fences, (_, _, _) => false)
-    kept_fences = tx.keeps_rule("only a leader changes a fence", is_leader or fences_unchanged)
+    kept_fences = tx.keeps_rule(
+      "only a leader changes a fence",
+      is_leader or rules.leaves_fences_alone(before, after),
+    )
     proved require kept_fences
+
+    kept_names = tx.keeps_rule(
+      "nobody acts in someone else's name",
+      rules.patrols_in_own_name(before, after, user_id),
+    )
+    proved require kept_names
+
+    kept_authors = tx.keeps_rule(
+      "only its author or a leader takes something back",
+      is_leader or rules.only_changes_own_patrols(before, after, user_id),
+    )
+    proved require kept_authors
+
+    kept_days = tx.keeps_rule(
+      "nothing is dated in the future",
+      rules.new_days_have_come(before, after, tx.now),
+    )
+    proved require kept_days
+  }
+
+  // These are also tested on the rows that a new release starts with.
+  fn invariants(before: State, after: State, edit checks: saved_state.Checks) {
+    kept_places = checks.keeps_rule(
+      "every record lies on its fence",
+      rules.new_records_lie_on_fences(before, after),
+    )
+    proved require kept_places
   }
 }

@@ -1,28 +1,63 @@
-// These tests break each rule in `State.rules` on purpose. The mutations never do, so nothing else
-// would notice if a rule were weakened or removed. The same works for a rule that you add.
+// These tests break each rule on purpose. The mutations never do, so nothing else would notice if a
+// rule were weakened or removed.
+import ./helpers { day }
 
 const north = Fence { name: "North", extent: Stretch { start: 0, end: 20 } }
 
-// Returns whether the rules let `user_id` make this edit, starting from a State in which there's
-// one fence.
-fn is_allowed(user_id: Str, role: Int = 0, make_edit: fn(edit State)) -> Bool {
-  var before = State {}
-  before.fences.insert("north", north)
-  var after = copy before, tx = saved_state.fake_tx(user_id, Moment.epoch(), role)
+const anns_patrol = Patrol {
+  fence_id: "north",
+  stretch: Stretch { start: 0, end: 5 },
+  day: day(-2),
+  herder_id: "ann",
+  note: "",
+}
+
+fn sample_state() -> State {
+  var sample = State {}
+  sample.fences.insert("north", north)
+  sample.patrols.insert("1", anns_patrol)
+  sample
+}
+
+// Returns whether the rules let `user_id` make this edit. Only "leader" is a leader.
+fn is_allowed(user_id: Str, make_edit: fn(edit State)) -> Bool {
+  role = if user_id == "leader" { Role.leader } else { Role.herder }
+  before = sample_state()
+  var after = copy before, tx = saved_state.fake_tx(user_id, day(0).start_of_day(), role.rank())
   make_edit(edit after)
   saved_state.run_rules(before, after, edit tx)
-  tx.broken_rule is none  // It's an Error, whose text() is the rule's message, or else its name.
+  tx.broken_rule is none
 }
 
 test "only a leader names someone else" {
   ann = Profile { name: "Ann" }
-  expect is_allowed("ann", current => current.profiles.put("ann", ann))
-  expect not is_allowed("bo", current => current.profiles.put("ann", ann))
-  expect is_allowed("bo", Role.leader.rank(), current => current.profiles.put("ann", ann))
+  expect is_allowed(each("ann", "leader"), db => db.profiles.put("ann", ann))
+  expect not is_allowed("bo", db => db.profiles.put("ann", ann))
 }
 
 test "only a leader changes a fence" {
-  expect is_allowed("ann", Role.leader.rank(), current => current.fences.put("south", north))
-  expect not is_allowed("ann", current => current.fences.put("south", north))
-  expect not is_allowed("ann", current => current.fences.remove("north"))
+  expect is_allowed("leader", db => db.fences.put("south", north))
+  expect not is_allowed("ann", db => db.fences.put("south", north))
+  expect not is_allowed("ann", db => db.fences.remove("north"))
+}
+
+test "nobody patrols in someone else's name" {
+  expect is_allowed("ann", db => db.patrols.put("2", anns_patrol))
+  expect not is_allowed(each("bo", "leader"), db => db.patrols.put("2", anns_patrol))
+}
+
+test "only its herder or a leader removes a patrol" {
+  expect is_allowed(each("ann", "leader"), db => db.patrols.remove("1"))
+  expect not is_allowed("bo", db => db.patrols.remove("1"))
+}
+
+test "a patrol isn't dated in the future" {
+  expect is_allowed("ann", db => db.patrols.put("2", Patrol { ..anns_patrol, day: day(0) }))
+  expect not is_allowed("ann", db => db.patrols.put("2", Patrol { ..anns_patrol, day: day(1) }))
+}
+
+test "a patrol lies on its fence" {
+  too_far = Patrol { ..anns_patrol, stretch: Stretch { start: 5, end: 20.1 } }
+  expect not is_allowed("ann", db => db.patrols.put("2", too_far))
+  expect not is_allowed("ann", db => db.patrols.put("2", Patrol { ..anns_patrol, fence_id: "x" }))
 }

@@ -1,0 +1,20 @@
+// The group's days. Everyone goes by the server's, whatever their own device says.
+import calls
+import time { Date }
+import tzdata
+
+// Norway and Sweden keep the same time.
+const home_zone = tzdata.load("Europe/Stockholm") else panic("tzdata has that zone")
+
+pub fn today(now: Moment) -> Date { home_zone.to_local(now).date }
+
+// Refuses a day on which nothing can have been seen or done, with the reason at the field `day`.
+pub fn check_has_come(day: Date, now: Moment) {
+  if day > today(now) {
+    fail calls.invalid("That day hasn't come yet.", field: "day")
+  }
+
+  if day.year < 2000 {
+    fail calls.invalid("That's too long ago. Check the year.", field: "day")
+  }
+}

@@ -1,0 +1,20 @@
+// What the scenes share. A scene starts on 1 March 2027.
+import time { Date }
+import server/scenarios { TestClient }
+import ../share/stretch { Mark }
+import ./fences { FenceDetails }
+import ./patrols { PatrolReport }
+
+// Counts from the day that a scene starts on, so -1 is 28 February.
+pub fn day(offset: Int) -> Date {
+  Date.of(2027, 3, 1)?.plus_days(offset) else panic("that's a day")
+}
+
+// Adds a fence from km 0, and returns its id.
+pub fn add_fence(leader: TestClient, name: Str = "North", last_mark: Mark = 20) -> Text {
+  leader.send(Server.fences.add(FenceDetails { name, first_mark: 0, last_mark }))
+}
+
+pub fn patrol(herder: TestClient, fence_id: Str, from: Mark, to: Mark, on: Int, note: Str = "") {
+  herder.send(Server.patrols.log(fence_id, PatrolReport { from, to, day: day(on), note }))
+}
