@@ -38,6 +38,10 @@ pub fn fence(db: State, _caller: Caller, id: Str) -> Fence {
 
 pub fn patrols(db: State, _caller: Caller) -> List<(Text, Patrol)> { db.patrols.all().to_list() }
 
+pub fn patrols_on(db: State, _caller: Caller, fence_id: Str) -> List<Patrol> {
+  db.patrols.all_with_key(it => it.fence, fence_id).values()
+}
+
 pub fn check_may_remove_patrol(db: State, caller: Caller, id: Str) {
   patrol = db.patrols.get(id) else fail calls.not_found("That patrol has already been removed.")
   if not caller.may_change(patrol.herder_id) {

@@ -17,6 +17,7 @@ test "each route keeps users apart" with scenarios {
     :shared("/_calls/fences/list"),
     :shared("/_calls/patrols/list"),
     :shared("/_calls/patrols/log"),
+    :shared("/_calls/status/*"),
   ])
 }
 
@@ -47,7 +48,7 @@ fn set_up_users(name: Str) -> Customer {
   Customer {
     people: [user],
     staff: [copy admin],  // They may see every user's data.
-    staff_only: ["/_calls/people/*", "/_calls/fences/add"],
+    staff_only: ["/_calls/people/*", "/_calls/fences/add", "/_calls/fences/set_plan"],
     refused: [(signed_out, "/_calls/account/me")],
     leavers: [(leaver, admin.new_call(Server.people.set_disabled(leaver_id, true)))],
   }

@@ -1,8 +1,9 @@
 // The group's fences, which its leaders set up.
-import calls
+import calls { Edit }
 import server/backend { Staff, Tx, User }
 import ../share/stretch { Mark, Stretch }
 import ./access { Caller }
+import ./plan { Plan }
 import ./state { Fence, PlaceName, State }
 
 pub data FenceDetails { name: PlaceName, first_mark: Mark, last_mark: Mark }
@@ -25,4 +26,22 @@ fn FenceDetails.extent(self) -> Stretch {
   }
 
   Stretch { start: @first_mark, end: @last_mark }
+}
+
+// A day that has passed is accepted, since the herd may already be there.
+export mutation set_plan(
+  _: Staff,
+  edit db: State,
+  edit tx: Tx,
+  id: Text,
+  change: Edit<Plan>,
+) -> Plan {
+  fence = access.fence(db, Caller.behind(tx), id)
+  plan = change.over(fence.plan)
+  if plan.herd_day is some(day) and not 2000 <= day.year < 2100 {
+    fail calls.invalid("Check the year.", field: "herd_day")
+  }
+
+  db.fences.put(id, Fence { ..fence, plan })
+  plan
 }

@@ -1,9 +1,12 @@
 // What the scenes share. A scene starts on 1 March 2027.
+import calls { Edit }
 import time { Date }
 import server/scenarios { TestClient }
 import ../share/stretch { Mark }
 import ./fences { FenceDetails }
 import ./patrols { PatrolReport }
+import ./plan { MaxAge, Plan }
+import ./status
 
 // Counts from the day that a scene starts on, so -1 is 28 February.
 pub fn day(offset: Int) -> Date {
@@ -17,4 +20,12 @@ pub fn add_fence(leader: TestClient, name: Str = "North", last_mark: Mark = 20) 
 
 pub fn patrol(herder: TestClient, fence_id: Str, from: Mark, to: Mark, on: Int, note: Str = "") {
   herder.send(Server.patrols.log(fence_id, PatrolReport { from, to, day: day(on), note }))
+}
+
+pub fn expect_herd(leader: TestClient, fence_id: Str, on: Int, max_age: MaxAge = 14) {
+  was = leader.send(Server.status.one(fence_id)).plan
+  _ = leader.send(Server.fences.set_plan(fence_id, Edit.of(was, Plan {
+    herd_day: day(on),
+    max_age,
+  })))
 }

@@ -6,6 +6,7 @@ import server/members
 import server/saved_state
 import server/store
 import ../share/stretch { Mark, Stretch }
+import ./plan { Plan }
 import ./roles { Role }
 import ./rules
 
@@ -21,7 +22,7 @@ pub data Profile { name: UserName, family: FamilyName = "" }
 pub type PlaceName = Text
   where not it.is_blank() and it.char_count() <= 60, "Enter a name of up to 60 characters."
 
-pub data Fence { name: PlaceName, extent: Stretch }
+pub data Fence { name: PlaceName, extent: Stretch, plan: Plan = Plan {} }
 
 // Turns a form's two marks into a stretch, or says which of them is wrong.
 pub fn Fence.stretch_between(self, from: Mark, to: Mark) -> Stretch {

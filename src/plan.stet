@@ -1,0 +1,36 @@
+// When the herd is expected at a fence, and which inspections are recent enough for it.
+import time { Date, days_between }
+
+pub type MaxAge = Int where 1 <= it <= 365, "Enter a number of days from 1 to 365."
+
+pub data Plan { herd_day: Date? = none, max_age: MaxAge = 14 }
+
+// The earliest day on which a patrol counts. Ages are measured on the day that the herd arrives, or
+// today if that has passed or isn't known, so an inspection never stays good for ever.
+pub fn Plan.counts_from(self, today: Date) -> Date {
+  // No inspection that counts is too old, either today or when the herd comes.
+  claim days_between(result, today) <= @max_age
+  claim if @herd_day is some(herd_day) { days_between(result, herd_day) <= @max_age }
+
+  // And a day earlier would be.
+  claim days_between(result, today) == @max_age
+    or (@herd_day is some(herd_day) and days_between(result, herd_day) == @max_age)
+
+  needed_on = if @herd_day is some(herd_day) and herd_day > today { herd_day } else { today }
+  needed_on.plus_days(-@max_age) else panic("the calendar goes back a year from today")
+}
+
+// `too_early` is recent enough today, but won't be by the time that the herd comes.
+pub type Freshness = ready | too_early | old | very_old | unseen
+
+pub const very_old_days = 90
+
+pub fn Plan.freshness(self, last_seen: Date?, today: Date) -> Freshness {
+  claim (result is :ready) == (last_seen is some(seen) and seen >= @counts_from(today))
+  claim (result is :unseen) == (last_seen is none)
+
+  day = last_seen else return :unseen
+  if day >= @counts_from(today) { return :ready }
+  age = days_between(day, today)
+  if age <= @max_age { :too_early } else if age <= very_old_days { :old } else { :very_old }
+}
