@@ -1,13 +1,35 @@
 @import "stet/look";
+@import "./drawing.css";
 
-/* The build works out the page's colors from this one. `stet doc PAGE-PARTS.look` has the other settings, and the classes. */
-@palette { color: #1f4e8c }
+/* The build works out the page's colors from this blue. */
+@palette { color: #1f4e8c; gray: warm }
 
-.sign-in { width: 100%; max-width: 24rem; margin-inline: auto }
+:root {
+  --font-heading: "Iowan Old Style", Charter, Georgia, serif;
+  --radius: 10px;
+  --woven-band: linear-gradient(#c8362e 0 34%, #f0c23c 0 67%, #1f7a4d 0);
+}
+
+/* The frame, with a band in the colors of the Sami flag. */
+.shell > header { border-bottom: 6px solid; border-image: var(--woven-band) 0 0 100% }
+.brand { font-family: var(--font-heading) }
+.account-link { color: inherit; text-decoration: none; flex-wrap: nowrap }
+main { overflow-wrap: anywhere }
+
+/* Fences */
+.fence-card { display: grid; gap: 0.75rem; grid-template-columns: minmax(0, 1fr) }
+.fence-card > header { display: flex; flex-wrap: wrap; gap: 0.25rem 1rem; justify-content: space-between; align-items: baseline }
+.fence-card h2 a { display: inline-flex; align-items: center; gap: 0.25rem; color: inherit; text-decoration: none }
+.fence-card h2 a:hover { text-decoration: underline }
+.progress { color: var(--muted-foreground) }
+.progress strong { color: var(--foreground) }
+.trips { display: grid; gap: 0.6rem; margin: 0; padding: 0; list-style: none; font-size: 0.875rem }
+
+/* Signing in */
+.sign-in { width: 100%; max-width: 25rem; margin: 8vh auto 0; border-top: 0; padding-top: 2rem; background: var(--woven-band) top / 100% 9px no-repeat, var(--card) }
 .signed-out { visibility: hidden }
 .sign-in-again { width: 26rem; border: 0; background: none; box-shadow: none }
 .sign-in-again[open] { display: grid; gap: 1rem }
 .sign-in-again > .row { order: -1 }
 .sign-in-again::backdrop { background: var(--background) }
 fieldset[name=code] { display: contents }
-.account-link { color: inherit; text-decoration: none }

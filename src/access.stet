@@ -38,8 +38,8 @@ pub fn fence(db: State, _caller: Caller, id: Str) -> Fence {
 
 pub fn patrols(db: State, _caller: Caller) -> List<(Text, Patrol)> { db.patrols.all().to_list() }
 
-pub fn patrols_on(db: State, _caller: Caller, fence_id: Str) -> List<Patrol> {
-  db.patrols.all_with_key(it => it.fence, fence_id).values()
+pub fn patrols_on(db: State, _caller: Caller, fence_id: Str) -> List<(Text, Patrol)> {
+  db.patrols.all_with_key(it => it.fence, fence_id).to_list()
 }
 
 pub fn check_may_remove_patrol(db: State, caller: Caller, id: Str) {

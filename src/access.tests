@@ -14,7 +14,7 @@ test "each route keeps users apart" with scenarios {
   access_test.run(play, set_up_users, [
     :shared("/_calls/account/join"),
     :shared("/_calls/reset/*"),
-    :shared("/_calls/fences/list"),
+    :shared("/_calls/patrols/latest_on"),
     :shared("/_calls/patrols/list"),
     :shared("/_calls/patrols/log"),
     :shared("/_calls/status/*"),

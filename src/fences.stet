@@ -1,18 +1,12 @@
 // The group's fences, which its leaders set up.
 import calls { Edit }
-import server/backend { Staff, Tx, User }
+import server/backend { Staff, Tx }
 import ../share/stretch { Mark, Stretch }
 import ./access { Caller }
 import ./plan { Plan }
 import ./state { Fence, PlaceName, State }
 
 pub data FenceDetails { name: PlaceName, first_mark: Mark, last_mark: Mark }
-pub data ListedFence { key id: Text, name: Text, extent: Stretch }
-
-export query list(user: User, db: State) -> List<ListedFence> {
-  access.fences(db, Caller.of(user))
-    .map(((id, fence)) => { ListedFence { id, name: fence.name, extent: fence.extent } })
-}
 
 export mutation add(_: Staff, edit db: State, edit tx: Tx, details: FenceDetails) -> Text {
   id = tx.new_id()

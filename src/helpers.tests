@@ -1,5 +1,6 @@
 // What the scenes share. A scene starts on 1 March 2027.
 import calls { Edit }
+import test_tabs { BrowserTab, css }
 import time { Date }
 import server/scenarios { TestClient }
 import ../share/stretch { Mark }
@@ -28,4 +29,15 @@ pub fn expect_herd(leader: TestClient, fence_id: Str, on: Int, max_age: MaxAge =
     herd_day: day(on),
     max_age,
   })))
+}
+
+// Reads back some parts of a drawing, each as "LEFT+WIDTH CLASS LABEL", in percent of the fence.
+pub fn drawn(tab: BrowserTab, selector: Str) -> List<Text> {
+  List.filled_by(tab.count(css(selector)), i => {
+    part = css("{selector}:nth-child({i + 1})")
+    style = tab.attribute(part, "style") else ""
+    place = style.split(';').list().filter_map(it => it.cut(':').1?.trim().strip_suffix("%"))
+    class = (tab.attribute(part, "class") else "").words().list().last() else ""
+    "{place.join("+")} {class} {tab.attribute(part, "aria-label") else ""}"
+  })
 }

@@ -21,7 +21,7 @@ pub data LoggedPatrol {
 }
 
 // Gives the latest trips first, and of those on one day, the one that was entered last.
-pub fn latest_first(db: State, caller: Caller, rows: [(Text, Patrol)]) -> List<LoggedPatrol> {
+fn latest_first(db: State, caller: Caller, rows: [(Text, Patrol)]) -> List<LoggedPatrol> {
   logged = rows.map(((id, patrol)) => LoggedPatrol {
     id,
     fence_id: patrol.fence_id,
@@ -39,6 +39,15 @@ pub fn latest_first(db: State, caller: Caller, rows: [(Text, Patrol)]) -> List<L
 export query list(user: User, db: State) -> List<LoggedPatrol> {
   caller = Caller.of(user)
   latest_first(db, caller, access.patrols(db, caller))
+}
+
+const lanes_shown = 8
+
+export query latest_on(user: User, db: State, fence_id: Text) -> List<LoggedPatrol> {
+  caller = Caller.of(user)
+  var logged = latest_first(db, caller, access.patrols_on(db, caller, fence_id))
+  logged.truncate(lanes_shown)
+  logged
 }
 
 export mutation log(edit db: State, edit tx: Tx, fence_id: Text, report: PatrolReport) {

@@ -40,7 +40,7 @@ fn days_until_herd(status: FenceStatus) -> Int? {
 }
 
 fn status_of(db: State, caller: Caller, id: Str, fence: Fence, today: Date) -> FenceStatus {
-  patrols = access.patrols_on(db, caller, id)
+  patrols = access.patrols_on(db, caller, id).map(((_, patrol)) => copy patrol)
   trips = patrols.map(patrol => Trip { stretch: patrol.stretch, day: patrol.day })
   pieces = coverage.last_seen(fence.extent, trips).map(run => Piece {
     stretch: run.stretch,

@@ -1,6 +1,8 @@
+import test_tabs { css }
 import server/scenarios { TestClient, wait }
 import ./account { joined, signed_in }
-import ./helpers { add_fence, expect_herd, patrol }
+import ./fences { FenceDetails }
+import ./helpers { add_fence, drawn, expect_herd, patrol }
 import ./main { play }
 import ./patrols
 
@@ -58,5 +60,42 @@ test "the fences come in the order that the herd reaches them" {
     }
 
     expect leader.send(Server.status.all()).map(it => copy it.name) == ["D", "C", "A", "B"]
+  })
+}
+
+// ## Through the page
+
+test "the drawing shows each piece in its place and its color" with test_tabs {
+  play(() => {
+    (leader, ann, bo) = (signed_in("admin"), joined("ann"), joined("bo"))
+    details = FenceDetails { name: "North", first_mark: 10, last_mark: 30 }
+    north = leader.send(Server.fences.add(details))
+    expect_herd(leader, north, on: 10)
+    patrol(ann, north, 14, 19, on: -1, note: "Deep snow")
+    patrol(bo, north, 12, 22, on: -5)
+    patrol(bo, north, 25, 20, on: -15)
+    patrol(ann, north, 11, 28, on: -100)
+
+    tab = ann.open_tab("/")
+    expect tab.texts(css(".progress")) == ["5 km of 20 km ready"]
+    tab.click("North")
+    expect tab.is_visible("Herd expected in 10 days, Mar 11 · Patrols count from Feb 25")
+    expect drawn(tab, ".piece") == [
+      "0+5 seen-unseen km 10–11: Never seen",
+      "5+5 seen-very_old km 11–12: Seen 100 days ago by ann",
+      "10+10 seen-too_early km 12–14: Seen 5 days ago by bo",
+      "20+25 seen-ready km 14–19: Seen yesterday by ann",
+      "45+15 seen-too_early km 19–22: Seen 5 days ago by bo",
+      "60+15 seen-old km 22–25: Seen 15 days ago by bo",
+      "75+15 seen-very_old km 25–28: Seen 100 days ago by ann",
+      "90+10 seen-unseen km 28–30: Never seen",
+    ]
+    expect tab.texts(css(".posts span")) == ["10", "15", "20", "25", "30"]
+    expect tab.texts(css(".trips p")) == [
+      "ann km 14–19, yesterday · Deep snow",
+      "bo km 12–22, 5 days ago",
+      "bo km 20–25, 15 days ago",
+      "ann km 11–28, 100 days ago",
+    ]
   })
 }

@@ -4,6 +4,7 @@ import calls { CallError }
 import site
 import ./layout { Plain }
 import ./account_screen
+import ./fence_screen
 import ./overview_screen
 import ./people_screen
 import ./reset_screens

@@ -1,0 +1,40 @@
+// One fence, with the trips that its colors come from.
+import ../../src/patrols { LoggedPatrol }
+import ../../src/status { FenceStatus }
+import ./fence_drawing { Along, FenceDrawing, Legend }
+import ./layout { Shell }
+import ./wording
+
+view FenceScreen(id: Text) at "/fences/{id}" in Shell {
+  live fence = await Server.status.one(id)
+  live trips = await Server.patrols.latest_on(id)
+
+  <title>{@fence.name}</title>
+  <header>
+    <hgroup>
+      <h1>{@fence.name}</h1>
+      <p>"{wording.herd_arrival(@fence)} · {wording.what_counts(@fence)}"</p>
+    </hgroup>
+  </header>
+  <div class="card fence-card large">
+    <FenceDrawing fence={@fence}/>
+    <Legend/>
+    <h2>"Latest patrols"</h2>
+    if @trips.is_empty() { <p class="empty">"Nobody has logged a patrol here yet."</p> }
+    <ul class="trips">
+      for trip in @trips { <TripLane fence={@fence} trip={trip}/> }
+    </ul>
+  </div>
+}
+
+// The lanes have the drawing's scale, so the top bar under any mark is the trip that colors it.
+view TripLane(fence: FenceStatus, trip: LoggedPatrol) {
+  <li>
+    <p>
+      <strong>{trip.herder}</strong>
+      " {trip.stretch.label()}, {wording.relative_day(trip.day, fence.today)}"
+      if not trip.note.is_blank() { <span class="muted">" · {trip.note}"</span> }
+    </p>
+    <div class="lane"><Along extent={fence.extent} part={trip.stretch} class="bar">""</Along></div>
+  </li>
+}

@@ -1,0 +1,42 @@
+// How days and distances are put into words.
+import locale
+import time { Date, days_between }
+import ../../share/stretch { Km, km_text }
+import ../../src/status { FenceStatus, Piece }
+
+pub fn distance(km: Km) -> Text { "{km_text(km)} km" }
+
+// Always counts in days, since that's the unit of the leader's limit.
+pub fn relative_day(day: Date, today: Date) -> Text {
+  days = days_between(today, day)
+  match days {
+    0 => "today"
+    1 => "tomorrow"
+    -1 => "yesterday"
+    else => if days > 0 { "in {days} days" } else { "{-days} days ago" }
+  }
+}
+
+pub fn short_date(day: Date, today: Date) -> Text {
+  locale.date(day, if day.year == today.year { :month_and_day } else { :medium })
+}
+
+pub fn last_seen(piece: Piece, today: Date) -> Text {
+  day = piece.last_seen else return "Never seen"
+  "Seen {relative_day(day, today)} by {locale.list(piece.seen_by)}"
+}
+
+pub fn herd_arrival(fence: FenceStatus) -> Text {
+  day = fence.plan.herd_day else return "No herd date yet"
+  verb = if day < fence.today { "was expected" } else { "expected" }
+  "Herd {verb} {relative_day(day, fence.today)}, {short_date(day, fence.today)}"
+}
+
+pub fn what_counts(fence: FenceStatus) -> Text {
+  from = short_date(fence.counts_from, fence.today)
+  if fence.counts_from > fence.today {
+    "Patrols won't count until {from}"
+  } else {
+    "Patrols count from {from}"
+  }
+}
