@@ -37,3 +37,13 @@
 .legend { display: flex; flex-wrap: wrap; gap: 0.25rem 1.1rem; margin: 0; padding: 0; list-style: none; color: var(--muted-foreground); font-size: 0.8125rem }
 .legend li { display: flex; align-items: center; gap: 0.4rem; margin: 0 }
 .swatch { flex: none; width: 0.85rem; height: 0.85rem; border-radius: 3px; background: var(--fill); print-color-adjust: exact }
+
+.landmarks { position: relative; height: 3.5rem; font-size: 0.75rem }
+.landmark { position: absolute; bottom: 0.75rem; display: flex }
+.landmark.tall { bottom: 2.2rem }
+.landmark b {
+  z-index: 1; overflow: hidden; padding: 0 0.35rem; border-radius: 4px; background: var(--muted);
+  font-weight: 500; text-overflow: ellipsis; white-space: nowrap;
+}
+.pole { position: absolute; bottom: 0; height: 0.8rem; border-left: 1px solid var(--muted-foreground) }
+.pole.tall { height: 2.25rem }

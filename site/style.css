@@ -25,6 +25,11 @@ main { overflow-wrap: anywhere }
 .progress strong { color: var(--foreground) }
 .trips { display: grid; gap: 0.6rem; margin: 0; padding: 0; list-style: none; font-size: 0.875rem }
 
+/* Forms */
+.pair { display: grid; grid-template-columns: 1fr 1fr; gap: 0.75rem }
+.landmark-fields { display: grid; grid-template-columns: 1fr 6rem auto; gap: 0.5rem; align-items: start }
+.pair input, .landmark-fields input { width: 100%; min-width: 0 }
+
 /* Signing in */
 .sign-in { width: 100%; max-width: 25rem; margin: 8vh auto 0; border-top: 0; padding-top: 2rem; background: var(--woven-band) top / 100% 9px no-repeat, var(--card) }
 .signed-out { visibility: hidden }

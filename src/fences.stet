@@ -1,25 +1,57 @@
 // The group's fences, which its leaders set up.
-import calls { Edit }
+import calls { Edit, Seen }
+import unicode
 import server/backend { Staff, Tx }
 import ../share/stretch { Mark, Stretch }
 import ./access { Caller }
 import ./plan { Plan }
-import ./state { Fence, PlaceName, State }
+import ./state { Fence, Landmarks, PlaceName, State }
 
-pub data FenceDetails { name: PlaceName, first_mark: Mark, last_mark: Mark }
+pub data FenceDetails {
+  name: PlaceName,
+  first_mark: Mark = 0,
+  last_mark: Mark,
+  landmarks: Landmarks = [],
+}
+
+pub fn details_of(fence: Fence) -> FenceDetails {
+  Stretch { start, end } = fence.extent
+  FenceDetails { name: fence.name, first_mark: start, last_mark: end, landmarks: fence.landmarks }
+}
 
 export mutation add(_: Staff, edit db: State, edit tx: Tx, details: FenceDetails) -> Text {
   id = tx.new_id()
-  db.fences.insert(id, Fence { name: details.name, extent: details.extent() })
+  check_name_is_free(db, Caller.behind(tx), id, details.name)
+  db.fences.insert(id, details.to_fence(Plan {}))
   id
 }
 
-fn FenceDetails.extent(self) -> Stretch {
-  if @first_mark >= @last_mark {
-    fail calls.invalid("The last mark has to be higher than the first.", field: "last_mark")
+export mutation update(
+  _: Staff,
+  edit db: State,
+  edit tx: Tx,
+  id: Text,
+  change: Edit<FenceDetails>,
+) -> FenceDetails {
+  saved = access.fence(db, Caller.behind(tx), id)
+  fence = change.over(details_of(saved)).to_fence(saved.plan)
+  check_name_is_free(db, Caller.behind(tx), id, fence.name)
+  if not db.records_fit(id, fence.extent) {
+    fail calls.invalid("The log has entries outside those marks, so the fence can't be that short.")
   }
 
-  Stretch { start: @first_mark, end: @last_mark }
+  db.fences.put(id, fence)
+  details_of(fence)
+}
+
+// This is for a fence that was added by mistake. One that has a history keeps it.
+export mutation remove(_: Staff, edit db: State, edit tx: Tx, id: Text, seen: Seen<FenceDetails>) {
+  seen.check_unchanged(details_of(access.fence(db, Caller.behind(tx), id)))
+  if db.has_records(id) {
+    fail calls.invalid("The log has entries for this fence, so it has to stay.")
+  }
+
+  db.fences.remove(id)
 }
 
 // A day that has passed is accepted, since the herd may already be there.
@@ -38,4 +70,27 @@ export mutation set_plan(
 
   db.fences.put(id, Fence { ..fence, plan })
   plan
+}
+
+// Herders pick a fence by its name, so two alike would get each other's patrols.
+fn check_name_is_free(db: State, caller: Caller, id: Str, name: Str) {
+  for (other_id, other) in access.fences(db, caller) {
+    if other_id != id and unicode.name_key(other.name) == unicode.name_key(name) {
+      fail calls.invalid("Another fence has that name.", field: "name")
+    }
+  }
+}
+
+fn FenceDetails.to_fence(self, plan: Plan) -> Fence {
+  if @first_mark >= @last_mark {
+    fail calls.invalid("The last mark has to be higher than the first.", field: "last_mark")
+  }
+
+  extent = Stretch { start: @first_mark, end: @last_mark }
+  fence = Fence { name: @name, extent, landmarks: @landmarks, plan }
+  for i, landmark in @landmarks {
+    fence.check_has_mark(landmark.at, field: "landmarks[{i}].at")
+  }
+
+  fence
 }

@@ -26,6 +26,14 @@ pub fn new_records_lie_on_fences(before: State, after: State) -> Bool {
   )
 }
 
+pub fn fences_hold_their_records(before: State, after: State) -> Bool {
+  after.fences.all_changes(before.fences, (id, old_fence, new_fence) => {
+    was = old_fence else return true
+    fence = new_fence else return not after.has_records(id)
+    fence.extent == was.extent or after.records_fit(id, fence.extent)
+  })
+}
+
 // ## Patrols
 
 pub fn patrols_in_own_name(before: State, after: State, user_id: Str) -> Bool {

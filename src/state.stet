@@ -22,7 +22,10 @@ pub data Profile { name: UserName, family: FamilyName = "" }
 pub type PlaceName = Text
   where not it.is_blank() and it.char_count() <= 60, "Enter a name of up to 60 characters."
 
-pub data Fence { name: PlaceName, extent: Stretch, plan: Plan = Plan {} }
+pub data Landmark { key id: Int, name: PlaceName, at: Mark }
+pub type Landmarks = List<Landmark> where it.size <= 30, "A fence can have up to 30 landmarks."
+
+pub data Fence { name: PlaceName, extent: Stretch, landmarks: Landmarks = [], plan: Plan = Plan {} }
 
 // Turns a form's two marks into a stretch, or says which of them is wrong.
 pub fn Fence.stretch_between(self, from: Mark, to: Mark) -> Stretch {
@@ -57,6 +60,15 @@ pub type State {
 }
 
 pub State is store.Tables
+
+pub fn State.has_records(self, fence_id: Str) -> Bool {
+  @patrols.count_by(it => it.fence, fence_id) > 0
+}
+
+// Whether all that's recorded for a fence lies within `extent`.
+pub fn State.records_fit(self, fence_id: Str, extent: Stretch) -> Bool {
+  @patrols.all_with_key(it => it.fence, fence_id).values().all(it => extent.contains(it.stretch))
+}
 
 pub const database = saved_state.Database<State>.new()
 
@@ -116,7 +128,8 @@ pub State is saved_state.Stored {
   fn invariants(before: State, after: State, edit checks: saved_state.Checks) {
     kept_places = checks.keeps_rule(
       "every record lies on its fence",
-      rules.new_records_lie_on_fences(before, after),
+      rules.new_records_lie_on_fences(before, after)
+        and rules.fences_hold_their_records(before, after),
     )
     proved require kept_places
   }

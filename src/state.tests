@@ -61,3 +61,9 @@ test "a patrol lies on its fence" {
   expect not is_allowed("ann", db => db.patrols.put("2", too_far))
   expect not is_allowed("ann", db => db.patrols.put("2", Patrol { ..anns_patrol, fence_id: "x" }))
 }
+
+test "a fence isn't shortened or removed from under a patrol" {
+  shorter = each(Stretch { start: 0, end: 4.9 }, Stretch { start: 0.1, end: 20 })
+  expect not is_allowed("leader", db => db.fences.put("north", Fence { ..north, extent: shorter }))
+  expect not is_allowed("leader", db => db.fences.remove("north"))
+}

@@ -5,6 +5,7 @@ import ../share/stretch { Km, Stretch }
 import ./access { Caller }
 import ./calendar
 import ./coverage { Run, Trip }
+import ./fences { FenceDetails }
 import ./plan { Freshness, Plan }
 import ./state { Fence, Patrol, State }
 
@@ -15,6 +16,8 @@ pub data FenceStatus {
   key id: Text,
   name: Text,
   extent: Stretch,
+  details: FenceDetails,
+  has_records: Bool,
   plan: Plan,
   today: Date,
   counts_from: Date,
@@ -53,6 +56,8 @@ fn status_of(db: State, caller: Caller, id: Str, fence: Fence, today: Date) -> F
     id,
     name: fence.name,
     extent: fence.extent,
+    details: fences.details_of(fence),
+    has_records: db.has_records(id),
     plan: fence.plan,
     today,
     counts_from: fence.plan.counts_from(today),

@@ -1,7 +1,6 @@
 import test_tabs { css }
 import server/scenarios { TestClient, wait }
 import ./account { joined, signed_in }
-import ./fences { FenceDetails }
 import ./helpers { add_fence, drawn, expect_herd, patrol }
 import ./main { play }
 import ./patrols

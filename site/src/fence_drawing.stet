@@ -6,8 +6,9 @@ import ../../src/status { FenceStatus, Piece }
 import ./scale
 import ./wording
 
-pub view FenceDrawing(fence: FenceStatus) {
+pub view FenceDrawing(fence: FenceStatus, shows_landmarks: Bool = false) {
   <div class="drawing" role="group" aria-label="Drawing of {fence.name}">
+    if shows_landmarks and not fence.details.landmarks.is_empty() { <LandmarkSigns fence={fence}/> }
     <div class="wire">
       for piece in fence.pieces key piece.stretch.start {
         <DrawnPiece fence={fence} piece={piece}/>
@@ -50,6 +51,31 @@ view DrawnPiece(fence: FenceStatus, piece: Piece) {
       }
     </b>
   </Along>
+}
+
+// The signs take turns at two heights, and each may spread halfway to its neighbors at that height.
+view LandmarkSigns(fence: FenceStatus) {
+  live landmarks = fence.details.landmarks.sorted_by(it => it.at)
+  live positions = @landmarks.map(it => scale.position(fence.extent, it.at))
+
+  <div class="landmarks">
+    for i, landmark in @landmarks key i {
+      here = @positions[i]
+      left = if i >= 2 { (@positions[i - 2] + here) / 2.0 } else { 0.0 }
+      right = if @positions.get(i + 2) is some(next) { (here + next) / 2.0 } else { 100.0 }
+      <span class="pole" class.tall={i % 2 == 1} style.left="{here}%"></span>
+      <span
+        class="landmark"
+        class.tall={i % 2 == 1}
+        style.left="{left}%"
+        style.right="{100.0 - right}%"
+      >
+        <i style.flex-grow={here - left}></i>
+        <b data-tip="{landmark.name}, km {km_text(landmark.at)}">{landmark.name}</b>
+        <i style.flex-grow={right - here}></i>
+      </span>
+    }
+  </div>
 }
 
 table meaning(freshness: Freshness) -> Str {

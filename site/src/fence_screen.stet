@@ -1,6 +1,9 @@
 // One fence, with the trips that its colors come from.
+import icons { Icon }
+import ../../src/account
 import ../../src/patrols { LoggedPatrol }
 import ../../src/status { FenceStatus }
+import ./fence_dialogs { EditFenceDialog, PlanDialog }
 import ./fence_drawing { Along, FenceDrawing, Legend }
 import ./layout { Shell }
 import ./wording
@@ -8,6 +11,7 @@ import ./wording
 view FenceScreen(id: Text) at "/fences/{id}" in Shell {
   live fence = await Server.status.one(id)
   live trips = await Server.patrols.latest_on(id)
+  live me = await Server.account.me()
 
   <title>{@fence.name}</title>
   <header>
@@ -15,9 +19,10 @@ view FenceScreen(id: Text) at "/fences/{id}" in Shell {
       <h1>{@fence.name}</h1>
       <p>"{wording.herd_arrival(@fence)} · {wording.what_counts(@fence)}"</p>
     </hgroup>
+    if @me.is_leader { <LeaderButtons fence={@fence}/> }
   </header>
   <div class="card fence-card large">
-    <FenceDrawing fence={@fence}/>
+    <FenceDrawing shows_landmarks={true} fence={@fence}/>
     <Legend/>
     <h2>"Latest patrols"</h2>
     if @trips.is_empty() { <p class="empty">"Nobody has logged a patrol here yet."</p> }
@@ -25,6 +30,24 @@ view FenceScreen(id: Text) at "/fences/{id}" in Shell {
       for trip in @trips { <TripLane fence={@fence} trip={trip}/> }
     </ul>
   </div>
+}
+
+view LeaderButtons(fence: FenceStatus) {
+  var is_planning = false
+  var is_editing = false
+
+  <button class="ghost" on.click={@is_planning = true}>
+    <Icon name={icons.calendar}/>"Herd date"
+  </button>
+  <button class="ghost" on.click={@is_editing = true}>
+    <Icon name={icons.pencil}/>"Edit fence"
+  </button>
+  if @is_planning {
+    <PlanDialog fence={fence} on.close={@is_planning = false}/>
+  }
+  if @is_editing {
+    <EditFenceDialog fence={fence} on.close={@is_editing = false}/>
+  }
 }
 
 // The lanes have the drawing's scale, so the top bar under any mark is the trip that colors it.

@@ -1,22 +1,34 @@
 // The first screen: every fence, and what's left to do before the herd comes.
 import icons { Icon }
 import locale
+import ../../src/account
 import ../../src/status { FenceStatus }
+import ./fence_dialogs { NewFenceDialog }
 import ./fence_drawing { FenceDrawing, Legend }
 import ./layout { Shell }
 import ./wording
 
 view OverviewScreen() at "/" in Shell {
   live fences = await Server.status.all()
+  live me = await Server.account.me()
+  var is_adding = false
 
   <header>
     <hgroup>
       <h1>"Fences"</h1>
       if @fences.first() is some(fence) { <p>{locale.date(fence.today, :full)}</p> }
     </hgroup>
+    if @me.is_leader {
+      <button class="ghost" on.click={@is_adding = true}>
+        <Icon name={icons.plus}/>"Add a fence"
+      </button>
+    }
   </header>
+  if @is_adding { <NewFenceDialog on.close={@is_adding = false}/> }
   if @fences.is_empty() {
-    <p class="empty">"There are no fences yet."</p>
+    <p class="empty">
+      "There are no fences yet. A leader adds each one, with its first and last kilometer mark."
+    </p>
   } else {
     <div class="stack">
       for fence in @fences { <FenceCard fence={fence}/> }

@@ -1,0 +1,108 @@
+import test_tabs { css }
+import server/scenarios { wait }
+import ../share/stretch { Km }
+import ./account { joined, signed_in }
+import ./helpers { add_fence, day, expect_herd, patrol }
+import ./main { play }
+import ./status
+
+with scenarios
+
+const north_details = FenceDetails { name: "North", last_mark: 20 }
+
+test "a herder can't add, change or remove a fence, or say when the herd comes" {
+  play(() => {
+    (north, ann) = (add_fence(signed_in("admin")), joined("ann"))
+    renaming = Edit.of(north_details, FenceDetails { ..north_details, name: "Mine" })
+    expect add_fence(ann, "South") fails e and e.kind is :forbidden
+    expect ann.send(Server.fences.update(north, renaming)) fails e and e.kind is :forbidden
+    expect ann.send(Server.fences.remove(north, Seen.of(north_details))) fails e
+      and e.kind is :forbidden
+    expect expect_herd(ann, north, on: 5) fails e and e.kind is :forbidden
+  })
+}
+
+test "a fence can't be shortened or removed from under a patrol" {
+  play(() => {
+    leader = signed_in("admin")
+    north = add_fence(leader)
+    patrol(leader, north, 5, 15, on: 0)
+    for (first_mark, last_mark) in [(Km.units(51), Km.units(200)), (0, 14.9)] {
+      shortening = Edit.of(north_details, FenceDetails { name: "North", first_mark, last_mark })
+      expect leader.send(Server.fences.update(north, shortening)) fails e
+        and e.message.contains("can't be that short")
+    }
+
+    expect leader.send(Server.fences.remove(north, Seen.of(north_details))) fails e
+      and e.message.contains("has to stay")
+    just_enough = FenceDetails { name: "North", first_mark: 5, last_mark: 15 }
+    _ = leader.send(Server.fences.update(north, Edit.of(north_details, just_enough)))
+    expect leader.send(Server.status.one(north)).extent.label() == "km 5–15"
+  })
+}
+
+test "a fence needs a length and a name of its own, and the herd's date a likely year" {
+  play(() => {
+    leader = signed_in("admin")
+    north = add_fence(leader)
+    expect add_fence(leader, "NORTH") fails e and e.message == "Another fence has that name."
+    expect add_fence(leader, "South", 0) fails e and e.message.contains("has to be higher")
+    expect expect_herd(leader, north, on: each(-20_000, 40_000)) fails e
+      and e.message == "Check the year."
+  })
+}
+
+test "a date from a screen that's out of date doesn't replace another leader's" {
+  play(() => {
+    leader = signed_in("admin")
+    north = add_fence(leader)
+    expect_herd(leader, north, on: 5)
+    late = Server.fences.set_plan(north, Edit.of(Plan {}, Plan { herd_day: day(9) }))
+    expect leader.send(late) fails e and e.code == "changed_elsewhere"
+  })
+}
+
+// ## Through the page
+
+test "a leader sets up a fence, and a herder sees it but isn't offered the forms" with test_tabs {
+  play(() => {
+    tab = signed_in("admin").open_tab("/")
+    tab.click("Add a fence")
+    tab.type("Name", "North")
+    tab.type("Last mark (km)", "20")
+    tab.click("Add a landmark")
+    tab.type("Landmark 1", "River gate")
+    tab.type("Mark of landmark 1", "21")
+    tab.click("Add fence")
+    expect tab.is_visible("This fence covers km 0–20.")
+    tab.type("Mark of landmark 1", "7.5")
+    tab.click("Add fence")
+
+    tab.click("Herd date")
+    tab.type("Expected on", "2027-03-20")
+    tab.type("Oldest inspection allowed (days)", "10")
+    tab.click("Save")
+    tab.click("Edit fence")
+    tab.type("Name", "Far north")
+    tab.click("Save")
+
+    herder = joined("ann").open_tab("/")
+    expect not herder.is_visible("Add a fence")
+    herder.click("Far north")
+    expect herder.is_visible("Herd expected in 19 days, Mar 20 · Patrols won't count until Mar 10")
+    expect herder.texts(css(".landmark b")) == ["River gate"]
+    expect not herder.is_visible("Herd date") and not herder.is_visible("Edit fence")
+  })
+}
+
+test "a leader removes a fence that was added by mistake" with test_tabs {
+  play(() => {
+    leader = signed_in("admin")
+    tab = leader.open_tab("/fences/{add_fence(leader)}")
+    tab.click("Edit fence")
+    tab.click("Remove this fence")
+    tab.click("Remove")
+    wait(1s)
+    expect tab.address() == "/" and tab.has_text(css(".empty"), "There are no fences yet.")
+  })
+}
