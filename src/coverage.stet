@@ -34,6 +34,40 @@ pub fn last_seen(extent: Stretch, trips: [Trip]) -> List<Run<Date?>> {
   runs(extent, latest_days(extent, trips))
 }
 
+// Gives the stretches that nobody has claimed and no patrol has covered since `counts_from`, in
+// order, each with the day that it was last seen.
+pub fn to_claim(
+  extent: Stretch,
+  trips: [Trip],
+  claimed: [Stretch],
+  counts_from: Date,
+) -> List<Run<Date?>> {
+  claim every step in extent.start.units..extent.end.units {
+    (any run in result { run.stretch.has_step(step) })
+      == ((every trip in trips { not trip.stretch.has_step(step) or trip.day < counts_from })
+        and (every held in claimed { not held.has_step(step) }))
+  }
+
+  claim every run in result {
+    every step in run.stretch.start.units..run.stretch.end.units {
+      is_latest(run.value, trips, step)
+    }
+  }
+
+  days = latest_days(extent, trips)
+  needs = List.filled_by(days.size, step => {
+    is_recent = days[step] is some(day) and day >= counts_from
+    is_wanted = not is_recent and not claimed.any(held => held.has_step(step))
+    Need { last_seen: days[step], is_wanted }
+  })
+
+  runs(extent, needs)
+    .filter(run => run.value.is_wanted)
+    .map(run => Run { stretch: run.stretch, value: run.value.last_seen })
+}
+
+data Need { last_seen: Date?, is_wanted: Bool }
+
 // Gives the day that each step was last seen, from km 0 to the fence's end.
 fn latest_days(extent: Stretch, trips: [Trip]) -> List<Date?> {
   claim result.size == extent.end.units

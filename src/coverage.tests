@@ -40,3 +40,9 @@ test "the pieces follow one another from end to end, in any order of entry" (
     expect pieces[i - 1].value != pieces[i].value
   }
 }
+
+test "what's left to claim leaves out recent patrols and claims, and keeps each part's own day" {
+  trips = [trip(2, 12, 4), trip(6, 8, 5)]
+  expect described(to_claim(fence, trips, [Stretch { start: 10, end: 15 }], counts_from: march(5)))
+    == ["km 2–6: 4", "km 8–10: 4", "km 15–20: 0"]
+}

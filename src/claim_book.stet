@@ -1,0 +1,101 @@
+// The open claims on one fence. A claim is a herder's word that they'll patrol a stretch.
+import time { Date }
+import ../share/stretch { Stretch }
+
+pub data Claim { herder_id: Text, stretch: Stretch, since: Date }
+
+// Nobody can make or load a book in which two herders' claims overlap.
+pub data ClaimBook { open: List<Claim> = [] } where are_apart(open)
+
+fn are_apart(claims: [Claim]) -> Bool {
+  claims.all(a => claims.all(b => a.herder_id == b.herder_id or not a.stretch.overlaps(b.stretch)))
+}
+
+spec fn ClaimBook.holds(self, herder_id: Str, step: Int) -> Bool {
+  any held in @open { held.herder_id == herder_id and held.stretch.has_step(step) }
+}
+
+// The harm that the `where` is there to prevent: two herders are sent to the same place.
+pub proof fn one_herder_to_a_step(book: ClaimBook, one: Str, other: Str, step: Int) {
+  claim if book.holds(one, step) and book.holds(other, step) { one == other }
+}
+
+// The claim that's in a new one's way.
+pub data Taken { by: Claim }
+
+// A herder's own claims give way to their new one, unless one of them already has all of it.
+pub fn ClaimBook.with_claim(self, wanted: Claim) -> ClaimBook {
+  claim never panics
+  claim succeeds == every held in @open {
+    held.herder_id == wanted.herder_id or not held.stretch.overlaps(wanted.stretch)
+  }
+
+  claim if succeeds {
+    every herder_id: Text {
+      every step: Int {
+        result.holds(herder_id, step)
+          == (@holds(herder_id, step)
+            or (herder_id == wanted.herder_id and wanted.stretch.has_step(step)))
+      }
+    }
+  }
+
+  for held in @open {
+    if held.herder_id != wanted.herder_id and held.stretch.overlaps(wanted.stretch) {
+      fail Taken { by: held }
+    }
+  }
+
+  if @open.any(
+    held => held.herder_id == wanted.herder_id and held.stretch.contains(wanted.stretch)
+  ) {
+    return copy self
+  }
+
+  var open = cut_out(@open, wanted.herder_id, wanted.stretch, made_by: none)
+  open.push(wanted)
+  ClaimBook { open }
+}
+
+// A patrol finishes the part of its herder's claims that it covers. A trip from before a claim was
+// made isn't the one that was promised, so it leaves that claim alone.
+pub fn ClaimBook.after_patrol(self, herder_id: Str, patrolled: Stretch, day: Date) -> ClaimBook {
+  claim never panics
+  claim every someone: Text {
+    every step: Int {
+      result.holds(someone, step) == any held in @open {
+        held.herder_id == someone
+          and held.stretch.has_step(step)
+          and not (someone == herder_id and patrolled.has_step(step) and held.since <= day)
+      }
+    }
+  }
+
+  ClaimBook { open: cut_out(@open, herder_id, patrolled, made_by: day) }
+}
+
+pub fn ClaimBook.without(self, is_released: fn(Claim) -> Bool) -> ClaimBook {
+  ClaimBook { open: @open.filter(held => not is_released(held)) }
+}
+
+// Takes a stretch out of one herder's claims, or just out of those that were made by a given day.
+fn cut_out(claims: [Claim], herder_id: Str, hole: Stretch, made_by: Date?) -> List<Claim> {
+  claims.flat_map(held => {
+    is_later = made_by is some(day) and held.since > day
+    if held.herder_id != herder_id or is_later { [copy held] } else { held.around(hole) }
+  })
+}
+
+fn Claim.around(self, hole: Stretch) -> List<Claim> {
+  Stretch { start, end } = @stretch
+  var parts = List<Claim>()
+  if start < hole.start {
+    parts.push(Claim { ..self, stretch: Stretch { start, end: min(end, hole.start) } })
+  }
+
+  if hole.end < end {
+    parts.push(Claim { ..self, stretch: Stretch { start: max(start, hole.end), end } })
+  }
+
+  parts
+}
