@@ -4,6 +4,7 @@
 // The group shares its whole log, so reading a row only takes someone who is signed in.
 import calls
 import server/backend { Tx, User }
+import ./claim_book { ClaimBook }
 import ./roles
 import ./state { Fence, Patrol, Profile, State }
 
@@ -47,4 +48,18 @@ pub fn check_may_remove_patrol(db: State, caller: Caller, id: Str) {
   if not caller.may_change(patrol.herder_id) {
     fail calls.forbidden("Only the herder who logged a patrol, or a leader, can remove it.")
   }
+}
+
+// ## Claims
+
+pub fn claims_on(db: State, _caller: Caller, fence_id: Str) -> ClaimBook {
+  db.claims.get(fence_id) else ClaimBook {}
+}
+
+pub fn claims_to_release(db: State, caller: Caller, fence_id: Str, herder_id: Str) -> ClaimBook {
+  if not caller.may_change(herder_id) {
+    fail calls.forbidden("Only the herder who made a claim, or a leader, can release it.")
+  }
+
+  claims_on(db, caller, fence_id)
 }

@@ -2,9 +2,11 @@ import server/access_test { Customer }
 import server/scenarios { anonymous }
 import server/two_worlds
 import ./account { joined, signed_in }
-import ./helpers { add_fence, patrol }
+import ./helpers { add_fence, claim_stretch, patrol }
 import ./main { play }
 import ./people { invited }
+import ./status
+import ./claims
 
 // This fails if a user can see or change what's another's, or use what's only for staff. It finds
 // each export by itself, so keep it when you replace the example. If the app is meant to share
@@ -17,6 +19,7 @@ test "each route keeps users apart" with scenarios {
     :shared("/_calls/patrols/latest_on"),
     :shared("/_calls/patrols/list"),
     :shared("/_calls/patrols/log"),
+    :shared("/_calls/claims/add"),
     :shared("/_calls/status/*"),
   ])
 }
@@ -45,6 +48,10 @@ fn set_up_users(name: Str) -> Customer {
   (leaver, leaver_id) = invited("left-{name}", :leader)
   fence_id = add_fence(admin, "{name}'s fence")
   patrol(user, fence_id, 0, 5, on: -1)
+  claim_stretch(user, fence_id, 5, 10)
+  held = copy user.send(Server.status.one(fence_id)).claims[0]
+  user.send(Server.claims.release(fence_id, held.herder_id, held.stretch))
+  claim_stretch(user, fence_id, 5, 10)
   Customer {
     people: [user],
     staff: [copy admin],  // They may see every user's data.

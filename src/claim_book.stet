@@ -40,6 +40,10 @@ pub fn ClaimBook.with_claim(self, wanted: Claim) -> ClaimBook {
     }
   }
 
+  claim if succeeds {
+    every held in result.open { held.herder_id == wanted.herder_id or @open.has(held) }
+  }
+
   for held in @open {
     if held.herder_id != wanted.herder_id and held.stretch.overlaps(wanted.stretch) {
       fail Taken { by: held }

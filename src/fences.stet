@@ -52,6 +52,7 @@ export mutation remove(_: Staff, edit db: State, edit tx: Tx, id: Text, seen: Se
   }
 
   db.fences.remove(id)
+  db.claims.remove(id)
 }
 
 // A day that has passed is accepted, since the herd may already be there.

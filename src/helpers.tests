@@ -8,6 +8,7 @@ import ./fences { FenceDetails }
 import ./patrols { PatrolReport }
 import ./plan { MaxAge, Plan }
 import ./status
+import ./claims
 
 // Counts from the day that a scene starts on, so -1 is 28 February.
 pub fn day(offset: Int) -> Date {
@@ -40,4 +41,8 @@ pub fn drawn(tab: BrowserTab, selector: Str) -> List<Text> {
     class = (tab.attribute(part, "class") else "").words().list().last() else ""
     "{place.join("+")} {class} {tab.attribute(part, "aria-label") else ""}"
   })
+}
+
+pub fn claim_stretch(herder: TestClient, fence_id: Str, from: Mark, to: Mark) {
+  herder.send(Server.claims.add(fence_id, from, to))
 }

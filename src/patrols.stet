@@ -56,6 +56,12 @@ export mutation log(edit db: State, edit tx: Tx, fence_id: Text, report: PatrolR
   calendar.check_has_come(report.day, tx.now)
   patrol = Patrol { fence_id, stretch, day: report.day, herder_id: tx.user_id, note: report.note }
   db.patrols.insert(tx.new_id(), patrol)
+
+  // After a patrol that doesn't count the stretch still needs one, so its claim stays open.
+  counts = fence.plan.freshness(report.day, calendar.today(tx.now)) is :ready
+  if counts and db.claims.get(fence_id) is some(book) {
+    db.claims.put(fence_id, book.after_patrol(tx.user_id, stretch, report.day))
+  }
 }
 
 // A patrol is never edited, so its id is enough to say which one the person saw.

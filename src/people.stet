@@ -8,6 +8,7 @@ import server/members
 import server/password_reset
 import ./account_mail
 import ./roles
+import ./claims
 import ./roles { Role }
 import ./state { database, FamilyName, Profile, State, UserName }
 
@@ -86,16 +87,17 @@ export mutation set_role(staff: Staff, edit _db: State, edit tx: Tx, id: Text, r
   members.set_role(edit tx, id, role.rank(), members.as_staff(staff), database)
 }
 
-// For someone who has left. They're signed out and can't sign in, and their rows stay.
+// For someone who has left. They're signed out and can't sign in, and their patrols stay.
 export mutation set_disabled(
   staff: Staff,
-  edit _db: State,
+  edit db: State,
   edit tx: Tx,
   id: Text,
   is_disabled: Bool,
 ) {
   if is_disabled {
     members.disable(edit tx, id, members.as_staff(staff), database)
+    claims.release_all(edit db.claims, id)
   } else {
     members.enable(edit tx, id, members.as_staff(staff), database)
   }

@@ -2,6 +2,7 @@
 // before it with the State after.
 import ../share/stretch { Stretch }
 import ./calendar
+import ./claim_book { ClaimBook }
 import ./state { State }
 
 pub fn only_changes_own_profile(before: State, after: State, user_id: Str) -> Bool {
@@ -18,12 +19,22 @@ fn is_on_fence(db: State, fence_id: Str, stretch: Stretch) -> Bool {
   db.fences.get(fence_id) is some(fence) and fence.extent.contains(stretch)
 }
 
-pub fn new_records_lie_on_fences(before: State, after: State) -> Bool {
+pub fn patrols_lie_on_fences(before: State, after: State) -> Bool {
   after.patrols.all_new_values(
     before.patrols,
     patrol => (patrol.fence_id, patrol.stretch),
     ((fence_id, stretch)) => is_on_fence(after, fence_id, stretch),
   )
+}
+
+// What's left of an earlier claim needs no new look.
+pub fn claims_lie_on_fences(before: State, after: State) -> Bool {
+  after.claims.all_changes(before.claims, (fence_id, old_book, new_book) => {
+    (new_book else ClaimBook {}).open.all(held => {
+      is_on_fence(after, fence_id, held.stretch)
+        or (old_book else ClaimBook {}).open.any(was => was.stretch.contains(held.stretch))
+    })
+  })
 }
 
 pub fn fences_hold_their_records(before: State, after: State) -> Bool {
@@ -50,4 +61,23 @@ pub fn only_changes_own_patrols(before: State, after: State, user_id: Str) -> Bo
 pub fn new_days_have_come(before: State, after: State, now: Moment) -> Bool {
   today = calendar.today(now)
   after.patrols.all_new_values(before.patrols, patrol => patrol.day, day => day <= today)
+}
+
+// ## Claims
+
+pub fn claims_in_own_name(before: State, after: State, user_id: Str) -> Bool {
+  after.claims.all_changes(before.claims, (_, old_book, new_book) => {
+    has_others_claims(old_book else ClaimBook {}, new_book else ClaimBook {}, user_id)
+  })
+}
+
+pub fn only_changes_own_claims(before: State, after: State, user_id: Str) -> Bool {
+  after.claims.all_changes(before.claims, (_, old_book, new_book) => {
+    has_others_claims(new_book else ClaimBook {}, old_book else ClaimBook {}, user_id)
+  })
+}
+
+// Whether `book` has every claim in `source` that isn't the user's.
+fn has_others_claims(book: ClaimBook, source: ClaimBook, user_id: Str) -> Bool {
+  source.open.all(held => held.herder_id == user_id or book.open.has(held))
 }

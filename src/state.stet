@@ -6,6 +6,7 @@ import server/members
 import server/saved_state
 import server/store
 import ../share/stretch { Mark, Stretch }
+import ./claim_book { ClaimBook }
 import ./plan { Plan }
 import ./roles { Role }
 import ./rules
@@ -55,19 +56,22 @@ pub PatrolIndexes is store.Indexes<Text, Patrol> {
 pub type State {
   // By user id. Show these to others, and not email addresses.
   pub profiles: store.Table<Text, Profile> = store.Table(),
-  pub fences: store.Table<Text, Fence> = store.Table(),                                   // by id
+  pub fences: store.Table<Text, Fence> = store.Table(),  // by id
   pub patrols: store.Table<Text, Patrol, store.InMemory, PatrolIndexes> = store.Table(),  // by id
+  pub claims: store.Table<Text, ClaimBook> = store.Table(),  // by fence id
 }
 
 pub State is store.Tables
 
 pub fn State.has_records(self, fence_id: Str) -> Bool {
   @patrols.count_by(it => it.fence, fence_id) > 0
+    or (@claims.get(fence_id) is some(book) and not book.open.is_empty())
 }
 
 // Whether all that's recorded for a fence lies within `extent`.
 pub fn State.records_fit(self, fence_id: Str, extent: Stretch) -> Bool {
   @patrols.all_with_key(it => it.fence, fence_id).values().all(it => extent.contains(it.stretch))
+    and (@claims.get(fence_id) else ClaimBook {}).open.all(it => extent.contains(it.stretch))
 }
 
 pub const database = saved_state.Database<State>.new()
@@ -91,7 +95,7 @@ pub State is saved_state.Stored {
   // saved. `proved require` also has the prover show that no mutation can break the rule above it.
   fn rules(before: State, after: State, edit tx: saved_state.Tx) {
     // A new table won't compile until it's listed here, so give it its rules then.
-    State { profiles: _, fences: _, patrols: _ } = after
+    State { profiles: _, fences: _, patrols: _, claims: _ } = after
     (user_id, is_leader) = (copy tx.user_id, roles.is_leader(tx.role))
 
     tx.guard_rule(
@@ -107,13 +111,16 @@ pub State is saved_state.Stored {
 
     kept_names = tx.keeps_rule(
       "nobody acts in someone else's name",
-      rules.patrols_in_own_name(before, after, user_id),
+      rules.patrols_in_own_name(before, after, user_id)
+        and rules.claims_in_own_name(before, after, user_id),
     )
     proved require kept_names
 
     kept_authors = tx.keeps_rule(
       "only its author or a leader takes something back",
-      is_leader or rules.only_changes_own_patrols(before, after, user_id),
+      is_leader
+        or (rules.only_changes_own_patrols(before, after, user_id)
+          and rules.only_changes_own_claims(before, after, user_id)),
     )
     proved require kept_authors
 
@@ -128,7 +135,8 @@ pub State is saved_state.Stored {
   fn invariants(before: State, after: State, edit checks: saved_state.Checks) {
     kept_places = checks.keeps_rule(
       "every record lies on its fence",
-      rules.new_records_lie_on_fences(before, after)
+      rules.patrols_lie_on_fences(before, after)
+        and rules.claims_lie_on_fences(before, after)
         and rules.fences_hold_their_records(before, after),
     )
     proved require kept_places

@@ -1,5 +1,6 @@
 // These tests break each rule on purpose. The mutations never do, so nothing else would notice if a
 // rule were weakened or removed.
+import ./claim_book { Claim }
 import ./helpers { day }
 
 const north = Fence { name: "North", extent: Stretch { start: 0, end: 20 } }
@@ -12,10 +13,20 @@ const anns_patrol = Patrol {
   note: "",
 }
 
+fn claim_by(herder_id: Str, start: Mark, end: Mark) -> Claim {
+  Claim { herder_id, stretch: Stretch { start, end }, since: day(0) }
+}
+
+// Leaves Ann's claim in the book, beside a new one.
+fn add_claim(edit db: State, added: Claim) {
+  db.claims.put("north", ClaimBook { open: [claim_by("ann", 5, 10), added] })
+}
+
 fn sample_state() -> State {
   var sample = State {}
   sample.fences.insert("north", north)
   sample.patrols.insert("1", anns_patrol)
+  sample.claims.insert("north", ClaimBook { open: [claim_by("ann", 5, 10)] })
   sample
 }
 
@@ -62,8 +73,23 @@ test "a patrol lies on its fence" {
   expect not is_allowed("ann", db => db.patrols.put("2", Patrol { ..anns_patrol, fence_id: "x" }))
 }
 
-test "a fence isn't shortened or removed from under a patrol" {
-  shorter = each(Stretch { start: 0, end: 4.9 }, Stretch { start: 0.1, end: 20 })
-  expect not is_allowed("leader", db => db.fences.put("north", Fence { ..north, extent: shorter }))
+test "a fence isn't shortened or removed from under its records" {
+  shorter = Fence {
+    ..north,
+    extent: each(Stretch { start: 0, end: 9.9 }, Stretch { start: 0.1, end: 20 }),
+  }
+
+  expect not is_allowed("leader", db => db.fences.put("north", shorter))
   expect not is_allowed("leader", db => db.fences.remove("north"))
+}
+
+test "a claim is in its maker's name, and lies on its fence" {
+  expect is_allowed("bo", db => add_claim(edit db, claim_by("bo", 10, 20)))
+  expect not is_allowed(each("ann", "leader"), db => add_claim(edit db, claim_by("bo", 10, 20)))
+  expect not is_allowed("bo", db => add_claim(edit db, claim_by("bo", 10, 20.1)))
+}
+
+test "only its herder or a leader releases a claim" {
+  expect is_allowed(each("ann", "leader"), db => db.claims.remove("north"))
+  expect not is_allowed("bo", db => db.claims.remove("north"))
 }

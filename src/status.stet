@@ -4,6 +4,7 @@ import server/backend { Now, User }
 import ../share/stretch { Km, Stretch }
 import ./access { Caller }
 import ./calendar
+import ./claim_book { Claim }
 import ./coverage { Run, Trip }
 import ./fences { FenceDetails }
 import ./plan { Freshness, Plan }
@@ -11,6 +12,16 @@ import ./state { Fence, Patrol, State }
 
 // A part of a fence that was all last seen on one day.
 pub data Piece { stretch: Stretch, last_seen: Date?, seen_by: List<Text>, freshness: Freshness }
+
+pub data OpenClaim {
+  herder_id: Text,
+  herder: Text,
+  stretch: Stretch,
+  since: Date,
+  is_mine: Bool,
+  may_release: Bool,
+  is_seen: Bool,  // All of it has a recent enough patrol, so the trip may not be needed.
+}
 
 pub data FenceStatus {
   key id: Text,
@@ -23,6 +34,8 @@ pub data FenceStatus {
   counts_from: Date,
   pieces: List<Piece>,
   ready: Km,
+  to_claim: List<Piece>,
+  claims: List<OpenClaim>,
 }
 
 // Gives the fences in the order that the herd will reach them, and then the rest by name.
@@ -44,13 +57,13 @@ fn days_until_herd(status: FenceStatus) -> Int? {
 
 fn status_of(db: State, caller: Caller, id: Str, fence: Fence, today: Date) -> FenceStatus {
   patrols = access.patrols_on(db, caller, id).map(((_, patrol)) => copy patrol)
+  claims = access.claims_on(db, caller, id).open.sorted_by(held => held.stretch.start)
   trips = patrols.map(patrol => Trip { stretch: patrol.stretch, day: patrol.day })
-  pieces = coverage.last_seen(fence.extent, trips).map(run => Piece {
-    stretch: run.stretch,
-    last_seen: run.value,
-    seen_by: who_saw(db, caller, patrols, run),
-    freshness: fence.plan.freshness(run.value, today),
-  })
+  counts_from = fence.plan.counts_from(today)
+
+  seen = coverage.last_seen(fence.extent, trips)
+  unclaimed = coverage.to_claim(fence.extent, trips, claims.map(held => held.stretch), counts_from)
+  pieces = seen.map(run => piece_of(db, caller, patrols, run, fence.plan, today))
 
   FenceStatus {
     id,
@@ -60,9 +73,41 @@ fn status_of(db: State, caller: Caller, id: Str, fence: Fence, today: Date) -> F
     has_records: db.has_records(id),
     plan: fence.plan,
     today,
-    counts_from: fence.plan.counts_from(today),
+    counts_from,
     ready: pieces.filter(piece => piece.freshness is :ready).sum(piece => piece.stretch.length()),
+    to_claim: unclaimed.map(run => piece_of(db, caller, patrols, run, fence.plan, today)),
+    claims: claims.map(held => open_claim(db, caller, held, pieces)),
     pieces,
+  }
+}
+
+fn piece_of(
+  db: State,
+  caller: Caller,
+  patrols: [Patrol],
+  run: Run<Date?>,
+  plan: Plan,
+  today: Date,
+) -> Piece {
+  Piece {
+    stretch: run.stretch,
+    last_seen: run.value,
+    seen_by: who_saw(db, caller, patrols, run),
+    freshness: plan.freshness(run.value, today),
+  }
+}
+
+fn open_claim(db: State, caller: Caller, held: Claim, pieces: [Piece]) -> OpenClaim {
+  OpenClaim {
+    herder_id: held.herder_id,
+    herder: access.profile(db, caller, held.herder_id).name,
+    stretch: held.stretch,
+    since: held.since,
+    is_mine: held.herder_id == caller.id,
+    may_release: caller.may_change(held.herder_id),
+    is_seen: pieces.all(
+      piece => piece.freshness is :ready or not piece.stretch.overlaps(held.stretch)
+    ),
   }
 }
 

@@ -1,0 +1,108 @@
+import tasks
+import server/scenarios { TestClient, wait }
+import ../share/stretch { Km }
+import ./account { joined, signed_in }
+import ./helpers { add_fence, claim_stretch, expect_herd, patrol }
+import ./main { play }
+import ./people { invited }
+import ./status
+import ./patrols
+
+with scenarios
+
+fn claimed(herder: TestClient, fence_id: Str) -> List<Text> {
+  herder.send(Server.status.one(fence_id)).claims.map(it => "{it.herder} {it.stretch.label()}")
+}
+
+fn left_to_claim(herder: TestClient, fence_id: Str) -> List<Text> {
+  herder.send(Server.status.one(fence_id)).to_claim.map(piece => piece.stretch.label())
+}
+
+test "a claim takes its stretch off the list, and the next herder is told whose it is" {
+  play(() => {
+    (leader, ann, bo) = (signed_in("admin"), joined("ann"), joined("bo"))
+    (north, south) = (add_fence(leader), add_fence(leader, "South"))
+    claim_stretch(ann, north, 10, 5)
+    expect left_to_claim(bo, north) == ["km 0–5", "km 10–20"]
+    expect claim_stretch(each(bo, leader), north, 9.9, 12) fails e
+      and e.message == "ann has already claimed km 5–10."
+    expect claim_stretch(bo, north, 15, 21) fails e and e.message == "This fence covers km 0–20."
+    claim_stretch(bo, north, 10, 12)
+    claim_stretch(bo, south, 5, 10)
+    expect claimed(bo, north) == ["ann km 5–10", "bo km 10–12"]
+  })
+}
+
+test "four herders race for overlapping stretches, and exactly one gets theirs" {
+  play(() => {
+    north = add_fence(signed_in("admin"))
+    herders = ["ann", "bo", "cy", "di"].map(name => joined(name))
+    simulate(only: [], () => {
+      replies = tasks.map_index(herders.size, i => {
+        herders[i].post_call(Server.claims.add(north, Km.units(i * 10), Km.units(i * 10 + 50)))
+      })
+
+      expect replies.count(reply => reply.status() < 300) == 1
+      expect claimed(herders[0], north).size == 1
+    })
+  })
+}
+
+test "a patrol finishes its own herder's claim, and removing it puts the stretch back on the list" {
+  play(() => {
+    (north, ann, bo) = (add_fence(signed_in("admin")), joined("ann"), joined("bo"))
+    claim_stretch(ann, north, 0, 20)
+    patrol(ann, north, 0, 6, on: 0)
+    expect claimed(ann, north) == ["ann km 6–20"]
+    ann.send(Server.patrols.remove(ann.send(Server.patrols.list())[0].id))
+    expect left_to_claim(ann, north) == ["km 0–6"]
+
+    expect not ann.send(Server.status.one(north)).claims[0].is_seen
+    patrol(bo, north, 0, 20, on: 0)
+    expect claimed(ann, north) == ["ann km 6–20"]
+      and ann.send(Server.status.one(north)).claims[0].is_seen
+  })
+}
+
+test "a claim stays open after an older trip, or one that's too early for the herd" {
+  play(() => {
+    (leader, ann) = (signed_in("admin"), joined("ann"))
+    north = add_fence(leader)
+    claim_stretch(ann, north, 0, 10)
+    patrol(ann, north, 0, 10, on: -1)
+    expect_herd(leader, north, on: 15)
+    patrol(ann, north, 0, 10, on: 0)
+    expect claimed(ann, north) == ["ann km 0–10"]
+    wait(24h)
+    patrol(ann, north, 0, 10, on: 1)
+    expect claimed(ann, north).is_empty()
+  })
+}
+
+test "only its herder or a leader releases a claim, and only as they saw it" {
+  play(() => {
+    (leader, (ann, ann_id), bo) = (signed_in("admin"), invited("ann"), joined("bo"))
+    north = add_fence(leader)
+    claim_stretch(ann, north, 0, 10)
+    claim_stretch(ann, north, 15, 20)
+    releasing = Server.claims.release(north, ann_id, Stretch { start: 0, end: 10 })
+    expect bo.send(releasing) fails e and e.kind is :forbidden
+    each(ann, leader).send(releasing)
+    expect claimed(bo, north) == ["ann km 15–20"]
+
+    claim_stretch(ann, north, 0, 12)
+    expect leader.send(releasing) fails e and e.message.contains("since been changed")
+  })
+}
+
+test "disabling a herder frees their claims on every fence, and nobody else's" {
+  play(() => {
+    (leader, (ann, ann_id)) = (signed_in("admin"), invited("ann"))
+    (north, south) = (add_fence(leader), add_fence(leader, "South"))
+    claim_stretch(ann, north, 0, 10)
+    claim_stretch(ann, south, 0, 10)
+    claim_stretch(leader, south, 10, 20)
+    leader.send(Server.people.set_disabled(ann_id, true))
+    expect claimed(leader, north).is_empty() and claimed(leader, south) == ["Leader km 10–20"]
+  })
+}
