@@ -32,7 +32,7 @@
 }
 
 .lane { position: relative; height: 6px; margin-top: 0.2rem; border-radius: 3px; background: var(--muted) }
-.bar { position: absolute; inset-block: 0; min-width: 3px; border-radius: inherit; background: var(--muted-foreground); print-color-adjust: exact }
+.bar { position: absolute; inset-block: 0; min-width: 3px; border-radius: inherit; background: var(--lane-color, var(--muted-foreground)); print-color-adjust: exact }
 
 .legend { display: flex; flex-wrap: wrap; gap: 0.25rem 1.1rem; margin: 0; padding: 0; list-style: none; color: var(--muted-foreground); font-size: 0.8125rem }
 .legend li { display: flex; align-items: center; gap: 0.4rem; margin: 0 }

@@ -30,6 +30,9 @@ main { overflow-wrap: anywhere }
 .landmark-fields { display: grid; grid-template-columns: 1fr 6rem auto; gap: 0.5rem; align-items: start }
 .pair input, .landmark-fields input { width: 100%; min-width: 0 }
 
+.preview { --lane-color: var(--primary); display: grid; gap: 0.15rem; padding-inline: 0.5rem }
+.preview output { color: var(--muted-foreground); font-size: 0.8125rem }
+
 /* Signing in */
 .sign-in { width: 100%; max-width: 25rem; margin: 8vh auto 0; border-top: 0; padding-top: 2rem; background: var(--woven-band) top / 100% 9px no-repeat, var(--card) }
 .signed-out { visibility: hidden }

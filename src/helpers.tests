@@ -21,7 +21,7 @@ pub fn add_fence(leader: TestClient, name: Str = "North", last_mark: Mark = 20) 
 }
 
 pub fn patrol(herder: TestClient, fence_id: Str, from: Mark, to: Mark, on: Int, note: Str = "") {
-  herder.send(Server.patrols.log(fence_id, PatrolReport { from, to, day: day(on), note }))
+  _ = herder.send(Server.patrols.log(fence_id, PatrolReport { from, to, day: day(on), note }))
 }
 
 pub fn expect_herd(leader: TestClient, fence_id: Str, on: Int, max_age: MaxAge = 14) {

@@ -9,6 +9,9 @@ import ./state { Note, Patrol, State }
 
 pub data PatrolReport { from: Mark, to: Mark, day: Date, note: Note = "" }
 
+// `counts` is whether the patrol is recent enough for the herd.
+pub data Receipt { counts: Bool }
+
 pub data LoggedPatrol {
   key id: Text,
   fence_id: Text,
@@ -50,7 +53,7 @@ export query latest_on(user: User, db: State, fence_id: Text) -> List<LoggedPatr
   logged
 }
 
-export mutation log(edit db: State, edit tx: Tx, fence_id: Text, report: PatrolReport) {
+export mutation log(edit db: State, edit tx: Tx, fence_id: Text, report: PatrolReport) -> Receipt {
   fence = access.fence(db, Caller.behind(tx), fence_id)
   stretch = fence.stretch_between(report.from, report.to)
   calendar.check_has_come(report.day, tx.now)
@@ -62,6 +65,8 @@ export mutation log(edit db: State, edit tx: Tx, fence_id: Text, report: PatrolR
   if counts and db.claims.get(fence_id) is some(book) {
     db.claims.put(fence_id, book.after_patrol(tx.user_id, stretch, report.day))
   }
+
+  Receipt { counts }
 }
 
 // A patrol is never edited, so its id is enough to say which one the person saw.

@@ -1,4 +1,5 @@
-import server/scenarios { TestClient, anonymous, kill, start }
+import test_tabs { BrowserTab, css }
+import server/scenarios { TestClient, anonymous, kill, start, wait }
 import ./account { joined, signed_in }
 import ./helpers { add_fence, day, patrol }
 import ./main { play }
@@ -56,5 +57,74 @@ test "a patrol is logged once, even if it's sent again after the server is kille
     start([])
     patrol(same_call, north, 0, 5, on: 0)
     expect logged(ann) == ["2027-03-01 km 0–5 ann"]
+  })
+}
+
+// ## Through the page
+
+fn fill_in_patrol(tab: BrowserTab, from: Str, to: Str) {
+  tab.click("Log a patrol")
+  tab.type("From km", from)
+  tab.type("To km", to)
+}
+
+test "a herder picks the fence, is told of a wrong day, and keeps what they typed" with test_tabs {
+  play(() => {
+    (leader, ann) = (signed_in("admin"), joined("ann"))
+    (_, south) = (add_fence(leader), add_fence(leader, "South"))
+    tab = ann.open_tab("/")
+    fill_in_patrol(tab, "12.5", "4")
+    expect tab.value("Day of the patrol") == "2027-03-01"
+    tab.click("Save patrol")
+    expect logged(ann).is_empty()
+
+    tab.type("Fence", south)
+    expect tab.texts(css("output")) == ["8.5 km"]
+    tab.type("Day of the patrol", "2027-03-02")
+    tab.click("Save patrol")
+    expect tab.is_visible("That day hasn't come yet.") and tab.value("From km") == "12.5"
+    tab.type("Day of the patrol", "2027-02-27")
+    tab.click("Save patrol")
+    expect tab.is_visible("Patrol logged.")
+    expect tab.texts(css(".progress")) == ["0 km of 20 km ready", "8.5 km of 20 km ready"]
+  })
+}
+
+test "a herder is told when their patrol doesn't count" with test_tabs {
+  play(() => {
+    tab = joined("ann").open_tab("/fences/{add_fence(signed_in("admin"))}")
+    fill_in_patrol(tab, "0", "4")
+    tab.type("Day of the patrol", "2027-02-14")
+    tab.click("Save patrol")
+    expect tab.is_visible("Patrol logged. It's from too early a day to count for the herd.")
+  })
+}
+
+test "a patrol is logged once, whatever the network does" with test_tabs {
+  play(() => {
+    (north, ann) = (add_fence(signed_in("admin")), joined("ann"))
+    tab = ann.open_tab("/fences/{north}")
+    fill_in_patrol(tab, "0", "4")
+    tab.set_network(each(:lost_request(1), :lost_reply(1), :repeat(5s)))
+    tab.click("Save patrol")
+    wait(45s)
+    expect logged(ann) == ["2027-03-01 km 0–4 ann"] and not tab.is_visible("Save patrol")
+  })
+}
+
+test "the log lists every patrol, and offers a herder to remove just their own" with test_tabs {
+  play(() => {
+    (north, ann, bo) = (add_fence(signed_in("admin")), joined("ann"), joined("bo"))
+    patrol(ann, north, 3, 12.5, on: -4)
+    patrol(bo, north, 0, 20, on: -1, note: "Wolf tracks")
+    tab = ann.open_tab("/log")
+    expect tab.texts(css("tbody td")).filter(it => it != "") == [
+      "Feb 28, 2027", "North", "0", "20", "bo", "Wolf tracks",
+      "Feb 25, 2027", "North", "3", "12.5", "ann",
+    ]
+    expect tab.count(css("tbody button")) == 1
+    tab.click("Remove ann's patrol of North, km 3–12.5")
+    tab.click("Remove")
+    expect logged(ann) == ["2027-02-28 km 0–20 bo"]
   })
 }

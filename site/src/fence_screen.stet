@@ -3,6 +3,7 @@ import icons { Icon }
 import ../../src/account
 import ../../src/patrols { LoggedPatrol }
 import ../../src/status { FenceStatus }
+import ./errands
 import ./fence_dialogs { EditFenceDialog, PlanDialog }
 import ./fence_drawing { Along, FenceDrawing, Legend }
 import ./layout { Shell }
@@ -20,6 +21,7 @@ view FenceScreen(id: Text) at "/fences/{id}" in Shell {
       <p>"{wording.herd_arrival(@fence)} · {wording.what_counts(@fence)}"</p>
     </hgroup>
     if @me.is_leader { <LeaderButtons fence={@fence}/> }
+    <errands.LogPatrolButton fence_id={id}/>
   </header>
   <div class="card fence-card large">
     <FenceDrawing shows_landmarks={true} fence={@fence}/>

@@ -6,6 +6,8 @@ import widgets/dialog
 import widgets/toasts
 import widgets/tooltips
 import ../../src/account
+import ../../src/status
+import ./errands { ErrandDialog }
 import ./sign_in { SignInAgain }
 
 // Goes around every screen.
@@ -29,6 +31,7 @@ pub view Plain(children: view()) in Layout { <main class="flow narrow">children(
 // Goes around the screens that need an account.
 pub view Shell(children: view()) in Layout {
   live me = await Server.account.me()
+  live fences = await Server.status.all()
   live section = router.segments().first() else "fences"
 
   task live { await Server.follow_changes() }
@@ -39,6 +42,9 @@ pub view Shell(children: view()) in Layout {
       <nav>
         <a href="/" aria-current={if @section == "fences" { "page" }}>
           <Icon name={icons.fence}/>"Fences"
+        </a>
+        <a href="/log" aria-current={if @section == "log" { "page" }}>
+          <Icon name={icons.notebook_text}/>"Log"
         </a>
         if @me.is_leader {
           <a href="/people" aria-current={if @section == "people" { "page" }}>
@@ -53,6 +59,7 @@ pub view Shell(children: view()) in Layout {
     </header>
     <main class="flow">children()</main>
   </div>
+  <ErrandDialog fences={@fences}/>
 }
 
 // An input and its label. If what's typed is refused, Stet puts the reason after the label, inside

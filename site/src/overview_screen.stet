@@ -3,6 +3,7 @@ import icons { Icon }
 import locale
 import ../../src/account
 import ../../src/status { FenceStatus }
+import ./errands
 import ./fence_dialogs { NewFenceDialog }
 import ./fence_drawing { FenceDrawing, Legend }
 import ./layout { Shell }
@@ -23,6 +24,7 @@ view OverviewScreen() at "/" in Shell {
         <Icon name={icons.plus}/>"Add a fence"
       </button>
     }
+    if not @fences.is_empty() { <errands.LogPatrolButton/> }
   </header>
   if @is_adding { <NewFenceDialog on.close={@is_adding = false}/> }
   if @fences.is_empty() {

@@ -1,7 +1,7 @@
 // How days and distances are put into words.
 import locale
 import time { Date, days_between }
-import ../../share/stretch { Km, km_text }
+import ../../share/stretch { Km, km_text, Stretch }
 import ../../src/status { FenceStatus, Piece }
 
 pub fn distance(km: Km) -> Text { "{km_text(km)} km" }
@@ -24,6 +24,19 @@ pub fn short_date(day: Date, today: Date) -> Text {
 pub fn last_seen(piece: Piece, today: Date) -> Text {
   day = piece.last_seen else return "Never seen"
   "Seen {relative_day(day, today)} by {locale.list(piece.seen_by)}"
+}
+
+// Names the landmarks on a stretch, or else the nearest one. It's blank if the fence has none.
+pub fn whereabouts(fence: FenceStatus, stretch: Stretch) -> Text {
+  landmarks = fence.details.landmarks.sorted_by(it => it.at)
+  match landmarks.filter(it => stretch.has_mark(it.at)) {
+    [] => {
+      nearest =
+        landmarks.min_by(it => max(stretch.start - it.at, it.at - stretch.end)) else return ""
+      if nearest.at < stretch.start { "after {nearest.name}" } else { "before {nearest.name}" }
+    }
+    passed => "by {locale.list(passed.map(it => copy it.name))}"
+  }
 }
 
 pub fn herd_arrival(fence: FenceStatus) -> Text {

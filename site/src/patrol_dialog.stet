@@ -1,0 +1,42 @@
+// Logging a patrol, on the day or long afterward.
+import widgets/dialog { Dialog }
+import widgets/toasts
+import ../../share/stretch { Stretch }
+import ../../src/patrols { PatrolReport, Receipt }
+import ../../src/status { FenceStatus }
+import ./layout { DialogButtons, Field }
+import ./place_fields { FenceSelect, StretchFields }
+
+pub view PatrolDialog(fences: List<FenceStatus>, fence_id: Text?, stretch: Stretch?, on.close) {
+  var chosen_id = place_fields.first_choice(fences, fence_id)
+  live today = fences.first()?.today
+
+  <Dialog aria-label="New patrol" on.close={on.close()}>
+    <form
+      on.submit={
+        announce(await Server.patrols.log(form))
+        on.close()
+      }
+    >
+      <h2>"Log a patrol"</h2>
+      <FenceSelect fences={fences} chosen_id={edit @chosen_id}/>
+      <StretchFields fence={place_fields.find(fences, @chosen_id)} stretch={stretch}/>
+      <Field label="Day of the patrol" name="day" type="date" value={@today} required/>
+      <div>
+        <label>
+          "Note"
+          <textarea name="note" placeholder="Snow, tracks, anything worth knowing"></textarea>
+        </label>
+      </div>
+      <DialogButtons accept="Save patrol" on.cancel={on.close()}/>
+    </form>
+  </Dialog>
+}
+
+fn announce(receipt: Receipt) {
+  if receipt.counts {
+    toasts.show("Patrol logged.", kind: :success)
+  } else {
+    toasts.show("Patrol logged. It's from too early a day to count for the herd.", duration: 10s)
+  }
+}

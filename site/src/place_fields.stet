@@ -1,0 +1,69 @@
+// The fields that say where on a fence something is.
+import ../../share/stretch { km_text, Mark, Stretch }
+import ../../src/status { FenceStatus }
+import ./fence_drawing { Along, FenceDrawing }
+import ./layout { Field }
+import ./wording
+
+// With several fences none is chosen for them, since a wrong one would be easy to overlook.
+pub fn first_choice(fences: [FenceStatus], fence_id: Text?) -> Text {
+  fence_id else if fences is [only] { copy only.id } else { "" }
+}
+
+pub fn find(fences: [FenceStatus], id: Str) -> FenceStatus? {
+  fences.first_where(it => it.id == id)
+}
+
+pub view FenceSelect(fences: List<FenceStatus>, edit chosen_id: Text) {
+  <div>
+    <label>
+      "Fence"
+      <select name="fence_id" value={edit @chosen_id} required>
+        <option value="">"Choose a fence"</option>
+        for fence in fences { <option value={fence.id}>{fence.name}</option> }
+      </select>
+    </label>
+  </div>
+}
+
+// Shows what's typed under the fence, so that a slip of the finger is seen before it's saved.
+pub view StretchFields(fence: FenceStatus?, stretch: Stretch?) {
+  var from: Mark? = stretch?.start
+  var to: Mark? = stretch?.end
+
+  <div class="pair">
+    <Field
+      label="From km"
+      name="from"
+      inputmode="decimal"
+      list="marks"
+      value={edit @from}
+      required
+    />
+    <Field label="To km" name="to" inputmode="decimal" list="marks" value={edit @to} required/>
+  </div>
+  if fence is some(chosen) {
+    <KnownMarks fence={chosen}/>
+    <div class="preview">
+      <FenceDrawing fence={chosen}/>
+      if typed_stretch(chosen, @from, @to) is some(typed) {
+        <div class="lane"><Along extent={chosen.extent} part={typed} class="bar">""</Along></div>
+        <output>"{wording.distance(typed.length())} {wording.whereabouts(chosen, typed)}"</output>
+      }
+    </div>
+  }
+}
+
+fn typed_stretch(fence: FenceStatus, from: Mark?, to: Mark?) -> Stretch? {
+  typed = try Stretch.between(try from, try to)
+  if fence.extent.contains(typed) { typed } else { none }
+}
+
+// The suggestions for a field that says `list="marks"`.
+pub view KnownMarks(fence: FenceStatus) {
+  <datalist id="marks">
+    for i, landmark in fence.details.landmarks.sorted_by(it => it.at) key i {
+      <option value={km_text(landmark.at)}>{landmark.name}</option>
+    }
+  </datalist>
+}
