@@ -47,3 +47,15 @@
 }
 .pole { position: absolute; bottom: 0; height: 0.8rem; border-left: 1px solid var(--muted-foreground) }
 .pole.tall { height: 2.25rem }
+
+.brackets { position: relative; height: 1.35rem }
+.bracket, .swatch-bracket {
+  border: solid var(--primary-text); border-width: 0 2px 2px; border-radius: 0 0 6px 6px;
+  background: color-mix(in srgb, var(--primary-text) 10%, transparent);
+}
+.bracket {
+  position: absolute; inset-block: 0; overflow: hidden; color: var(--primary-text);
+  font-size: 0.75rem; font-weight: 600; line-height: 1.2rem; text-align: center; text-overflow: ellipsis; white-space: nowrap;
+}
+.bracket.mine { border-color: var(--primary); background: var(--primary); color: var(--primary-foreground) }
+.swatch-bracket { width: 1.25rem; height: 0.7rem }

@@ -1,8 +1,9 @@
 import tasks
-import server/scenarios { TestClient, wait }
+import test_tabs { css }
+import server/scenarios { TestClient, becomes_true, wait }
 import ../share/stretch { Km }
 import ./account { joined, signed_in }
-import ./helpers { add_fence, claim_stretch, expect_herd, patrol }
+import ./helpers { add_fence, claim_stretch, drawn, expect_herd, patrol }
 import ./main { play }
 import ./people { invited }
 import ./status
@@ -104,5 +105,76 @@ test "disabling a herder frees their claims on every fence, and nobody else's" {
     claim_stretch(leader, south, 10, 20)
     leader.send(Server.people.set_disabled(ann_id, true))
     expect claimed(leader, north).is_empty() and claimed(leader, south) == ["Leader km 10–20"]
+  })
+}
+
+// ## Through the page
+
+test "the list has every fence's stretches, longest unseen first, and the figures add up"
+    with test_tabs {
+  play(() => {
+    (leader, ann, bo) = (signed_in("admin"), joined("ann"), joined("bo"))
+    (north, south) = (add_fence(leader), add_fence(leader, "South", 10))
+    expect_herd(leader, south, on: 10)
+    patrol(ann, north, 0, 4, on: -1)
+    patrol(ann, north, 2, 9, on: -20)
+    patrol(bo, north, 9, 15, on: -200)
+    patrol(bo, south, 0, 3, on: -5)
+    patrol(bo, south, 3, 8, on: -40)
+    claim_stretch(bo, north, 3, 6.5)
+    claim_stretch(ann, north, 11, 12)
+
+    tab = ann.open_tab("/")
+    expect tab.texts(css(".stats dd"))[..3] == ["4 km", "3.5 km", "22.5 km"]
+    expect tab.count(css(".to-claim li")) == 6
+    tab.click("Show all 7 stretches")
+    expect tab.texts(css(".to-claim strong")) == [
+      "South, km 8–10", "North, km 15–20", "North, km 9–11", "North, km 12–15", "South, km 3–8",
+      "North, km 6.5–9", "South, km 0–3",
+    ]
+    expect tab.texts(css(".age")) == ["never", "never", "200 d", "200 d", "40 d", "20 d", "5 d"]
+    expect tab.texts(css(".to-claim small"))[5] == "2.5 km · Seen 20 days ago by ann"
+    expect tab.texts(css(".claims strong")) == ["North, km 11–12", "North, km 3–6.5"]
+    expect tab.texts(css(".claims small")) == ["You claimed it today", "bo claimed it today"]
+    expect drawn(tab, ".bracket")
+      == ["15+17.5 bracket km 3–6.5: Claimed by bo", "55+5 mine km 11–12: Claimed by ann"]
+    expect tab.is_visible("Release North, km 11–12")
+      and not tab.is_visible("Release North, km 3–6.5")
+  })
+}
+
+test "a herder claims a part, patrols some of that, and releases the rest" with test_tabs {
+  play(() => {
+    tab = joined("ann").open_tab("/fences/{add_fence(signed_in("admin"))}")
+    tab.click("Claim North, km 0–20")
+    tab.type("To km", "8")
+    tab.click("Claim it")
+    wait(1s)
+    tab.click("Log North, km 0–8")
+    tab.type("To km", "5")
+    tab.click("Save patrol")
+    wait(1s)
+    expect tab.texts(css(".stats dd"))[..3] == ["5 km", "3 km", "12 km"]
+    tab.click("Release North, km 5–8")
+    tab.click("Release")
+    expect tab.texts(css(".to-claim strong")) == ["North, km 5–20"]
+    expect tab.is_visible("Nobody has an open claim.")
+  })
+}
+
+test "of two herders who both see a stretch as free, the second is told, and takes the rest"
+    with test_tabs {
+  play(() => {
+    (north, bo) = (add_fence(signed_in("admin")), joined("bo"))
+    tab = joined("ann").open_tab("/")
+    tab.click("Claim North, km 0–20")
+    claim_stretch(bo, north, 0, 12)
+    expect becomes_true(5s, () => tab.count(css("dialog .bracket")) == 1)
+    tab.click("Claim it")
+    expect tab.is_visible("bo has already claimed km 0–12.")
+    tab.type("From km", "12")
+    tab.click("Claim it")
+    expect claimed(bo, north) == ["bo km 0–12", "ann km 12–20"]
+    expect tab.is_visible("Every stretch has been seen recently enough, or is claimed.")
   })
 }

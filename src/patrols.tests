@@ -86,7 +86,8 @@ test "a herder picks the fence, is told of a wrong day, and keeps what they type
     tab.type("Day of the patrol", "2027-02-27")
     tab.click("Save patrol")
     expect tab.is_visible("Patrol logged.")
-    expect tab.texts(css(".progress")) == ["0 km of 20 km ready", "8.5 km of 20 km ready"]
+    expect tab.texts(css(".progress"))
+      == ["0 km of 20 km seen in time", "8.5 km of 20 km seen in time"]
   })
 }
 

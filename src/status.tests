@@ -76,7 +76,7 @@ test "the drawing shows each piece in its place and its color" with test_tabs {
     patrol(ann, north, 11, 28, on: -100)
 
     tab = ann.open_tab("/")
-    expect tab.texts(css(".progress")) == ["5 km of 20 km ready"]
+    expect tab.texts(css(".progress")) == ["5 km of 20 km seen in time"]
     tab.click("North")
     expect tab.is_visible("Herd expected in 10 days, Mar 11 · Patrols count from Feb 25")
     expect drawn(tab, ".piece") == [

@@ -4,10 +4,14 @@ import icons { Icon }
 import router
 import ../../share/stretch { Stretch }
 import ../../src/status { FenceStatus }
+import ./claim_dialog { ClaimDialog }
 import ./patrol_dialog { PatrolDialog }
+import ./place_fields
 
 // With no fence's id, the person picks one.
-pub type Errand = log_patrol(fence_id: Text?, stretch: Stretch?)
+pub type Errand =
+  | log_patrol(fence_id: Text?, stretch: Stretch?)
+  | claim(fence_id: Text, stretch: Stretch?)
 
 var current: Errand? = none
 
@@ -25,6 +29,9 @@ pub view ErrandDialog(fences: List<FenceStatus>) {
   errand = @current else return
 
   match errand {
+    :claim(fence_id, stretch) => if place_fields.find(fences, fence_id) is some(fence) {
+      <ClaimDialog fence={fence} stretch={stretch} on.close={close()}/>
+    }
     :log_patrol(fence_id, stretch) => <PatrolDialog
       fences={fences}
       fence_id={fence_id}

@@ -1,5 +1,4 @@
 // A fence drawn from end to end, with each piece in the color of its last inspection.
-import time { days_between }
 import ../../share/stretch { km_text, Stretch }
 import ../../src/plan { Freshness }
 import ../../src/status { FenceStatus, Piece }
@@ -19,6 +18,25 @@ pub view FenceDrawing(fence: FenceStatus, shows_landmarks: Bool = false) {
         <span style.left="{scale.position(fence.extent, mark)}%">{km_text(mark)}</span>
       }
     </div>
+    if not fence.claims.is_empty() { <ClaimBrackets fence={fence}/> }
+  </div>
+}
+
+view ClaimBrackets(fence: FenceStatus) {
+  <div class="brackets">
+    for held in fence.claims key (held.herder_id, held.stretch.start) {
+      description = "{held.stretch.label()}: Claimed by {held.herder}"
+      <Along
+        extent={fence.extent}
+        part={held.stretch}
+        class={if held.is_mine { "bracket mine" } else { "bracket" }}
+        role="img"
+        aria-label={description}
+        data-tip={description}
+      >
+        if held.is_mine { "You" } else { "{held.herder}" }
+      </Along>
+    }
   </div>
 }
 
@@ -44,12 +62,7 @@ view DrawnPiece(fence: FenceStatus, piece: Piece) {
     aria-label={@description}
     data-tip={@description}
   >
-    <b>
-      match piece.last_seen {
-        some(day) => if day == fence.today { "today" } else { "{days_between(day, fence.today)} d" }
-        none => "never"
-      }
-    </b>
+    <b>{wording.age(piece, fence.today)}</b>
   </Along>
 }
 
@@ -91,5 +104,6 @@ pub view Legend() {
     for freshness in Freshness.all key freshness {
       <li><span class="swatch seen-{freshness.name}"></span>{meaning(freshness)}</li>
     }
+    <li><span class="swatch-bracket"></span>"Claimed"</li>
   </ul>
 }

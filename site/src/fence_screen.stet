@@ -3,10 +3,12 @@ import icons { Icon }
 import ../../src/account
 import ../../src/patrols { LoggedPatrol }
 import ../../src/status { FenceStatus }
+import ./claim_lists { Claims, ToClaim }
 import ./errands
 import ./fence_dialogs { EditFenceDialog, PlanDialog }
 import ./fence_drawing { Along, FenceDrawing, Legend }
 import ./layout { Shell }
+import ./totals { Totals }
 import ./wording
 
 view FenceScreen(id: Text) at "/fences/{id}" in Shell {
@@ -21,8 +23,12 @@ view FenceScreen(id: Text) at "/fences/{id}" in Shell {
       <p>"{wording.herd_arrival(@fence)} · {wording.what_counts(@fence)}"</p>
     </hgroup>
     if @me.is_leader { <LeaderButtons fence={@fence}/> }
+    <button on.click={errands.start(:claim(id, none))}>
+      <Icon name={icons.flag}/>"Claim a stretch"
+    </button>
     <errands.LogPatrolButton fence_id={id}/>
   </header>
+  <Totals fences={[@fence]}/>
   <div class="card fence-card large">
     <FenceDrawing shows_landmarks={true} fence={@fence}/>
     <Legend/>
@@ -32,6 +38,7 @@ view FenceScreen(id: Text) at "/fences/{id}" in Shell {
       for trip in @trips { <TripLane fence={@fence} trip={trip}/> }
     </ul>
   </div>
+  <div class="columns"><ToClaim fences={[@fence]}/><Claims fences={[@fence]}/></div>
 }
 
 view LeaderButtons(fence: FenceStatus) {

@@ -3,10 +3,12 @@ import icons { Icon }
 import locale
 import ../../src/account
 import ../../src/status { FenceStatus }
+import ./claim_lists { Claims, ToClaim }
 import ./errands
 import ./fence_dialogs { NewFenceDialog }
 import ./fence_drawing { FenceDrawing, Legend }
 import ./layout { Shell }
+import ./totals { Totals }
 import ./wording
 
 view OverviewScreen() at "/" in Shell {
@@ -32,10 +34,12 @@ view OverviewScreen() at "/" in Shell {
       "There are no fences yet. A leader adds each one, with its first and last kilometer mark."
     </p>
   } else {
+    <Totals fences={@fences}/>
     <div class="stack">
       for fence in @fences { <FenceCard fence={fence}/> }
       <Legend/>
     </div>
+    <div class="columns"><ToClaim fences={@fences}/><Claims fences={@fences}/></div>
   }
 }
 
@@ -48,7 +52,7 @@ view FenceCard(fence: FenceStatus) {
       </hgroup>
       <p class="progress">
         <strong>{wording.distance(fence.ready)}</strong>
-        " of {wording.distance(fence.extent.length())} ready"
+        " of {wording.distance(fence.extent.length())} seen in time"
       </p>
     </header>
     <FenceDrawing fence={fence}/>

@@ -48,7 +48,7 @@ pub view StretchFields(fence: FenceStatus?, stretch: Stretch?) {
       <FenceDrawing fence={chosen}/>
       if typed_stretch(chosen, @from, @to) is some(typed) {
         <div class="lane"><Along extent={chosen.extent} part={typed} class="bar">""</Along></div>
-        <output>"{wording.distance(typed.length())} {wording.whereabouts(chosen, typed)}"</output>
+        <output>{wording.extent_of(chosen, typed)}</output>
       }
     </div>
   }

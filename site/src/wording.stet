@@ -26,6 +26,16 @@ pub fn last_seen(piece: Piece, today: Date) -> Text {
   "Seen {relative_day(day, today)} by {locale.list(piece.seen_by)}"
 }
 
+pub fn age(piece: Piece, today: Date) -> Text {
+  day = piece.last_seen else return "never"
+  if day == today { "today" } else { "{days_between(day, today)} d" }
+}
+
+// As in "4.5 km by River gate".
+pub fn extent_of(fence: FenceStatus, stretch: Stretch) -> Text {
+  "{distance(stretch.length())} {whereabouts(fence, stretch)}".trim()
+}
+
 // Names the landmarks on a stretch, or else the nearest one. It's blank if the fence has none.
 pub fn whereabouts(fence: FenceStatus, stretch: Stretch) -> Text {
   landmarks = fence.details.landmarks.sorted_by(it => it.at)

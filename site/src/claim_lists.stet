@@ -1,0 +1,118 @@
+// The stretches that still need someone, and those that have someone.
+import widgets/dialog
+import ../../src/status { FenceStatus, OpenClaim, Piece }
+import ./errands
+import ./wording
+import ../../src/claims
+
+const rows_at_first = 6
+
+// Puts first what has waited longest. Ties keep the fences' order, which is the herd's.
+fn longest_unseen_first(fences: [FenceStatus]) -> List<(Int, Piece)> {
+  var due = List<(Int, Piece)>()
+  for i, fence in fences {
+    for piece in fence.to_claim { due.push((i, piece)) }
+  }
+
+  due.sorted_by(((_, piece)) => piece.last_seen?.day_number() else Int.min_value())
+}
+
+pub view ToClaim(fences: List<FenceStatus>) {
+  live due = longest_unseen_first(fences)
+  var shows_all = false
+
+  <section class="to-claim">
+    <hgroup><h2>"Stretches to claim"</h2><p>"Longest unseen first"</p></hgroup>
+    if @due.is_empty() {
+      <p class="empty">"Every stretch has been seen recently enough, or is claimed."</p>
+    }
+    <ul class="list" tabindex="-1">
+      for rank, (i, piece) in @due
+          if @shows_all or rank < rows_at_first
+          key (fences[i].id, piece.stretch.start) {
+        <DueRow fence={fences[i]} piece={piece}/>
+      }
+    </ul>
+    if @due.size > rows_at_first and not @shows_all {
+      <button class="ghost" on.click={@shows_all = true}>"Show all {@due.size} stretches"</button>
+    }
+  </section>
+}
+
+view DueRow(fence: FenceStatus, piece: Piece) {
+  live place = "{fence.name}, {piece.stretch.label()}"
+
+  <li>
+    <span class="age seen-{piece.freshness.name}" aria-hidden="true">
+      {wording.age(piece, fence.today)}
+    </span>
+    <div>
+      <strong>{@place}</strong>
+      <small>
+        "{wording.extent_of(fence, piece.stretch)} · {wording.last_seen(piece, fence.today)}"
+      </small>
+    </div>
+    <button aria-label="Claim {@place}" on.click={errands.start(:claim(fence.id, piece.stretch))}>
+      "Claim"
+    </button>
+  </li>
+}
+
+// A herder's own claims come first.
+pub view Claims(fences: List<FenceStatus>) {
+  <section class="claims">
+    <hgroup><h2>"Open claims"</h2><p>"A claim ends when its herder logs the patrol"</p></hgroup>
+    if fences.all(fence => fence.claims.is_empty()) {
+      <p class="empty">"Nobody has an open claim."</p>
+    }
+    <ul class="list" tabindex="-1">
+      for is_mine in [true, false] key is_mine {
+        for fence in fences {
+          for held in fence.claims
+              if held.is_mine == is_mine
+              key (held.herder_id, held.stretch.start) {
+            <ClaimRow fence={fence} held={held}/>
+          }
+        }
+      }
+    </ul>
+  </section>
+}
+
+view ClaimRow(fence: FenceStatus, held: OpenClaim) {
+  live place = "{fence.name}, {held.stretch.label()}"
+
+  fn release() {
+    (fence_id, herder_id, stretch) = (copy fence.id, copy held.herder_id, held.stretch)
+    detail = "Anyone can then claim it."
+    if await dialog.confirm("Release {@place}?", detail, accept: "Release", decline: "Keep it") {
+      await Server.claims.release(fence_id, herder_id, stretch)
+    }
+  }
+
+  <li>
+    <div>
+      <strong>{@place}</strong>
+      <small>
+        if held.is_mine { "You" } else { "{held.herder}" }
+        " claimed it {wording.relative_day(held.since, fence.today)}"
+        if held.is_seen {
+          <span class="success">" · Already seen recently enough"</span>
+        }
+      </small>
+    </div>
+    if held.may_release {
+      <button class="ghost" aria-label="Release {@place}" on.click={await release()}>
+        "Release"
+      </button>
+    }
+    if held.is_mine {
+      <button
+        aria-label="Log {@place}"
+        on.click={errands.start(:log_patrol(fence.id, held.stretch))}
+      >
+        "Log it"
+      </button>
+    }
+  </li>
+}
