@@ -6,7 +6,7 @@ import calls
 import server/backend { Tx, User }
 import ./claim_book { ClaimBook }
 import ./roles
-import ./state { Fence, Patrol, Profile, State }
+import ./state { Break, Fence, Patrol, Profile, State }
 
 // Someone who is signed in.
 pub type Caller { pub readonly id: Text, pub readonly is_leader: Bool }
@@ -62,4 +62,40 @@ pub fn claims_to_release(db: State, caller: Caller, fence_id: Str, herder_id: St
   }
 
   claims_on(db, caller, fence_id)
+}
+
+// ## Breaks
+
+pub fn breaks(db: State, _caller: Caller) -> List<(Text, Break)> { db.breaks.all().to_list() }
+
+pub fn breaks_on(db: State, _caller: Caller, fence_id: Str) -> List<(Text, Break)> {
+  db.breaks.all_with_key(it => it.fence, fence_id).to_list()
+}
+
+pub type BreakAction = correct | repair | reopen
+
+// Returns why the caller may not do this, or none if they may. The lists ask this too, so the page
+// offers only what the server would allow.
+pub fn break_refusal(caller: Caller, saved: Break, action: BreakAction) -> Str? {
+  author_id = saved.repair?.herder_id else saved.reporter_id
+  break_rules(
+    action,
+    is_repaired: saved.repair is not none,
+    may_change: caller.may_change(author_id),
+  )
+}
+
+// The first row that matches wins.
+table break_rules(action: BreakAction, is_repaired: Bool, may_change: Bool) -> Str? {
+  :correct or :repair | true  | _     => "That break has already been marked repaired."
+  :reopen             | false | _     => "That break is already open."
+  :correct            | _     | false => "Only the herder who reported a break, or a leader, can correct it."
+  :reopen             | _     | false => "Only the herder who marked a repair, or a leader, can take it back."
+  _                   | _     | _     => none
+}
+
+pub fn break_for(db: State, caller: Caller, id: Str, action: BreakAction) -> Break {
+  saved = db.breaks.get(id) else fail calls.not_found("There's no such break.")
+  if break_refusal(caller, saved, action) is some(reason) { fail calls.forbidden(reason) }
+  saved
 }

@@ -1,16 +1,19 @@
+import calls { Edit, Seen }
 import server/access_test { Customer }
-import server/scenarios { anonymous }
+import server/scenarios { TestClient, anonymous }
 import server/two_worlds
+import ../share/stretch { Km }
 import ./account { joined, signed_in }
-import ./helpers { add_fence, claim_stretch, patrol }
+import ./helpers { add_fence, claim_stretch, mark_repaired, patrol, report_break }
 import ./main { play }
 import ./people { invited }
+import ./state { Damage }
 import ./status
 import ./claims
+import ./breaks
 
-// This fails if a user can see or change what's another's, or use what's only for staff. It finds
-// each export by itself, so keep it when you replace the example. If the app is meant to share
-// something, list that here.
+// This fails if a herder can change what's another's, or use what's only for leaders. It finds each
+// export by itself. What the group is meant to share is listed here.
 test "each route keeps users apart" with scenarios {
   set_time_limit(5m)
   access_test.run(play, set_up_users, [
@@ -19,14 +22,16 @@ test "each route keeps users apart" with scenarios {
     :shared("/_calls/patrols/latest_on"),
     :shared("/_calls/patrols/list"),
     :shared("/_calls/patrols/log"),
+    :shared("/_calls/breaks/report"),
+    :shared("/_calls/breaks/repair"),
+    :shared("/_calls/breaks/repaired"),
     :shared("/_calls/claims/add"),
     :shared("/_calls/status/*"),
   ])
 }
 
 // The test above lets a `:shared` route send anything. This one plays a scene twice, changing only
-// a secret, and fails if any route then sends an outsider something different. Copy it for each
-// thing that your app hides, such as a private title or a bid.
+// a secret, and fails if any route then sends an outsider something different.
 test "only a leader can tell what a herder's email address is" with scenarios {
   set_time_limit(5m)
   two_worlds.run(play, worlds => {
@@ -37,6 +42,7 @@ test "only a leader can tell what a herder's email address is" with scenarios {
       () => admin.post_call(Server.people.invite("Ann", "", "ann@example.com", :herder)),
       () => admin.post_call(Server.people.invite("Ann", "", "amy@example.com", :herder)),
     )
+    claim_and_release(bo, add_fence(admin))
   })
 }
 
@@ -46,12 +52,7 @@ fn set_up_users(name: Str) -> Customer {
   (user, signed_out, admin) = (joined(name), joined("old-{name}"), signed_in("admin"))
   expect signed_out.post("/_calls/sign_out", "").status() == 204
   (leaver, leaver_id) = invited("left-{name}", :leader)
-  fence_id = add_fence(admin, "{name}'s fence")
-  patrol(user, fence_id, 0, 5, on: -1)
-  claim_stretch(user, fence_id, 5, 10)
-  held = copy user.send(Server.status.one(fence_id)).claims[0]
-  user.send(Server.claims.release(fence_id, held.herder_id, held.stretch))
-  claim_stretch(user, fence_id, 5, 10)
+  fill_log(user, add_fence(admin, "{name}'s fence"))
   Customer {
     people: [user],
     staff: [copy admin],  // They may see every user's data.
@@ -59,4 +60,29 @@ fn set_up_users(name: Str) -> Customer {
     refused: [(signed_out, "/_calls/account/me")],
     leavers: [(leaver, admin.new_call(Server.people.set_disabled(leaver_id, true)))],
   }
+}
+
+// Leaves a record of each kind, and shows the test the calls that it can't make up by itself.
+fn fill_log(herder: TestClient, fence_id: Str) {
+  patrol(herder, fence_id, 0, 5, on: -1)
+  claim_and_release(herder, fence_id)
+  claim_stretch(herder, fence_id, 5, 10)
+
+  found = report_break(herder, fence_id, 3, on: -1)
+  _ = herder.send(Server.breaks.correct(found.id, Edit.of(found.damage, Damage {
+    ..found.damage,
+    at: 2,
+  })))
+
+  for at in [Km.units(40), Km.units(50)] {
+    mark_repaired(herder, report_break(herder, fence_id, at, on: -1), on: 0)
+  }
+
+  herder.send(Server.breaks.reopen(Seen.of(herder.send(Server.breaks.repaired())[0].facts)))
+}
+
+fn claim_and_release(herder: TestClient, fence_id: Str) {
+  claim_stretch(herder, fence_id, 5, 10)
+  held = copy herder.send(Server.status.one(fence_id)).claims[0]
+  herder.send(Server.claims.release(fence_id, held.herder_id, held.stretch))
 }

@@ -1,5 +1,5 @@
 // What the scenes share. A scene starts on 1 March 2027.
-import calls { Edit }
+import calls { Edit, Seen }
 import test_tabs { BrowserTab, css }
 import time { Date }
 import server/scenarios { TestClient }
@@ -7,7 +7,9 @@ import ../share/stretch { Mark }
 import ./fences { FenceDetails }
 import ./patrols { PatrolReport }
 import ./plan { MaxAge, Plan }
+import ./state { Damage, Severity }
 import ./status
+import ./breaks { BreakFacts }
 import ./claims
 
 // Counts from the day that a scene starts on, so -1 is 28 February.
@@ -45,4 +47,21 @@ pub fn drawn(tab: BrowserTab, selector: Str) -> List<Text> {
 
 pub fn claim_stretch(herder: TestClient, fence_id: Str, from: Mark, to: Mark) {
   herder.send(Server.claims.add(fence_id, from, to))
+}
+
+pub fn report_break(
+  herder: TestClient,
+  fence_id: Str,
+  at: Mark,
+  on: Int,
+  severity: Severity = :gap,
+  note: Str = "",
+) -> BreakFacts {
+  herder.send(Server.breaks.report(fence_id, Damage { at, severity, day: day(on), note }))
+  open = herder.send(Server.status.one(fence_id)).open_breaks
+  copy (open.last() else panic("it has just been reported")).facts
+}
+
+pub fn mark_repaired(herder: TestClient, found: BreakFacts, on: Int, note: Str = "") {
+  herder.send(Server.breaks.repair(Seen.of(found), day(on), note))
 }

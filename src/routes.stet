@@ -3,6 +3,7 @@ import server/backend
 import server/http
 import ./account
 import ./account_mail
+import ./breaks
 import ./claims
 import ./fences
 import ./patrols
@@ -21,6 +22,7 @@ pub fn config() -> http.Config {
 // A file's add_routes serves its queries and mutations.
 pub fn add(edit router: backend.Router) {
   account.add_routes(edit router)
+  breaks.add_routes(edit router)
   claims.add_routes(edit router)
   fences.add_routes(edit router)
   patrols.add_routes(edit router)

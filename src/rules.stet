@@ -37,6 +37,14 @@ pub fn claims_lie_on_fences(before: State, after: State) -> Bool {
   })
 }
 
+pub fn breaks_lie_on_fences(before: State, after: State) -> Bool {
+  after.breaks.all_new_values(
+    before.breaks,
+    saved => (saved.fence_id, saved.damage.at),
+    ((fence_id, at)) => after.fences.get(fence_id) is some(fence) and fence.extent.has_mark(at),
+  )
+}
+
 pub fn fences_hold_their_records(before: State, after: State) -> Bool {
   after.fences.all_changes(before.fences, (id, old_fence, new_fence) => {
     was = old_fence else return true
@@ -58,11 +66,6 @@ pub fn only_changes_own_patrols(before: State, after: State, user_id: Str) -> Bo
   after.patrols.all_old_rows(before.patrols, patrol => patrol.herder_id == user_id)
 }
 
-pub fn new_days_have_come(before: State, after: State, now: Moment) -> Bool {
-  today = calendar.today(now)
-  after.patrols.all_new_values(before.patrols, patrol => patrol.day, day => day <= today)
-}
-
 // ## Claims
 
 pub fn claims_in_own_name(before: State, after: State, user_id: Str) -> Bool {
@@ -80,4 +83,49 @@ pub fn only_changes_own_claims(before: State, after: State, user_id: Str) -> Boo
 // Whether `book` has every claim in `source` that isn't the user's.
 fn has_others_claims(book: ClaimBook, source: ClaimBook, user_id: Str) -> Bool {
   source.open.all(held => held.herder_id == user_id or book.open.has(held))
+}
+
+// ## Breaks
+
+pub fn breaks_stay(before: State, after: State) -> Bool {
+  after.breaks.all_changes(before.breaks, (_, old_break, new_break) => {
+    was = old_break else return true
+    new_break is some(saved) and saved.fence_id == was.fence_id
+  })
+}
+
+pub fn patrols_leave_breaks_alone(before: State, after: State) -> Bool {
+  after.patrols.all_changes(before.patrols, (_, _, _) => false)
+    or after.breaks.all_old_rows(before.breaks, _ => false)
+}
+
+pub fn breaks_in_own_name(before: State, after: State, user_id: Str) -> Bool {
+  after.breaks.all_new_values(before.breaks, saved => saved.reporter_id, id => id == user_id)
+    and after.breaks.all_new_values(
+      before.breaks,
+      saved => saved.repair,
+      repair => repair is none or repair?.herder_id == user_id,
+    )
+}
+
+// Anyone may add a repair. A report is its reporter's to change, and a repair its repairer's.
+pub fn only_changes_own_breaks(before: State, after: State, user_id: Str) -> Bool {
+  after.breaks.all_changes(before.breaks, (_, old_break, new_break) => {
+    (some(was), some(saved)) = (old_break, new_break) else return true
+    (saved.damage == was.damage or was.reporter_id == user_id)
+      and (saved.repair == was.repair or was.repair is none or was.repair?.herder_id == user_id)
+  })
+}
+
+// ## Days
+
+pub fn new_days_have_come(before: State, after: State, now: Moment) -> Bool {
+  today = calendar.today(now)
+  after.patrols.all_new_values(before.patrols, patrol => patrol.day, day => day <= today)
+    and after.breaks.all_new_values(before.breaks, saved => saved.damage.day, day => day <= today)
+    and after.breaks.all_new_values(
+      before.breaks,
+      saved => saved.repair?.day,
+      day => (day else today) <= today,
+    )
 }

@@ -52,6 +52,22 @@ pub PatrolIndexes is store.Indexes<Text, Patrol> {
   fn add_keys(edit self, _id: Text, patrol: Patrol) { @fence.add(patrol.fence_id) }
 }
 
+// Animals can get through a gap. A weak place still holds them.
+pub type Severity = gap | weak
+
+// `day` is when it was found.
+pub data Damage { at: Mark, severity: Severity, day: Date, note: Note = "" }
+pub data Repair { day: Date, herder_id: Text, note: Note }
+
+pub data Break { fence_id: Text, damage: Damage, reporter_id: Text, repair: Repair? = none }
+  where (repair?.day else damage.day) >= damage.day
+
+pub data BreakIndexes { fence: store.Index<Text> }
+
+pub BreakIndexes is store.Indexes<Text, Break> {
+  fn add_keys(edit self, _id: Text, saved: Break) { @fence.add(saved.fence_id) }
+}
+
 // Everyone in the group may see all of these rows.
 pub type State {
   // By user id. Show these to others, and not email addresses.
@@ -59,18 +75,24 @@ pub type State {
   pub fences: store.Table<Text, Fence> = store.Table(),  // by id
   pub patrols: store.Table<Text, Patrol, store.InMemory, PatrolIndexes> = store.Table(),  // by id
   pub claims: store.Table<Text, ClaimBook> = store.Table(),  // by fence id
+  pub breaks: store.Table<Text, Break, store.InMemory, BreakIndexes> = store.Table(),  // by id
 }
 
 pub State is store.Tables
 
 pub fn State.has_records(self, fence_id: Str) -> Bool {
   @patrols.count_by(it => it.fence, fence_id) > 0
+    or @breaks.count_by(it => it.fence, fence_id) > 0
     or (@claims.get(fence_id) is some(book) and not book.open.is_empty())
 }
 
 // Whether all that's recorded for a fence lies within `extent`.
 pub fn State.records_fit(self, fence_id: Str, extent: Stretch) -> Bool {
   @patrols.all_with_key(it => it.fence, fence_id).values().all(it => extent.contains(it.stretch))
+    and @breaks
+      .all_with_key(it => it.fence, fence_id)
+      .values()
+      .all(it => extent.has_mark(it.damage.at))
     and (@claims.get(fence_id) else ClaimBook {}).open.all(it => extent.contains(it.stretch))
 }
 
@@ -95,7 +117,7 @@ pub State is saved_state.Stored {
   // saved. `proved require` also has the prover show that no mutation can break the rule above it.
   fn rules(before: State, after: State, edit tx: saved_state.Tx) {
     // A new table won't compile until it's listed here, so give it its rules then.
-    State { profiles: _, fences: _, patrols: _, claims: _ } = after
+    State { profiles: _, fences: _, patrols: _, claims: _, breaks: _ } = after
     (user_id, is_leader) = (copy tx.user_id, roles.is_leader(tx.role))
 
     tx.guard_rule(
@@ -112,7 +134,8 @@ pub State is saved_state.Stored {
     kept_names = tx.keeps_rule(
       "nobody acts in someone else's name",
       rules.patrols_in_own_name(before, after, user_id)
-        and rules.claims_in_own_name(before, after, user_id),
+        and rules.claims_in_own_name(before, after, user_id)
+        and rules.breaks_in_own_name(before, after, user_id),
     )
     proved require kept_names
 
@@ -120,9 +143,16 @@ pub State is saved_state.Stored {
       "only its author or a leader takes something back",
       is_leader
         or (rules.only_changes_own_patrols(before, after, user_id)
-          and rules.only_changes_own_claims(before, after, user_id)),
+          and rules.only_changes_own_claims(before, after, user_id)
+          and rules.only_changes_own_breaks(before, after, user_id)),
     )
     proved require kept_authors
+
+    kept_breaks = tx.keeps_rule(
+      "a break is never deleted, and a patrol never changes one",
+      rules.breaks_stay(before, after) and rules.patrols_leave_breaks_alone(before, after),
+    )
+    proved require kept_breaks
 
     kept_days = tx.keeps_rule(
       "nothing is dated in the future",
@@ -137,6 +167,7 @@ pub State is saved_state.Stored {
       "every record lies on its fence",
       rules.patrols_lie_on_fences(before, after)
         and rules.claims_lie_on_fences(before, after)
+        and rules.breaks_lie_on_fences(before, after)
         and rules.fences_hold_their_records(before, after),
     )
     proved require kept_places

@@ -1,5 +1,6 @@
 // These tests break each rule on purpose. The mutations never do, so nothing else would notice if a
 // rule were weakened or removed.
+import ../share/stretch { Km }
 import ./claim_book { Claim }
 import ./helpers { day }
 
@@ -11,6 +12,20 @@ const anns_patrol = Patrol {
   day: day(-2),
   herder_id: "ann",
   note: "",
+}
+
+const open_break = Break {
+  fence_id: "north",
+  damage: Damage { at: 12, severity: :gap, day: day(-2) },
+  reporter_id: "ann",
+}
+
+fn repaired_by(herder_id: Str, on: Int = 0) -> Break {
+  Break { ..open_break, repair: Repair { day: day(on), herder_id, note: "" } }
+}
+
+fn found_at(at: Mark, on: Int = -2) -> Break {
+  Break { ..open_break, damage: Damage { at, severity: :gap, day: day(on) } }
 }
 
 fn claim_by(herder_id: Str, start: Mark, end: Mark) -> Claim {
@@ -27,13 +42,14 @@ fn sample_state() -> State {
   sample.fences.insert("north", north)
   sample.patrols.insert("1", anns_patrol)
   sample.claims.insert("north", ClaimBook { open: [claim_by("ann", 5, 10)] })
+  sample.breaks.insert("open", open_break)
+  sample.breaks.insert("mended", repaired_by("bo"))
   sample
 }
 
 // Returns whether the rules let `user_id` make this edit. Only "leader" is a leader.
-fn is_allowed(user_id: Str, make_edit: fn(edit State)) -> Bool {
+fn is_allowed(user_id: Str, before: State = sample_state(), make_edit: fn(edit State)) -> Bool {
   role = if user_id == "leader" { Role.leader } else { Role.herder }
-  before = sample_state()
   var after = copy before, tx = saved_state.fake_tx(user_id, day(0).start_of_day(), role.rank())
   make_edit(edit after)
   saved_state.run_rules(before, after, edit tx)
@@ -74,12 +90,15 @@ test "a patrol lies on its fence" {
 }
 
 test "a fence isn't shortened or removed from under its records" {
-  shorter = Fence {
-    ..north,
-    extent: each(Stretch { start: 0, end: 9.9 }, Stretch { start: 0.1, end: 20 }),
-  }
-
-  expect not is_allowed("leader", db => db.fences.put("north", shorter))
+  // Each of these cuts off just one record: the patrol, the breaks, and then a claim.
+  (extent, claim_end) = each(
+    (Stretch { start: 0.1, end: 20 }, 14),
+    (Stretch { start: 0, end: 11.9 }, 11),
+    (Stretch { start: 0, end: 13.9 }, 14),
+  )
+  var before = sample_state()
+  add_claim(edit before, claim_by("bo", 10, Km.units(claim_end * 10)))
+  expect not is_allowed("leader", before, db => db.fences.put("north", Fence { ..north, extent }))
   expect not is_allowed("leader", db => db.fences.remove("north"))
 }
 
@@ -92,4 +111,31 @@ test "a claim is in its maker's name, and lies on its fence" {
 test "only its herder or a leader releases a claim" {
   expect is_allowed(each("ann", "leader"), db => db.claims.remove("north"))
   expect not is_allowed("bo", db => db.claims.remove("north"))
+}
+
+test "a break is never deleted, and a patrol never clears one" {
+  expect not is_allowed(each("ann", "leader"), db => db.breaks.remove("open"))
+  expect is_allowed("ann", db => db.breaks.put("open", repaired_by("ann")))
+  expect not is_allowed("ann", db => {
+    db.patrols.put("2", anns_patrol)
+    db.breaks.put("open", repaired_by("ann"))
+  })
+}
+
+test "nobody reports or repairs in someone else's name" {
+  expect is_allowed("ann", db => db.breaks.put("new", open_break))
+  expect not is_allowed(each("bo", "leader"), db => db.breaks.put("new", open_break))
+  expect not is_allowed(each("ann", "leader"), db => db.breaks.put("open", repaired_by("bo")))
+}
+
+test "only its author or a leader changes a report or a repair" {
+  expect is_allowed(each("ann", "leader"), db => db.breaks.put("open", found_at(13)))
+  expect not is_allowed("bo", db => db.breaks.put("open", found_at(13)))
+  expect is_allowed(each("bo", "leader"), db => db.breaks.put("mended", open_break))
+  expect not is_allowed("ann", db => db.breaks.put("mended", each(open_break, repaired_by("ann"))))
+}
+
+test "a break lies on its fence, and neither it nor its repair is in the future" {
+  wrong = each(found_at(20.1), found_at(5, on: 1), repaired_by("ann", on: 1))
+  expect not is_allowed("ann", db => db.breaks.put("open", wrong))
 }

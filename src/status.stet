@@ -3,6 +3,7 @@ import time { Date }
 import server/backend { Now, User }
 import ../share/stretch { Km, Stretch }
 import ./access { Caller }
+import ./breaks { ListedBreak }
 import ./calendar
 import ./claim_book { Claim }
 import ./coverage { Run, Trip }
@@ -36,6 +37,7 @@ pub data FenceStatus {
   ready: Km,
   to_claim: List<Piece>,
   claims: List<OpenClaim>,
+  open_breaks: List<ListedBreak>,
 }
 
 // Gives the fences in the order that the herd will reach them, and then the rest by name.
@@ -77,6 +79,7 @@ fn status_of(db: State, caller: Caller, id: Str, fence: Fence, today: Date) -> F
     ready: pieces.filter(piece => piece.freshness is :ready).sum(piece => piece.stretch.length()),
     to_claim: unclaimed.map(run => piece_of(db, caller, patrols, run, fence.plan, today)),
     claims: claims.map(held => open_claim(db, caller, held, pieces)),
+    open_breaks: breaks.open_on(db, caller, id),
     pieces,
   }
 }

@@ -10,6 +10,7 @@ import ./wording
 
 pub view ClaimDialog(fence: FenceStatus, stretch: Stretch?, on.close) {
   <Dialog aria-label="New claim" on.close={on.close()}>
+    // allow(unchecked-edit): This adds a claim, and the marks are only suggested.
     <form
       on.submit={
         await Server.claims.add(fence.id, form)
@@ -21,7 +22,7 @@ pub view ClaimDialog(fence: FenceStatus, stretch: Stretch?, on.close) {
         <h2>"Claim a stretch of {fence.name}"</h2>
         <p>"{wording.herd_arrival(fence)} · {wording.what_counts(fence)}"</p>
       </hgroup>
-      <StretchFields fence={fence} stretch={stretch}/>
+      <StretchFields fence={copy fence} stretch={stretch}/>
       <DialogButtons accept="Claim it" on.cancel={on.close()}/>
     </form>
   </Dialog>

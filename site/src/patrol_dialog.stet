@@ -12,6 +12,7 @@ pub view PatrolDialog(fences: List<FenceStatus>, fence_id: Text?, stretch: Stret
   live today = fences.first()?.today
 
   <Dialog aria-label="New patrol" on.close={on.close()}>
+    // allow(unchecked-edit): This adds a patrol, and the marks and the day are only suggested.
     <form
       on.submit={
         announce(await Server.patrols.log(form))

@@ -1,0 +1,101 @@
+// Breaks and their repairs. Nothing here looks at patrols, and nothing deletes a break.
+import calls { Edit, Seen }
+import time { Date }
+import server/backend { Tx, User }
+import ./access { Caller }
+import ./calendar
+import ./state { Break, Damage, Note, Repair, State }
+
+pub data ShownRepair { day: Date, herder: Text, note: Text }
+
+// What someone goes by when they mark a break repaired, or take that back.
+pub data BreakFacts { key id: Text, damage: Damage, repair: ShownRepair? }
+
+pub data ListedBreak {
+  facts: BreakFacts,
+  fence_id: Text,
+  reporter: Text,
+  may_correct: Bool,
+  may_reopen: Bool,
+}
+
+fn facts_of(db: State, caller: Caller, id: Str, saved: Break) -> BreakFacts {
+  repair = saved.repair.map(done => ShownRepair {
+    day: done.day,
+    herder: access.profile(db, caller, done.herder_id).name,
+    note: done.note,
+  })
+
+  BreakFacts { id, damage: saved.damage, repair }
+}
+
+fn listed(db: State, caller: Caller, id: Str, saved: Break) -> ListedBreak {
+  ListedBreak {
+    facts: facts_of(db, caller, id, saved),
+    fence_id: saved.fence_id,
+    reporter: access.profile(db, caller, saved.reporter_id).name,
+    may_correct: access.break_refusal(caller, saved, :correct) is none,
+    may_reopen: access.break_refusal(caller, saved, :reopen) is none,
+  }
+}
+
+pub fn open_on(db: State, caller: Caller, fence_id: Str) -> List<ListedBreak> {
+  access.breaks_on(db, caller, fence_id)
+    .filter(((_, saved)) => saved.repair is none)
+    .map(((id, saved)) => listed(db, caller, id, saved))
+}
+
+// Gives the latest repairs first.
+export query repaired(user: User, db: State) -> List<ListedBreak> {
+  caller = Caller.of(user)
+  access.breaks(db, caller)
+    .filter(((_, saved)) => saved.repair is not none)
+    .map(((id, saved)) => listed(db, caller, id, saved))
+    .sorted_by(it => it.facts.repair?.day.day_number() else 0)
+    .reversed()
+}
+
+export mutation report(edit db: State, edit tx: Tx, fence_id: Text, damage: Damage) {
+  check_damage(db, tx, fence_id, damage)
+  db.breaks.insert(tx.new_id(), Break { fence_id, damage, reporter_id: tx.user_id })
+}
+
+export mutation correct(edit db: State, edit tx: Tx, id: Text, change: Edit<Damage>) -> Damage {
+  saved = access.break_for(db, Caller.behind(tx), id, :correct)
+  damage = change.over(saved.damage)
+  check_damage(db, tx, saved.fence_id, damage)
+  db.breaks.put(id, Break { ..saved, damage })
+  damage
+}
+
+export mutation repair(
+  edit db: State,
+  edit tx: Tx,
+  seen: Seen<BreakFacts>,
+  day: Date,
+  note: Note = "",
+) {
+  (caller, id) = (Caller.behind(tx), copy seen.value.id)
+  saved = access.break_for(db, caller, id, :repair)
+  seen.check_unchanged(facts_of(db, caller, id, saved))
+  calendar.check_has_come(day, tx.now)
+  if day < saved.damage.day {
+    fail calls.invalid("That's before the break was found.", field: "day")
+  }
+
+  db.breaks.put(id, Break { ..saved, repair: Repair { day, herder_id: tx.user_id, note } })
+}
+
+// This is for a break that was marked by mistake. If a mended place breaks again, that's a new
+// break.
+export mutation reopen(edit db: State, edit tx: Tx, seen: Seen<BreakFacts>) {
+  (caller, id) = (Caller.behind(tx), copy seen.value.id)
+  saved = access.break_for(db, caller, id, :reopen)
+  seen.check_unchanged(facts_of(db, caller, id, saved))
+  db.breaks.put(id, Break { ..saved, repair: none })
+}
+
+fn check_damage(db: State, tx: Tx, fence_id: Str, damage: Damage) {
+  access.fence(db, Caller.behind(tx), fence_id).check_has_mark(damage.at)
+  calendar.check_has_come(damage.day, tx.now)
+}
