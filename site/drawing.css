@@ -59,3 +59,15 @@
 }
 .bracket.mine { border-color: var(--primary); background: var(--primary); color: var(--primary-foreground) }
 .swatch-bracket { width: 1.25rem; height: 0.7rem }
+
+.sign {
+  flex: none; display: grid; place-items: center; width: 1.5rem; height: 1.5rem; border-radius: 50%;
+  font-size: 0.875rem; font-weight: 800; line-height: 1; print-color-adjust: exact;
+}
+.sign svg { width: 65%; height: 65%; stroke-width: 3.5 }
+.sign.gap { z-index: 3; background: #d81e2c; color: #fff }
+.sign.weak { z-index: 2; background: #2b2622; color: #ffd45e }
+.sign.mended { background: var(--muted); color: var(--muted-foreground) }
+.legend .sign { width: 1.1rem; height: 1.1rem; font-size: 0.7rem }
+.signs { position: relative }
+.signs .sign { position: absolute; bottom: calc(var(--wire-height) - 0.65rem); width: 1.25rem; height: 1.25rem; translate: -50%; box-shadow: 0 0 0 2px var(--card) }

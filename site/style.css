@@ -25,6 +25,8 @@ main { overflow-wrap: anywhere }
 .progress strong { color: var(--foreground) }
 .trips { display: grid; gap: 0.6rem; margin: 0; padding: 0; list-style: none; font-size: 0.875rem }
 
+.alarming { color: light-dark(#c01824, #ff8a8a) }
+
 /* Lists */
 .list strong { font-weight: 600 }
 .age { flex: none; width: 3.25rem; padding-block: 0.3rem; border-radius: 6px; background: var(--fill); color: var(--ink); font-size: 0.75rem; font-weight: 600; text-align: center }

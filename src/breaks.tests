@@ -1,7 +1,8 @@
 import tasks
-import server/scenarios { TestClient, kill, start }
+import test_tabs { css }
+import server/scenarios { TestClient, kill, start, wait }
 import ./account { joined, signed_in }
-import ./helpers { add_fence, day, mark_repaired, patrol, report_break }
+import ./helpers { add_fence, day, drawn, mark_repaired, patrol, report_break }
 import ./main { play }
 import ./status
 
@@ -87,5 +88,81 @@ test "a break is saved once, even if the server crashes or its disk fails" {
     _ = simulate(() => same_call.post_call(reporting))
     same_call.send(reporting)
     expect open_marks(ann, north) == ["3.0"]
+  })
+}
+
+// ## Through the page
+
+test "a herder reports a break, corrects it, patrols past it, repairs it and reopens it"
+    with test_tabs {
+  play(() => {
+    _ = add_fence(signed_in("admin"))
+    tab = joined("ann").open_tab("/breaks")
+    tab.click("Report a break")
+    tab.type("At km", "25")
+    tab.type("What's wrong", "Tree on the wire")
+    tab.click("Send report")
+    expect tab.is_visible("This fence covers km 0–20.")
+    tab.type("At km", "2.5")
+    tab.click("Send report")
+    wait(1s)
+    tab.click("Correct North, km 2.5")
+    tab.type("At km", "5")
+    tab.click("Weak, but holding")
+    tab.click("Save")
+    expect tab.texts(css(".open-breaks li p")) == ["Weak, but holding · Tree on the wire"]
+
+    tab.visit("/")
+    tab.click("Log a patrol")
+    tab.type("From km", "0")
+    tab.type("To km", "5")
+    tab.click("Save patrol")
+    expect tab.is_visible("That stretch still has 1 open break. Mark any that you repaired.")
+    expect drawn(tab, ".signs .sign") == ["25 weak km 5: Weak, but holding"]
+
+    tab.visit("/breaks")
+    tab.click("Repair North, km 5")
+    tab.type("What was done", "New post")
+    tab.click("Mark repaired")
+    expect tab.is_visible("No breaks are waiting for repair.") and tab.count(css("dialog")) == 0
+    expect tab.texts(css(".repaired small"))
+      == ["Found Mar 1 by ann · Tree on the wire", "Repaired Mar 1 by ann · New post"]
+    wait(1s)
+    tab.click("Reopen North, km 5")
+    tab.click("Reopen")
+    expect tab.texts(css(".open-breaks strong")) == ["North, km 5"]
+  })
+}
+
+test "the worst breaks are listed first, and only the open ones are counted" with test_tabs {
+  play(() => {
+    (leader, ann, bo) = (signed_in("admin"), joined("ann"), joined("bo"))
+    (north, south) = (add_fence(leader), add_fence(leader, "South"))
+    _ = report_break(bo, north, 1, on: -30, severity: :weak)
+    _ = report_break(ann, north, 2, on: -1)
+    _ = report_break(bo, south, 3, on: -4)
+    mark_repaired(bo, report_break(bo, south, 4, on: -9), on: -1)
+    mark_repaired(bo, report_break(bo, south, 5, on: -8), on: -6)
+
+    tab = ann.open_tab("/")
+    expect tab.texts(css(".stats dd")).last() == "3"
+    expect tab.texts(css(".open-breaks strong")) == ["South, km 3", "North, km 2", "North, km 1"]
+    expect tab.is_visible("Found 4 days ago by bo")
+    expect tab.is_visible("Correct North, km 2") and not tab.is_visible("Correct North, km 1")
+    tab.visit("/breaks")
+    expect tab.texts(css(".repaired strong")) == ["South, km 4", "South, km 5"]
+    expect tab.count(css(".repaired button")) == 0
+  })
+}
+
+test "a herder whose form is open is told when someone else has repaired the break" with test_tabs {
+  play(() => {
+    (north, bo) = (add_fence(signed_in("admin")), joined("bo"))
+    found = report_break(bo, north, 3, on: 0)
+    tab = joined("ann").open_tab("/")
+    tab.click("Repair North, km 3")
+    mark_repaired(bo, found, on: 0)
+    wait(3s)
+    expect tab.is_visible("That break has already been marked repaired.")
   })
 }

@@ -125,7 +125,7 @@ test "the list has every fence's stretches, longest unseen first, and the figure
     claim_stretch(ann, north, 11, 12)
 
     tab = ann.open_tab("/")
-    expect tab.texts(css(".stats dd"))[..3] == ["4 km", "3.5 km", "22.5 km"]
+    expect tab.texts(css(".stats dd")) == ["4 km", "3.5 km", "22.5 km", "0"]
     expect tab.count(css(".to-claim li")) == 6
     tab.click("Show all 7 stretches")
     expect tab.texts(css(".to-claim strong")) == [
@@ -154,7 +154,7 @@ test "a herder claims a part, patrols some of that, and releases the rest" with 
     tab.type("To km", "5")
     tab.click("Save patrol")
     wait(1s)
-    expect tab.texts(css(".stats dd"))[..3] == ["5 km", "3 km", "12 km"]
+    expect tab.texts(css(".stats dd")) == ["5 km", "3 km", "12 km", "0"]
     tab.click("Release North, km 5–8")
     tab.click("Release")
     expect tab.texts(css(".to-claim strong")) == ["North, km 5–20"]

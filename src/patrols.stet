@@ -4,13 +4,14 @@ import time { Date }
 import server/backend { Tx, User }
 import ../share/stretch { Mark, Stretch }
 import ./access { Caller }
+import ./breaks
 import ./calendar
 import ./state { Note, Patrol, State }
 
 pub data PatrolReport { from: Mark, to: Mark, day: Date, note: Note = "" }
 
-// `counts` is whether the patrol is recent enough for the herd.
-pub data Receipt { counts: Bool }
+// `counts` is whether the patrol is recent enough for the herd. `open_breaks` are those it passed.
+pub data Receipt { counts: Bool, open_breaks: Int }
 
 pub data LoggedPatrol {
   key id: Text,
@@ -66,7 +67,8 @@ export mutation log(edit db: State, edit tx: Tx, fence_id: Text, report: PatrolR
     db.claims.put(fence_id, book.after_patrol(tx.user_id, stretch, report.day))
   }
 
-  Receipt { counts }
+  known = breaks.open_on(db, Caller.behind(tx), fence_id)
+  Receipt { counts, open_breaks: known.count(it => stretch.has_mark(it.facts.damage.at)) }
 }
 
 // A patrol is never edited, so its id is enough to say which one the person saw.

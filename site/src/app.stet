@@ -4,6 +4,7 @@ import calls { CallError }
 import site
 import ./layout { Plain }
 import ./account_screen
+import ./breaks_screen
 import ./fence_screen
 import ./log_screen
 import ./overview_screen

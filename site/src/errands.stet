@@ -2,8 +2,11 @@
 // takes away the row that opened it.
 import icons { Icon }
 import router
+import widgets/dialog { Dialog }
 import ../../share/stretch { Stretch }
+import ../../src/breaks { BreakFacts }
 import ../../src/status { FenceStatus }
+import ./break_dialogs { CorrectionDialog, RepairDialog, ReportDialog }
 import ./claim_dialog { ClaimDialog }
 import ./patrol_dialog { PatrolDialog }
 import ./place_fields
@@ -12,6 +15,9 @@ import ./place_fields
 pub type Errand =
   | log_patrol(fence_id: Text?, stretch: Stretch?)
   | claim(fence_id: Text, stretch: Stretch?)
+  | report(fence_id: Text?)
+  | correct(fence_id: Text, break_id: Text)
+  | repair(fence_id: Text, break_id: Text)
 
 var current: Errand? = none
 
@@ -29,6 +35,25 @@ pub view ErrandDialog(fences: List<FenceStatus>) {
   errand = @current else return
 
   match errand {
+    :report(fence_id) => <ReportDialog fences={fences} fence_id={fence_id} on.close={close()}/>
+    :correct(fence_id, break_id) => <OpenBreak
+      fences={fences}
+      fence_id={fence_id}
+      break_id={break_id}
+    >
+      view form(fence, facts) {
+        <CorrectionDialog key={facts.id} fence={fence} facts={facts} on.close={close()}/>
+      }
+    </OpenBreak>
+    :repair(fence_id, break_id) => <OpenBreak
+      fences={fences}
+      fence_id={fence_id}
+      break_id={break_id}
+    >
+      view form(fence, facts) {
+        <RepairDialog fence={fence} facts={facts} on.close={close()}/>
+      }
+    </OpenBreak>
     :claim(fence_id, stretch) => if place_fields.find(fences, fence_id) is some(fence) {
       <ClaimDialog fence={fence} stretch={stretch} on.close={close()}/>
     }
@@ -39,6 +64,33 @@ pub view ErrandDialog(fences: List<FenceStatus>) {
       on.close={close()}
     />
   }
+}
+
+// Draws a form about a break for as long as that's open, and then says why it has gone.
+view OpenBreak(
+  fences: List<FenceStatus>,
+  fence_id: Text,
+  break_id: Text,
+  form: view(FenceStatus, BreakFacts),
+) {
+  fence = place_fields.find(fences, fence_id) else return
+
+  if fence.open_breaks.first_where(it => it.facts.id == break_id) is some(listed) {
+    form(fence, listed.facts)
+  } else {
+    <Dialog aria-label="Already repaired" on.close={close()}>
+      <form on.submit={close()}>
+        <p>"That break has already been marked repaired."</p>
+        <footer><button class="primary">"Close"</button></footer>
+      </form>
+    </Dialog>
+  }
+}
+
+pub view ReportBreakButton(fence_id: Text? = none, ...button) {
+  <button on.click={start(:report(fence_id))} ...>
+    <Icon name={icons.triangle_alert}/>"Report a break"
+  </button>
 }
 
 pub view LogPatrolButton(fence_id: Text? = none) {

@@ -2,6 +2,7 @@
 import ../../share/stretch { km_text, Stretch }
 import ../../src/plan { Freshness }
 import ../../src/status { FenceStatus, Piece }
+import ./break_list { BreakSign }
 import ./scale
 import ./wording
 
@@ -13,12 +14,29 @@ pub view FenceDrawing(fence: FenceStatus, shows_landmarks: Bool = false) {
         <DrawnPiece fence={fence} piece={piece}/>
       }
     </div>
+    <BreakSigns fence={fence}/>
     <div class="posts" aria-hidden="true">
       for mark in scale.posts(fence.extent) key mark {
         <span style.left="{scale.position(fence.extent, mark)}%">{km_text(mark)}</span>
       }
     </div>
     if not fence.claims.is_empty() { <ClaimBrackets fence={fence}/> }
+  </div>
+}
+
+view BreakSigns(fence: FenceStatus) {
+  <div class="signs">
+    for listed in fence.open_breaks key listed.facts.id {
+      damage = listed.facts.damage
+      description = "km {km_text(damage.at)}: {wording.severity(damage.severity)}"
+      <BreakSign
+        severity={damage.severity}
+        style.left="{scale.position(fence.extent, damage.at)}%"
+        role="img"
+        aria-label={description}
+        data-tip={description}
+      />
+    }
   </div>
 }
 
@@ -105,5 +123,7 @@ pub view Legend() {
       <li><span class="swatch seen-{freshness.name}"></span>{meaning(freshness)}</li>
     }
     <li><span class="swatch-bracket"></span>"Claimed"</li>
+    <li><BreakSign severity={:gap} aria-hidden="true"/>"Gap"</li>
+    <li><BreakSign severity={:weak} aria-hidden="true"/>"Weak place"</li>
   </ul>
 }

@@ -3,6 +3,7 @@ import icons { Icon }
 import ../../src/account
 import ../../src/patrols { LoggedPatrol }
 import ../../src/status { FenceStatus }
+import ./break_list { OpenBreaks }
 import ./claim_lists { Claims, ToClaim }
 import ./errands
 import ./fence_dialogs { EditFenceDialog, PlanDialog }
@@ -26,6 +27,7 @@ view FenceScreen(id: Text) at "/fences/{id}" in Shell {
     <button on.click={errands.start(:claim(id, none))}>
       <Icon name={icons.flag}/>"Claim a stretch"
     </button>
+    <errands.ReportBreakButton fence_id={id}/>
     <errands.LogPatrolButton fence_id={id}/>
   </header>
   <Totals fences={[@fence]}/>
@@ -39,6 +41,7 @@ view FenceScreen(id: Text) at "/fences/{id}" in Shell {
     </ul>
   </div>
   <div class="columns"><ToClaim fences={[@fence]}/><Claims fences={[@fence]}/></div>
+  <OpenBreaks fences={[@fence]}/>
 }
 
 view LeaderButtons(fence: FenceStatus) {

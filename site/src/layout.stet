@@ -43,6 +43,9 @@ pub view Shell(children: view()) in Layout {
         <a href="/" aria-current={if @section == "fences" { "page" }}>
           <Icon name={icons.fence}/>"Fences"
         </a>
+        <a href="/breaks" aria-current={if @section == "breaks" { "page" }}>
+          <Icon name={icons.triangle_alert}/>"Breaks"
+        </a>
         <a href="/log" aria-current={if @section == "log" { "page" }}>
           <Icon name={icons.notebook_text}/>"Log"
         </a>

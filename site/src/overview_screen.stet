@@ -3,6 +3,7 @@ import icons { Icon }
 import locale
 import ../../src/account
 import ../../src/status { FenceStatus }
+import ./break_list { OpenBreaks }
 import ./claim_lists { Claims, ToClaim }
 import ./errands
 import ./fence_dialogs { NewFenceDialog }
@@ -26,7 +27,7 @@ view OverviewScreen() at "/" in Shell {
         <Icon name={icons.plus}/>"Add a fence"
       </button>
     }
-    if not @fences.is_empty() { <errands.LogPatrolButton/> }
+    if not @fences.is_empty() { <errands.ReportBreakButton/><errands.LogPatrolButton/> }
   </header>
   if @is_adding { <NewFenceDialog on.close={@is_adding = false}/> }
   if @fences.is_empty() {
@@ -40,6 +41,7 @@ view OverviewScreen() at "/" in Shell {
       <Legend/>
     </div>
     <div class="columns"><ToClaim fences={@fences}/><Claims fences={@fences}/></div>
+    <OpenBreaks fences={@fences}/>
   }
 }
 

@@ -15,7 +15,7 @@ pub view PatrolDialog(fences: List<FenceStatus>, fence_id: Text?, stretch: Stret
     // allow(unchecked-edit): This adds a patrol, and the marks and the day are only suggested.
     <form
       on.submit={
-        announce(await Server.patrols.log(form))
+        announce(await Server.patrols.log(@chosen_id, form))
         on.close()
       }
     >
@@ -39,5 +39,10 @@ fn announce(receipt: Receipt) {
     toasts.show("Patrol logged.", kind: :success)
   } else {
     toasts.show("Patrol logged. It's from too early a day to count for the herd.", duration: 10s)
+  }
+
+  if receipt.open_breaks > 0 {
+    breaks = receipt.open_breaks.with_noun("open break", "open breaks")
+    toasts.show("That stretch still has {breaks}. Mark any that you repaired.", duration: 10s)
   }
 }

@@ -18,7 +18,7 @@ pub view FenceSelect(fences: List<FenceStatus>, edit chosen_id: Text) {
   <div>
     <label>
       "Fence"
-      <select name="fence_id" value={edit @chosen_id} required>
+      <select value={edit @chosen_id} required>
         <option value="">"Choose a fence"</option>
         for fence in fences { <option value={fence.id}>{fence.name}</option> }
       </select>

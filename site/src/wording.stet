@@ -2,6 +2,7 @@
 import locale
 import time { Date, days_between }
 import ../../share/stretch { Km, km_text, Stretch }
+import ../../src/state { Damage, Severity }
 import ../../src/status { FenceStatus, Piece }
 
 pub fn distance(km: Km) -> Text { "{km_text(km)} km" }
@@ -62,4 +63,18 @@ pub fn what_counts(fence: FenceStatus) -> Text {
   } else {
     "Patrols count from {from}"
   }
+}
+
+pub fn spot(fence_name: Str, at: Km) -> Text { "{fence_name}, km {km_text(at)}" }
+
+pub table severity(of: Severity) -> Str {
+  :gap  => "Animals can get through"
+  :weak => "Weak, but holding"
+}
+
+pub fn damage(found: Damage) -> Text { "{severity(found.severity)}{aside(found.note)}" }
+
+// A note to put after other words, or nothing if it's blank.
+pub fn aside(note: Str) -> Text {
+  if note.is_blank() { "" } else { " · {note}" }
 }

@@ -1,0 +1,109 @@
+// Reporting a break, correcting the report, and marking it repaired.
+import calls
+import editing { Draft }
+import widgets/dialog { Dialog }
+import widgets/toasts
+import ../../src/breaks { BreakFacts }
+import ../../src/state { Damage, Severity }
+import ../../src/status { FenceStatus }
+import ./fence_drawing { FenceDrawing }
+import ./layout { DialogButtons, Field }
+import ./place_fields { FenceSelect, KnownMarks }
+import ./wording
+
+pub view ReportDialog(fences: List<FenceStatus>, fence_id: Text?, on.close) {
+  var chosen_id = place_fields.first_choice(fences, fence_id)
+  var draft = Draft<Damage>.blank().preset((edit new) => {
+    new.severity.set(:gap)
+    if fences.first() is some(fence) { new.day.set(fence.today) }
+  })
+
+  <Dialog aria-label="New break" on.close={on.close()}>
+    <form
+      edits={edit @draft}
+      key={1}
+      on.submit={
+        await Server.breaks.report(@chosen_id, form)
+        toasts.show("Break reported. It stays open until someone repairs it.", kind: :success)
+        on.close()
+      }
+    >
+      <h2>"Report a break"</h2>
+      <FenceSelect fences={fences} chosen_id={edit @chosen_id}/>
+      <DamageFields fence={place_fields.find(fences, @chosen_id)} damage={edit @draft}/>
+      <DialogButtons accept="Send report" on.cancel={on.close()}/>
+    </form>
+  </Dialog>
+}
+
+pub view CorrectionDialog(fence: FenceStatus, facts: BreakFacts, on.close) {
+  var draft = Draft.of(facts.damage)
+
+  <Dialog aria-label="Correction" on.close={on.close()}>
+    <form
+      edits={edit @draft}
+      key={facts.id}
+      on.submit={
+        await Server.breaks.correct(facts.id, form)
+        on.close()
+      }
+    >
+      <h2>"Correct the report on {fence.name}"</h2>
+      <DamageFields fence={copy fence} damage={edit @draft}/>
+      <DialogButtons accept="Save" on.cancel={on.close()}/>
+    </form>
+  </Dialog>
+}
+
+view DamageFields(fence: FenceStatus?, edit damage: Draft<Damage>) {
+  <div class="pair">
+    <Field label="At km" inputmode="decimal" list="marks" value={edit @damage.at} required/>
+    <Field label="Found on" type="date" value={edit @damage.day} required/>
+  </div>
+  if fence is some(chosen) {
+    <KnownMarks fence={chosen}/>
+    // The breaks that are already known are drawn, so that one isn't reported twice.
+    <div class="preview"><FenceDrawing fence={chosen}/></div>
+  }
+  <fieldset>
+    <legend>"How bad is it?"</legend>
+    for severity in Severity.all key severity {
+      <label>
+        <input type="radio" name="severity" value={severity} checked={edit @damage.severity}/>
+        {wording.severity(severity)}
+      </label>
+    }
+  </fieldset>
+  <div>
+    <label>
+      "What's wrong"
+      <textarea
+        placeholder="What it looks like, and what to bring"
+        value={edit @damage.note}
+      ></textarea>
+    </label>
+  </div>
+}
+
+pub view RepairDialog(fence: FenceStatus, facts: BreakFacts, on.close) {
+  live decision = calls.deciding_on(facts)
+
+  <Dialog aria-label="Repair" on.close={on.close()}>
+    // allow(unchecked-edit): This adds a repair, and the day is only suggested.
+    <form
+      on.submit={
+        await Server.breaks.repair(@decision.seen, form)
+        toasts.show("Marked repaired.", kind: :success)
+        on.close()
+      }
+    >
+      <hgroup>
+        <h2>"Repair at {wording.spot(fence.name, facts.damage.at)}"</h2>
+        <p>{wording.damage(facts.damage)}</p>
+      </hgroup>
+      <Field label="Repaired on" name="day" type="date" value={fence.today} required/>
+      <div><label>"What was done" <textarea name="note"></textarea></label></div>
+      <DialogButtons accept="Mark repaired" on.cancel={on.close()}/>
+    </form>
+  </Dialog>
+}

@@ -1,0 +1,65 @@
+// The breaks that haven't been repaired.
+import icons { Icon }
+import ../../src/breaks { ListedBreak }
+import ../../src/state { Severity }
+import ../../src/status { FenceStatus }
+import ./errands
+import ./wording
+
+// Puts gaps before weak places, and then the oldest first.
+fn most_urgent_first(fences: [FenceStatus]) -> List<(Int, ListedBreak)> {
+  var open = List<(Int, ListedBreak)>()
+  for i, fence in fences {
+    for listed in fence.open_breaks { open.push((i, listed)) }
+  }
+
+  open.sorted_by(((_, it)) => (it.facts.damage.severity is :weak, it.facts.damage.day))
+}
+
+pub view OpenBreaks(fences: List<FenceStatus>) {
+  live open = most_urgent_first(fences)
+
+  <section class="open-breaks">
+    <hgroup><h2>"Open breaks"</h2><p>"Gaps first, and then the oldest"</p></hgroup>
+    if @open.is_empty() { <p class="empty">"No breaks are waiting for repair."</p> }
+    <ul class="list" tabindex="-1">
+      for (i, listed) in @open key listed.facts.id { <BreakRow fence={fences[i]} listed={listed}/> }
+    </ul>
+  </section>
+}
+
+view BreakRow(fence: FenceStatus, listed: ListedBreak) {
+  live damage = listed.facts.damage
+  live place = wording.spot(fence.name, @damage.at)
+
+  <li>
+    <BreakSign severity={@damage.severity}/>
+    <div>
+      <strong>{@place}</strong>
+      <p>{wording.damage(@damage)}</p>
+      <small>"Found {wording.relative_day(@damage.day, fence.today)} by {listed.reporter}"</small>
+    </div>
+    if listed.may_correct {
+      <button
+        class="ghost icon"
+        aria-label="Correct {@place}"
+        data-tip="Correct the report"
+        on.click={errands.start(:correct(fence.id, listed.facts.id))}
+      >
+        <Icon name={icons.pencil}/>
+      </button>
+    }
+    <button
+      aria-label="Repair {@place}"
+      on.click={errands.start(:repair(fence.id, listed.facts.id))}
+    >
+      "Repaired"
+    </button>
+  </li>
+}
+
+pub view BreakSign(severity: Severity, ...span) {
+  <span class="sign {severity.name}" ...>
+    if severity is :gap { <Icon name={icons.x}/> } else { "!" }
+  </span>
+}
