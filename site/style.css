@@ -31,6 +31,8 @@ main { overflow-wrap: anywhere }
 .list strong { font-weight: 600 }
 .age { flex: none; width: 3.25rem; padding-block: 0.3rem; border-radius: 6px; background: var(--fill); color: var(--ink); font-size: 0.75rem; font-weight: 600; text-align: center }
 
+.families { --lane-color: var(--primary); display: grid; grid-template-columns: repeat(auto-fill, minmax(min(19rem, 100%), 1fr)); gap: 1rem; align-items: start }
+
 /* Forms */
 .pair { display: grid; grid-template-columns: 1fr 1fr; gap: 0.75rem }
 .landmark-fields { display: grid; grid-template-columns: 1fr 6rem auto; gap: 0.5rem; align-items: start }

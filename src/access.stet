@@ -27,6 +27,8 @@ pub fn profile(db: State, _caller: Caller, id: Str) -> Profile {
   db.profiles.get(id) else panic("every account is saved with a profile")
 }
 
+pub fn profiles(db: State, _caller: Caller) -> List<(Text, Profile)> { db.profiles.all().to_list() }
+
 // ## Fences
 
 pub fn fences(db: State, _caller: Caller) -> List<(Text, Fence)> { db.fences.all().to_list() }

@@ -26,6 +26,7 @@ test "each route keeps users apart" with scenarios {
     :shared("/_calls/breaks/repair"),
     :shared("/_calls/breaks/repaired"),
     :shared("/_calls/claims/add"),
+    :shared("/_calls/families/shares"),
     :shared("/_calls/status/*"),
   ])
 }

@@ -5,6 +5,7 @@ import ./account
 import ./account_mail
 import ./breaks
 import ./claims
+import ./families
 import ./fences
 import ./patrols
 import ./people
@@ -24,6 +25,7 @@ pub fn add(edit router: backend.Router) {
   account.add_routes(edit router)
   breaks.add_routes(edit router)
   claims.add_routes(edit router)
+  families.add_routes(edit router)
   fences.add_routes(edit router)
   patrols.add_routes(edit router)
   people.add_routes(edit router)

@@ -5,6 +5,7 @@ import site
 import ./layout { Plain }
 import ./account_screen
 import ./breaks_screen
+import ./families_screen
 import ./fence_screen
 import ./log_screen
 import ./overview_screen

@@ -40,19 +40,22 @@ pub view Shell(children: view()) in Layout {
     <header>
       <a class="brand" href="/"><Icon name={icons.fence}/>"The Fence Last Seen"</a>
       <nav>
-        <a href="/" aria-current={if @section == "fences" { "page" }}>
+        <NavLink href="/" is_current={@section == "fences"}>
           <Icon name={icons.fence}/>"Fences"
-        </a>
-        <a href="/breaks" aria-current={if @section == "breaks" { "page" }}>
+        </NavLink>
+        <NavLink href="/breaks" is_current={@section == "breaks"}>
           <Icon name={icons.triangle_alert}/>"Breaks"
-        </a>
-        <a href="/log" aria-current={if @section == "log" { "page" }}>
+        </NavLink>
+        <NavLink href="/log" is_current={@section == "log"}>
           <Icon name={icons.notebook_text}/>"Log"
-        </a>
+        </NavLink>
+        <NavLink href="/families" is_current={@section == "families"}>
+          <Icon name={icons.users}/>"Families"
+        </NavLink>
         if @me.is_leader {
-          <a href="/people" aria-current={if @section == "people" { "page" }}>
+          <NavLink href="/people" is_current={@section == "people"}>
             <Icon name={icons.user_cog}/>"People"
-          </a>
+          </NavLink>
         }
       </nav>
       <a class="row account-link" href="/account" aria-label="Your account">
@@ -63,6 +66,12 @@ pub view Shell(children: view()) in Layout {
     <main class="flow">children()</main>
   </div>
   <ErrandDialog fences={@fences}/>
+}
+
+view NavLink(is_current: Bool, children: view(), ...a) {
+  <a aria-current={if is_current { "page" }} ...>
+    children()
+  </a>
 }
 
 // An input and its label. If what's typed is refused, Stet puts the reason after the label, inside
