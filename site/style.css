@@ -19,18 +19,32 @@ main { overflow-wrap: anywhere }
 /* Fences */
 .fence-card { display: grid; gap: 0.75rem; grid-template-columns: minmax(0, 1fr) }
 .fence-card > header { display: flex; flex-wrap: wrap; gap: 0.25rem 1rem; justify-content: space-between; align-items: baseline }
+.fence-card.large > header > hgroup { margin-inline-end: auto }
 .fence-card h2 a { display: inline-flex; align-items: center; gap: 0.25rem; color: inherit; text-decoration: none }
 .fence-card h2 a:hover { text-decoration: underline }
 .progress { color: var(--muted-foreground) }
 .progress strong { color: var(--foreground) }
-.trips { display: grid; gap: 0.6rem; margin: 0; padding: 0; list-style: none; font-size: 0.875rem }
+.stats { padding-bottom: 0.75rem }
+.trips li { display: grid; gap: 0; margin: 0 }
+.trips p, .trips .lane { margin-block: 0 0.15rem }
+.trips { display: grid; gap: 0.75rem; margin: 0; padding: 0; list-style: none; font-size: 0.875rem }
 
 .alarming { color: light-dark(#c01824, #ff8a8a) }
 
 /* Lists */
-.list strong { font-weight: 600 }
+@media (width >= 52rem) {
+  .work { display: grid; grid-template: auto 1fr / 1fr 1fr; align-items: start }
+  .to-claim { grid-row: span 2 }
+}
+:is(.work, .fence-card) .empty { padding-block: 1.25rem }
+.list > li { column-gap: 0.75rem }
+.list strong { margin-inline-end: 0.5rem; font-weight: 600 }
+.list small { white-space: normal }
+.open-breaks li > div { flex: 1 1 14rem }
+.open-breaks li { flex-wrap: wrap; justify-content: end }
 .age { flex: none; width: 3.25rem; padding-block: 0.3rem; border-radius: 6px; background: var(--fill); color: var(--ink); font-size: 0.75rem; font-weight: 600; text-align: center }
 
+.family .bar { min-width: 0 }
 .families { --lane-color: var(--primary); display: grid; grid-template-columns: repeat(auto-fill, minmax(min(19rem, 100%), 1fr)); gap: 1rem; align-items: start }
 
 /* Forms */

@@ -43,7 +43,7 @@ test "only a leader can tell what a herder's email address is" with scenarios {
       () => admin.post_call(Server.people.invite("Ann", "", "ann@example.com", :herder)),
       () => admin.post_call(Server.people.invite("Ann", "", "amy@example.com", :herder)),
     )
-    claim_and_release(bo, add_fence(admin))
+    fill_log(bo, add_fence(admin))
   })
 }
 

@@ -123,7 +123,7 @@ test "a herder reports a break, corrects it, patrols past it, repairs it and reo
     tab.visit("/breaks")
     tab.click("Repair North, km 5")
     tab.type("What was done", "New post")
-    tab.click("Mark repaired")
+    tab.click("Save repair")
     expect tab.is_visible("No breaks are waiting for repair.") and tab.count(css("dialog")) == 0
     expect tab.texts(css(".repaired small"))
       == ["Found Mar 1 by ann · Tree on the wire", "Repaired Mar 1 by ann · New post"]

@@ -132,6 +132,8 @@ test "the list has every fence's stretches, longest unseen first, and the figure
       "South, km 8–10", "North, km 15–20", "North, km 9–11", "North, km 12–15", "South, km 3–8",
       "North, km 6.5–9", "South, km 0–3",
     ]
+    expect tab.texts(css(".to-claim .badge"))
+      == ["Herd in 10 days", "Herd in 10 days", "Herd in 10 days"]
     expect tab.texts(css(".age")) == ["never", "never", "200 d", "200 d", "40 d", "20 d", "5 d"]
     expect tab.texts(css(".to-claim small"))[5] == "2.5 km · Seen 20 days ago by ann"
     expect tab.texts(css(".claims strong")) == ["North, km 11–12", "North, km 3–6.5"]

@@ -89,7 +89,8 @@ test "a leader sets up a fence, and a herder sees it but isn't offered the forms
     herder = joined("ann").open_tab("/")
     expect not herder.is_visible("Add a fence")
     herder.click("Far north")
-    expect herder.is_visible("Herd expected in 19 days, Mar 20 · Patrols won't count until Mar 10")
+    expect herder.texts(css(".fence-card hgroup > *"))
+      == ["Herd expected in 19 days, Mar 20", "Patrols won't count until Mar 10 (10-day limit)"]
     expect herder.texts(css(".landmark b")) == ["River gate"]
     expect not herder.is_visible("Herd date") and not herder.is_visible("Edit fence")
   })

@@ -78,7 +78,8 @@ test "the drawing shows each piece in its place and its color" with test_tabs {
     tab = ann.open_tab("/")
     expect tab.texts(css(".progress")) == ["5 km of 20 km seen in time"]
     tab.click("North")
-    expect tab.is_visible("Herd expected in 10 days, Mar 11 · Patrols count from Feb 25")
+    expect tab.texts(css(".fence-card hgroup > *"))
+      == ["Herd expected in 10 days, Mar 11", "Patrols count from Feb 25 (14-day limit)"]
     expect drawn(tab, ".piece") == [
       "0+5 seen-unseen km 10–11: Never seen",
       "5+5 seen-very_old km 11–12: Seen 100 days ago by ann",

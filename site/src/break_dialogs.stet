@@ -103,7 +103,7 @@ pub view RepairDialog(fence: FenceStatus, facts: BreakFacts, on.close) {
       </hgroup>
       <Field label="Repaired on" name="day" type="date" value={fence.today} required/>
       <div><label>"What was done" <textarea name="note"></textarea></label></div>
-      <DialogButtons accept="Mark repaired" on.cancel={on.close()}/>
+      <DialogButtons accept="Save repair" on.cancel={on.close()}/>
     </form>
   </Dialog>
 }

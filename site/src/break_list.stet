@@ -53,7 +53,7 @@ view BreakRow(fence: FenceStatus, listed: ListedBreak) {
       aria-label="Repair {@place}"
       on.click={errands.start(:repair(fence.id, listed.facts.id))}
     >
-      "Repaired"
+      "Mark repaired"
     </button>
   </li>
 }

@@ -48,6 +48,9 @@ view DueRow(fence: FenceStatus, piece: Piece) {
     </span>
     <div>
       <strong>{@place}</strong>
+      if fence.plan.herd_day is some(day) and day >= fence.today {
+        <span class="badge">"Herd {wording.relative_day(day, fence.today)}"</span>
+      }
       <small>
         "{wording.extent_of(fence, piece.stretch)} · {wording.last_seen(piece, fence.today)}"
       </small>

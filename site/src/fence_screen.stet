@@ -3,14 +3,13 @@ import icons { Icon }
 import ../../src/account
 import ../../src/patrols { LoggedPatrol }
 import ../../src/status { FenceStatus }
-import ./break_list { OpenBreaks }
-import ./claim_lists { Claims, ToClaim }
 import ./errands
 import ./fence_dialogs { EditFenceDialog, PlanDialog }
 import ./fence_drawing { Along, FenceDrawing, Legend }
 import ./layout { Shell }
 import ./totals { Totals }
 import ./wording
+import ./work_lists { WorkLists }
 
 view FenceScreen(id: Text) at "/fences/{id}" in Shell {
   live fence = await Server.status.one(id)
@@ -21,9 +20,8 @@ view FenceScreen(id: Text) at "/fences/{id}" in Shell {
   <header>
     <hgroup>
       <h1>{@fence.name}</h1>
-      <p>"{wording.herd_arrival(@fence)} · {wording.what_counts(@fence)}"</p>
+      <p>"{wording.distance(@fence.extent.length())} of fence, {@fence.extent.label()}"</p>
     </hgroup>
-    if @me.is_leader { <LeaderButtons fence={@fence}/> }
     <button on.click={errands.start(:claim(id, none))}>
       <Icon name={icons.flag}/>"Claim a stretch"
     </button>
@@ -32,6 +30,13 @@ view FenceScreen(id: Text) at "/fences/{id}" in Shell {
   </header>
   <Totals fences={[@fence]}/>
   <div class="card fence-card large">
+    <header>
+      <hgroup>
+        <h2>{wording.herd_arrival(@fence)}</h2>
+        <p>{wording.what_counts(@fence)}</p>
+      </hgroup>
+      if @me.is_leader { <div class="row"><LeaderButtons fence={@fence}/></div> }
+    </header>
     <FenceDrawing shows_landmarks={true} fence={@fence}/>
     <Legend/>
     <h2>"Latest patrols"</h2>
@@ -40,18 +45,17 @@ view FenceScreen(id: Text) at "/fences/{id}" in Shell {
       for trip in @trips { <TripLane fence={@fence} trip={trip}/> }
     </ul>
   </div>
-  <div class="columns"><ToClaim fences={[@fence]}/><Claims fences={[@fence]}/></div>
-  <OpenBreaks fences={[@fence]}/>
+  <WorkLists fences={[@fence]}/>
 }
 
 view LeaderButtons(fence: FenceStatus) {
   var is_planning = false
   var is_editing = false
 
-  <button class="ghost" on.click={@is_planning = true}>
+  <button class="small" on.click={@is_planning = true}>
     <Icon name={icons.calendar}/>"Herd date"
   </button>
-  <button class="ghost" on.click={@is_editing = true}>
+  <button class="small" on.click={@is_editing = true}>
     <Icon name={icons.pencil}/>"Edit fence"
   </button>
   if @is_planning {

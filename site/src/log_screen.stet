@@ -7,6 +7,7 @@ import extra/data_table { DataTable }
 import widgets/dialog
 import ../../share/stretch { Km, km_text }
 import ../../src/patrols { LoggedPatrol }
+import ../../src/status
 import ./errands
 import ./layout { Shell }
 
@@ -21,6 +22,7 @@ fn row_of(patrol: LoggedPatrol) -> LogRow {
 
 view LogScreen() at "/log" in Shell {
   live patrols = await Server.patrols.list()
+  live fences = await Server.status.all()
   live columns = [
     data_table.column("day", "Day"),
     data_table.column("fence", "Fence", filter: true),
@@ -38,7 +40,7 @@ view LogScreen() at "/log" in Shell {
       <h1>"Patrol log"</h1>
       <p>"To correct a patrol, remove it and log it again."</p>
     </hgroup>
-    <errands.LogPatrolButton/>
+    if not @fences.is_empty() { <errands.LogPatrolButton/> }
   </header>
   <DataTable table={@table} label="Patrols" empty="Nobody has logged a patrol yet.">
     view cell(row, field) {

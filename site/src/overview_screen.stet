@@ -3,14 +3,13 @@ import icons { Icon }
 import locale
 import ../../src/account
 import ../../src/status { FenceStatus }
-import ./break_list { OpenBreaks }
-import ./claim_lists { Claims, ToClaim }
 import ./errands
 import ./fence_dialogs { NewFenceDialog }
 import ./fence_drawing { FenceDrawing, Legend }
 import ./layout { Shell }
 import ./totals { Totals }
 import ./wording
+import ./work_lists { WorkLists }
 
 view OverviewScreen() at "/" in Shell {
   live fences = await Server.status.all()
@@ -23,7 +22,10 @@ view OverviewScreen() at "/" in Shell {
       if @fences.first() is some(fence) { <p>{locale.date(fence.today, :full)}</p> }
     </hgroup>
     if @me.is_leader {
-      <button class="ghost" on.click={@is_adding = true}>
+      <button
+        class={if @fences.is_empty() { "primary" } else { "ghost" }}
+        on.click={@is_adding = true}
+      >
         <Icon name={icons.plus}/>"Add a fence"
       </button>
     }
@@ -31,17 +33,25 @@ view OverviewScreen() at "/" in Shell {
   </header>
   if @is_adding { <NewFenceDialog on.close={@is_adding = false}/> }
   if @fences.is_empty() {
-    <p class="empty">
-      "There are no fences yet. A leader adds each one, with its first and last kilometer mark."
-    </p>
+    <div class="empty">
+      <Icon name={icons.fence}/>
+      <h2>"There are no fences yet."</h2>
+      if @me.is_leader {
+        <p>
+          "Add each fence with its kilometer marks, and then "
+          <a href="/people">"invite the herders"</a> "."
+        </p>
+      } else {
+        <p>"They'll be drawn here once a leader has added them."</p>
+      }
+    </div>
   } else {
     <Totals fences={@fences}/>
     <div class="stack">
       for fence in @fences { <FenceCard fence={fence}/> }
       <Legend/>
     </div>
-    <div class="columns"><ToClaim fences={@fences}/><Claims fences={@fences}/></div>
-    <OpenBreaks fences={@fences}/>
+    <WorkLists fences={@fences}/>
   }
 }
 

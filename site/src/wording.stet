@@ -37,17 +37,15 @@ pub fn extent_of(fence: FenceStatus, stretch: Stretch) -> Text {
   "{distance(stretch.length())} {whereabouts(fence, stretch)}".trim()
 }
 
-// Names the landmarks on a stretch, or else the nearest one. It's blank if the fence has none.
-pub fn whereabouts(fence: FenceStatus, stretch: Stretch) -> Text {
+// Names the landmarks on a stretch, or else those on either side. It's blank if there are none.
+fn whereabouts(fence: FenceStatus, stretch: Stretch) -> Text {
   landmarks = fence.details.landmarks.sorted_by(it => it.at)
-  match landmarks.filter(it => stretch.has_mark(it.at)) {
-    [] => {
-      nearest =
-        landmarks.min_by(it => max(stretch.start - it.at, it.at - stretch.end)) else return ""
-      if nearest.at < stretch.start { "after {nearest.name}" } else { "before {nearest.name}" }
-    }
-    passed => "by {locale.list(passed.map(it => copy it.name))}"
-  }
+  passed = landmarks.filter(it => stretch.has_mark(it.at))
+  if not passed.is_empty() { return "by {locale.list(passed.map(it => copy it.name))}" }
+
+  behind = landmarks.last_where(it => it.at < stretch.start) else return ""
+  ahead = landmarks.first_where(it => it.at > stretch.end) else return ""
+  "between {behind.name} and {ahead.name}"
 }
 
 pub fn herd_arrival(fence: FenceStatus) -> Text {
@@ -57,12 +55,8 @@ pub fn herd_arrival(fence: FenceStatus) -> Text {
 }
 
 pub fn what_counts(fence: FenceStatus) -> Text {
-  from = short_date(fence.counts_from, fence.today)
-  if fence.counts_from > fence.today {
-    "Patrols won't count until {from}"
-  } else {
-    "Patrols count from {from}"
-  }
+  verb = if fence.counts_from > fence.today { "won't count until" } else { "count from" }
+  "Patrols {verb} {short_date(fence.counts_from, fence.today)} ({fence.plan.max_age}-day limit)"
 }
 
 pub fn spot(fence_name: Str, at: Km) -> Text { "{fence_name}, km {km_text(at)}" }
