@@ -4,10 +4,11 @@ import server/scenarios { TestClient, anonymous }
 import server/two_worlds
 import ../share/stretch { Km }
 import ./account { joined, signed_in }
+import ./fences { FenceDetails }
 import ./helpers { add_fence, claim_stretch, mark_repaired, patrol, report_break }
 import ./main { play }
 import ./people { invited }
-import ./state { Damage }
+import ./state { Damage, Landmark }
 import ./status
 import ./claims
 import ./breaks
@@ -47,20 +48,38 @@ test "only a leader can tell what a herder's email address is" with scenarios {
   })
 }
 
+// A route that's added later is covered too.
+const needs_an_account = """
+  /_calls/* except /_calls/account/join /_calls/account/sign_in /_calls/reset/* /_calls/session
+  /_calls/sign_out
+  """
+
 // This is called for each of two users, on one server. If the test can't make an export work, it
 // prints a line to add here, and a release waits for that.
 fn set_up_users(name: Str) -> Customer {
   (user, signed_out, admin) = (joined(name), joined("old-{name}"), signed_in("admin"))
   expect signed_out.post("/_calls/sign_out", "").status() == 204
   (leaver, leaver_id) = invited("left-{name}", :leader)
-  fill_log(user, add_fence(admin, "{name}'s fence"))
+  fill_log(user, set_up_fence(admin, "{name}'s fence"))
   Customer {
     people: [user],
     staff: [copy admin],  // They may see every user's data.
     staff_only: ["/_calls/people/*", "/_calls/fences/*"],
-    refused: [(signed_out, "/_calls/account/me")],
+    refused: [(signed_out, needs_an_account)],
     leavers: [(leaver, admin.new_call(Server.people.set_disabled(leaver_id, true)))],
   }
+}
+
+fn set_up_fence(leader: TestClient, name: Str) -> Text {
+  landmarks = [Landmark { id: 1, name: "Gate", at: 1 }, Landmark { id: 2, name: "Ford", at: 2 }]
+  details = FenceDetails { name, last_mark: 20, landmarks }
+  id = leader.send(Server.fences.add(details))
+  _ = leader.send(Server.fences.update(id, Edit.of(details, FenceDetails {
+    ..details,
+    last_mark: 25,
+  })))
+
+  id
 }
 
 // Leaves a record of each kind, and shows the test the calls that it can't make up by itself.

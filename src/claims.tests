@@ -180,3 +180,17 @@ test "of two herders who both see a stretch as free, the second is told, and tak
     expect tab.is_visible("Every stretch has been seen recently enough, or is claimed.")
   })
 }
+
+test "marks that were typed and canceled don't turn up in the next claim" with test_tabs {
+  play(() => {
+    (north, ann) = (add_fence(signed_in("admin")), joined("ann"))
+    patrol(ann, north, 8, 12, on: 0)
+    tab = ann.open_tab("/")
+    tab.click("Claim North, km 0–8")
+    tab.type("To km", "5")
+    tab.click("Cancel")
+    tab.click("Claim North, km 12–20")
+    tab.click("Claim it")
+    expect claimed(ann, north) == ["ann km 12–20"]
+  })
+}

@@ -87,6 +87,10 @@ fn FenceDetails.to_fence(self, plan: Plan) -> Fence {
     fail calls.invalid("The last mark has to be higher than the first.", field: "last_mark")
   }
 
+  if Set.of(@landmarks.map(it => it.id)).size < @landmarks.size {
+    fail calls.invalid("The same landmark is listed twice.")
+  }
+
   extent = Stretch { start: @first_mark, end: @last_mark }
   fence = Fence { name: @name, extent, landmarks: @landmarks, plan }
   for i, landmark in @landmarks {

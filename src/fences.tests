@@ -4,6 +4,7 @@ import ../share/stretch { Km }
 import ./account { joined, signed_in }
 import ./helpers { add_fence, day, expect_herd, patrol }
 import ./main { play }
+import ./state { Landmark }
 import ./status
 
 with scenarios
@@ -49,6 +50,14 @@ test "a fence needs a length and a name of its own, and the herd's date a likely
     expect add_fence(leader, "South", 0) fails e and e.message.contains("has to be higher")
     expect expect_herd(leader, north, on: each(-20_000, 40_000)) fails e
       and e.message == "Check the year."
+  })
+}
+
+test "two landmarks can't share an id, by which the form tells its rows apart" {
+  play(() => {
+    gate = Landmark { id: 1, name: "Gate", at: 3 }
+    adding = Server.fences.add(FenceDetails { ..north_details, landmarks: [copy gate, gate] })
+    expect signed_in("admin").send(adding) fails e and e.message.contains("listed twice")
   })
 }
 

@@ -1,6 +1,6 @@
-import test_tabs { BrowserTab, css }
+import test_tabs { BrowserTab, css, open_blank_tab }
 import server/scenarios { TestClient, anonymous, kill, start, wait }
-import ./account { joined, signed_in }
+import ./account { joined, sign_in_by_form, signed_in }
 import ./helpers { add_fence, day, patrol }
 import ./main { play }
 
@@ -127,5 +127,17 @@ test "the log lists every patrol, and offers a herder to remove just their own" 
     tab.click("Remove ann's patrol of North, km 3–12.5")
     tab.click("Remove")
     expect logged(ann) == ["2027-02-28 km 0–20 bo"]
+  })
+}
+
+test "a Norwegian phone's decimal comma is understood" with test_tabs {
+  play(() => {
+    (_, ann, tab) = (add_fence(signed_in("admin")), joined("ann"), open_blank_tab())
+    tab.set_language("nb")
+    tab.visit("/")
+    sign_in_by_form(tab, "ann", "a-password")
+    fill_in_patrol(tab, "2,5", "4.5")
+    tab.click("Save patrol")
+    expect logged(ann) == ["2027-03-01 km 2.5–4.5 ann"]
   })
 }

@@ -60,3 +60,13 @@ test "a leader can disable another, even the first, but not themselves" with sce
     expect ann.send(Server.people.set_disabled(ann_id, true)) fails e and e.kind is :forbidden
   })
 }
+
+test "a herder who has joined can't be invited again or withdrawn, so their name stays"
+    with scenarios {
+  play(() => {
+    (leader, (ann, ann_id)) = (signed_in("admin"), invited("ann"))
+    expect leader.send(Server.people.invite("Other", "", "ann@example.com", :herder)) fails _
+    expect leader.send(Server.people.withdraw(ann_id)) fails _
+    expect ann.send(Server.account.me()).details.name == "ann"
+  })
+}
