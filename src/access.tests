@@ -4,14 +4,14 @@ import server/scenarios { TestClient, anonymous }
 import server/two_worlds
 import ../share/stretch { Km }
 import ./account { joined, signed_in }
+import ./breaks
+import ./claims
 import ./fences { FenceDetails }
 import ./helpers { add_fence, claim_stretch, mark_repaired, patrol, report_break }
 import ./main { play }
 import ./people { invited }
 import ./state { Damage, Landmark }
 import ./status
-import ./claims
-import ./breaks
 
 // This fails if a herder can change what's another's, or use what's only for leaders. It finds each
 // export by itself. What the group is meant to share is listed here.

@@ -2,8 +2,8 @@
 import calls { Edit }
 import server/backend { Password, Session, User }
 import ../share/joining { anyone_may_join }
-import ./account_mail
 import ./access { Caller }
+import ./account_mail
 import ./state { database, FamilyName, Profile, State, UserName }
 
 pub data OwnDetails { name: UserName, family: FamilyName }

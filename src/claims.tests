@@ -5,9 +5,9 @@ import ../share/stretch { Km }
 import ./account { joined, signed_in }
 import ./helpers { add_fence, claim_stretch, drawn, expect_herd, patrol }
 import ./main { play }
+import ./patrols
 import ./people { invited }
 import ./status
-import ./patrols
 
 with scenarios
 

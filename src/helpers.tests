@@ -4,13 +4,13 @@ import test_tabs { BrowserTab, css }
 import time { Date }
 import server/scenarios { TestClient }
 import ../share/stretch { Mark }
+import ./breaks { BreakFacts }
+import ./claims
 import ./fences { FenceDetails }
 import ./patrols { PatrolReport }
 import ./plan { MaxAge, Plan }
 import ./state { Damage, Severity }
 import ./status
-import ./breaks { BreakFacts }
-import ./claims
 
 // Counts from the day that a scene starts on, so -1 is 28 February.
 pub fn day(offset: Int) -> Date {

@@ -7,8 +7,8 @@ import server/backend { After, Staff, Tx }
 import server/members
 import server/password_reset
 import ./account_mail
-import ./roles
 import ./claims
+import ./roles
 import ./roles { Role }
 import ./state { database, FamilyName, Profile, State, UserName }
 

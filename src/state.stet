@@ -81,6 +81,14 @@ pub type State {
 pub State is store.Tables
 
 pub fn State.has_records(self, fence_id: Str) -> Bool {
+  claim if not result {
+    every id: Text {
+      @patrols.row(id)?.fence_id != fence_id and @breaks.row(id)?.fence_id != fence_id
+    }
+  }
+
+  claim if not result and @claims.row(fence_id) is some(book) { book.open.is_empty() }
+
   @patrols.count_by(it => it.fence, fence_id) > 0
     or @breaks.count_by(it => it.fence, fence_id) > 0
     or (@claims.get(fence_id) is some(book) and not book.open.is_empty())
@@ -88,6 +96,23 @@ pub fn State.has_records(self, fence_id: Str) -> Bool {
 
 // Whether all that's recorded for a fence lies within `extent`.
 pub fn State.records_fit(self, fence_id: Str, extent: Stretch) -> Bool {
+  // The invariant and the mutation both call this, so only these claims would notice a mistake in
+  // it.
+  claim if result {
+    every id: Text {
+      (if @patrols.row(id) is some(patrol) and patrol.fence_id == fence_id {
+        extent.contains(patrol.stretch)
+      })
+        and (if @breaks.row(id) is some(saved) and saved.fence_id == fence_id {
+          extent.has_mark(saved.damage.at)
+        })
+    }
+  }
+
+  claim if result and @claims.row(fence_id) is some(book) {
+    every held in book.open { extent.contains(held.stretch) }
+  }
+
   @patrols.all_with_key(it => it.fence, fence_id).values().all(it => extent.contains(it.stretch))
     and @breaks
       .all_with_key(it => it.fence, fence_id)

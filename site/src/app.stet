@@ -2,11 +2,11 @@
 // import that file here.
 import calls { CallError }
 import site
-import ./layout { Plain }
 import ./account_screen
 import ./breaks_screen
 import ./families_screen
 import ./fence_screen
+import ./layout { Plain }
 import ./log_screen
 import ./overview_screen
 import ./people_screen

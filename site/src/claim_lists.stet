@@ -1,9 +1,9 @@
 // The stretches that still need someone, and those that have someone.
 import widgets/dialog
+import ../../src/claims
 import ../../src/status { FenceStatus, OpenClaim, Piece }
 import ./errands
 import ./wording
-import ../../src/claims
 
 const rows_at_first = 6
 
