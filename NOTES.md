@@ -24,3 +24,17 @@ The brief leaves these open. Each has the answer that the app gives today.
 - A patrol never clears a break. A break is never deleted, and stays open until someone marks it repaired.
 - No patrol, break or repair is dated in the future, and no repair is dated before its break was found.
 - Every patrol, claim and break lies on its fence, so a fence can't be shortened or removed from under one.
+
+## Other rules
+- Marks run from km 0 to km 999.9, to the nearest hundred meters. A stretch's two marks may be given in either order.
+- Two claims that only meet at a mark don't overlap.
+- Any stretch may be claimed, even one that was seen lately. A herder's new claim replaces the parts of their own that it overlaps, and changes nothing if one of theirs already has all of it.
+- A patrol finishes the part of its own herder's claim that it covers, if it counts for the herd and isn't dated before the claim. Someone else's patrol leaves the claim open, marked as already seen.
+- A patrol can't be edited, only removed. That brings back the earlier dates, but not a claim that it finished.
+- Disabling a herder releases their claims. Their patrols, reports and repairs stay.
+- Reporting or repairing a break doesn't count as inspecting the fence.
+- A break that was reported by mistake is corrected, or marked repaired with a note. A repaired break can't be corrected until it's reopened.
+- A new fence has no herd date and a limit of 14 days. The limit can be 1 to 365 days.
+- Two fences can't have the same name, and a fence has at most 30 landmarks.
+- A date before 2000, or a herd date after 2099, is refused as a slip in the year.
+- Families are grouped by the name that each herder gives, ignoring case. Their shares cover the last 365 days, and count a stretch each time that it's patrolled.
