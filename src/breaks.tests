@@ -4,6 +4,7 @@ import server/scenarios { TestClient, kill, start, wait }
 import ./account { joined, signed_in }
 import ./helpers { add_fence, day, drawn, mark_repaired, patrol, report_break }
 import ./main { play }
+import ./patrols { PatrolReport }
 import ./status
 
 with scenarios
@@ -25,6 +26,16 @@ test "a break stays open through later patrols and a restart, until anyone repai
     mark_repaired(bo, found, on: -5)
     expect open_marks(ann, north).is_empty()
     expect ann.send(Server.breaks.repaired())[0].facts.repair?.herder == "bo"
+  })
+}
+
+test "a herder is reminded of just the open breaks that they passed" {
+  play(() => {
+    (north, ann) = (add_fence(signed_in("admin")), joined("ann"))
+    _ = (report_break(ann, north, 5, on: -1), report_break(ann, north, 5.1, on: -1))
+    mark_repaired(ann, report_break(ann, north, 3, on: -1), on: 0)
+    logging = Server.patrols.log(north, PatrolReport { from: 0, to: 5, day: day(0) })
+    expect ann.send(logging).open_breaks == 1
   })
 }
 

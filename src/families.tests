@@ -1,7 +1,7 @@
 import test_tabs { css }
 import server/scenarios
 import ./account { signed_in }
-import ./helpers { add_fence, mark_repaired, patrol, report_break }
+import ./helpers { add_fence, mark_repaired, patrol, placed, report_break }
 import ./main { play }
 import ./people { invited }
 
@@ -28,6 +28,7 @@ test "each family has its members' patrols and repairs from the past year"
       "15 km in 3 patrols · 0 repairs",
       "0 km in 0 patrols · 0 repairs",
     ]
+    expect placed(tab, ".family:first-child .bar") == "25"
     expect tab.texts(css(".share"))
       == ["25% of the distance", "75% of the distance", "0% of the distance"]
     expect tab.texts(css(".family li small"))[1..3]

@@ -2,7 +2,7 @@ import test_tabs { css }
 import server/scenarios { wait }
 import ../share/stretch { Km }
 import ./account { joined, signed_in }
-import ./helpers { add_fence, day, expect_herd, patrol }
+import ./helpers { add_fence, day, expect_herd, patrol, placed }
 import ./main { play }
 import ./state { Landmark }
 import ./status
@@ -100,7 +100,7 @@ test "a leader sets up a fence, and a herder sees it but isn't offered the forms
     herder.click("Far north")
     expect herder.texts(css(".fence-card hgroup > *"))
       == ["Herd expected in 19 days, Mar 20", "Patrols won't count until Mar 10 (10-day limit)"]
-    expect herder.texts(css(".landmark b")) == ["River gate"]
+    expect herder.texts(css(".landmark b")) == ["River gate"] and placed(herder, ".pole") == "37.5"
     expect not herder.is_visible("Herd date") and not herder.is_visible("Edit fence")
   })
 }

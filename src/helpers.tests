@@ -34,14 +34,19 @@ pub fn expect_herd(leader: TestClient, fence_id: Str, on: Int, max_age: MaxAge =
   })))
 }
 
-// Reads back some parts of a drawing, each as "LEFT+WIDTH CLASS LABEL", in percent of the fence.
+// Reads back where one element is drawn, as "LEFT+WIDTH" in percent, with whichever of those it
+// has.
+pub fn placed(tab: BrowserTab, selector: Str) -> Text {
+  style = tab.attribute(css(selector), "style") else ""
+  style.split(';').list().filter_map(it => it.cut(':').1?.trim().strip_suffix("%")).join("+")
+}
+
+// Reads back a row of a drawing's parts, each as "LEFT+WIDTH CLASS LABEL".
 pub fn drawn(tab: BrowserTab, selector: Str) -> List<Text> {
   List.filled_by(tab.count(css(selector)), i => {
-    part = css("{selector}:nth-child({i + 1})")
-    style = tab.attribute(part, "style") else ""
-    place = style.split(';').list().filter_map(it => it.cut(':').1?.trim().strip_suffix("%"))
-    class = (tab.attribute(part, "class") else "").words().list().last() else ""
-    "{place.join("+")} {class} {tab.attribute(part, "aria-label") else ""}"
+    part = "{selector}:nth-child({i + 1})"
+    class = (tab.attribute(css(part), "class") else "").words().list().last() else ""
+    "{placed(tab, part)} {class} {tab.attribute(css(part), "aria-label") else ""}"
   })
 }
 

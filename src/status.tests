@@ -1,7 +1,7 @@
 import test_tabs { css }
 import server/scenarios { TestClient, wait }
 import ./account { joined, signed_in }
-import ./helpers { add_fence, drawn, expect_herd, patrol }
+import ./helpers { add_fence, day, drawn, expect_herd, patrol, placed }
 import ./main { play }
 import ./patrols
 
@@ -24,6 +24,26 @@ test "each piece has its latest patrol's herders, and another fence's patrols do
     expect pieces(ann, north)
       == ["km 0–4 old ann", "km 4–10 ready ann+bo", "km 10–15 old ann", "km 15–20 unseen "]
     expect ann.send(Server.status.one(north)).ready == 6
+  })
+}
+
+test "a herder who was elsewhere on the same day isn't named" {
+  play(() => {
+    (north, ann, bo) = (add_fence(signed_in("admin")), joined("ann"), joined("bo"))
+    patrol(ann, north, 0, 4, on: 0)
+    patrol(bo, north, 6, 20, on: 0)
+    expect pieces(ann, north) == ["km 0–4 ready ann", "km 4–6 unseen ", "km 6–20 ready bo"]
+  })
+}
+
+test "a fence's screen gets just its own eight latest trips" {
+  play(() => {
+    leader = signed_in("admin")
+    (north, south) = (add_fence(leader), add_fence(leader, "South"))
+    for age in 1..=9 { patrol(leader, north, 0, 4, on: -age) }
+    patrol(leader, south, 0, 4, on: 0)
+    trips = leader.send(Server.patrols.latest_on(north))
+    expect trips.map(it => it.day) == List.filled_by(8, i => day(-1 - i))
   })
 }
 
@@ -91,6 +111,7 @@ test "the drawing shows each piece in its place and its color" with test_tabs {
       "90+10 seen-unseen km 28–30: Never seen",
     ]
     expect tab.texts(css(".posts span")) == ["10", "15", "20", "25", "30"]
+    expect placed(tab, ".trips li:nth-child(3) .bar") == "50+25"
     expect tab.texts(css(".trips p")) == [
       "ann km 14–19, yesterday · Deep snow",
       "bo km 12–22, 5 days ago",
