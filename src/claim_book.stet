@@ -15,6 +15,11 @@ spec fn ClaimBook.holds(self, herder_id: Str, step: Int) -> Bool {
   any held in @open { held.herder_id == herder_id and held.stretch.has_step(step) }
 }
 
+spec fn others_are_the_same(before: ClaimBook, after: ClaimBook, herder_id: Str) -> Bool {
+  (every held in after.open { held.herder_id == herder_id or before.open.has(held) })
+    and (every held in before.open { held.herder_id == herder_id or after.open.has(held) })
+}
+
 // The harm that the `where` is there to prevent: two herders are sent to the same place.
 pub proof fn one_herder_to_a_step(book: ClaimBook, one: Str, other: Str, step: Int) {
   claim if book.holds(one, step) and book.holds(other, step) { one == other }
@@ -40,8 +45,11 @@ pub fn ClaimBook.with_claim(self, wanted: Claim) -> ClaimBook {
     }
   }
 
+  claim if succeeds { others_are_the_same(self, result, wanted.herder_id) }
   claim if succeeds {
-    every held in result.open { held.herder_id == wanted.herder_id or @open.has(held) }
+    every held in result.open {
+      held.stretch == wanted.stretch or any was in @open { was.stretch.contains(held.stretch) }
+    }
   }
 
   for held in @open {
@@ -73,6 +81,11 @@ pub fn ClaimBook.after_patrol(self, herder_id: Str, patrolled: Stretch, day: Dat
           and not (someone == herder_id and patrolled.has_step(step) and held.since <= day)
       }
     }
+  }
+
+  claim others_are_the_same(self, result, herder_id)
+  claim every held in result.open {
+    any was in @open { was.stretch.contains(held.stretch) }
   }
 
   ClaimBook { open: cut_out(@open, herder_id, patrolled, made_by: day) }
