@@ -20,6 +20,9 @@ pub fn Plan.counts_from(self, today: Date) -> Date {
   needed_on.plus_days(-@max_age) else panic("the calendar goes back a year from today")
 }
 
+// Whether an inspection is within the leader's limit on a given day.
+spec fn Plan.allows(self, seen: Date, on: Date) -> Bool { days_between(seen, on) <= @max_age }
+
 // `too_early` is recent enough today, but won't be by the time that the herd comes.
 pub type Freshness = ready | too_early | old | very_old | unseen
 
@@ -29,8 +32,25 @@ pub fn Plan.freshness(self, last_seen: Date?, today: Date) -> Freshness {
   claim (result is :ready) == (last_seen is some(seen) and seen >= @counts_from(today))
   claim (result is :unseen) == (last_seen is none)
 
+  // Each color means what the legend says of it, whose figure is written out here.
+  claim if last_seen is some(seen) {
+    match result {
+      :ready => @allows(seen, on: today) and @allows(seen, on: @herd_day else today)
+      :too_early => @allows(seen, on: today) and not @allows(seen, on: @herd_day else today)
+      :old => not @allows(seen, on: today) and days_between(seen, today) <= 90
+      :very_old => not @allows(seen, on: today) and days_between(seen, today) > 90
+      :unseen => false
+    }
+  }
+
   day = last_seen else return :unseen
   if day >= @counts_from(today) { return :ready }
   age = days_between(day, today)
   if age <= @max_age { :too_early } else if age <= very_old_days { :old } else { :very_old }
+}
+
+// The harm: a herder goes out, and the stretch then looks worse than it did.
+pub proof fn a_later_patrol_never_looks_worse(plan: Plan, earlier: Date, later: Date, today: Date) {
+  require earlier <= later and today.year >= 2000
+  claim Int(plan.freshness(later, today)) <= Int(plan.freshness(earlier, today))
 }
