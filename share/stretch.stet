@@ -14,14 +14,25 @@ pub fn Stretch.between(one: Mark, other: Mark) -> Stretch? {
   Stretch { start: min(one, other), end: max(one, other) }
 }
 
-pub fn Stretch.length(self) -> Km { @end - @start }
+pub fn Stretch.length(self) -> Km {
+  claim result.units == @end.units - @start.units
+
+  @end - @start
+}
 
 // Step n is the hundred meters that begin n * 100 m from km 0.
 pub fn Stretch.has_step(self, step: Int) -> Bool { @start.units <= step < @end.units }
 
-pub fn Stretch.has_mark(self, mark: Mark) -> Bool { @start <= mark <= @end }
+// A mark is on a stretch if the hundred meters on either side of it are.
+pub fn Stretch.has_mark(self, mark: Mark) -> Bool {
+  claim result == (@has_step(mark.units) or @has_step(mark.units - 1))
+
+  @start <= mark <= @end
+}
 
 pub fn Stretch.contains(self, other: Stretch) -> Bool {
+  claim result == every step in other.start.units..other.end.units { @has_step(step) }
+
   @start <= other.start and other.end <= @end
 }
 
@@ -30,6 +41,44 @@ pub fn Stretch.overlaps(self, other: Stretch) -> Bool {
   claim result == any step in @start.units..@end.units { other.has_step(step) }
 
   @start < other.end and other.start < @end
+}
+
+// Whether the parts lie on this stretch, in order, with no place in two of them.
+pub spec fn Stretch.has_in_order(self, parts: [Stretch]) -> Bool {
+  (every part in parts { @contains(part) })
+    and every j in 0..parts.size {
+      every i in 0..j { parts[i].end <= parts[j].start }
+    }
+}
+
+// The lengths of such parts add up to the ground that they cover, with nothing counted twice.
+pub proof fn lengths_add_up(extent: Stretch, parts: [Stretch], is_covered: fn(Int) -> Bool) {
+  require extent.has_in_order(parts)
+  require every step in extent.start.units..extent.end.units {
+    is_covered(step) == any part in parts { part.has_step(step) }
+  }
+  claim parts.sum(part => part.length().units)
+    == range_list(extent.start.units, extent.end.units).count(is_covered)
+
+  lengths_add_up_to(extent.end.units, extent, parts, is_covered)
+}
+
+// By induction: the steps before `end` are those before the last part, that part, and a bare rest.
+proof fn lengths_add_up_to(end: Int, extent: Stretch, parts: [Stretch], is_covered: fn(Int) -> Bool) {
+  require extent.has_in_order(parts) and extent.start.units <= end
+  require every part in parts { part.end.units <= end }
+  require every step in extent.start.units..end {
+    is_covered(step) == any part in parts { part.has_step(step) }
+  }
+  claim parts.sum(part => part.length().units) == range_list(extent.start.units, end).count(is_covered)
+
+  if parts.last() is some(last) {
+    lengths_add_up_to(last.start.units, extent, parts[..parts.size - 1], is_covered)
+    range_list_join(extent.start.units, last.start.units, last.end.units)
+    range_list_join(extent.start.units, last.end.units, end)
+    prove range_list(last.start.units, last.end.units).count(is_covered) == last.length().units
+    prove range_list(last.end.units, end).count(is_covered) == 0
+  }
 }
 
 // Leaves out the decimal of a whole number, as the marks on a fence do.

@@ -21,6 +21,7 @@ pub spec fn is_latest(day: Date?, trips: [Trip], step: Int) -> Bool {
 
 // Divides the whole fence, in order, by the day that each part was last seen.
 pub fn last_seen(extent: Stretch, trips: [Trip]) -> List<Run<Date?>> {
+  claim extent.has_in_order(result.map(run => run.stretch))
   claim every step in extent.start.units..extent.end.units {
     any run in result { run.stretch.has_step(step) }
   }
@@ -42,6 +43,7 @@ pub fn to_claim(
   claimed: [Stretch],
   counts_from: Date,
 ) -> List<Run<Date?>> {
+  claim extent.has_in_order(result.map(run => run.stretch))
   claim every step in extent.start.units..extent.end.units {
     (any run in result { run.stretch.has_step(step) })
       == ((every trip in trips { not trip.stretch.has_step(step) or trip.day < counts_from })
@@ -107,17 +109,19 @@ fn later(so_far: Date?, day: Date) -> Date? {
 // Joins the steps of `extent` into the longest runs that have one value.
 fn runs<T: Equal + Copy + Owned>(extent: Stretch, values: [T]) -> List<Run<T>> {
   require values.size == extent.end.units
+  claim extent.has_in_order(result.map(run => run.stretch))
   claim every step in extent.start.units..extent.end.units {
     any run in result { run.stretch.has_step(step) }
   }
 
   claim every run in result {
-    extent.contains(run.stretch)
-      and every step in run.stretch.start.units..run.stretch.end.units { values[step] == run.value }
+    every step in run.stretch.start.units..run.stretch.end.units { values[step] == run.value }
   }
 
   var found = List<Run<T>>(), start = extent.start.units
   while start < values.size {
+    invariant every run in found { run.stretch.end.units <= start }
+
     end = end_of_run(values, start)
     found.push(Run {
       stretch: Stretch { start: Km.units(start), end: Km.units(end) },

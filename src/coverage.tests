@@ -46,3 +46,13 @@ test "what's left to claim leaves out recent patrols and claims, and keeps each 
   expect described(to_claim(fence, trips, [Stretch { start: 10, end: 15 }], counts_from: march(5)))
     == ["km 2–6: 4", "km 8–10: 4", "km 15–20: 0"]
 }
+
+test "claims that overlap, or are out of order, take each place off the list just once" {
+  claimed = [
+    Stretch { start: 10, end: 15 },
+    Stretch { start: 0, end: 3 },
+    Stretch { start: 8, end: 12 },
+  ]
+  expect described(to_claim(fence, [], claimed, counts_from: march(5)))
+    == ["km 3–8: 0", "km 15–20: 0"]
+}
