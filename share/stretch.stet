@@ -45,10 +45,9 @@ pub fn Stretch.overlaps(self, other: Stretch) -> Bool {
 
 // Whether the parts lie on this stretch, in order, with no place in two of them.
 pub spec fn Stretch.has_in_order(self, parts: [Stretch]) -> Bool {
-  (every part in parts { @contains(part) })
-    and every j in 0..parts.size {
-      every i in 0..j { parts[i].end <= parts[j].start }
-    }
+  (every part in parts { @contains(part) }) and every j in 0..parts.size {
+    every i in 0..j { parts[i].end <= parts[j].start }
+  }
 }
 
 // The lengths of such parts add up to the ground that they cover, with nothing counted twice.
@@ -57,6 +56,7 @@ pub proof fn lengths_add_up(extent: Stretch, parts: [Stretch], is_covered: fn(In
   require every step in extent.start.units..extent.end.units {
     is_covered(step) == any part in parts { part.has_step(step) }
   }
+
   claim parts.sum(part => part.length().units)
     == range_list(extent.start.units, extent.end.units).count(is_covered)
 
@@ -64,13 +64,20 @@ pub proof fn lengths_add_up(extent: Stretch, parts: [Stretch], is_covered: fn(In
 }
 
 // By induction: the steps before `end` are those before the last part, that part, and a bare rest.
-proof fn lengths_add_up_to(end: Int, extent: Stretch, parts: [Stretch], is_covered: fn(Int) -> Bool) {
+proof fn lengths_add_up_to(
+  end: Int,
+  extent: Stretch,
+  parts: [Stretch],
+  is_covered: fn(Int) -> Bool,
+) {
   require extent.has_in_order(parts) and extent.start.units <= end
   require every part in parts { part.end.units <= end }
   require every step in extent.start.units..end {
     is_covered(step) == any part in parts { part.has_step(step) }
   }
-  claim parts.sum(part => part.length().units) == range_list(extent.start.units, end).count(is_covered)
+
+  claim parts.sum(part => part.length().units)
+    == range_list(extent.start.units, end).count(is_covered)
 
   if parts.last() is some(last) {
     lengths_add_up_to(last.start.units, extent, parts[..parts.size - 1], is_covered)

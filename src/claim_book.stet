@@ -11,13 +11,18 @@ fn are_apart(claims: [Claim]) -> Bool {
   claims.all(a => claims.all(b => a.herder_id == b.herder_id or not a.stretch.overlaps(b.stretch)))
 }
 
-spec fn ClaimBook.holds(self, herder_id: Str, step: Int) -> Bool {
+pub spec fn ClaimBook.holds(self, herder_id: Str, step: Int) -> Bool {
   any held in @open { held.herder_id == herder_id and held.stretch.has_step(step) }
 }
 
 spec fn others_are_the_same(before: ClaimBook, after: ClaimBook, herder_id: Str) -> Bool {
   (every held in after.open { held.herder_id == herder_id or before.open.has(held) })
     and (every held in before.open { held.herder_id == herder_id or after.open.has(held) })
+}
+
+// What's left of a claim keeps its herder and its day.
+pub spec fn Claim.is_part_of(self, whole: Claim) -> Bool {
+  @herder_id == whole.herder_id and @since == whole.since and whole.stretch.contains(@stretch)
 }
 
 // The harm that the `where` is there to prevent: two herders are sent to the same place.
@@ -48,8 +53,13 @@ pub fn ClaimBook.with_claim(self, wanted: Claim) -> ClaimBook {
   claim if succeeds { others_are_the_same(self, result, wanted.herder_id) }
   claim if succeeds {
     every held in result.open {
-      held.stretch == wanted.stretch or any was in @open { was.stretch.contains(held.stretch) }
+      held == wanted or any was in @open { held.is_part_of(was) }
     }
+  }
+
+  // No place is left under both the new claim and an earlier one.
+  claim if succeeds and result != self {
+    result.open.filter(held => held.stretch.overlaps(wanted.stretch)) == [wanted]
   }
 
   for held in @open {
@@ -85,13 +95,16 @@ pub fn ClaimBook.after_patrol(self, herder_id: Str, patrolled: Stretch, day: Dat
 
   claim others_are_the_same(self, result, herder_id)
   claim every held in result.open {
-    any was in @open { was.stretch.contains(held.stretch) }
+    any was in @open { held.is_part_of(was) }
   }
 
   ClaimBook { open: cut_out(@open, herder_id, patrolled, made_by: day) }
 }
 
 pub fn ClaimBook.without(self, is_released: fn(Claim) -> Bool) -> ClaimBook {
+  claim every held in result.open { @open.has(held) and not is_released(held) }
+  claim every held in @open { is_released(held) or result.open.has(held) }
+
   ClaimBook { open: @open.filter(held => not is_released(held)) }
 }
 

@@ -6,6 +6,7 @@ import ../share/stretch { Mark, Stretch }
 import ./access { Caller }
 import ./calendar
 import ./claim_book { Claim, ClaimBook }
+import ./roles
 import ./state { State }
 
 // Any stretch may be claimed, even one that was seen lately, since a storm can call for a new look.
@@ -29,6 +30,20 @@ export mutation release(
   herder_id: Text,
   stretch: Stretch,
 ) {
+  claim succeeds
+    == ((herder_id == (old tx).user_id or roles.is_leader((old tx).role))
+      and (old db).claims.row(fence_id) is some(was)
+      and any held in was.open { held.herder_id == herder_id and held.stretch == stretch })
+  claim if succeeds {
+    every id: Text {
+      every held: Claim {
+        is_saved(db.claims, id, held)
+          == (is_saved((old db).claims, id, held)
+            and not (id == fence_id and held.herder_id == herder_id and held.stretch == stretch))
+      }
+    }
+  }
+
   book = access.claims_to_release(db, Caller.behind(tx), fence_id, herder_id)
   rest = book.without(held => held.herder_id == herder_id and held.stretch == stretch)
   if rest == book {
@@ -40,23 +55,37 @@ export mutation release(
 
 // Someone who can't sign in mustn't keep a stretch off the list.
 pub fn release_all(edit books: store.Table<Text, ClaimBook>, herder_id: Str) {
-  claim adds_no_claims(old books, books)
+  claim frees_just(herder_id, old books, books)
 
-  for fence_id in books.all().keys() {
-    invariant adds_no_claims(old books, books)
+  fence_ids = books.all().keys()
+  for done, fence_id in fence_ids {
+    invariant every id: Text {
+      every held: Claim {
+        is_saved(books, id, held)
+          == (is_saved(old books, id, held)
+            and not (held.herder_id == herder_id and fence_ids[..done].has(id)))
+      }
+    }
 
     book = books.get(fence_id) else continue
     books.put(fence_id, book.without(held => held.herder_id == herder_id))
   }
 }
 
-spec fn adds_no_claims(
+pub spec fn is_saved(books: store.Table<Text, ClaimBook>, fence_id: Str, held: Claim) -> Bool {
+  books.row(fence_id) is some(book) and book.open.has(held)
+}
+
+// Whether all of one herder's claims have gone, on every fence, and the rest are as they were.
+pub spec fn frees_just(
+  herder_id: Str,
   before: store.Table<Text, ClaimBook>,
   after: store.Table<Text, ClaimBook>,
 ) -> Bool {
   every fence_id: Text {
-    if after.row(fence_id) is some(book) {
-      before.row(fence_id) is some(was) and every held in book.open { was.open.has(held) }
+    every held: Claim {
+      is_saved(after, fence_id, held)
+        == (is_saved(before, fence_id, held) and held.herder_id != herder_id)
     }
   }
 }

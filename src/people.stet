@@ -95,6 +95,9 @@ export mutation set_disabled(
   id: Text,
   is_disabled: Bool,
 ) {
+  claim if succeeds and is_disabled { claims.frees_just(id, (old db).claims, db.claims) }
+  claim if not is_disabled { identical(db.claims, (old db).claims) }
+
   if is_disabled {
     members.disable(edit tx, id, members.as_staff(staff), database)
     claims.release_all(edit db.claims, id)
