@@ -2,7 +2,7 @@
 // before it with the State after.
 import ../share/stretch { Stretch }
 import ./calendar
-import ./claim_book { ClaimBook }
+import ./claim_book { Claim, ClaimBook }
 import ./state { State }
 
 pub fn only_changes_own_profile(before: State, after: State, user_id: Str) -> Bool {
@@ -66,6 +66,27 @@ pub fn only_changes_own_patrols(before: State, after: State, user_id: Str) -> Bo
   after.patrols.all_old_rows(before.patrols, patrol => patrol.herder_id == user_id)
 }
 
+pub fn patrols_are_never_edited(before: State, after: State) -> Bool {
+  after.patrols.all_changes(before.patrols, (_, old_patrol, new_patrol) => {
+    old_patrol is none or new_patrol is none
+  })
+}
+
+// So a patrol can't be swapped for another either, and no change can empty the log.
+pub fn removes_a_patrol_alone(before: State, after: State) -> Bool {
+  after.patrols.all_changes(before.patrols, (id, _, new_patrol) => {
+    new_patrol is not none
+      or (after.patrols.all_changes(before.patrols, (other_id, _, _) => other_id == id)
+        and after.claims.all_changes(before.claims, (_, _, _) => false)
+        and leaves_fences_alone(before, after)
+        and leaves_breaks_alone(before, after))
+  })
+}
+
+fn leaves_patrols_alone(before: State, after: State) -> Bool {
+  after.patrols.all_changes(before.patrols, (_, _, _) => false)
+}
+
 // ## Claims
 
 pub fn claims_in_own_name(before: State, after: State, user_id: Str) -> Bool {
@@ -77,6 +98,48 @@ pub fn claims_in_own_name(before: State, after: State, user_id: Str) -> Bool {
 pub fn only_changes_own_claims(before: State, after: State, user_id: Str) -> Bool {
   after.claims.all_changes(before.claims, (_, old_book, new_book) => {
     has_others_claims(new_book else ClaimBook {}, old_book else ClaimBook {}, user_id)
+  })
+}
+
+// Setting up a fence, patrolling it or mending it never costs anyone else their claim.
+pub fn releases_claims_alone(before: State, after: State, user_id: Str) -> Bool {
+  only_changes_own_claims(before, after, user_id)
+    or (leaves_fences_alone(before, after)
+      and leaves_patrols_alone(before, after)
+      and leaves_breaks_alone(before, after))
+}
+
+pub fn releases_one_herder(before: State, after: State, user_id: Str) -> Bool {
+  all_released(before, after, user_id, (_, one) => {
+    all_released(before, after, user_id, (_, other) => other.herder_id == one.herder_id)
+  })
+}
+
+pub fn releases_one_claim(
+  before: State,
+  after: State,
+  user_id: Str,
+  is_disabled: fn(Str) -> Bool,
+) -> Bool {
+  all_released(before, after, user_id, (fence_id, one) => {
+    is_disabled(one.herder_id)
+      or all_released(
+        before,
+        after,
+        user_id,
+        (other_fence_id, other) => other_fence_id == fence_id and other.stretch == one.stretch,
+      )
+  })
+}
+
+// Whether `rule` is true of each claim that has gone and wasn't the user's, given its fence's id.
+fn all_released(before: State, after: State, user_id: Str, rule: fn(Str, Claim) -> Bool) -> Bool {
+  after.claims.all_changes(before.claims, (fence_id, old_book, new_book) => {
+    (old_book else ClaimBook {}).open.all(held => {
+      held.herder_id == user_id
+        or (new_book else ClaimBook {}).open.has(held)
+        or rule(fence_id, held)
+    })
   })
 }
 
@@ -95,8 +158,11 @@ pub fn breaks_stay(before: State, after: State) -> Bool {
 }
 
 pub fn patrols_leave_breaks_alone(before: State, after: State) -> Bool {
-  after.patrols.all_changes(before.patrols, (_, _, _) => false)
-    or after.breaks.all_old_rows(before.breaks, _ => false)
+  leaves_patrols_alone(before, after) or after.breaks.all_old_rows(before.breaks, _ => false)
+}
+
+fn leaves_breaks_alone(before: State, after: State) -> Bool {
+  after.breaks.all_changes(before.breaks, (_, _, _) => false)
 }
 
 pub fn breaks_in_own_name(before: State, after: State, user_id: Str) -> Bool {

@@ -145,10 +145,11 @@ pub State is saved_state.Stored {
     State { profiles: _, fences: _, patrols: _, claims: _, breaks: _ } = after
     (user_id, is_leader) = (copy tx.user_id, roles.is_leader(tx.role))
 
-    tx.guard_rule(
+    kept_profiles = tx.keeps_rule(
       "only a leader names someone else",
       is_leader or rules.only_changes_own_profile(before, after, user_id),
     )
+    proved require kept_profiles
 
     kept_fences = tx.keeps_rule(
       "only a leader changes a fence",
@@ -172,6 +173,24 @@ pub State is saved_state.Stored {
           and rules.only_changes_own_breaks(before, after, user_id)),
     )
     proved require kept_authors
+
+    kept_patrols = tx.keeps_rule(
+      "a patrol is never edited, and only removed by itself",
+      rules.patrols_are_never_edited(before, after) and rules.removes_a_patrol_alone(before, after),
+    )
+    proved require kept_patrols
+
+    kept_claims = tx.keeps_rule(
+      "a change that releases others' claims releases one herder's, and does nothing else",
+      rules.releases_claims_alone(before, after, user_id)
+        and rules.releases_one_herder(before, after, user_id),
+    )
+    proved require kept_claims
+
+    // A proof doesn't know which accounts are disabled, so this one is only checked.
+    is_one_claim =
+      rules.releases_one_claim(before, after, user_id, id => tx.members.get(id)?.disabled == true)
+    tx.guard_rule("someone else's claims go one at a time, unless they're disabled", is_one_claim)
 
     kept_breaks = tx.keeps_rule(
       "a break is never deleted, and a patrol never changes one",

@@ -47,13 +47,17 @@ fn sample_state() -> State {
   sample
 }
 
-// Returns whether the rules let `user_id` make this edit. Only "leader" is a leader.
-fn is_allowed(user_id: Str, before: State = sample_state(), make_edit: fn(edit State)) -> Bool {
+// Returns the first rule that stops `user_id` from making this edit. Only "leader" is a leader.
+fn broken_rule(user_id: Str, before: State, make_edit: fn(edit State)) -> Text? {
   role = if user_id == "leader" { Role.leader } else { Role.herder }
   var after = copy before, tx = saved_state.fake_tx(user_id, day(0).start_of_day(), role.rank())
   make_edit(edit after)
   saved_state.run_rules(before, after, edit tx)
-  tx.broken_rule is none
+  tx.broken_rule.map(rule => "{rule.text()}")
+}
+
+fn is_allowed(user_id: Str, before: State = sample_state(), make_edit: fn(edit State)) -> Bool {
+  broken_rule(user_id, before, make_edit) is none
 }
 
 test "only a leader names someone else" {
@@ -76,6 +80,53 @@ test "nobody patrols in someone else's name" {
 test "only its herder or a leader removes a patrol" {
   expect is_allowed(each("ann", "leader"), db => db.patrols.remove("1"))
   expect not is_allowed("bo", db => db.patrols.remove("1"))
+}
+
+test "a patrol can't be edited, even by its own herder" {
+  edited = each(
+    Patrol { ..anns_patrol, day: day(0) },
+    Patrol { ..anns_patrol, stretch: Stretch { start: 0, end: 20 } },
+    Patrol { ..anns_patrol, note: "Deep snow" },
+  )
+  expect not is_allowed("ann", db => db.patrols.put("1", edited))
+  expect not is_allowed("leader", db => db.patrols.put("1", Patrol {
+    ..edited,
+    herder_id: "leader",
+  }))
+
+  expect not is_allowed("ann", db => {
+    db.patrols.remove("1")
+    db.patrols.put("2", edited)
+  })
+}
+
+// Something that a leader may do by itself, but not along with taking away someone's record.
+type OtherWork = plan_fence | log_patrol | report_break
+
+fn OtherWork.apply(self, edit db: State) {
+  match self {
+    :plan_fence => db.fences.put("north", Fence { ..north, plan: Plan { max_age: 7 } })
+    :log_patrol => db.patrols.put("9", Patrol { ..anns_patrol, herder_id: "leader" })
+    :report_break => db.breaks.put("new", Break { ..open_break, reporter_id: "leader" })
+  }
+}
+
+test "a leader's other work takes away nobody's patrol or claim" {
+  work = each(OtherWork.plan_fence, :log_patrol, :report_break)
+  expect is_allowed("leader", db => work.apply(edit db))
+  expect not is_allowed("leader", db => {
+    work.apply(edit db)
+    if each(true, false) { db.patrols.remove("1") } else { db.claims.remove("north") }
+  })
+}
+
+test "a patrol is removed by itself, with no other patrol and no claim" {
+  var before = sample_state()
+  before.patrols.insert("2", anns_patrol)
+  expect not is_allowed(each("ann", "leader"), before, db => {
+    db.patrols.remove("1")
+    if each(true, false) { db.patrols.remove("2") } else { db.claims.remove("north") }
+  })
 }
 
 test "a patrol isn't dated in the future" {
@@ -111,6 +162,27 @@ test "a claim is in its maker's name, and lies on its fence" {
 test "only its herder or a leader releases a claim" {
   expect is_allowed(each("ann", "leader"), db => db.claims.remove("north"))
   expect not is_allowed("bo", db => db.claims.remove("north"))
+}
+
+test "a leader releases just one claim of a herder who isn't disabled" {
+  var before = sample_state()
+  add_claim(edit before, claim_by("ann", 12, 14))
+  before.fences.insert("south", north)
+  before.claims.insert("south", ClaimBook { open: [claim_by("ann", 12, 14)] })
+  expect is_allowed("leader", before, db => db.claims.remove("south"))
+  expect not is_allowed("leader", before, db => db.claims.remove("north"))
+  expect not is_allowed("leader", before, db => {
+    db.claims.remove("south")
+    db.claims.put("north", ClaimBook { open: [claim_by("ann", 5, 10)] })
+  })
+}
+
+// The rule of the test above refuses this too, but wouldn't if both herders were disabled.
+test "no change releases the claims of two other herders" {
+  var before = sample_state()
+  add_claim(edit before, claim_by("bo", 12, 14))
+  expect broken_rule("leader", before, db => db.claims.remove("north")) is some(rule)
+    and rule.contains("releases one herder's")
 }
 
 test "a break is never deleted, and a patrol never clears one" {
