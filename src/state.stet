@@ -193,10 +193,16 @@ pub State is saved_state.Stored {
     tx.guard_rule("someone else's claims go one at a time, unless they're disabled", is_one_claim)
 
     kept_breaks = tx.keeps_rule(
-      "a break is never deleted, and a patrol never changes one",
+      "a break keeps its fence and its reporter for ever, and a patrol never changes one",
       rules.breaks_stay(before, after) and rules.patrols_leave_breaks_alone(before, after),
     )
     proved require kept_breaks
+
+    kept_repairs = tx.keeps_rule(
+      "a repaired break can only be reopened",
+      rules.repaired_breaks_only_reopen(before, after),
+    )
+    proved require kept_repairs
 
     kept_days = tx.keeps_rule(
       "nothing is dated in the future",

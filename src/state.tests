@@ -211,3 +211,24 @@ test "a break lies on its fence, and neither it nor its repair is in the future"
   wrong = each(found_at(20.1), found_at(5, on: 1), repaired_by("ann", on: 1))
   expect not is_allowed("ann", db => db.breaks.put("open", wrong))
 }
+
+test "a break keeps its fence and its reporter, so nobody can make a report their own to change" {
+  taker = each("bo", "leader")
+  expect not is_allowed(taker, db => db.breaks.put("open", Break {
+    ..open_break,
+    reporter_id: taker,
+  }))
+
+  var before = sample_state()
+  before.fences.insert("south", north)
+  expect not is_allowed("ann", before, db => db.breaks.put("open", Break {
+    ..open_break,
+    fence_id: "south",
+  }))
+}
+
+test "a repaired break has to be reopened before anything else about it changes" {
+  moved = found_at(13).damage
+  changed = each(Break { ..repaired_by("bo"), damage: moved }, found_at(13), repaired_by("leader"))
+  expect not is_allowed("leader", db => db.breaks.put("mended", changed))
+}
