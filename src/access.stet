@@ -42,6 +42,16 @@ pub fn fence(db: State, _caller: Caller, id: Str) -> Fence {
 pub fn patrols(db: State, _caller: Caller) -> List<(Text, Patrol)> { db.patrols.all().to_list() }
 
 pub fn patrols_on(db: State, _caller: Caller, fence_id: Str) -> List<(Text, Patrol)> {
+  claim every (id, patrol) in result {
+    db.patrols.row(id) == patrol and patrol.fence_id == fence_id
+  }
+
+  claim every id: Text {
+    if db.patrols.row(id) is some(patrol) and patrol.fence_id == fence_id {
+      result.has((id, patrol))
+    }
+  }
+
   db.patrols.all_with_key(it => it.fence, fence_id).to_list()
 }
 
@@ -71,6 +81,15 @@ pub fn claims_to_release(db: State, caller: Caller, fence_id: Str, herder_id: St
 pub fn breaks(db: State, _caller: Caller) -> List<(Text, Break)> { db.breaks.all().to_list() }
 
 pub fn breaks_on(db: State, _caller: Caller, fence_id: Str) -> List<(Text, Break)> {
+  claim every (id, saved) in result { db.breaks.row(id) == saved and saved.fence_id == fence_id }
+  claim every id: Text {
+    if db.breaks.row(id) is some(saved) and saved.fence_id == fence_id { result.has((id, saved)) }
+  }
+
+  claim every j in 0..result.size {
+    every i in 0..j { result[i].0 != result[j].0 }
+  }
+
   db.breaks.all_with_key(it => it.fence, fence_id).to_list()
 }
 

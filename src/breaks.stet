@@ -30,6 +30,8 @@ fn facts_of(db: State, caller: Caller, id: Str, saved: Break) -> BreakFacts {
 }
 
 fn listed(db: State, caller: Caller, id: Str, saved: Break) -> ListedBreak {
+  claim result.facts.id == id and result.facts.damage == saved.damage
+
   ListedBreak {
     facts: facts_of(db, caller, id, saved),
     fence_id: saved.fence_id,
@@ -39,7 +41,27 @@ fn listed(db: State, caller: Caller, id: Str, saved: Break) -> ListedBreak {
   }
 }
 
+// Whether `shown` has each of a fence's unrepaired breaks once, as it was saved, and nothing else.
+pub spec fn are_open_on(db: State, fence_id: Str, shown: [ListedBreak]) -> Bool {
+  (every id: Text {
+    if db.breaks.row(id) is some(saved) and saved.fence_id == fence_id and saved.repair is none {
+      any it in shown { it.facts.id == id }
+    }
+  })
+    and (every it in shown {
+      db.breaks.row(it.facts.id) is some(saved)
+        and saved.fence_id == fence_id
+        and saved.repair is none
+        and it.facts.damage == saved.damage
+    })
+    and every j in 0..shown.size {
+      every i in 0..j { shown[i].facts.id != shown[j].facts.id }
+    }
+}
+
 pub fn open_on(db: State, caller: Caller, fence_id: Str) -> List<ListedBreak> {
+  claim are_open_on(db, fence_id, result)
+
   access.breaks_on(db, caller, fence_id)
     .filter(((_, saved)) => saved.repair is none)
     .map(((id, saved)) => listed(db, caller, id, saved))

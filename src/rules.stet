@@ -153,7 +153,9 @@ fn has_others_claims(book: ClaimBook, source: ClaimBook, user_id: Str) -> Bool {
 pub fn breaks_stay(before: State, after: State) -> Bool {
   after.breaks.all_changes(before.breaks, (_, old_break, new_break) => {
     was = old_break else return true
-    new_break is some(saved) and saved.fence_id == was.fence_id and saved.reporter_id == was.reporter_id
+    new_break is some(saved)
+      and saved.fence_id == was.fence_id
+      and saved.reporter_id == was.reporter_id
   })
 }
 

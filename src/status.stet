@@ -1,11 +1,13 @@
 // Where each fence stands today. Nothing here is saved: it's worked out from the log each time.
+part status_spec
+
 import time { Date }
 import server/backend { Now, User }
 import ../share/stretch { Km, Stretch }
 import ./access { Caller }
 import ./breaks { ListedBreak }
 import ./calendar
-import ./claim_book { Claim }
+import ./claim_book { Claim, ClaimBook }
 import ./coverage { Run, Trip }
 import ./fences { FenceDetails }
 import ./plan { Freshness, Plan }
@@ -42,12 +44,20 @@ pub data FenceStatus {
 
 // Gives the fences in the order that the herd will reach them, and then the rest by name.
 export query all(user: User, db: State, now: Now) -> List<FenceStatus> {
+  claim succeeds
+    and is_permutation(result.map(status => status.id), db.fences.entries().map(((id, _)) => id))
+  claim succeeds and every status in result { status.is_right(db, calendar.today(now)) }
+
   (caller, today) = (Caller.of(user), calendar.today(now))
   statuses = access.fences(db, caller).map(((id, fence)) => status_of(db, caller, id, fence, today))
+  prove identical(statuses.map(status => status.id), db.fences.entries().map(((id, _)) => id))
   statuses.sorted_by(status => (days_until_herd(status) else Int.max_value(), status.name[..]))
 }
 
 export query one(user: User, db: State, now: Now, id: Text) -> FenceStatus {
+  claim succeeds == (db.fences.row(id) is not none)
+  claim if succeeds { result.id == id and result.is_right(db, calendar.today(now)) }
+
   caller = Caller.of(user)
   status_of(db, caller, id, access.fence(db, caller, id), calendar.today(now))
 }
@@ -58,14 +68,31 @@ fn days_until_herd(status: FenceStatus) -> Int? {
 }
 
 fn status_of(db: State, caller: Caller, id: Str, fence: Fence, today: Date) -> FenceStatus {
+  proved require db.fences.row(id) == fence
+  claim result.id == id and result.has_saved_plan(db, today)
+  claim result.has_latest_patrols(db)
+  claim result.lists_what_is_left(db)
+  claim result.has_saved_claims(db)
+  claim result.has_open_breaks(db)
+
   patrols = access.patrols_on(db, caller, id).map(((_, patrol)) => copy patrol)
   claims = access.claims_on(db, caller, id).open.sorted_by(held => held.stretch.start)
   trips = patrols.map(patrol => Trip { stretch: patrol.stretch, day: patrol.day })
+  claimed = claims.map(held => held.stretch)
   counts_from = fence.plan.counts_from(today)
+  prove are_trips_on(db, id, trips)
+  prove every step: Int {
+    is_claimed(db, id, step) == any held in claimed { held.has_step(step) }
+  }
+
+  proof trips_stand_for_the_log(db, id, trips)
 
   seen = coverage.last_seen(fence.extent, trips)
-  unclaimed = coverage.to_claim(fence.extent, trips, claims.map(held => held.stretch), counts_from)
-  pieces = seen.map(run => piece_of(db, caller, patrols, run, fence.plan, today))
+  unclaimed = coverage.to_claim(fence.extent, trips, claimed, counts_from)
+  pieces = pieces_of(db, caller, patrols, seen, fence.plan, today)
+
+  open_claims = claims.map(held => open_claim(db, caller, held, pieces))
+  prove identical(open_claims.map(it => it.saved()), claims)
 
   FenceStatus {
     id,
@@ -77,30 +104,40 @@ fn status_of(db: State, caller: Caller, id: Str, fence: Fence, today: Date) -> F
     today,
     counts_from,
     ready: pieces.filter(piece => piece.freshness is :ready).sum(piece => piece.stretch.length()),
-    to_claim: unclaimed.map(run => piece_of(db, caller, patrols, run, fence.plan, today)),
-    claims: claims.map(held => open_claim(db, caller, held, pieces)),
+    to_claim: pieces_of(db, caller, patrols, unclaimed, fence.plan, today),
+    claims: open_claims,
     open_breaks: breaks.open_on(db, caller, id),
     pieces,
   }
 }
 
-fn piece_of(
+fn pieces_of(
   db: State,
   caller: Caller,
   patrols: [Patrol],
-  run: Run<Date?>,
+  runs: [Run<Date?>],
   plan: Plan,
   today: Date,
-) -> Piece {
-  Piece {
+) -> List<Piece> {
+  claim result.map(piece => piece.stretch) == runs.map(run => run.stretch)
+  claim result.size == runs.size
+  claim every i, piece in result {
+    piece.stretch == runs[i].stretch
+      and piece.last_seen == runs[i].value
+      and piece.freshness == plan.freshness(piece.last_seen, today)
+  }
+
+  runs.map(run => Piece {
     stretch: run.stretch,
     last_seen: run.value,
     seen_by: who_saw(db, caller, patrols, run),
     freshness: plan.freshness(run.value, today),
-  }
+  })
 }
 
 fn open_claim(db: State, caller: Caller, held: Claim, pieces: [Piece]) -> OpenClaim {
+  claim result.saved() == held
+
   OpenClaim {
     herder_id: held.herder_id,
     herder: access.profile(db, caller, held.herder_id).name,

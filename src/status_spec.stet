@@ -1,0 +1,123 @@
+// What it means for a fence's status to be right, in terms of the saved rows alone. Only proofs use
+// this, and it calls none of the code that fetches those rows or combines them.
+part of status
+
+spec fn FenceStatus.is_right(self, db: State, today: Date) -> Bool {
+  @has_saved_plan(db, today)
+    and @has_latest_patrols(db)
+    and @lists_what_is_left(db)
+    and @has_saved_claims(db)
+    and @has_open_breaks(db)
+}
+
+spec fn FenceStatus.has_saved_plan(self, db: State, today: Date) -> Bool {
+  db.fences.row(@id) is some(fence)
+    and @name == fence.name
+    and @extent == fence.extent
+    and @plan == fence.plan
+    and @today == today
+    and @counts_from == fence.plan.counts_from(today)
+}
+
+// The pieces cover the fence once, each with the day and the color of its latest patrol.
+spec fn FenceStatus.has_latest_patrols(self, db: State) -> Bool {
+  @extent.has_in_order(@pieces.map(piece => piece.stretch))
+    and (every step in @extent.start.units..@extent.end.units { has_step(@pieces, step) })
+    and every piece in @pieces { @dates_rightly(db, piece) }
+}
+
+// A place is listed, once, exactly when it has no patrol that counts and no claim.
+spec fn FenceStatus.lists_what_is_left(self, db: State) -> Bool {
+  @extent.has_in_order(@to_claim.map(piece => piece.stretch))
+    and (every step in @extent.start.units..@extent.end.units {
+      has_step(@to_claim, step) == @is_left(db, step)
+    })
+    and every piece in @to_claim { @dates_rightly(db, piece) }
+}
+
+spec fn FenceStatus.has_saved_claims(self, db: State) -> Bool {
+  is_permutation(@claims.map(it => it.saved()), (db.claims.row(@id) else ClaimBook {}).open)
+}
+
+spec fn OpenClaim.saved(self) -> Claim {
+  Claim { herder_id: @herder_id, stretch: @stretch, since: @since }
+}
+
+spec fn FenceStatus.has_open_breaks(self, db: State) -> Bool {
+  breaks.are_open_on(db, @id, @open_breaks)
+}
+
+spec fn FenceStatus.dates_rightly(self, db: State, piece: Piece) -> Bool {
+  piece.freshness == @plan.freshness(piece.last_seen, @today)
+    and every step in piece.stretch.start.units..piece.stretch.end.units {
+      is_last_seen(db, @id, step, piece.last_seen)
+    }
+}
+
+spec fn FenceStatus.is_left(self, db: State, step: Int) -> Bool {
+  not is_seen_since(db, @id, step, @counts_from) and not is_claimed(db, @id, step)
+}
+
+spec fn has_step(pieces: [Piece], step: Int) -> Bool {
+  any piece in pieces { piece.stretch.has_step(step) }
+}
+
+// The day of a saved patrol, if it went over this step of this fence.
+spec fn day_over(db: State, patrol_id: Str, fence_id: Str, step: Int) -> Date? {
+  patrol = try db.patrols.row(patrol_id)
+  if patrol.fence_id == fence_id and patrol.stretch.has_step(step) { patrol.day } else { none }
+}
+
+spec fn is_last_seen(db: State, fence_id: Str, step: Int, last_seen: Date?) -> Bool {
+  match last_seen {
+    none => every id: Text { day_over(db, id, fence_id, step) is none }
+    some(latest) => (any id: Text { day_over(db, id, fence_id, step) == latest })
+      and every id: Text {
+        if day_over(db, id, fence_id, step) is some(day) { day <= latest }
+      }
+  }
+}
+
+spec fn is_seen_since(db: State, fence_id: Str, step: Int, since: Date) -> Bool {
+  any id: Text {
+    day_over(db, id, fence_id, step) is some(day) and day >= since
+  }
+}
+
+spec fn is_claimed(db: State, fence_id: Str, step: Int) -> Bool {
+  db.claims.row(fence_id) is some(book) and any held in book.open { held.stretch.has_step(step) }
+}
+
+// ## Lemmas
+
+spec fn are_trips_on(db: State, fence_id: Str, trips: [Trip]) -> Bool {
+  (every trip in trips {
+    any id: Text {
+      db.patrols.row(id) is some(patrol)
+        and patrol.fence_id == fence_id
+        and patrol.stretch == trip.stretch
+        and patrol.day == trip.day
+    }
+  })
+    and every id: Text {
+      if db.patrols.row(id) is some(patrol) and patrol.fence_id == fence_id {
+        any trip in trips { patrol.stretch == trip.stretch and patrol.day == trip.day }
+      }
+    }
+}
+
+proof fn trips_stand_for_the_log(db: State, fence_id: Str, trips: [Trip]) {
+  require are_trips_on(db, fence_id, trips)
+  claim every step: Int {
+    every day: Date? {
+      if coverage.is_latest(day, trips, step) { is_last_seen(db, fence_id, step, day) }
+    }
+  }
+
+  claim every step: Int {
+    every since: Date {
+      is_seen_since(db, fence_id, step, since)
+        == any trip in trips { trip.stretch.has_step(step) and trip.day >= since }
+    }
+  }
+}
