@@ -5,6 +5,13 @@ pub type MaxAge = Int where 1 <= it <= 365, "Enter a number of days from 1 to 36
 
 pub data Plan { herd_day: Date? = none, max_age: MaxAge = 14 }
 
+// Whether an inspection is within the leader's limit on a given day.
+spec fn Plan.allows(self, seen: Date, on: Date) -> Bool { days_between(seen, on) <= @max_age }
+
+pub spec fn Plan.counts(self, seen: Date, today: Date) -> Bool {
+  @allows(seen, on: today) and @allows(seen, on: @herd_day else today)
+}
+
 // The earliest day on which a patrol counts. Ages are measured on the day that the herd arrives, or
 // today if that has passed or isn't known, so an inspection never stays good for ever.
 pub fn Plan.counts_from(self, today: Date) -> Date {
@@ -16,32 +23,33 @@ pub fn Plan.counts_from(self, today: Date) -> Date {
   claim days_between(result, today) == @max_age
     or (@herd_day is some(herd_day) and days_between(result, herd_day) == @max_age)
 
+  claim every seen: Date { (seen >= result) == @counts(seen, today) }
+
   needed_on = if @herd_day is some(herd_day) and herd_day > today { herd_day } else { today }
   needed_on.plus_days(-@max_age) else panic("the calendar goes back a year from today")
 }
-
-// Whether an inspection is within the leader's limit on a given day.
-spec fn Plan.allows(self, seen: Date, on: Date) -> Bool { days_between(seen, on) <= @max_age }
 
 // `too_early` is recent enough today, but won't be by the time that the herd comes.
 pub type Freshness = ready | too_early | old | very_old | unseen
 
 pub const very_old_days = 90
 
+// Each color means what the legend says of it, whose figure is written out here.
+pub spec fn Plan.is_right_color(self, color: Freshness, last_seen: Date?, today: Date) -> Bool {
+  seen = last_seen else return color is :unseen
+  match color {
+    :ready => @counts(seen, today)
+    :too_early => @allows(seen, on: today) and not @counts(seen, today)
+    :old => not @allows(seen, on: today) and days_between(seen, today) <= 90
+    :very_old => not @allows(seen, on: today) and days_between(seen, today) > 90
+    :unseen => false
+  }
+}
+
 pub fn Plan.freshness(self, last_seen: Date?, today: Date) -> Freshness {
   claim (result is :ready) == (last_seen is some(seen) and seen >= @counts_from(today))
   claim (result is :unseen) == (last_seen is none)
-
-  // Each color means what the legend says of it, whose figure is written out here.
-  claim if last_seen is some(seen) {
-    match result {
-      :ready => @allows(seen, on: today) and @allows(seen, on: @herd_day else today)
-      :too_early => @allows(seen, on: today) and not @allows(seen, on: @herd_day else today)
-      :old => not @allows(seen, on: today) and days_between(seen, today) <= 90
-      :very_old => not @allows(seen, on: today) and days_between(seen, today) > 90
-      :unseen => false
-    }
-  }
+  claim @is_right_color(result, last_seen, today)
 
   day = last_seen else return :unseen
   if day >= @counts_from(today) { return :ready }

@@ -74,6 +74,8 @@ fn status_of(db: State, caller: Caller, id: Str, fence: Fence, today: Date) -> F
   claim result.lists_what_is_left(db)
   claim result.has_saved_claims(db)
   claim result.has_open_breaks(db)
+  claim result.marks_seen_claims(db)
+  claim result.has_ready_length()
 
   patrols = access.patrols_on(db, caller, id).map(((_, patrol)) => copy patrol)
   claims = access.claims_on(db, caller, id).open.sorted_by(held => held.stretch.start)
@@ -94,7 +96,7 @@ fn status_of(db: State, caller: Caller, id: Str, fence: Fence, today: Date) -> F
   open_claims = claims.map(held => open_claim(db, caller, held, pieces))
   prove identical(open_claims.map(it => it.saved()), claims)
 
-  FenceStatus {
+  status = FenceStatus {
     id,
     name: fence.name,
     extent: fence.extent,
@@ -109,6 +111,11 @@ fn status_of(db: State, caller: Caller, id: Str, fence: Fence, today: Date) -> F
     open_breaks: breaks.open_on(db, caller, id),
     pieces,
   }
+
+  prove status.has_saved_plan(db, today)
+  prove status.has_latest_patrols(db)
+  proof ready_pieces_mark_claims(status, db, today)
+  status
 }
 
 fn pieces_of(
@@ -124,7 +131,7 @@ fn pieces_of(
   claim every i, piece in result {
     piece.stretch == runs[i].stretch
       and piece.last_seen == runs[i].value
-      and piece.freshness == plan.freshness(piece.last_seen, today)
+      and plan.is_right_color(piece.freshness, piece.last_seen, today)
   }
 
   runs.map(run => Piece {
@@ -137,6 +144,7 @@ fn pieces_of(
 
 fn open_claim(db: State, caller: Caller, held: Claim, pieces: [Piece]) -> OpenClaim {
   claim result.saved() == held
+  claim result.is_seen == is_all_ready(pieces, held.stretch)
 
   OpenClaim {
     herder_id: held.herder_id,

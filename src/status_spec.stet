@@ -8,6 +8,8 @@ spec fn FenceStatus.is_right(self, db: State, today: Date) -> Bool {
     and @lists_what_is_left(db)
     and @has_saved_claims(db)
     and @has_open_breaks(db)
+    and @marks_seen_claims(db)
+    and @has_ready_length()
 }
 
 spec fn FenceStatus.has_saved_plan(self, db: State, today: Date) -> Bool {
@@ -16,7 +18,7 @@ spec fn FenceStatus.has_saved_plan(self, db: State, today: Date) -> Bool {
     and @extent == fence.extent
     and @plan == fence.plan
     and @today == today
-    and @counts_from == fence.plan.counts_from(today)
+    and every day: Date { (day >= @counts_from) == fence.plan.counts(day, today) }
 }
 
 // The pieces cover the fence once, each with the day and the color of its latest patrol.
@@ -47,15 +49,58 @@ spec fn FenceStatus.has_open_breaks(self, db: State) -> Bool {
   breaks.are_open_on(db, @id, @open_breaks)
 }
 
+// A herder may stay at home on the strength of this mark.
+spec fn FenceStatus.marks_seen_claims(self, db: State) -> Bool {
+  every held in @claims {
+    held.is_seen == every step in @extent.start.units..@extent.end.units {
+      if held.stretch.has_step(step) { @is_seen(db, step) }
+    }
+  }
+}
+
+spec fn FenceStatus.has_ready_length(self) -> Bool {
+  @ready.units
+    == @pieces.filter(piece => piece.freshness is :ready).sum(piece => piece.stretch.length().units)
+}
+
+// These are the three distances that the page shows for a fence. Each is the number of steps that
+// it's about, so none is negative and no place is counted twice.
+pub proof fn distances_are_exact(status: FenceStatus, db: State, today: Date) {
+  require status.is_right(db, today)
+
+  spec steps = range_list(status.extent.start.units, status.extent.end.units)
+  spec left = status.to_claim.sum(piece => piece.stretch.length().units)
+  claim status.ready.units == steps.count(step => status.is_seen(db, step))
+  claim left == steps.count(step => status.is_left(db, step))
+  claim status.extent.length().units - status.ready.units - left
+    == steps.count(step => is_claimed(db, status.id, step) and not status.is_seen(db, step))
+
+  colors_follow_the_log(status, db, today)
+  stretch.lengths_add_up(
+    status.extent,
+    status.to_claim.map(piece => piece.stretch),
+    step => status.is_left(db, step),
+  )
+  stretch.lengths_add_up(
+    status.extent,
+    status.pieces.filter(piece => piece.freshness is :ready).map(piece => piece.stretch),
+    step => status.is_seen(db, step),
+  )
+}
+
+spec fn FenceStatus.is_seen(self, db: State, step: Int) -> Bool {
+  is_seen_since(db, @id, step, @counts_from)
+}
+
 spec fn FenceStatus.dates_rightly(self, db: State, piece: Piece) -> Bool {
-  piece.freshness == @plan.freshness(piece.last_seen, @today)
+  @plan.is_right_color(piece.freshness, piece.last_seen, @today)
     and every step in piece.stretch.start.units..piece.stretch.end.units {
       is_last_seen(db, @id, step, piece.last_seen)
     }
 }
 
 spec fn FenceStatus.is_left(self, db: State, step: Int) -> Bool {
-  not is_seen_since(db, @id, step, @counts_from) and not is_claimed(db, @id, step)
+  not @is_seen(db, step) and not is_claimed(db, @id, step)
 }
 
 spec fn has_step(pieces: [Piece], step: Int) -> Bool {
@@ -119,5 +164,28 @@ proof fn trips_stand_for_the_log(db: State, fence_id: Str, trips: [Trip]) {
       is_seen_since(db, fence_id, step, since)
         == any trip in trips { trip.stretch.has_step(step) and trip.day >= since }
     }
+  }
+}
+
+proof fn colors_follow_the_log(status: FenceStatus, db: State, today: Date) {
+  require status.has_saved_plan(db, today) and status.has_latest_patrols(db)
+  claim every piece in status.pieces {
+    every step in piece.stretch.start.units..piece.stretch.end.units {
+      (piece.freshness is :ready) == status.is_seen(db, step)
+    }
+  }
+}
+
+proof fn ready_pieces_mark_claims(status: FenceStatus, db: State, today: Date) {
+  require status.has_saved_plan(db, today) and status.has_latest_patrols(db)
+  require every held in status.claims { held.is_seen == is_all_ready(status.pieces, held.stretch) }
+  claim status.marks_seen_claims(db)
+
+  colors_follow_the_log(status, db, today)
+}
+
+spec fn is_all_ready(pieces: [Piece], part: Stretch) -> Bool {
+  every piece in pieces {
+    if piece.stretch.overlaps(part) { piece.freshness is :ready }
   }
 }
