@@ -4,17 +4,8 @@ import ../../src/breaks { ListedBreak }
 import ../../src/state { Severity }
 import ../../src/status { FenceStatus }
 import ./errands
+import ./priorities { most_urgent_first }
 import ./wording
-
-// Puts gaps before weak places, and then the oldest first.
-fn most_urgent_first(fences: [FenceStatus]) -> List<(Int, ListedBreak)> {
-  var open = List<(Int, ListedBreak)>()
-  for i, fence in fences {
-    for listed in fence.open_breaks { open.push((i, listed)) }
-  }
-
-  open.sorted_by(((_, it)) => (it.facts.damage.severity is :weak, it.facts.damage.day))
-}
 
 pub view OpenBreaks(fences: List<FenceStatus>) {
   live open = most_urgent_first(fences)

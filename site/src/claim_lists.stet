@@ -3,19 +3,10 @@ import widgets/dialog
 import ../../src/claims
 import ../../src/status { FenceStatus, OpenClaim, Piece }
 import ./errands
+import ./priorities { longest_unseen_first }
 import ./wording
 
 const rows_at_first = 6
-
-// Puts first what has waited longest. Ties keep the fences' order, which is the herd's.
-fn longest_unseen_first(fences: [FenceStatus]) -> List<(Int, Piece)> {
-  var due = List<(Int, Piece)>()
-  for i, fence in fences {
-    for piece in fence.to_claim { due.push((i, piece)) }
-  }
-
-  due.sorted_by(((_, piece)) => piece.last_seen?.day_number() else Int.min_value())
-}
 
 pub view ToClaim(fences: List<FenceStatus>) {
   live due = longest_unseen_first(fences)
