@@ -14,6 +14,10 @@ pub fn Stretch.between(one: Mark, other: Mark) -> Stretch? {
   Stretch { start: min(one, other), end: max(one, other) }
 }
 
+pub spec fn Stretch.is_between(self, one: Mark, other: Mark) -> Bool {
+  (@start == one and @end == other) or (@start == other and @end == one)
+}
+
 pub fn Stretch.length(self) -> Km {
   claim result.units == @end.units - @start.units
 
@@ -22,6 +26,10 @@ pub fn Stretch.length(self) -> Km {
 
 // Step n is the hundred meters that begin n * 100 m from km 0.
 pub fn Stretch.has_step(self, step: Int) -> Bool { @start.units <= step < @end.units }
+
+pub spec fn is_between(step: Int, one: Mark, other: Mark) -> Bool {
+  one.units <= step < other.units or other.units <= step < one.units
+}
 
 // A mark is on a stretch if the hundred meters on either side of it are.
 pub fn Stretch.has_mark(self, mark: Mark) -> Bool {

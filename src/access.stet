@@ -23,6 +23,11 @@ pub fn Caller.behind(tx: Tx) -> Caller {
 // Whether they may correct or take back something that `author_id` entered.
 pub fn Caller.may_change(self, author_id: Str) -> Bool { @is_leader or @id == author_id }
 
+// The same for a claim to use, so that it doesn't depend on `Caller`.
+pub spec fn is_author_or_leader(tx: Tx, author_id: Str) -> Bool {
+  tx.user_id == author_id or roles.is_leader(tx.role)
+}
+
 pub fn profile(db: State, _caller: Caller, id: Str) -> Profile {
   db.profiles.get(id) else panic("every account is saved with a profile")
 }

@@ -8,8 +8,12 @@ const home_zone = tzdata.load("Europe/Stockholm") else panic("tzdata has that zo
 
 pub fn today(now: Moment) -> Date { home_zone.to_local(now).date }
 
+pub spec fn has_come(day: Date, now: Moment) -> Bool { day.year >= 2000 and day <= today(now) }
+
 // Refuses a day on which nothing can have been seen or done, with the reason at the field `day`.
 pub fn check_has_come(day: Date, now: Moment) {
+  claim succeeds == has_come(day, now)
+
   if day > today(now) {
     fail calls.invalid("That day hasn't come yet.", field: "day")
   }

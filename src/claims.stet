@@ -2,15 +2,42 @@
 import calls
 import server/backend { Tx }
 import server/store
-import ../share/stretch { Mark, Stretch }
+import ../share/stretch { is_between, Mark, Stretch }
 import ./access { Caller }
 import ./calendar
 import ./claim_book { Claim, ClaimBook }
-import ./roles
 import ./state { State }
 
 // Any stretch may be claimed, even one that was seen lately, since a storm can call for a new look.
 export mutation add(edit db: State, edit tx: Tx, fence_id: Text, from: Mark, to: Mark) {
+  spec user_id = old tx.user_id
+  spec was = book_of(old db.claims, fence_id)
+  claim succeeds
+    == ((old db).fences.row(fence_id) is some(fence)
+      and fence.has_marks(from, to)
+      and every held in was.open {
+        held.herder_id == user_id or every step: Int {
+          not (held.stretch.has_step(step) and is_between(step, from, to))
+        }
+      })
+
+  claim if succeeds {
+    every herder_id: Text {
+      every step: Int {
+        book_of(db.claims, fence_id).holds(herder_id, step)
+          == (was.holds(herder_id, step) or (herder_id == user_id and is_between(step, from, to)))
+      }
+    }
+  }
+
+  claim if succeeds {
+    every held in book_of(db.claims, fence_id).open {
+      held.since == calendar.today(old tx.now) or any whole in was.open { held.is_part_of(whole) }
+    }
+  }
+
+  claim if succeeds { db.claims.differs_only_at(old db.claims, fence_id) }
+
   caller = Caller.behind(tx)
   stretch = access.fence(db, caller, fence_id).stretch_between(from, to)
   wanted = Claim { herder_id: tx.user_id, stretch, since: calendar.today(tx.now) }
@@ -31,7 +58,7 @@ export mutation release(
   stretch: Stretch,
 ) {
   claim succeeds
-    == ((herder_id == (old tx).user_id or roles.is_leader((old tx).role))
+    == (access.is_author_or_leader(old tx, herder_id)
       and (old db).claims.row(fence_id) is some(was)
       and any held in was.open { held.herder_id == herder_id and held.stretch == stretch })
   claim if succeeds {
@@ -70,6 +97,10 @@ pub fn release_all(edit books: store.Table<Text, ClaimBook>, herder_id: Str) {
     book = books.get(fence_id) else continue
     books.put(fence_id, book.without(held => held.herder_id == herder_id))
   }
+}
+
+pub spec fn book_of(books: store.Table<Text, ClaimBook>, fence_id: Str) -> ClaimBook {
+  books.row(fence_id) else ClaimBook {}
 }
 
 pub spec fn is_saved(books: store.Table<Text, ClaimBook>, fence_id: Str, held: Claim) -> Bool {

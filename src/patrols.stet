@@ -2,13 +2,18 @@
 import calls
 import time { Date }
 import server/backend { Tx, User }
-import ../share/stretch { Mark, Stretch }
+import ../share/stretch { is_between, Mark, Stretch }
 import ./access { Caller }
 import ./breaks
 import ./calendar
+import ./claims { book_of }
 import ./state { Note, Patrol, State }
 
 pub data PatrolReport { from: Mark, to: Mark, day: Date, note: Note = "" }
+
+spec fn PatrolReport.describes(self, patrol: Patrol) -> Bool {
+  patrol.stretch.is_between(@from, @to) and patrol.day == @day and patrol.note == @note
+}
 
 // `counts` is whether the patrol is recent enough for the herd. `open_breaks` are those it passed.
 pub data Receipt { counts: Bool, open_breaks: Int }
@@ -55,6 +60,47 @@ export query latest_on(user: User, db: State, fence_id: Text) -> List<LoggedPatr
 }
 
 export mutation log(edit db: State, edit tx: Tx, fence_id: Text, report: PatrolReport) -> Receipt {
+  spec user_id = old tx.user_id
+  spec now = old tx.now
+  claim succeeds
+    == ((old db).fences.row(fence_id) is some(fence)
+      and fence.has_marks(report.from, report.to)
+      and calendar.has_come(report.day, now))
+  claim if succeeds {
+    any id: Text {
+      (old db).patrols.row(id) is none
+        and db.patrols.differs_only_at(old db.patrols, id)
+        and db.patrols.row(id) is some(saved)
+        and saved.fence_id == fence_id
+        and saved.herder_id == user_id
+        and report.describes(saved)
+    }
+  }
+
+  claim if succeeds {
+    db.fences.row(fence_id) is some(fence)
+      and result.counts == fence.plan.counts(report.day, calendar.today(now))
+  }
+
+  claim if succeeds {
+    every id: Text {
+      every herder_id: Text {
+        every step: Int {
+          book_of(db.claims, id).holds(herder_id, step)
+            == any held in book_of(old db.claims, id).open {
+              held.herder_id == herder_id
+                and held.stretch.has_step(step)
+                and not (result.counts
+                  and id == fence_id
+                  and herder_id == user_id
+                  and is_between(step, report.from, report.to)
+                  and held.since <= report.day)
+            }
+        }
+      }
+    }
+  }
+
   fence = access.fence(db, Caller.behind(tx), fence_id)
   stretch = fence.stretch_between(report.from, report.to)
   calendar.check_has_come(report.day, tx.now)
@@ -73,6 +119,13 @@ export mutation log(edit db: State, edit tx: Tx, fence_id: Text, report: PatrolR
 
 // A patrol is never edited, so its id is enough to say which one the person saw.
 export mutation remove(edit db: State, edit tx: Tx, id: Text) {
+  claim succeeds
+    == ((old db).patrols.row(id) is some(patrol)
+      and access.is_author_or_leader(old tx, patrol.herder_id))
+  claim if succeeds {
+    db.patrols.row(id) is none and db.patrols.differs_only_at(old db.patrols, id)
+  }
+
   access.check_may_remove_patrol(db, Caller.behind(tx), id)
   db.patrols.remove(id)
 }

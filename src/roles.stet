@@ -9,7 +9,14 @@ pub table Role.rank(self) -> Int {
   :leader => 5
 }
 
-pub fn is_leader(rank: Int) -> Bool { rank >= Role.leader.rank() }
+pub fn is_leader(rank: Int) -> Bool {
+  // The saved data's rules and the code both call this, so only this would notice a mistake in it.
+  claim every role: Role {
+    if rank == role.rank() { result == (role is :leader) }
+  }
+
+  rank >= Role.leader.rank()
+}
 
 pub fn with_rank(rank: Int) -> Role {
   if is_leader(rank) { :leader } else { :herder }

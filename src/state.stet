@@ -28,8 +28,15 @@ pub type Landmarks = List<Landmark> where it.size <= 30, "A fence can have up to
 
 pub data Fence { name: PlaceName, extent: Stretch, landmarks: Landmarks = [], plan: Plan = Plan {} }
 
+pub spec fn Fence.has_marks(self, from: Mark, to: Mark) -> Bool {
+  from != to and @extent.has_mark(from) and @extent.has_mark(to)
+}
+
 // Turns a form's two marks into a stretch, or says which of them is wrong.
 pub fn Fence.stretch_between(self, from: Mark, to: Mark) -> Stretch {
+  claim succeeds == @has_marks(from, to)
+  claim if succeeds { result.is_between(from, to) }
+
   @check_has_mark(from, field: "from")
   @check_has_mark(to, field: "to")
   Stretch.between(from, to) else fail calls.invalid("Enter two different marks.", field: "to")
