@@ -78,11 +78,26 @@ export query repaired(user: User, db: State) -> List<ListedBreak> {
 }
 
 export mutation report(edit db: State, edit tx: Tx, fence_id: Text, damage: Damage) {
+  claim succeeds == is_possible(old db, fence_id, damage, old tx.now)
+  claim if succeeds {
+    any id: Text {
+      (old db).breaks.row(id) is none
+        and saves_just(old db, db, id, Break { fence_id, damage, reporter_id: old tx.user_id })
+    }
+  }
+
   check_damage(db, tx, fence_id, damage)
   db.breaks.insert(tx.new_id(), Break { fence_id, damage, reporter_id: tx.user_id })
 }
 
 export mutation correct(edit db: State, edit tx: Tx, id: Text, change: Edit<Damage>) -> Damage {
+  claim if succeeds {
+    (old db).breaks.row(id) is some(was)
+      and was.repair is none
+      and result == change.over(was.damage)
+      and saves_just(old db, db, id, Break { ..was, damage: result })
+  }
+
   saved = access.break_for(db, Caller.behind(tx), id, :correct)
   damage = change.over(saved.damage)
   check_damage(db, tx, saved.fence_id, damage)
@@ -97,6 +112,20 @@ export mutation repair(
   day: Date,
   note: Note = "",
 ) {
+  claim succeeds
+    == ((old db).breaks.row(seen.value.id) is some(was)
+      and was.repair is none
+      and seen.value.repair is none
+      and seen.value.damage == was.damage
+      and was.damage.day <= day
+      and calendar.has_come(day, old tx.now))
+  claim if succeeds {
+    db.breaks.differs_only_at(old db.breaks, seen.value.id)
+      and db.breaks.row(seen.value.id) is some(saved)
+      and saved.damage == seen.value.damage
+      and saved.repair == Repair { day, herder_id: old tx.user_id, note }
+  }
+
   (caller, id) = (Caller.behind(tx), copy seen.value.id)
   saved = access.break_for(db, caller, id, :repair)
   seen.check_unchanged(facts_of(db, caller, id, saved))
@@ -111,10 +140,25 @@ export mutation repair(
 // This is for a break that was marked by mistake. If a mended place breaks again, that's a new
 // break.
 export mutation reopen(edit db: State, edit tx: Tx, seen: Seen<BreakFacts>) {
+  claim if succeeds {
+    (old db).breaks.row(seen.value.id) is some(was)
+      and saves_just(old db, db, seen.value.id, Break { ..was, repair: none })
+  }
+
   (caller, id) = (Caller.behind(tx), copy seen.value.id)
   saved = access.break_for(db, caller, id, :reopen)
   seen.check_unchanged(facts_of(db, caller, id, saved))
   db.breaks.put(id, Break { ..saved, repair: none })
+}
+
+spec fn is_possible(db: State, fence_id: Str, damage: Damage, now: Moment) -> Bool {
+  db.fences.row(fence_id) is some(fence)
+    and fence.extent.has_mark(damage.at)
+    and calendar.has_come(damage.day, now)
+}
+
+spec fn saves_just(before: State, after: State, id: Str, saved: Break) -> Bool {
+  after.breaks.row(id) == saved and after.breaks.differs_only_at(before.breaks, id)
 }
 
 fn check_damage(db: State, tx: Tx, fence_id: Str, damage: Damage) {

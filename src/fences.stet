@@ -33,6 +33,12 @@ export mutation update(
   id: Text,
   change: Edit<FenceDetails>,
 ) -> FenceDetails {
+  // Renaming a fence doesn't lose the herd's date.
+  claim if succeeds {
+    db.fences.differs_only_at(old db.fences, id)
+      and db.fences.row(id)?.plan == (old db).fences.row(id)?.plan
+  }
+
   saved = access.fence(db, Caller.behind(tx), id)
   fence = change.over(details_of(saved)).to_fence(saved.plan)
   check_name_is_free(db, Caller.behind(tx), id, fence.name)
@@ -63,6 +69,13 @@ export mutation set_plan(
   id: Text,
   change: Edit<Plan>,
 ) -> Plan {
+  claim if succeeds {
+    (old db).fences.row(id) is some(was)
+      and result == change.over(was.plan)
+      and db.fences.row(id) == Fence { ..was, plan: result }
+      and db.fences.differs_only_at(old db.fences, id)
+  }
+
   fence = access.fence(db, Caller.behind(tx), id)
   plan = change.over(fence.plan)
   if plan.herd_day is some(day) and not 2000 <= day.year < 2100 {
