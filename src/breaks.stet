@@ -87,7 +87,7 @@ export mutation report(edit db: State, edit tx: Tx, fence_id: Text, damage: Dama
   }
 
   check_damage(db, tx, fence_id, damage)
-  db.breaks.insert(tx.new_id(), Break { fence_id, damage, reporter_id: tx.user_id })
+  db.add_break(tx.new_id(), Break { fence_id, damage, reporter_id: tx.user_id })
 }
 
 export mutation correct(edit db: State, edit tx: Tx, id: Text, change: Edit<Damage>) -> Damage {
@@ -101,7 +101,7 @@ export mutation correct(edit db: State, edit tx: Tx, id: Text, change: Edit<Dama
   saved = access.break_for(db, Caller.behind(tx), id, :correct)
   damage = change.over(saved.damage)
   check_damage(db, tx, saved.fence_id, damage)
-  db.breaks.put(id, Break { ..saved, damage })
+  db.put_break(id, Break { ..saved, damage })
   damage
 }
 
@@ -134,7 +134,7 @@ export mutation repair(
     fail calls.invalid("That's before the break was found.", field: "day")
   }
 
-  db.breaks.put(id, Break { ..saved, repair: Repair { day, herder_id: tx.user_id, note } })
+  db.put_break(id, Break { ..saved, repair: Repair { day, herder_id: tx.user_id, note } })
 }
 
 // This is for a break that was marked by mistake. If a mended place breaks again, that's a new
@@ -148,7 +148,7 @@ export mutation reopen(edit db: State, edit tx: Tx, seen: Seen<BreakFacts>) {
   (caller, id) = (Caller.behind(tx), copy seen.value.id)
   saved = access.break_for(db, caller, id, :reopen)
   seen.check_unchanged(facts_of(db, caller, id, saved))
-  db.breaks.put(id, Break { ..saved, repair: none })
+  db.put_break(id, Break { ..saved, repair: none })
 }
 
 spec fn is_possible(db: State, fence_id: Str, damage: Damage, now: Moment) -> Bool {

@@ -46,7 +46,7 @@ export mutation add(edit db: State, edit tx: Tx, fence_id: Text, from: Mark, to:
     fail calls.invalid("{name} has already claimed {taken.by.stretch.label()}.")
   }
 
-  db.claims.put(fence_id, book)
+  db.put_claims(fence_id, book)
 }
 
 // The claim has to be just as the person saw it, so nobody releases more than they meant to.
@@ -77,25 +77,25 @@ export mutation release(
     fail calls.invalid("That claim has since been changed, finished or released.")
   }
 
-  db.claims.put(fence_id, rest)
+  db.put_claims(fence_id, rest)
 }
 
 // Someone who can't sign in mustn't keep a stretch off the list.
-pub fn release_all(edit books: store.Table<Text, ClaimBook>, herder_id: Str) {
-  claim frees_just(herder_id, old books, books)
+pub fn release_all(edit db: State, herder_id: Str) {
+  claim frees_just(herder_id, old db.claims, db.claims)
 
-  fence_ids = books.all().keys()
+  fence_ids = db.claims.all().keys()
   for done, fence_id in fence_ids {
     invariant every id: Text {
       every held: Claim {
-        is_saved(books, id, held)
-          == (is_saved(old books, id, held)
+        is_saved(db.claims, id, held)
+          == (is_saved(old db.claims, id, held)
             and not (held.herder_id == herder_id and fence_ids[..done].has(id)))
       }
     }
 
-    book = books.get(fence_id) else continue
-    books.put(fence_id, book.without(held => held.herder_id == herder_id))
+    book = db.claims.get(fence_id) else continue
+    db.put_claims(fence_id, book.without(held => held.herder_id == herder_id))
   }
 }
 

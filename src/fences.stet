@@ -57,8 +57,7 @@ export mutation remove(_: Staff, edit db: State, edit tx: Tx, id: Text, seen: Se
     fail calls.invalid("The log has entries for this fence, so it has to stay.")
   }
 
-  db.fences.remove(id)
-  db.claims.remove(id)
+  db.remove_fence(id)
 }
 
 // A day that has passed is accepted, since the herd may already be there.

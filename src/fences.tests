@@ -2,7 +2,7 @@ import test_tabs { css }
 import server/scenarios { wait }
 import ../share/stretch { Km }
 import ./account { joined, signed_in }
-import ./helpers { add_fence, day, expect_herd, patrol, placed }
+import ./helpers { add_fence, claim_stretch, day, expect_herd, patrol, placed, report_break }
 import ./main { play }
 import ./state { Landmark }
 import ./status
@@ -39,6 +39,24 @@ test "a fence can't be shortened or removed from under a patrol" {
     just_enough = FenceDetails { name: "North", first_mark: 5, last_mark: 15 }
     _ = leader.send(Server.fences.update(north, Edit.of(north_details, just_enough)))
     expect leader.send(Server.status.one(north)).extent.label() == "km 5–15"
+  })
+}
+
+test "nor from under a claim or a break, even the leader's own" {
+  play(() => {
+    leader = signed_in("admin")
+    north = add_fence(leader)
+    if each(true, false) {
+      claim_stretch(leader, north, 5, 15)
+    } else {
+      _ = report_break(leader, north, 15, on: 0)
+    }
+
+    shortening = Edit.of(north_details, FenceDetails { ..north_details, last_mark: 14.9 })
+    expect leader.send(Server.fences.update(north, shortening)) fails e
+      and e.message.contains("can't be that short")
+    expect leader.send(Server.fences.remove(north, Seen.of(north_details))) fails e
+      and e.message.contains("has to stay")
   })
 }
 

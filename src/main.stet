@@ -11,9 +11,26 @@ import server/config
 import server/earlier_pages
 import server/http
 import server/saved_state
+import ./breaks
+import ./claims
+import ./patrols
 import ./people
 import ./routes
 import ./state { database }
+
+// Only these mutations touch the log, and each has claims that say just what it changes there.
+claim never uses state.State.add_patrol except [patrols.log]
+claim never uses state.State.remove_patrol except [patrols.remove]
+
+claim never uses state.State.put_claims except [
+  claims.add,
+  claims.release,
+  patrols.log,
+  people.set_disabled,
+]
+
+claim never uses state.State.add_break except [breaks.report]
+claim never uses state.State.put_break except [breaks.correct, breaks.repair, breaks.reopen]
 
 fn main() {
   system.private_file_modes()  // so that this machine's other users can't read what it saves

@@ -105,12 +105,12 @@ export mutation log(edit db: State, edit tx: Tx, fence_id: Text, report: PatrolR
   stretch = fence.stretch_between(report.from, report.to)
   calendar.check_has_come(report.day, tx.now)
   patrol = Patrol { fence_id, stretch, day: report.day, herder_id: tx.user_id, note: report.note }
-  db.patrols.insert(tx.new_id(), patrol)
+  db.add_patrol(tx.new_id(), patrol)
 
   // After a patrol that doesn't count the stretch still needs one, so its claim stays open.
   counts = fence.plan.freshness(report.day, calendar.today(tx.now)) is :ready
   if counts and db.claims.get(fence_id) is some(book) {
-    db.claims.put(fence_id, book.after_patrol(tx.user_id, stretch, report.day))
+    db.put_claims(fence_id, book.after_patrol(tx.user_id, stretch, report.day))
   }
 
   known = breaks.open_on(db, Caller.behind(tx), fence_id)
@@ -127,5 +127,5 @@ export mutation remove(edit db: State, edit tx: Tx, id: Text) {
   }
 
   access.check_may_remove_patrol(db, Caller.behind(tx), id)
-  db.patrols.remove(id)
+  db.remove_patrol(id)
 }

@@ -100,7 +100,7 @@ export mutation set_disabled(
 
   if is_disabled {
     members.disable(edit tx, id, members.as_staff(staff), database)
-    claims.release_all(edit db.claims, id)
+    claims.release_all(edit db, id)
   } else {
     members.enable(edit tx, id, members.as_staff(staff), database)
   }

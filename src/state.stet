@@ -80,12 +80,31 @@ pub type State {
   // By user id. Show these to others, and not email addresses.
   pub profiles: store.Table<Text, Profile> = store.Table(),
   pub fences: store.Table<Text, Fence> = store.Table(),  // by id
-  pub patrols: store.Table<Text, Patrol, store.InMemory, PatrolIndexes> = store.Table(),  // by id
-  pub claims: store.Table<Text, ClaimBook> = store.Table(),  // by fence id
-  pub breaks: store.Table<Text, Break, store.InMemory, BreakIndexes> = store.Table(),  // by id
+  // Other modules change these by the methods below, whose callers are listed in main.stet.
+  pub readonly patrols: store.Table<Text, Patrol, store.InMemory, PatrolIndexes> = store.Table(),
+  pub readonly claims: store.Table<Text, ClaimBook> = store.Table(),  // by fence id
+  pub readonly breaks: store.Table<Text, Break, store.InMemory, BreakIndexes> = store.Table(),
 }
 
 pub State is store.Tables
+
+pub fn State.add_patrol(edit self, id: Str, take patrol: Patrol) { @patrols.insert(id, patrol) }
+pub fn State.remove_patrol(edit self, id: Str) { @patrols.remove(id) }
+
+pub fn State.put_claims(edit self, fence_id: Str, take book: ClaimBook) {
+  @claims.put(fence_id, book)
+}
+
+pub fn State.add_break(edit self, id: Str, take found: Break) { @breaks.insert(id, found) }
+pub fn State.put_break(edit self, id: Str, take saved: Break) { @breaks.put(id, saved) }
+
+// Its book of claims goes with it, so that has to be empty.
+pub fn State.remove_fence(edit self, id: Str) {
+  proved require (@claims.row(id) else ClaimBook {}).open.is_empty()
+
+  @fences.remove(id)
+  @claims.remove(id)
+}
 
 pub fn State.has_records(self, fence_id: Str) -> Bool {
   claim if not result {
