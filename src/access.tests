@@ -1,9 +1,9 @@
 import calls { Edit, Seen }
 import server/access_test { Customer }
-import server/scenarios { TestClient, anonymous }
+import server/scenarios { Reply, TestClient, anonymous, checkpoint }
 import server/two_worlds
 import ../share/stretch { Km }
-import ./account { joined, signed_in }
+import ./account { joined, mailed_code, signed_in }
 import ./breaks
 import ./claims
 import ./fences { FenceDetails }
@@ -12,6 +12,8 @@ import ./main { play }
 import ./people { invited }
 import ./state { Damage, Landmark }
 import ./status
+import ./reset
+import ./patrols
 
 // This fails if a herder can change what's another's, or use what's only for leaders. It finds each
 // export by itself. What the group is meant to share is listed here.
@@ -46,6 +48,51 @@ test "only a leader can tell what a herder's email address is" with scenarios {
     )
     fill_log(bo, add_fence(admin))
   })
+}
+
+// An address could also get out beside something that its herder did, or in a refusal about that.
+test "nor does a herder's work give away their address" with scenarios {
+  set_time_limit(5m)
+  two_worlds.run(
+    play,
+    worlds => {
+      (admin, (bo, _)) = (signed_in("admin"), invited("bo"))
+      north = add_fence(admin)
+      _ = worlds.secretly_either(
+        owner: admin,
+        outsiders: [bo, anonymous()],
+        () => join_and_work(admin, "ann", north),
+        () => join_and_work(admin, "amy", north),
+      )
+      run_into_others_work(bo, north)
+
+      // The test would have Bo replay Ann's own sign-in, password and all. So he guesses here
+      // instead.
+      _ = bo.post_call(Server.account.sign_in("ann@example.com", "a-wrong-one"))
+    },
+    except: ["POST /_calls/account/sign_in"],
+  )
+}
+
+// The herder goes by Ann, whatever her address is.
+fn join_and_work(admin: TestClient, login: Str, fence_id: Str) -> Reply {
+  since = checkpoint()
+  reply = admin.post_call(Server.people.invite("Ann", "", "{login}@example.com", :herder))
+  anonymous().send(Server.reset.set_password(mailed_code(login, since), "a-password"))
+  fill_log(signed_in(login), fence_id)
+  reply
+}
+
+fn run_into_others_work(herder: TestClient, fence_id: Str) {
+  fence = herder.send(Server.status.one(fence_id))
+  (held, open) = (fence.claims[0], fence.open_breaks[0].facts)
+  mended = copy herder.send(Server.breaks.repaired())[0].facts
+  expect claim_stretch(herder, fence_id, 0, 20) fails _
+  expect herder.send(Server.claims.release(fence_id, held.herder_id, held.stretch)) fails _
+  expect herder.send(Server.patrols.remove(herder.send(Server.patrols.list())[0].id)) fails _
+  expect herder.send(Server.breaks.correct(open.id, Edit.of(open.damage, open.damage))) fails _
+  expect mark_repaired(herder, mended, on: 0) fails _
+  expect herder.send(Server.breaks.reopen(Seen.of(mended))) fails _
 }
 
 // A route that's added later is covered too.
