@@ -1,3 +1,4 @@
+import sim
 import tasks
 import test_tabs { css }
 import server/scenarios { TestClient, kill, start, wait }
@@ -78,15 +79,19 @@ test "only its repairer or a leader takes back a repair" {
   })
 }
 
-test "of three herders who mark one break at once, one is recorded" {
+test "of three herders who mark one break at once, one is recorded" (_seed: sim.Seed) {
   play(() => {
     north = add_fence(signed_in("admin"))
-    herders = ["ann", "bo", "cy"].map(name => joined(name))
+    names = ["ann", "bo", "cy"]
+    herders = names.map(name => joined(name))
     repairing = Server.breaks.repair(Seen.of(report_break(herders[0], north, 3, on: 0)), day(0))
     simulate(only: [], () => {
       replies = tasks.map_index(herders.size, i => herders[i].post_call(repairing))
       expect replies.count(reply => reply.status() < 300) == 1
       expect replies.count(reply => reply.contains("already been marked repaired")) == 2
+      winner = replies.find_where(reply => reply.status() < 300) else panic("one has succeeded")
+      expect herders[0].send(Server.breaks.repaired()).map(it => copy it.facts.repair?.herder)
+        == [names[winner]]
     })
   })
 }

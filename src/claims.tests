@@ -1,3 +1,4 @@
+import sim
 import tasks
 import test_tabs { css }
 import server/scenarios { TestClient, becomes_true, wait }
@@ -34,17 +35,22 @@ test "a claim takes its stretch off the list, and the next herder is told whose 
   })
 }
 
-test "four herders race for overlapping stretches, and exactly one gets theirs" {
+// A scene is too long for `simulate` to try many orders by itself, so each seed starts it afresh.
+test "four herders race for overlapping stretches, and exactly one gets theirs" (_seed: sim.Seed) {
   play(() => {
     north = add_fence(signed_in("admin"))
-    herders = ["ann", "bo", "cy", "di"].map(name => joined(name))
+    names = ["ann", "bo", "cy", "di"]
+    herders = names.map(name => joined(name))
     simulate(only: [], () => {
       replies = tasks.map_index(herders.size, i => {
         herders[i].post_call(Server.claims.add(north, Km.units(i * 10), Km.units(i * 10 + 50)))
       })
 
       expect replies.count(reply => reply.status() < 300) == 1
-      expect claimed(herders[0], north).size == 1
+      winner = replies.find_where(reply => reply.status() < 300) else panic("one has succeeded")
+      holding = "{names[winner]} km {winner}–{winner + 5}"
+      expect claimed(herders[0], north) == [holding]
+      expect replies.count(reply => reply.contains("{names[winner]} has already claimed")) == 3
     })
   })
 }
