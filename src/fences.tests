@@ -4,6 +4,7 @@ import ../share/stretch { Km }
 import ./account { joined, signed_in }
 import ./helpers { add_fence, claim_stretch, day, expect_herd, patrol, placed, report_break }
 import ./main { play }
+import ./plan { MaxAge }
 import ./state { Landmark }
 import ./status
 
@@ -69,6 +70,38 @@ test "a fence needs a length and a name of its own, and the herd's date a likely
     expect expect_herd(leader, north, on: each(-20_000, 40_000)) fails e
       and e.message == "Check the year."
   })
+}
+
+test "a fence can't be renamed to another's name" {
+  play(() => {
+    leader = signed_in("admin")
+    (north, _) = (add_fence(leader), add_fence(leader, "Čoalbmi"))
+    renaming = Edit.of(north_details, FenceDetails { ..north_details, name: "čoalbmi" })
+    expect leader.send(Server.fences.update(north, renaming)) fails e
+      and e.message == "Another fence has that name."
+  })
+}
+
+test "the herd may be expected from the first day of 2000 to the last of 2099" {
+  play(() => {
+    leader = signed_in("admin")
+    north = add_fence(leader)
+    (first, last) = (-9921, 26_603)
+    expect "{day(first)} {day(last)}" == "2000-01-01 2099-12-31"
+    expect_herd(leader, north, on: first)
+    expect_herd(leader, north, on: last, max_age: 365)
+    expect "{leader.send(Server.status.one(north)).counts_from}" == "2098-12-31"
+    expect expect_herd(leader, north, on: each(first - 1, last + 1)) fails e
+      and e.message == "Check the year."
+  })
+}
+
+test "a mark, a limit and a list of landmarks end where NOTES.md says" {
+  expect Mark.of(999.9) is not none and Mark.of(1000) is none and Mark.of(-0.1) is none
+  expect [0, 1, 365, 366].map(days => MaxAge.of(days) is not none) == [false, true, true, false]
+  gate = Landmark { id: 1, name: "Gate", at: 3 }
+  expect Landmarks.of(List.filled(30, gate)) is not none
+    and Landmarks.of(List.filled(31, gate)) is none
 }
 
 test "two landmarks can't share an id, by which the form tells its rows apart" {

@@ -1,10 +1,13 @@
 import test_tabs { open_tab }
 import server/scenarios { TestClient, anonymous, checkpoint, wait }
 import ./account { mailed_code, signed_in }
+import ./families
+import ./helpers { add_fence, claim_stretch, patrol, report_break }
 import ./main { play }
 import ./people
 import ./reset
 import ./roles { Role }
+import ./status
 
 // Returns someone whom the first leader has invited, and their account's id.
 pub fn invited(name: Str, role: Role = :herder, family: Str = "") -> (TestClient, Text) {
@@ -68,5 +71,37 @@ test "a herder who has joined can't be invited again or withdrawn, so their name
     expect leader.send(Server.people.invite("Other", "", "ann@example.com", :herder)) fails _
     expect leader.send(Server.people.withdraw(ann_id)) fails _
     expect ann.send(Server.account.me()).details.name == "ann"
+  })
+}
+
+test "a withdrawn invitation gives no account, and leaves no name behind" with scenarios {
+  play(() => {
+    (leader, since) = (signed_in("admin"), checkpoint())
+    leader.send(Server.people.invite("ann", "Sara", "ann@example.com", :herder))
+    code = mailed_code("ann", since)
+    leader.send(Server.people.withdraw(id_of(leader, "ann")))
+    expect anonymous().send(Server.reset.set_password(code, "a-password")) fails e
+      and e.kind is :invalid
+    expect leader.send(Server.people.list()).size == 1
+    expect leader.send(Server.families.shares())
+        .flat_map(it => it.members.map(member => copy member.name))
+      == ["Leader"]
+  })
+}
+
+test "a disabled herder's work stays under their name, and enabling them brings back no claim"
+    with scenarios {
+  play(() => {
+    (leader, (ann, ann_id)) = (signed_in("admin"), invited("ann"))
+    north = add_fence(leader)
+    patrol(ann, north, 0, 5, on: 0)
+    claim_stretch(ann, north, 5, 10)
+    _ = report_break(ann, north, 3, on: 0)
+    leader.send(Server.people.set_disabled(ann_id, true))
+    fence = leader.send(Server.status.one(north))
+    expect fence.pieces[0].seen_by == ["ann"] and fence.open_breaks[0].reporter == "ann"
+
+    leader.send(Server.people.set_disabled(ann_id, false))
+    expect signed_in("ann").send(Server.status.one(north)).claims.is_empty()
   })
 }
