@@ -19,9 +19,10 @@ The brief leaves these open. Each has the answer that the app gives today.
 
 ### The fence
 - Every stretch takes the date of the latest patrol that covers it, in whatever order the trips were entered.
-- A stretch is listed to claim exactly when it has no recent enough inspection and nobody has claimed it.
+- A stretch is listed to claim exactly when it has no recent enough inspection and nobody has claimed it. It's listed once, with the longest unseen first, and what's never been seen before that.
 - Two herders never hold claims on the same piece of fence.
-- A patrol never clears a break. A break is never deleted, and stays open until someone marks it repaired.
+- A patrol is never edited. A patrol or someone else's claim is only taken away on purpose and one at a time, except that disabling a herder releases all of their claims.
+- A patrol never clears a break. A break is never deleted, keeps its fence and its reporter, and stays open until someone marks it repaired.
 - No patrol, break or repair is dated in the future, and no repair is dated before its break was found.
 - Every patrol, claim and break lies on its fence, so a fence can't be shortened or removed from under one.
 
@@ -30,8 +31,10 @@ The brief leaves these open. Each has the answer that the app gives today.
 - Two claims that only meet at a mark don't overlap.
 - Any stretch may be claimed, even one that was seen lately. A herder's new claim replaces the parts of their own that it overlaps, and changes nothing if one of theirs already has all of it.
 - A patrol finishes the part of its own herder's claim that it covers, if it counts for the herd and isn't dated before the claim. Someone else's patrol leaves the claim open, marked as already seen.
-- A patrol can't be edited, only removed. That brings back the earlier dates, but not a claim that it finished.
-- Disabling a herder releases their claims. Their patrols, reports and repairs stay.
+- Removing a patrol brings back the earlier dates, but not a claim that it finished.
+- A disabled herder's patrols, reports and repairs stay. Enabling them again brings back no claim.
+- An inspection that doesn't count has one of three colors: within the limit today but not on the herd's date, past the limit, or both past it and over 90 days old.
+- Stretches that were last seen on the same day are listed in the order that the herd reaches their fences.
 - Reporting or repairing a break doesn't count as inspecting the fence.
 - A break that was reported by mistake is corrected, or marked repaired with a note. A repaired break can't be corrected until it's reopened.
 - A new fence has no herd date and a limit of 14 days. The limit can be 1 to 365 days.

@@ -19,23 +19,53 @@ The app needs a connection to save anything. A trip that was made out of coverag
 ## What's proved, and what's only tested
 NOTES.md has the rules in full.
 
+### What the server answers
+These are proved of the two queries that the page draws its fences from, in terms of the saved rows.
+
 | Proved | Only tested |
 |-|-|
-| Given a fence's patrols, in any order, every hundred meters gets the date of the latest one that covers it, or none if there isn't one | Fetching those patrols, naming who made them, and the drawing |
-| Given its patrols, its claims and the day that patrols count from, a place is listed to claim exactly when it has no patrol since then and no claim | The list's order, and the totals |
-| The day that patrols count from is the earliest that's within the leader's limit both today and on the herd's date | Which day today is |
-| A fence's book of claims takes a new one exactly when it overlaps no other herder's, and never has two herders in one place | That the claim is then saved, also when several people claim at once |
-| A patrol takes out of that book just what it covers of its own herder's claims from that day or earlier | That only a patrol which counts does so, and that a release frees the right claim |
-| No mutation deletes a break, and none that changes a patrol changes a break | That every unrepaired break is shown |
-| No mutation lets a herder change a fence or its herd date, remove someone else's patrol or claim, or change their report or repair. None lets anyone act in another's name | That the right people can do these things, and all that concerns accounts |
-| No mutation dates a patrol, a break or a repair after today, or leaves a record off its fence | |
+| The overview has every fence once. Each fence's pieces cover it in order, with no gap or overlap, and every hundred meters has the date of the latest saved patrol over it, or none | The order of the fences, naming who patrolled, and the drawing |
+| A patrol counts exactly when it's within the leader's limit both today and on the herd's date. Each piece has the color that the legend gives for its age, and a later patrol never gets a worse one | Which day today is |
+| A place is listed to claim, once, exactly when it has no patrol that counts and no claim | |
+| A fence's distances seen and left to claim are exact, and the rest of its length is what's claimed and still to see | Adding those up on the page |
+| Every open claim is sent once, and is marked as already seen exactly when all of it is | Whose name it has, and which buttons |
+| Every unrepaired break is sent once, as it was saved, and no repaired one | The list of repairs, the log and the families' shares |
 
-That a repair isn't dated before its break is checked on every save. That strangers see nothing, and that herders can't learn email addresses, is tested on every route. Nothing about the page is proved, and the proofs take Stet's store on trust.
+Two of the page's functions are proved too. Each lists all that the fences were sent with, once: the stretches longest unseen first, and the breaks with gaps first and then the oldest. That the page draws those lists is only tested, as is all the rest of it.
+
+### What each mutation does
+| Proved | Only tested |
+|-|-|
+| A patrol or a report of a break is accepted exactly when it's on the fence and its day is from 2000 to today, and is saved as it was entered | That it outlasts a restart, and is saved once if it's sent twice |
+| A claim is accepted exactly when it's on the fence and overlaps no other herder's. It then adds just that stretch, so two herders never hold one place | That calls at the same time take effect one by one |
+| A patrol that counts ends just what it covers of its own herder's claims from that day or earlier. One that doesn't count ends nothing | The reminder of the open breaks that it passed |
+| Its herder or a leader can always remove a patrol or release a claim, and just that one goes | |
+| Disabling a herder frees all of their claims, and nobody else's | That they're then signed out, and all else about accounts |
+| Anyone can mark an open break repaired, as they saw it, on a day from its finding to today. A repair, a correction or a reopening changes just that break | That the right people can correct and reopen |
+| Setting the herd's date and limit changes nothing else about a fence, and editing a fence keeps them | That a leader can do those, and the limits on names, landmarks and years |
+
+The compiler checks that patrols, claims and breaks change only by way of those mutations, apart from a removed fence's book of claims, which is proved to be empty.
+
+### What no mutation can do
+These are proved for every mutation, including any that's added later, and are also checked on every save. None can:
+- let a herder change a fence, its herd date or someone else's name, take away someone else's patrol or claim, or change their report or repair
+- let anyone patrol, claim, report or repair in another's name
+- edit a patrol, or remove one while changing any other patrol, or a fence, a claim or a break
+- take away the claims of two other herders, or anyone else's claim while changing a fence, a patrol or a break
+- delete a break, give it another fence or reporter, change one along with a patrol, or do anything to a repaired one but reopen it
+- date a patrol, a break or a repair after today, or leave a record off its fence
+
+### Where the proofs stop
+- **Checked on every save:** that someone else's claims go one at a time unless that herder is disabled, and that no change dates a repair before its break. For a repair, the second is proved too.
+- **Tested on every route:** that strangers see nothing, and that herders can't learn email addresses, even from someone's records or a refusal.
+- **Races are simulated.** Each of five runs in about 200 orders, and generated calls by three people at once are compared with a plain model.
+- The proofs take Stet's store and sign-in on trust, and cover only calls that don't panic. A query would panic on a record whose herder has no name saved, and it's only tested that a herder keeps theirs.
 
 ## Finding your way
 - src/state.stet has the saved data and lists its rules, whose conditions are in src/rules.stet. src/access.stet says who may do what. No table is `Private`, since everyone in the group may read every row.
-- src/coverage.stet, src/plan.stet and src/claim_book.stet are the pure, proved core. src/status.stet puts them together for the screens.
-- site/src/ is the page, which starts in app.stet.
+- src/coverage.stet, src/plan.stet and src/claim_book.stet are the pure, proved core. src/status.stet puts them together for the screens, and src/status_spec.stet says what a right answer is.
+- site/src/ is the page, which starts in app.stet. priorities.stet there orders its lists.
+- src/model.tests has the plain model. proofs/ has the proofs that took a long search, which Stet writes.
 - src/season.tests has a realistic log, and shows how to take screenshots of it.
 
 The page uses Stet's look, icons, avatars, dialogs, menus, toasts and tooltips, and its data table for the log. It leaves out three parts that might fit. The range slider is too coarse for a mark to the nearest hundred meters. A zoomable picture would take over dragging on a phone, and the lists already give each stretch's exact marks. The relative time widget counts from a moment on the device's clock, where this app counts whole days on the group's calendar.

@@ -12,6 +12,8 @@ import ./state { State }
 export mutation add(edit db: State, edit tx: Tx, fence_id: Text, from: Mark, to: Mark) {
   spec user_id = old tx.user_id
   spec was = book_of(old db.claims, fence_id)
+
+  // Only a stretch that's off the fence, or partly someone else's, is refused.
   claim succeeds
     == ((old db).fences.row(fence_id) is some(fence)
       and fence.has_marks(from, to)
@@ -21,6 +23,7 @@ export mutation add(edit db: State, edit tx: Tx, fence_id: Text, from: Mark, to:
         }
       })
 
+  // The herder gains that stretch from today, and nobody gains or loses anything else.
   claim if succeeds {
     every herder_id: Text {
       every step: Int {

@@ -62,6 +62,8 @@ export query latest_on(user: User, db: State, fence_id: Text) -> List<LoggedPatr
 export mutation log(edit db: State, edit tx: Tx, fence_id: Text, report: PatrolReport) -> Receipt {
   spec user_id = old tx.user_id
   spec now = old tx.now
+
+  // Any trip that can have happened is accepted, and added to the log as it was entered.
   claim succeeds
     == ((old db).fences.row(fence_id) is some(fence)
       and fence.has_marks(report.from, report.to)
@@ -82,6 +84,7 @@ export mutation log(edit db: State, edit tx: Tx, fence_id: Text, report: PatrolR
       and result.counts == fence.plan.counts(report.day, calendar.today(now))
   }
 
+  // If it counts, it ends what it covers of its own herder's claims from that day or earlier.
   claim if succeeds {
     every id: Text {
       every herder_id: Text {

@@ -88,6 +88,8 @@ pub proof fn distances_are_exact(status: FenceStatus, db: State, today: Date) {
   )
 }
 
+// ## One piece or one step
+
 spec fn FenceStatus.is_seen(self, db: State, step: Int) -> Bool {
   is_seen_since(db, @id, step, @counts_from)
 }
