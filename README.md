@@ -41,7 +41,7 @@ Two of the page's functions are proved too. Each lists all that the fences were 
 | A patrol that counts ends just what it covers of its own herder's claims from that day or earlier. One that doesn't count ends nothing | The reminder of the open breaks that it passed |
 | Its herder or a leader can always remove a patrol or release a claim, and just that one goes | |
 | Disabling a herder frees all of their claims, and nobody else's | That they're then signed out, and all else about accounts |
-| Anyone can mark an open break repaired, as they saw it, on a day from its finding to today. A repair, a correction or a reopening changes just that break | That the right people can correct and reopen |
+| Anyone can mark an open break repaired, as they saw it, on a day from its finding to today. A repair, a correction or a reopening changes no other break | That the right people can correct and reopen |
 | Setting the herd's date and limit changes nothing else about a fence, and editing a fence keeps them | That a leader can do those, and the limits on names, landmarks and years |
 
 The compiler checks that patrols, claims and breaks change only by way of those mutations, apart from a removed fence's book of claims, which is proved to be empty.
