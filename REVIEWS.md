@@ -1,0 +1,24 @@
+# Reviews
+
+## 8 January 2027: an independent review
+I read the spec, the code and the claims, and tried the program as it was committed.
+
+- **The built server:** strangers, odd dates, marks and names, 2,000 claims on one fence, two leaders demoting each other at once, withdrawing and inviting again in each state of an account, a kill and a restart, and a new ADMIN_EMAIL.
+- **The page:** forms left open over midnight, an outage, a lost reply, an ended session and someone else's change. Also decimal marks in 13 languages, sorting and searching the log, the longest names on a phone, and the order of both lists with 1,000 patrols and 200 breaks.
+
+I found no wrong answer from the server, and three bugs in the page.
+
+### Bugs, worst first
+1. **A patrol is saved under the wrong day after a spell out of coverage.** On 1 March, fill in "Log a patrol", leave the day at 1 March, and press Save with no connection. Press it again on 4 March, in coverage. The patrol should be from 1 March, as the form said. It was saved as 4 March, so the stretch stayed green three days too long. A repair moves in the same way. The other way round, a form that's first opened on 3 March, on a page that lost its connection on 1 March, suggests 1 March, and a break was saved as found then.
+2. **A short stretch that nobody has seen is drawn green.** On a fence of 48 km, patrol km 0–23 and km 23.1–48, and look at it on a phone. The spec has each fence drawn in the colors of its inspections, so the hole should be gray. The fence was green from end to end, with the same thin seam as between two good patrols. The list of stretches to claim did have it.
+3. **A long word is cut off in a dialog.** Report a break with a link to a map in its note, and press "Mark repaired" on a phone. The note should wrap, as it does in the list. It ran off the dialog's side, and so did a long fence name.
+
+### For the owner to decide
+I tried each of these. The program does what its notes say, or the spec is silent, but someone could be hurt by it.
+
+- **A forgotten claim hides its stretch.** With the whole fence claimed and unseen on the day that the herd comes, nothing is listed to claim, and only the claim's age hints at it. A claim could run out, or be flagged as the herd nears.
+- **A claim for a second look is marked "Already seen recently enough" at once.** After a storm, that may keep its herder at home. The mark could count only patrols from the claim's day on.
+- **A herder can take another's name.** Every record is tied to its account, but the page shows only the name, so two people called Ann can't be told apart. Names could have to differ, though real namesakes would then need a nickname.
+- **A disabled leader's invitations still work.** One who had invited a second address as a leader got back in by it. It shows under People as invited, and can be withdrawn there. Disabling could withdraw them.
+- **"1,5" is refused when the browser's language is Sami or plain English,** with a message that asks for "1.5". It's understood in Norwegian, Swedish and Finnish. A phone whose number pad has only a comma couldn't enter a decimal. The marks could get a full keyboard.
+- **In Finland, the new day's date is refused until one in the morning.** The time zone could be a setting.
