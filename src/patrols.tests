@@ -141,3 +141,22 @@ test "a Norwegian phone's decimal comma is understood" with test_tabs {
     expect logged(ann) == ["2027-03-01 km 2.5–4.5 ann"]
   })
 }
+
+test "a patrol that's filled in out of coverage keeps its day when it's saved later"
+    with test_tabs {
+  play(() => {
+    (north, ann) = (add_fence(signed_in("admin")), joined("ann"))
+    tab = ann.open_tab("/fences/{north}")
+    fill_in_patrol(tab, "0", "4")
+    tab.set_network(:offline)
+    tab.click("Save patrol")
+    wait(1m)
+    tab.hide()
+    wait(24h)
+    tab.set_network(:ok)
+    tab.show()
+    wait(5s)
+    tab.click("Save patrol")
+    expect logged(ann) == ["2027-03-01 km 0–4 ann"]
+  })
+}
