@@ -1,0 +1,78 @@
+// What has to be true of every form about a fence. List a new form here.
+import test_tabs { BrowserTab, css }
+import server/scenarios { TestClient, wait }
+import ./account { joined, signed_in }
+import ./helpers { add_fence, claim_stretch, day, patrol, report_break }
+import ./main { play }
+
+with scenarios, test_tabs
+
+// `button` opens it from the screen that `open_fence` shows. `day_field` is blank if it has none
+// for the day on which something was seen or done.
+table Form     | button: Str            | day_field: Str {
+  new_patrol   | "Log a patrol"         | "Day of the patrol"
+  own_claim    | "Log North, km 0–5"    | "Day of the patrol"
+  new_break    | "Report a break"       | "Found on"
+  break_repair | "Repair North, km 3"   | "Repaired on"
+  correction   | "Correct North, km 3"  | ""
+  new_claim    | "Claim North, km 5–20" | ""
+  herd_date    | "Herd date"            | ""
+  fence_marks  | "Edit fence"           | ""
+}
+
+fn open_fence(leader: TestClient, fence_id: Str) -> BrowserTab {
+  claim_stretch(leader, fence_id, 0, 5)
+  _ = report_break(leader, fence_id, 3, on: -1)
+  leader.open_tab("/fences/{fence_id}")
+}
+
+// Leaves the phone in a pocket, with no coverage, until the group's next day has begun.
+fn stay_out_overnight(tab: BrowserTab) {
+  tab.hide()
+  tab.set_network(:offline)
+  wait(14h)
+  tab.show()
+}
+
+fn reconnect(tab: BrowserTab) {
+  tab.set_network(:ok)
+  wait(10s)
+}
+
+// A screen's text has each field as <LABEL: "VALUE">.
+fn fields_shown(tab: BrowserTab) -> List<Text> {
+  tab.screen().split('<').list()[1..].map(it => Text(it.cut('>').0))
+}
+
+test "an open form stays as it is, when the day turns and others go on working" {
+  set_time_limit(2m)
+  play(() => {
+    (leader, ann) = (signed_in("admin"), joined("ann"))
+    north = add_fence(leader)
+    tab = open_fence(leader, north)
+    tab.click(Form.all[each(0..Form.all.size)].button)
+    at_first = fields_shown(tab)
+    expect not at_first.is_empty()
+
+    stay_out_overnight(tab)
+    patrol(ann, north, 0, 8, on: 1)
+    claim_stretch(ann, north, 15, 20)
+    reconnect(tab)
+    expect tab.count(css("dialog")) == 1 and tab.screen().contains("Seen today by ann")
+    expect fields_shown(tab) == at_first
+  })
+}
+
+test "a form suggests the day that it's opened on, even if the page's news is older" {
+  set_time_limit(2m)
+  play(() => {
+    leader = signed_in("admin")
+    tab = open_fence(leader, add_fence(leader))
+    stay_out_overnight(tab)
+    for form in Form.all.filter(it => not it.day_field.is_empty()) {
+      tab.click(form.button)
+      expect tab.value(form.day_field) == "{day(1)}"
+      tab.click("Cancel")
+    }
+  })
+}
