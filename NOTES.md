@@ -39,5 +39,6 @@ The brief leaves these open. Each has the answer that the app gives today.
 - A break that was reported by mistake is corrected, or marked repaired with a note. A repaired break can't be corrected until it's reopened.
 - A new fence has no herd date and a limit of 14 days. The limit can be 1 to 365 days.
 - Two fences can't have the same name, and a fence has at most 30 landmarks.
+- A form for a patrol, a break or a repair suggests the day that it's opened on, and keeps that however late it's saved. That's the group's day by the device's clock, or the last one that the server gave if that's later.
 - A date before 2000, or a herd date after 2099, is refused as a slip in the year.
 - Families are grouped by the name that each herder gives, ignoring case. Their shares cover the last 365 days, and count a stretch each time that it's patrolled.

@@ -2,9 +2,9 @@
 import calls
 import time { Date }
 import tzdata
+import ../share/time_zone { home_zone_name }
 
-// Norway and Sweden keep the same time.
-const home_zone = tzdata.load("Europe/Stockholm") else panic("tzdata has that zone")
+const home_zone = tzdata.load(home_zone_name) else panic("tzdata has that zone")
 
 pub fn today(now: Moment) -> Date { home_zone.to_local(now).date }
 

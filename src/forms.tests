@@ -26,7 +26,8 @@ fn open_fence(leader: TestClient, fence_id: Str) -> BrowserTab {
   leader.open_tab("/fences/{fence_id}")
 }
 
-// Leaves the phone in a pocket, with no coverage, until the group's next day has begun.
+// Leaves the phone in a pocket, with no coverage, until just after the group's midnight. In UTC
+// it's then still the day before.
 fn stay_out_overnight(tab: BrowserTab) {
   tab.hide()
   tab.set_network(:offline)

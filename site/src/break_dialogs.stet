@@ -6,6 +6,7 @@ import widgets/toasts
 import ../../src/breaks { BreakFacts }
 import ../../src/state { Damage, Severity }
 import ../../src/status { FenceStatus }
+import ./day_field { DayField, suggested_day }
 import ./fence_drawing { FenceDrawing }
 import ./layout { DialogButtons, Field }
 import ./place_fields { FenceSelect, KnownMarks }
@@ -13,9 +14,10 @@ import ./wording
 
 pub view ReportDialog(fences: List<FenceStatus>, fence_id: Text?, on.close) {
   var chosen_id = place_fields.first_choice(fences, fence_id)
+  var found_on = fences.first().map(fence => suggested_day(fence.today, Clock.now()))
   var draft = Draft<Damage>.blank().preset((edit new) => {
     new.severity.set(:gap)
-    if fences.first() is some(fence) { new.day.set(fence.today) }
+    if @found_on is some(day) { new.day.set(day) }
   })
 
   <Dialog aria-label="New break" on.close={on.close()}>
@@ -101,7 +103,7 @@ pub view RepairDialog(fence: FenceStatus, facts: BreakFacts, on.close) {
         <h2>"Repair at {wording.spot(fence.name, facts.damage.at)}"</h2>
         <p>{wording.damage(facts.damage)}</p>
       </hgroup>
-      <Field label="Repaired on" name="day" type="date" value={fence.today} required/>
+      <DayField label="Repaired on" last_heard={fence.today}/>
       <div><label>"What was done" <textarea name="note"></textarea></label></div>
       <DialogButtons accept="Save repair" on.cancel={on.close()}/>
     </form>

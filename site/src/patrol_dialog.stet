@@ -4,12 +4,12 @@ import widgets/toasts
 import ../../share/stretch { Stretch }
 import ../../src/patrols { PatrolReport, Receipt }
 import ../../src/status { FenceStatus }
-import ./layout { DialogButtons, Field }
+import ./day_field { DayField }
+import ./layout { DialogButtons }
 import ./place_fields { FenceSelect, StretchFields }
 
 pub view PatrolDialog(fences: List<FenceStatus>, fence_id: Text?, stretch: Stretch?, on.close) {
   var chosen_id = place_fields.first_choice(fences, fence_id)
-  live today = fences.first()?.today
 
   <Dialog aria-label="New patrol" on.close={on.close()}>
     // allow(unchecked-edit): This adds a patrol, and the marks and the day are only suggested.
@@ -22,7 +22,9 @@ pub view PatrolDialog(fences: List<FenceStatus>, fence_id: Text?, stretch: Stret
       <h2>"Log a patrol"</h2>
       <FenceSelect fences={fences} chosen_id={edit @chosen_id}/>
       <StretchFields fence={place_fields.find(fences, @chosen_id)} stretch={stretch}/>
-      <Field label="Day of the patrol" name="day" type="date" value={@today} required/>
+      if fences.first() is some(fence) {
+        <DayField label="Day of the patrol" last_heard={fence.today}/>
+      }
       <div>
         <label>
           "Note"
