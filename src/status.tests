@@ -120,3 +120,19 @@ test "the drawing shows each piece in its place and its color" with test_tabs {
     ]
   })
 }
+
+test "a hundred meters that nobody has seen show up on a phone" with test_tabs {
+  play(() => {
+    leader = signed_in("admin")
+    north = add_fence(leader, "North", 48)
+    patrol(leader, north, 0, 23, on: 0)
+    patrol(leader, north, 23.1, 48, on: 0)
+    tab = leader.open_tab("/")
+    tab.resize(360, 740)
+
+    // The first pixel of every piece is a seam, so this looks just past that.
+    wire = tab.bounding_box(css(".wire"))
+    tab.point_at(css(".wire"), wire.width * 23.0 / 48.0 + 2.0, 4.0)
+    expect tab.attribute(css(".piece:hover"), "aria-label") == "km 23–23.1: Never seen"
+  })
+}
