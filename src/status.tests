@@ -1,5 +1,6 @@
 import test_tabs { css }
 import server/scenarios { TestClient, wait }
+import ../share/stretch { Km }
 import ./account { joined, signed_in }
 import ./helpers { add_fence, day, drawn, expect_herd, patrol, placed }
 import ./main { play }
@@ -134,5 +135,42 @@ test "a hundred meters that nobody has seen show up on a phone" with test_tabs {
     wire = tab.bounding_box(css(".wire"))
     tab.point_at(css(".wire"), wire.width * 23.0 / 48.0 + 2.0, 4.0)
     expect tab.attribute(css(".piece:hover"), "aria-label") == "km 23–23.1: Never seen"
+  })
+}
+
+// Patrols a fence today, apart from a hole at each end and one in the middle, which it returns.
+fn patrol_around_holes(herder: TestClient, fence_id: Str, steps: Int, hole: Int) -> List<Int> {
+  starts: List<Int> = [0, steps / 2, steps - hole]
+  for i in 0..2 {
+    patrol(herder, fence_id, Km.units(starts[i] + hole), Km.units(starts[i + 1]), on: 0)
+  }
+
+  starts
+}
+
+test "whatever needs a look has a few pixels of its own color, however short it is" with test_tabs {
+  set_time_limit(2m)
+  play(() => {
+    leader = signed_in("admin")
+    (color, seen_on) =
+      each(("too_early", some(-10)), ("old", some(-30)), ("very_old", some(-200)), ("unseen", none))
+    tab = leader.open_tab("/")
+    tab.resize(360, 740)
+    for (steps, hole) in [(64, 1), (480, 1), (480, 5), (9999, 1), (9999, 100)] {
+      fence_id = add_fence(leader, "{hole} of {steps}", Km.units(steps))
+      expect_herd(leader, fence_id, on: 10)
+      if seen_on is some(on) { patrol(leader, fence_id, 0, Km.units(steps), on) }
+      starts = patrol_around_holes(leader, fence_id, steps, hole)
+
+      tab.visit("/fences/{fence_id}")
+      width = tab.bounding_box(css(".wire")).width
+      for start in starts {
+        middle = width * (F64(start) + F64(hole) / 2.0) / F64(steps)
+        for x in [middle - 2.0, middle + 2.0].filter(it => 0.0 < it < width) {
+          tab.point_at(css(".wire"), x, 4.0)
+          expect tab.attribute(css(".piece:hover"), "class") == "piece seen-{color}"
+        }
+      }
+    }
   })
 }
