@@ -34,6 +34,7 @@ The brief leaves these open. Each has the answer that the app gives today.
 - Removing a patrol brings back the earlier dates, but not a claim that it finished.
 - A disabled herder's patrols, reports and repairs stay. Enabling them again brings back no claim.
 - An inspection that doesn't count has one of three colors: within the limit today but not on the herd's date, past the limit, or both past it and over 90 days old.
+- A stretch that needs a look is drawn at least a few pixels wide, however short it is, so it may cover a little of its neighbors.
 - Stretches that were last seen on the same day are listed in the order that the herd reaches their fences.
 - Reporting or repairing a break doesn't count as inspecting the fence.
 - A break that was reported by mistake is corrected, or marked repaired with a note. A repaired break can't be corrected until it's reopened.

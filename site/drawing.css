@@ -11,7 +11,7 @@
 .wire { position: relative; height: var(--wire-height) }
 .piece {
   --mesh: color-mix(in srgb, var(--ink) 16%, transparent);
-  position: absolute; inset-block: 0; min-width: 2px;
+  position: absolute; inset-block: 0;
   display: grid; place-items: center; container-type: inline-size;
   color: var(--ink); font-size: 0.75rem; white-space: nowrap;
   background:
@@ -22,6 +22,14 @@
 }
 .piece b { z-index: 1; padding: 0 0.25rem; border-radius: 4px; background: var(--fill); font-weight: 600 }
 @container (width < 2.6rem) { .piece b { display: none } }
+
+/* A short piece that needs a look is widened, over its neighbors and any post, so it can't be missed. */
+@container (width < 8px) {
+  .piece:not(.seen-ready)::after {
+    content: ""; position: absolute; z-index: 1; inset-block: 0; left: 50%; translate: -50%;
+    width: max(100%, 6px); background: var(--fill);
+  }
+}
 
 .posts { position: relative; height: 1.5rem; color: var(--muted-foreground); font-size: 0.75rem }
 .posts span { position: absolute; top: 0.4rem; translate: -50%; white-space: nowrap }
