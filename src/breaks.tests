@@ -182,3 +182,15 @@ test "a herder whose form is open is told when someone else has repaired the bre
     expect tab.is_visible("That break has already been marked repaired.")
   })
 }
+
+test "a link in a break's note wraps in the repair's form, on a phone" with test_tabs {
+  play(() => {
+    (north, ann) = (add_fence(signed_in("admin")), joined("ann"))
+    note = "https://maps.example.com/?lat=69.012345&lon=23.041234&zoom=15&layers=topographic"
+    _ = report_break(ann, north, 3, on: 0, note: note)
+    tab = ann.open_tab("/breaks")
+    tab.resize(360, 740)
+    tab.click("Repair North, km 3")
+    expect not tab.overflows_horizontally(css("dialog"))
+  })
+}
