@@ -1,9 +1,12 @@
 // What has to be true of every form about a fence. List a new form here.
+import calls { Edit }
 import test_tabs { BrowserTab, css }
 import server/scenarios { TestClient, wait }
-import ./account { joined, signed_in }
+import ./account { joined, OwnDetails, signed_in }
+import ./fences { FenceDetails }
 import ./helpers { add_fence, claim_stretch, day, patrol, report_break }
 import ./main { play }
+import ./state { Landmark }
 
 with scenarios, test_tabs
 
@@ -20,9 +23,9 @@ table Form     | button: Str            | day_field: Str {
   fence_marks  | "Edit fence"           | ""
 }
 
-fn open_fence(leader: TestClient, fence_id: Str) -> BrowserTab {
+fn open_fence(leader: TestClient, fence_id: Str, break_note: Str = "") -> BrowserTab {
   claim_stretch(leader, fence_id, 0, 5)
-  _ = report_break(leader, fence_id, 3, on: -1)
+  _ = report_break(leader, fence_id, 3, on: -1, note: break_note)
   leader.open_tab("/fences/{fence_id}")
 }
 
@@ -74,6 +77,32 @@ test "a form suggests the day that it's opened on, even if the page's news is ol
       tab.click(form.button)
       expect tab.value(form.day_field) == "{day(1)}"
       tab.click("Cancel")
+    }
+  })
+}
+
+test "every form, question and screen fits a phone, with the longest words allowed" {
+  set_time_limit(2m)
+  play(() => {
+    (leader, name) = (signed_in("admin"), "W".repeat(60))
+    longest = OwnDetails { name: "W".repeat(100), family: name }
+    _ = leader.send(
+      Server.account.edit_details(Edit.of(leader.send(Server.account.me()).details, longest))
+    )
+    landmarks: List<Landmark> = [Landmark { id: 1, name, at: 5 }]
+    fence_id = leader.send(Server.fences.add(FenceDetails { name, last_mark: 20, landmarks }))
+    patrol(leader, fence_id, 0, 2, on: -1, note: "W".repeat(500))
+    tab = open_fence(leader, fence_id, break_note: "W".repeat(500))
+    tab.resize(360, 740)
+    for button in Form.all.map(it => Text(it.button)) + ["Release North, km 0–5"] {
+      tab.click(button.replace("North", name))
+      expect not tab.overflows_horizontally(css("dialog"))
+      tab.press("escape")
+    }
+
+    for address in ["/", "/fences/{fence_id}", "/breaks", "/log", "/families", "/people"] {
+      tab.visit(address)
+      expect not tab.overflows_horizontally(css("html"))
     }
   })
 }
