@@ -14,7 +14,7 @@
 .shell > header { border-bottom: 6px solid; border-image: var(--woven-band) 0 0 100% }
 .brand { font-family: var(--font-heading) }
 .account-link { color: inherit; text-decoration: none; flex-wrap: nowrap }
-main { overflow-wrap: anywhere }
+body { overflow-wrap: anywhere }
 
 /* Fences */
 .fence-card { display: grid; gap: 0.75rem; grid-template-columns: minmax(0, 1fr) }
