@@ -1,11 +1,15 @@
 # Notes
 
 ## Open questions
-The brief leaves these open. Each has the answer that the app gives today.
+The brief leaves these open. Each has the answer that the app gives today. REVIEWS.md says how some of them could hurt, and what could be done instead.
 
 - **Is there one herd date, or one for each fence?** One for each fence, since a herd reaches its fences weeks apart.
 - **Is an inspection's age counted to today, or to the herd's arrival?** To the arrival. With the herd due on 20 March and a limit of 14 days, a patrol counts if it's from 6 March or later. Once that date has passed, or if there's none, the age is counted to today, so a fence never stays green by itself.
 - **When does a claim stop being open?** When its herder patrols it or gives it up, or a leader releases it. It doesn't run out by itself.
+- **Is a claim on a stretch that was seen lately still needed?** It's marked as already seen from the start, even if it was made for a second look after a storm.
+- **May two people have the same name?** Yes. Each chooses their own, and the log doesn't tell them apart.
+- **Do a disabled leader's invitations end?** No. They work until they expire or another leader withdraws them.
+- **Is a decimal comma always understood?** Only if the browser knows it from its language, as for Norwegian, Swedish and Finnish. In Sami or plain English, it asks for a point.
 - **Does one server hold several groups?** No, it holds one.
 - **Whose "today" is it?** Norway's and Sweden's. In Finland, the day turns at one in the morning.
 
@@ -14,7 +18,7 @@ The brief leaves these open. Each has the answer that the app gives today.
 - Nobody sees or changes anything without signing in, and only a leader's invitation gives an account.
 - Every **herder** sees all the fences, patrols, claims and breaks, and everyone's name and family. They log patrols, claim stretches, report breaks and mark any break repaired.
 - A **leader** does all that too. Only a leader adds or changes a fence, says when the herd is expected and how recent an inspection must be, manages accounts and sees email addresses.
-- Nobody patrols, claims, reports or repairs in someone else's name.
+- Nobody patrols, claims, reports or repairs under someone else's account.
 - Only its herder or a leader removes a patrol or releases a claim. Only its reporter or a leader corrects a break, and only its repairer or a leader takes back a repair.
 
 ### The fence

@@ -14,7 +14,7 @@ It needs Node 22.15 or later. The tests also need Chromium and Python 3.
     stet test --thorough --scripts    # runs every test, and then the built server
     stet accept                       # records the saved types, after they change
 
-The app needs a connection to save anything. A trip that was made out of coverage is entered afterward, under its own date.
+The app needs a connection to save anything. A trip that was made out of coverage is entered afterward, under its own date. A form that's left open keeps its day until it's saved.
 
 ## What's proved, and what's only tested
 NOTES.md has the rules in full.
@@ -29,14 +29,14 @@ These are proved of the two queries that the page draws its fences from, in term
 | A place is listed to claim, once, exactly when it has no patrol that counts and no claim | |
 | A fence's distances seen and left to claim are exact, and the rest of its length is what's claimed and still to see | Adding those up on the page |
 | Every open claim is sent once, and is marked as already seen exactly when all of it is | Whose name it has, and which buttons |
-| Every unrepaired break is sent once, as it was saved, and no repaired one | The list of repairs, the log and the families' shares |
+| Every unrepaired break is sent once, as it was saved, and no repaired one | Its reporter's name, the list of repairs, the log and the families' shares |
 
 Two of the page's functions are proved too. Each lists all that the fences were sent with, once: the stretches longest unseen first, and the breaks with gaps first and then the oldest. That the page draws those lists is only tested, as is all the rest of it.
 
 ### What each mutation does
 | Proved | Only tested |
 |-|-|
-| A patrol or a report of a break is accepted exactly when it's on the fence and its day is from 2000 to today, and is saved as it was entered | That it outlasts a restart, and is saved once if it's sent twice |
+| A patrol or a report of a break is accepted exactly when it's on the fence and its day is from 2000 to today, and is saved as it was sent | That the form sends the right day and marks, that it outlasts a restart, and that it's saved once if it's sent twice |
 | A claim is accepted exactly when it's on the fence and overlaps no other herder's. It then adds just that stretch, so two herders never hold one place | That calls at the same time take effect one by one |
 | A patrol that counts ends just what it covers of its own herder's claims from that day or earlier. One that doesn't count ends nothing | The reminder of the open breaks that it passed |
 | Its herder or a leader can always remove a patrol or release a claim, and just that one goes | |
@@ -49,7 +49,7 @@ The compiler checks that patrols, claims and breaks change only by way of those 
 ### What no mutation can do
 These are proved for every mutation, including any that's added later, and are also checked on every save. None can:
 - let a herder change a fence, its herd date or someone else's name, take away someone else's patrol or claim, or change their report or repair
-- let anyone patrol, claim, report or repair in another's name
+- let anyone patrol, claim, report or repair under another's account. The page shows only names, though, and two people may choose the same one
 - edit a patrol, or remove one while changing any other patrol, or a fence, a claim or a break
 - take away the claims of two other herders, or anyone else's claim while changing a fence, a patrol or a break
 - delete a break, give it another fence or reporter, change one along with a patrol, or do anything to a repaired one but reopen it
@@ -66,6 +66,7 @@ These are proved for every mutation, including any that's added later, and are a
 - src/coverage.stet, src/plan.stet and src/claim_book.stet are the pure, proved core. src/status.stet puts them together for the screens, and src/status_spec.stet says what a right answer is.
 - site/src/ is the page, which starts in app.stet. priorities.stet there orders its lists.
 - src/model.tests has the plain model. proofs/ has the proofs that took a long search, which Stet writes.
+- src/forms.tests has what every form about a fence must do. REVIEWS.md says what a reviewer tried, and what's left for the owner to decide.
 - src/season.tests has a realistic log, and shows how to take screenshots of it.
 
 The page uses Stet's look, icons, avatars, dialogs, menus, toasts and tooltips, and its data table for the log. It leaves out three parts that might fit. The range slider is too coarse for a mark to the nearest hundred meters. A zoomable picture would take over dragging on a phone, and the lists already give each stretch's exact marks. The relative time widget counts from a moment on the device's clock, where this app counts whole days on the group's calendar.

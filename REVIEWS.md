@@ -6,7 +6,7 @@ I read the spec, the code and the claims, and tried the program as it was commit
 - **The built server:** strangers, odd dates, marks and names, 2,000 claims on one fence, two leaders demoting each other at once, withdrawing and inviting again in each state of an account, a kill and a restart, and a new ADMIN_EMAIL.
 - **The page:** forms left open over midnight, an outage, a lost reply, an ended session and someone else's change. Also decimal marks in 13 languages, sorting and searching the log, the longest names on a phone, and the order of both lists with 1,000 patrols and 200 breaks.
 
-I found no wrong answer from the server, and three bugs in the page.
+I found no wrong answer from the server, and three bugs in the page. All three have since been fixed.
 
 ### Bugs, worst first
 1. **A patrol is saved under the wrong day after a spell out of coverage.** On 1 March, fill in "Log a patrol", leave the day at 1 March, and press Save with no connection. Press it again on 4 March, in coverage. The patrol should be from 1 March, as the form said. It was saved as 4 March, so the stretch stayed green three days too long. A repair moves in the same way. The other way round, a form that's first opened on 3 March, on a page that lost its connection on 1 March, suggests 1 March, and a break was saved as found then.
