@@ -1,12 +1,34 @@
 // The conditions that `State.rules` and `State.invariants` put on a change. Each compares the State
 // before it with the State after.
+import server/members { Member }
 import ../share/stretch { Stretch }
 import ./calendar
 import ./claim_book { Claim, ClaimBook }
+import ./roles
 import ./state { State }
 
 pub fn only_changes_own_profile(before: State, after: State, user_id: Str) -> Bool {
   after.profiles.all_changes(before.profiles, (id, _, _) => id == user_id)
+}
+
+// ## Invitations
+
+// Inviting someone is the only way to name them, so no invitation can go unrecorded.
+pub fn invites_in_own_name(before: State, after: State, user_id: Str) -> Bool {
+  after.inviters.all_changes(before.inviters, (_, _, sender) => sender is none or sender == user_id)
+    and after.profiles.all_changes(before.profiles, (id, _, profile) => {
+      profile is none or id == user_id or after.inviters.get(id) == user_id
+    })
+}
+
+// Every sender is still a leader, and none is forgotten while their invitation waits.
+pub fn invitations_have_leaders(before: State, after: State, account: fn(Str) -> Member?) -> Bool {
+  after.inviters.all().values().all(id => {
+    account(id) is some(sender) and roles.is_leader(sender.role) and not sender.disabled
+  })
+    and after.inviters.all_changes(before.inviters, (id, _, sender) => {
+      sender is not none or account(id)?.invited != true
+    })
 }
 
 // ## Fences

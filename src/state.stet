@@ -79,6 +79,9 @@ pub BreakIndexes is store.Indexes<Text, Break> {
 pub type State {
   // By user id. Show these to others, and not email addresses.
   pub profiles: store.Table<Text, Profile> = store.Table(),
+  // The id of whoever sent each unaccepted invitation's latest link, by the invitee's id. One that
+  // was saved before senders were recorded has no row.
+  pub inviters: store.Table<Text, Text> = store.Table(),
   pub fences: store.Table<Text, Fence> = store.Table(),  // by id
   // Other modules change these by the methods below, whose callers are listed in main.stet.
   pub readonly patrols: store.Table<Text, Patrol, store.InMemory, PatrolIndexes> = store.Table(),
@@ -168,7 +171,7 @@ pub State is saved_state.Stored {
   // saved. `proved require` also has the prover show that no mutation can break the rule above it.
   fn rules(before: State, after: State, edit tx: saved_state.Tx) {
     // A new table won't compile until it's listed here, so give it its rules then.
-    State { profiles: _, fences: _, patrols: _, claims: _, breaks: _ } = after
+    State { profiles: _, inviters: _, fences: _, patrols: _, claims: _, breaks: _ } = after
     (user_id, is_leader) = (copy tx.user_id, roles.is_leader(tx.role))
 
     kept_profiles = tx.keeps_rule(
@@ -176,6 +179,16 @@ pub State is saved_state.Stored {
       is_leader or rules.only_changes_own_profile(before, after, user_id),
     )
     proved require kept_profiles
+
+    kept_inviters = tx.keeps_rule(
+      "an invitation is saved under its sender's name",
+      rules.invites_in_own_name(before, after, user_id),
+    )
+    proved require kept_inviters
+
+    // A proof doesn't know the accounts' roles, so this one is only checked.
+    have_leaders = rules.invitations_have_leaders(before, after, id => tx.members.get(id))
+    tx.guard_rule("an invitation lasts only while its sender is a leader", have_leaders)
 
     kept_fences = tx.keeps_rule(
       "only a leader changes a fence",

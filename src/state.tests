@@ -60,10 +60,60 @@ fn is_allowed(user_id: Str, before: State = sample_state(), make_edit: fn(edit S
   broken_rule(user_id, before, make_edit) is none
 }
 
+// A change by a leader who has an account, and the id of someone who is invited.
+fn leader_and_invitee() -> (saved_state.Tx, Text) {
+  var tx = saved_state.fake_tx("", day(0).start_of_day(), Role.leader.rank())
+  leader = members.add_account(edit tx, "inga", members.no_password(), database)
+  invitee = members.add_account(edit tx, "nils", members.no_password(), database)
+  members.set_role(edit tx, leader.id, Role.leader.rank(), members.allowed_by_app(), database)
+  saved_state.act_as(edit tx, leader.id)
+  (tx, invitee.id)
+}
+
+fn passes(edit tx: saved_state.Tx, before: State, after: State) -> Bool {
+  saved_state.run_rules(before, after, edit tx)
+  tx.broken_rule is none
+}
+
+fn with_invitation(id: Str, sender_id: Text?) -> State {
+  var db = State {}
+  db.profiles.put(id, Profile { name: "Nils" })
+  if sender_id is some(sender) { db.inviters.put(id, sender) }
+  db
+}
+
 test "only a leader names someone else" {
   ann = Profile { name: "Ann" }
-  expect is_allowed(each("ann", "leader"), db => db.profiles.put("ann", ann))
-  expect not is_allowed("bo", db => db.profiles.put("ann", ann))
+  expect is_allowed("ann", db => db.profiles.put("ann", ann))
+  expect broken_rule("bo", sample_state(), db => db.profiles.put("ann", ann)) is some(rule)
+    and rule.contains("only a leader names")
+}
+
+test "a leader names someone by inviting them, and is saved as the sender" {
+  var (tx, id) = leader_and_invitee()
+  expect passes(edit tx, State {}, with_invitation(id, tx.user_id))
+  expect not passes(edit tx, State {}, with_invitation(id, none))
+  expect broken_rule("leader", State {}, db => db.inviters.put("nils", "per")) is some(rule)
+    and rule.contains("under its sender's name")
+}
+
+test "a leader isn't disabled or demoted while their invitation waits" {
+  var (tx, id) = leader_and_invitee()
+  (leader_id, permission) = (copy tx.user_id, members.allowed_by_app())
+  db = with_invitation(id, leader_id)
+  expect passes(edit tx, db, db)
+  if each(true, false) {
+    members.disable(edit tx, leader_id, permission, database)
+  } else {
+    members.set_role(edit tx, leader_id, Role.herder.rank(), permission, database)
+  }
+
+  expect not passes(edit tx, db, db)
+}
+
+test "an invitation's sender isn't forgotten while it waits" {
+  var (tx, id) = leader_and_invitee()
+  expect not passes(edit tx, with_invitation(id, tx.user_id), with_invitation(id, none))
 }
 
 test "only a leader changes a fence" {
