@@ -8,14 +8,15 @@ The brief leaves these open. Each has the answer that the app gives today. REVIE
 - **When does a claim stop being open?** When its herder patrols it or gives it up, or a leader releases it. It doesn't run out by itself.
 - **Is a claim on a stretch that was seen lately still needed?** It's marked as already seen from the start, even if it was made for a second look after a storm.
 - **May two people have the same name?** Yes. Each chooses their own, and the log doesn't tell them apart.
-- **Do a disabled leader's invitations end?** No. They work until they expire or another leader withdraws them.
 - **Is a decimal comma always understood?** Only if the browser knows it from its language, as for Norwegian, Swedish and Finnish. In Sami or plain English, it asks for a point.
 - **Does one server hold several groups?** No, it holds one.
 - **Whose "today" is it?** Norway's and Sweden's. In Finland, the day turns at one in the morning.
+- **What of an old invitation whose sender was removed before senders were recorded?** Nothing says that it's theirs, so it works until any leader is next removed, or its week runs out. That's the one gap in the rule on invitations below. A leader can close it by withdrawing the invitations under People that they don't know.
 
 ## Rules that always hold
 ### Who may see and do what
 - Nobody sees or changes anything without signing in, and only a leader's invitation gives an account.
+- Nobody gets in by the invitation of someone who had stopped being a leader before it was accepted.
 - Every **herder** sees all the fences, patrols, claims and breaks, and everyone's name and family. They log patrols, claim stretches, report breaks and mark any break repaired.
 - A **leader** does all that too. Only a leader adds or changes a fence, says when the herd is expected and how recent an inspection must be, manages accounts and sees email addresses.
 - Nobody patrols, claims, reports or repairs under someone else's account.
@@ -37,6 +38,9 @@ The brief leaves these open. Each has the answer that the app gives today. REVIE
 - A patrol finishes the part of its own herder's claim that it covers, if it counts for the herd and isn't dated before the claim. Someone else's patrol leaves the claim open, marked as already seen.
 - Removing a patrol brings back the earlier dates, but not a claim that it finished.
 - A disabled herder's patrols, reports and repairs stay. Enabling them again brings back no claim.
+- When a leader is disabled or made a herder, their unaccepted invitations end at once, as if withdrawn, and enabling or promoting them brings none back. Whoever made the change is shown those names and addresses, until they dismiss that or reload.
+- An invitation belongs to the leader who sent its latest link. A link that the invitee asks for by "Forgot your password?" is still that leader's.
+- An invitation from before senders were recorded ends when any leader is disabled or made a herder, even one who is only invited or already disabled.
 - An inspection that doesn't count has one of three colors: within the limit today but not on the herd's date, past the limit, or both past it and over 90 days old.
 - A stretch that needs a look is drawn at least a few pixels wide, however short it is, so it may cover a little of its neighbors.
 - Stretches that were last seen on the same day are listed in the order that the herd reaches their fences.

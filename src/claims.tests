@@ -109,7 +109,7 @@ test "disabling a herder frees their claims on every fence, and nobody else's" {
     claim_stretch(ann, north, 0, 10)
     claim_stretch(ann, south, 0, 10)
     claim_stretch(leader, south, 10, 20)
-    leader.send(Server.people.set_disabled(ann_id, true))
+    _ = leader.send(Server.people.set_disabled(ann_id, true))
     expect claimed(leader, north).is_empty() and claimed(leader, south) == ["Leader km 10–20"]
   })
 }

@@ -1,6 +1,7 @@
 // An invitation lasts only while its sender is a leader.
 import sim
 import tasks
+import test_tabs { css }
 import server/scenarios { TestClient, anonymous, checkpoint, kill, start, wait }
 import ./account { mailed_code, signed_in }
 import ./main { play }
@@ -11,14 +12,14 @@ import ./roles { Role }
 with scenarios
 
 // Returns the code in their link.
-fn invite(sender: TestClient, name: Str, role: Role = :herder) -> Text {
+pub fn invite(sender: TestClient, name: Str, role: Role = :herder) -> Text {
   since = checkpoint()
   sender.send(Server.people.invite(name, "", "{name}@example.com", role))
   mailed_code(name, since)
 }
 
 // Tries to accept an invitation.
-fn gets_in(code: Str) -> Bool {
+pub fn gets_in(code: Str) -> Bool {
   anonymous().send(Server.reset.set_password(code, "a-password")) catch e {
     expect e.kind is :invalid
     return false
@@ -31,6 +32,74 @@ test "a disabled leader doesn't get back in by inviting a second address" {
   play(() => {
     ((inga, _), (per, per_id)) = (invited("inga", :leader), invited("per", :leader))
     code = invite(per, "per-again", :leader)
+    _ = inga.send(Server.people.set_disabled(per_id, true))
+    expect not gets_in(code)
+  })
+}
+
+test "disabling a leader ends just his unaccepted invitations, and says whose they were"
+    with test_tabs {
+  play(() => {
+    (inga, (per, _)) = (signed_in("admin"), invited("per", :leader))
+    (nils, sara) = (invite(per, "nils", :leader), invite(per, "sara"))
+    risten = invite(inga, "risten")
+    expect gets_in(invite(per, "jon"))
+
+    tab = inga.open_tab("/people")
+    tab.click("Manage per@example.com")
+    tab.click("Disable")
+    wait(11m)  // By now, a lost invitation could be mailed again.
+    expect tab.is_visible(
+      "2 invitations have ended: nils (nils@example.com) and sara (sara@example.com). You can invite them again."
+    )
+    expect tab.texts(css(".list small"))
+      == ["admin@example.com", "per@example.com", "risten@example.com", "jon@example.com"]
+    expect not gets_in(nils) and not gets_in(sara)
+    expect gets_in(risten) and signed_in("jon").send(Server.account.me()).details.name == "jon"
+
+    since = checkpoint()
+    for name in ["nils", "sara", "jon"] {
+      anonymous().send(Server.reset.send_link("{name}@example.com"))
+    }
+
+    _ = mailed_code("jon", since)
+    wait(1m)
+    expect since.outgoing_calls("MAIL").size == 1
+
+    tab.click("Manage per@example.com")
+    tab.click("Enable")
+    expect not gets_in(nils)
+    expect gets_in(invite(inga, "nils", :leader))
+  })
+}
+
+test "an invitation belongs to whoever sent its latest link, also after a restart" with test_tabs {
+  play(() => {
+    (inga, (per, _)) = (signed_in("admin"), invited("per", :leader))
+    (nils, from_per) = (invite(per, "nils"), invite(per, "sara"))
+    from_inga = invite(inga, "sara")
+    start([])
+
+    tab = inga.open_tab("/people")
+    tab.click("Manage per@example.com")
+    tab.set_network(each(:ok, :lost_reply(1)))
+    tab.click("Make herder")
+    wait(30s)
+    expect tab.is_visible(
+      "1 invitation has ended: nils (nils@example.com). You can invite them again."
+    )
+    expect not gets_in(nils) and not gets_in(from_per) and gets_in(from_inga)
+  })
+}
+
+test "a link that the invitee has asked for again still ends with its leader" {
+  play(() => {
+    (inga, (per, per_id)) = (signed_in("admin"), invited("per", :leader))
+    _ = invite(per, "nils", :leader)
+    wait(11m)
+    since = checkpoint()
+    anonymous().send(Server.reset.send_link("nils@example.com"))
+    code = mailed_code("nils", since)
     _ = inga.send(Server.people.set_disabled(per_id, true))
     expect not gets_in(code)
   })

@@ -6,6 +6,7 @@
 import server/backend { After, Staff, Tx }
 import server/members
 import server/password_reset
+import ./access { Caller }
 import ./account_mail
 import ./claims
 import ./roles
@@ -78,15 +79,30 @@ Invitation is backend.Change {
   }
 }
 
-// Removes someone who hasn't accepted, which ends their link and frees their address.
 export mutation withdraw(staff: Staff, edit db: State, edit tx: Tx, id: Text) {
+  remove_invitee(staff, edit db, edit tx, id)
+}
+
+// Removes someone who hasn't accepted, which ends their link and frees their address.
+fn remove_invitee(staff: Staff, edit db: State, edit tx: Tx, id: Str) {
   members.withdraw_invitation(edit tx, id, members.as_staff(staff), database)
   db.profiles.remove(id)
   db.inviters.remove(id)
 }
 
-export mutation set_role(staff: Staff, edit _db: State, edit tx: Tx, id: Text, role: Role) {
+// The leader whose change ended it is told, so that they can send it again.
+pub data EndedInvitation { name: Text, email: Text }
+
+export mutation set_role(
+  staff: Staff,
+  edit db: State,
+  edit tx: Tx,
+  id: Text,
+  role: Role,
+) -> List<EndedInvitation> {
+  is_demoted = has_leaders_role(tx, id) and role is not :leader
   members.set_role(edit tx, id, role.rank(), members.as_staff(staff), database)
+  if is_demoted { end_invitations(staff, edit db, edit tx, sender_id: id) } else { [] }
 }
 
 // For someone who has left. They're signed out and can't sign in, and their patrols stay.
@@ -96,14 +112,41 @@ export mutation set_disabled(
   edit tx: Tx,
   id: Text,
   is_disabled: Bool,
-) {
+) -> List<EndedInvitation> {
   claim if succeeds and is_disabled { claims.frees_just(id, (old db).claims, db.claims) }
   claim if not is_disabled { identical(db.claims, (old db).claims) }
 
   if is_disabled {
     members.disable(edit tx, id, members.as_staff(staff), database)
     claims.release_all(edit db, id)
+    if has_leaders_role(tx, id) {
+      return end_invitations(staff, edit db, edit tx, sender_id: id)
+    }
   } else {
     members.enable(edit tx, id, members.as_staff(staff), database)
   }
+
+  []
+}
+
+fn has_leaders_role(tx: Tx, id: Str) -> Bool {
+  tx.members.get(id) is some(member) and roles.is_leader(member.role)
+}
+
+// An invitation with no recorded sender may be theirs too, so it ends with the rest.
+fn end_invitations(
+  staff: Staff,
+  edit db: State,
+  edit tx: Tx,
+  sender_id: Str,
+) -> List<EndedInvitation> {
+  var ended = List<EndedInvitation>()
+  for invitee in tx.members.list().items.filter(member => member.invited) {
+    if db.inviters.get(invitee.id) is some(inviter) and inviter != sender_id { continue }
+    name = access.profile(db, Caller.behind(tx), invitee.id).name
+    ended.push(EndedInvitation { name, email: invitee.name })
+    remove_invitee(staff, edit db, edit tx, invitee.id)
+  }
+
+  ended
 }

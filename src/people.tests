@@ -58,7 +58,7 @@ test "a herder can't invite anyone, give a role or disable an account" with scen
 test "a leader can disable another, even the first, but not themselves" with scenarios {
   play(() => {
     ((ann, ann_id), first) = (invited("ann", :leader), signed_in("admin"))
-    ann.send(Server.people.set_disabled(id_of(ann, "admin"), true))
+    _ = ann.send(Server.people.set_disabled(id_of(ann, "admin"), true))
     expect first.send(Server.people.list()) fails e and e.kind is :signed_out
     expect ann.send(Server.people.set_disabled(ann_id, true)) fails e and e.kind is :forbidden
   })
@@ -97,11 +97,11 @@ test "a disabled herder's work stays under their name, and enabling them brings 
     patrol(ann, north, 0, 5, on: 0)
     claim_stretch(ann, north, 5, 10)
     _ = report_break(ann, north, 3, on: 0)
-    leader.send(Server.people.set_disabled(ann_id, true))
+    _ = leader.send(Server.people.set_disabled(ann_id, true))
     fence = leader.send(Server.status.one(north))
     expect fence.pieces[0].seen_by == ["ann"] and fence.open_breaks[0].reporter == "ann"
 
-    leader.send(Server.people.set_disabled(ann_id, false))
+    _ = leader.send(Server.people.set_disabled(ann_id, false))
     expect signed_in("ann").send(Server.status.one(north)).claims.is_empty()
   })
 }

@@ -1,10 +1,11 @@
 // The leaders' list of accounts. For anyone else the query is refused, and they get the error page.
 import avatar { Avatar }
 import icons { Icon }
+import locale
 import widgets/dialog { Dialog }
 import widgets/menus { Menu, MenuItem }
 import widgets/toasts
-import ../../src/people { Person }
+import ../../src/people { EndedInvitation, Person }
 import ../../src/roles { Role }
 import ./layout { DialogButtons, Field, Shell }
 
@@ -49,17 +50,27 @@ view PersonMenu(person: Person) {
   <Menu class="ghost icon" aria-label="Manage {person.email}">
     view label() { <Icon name={icons.ellipsis}/> }
     for role in Role.all.filter(it => it != person.role) key role {
-      <MenuItem on.click={await Server.people.set_role(person.id, role)}>
+      <MenuItem on.click={announce(await Server.people.set_role(person.id, role))}>
         "Make {role.name}"
       </MenuItem>
     }
-    <MenuItem on.click={await Server.people.set_disabled(person.id, not person.is_disabled)}>
+    <MenuItem
+      on.click={announce(await Server.people.set_disabled(person.id, not person.is_disabled))}
+    >
       if person.is_disabled { "Enable" } else { "Disable" }
     </MenuItem>
     if person.is_invited {
       <MenuItem on.click={await Server.people.withdraw(person.id)}>"Withdraw invitation"</MenuItem>
     }
   </Menu>
+}
+
+// This stays until it's dismissed, since the addresses are no longer anywhere else.
+fn announce(ended: [EndedInvitation]) {
+  if ended.is_empty() { return }
+  count = ended.size.with_noun("invitation has", "invitations have")
+  invitees = locale.list(ended.map(it => "{it.name} ({it.email})"))
+  toasts.show("{count} ended: {invitees}. You can invite them again.", kind: :warning, duration: 0s)
 }
 
 view InviteDialog(on.close) {

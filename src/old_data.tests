@@ -1,0 +1,57 @@
+// old_data/ was saved in a scene by a build that didn't record who sent an invitation, and let
+// people share a name. It has the leaders Leader (admin) and Per, two herders called Ann (ann and
+// other-ann), a patrol by the first of those, and an invitation that Leader sent to Nils.
+import server/scenarios { start, wait }
+import ./account { signed_in }
+import ./invitations { gets_in, invite }
+import ./main { play_on }
+import ./people { id_of }
+import ./status
+
+with scenarios
+
+const old_files = embed "old_data/"
+const code_for_nils = "b21bc9955a11a506d6ef982afb75923n"
+
+fn play_on_old_data(scene: fn()) {
+  play_on(old_files, () => {
+    wait(25h)  // Every scene uses the same idempotency keys, and the data keeps its own for a day.
+    scene()
+  })
+}
+
+test "old data opens, and its invitation works for as long as no leader is removed" {
+  play_on_old_data(() => {
+    admin = signed_in("admin")
+    expect admin.send(Server.status.all())[0].pieces[0].seen_by == ["Ann"]
+    (ann_id, per_id) = (id_of(admin, "ann"), id_of(admin, "per"))
+    expect admin.send(Server.people.set_role(ann_id, :herder)).is_empty()
+    expect admin.send(Server.people.set_disabled(ann_id, true)).is_empty()
+    expect admin.send(Server.people.set_role(per_id, :leader)).is_empty()
+    expect admin.send(Server.people.set_disabled(per_id, false)).is_empty()
+    start([])
+    expect gets_in(code_for_nils)
+  })
+}
+
+test "an old invitation ends when any leader is disabled or made a herder" {
+  play_on_old_data(() => {
+    admin = signed_in("admin")
+    per_id = id_of(admin, "per")
+    removal =
+      each(Server.people.set_disabled(per_id, true), Server.people.set_role(per_id, :herder))
+    expect admin.send(removal).map(it => copy it.name) == ["Nils"]
+    expect admin.send(Server.people.list()).map(it => copy it.name)
+      == ["Leader", "Per", "Ann", "Ann"]
+    expect not gets_in(code_for_nils)
+  })
+}
+
+test "an old invitation that's sent again belongs to that sender" {
+  play_on_old_data(() => {
+    admin = signed_in("admin")
+    code = invite(admin, "nils")
+    expect admin.send(Server.people.set_disabled(id_of(admin, "per"), true)).is_empty()
+    expect gets_in(code)
+  })
+}
