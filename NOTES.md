@@ -8,7 +8,6 @@ The brief leaves these open. Each has the answer that the app gives today. REVIE
 - **When does a claim stop being open?** When its herder patrols it or gives it up, or a leader releases it. It doesn't run out by itself.
 - **Is a claim on a stretch that was seen lately still needed?** It's marked as already seen from the start, even if it was made for a second look after a storm.
 - **May two people have the same name?** Yes. Each chooses their own, and the log doesn't tell them apart.
-- **Is a decimal comma always understood?** Only if the browser knows it from its language, as for Norwegian, Swedish and Finnish. In Sami or plain English, it asks for a point.
 - **Does one server hold several groups?** No, it holds one.
 - **Whose "today" is it?** Norway's and Sweden's. In Finland, the day turns at one in the morning.
 - **What of an old invitation whose sender was removed before senders were recorded?** Nothing says that it's theirs, so it works until any leader is next removed, or its week runs out. That's the one gap in the rule on invitations below. A leader can close it by withdrawing the invitations under People that they don't know.
@@ -33,6 +32,7 @@ The brief leaves these open. Each has the answer that the app gives today. REVIE
 
 ## Other rules
 - Marks run from km 0 to km 999.9, to the nearest hundred meters. A stretch's two marks may be given in either order.
+- Every field for a mark reads "1,5" and "1.5" alike, in any browser language. A mark with more than one decimal is refused, and never rounded. Marks are shown with a point.
 - Two claims that only meet at a mark don't overlap.
 - Any stretch may be claimed, even one that was seen lately. A herder's new claim replaces the parts of their own that it overlaps, and changes nothing if one of theirs already has all of it.
 - A patrol finishes the part of its own herder's claim that it covers, if it counts for the herd and isn't dated before the claim. Someone else's patrol leaves the claim open, marked as already seen.

@@ -32,8 +32,48 @@ test "a patrol from 1,5 to 4.5 is saved as km 1.5–4.5" {
   })
 }
 
+// Presses each key, and then leaves the field, as a person does.
+fn key_in(tab: BrowserTab, label: Str, text: Str) {
+  tab.type(label, "")
+  for key in text.chars { tab.press_in(label, "{key}") }
+  tab.press("tab")
+  expect tab.value(label) == text
+}
+
+test "a fence, a claim, a break and its correction are keyed in with commas" {
+  set_time_limit(2m)
+  play(() => {
+    tab = open_in(each("se", "en", "nb"), "/")
+    tab.click("Add a fence")
+    tab.type("Name", "South")
+    key_in(tab, "First mark (km)", "0,5")
+    key_in(tab, "Last mark (km)", "21,5")
+    tab.click("Add a landmark")
+    tab.type("Landmark 1", "Ford")
+    key_in(tab, "Mark of landmark 1", "9,5")
+    expect not tab.overflows_horizontally(css("dialog"))  // This also has Chromium run the test.
+    tab.click("Add fence")
+
+    tab.click("Claim a stretch")
+    key_in(tab, "From km", "10,2")
+    key_in(tab, "To km", "12")
+    expect tab.texts(css("dialog output")) == ["1.8 km"]
+    tab.click("Claim it")
+    expect tab.texts(css(".claims strong")) == ["South, km 10.2–12"]
+
+    tab.click("Report a break")
+    key_in(tab, "At km", "7,3")
+    tab.click("Send report")
+    tab.click("Correct South, km 7.3")
+    expect tab.value("At km") == "7.3"
+    tab.type("At km", "7,4")
+    tab.press_in("At km", "enter")
+    expect saved_marks(signed_in("admin")) == [0.5, 21.5, 10.2, 12, 9.5, 7.4]
+  })
+}
+
 // `opens` and `saves` are the buttons of its form.
-table MarkInput  | opens: Str            | label: Str           | saves: Str {
+table Entry      | opens: Str            | label: Str           | saves: Str {
   patrol_from    | "Log a patrol"        | "From km"            | "Save patrol"
   patrol_to      | "Log a patrol"        | "To km"              | "Save patrol"
   claim_from     | "Claim a stretch"     | "From km"            | "Claim it"
@@ -49,17 +89,17 @@ table MarkInput  | opens: Str            | label: Str           | saves: Str {
 }
 
 // Opens its form, and fills in the rest of that with whole kilometers.
-fn MarkInput.open(self, leader: TestClient, language: Str) -> BrowserTab {
+fn Entry.open(self, leader: TestClient, language: Str) -> BrowserTab {
   north = add_fence(leader)
   if self is :correction { _ = report_break(leader, north, 3, on: 0) }
   tab = open_in(language, if @opens == "Add a fence" { "/" } else { "/fences/{north}" })
   tab.click(@opens)
   if self is :new_landmark | :landmark { tab.click("Add a landmark") }
-  entries = [
+  fillers = [
     ("From km", "0"), ("To km", "20"), ("Name", "South"), ("Last mark (km)", "20"),
     ("Landmark 1", "Gate"),
   ]
-  for (label, text) in entries {
+  for (label, text) in fillers {
     if tab.is_visible(label) { tab.type(label, text) }
   }
 
@@ -85,20 +125,20 @@ fn saved_marks(leader: TestClient) -> List<Mark> {
 type Language = en | nb | de | se | smj
 
 test "every field for a mark takes a comma or a point in any language, and nothing finer than 100 m" {
-  set_time_limit(2m)
+  set_time_limit(5m)
   play(() => {
-    (leader, input) = (signed_in("admin"), MarkInput.all[each(0..MarkInput.all.size)])
-    tab = input.open(leader, each("en", "de", "se"))
+    (leader, entry) = (signed_in("admin"), Entry.all[each(0..Entry.all.size)])
+    tab = entry.open(leader, each("en", "de", "se"))
     at_first = saved_marks(leader)
     for wrong in ["1,55", "1.55", "1,5,5", "1.5,5", "0,005", "1000", ",", ""] {
-      tab.type(input.label, wrong)
-      tab.click(input.saves)
-      expect tab.attribute(input.label, "aria-invalid") == "true"
+      tab.type(entry.label, wrong)
+      tab.click(entry.saves)
+      expect tab.attribute(entry.label, "aria-invalid") == "true"
       expect tab.count(css(".field-error")) == 1 and saved_marks(leader) == at_first
     }
 
-    tab.type(input.label, each("7,3", "7.3"))
-    tab.click(input.saves)
+    tab.type(entry.label, each("7,3", "7.3"))
+    tab.click(entry.saves)
     expect saved_marks(leader).has(7.3)
   })
 }

@@ -9,6 +9,7 @@ import ../../src/status { FenceStatus }
 import ./day_field { DayField, suggested_day }
 import ./fence_drawing { FenceDrawing }
 import ./layout { DialogButtons, Field }
+import ./mark_field { MarkField }
 import ./place_fields { FenceSelect, KnownMarks }
 import ./wording
 
@@ -59,7 +60,7 @@ pub view CorrectionDialog(fence: FenceStatus, facts: BreakFacts, on.close) {
 
 view DamageFields(fence: FenceStatus?, edit damage: Draft<Damage>) {
   <div class="pair">
-    <Field label="At km" inputmode="decimal" list="marks" value={edit @damage.at} required/>
+    <MarkField label="At km" list="marks" mark={edit @damage.at}/>
     <Field label="Found on" type="date" value={edit @damage.day} required/>
   </div>
   if fence is some(chosen) {

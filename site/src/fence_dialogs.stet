@@ -7,6 +7,7 @@ import widgets/dialog { Dialog }
 import ../../src/fences { FenceDetails }
 import ../../src/status { FenceStatus }
 import ./layout { DialogButtons, Field }
+import ./mark_field { MarkField, MarkInput }
 
 pub view NewFenceDialog(on.close) {
   var draft = Draft<FenceDetails>.blank()
@@ -62,8 +63,8 @@ pub view EditFenceDialog(fence: FenceStatus, on.close) {
 view FenceFields(edit fence: Draft<FenceDetails>) {
   <Field label="Name" value={edit @fence.name} required autofocus/>
   <div class="pair">
-    <Field label="First mark (km)" inputmode="decimal" value={edit @fence.first_mark} required/>
-    <Field label="Last mark (km)" inputmode="decimal" value={edit @fence.last_mark} required/>
+    <MarkField label="First mark (km)" mark={edit @fence.first_mark}/>
+    <MarkField label="Last mark (km)" mark={edit @fence.last_mark}/>
   </div>
   <fieldset>
     <legend>"Landmarks"</legend>
@@ -78,11 +79,10 @@ view FenceFields(edit fence: Draft<FenceDetails>) {
           />
         </div>
         <div>
-          <input
+          <MarkInput
             aria-label="Mark of landmark {i + 1}"
             placeholder="km"
-            inputmode="decimal"
-            value={edit @fence.landmarks[i].at}
+            mark={edit @fence.landmarks[i].at}
           />
         </div>
         <button

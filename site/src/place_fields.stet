@@ -1,8 +1,9 @@
 // The fields that say where on a fence something is.
+import editing { Draft }
 import ../../share/stretch { km_text, Mark, Stretch }
 import ../../src/status { FenceStatus }
 import ./fence_drawing { Along, FenceDrawing }
-import ./layout { Field }
+import ./mark_field { MarkField }
 import ./wording
 
 // With several fences none is chosen for them, since a wrong one would be easy to overlook.
@@ -28,30 +29,27 @@ pub view FenceSelect(fences: List<FenceStatus>, edit chosen_id: Text) {
 
 // Shows what's typed under the fence, so that a slip of the finger is seen before it's saved.
 pub view StretchFields(fence: FenceStatus?, stretch: Stretch?) {
-  var from: Mark? = stretch?.start
-  var to: Mark? = stretch?.end
+  var from = suggested(stretch?.start)
+  var to = suggested(stretch?.end)
 
   <div class="pair">
-    <Field
-      label="From km"
-      name="from"
-      inputmode="decimal"
-      list="marks"
-      value={edit @from}
-      required
-    />
-    <Field label="To km" name="to" inputmode="decimal" list="marks" value={edit @to} required/>
+    <MarkField label="From km" name="from" list="marks" mark={edit @from}/>
+    <MarkField label="To km" name="to" list="marks" mark={edit @to}/>
   </div>
   if fence is some(chosen) {
     <KnownMarks fence={chosen}/>
     <div class="preview">
       <FenceDrawing fence={chosen}/>
-      if typed_stretch(chosen, @from, @to) is some(typed) {
+      if typed_stretch(chosen, @from.value(), @to.value()) is some(typed) {
         <div class="lane"><Along extent={chosen.extent} part={typed} class="bar">""</Along></div>
         <output>{wording.extent_of(chosen, typed)}</output>
       }
     </div>
   }
+}
+
+fn suggested(mark: Mark?) -> Draft<Mark> {
+  if mark is some(known) { Draft.of(known) } else { Draft<Mark>.blank() }
 }
 
 fn typed_stretch(fence: FenceStatus, from: Mark?, to: Mark?) -> Stretch? {
