@@ -200,3 +200,14 @@ test "marks that were typed and canceled don't turn up in the next claim" with t
     expect claimed(ann, north) == ["ann km 12–20"]
   })
 }
+
+// ## Second looks
+
+test "a claim for a second look isn't called needless by the patrol before it" with test_tabs {
+  play(() => {
+    (north, ann, bo) = (add_fence(signed_in("admin")), joined("ann"), joined("bo"))
+    patrol(ann, north, 0, 20, on: -3)
+    claim_stretch(bo, north, 5, 10)
+    expect not bo.open_tab("/").texts(css(".claims small"))[0].contains("Already seen")
+  })
+}
