@@ -75,6 +75,7 @@ fn status_of(db: State, caller: Caller, id: Str, fence: Fence, today: Date) -> F
   claim result.has_saved_claims(db)
   claim result.has_open_breaks(db)
   claim result.marks_seen_claims(db)
+  claim result.spares_no_needed_trip(db)
   claim result.has_ready_length()
 
   patrols = access.patrols_on(db, caller, id).map(((_, patrol)) => copy patrol)

@@ -9,6 +9,7 @@ spec fn FenceStatus.is_right(self, db: State, today: Date) -> Bool {
     and @has_saved_claims(db)
     and @has_open_breaks(db)
     and @marks_seen_claims(db)
+    and @spares_no_needed_trip(db)
     and @has_ready_length()
 }
 
@@ -49,11 +50,19 @@ spec fn FenceStatus.has_open_breaks(self, db: State) -> Bool {
   breaks.are_open_on(db, @id, @open_breaks)
 }
 
-// A herder may stay at home on the strength of this mark.
 spec fn FenceStatus.marks_seen_claims(self, db: State) -> Bool {
   every held in @claims {
     held.is_seen == every step in @extent.start.units..@extent.end.units {
       if held.stretch.has_step(step) { @is_seen(db, step) }
+    }
+  }
+}
+
+// The harm: a herder stays at home, though nobody has been there since they saw a need to go.
+spec fn FenceStatus.spares_no_needed_trip(self, db: State) -> Bool {
+  every held in @claims {
+    every step in @extent.start.units..@extent.end.units {
+      if held.is_seen and held.stretch.has_step(step) { is_seen_since(db, @id, step, held.since) }
     }
   }
 }
