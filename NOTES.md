@@ -6,7 +6,6 @@ The brief leaves these open. Each has the answer that the app gives today. REVIE
 - **Is there one herd date, or one for each fence?** One for each fence, since a herd reaches its fences weeks apart.
 - **Is an inspection's age counted to today, or to the herd's arrival?** To the arrival. With the herd due on 20 March and a limit of 14 days, a patrol counts if it's from 6 March or later. Once that date has passed, or if there's none, the age is counted to today, so a fence never stays green by itself.
 - **When does a claim stop being open?** When its herder patrols it or gives it up, or a leader releases it. It doesn't run out by itself.
-- **Is a claim on a stretch that was seen lately still needed?** It's marked as already seen from the start, even if it was made for a second look after a storm.
 - **May two people have the same name?** Yes. Each chooses their own, and the log doesn't tell them apart.
 - **Does one server hold several groups?** No, it holds one.
 - **Whose "today" is it?** Norway's and Sweden's. In Finland, the day turns at one in the morning.
@@ -25,6 +24,7 @@ The brief leaves these open. Each has the answer that the app gives today. REVIE
 - Every stretch takes the date of the latest patrol that covers it, in whatever order the trips were entered.
 - A stretch is listed to claim exactly when it has no recent enough inspection and nobody has claimed it. It's listed once, with the longest unseen first, and what's never been seen before that.
 - Two herders never hold claims on the same piece of fence.
+- A claim says "Already seen recently enough" only if all of it has been seen since the day it was claimed, that day included.
 - A patrol is never edited. A patrol or someone else's claim is only taken away on purpose and one at a time, except that disabling a herder releases all of their claims.
 - A patrol never clears a break. A break is never deleted, keeps its fence and its reporter, and stays open until someone marks it repaired.
 - No patrol, break or repair is dated in the future, and no repair is dated before its break was found.
@@ -35,7 +35,8 @@ The brief leaves these open. Each has the answer that the app gives today. REVIE
 - Every field for a mark reads "1,5" and "1.5" alike, in any browser language. A mark with more than one decimal is refused, and never rounded. Marks are shown with a point.
 - Two claims that only meet at a mark don't overlap.
 - Any stretch may be claimed, even one that was seen lately. A herder's new claim replaces the parts of their own that it overlaps, and changes nothing if one of theirs already has all of it.
-- A patrol finishes the part of its own herder's claim that it covers, if it counts for the herd and isn't dated before the claim. Someone else's patrol leaves the claim open, marked as already seen.
+- A patrol finishes the part of its own herder's claim that it covers, if it counts for the herd and isn't dated before the claim. Someone else's patrol leaves the claim open.
+- If every part of a claim has an inspection that counts, it says "Already seen recently enough" when they're all from the claim's day or later. Otherwise it says "Last seen before it was claimed", in plain text, with the oldest last inspection along it. While any part has none that counts, it says neither.
 - Removing a patrol brings back the earlier dates, but not a claim that it finished.
 - A disabled herder's patrols, reports and repairs stay. Enabling them again brings back no claim.
 - When a leader is disabled or made a herder, their unaccepted invitations end at once, as if withdrawn, and enabling or promoting them brings none back. Whoever made the change is shown those names and addresses, until they dismiss that or reload.

@@ -1,6 +1,6 @@
 import sim
 import tasks
-import test_tabs { css }
+import test_tabs { BrowserTab, css }
 import server/scenarios { TestClient, becomes_true, wait }
 import ../share/stretch { Km }
 import ./account { joined, signed_in }
@@ -64,10 +64,10 @@ test "a patrol finishes its own herder's claim, and removing it puts the stretch
     ann.send(Server.patrols.remove(ann.send(Server.patrols.list())[0].id))
     expect left_to_claim(ann, north) == ["km 0–6"]
 
-    expect not ann.send(Server.status.one(north)).claims[0].is_seen
+    expect ann.send(Server.status.one(north)).claims[0].sighting is :incomplete
     patrol(bo, north, 0, 20, on: 0)
     expect claimed(ann, north) == ["ann km 6–20"]
-      and ann.send(Server.status.one(north)).claims[0].is_seen
+      and ann.send(Server.status.one(north)).claims[0].sighting is :since_claim
   })
 }
 
@@ -209,5 +209,51 @@ test "a claim for a second look isn't called needless by the patrol before it" w
     patrol(ann, north, 0, 20, on: -3)
     claim_stretch(bo, north, 5, 10)
     expect not bo.open_tab("/").texts(css(".claims small"))[0].contains("Already seen")
+  })
+}
+
+// What the only claim says, once the page has heard the news, and whether that's in green.
+fn claim_shown(tab: BrowserTab) -> (Text, Bool) {
+  wait(5s)
+  (tab.texts(css(".claims small")).join("\n"), tab.count(css(".claims .success")) > 0)
+}
+
+test "a claim gives its oldest last inspection until all of it has been seen again" with test_tabs {
+  play(() => {
+    (north, ann, bo) = (add_fence(signed_in("admin")), joined("ann"), joined("bo"))
+    patrol(ann, north, 0, 20, on: -3)
+    patrol(ann, north, 0, 7, on: -1)
+    claim_stretch(bo, north, 5, 10)
+    tab = ann.open_tab("/")
+    expect claim_shown(tab)
+      == ("bo claimed it today · Last seen before it was claimed, on Feb 26", false)
+    expect tab.texts(css(".stats dd")) == ["20 km", "0 km", "0 km", "0"]
+    expect tab.count(css(".to-claim li")) == 0
+    tab.close()
+
+    wait(24h)
+    next_day = ann.open_tab("/")
+    patrol(ann, north, 5, 8, on: 0)
+    expect claim_shown(next_day)
+      == ("bo claimed it yesterday · Last seen before it was claimed, on Feb 26", false)
+    patrol(ann, north, 8, 10, on: 1)
+    expect claim_shown(next_day) == ("bo claimed it yesterday · Already seen recently enough", true)
+  })
+}
+
+test "a claim says neither while any part of it has no inspection that counts" with test_tabs {
+  play(() => {
+    (north, ann, bo) = (add_fence(signed_in("admin")), joined("ann"), joined("bo"))
+    claim_stretch(bo, north, 5, 10)
+    tab = bo.open_tab("/")
+    patrol(ann, north, 0, 9, on: -2)
+    expect claim_shown(tab) == ("You claimed it today", false)
+    patrol(ann, north, 9, 20, on: -14)
+    expect claim_shown(tab)
+      == ("You claimed it today · Last seen before it was claimed, on Feb 15", false)
+    tab.close()
+
+    wait(24h)
+    expect claim_shown(bo.open_tab("/")) == ("You claimed it yesterday", false)
   })
 }

@@ -15,7 +15,7 @@ import ./helpers { add_fence, day, report_break }
 import ./main { play }
 import ./patrols { PatrolReport }
 import ./people { invited }
-import ./status
+import ./status { OpenClaim }
 
 with scenarios
 
@@ -127,10 +127,24 @@ fn Model.disable_ann(edit self) -> Bool {
 fn Model.picture(self) -> Text {
   parts = @fence.map(km => {
     is_listed = km.holder is none and (km.days_ago else 99) > 14
-    describe(km.days_ago, km.holder?.person.name else "", is_listed)
+    describe(km.days_ago, km.holder.map(it => @claim_of(it)) else "", is_listed)
   })
 
   "{parts.join(", ")}; {Int(@is_broken)} open"
+}
+
+fn Model.claim_of(self, holder: Holder) -> Text {
+  ages = @fence.filter(km => km.holder == holder).map(km => km.days_ago else 99)
+  oldest = ages.max() else panic("a claim has a length")
+  words = if oldest > 14 {
+    "neither"
+  } else if oldest > 0 {
+    "last seen {day(-oldest)}"
+  } else {
+    "seen"
+  }
+
+  "{holder.person.name} {words}"
 }
 
 fn describe(days_ago: Int?, holder: Str, is_listed: Bool) -> Text {
@@ -192,12 +206,20 @@ fn Group.picture(self) -> Text {
       fence.pieces.first_where(it => it.stretch.has_step(km * 10)) else panic("a piece is missing")
     describe(
       piece.last_seen.map(seen => day(0).day_number() - seen.day_number()),
-      fence.claims.filter(it => it.stretch.has_step(km * 10)).map(it => copy it.herder).join("+"),
+      fence.claims.filter(it => it.stretch.has_step(km * 10)).map(it => claim_text(it)).join("+"),
       fence.to_claim.any(it => it.stretch.has_step(km * 10)),
     )
   })
 
   "{parts.join(", ")}; {fence.open_breaks.size} open"
+}
+
+fn claim_text(held: OpenClaim) -> Text {
+  match held.sighting {
+    :incomplete => "{held.herder} neither"
+    :before_claim(oldest) => "{held.herder} last seen {oldest}"
+    :since_claim => "{held.herder} seen"
+  }
 }
 
 // ## Comparing them

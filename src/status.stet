@@ -16,6 +16,10 @@ import ./state { Fence, Patrol, State }
 // A part of a fence that was all last seen on one day.
 pub data Piece { stretch: Stretch, last_seen: Date?, seen_by: List<Text>, freshness: Freshness }
 
+// When a claimed stretch was seen. It's `incomplete` while any part lacks a patrol that counts.
+// `oldest` is the oldest last inspection along it.
+pub type Sighting = incomplete | before_claim(oldest: Date) | since_claim
+
 pub data OpenClaim {
   herder_id: Text,
   herder: Text,
@@ -23,7 +27,7 @@ pub data OpenClaim {
   since: Date,
   is_mine: Bool,
   may_release: Bool,
-  is_seen: Bool,  // All of it has a recent enough patrol, so the trip may not be needed.
+  sighting: Sighting,
 }
 
 pub data FenceStatus {
@@ -145,7 +149,7 @@ fn pieces_of(
 
 fn open_claim(db: State, caller: Caller, held: Claim, pieces: [Piece]) -> OpenClaim {
   claim result.saved() == held
-  claim result.is_seen == is_all_ready(pieces, held.stretch)
+  claim result.sighting.fits(pieces, held.stretch, held.since)
 
   OpenClaim {
     herder_id: held.herder_id,
@@ -154,10 +158,15 @@ fn open_claim(db: State, caller: Caller, held: Claim, pieces: [Piece]) -> OpenCl
     since: held.since,
     is_mine: held.herder_id == caller.id,
     may_release: caller.may_change(held.herder_id),
-    is_seen: pieces.all(
-      piece => piece.freshness is :ready or not piece.stretch.overlaps(held.stretch)
-    ),
+    sighting: sighting_of(held, pieces),
   }
+}
+
+fn sighting_of(held: Claim, pieces: [Piece]) -> Sighting {
+  along = pieces.filter(piece => piece.stretch.overlaps(held.stretch))
+  if along.any(piece => piece.freshness is not :ready) { return :incomplete }
+  oldest = along.filter_map(piece => piece.last_seen).min()
+  if oldest is some(day) and day < held.since { :before_claim(day) } else { :since_claim }
 }
 
 // Several herders may have been out on the same day.

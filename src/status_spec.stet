@@ -52,8 +52,15 @@ spec fn FenceStatus.has_open_breaks(self, db: State) -> Bool {
 
 spec fn FenceStatus.marks_seen_claims(self, db: State) -> Bool {
   every held in @claims {
-    held.is_seen == every step in @extent.start.units..@extent.end.units {
-      if held.stretch.has_step(step) { @is_seen(db, step) }
+    match held.sighting {
+      :incomplete => not @is_all_seen_since(db, held.stretch, @counts_from)
+      :before_claim(oldest) => @counts_from <= oldest < held.since
+        and @is_all_seen_since(db, held.stretch, oldest)
+        and any step in @extent.start.units..@extent.end.units {
+          held.stretch.has_step(step) and is_last_seen(db, @id, step, oldest)
+        }
+      :since_claim => @is_all_seen_since(db, held.stretch, @counts_from)
+        and @is_all_seen_since(db, held.stretch, held.since)
     }
   }
 }
@@ -62,7 +69,9 @@ spec fn FenceStatus.marks_seen_claims(self, db: State) -> Bool {
 spec fn FenceStatus.spares_no_needed_trip(self, db: State) -> Bool {
   every held in @claims {
     every step in @extent.start.units..@extent.end.units {
-      if held.is_seen and held.stretch.has_step(step) { is_seen_since(db, @id, step, held.since) }
+      if held.sighting is :since_claim and held.stretch.has_step(step) {
+        is_seen_since(db, @id, step, held.since)
+      }
     }
   }
 }
@@ -101,6 +110,12 @@ pub proof fn distances_are_exact(status: FenceStatus, db: State, today: Date) {
 
 spec fn FenceStatus.is_seen(self, db: State, step: Int) -> Bool {
   is_seen_since(db, @id, step, @counts_from)
+}
+
+spec fn FenceStatus.is_all_seen_since(self, db: State, part: Stretch, since: Date) -> Bool {
+  every step in @extent.start.units..@extent.end.units {
+    if part.has_step(step) { is_seen_since(db, @id, step, since) }
+  }
 }
 
 spec fn FenceStatus.dates_rightly(self, db: State, piece: Piece) -> Bool {
@@ -189,10 +204,29 @@ proof fn colors_follow_the_log(status: FenceStatus, db: State, today: Date) {
 
 proof fn ready_pieces_mark_claims(status: FenceStatus, db: State, today: Date) {
   require status.has_saved_plan(db, today) and status.has_latest_patrols(db)
-  require every held in status.claims { held.is_seen == is_all_ready(status.pieces, held.stretch) }
+  require every held in status.claims {
+    held.sighting.fits(status.pieces, held.stretch, held.since)
+  }
+
   claim status.marks_seen_claims(db)
 
   colors_follow_the_log(status, db, today)
+}
+
+spec fn Sighting.fits(self, pieces: [Piece], part: Stretch, claimed_on: Date) -> Bool {
+  match self {
+    :incomplete => not is_all_ready(pieces, part)
+    :before_claim(oldest) => oldest < claimed_on
+      and is_all_ready_since(pieces, part, oldest)
+      and any piece in pieces { piece.stretch.overlaps(part) and piece.last_seen == oldest }
+    :since_claim => is_all_ready_since(pieces, part, claimed_on)
+  }
+}
+
+spec fn is_all_ready_since(pieces: [Piece], part: Stretch, since: Date) -> Bool {
+  is_all_ready(pieces, part) and every piece in pieces {
+    if piece.stretch.overlaps(part) and piece.last_seen is some(day) { day >= since }
+  }
 }
 
 spec fn is_all_ready(pieces: [Piece], part: Stretch) -> Bool {

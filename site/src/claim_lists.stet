@@ -90,8 +90,12 @@ view ClaimRow(fence: FenceStatus, held: OpenClaim) {
       <small>
         if held.is_mine { "You" } else { "{held.herder}" }
         " claimed it {wording.relative_day(held.since, fence.today)}"
-        if held.is_seen {
-          <span class="success">" · Already seen recently enough"</span>
+        match held.sighting {
+          :incomplete => {}
+          :before_claim(
+            oldest
+          ) => " · Last seen before it was claimed, on {wording.short_date(oldest, fence.today)}"
+          :since_claim => <span class="success">" · Already seen recently enough"</span>
         }
       </small>
     </div>
