@@ -5,10 +5,18 @@ import ../share/stretch { Stretch }
 import ./calendar
 import ./claim_book { Claim, ClaimBook }
 import ./roles
-import ./state { State }
+import ./state { name_key, State }
 
 pub fn only_changes_own_profile(before: State, after: State, user_id: Str) -> Bool {
   after.profiles.all_changes(before.profiles, (id, _, _) => id == user_id)
+}
+
+pub fn new_names_are_unique(before: State, after: State) -> Bool {
+  after.profiles.all_new_values(
+    before.profiles,
+    profile => name_key(profile.name),
+    name => after.profiles.count_by(it => it.name, name) <= 1,
+  )
 }
 
 // ## Invitations

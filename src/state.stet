@@ -2,6 +2,7 @@
 // synced to a log on disk before the reply is sent.
 import calls
 import time { Date }
+import unicode
 import server/members
 import server/saved_state
 import server/store
@@ -19,6 +20,16 @@ pub type UserName = Text
 pub type FamilyName = Text where it.char_count() <= 60, "Enter a family of up to 60 characters."
 
 pub data Profile { name: UserName, family: FamilyName = "" }
+
+// Two people's names are the same if they have one key.
+pub fn name_key(name: Str) -> Text { unicode.name_key(unicode.words(name).join(" ")) }
+
+// This can't be a unique index, since people who already shared a name may keep it.
+pub data ProfileIndexes { name: store.Index<Text> }
+
+pub ProfileIndexes is store.Indexes<Text, Profile> {
+  fn add_keys(edit self, _id: Text, profile: Profile) { @name.add(name_key(profile.name)) }
+}
 
 pub type PlaceName = Text
   where not it.is_blank() and it.char_count() <= 60, "Enter a name of up to 60 characters."
@@ -78,7 +89,7 @@ pub BreakIndexes is store.Indexes<Text, Break> {
 // Everyone in the group may see all of these rows.
 pub type State {
   // By user id. Show these to others, and not email addresses.
-  pub profiles: store.Table<Text, Profile> = store.Table(),
+  pub profiles: store.Table<Text, Profile, store.InMemory, ProfileIndexes> = store.Table(),
   // The id of whoever sent each unaccepted invitation's latest link, by the invitee's id. One that
   // was saved before senders were recorded has no row.
   pub inviters: store.Table<Text, Text> = store.Table(),
@@ -179,6 +190,12 @@ pub State is saved_state.Stored {
       is_leader or rules.only_changes_own_profile(before, after, user_id),
     )
     proved require kept_profiles
+
+    kept_names_apart = tx.keeps_rule(
+      "nobody is given a name that another account has",
+      rules.new_names_are_unique(before, after),
+    )
+    proved require kept_names_apart
 
     kept_inviters = tx.keeps_rule(
       "an invitation is saved under its sender's name",

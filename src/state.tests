@@ -89,6 +89,27 @@ test "only a leader names someone else" {
     and rule.contains("only a leader names")
 }
 
+fn may_take_name(wanted: Str, beside: Str) -> Bool {
+  var before = State {}
+  before.profiles.put("ann", Profile { name: beside })
+  if each(true, false) { before.profiles.put("bo", Profile { name: "Bo" }) }
+  is_allowed("bo", before, db => db.profiles.put("bo", Profile { name: wanted }))
+}
+
+test "nobody is given another's name, in any case or spacing, but accents count" {
+  same = each(
+    "Nils Ánte",
+    " nils  ánte ",
+    "NILS ÁNTE",
+    "Nils\u{a0}Ánte",
+    "Nils\tÁnte\n",
+    "Nils A\u{301}nte",
+  )
+  expect not may_take_name(same, beside: "Nils Ánte")
+  expect not may_take_name("Nils Ánte", beside: same)
+  expect may_take_name(each("Nils Ante", "NilsÁnte", "Nils Ánte S"), beside: same)
+}
+
 test "a leader names someone by inviting them, and is saved as the sender" {
   var (tx, id) = leader_and_invitee()
   expect passes(edit tx, State {}, with_invitation(id, tx.user_id))
