@@ -6,7 +6,6 @@ The brief leaves these open. Each has the answer that the app gives today. REVIE
 - **Is there one herd date, or one for each fence?** One for each fence, since a herd reaches its fences weeks apart.
 - **Is an inspection's age counted to today, or to the herd's arrival?** To the arrival. With the herd due on 20 March and a limit of 14 days, a patrol counts if it's from 6 March or later. Once that date has passed, or if there's none, the age is counted to today, so a fence never stays green by itself.
 - **When does a claim stop being open?** When its herder patrols it or gives it up, or a leader releases it. It doesn't run out by itself.
-- **May two people have the same name?** Yes. Each chooses their own, and the log doesn't tell them apart.
 - **Does one server hold several groups?** No, it holds one.
 - **Whose "today" is it?** Norway's and Sweden's. In Finland, the day turns at one in the morning.
 - **What of an old invitation whose sender was removed before senders were recorded?** Nothing says that it's theirs, so it works until any leader is next removed, or its week runs out. That's the one gap in the rule on invitations below. A leader can close it by withdrawing the invitations under People that they don't know.
@@ -18,6 +17,7 @@ The brief leaves these open. Each has the answer that the app gives today. REVIE
 - Every **herder** sees all the fences, patrols, claims and breaks, and everyone's name and family. They log patrols, claim stretches, report breaks and mark any break repaired.
 - A **leader** does all that too. Only a leader adds or changes a fence, says when the herd is expected and how recent an inspection must be, manages accounts and sees email addresses.
 - Nobody patrols, claims, reports or repairs under someone else's account.
+- No change gives someone a name that another account has, even an invited or disabled one.
 - Only its herder or a leader removes a patrol or releases a claim. Only its reporter or a leader corrects a break, and only its repairer or a leader takes back a repair.
 
 ### The fence
@@ -42,6 +42,9 @@ The brief leaves these open. Each has the answer that the app gives today. REVIE
 - When a leader is disabled or made a herder, their unaccepted invitations end at once, as if withdrawn, and enabling or promoting them brings none back. Whoever made the change is shown those names and addresses, until they dismiss that or reload.
 - An invitation belongs to the leader who sent its latest link. A link that the invitee asks for by "Forgot your password?" is still that leader's.
 - An invitation from before senders were recorded ends when any leader is disabled or made a herder, even one who is only invited or already disabled.
+- People's names are compared ignoring case and spaces at the ends, with a run of spaces as one. Accents count. A taken name is refused at its field, and an invitation under one sends no mail.
+- People who already shared a name keep it, and may change its case or spacing, or their family. One who gives it up can't take it back while another has it.
+- A leader who is added by ADMIN_EMAIL is called "Leader", or else the first of "Leader 2", "Leader 3" and so on that nobody has.
 - An inspection that doesn't count has one of three colors: within the limit today but not on the herd's date, past the limit, or both past it and over 90 days old.
 - A stretch that needs a look is drawn at least a few pixels wide, however short it is, so it may cover a little of its neighbors.
 - Stretches that were last seen on the same day are listed in the order that the herd reaches their fences.

@@ -1,5 +1,6 @@
 // Joining, signing in, and a user's own account.
 import calls { Edit }
+import error
 import server/backend { Password, Session, User }
 import ../share/joining { anyone_may_join }
 import ./access { Caller }
@@ -20,7 +21,7 @@ export query me(user: User, db: State) -> Me {
 
 export mutation edit_details(user: User, edit db: State, change: Edit<OwnDetails>) -> OwnDetails {
   details = change.over(own_details(db, user))
-  db.profiles.put(user.id, Profile { name: details.name, family: details.family })
+  db.put_profile(user.id, Profile { name: details.name, family: details.family })
   details
 }
 
@@ -40,7 +41,9 @@ export mutation join(
   if not anyone_may_join { fail calls.forbidden("You need an invitation to join.") }
   account_mail.check_can_send()
   backend.sign_up_with_code(edit session, email, password, code, database, (draft, user) => {
-    draft.state.profiles.insert(user.id, Profile { name })
+    draft.state.put_profile(user.id, Profile { name }) catch _ {
+      fail error.conflict("Someone else has that name.")
+    }
   })
 }
 

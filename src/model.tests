@@ -13,6 +13,7 @@ import ./claims
 import ./fences { FenceDetails }
 import ./helpers { add_fence, day, report_break }
 import ./main { play }
+import ./names { rename }
 import ./patrols { PatrolReport }
 import ./people { invited }
 import ./status { OpenClaim }
@@ -156,7 +157,9 @@ fn describe(days_ago: Int?, holder: Str, is_listed: Bool) -> Text {
 data Group { clients: List<TestClient>, ids: List<Text>, fence_id: Text, found: BreakFacts }
 
 fn set_up_group() -> Group {
-  (admin, (leader, leader_id)) = (signed_in("admin"), invited("leader", :leader))
+  admin = signed_in("admin")
+  rename(admin, "admin")  // The model's own leader needs the name that this one starts with.
+  (leader, leader_id) = invited("leader", :leader)
   ((ann, ann_id), (bo, bo_id)) = (invited("ann"), invited("bo"))
   fence_id = add_fence(admin, "North", 4)
   found = report_break(admin, fence_id, 1.5, on: -20)

@@ -5,6 +5,7 @@ import server/scenarios { start, wait }
 import ./account { signed_in }
 import ./invitations { gets_in, invite }
 import ./main { play_on }
+import ./names { everyone, rename }
 import ./people { id_of }
 import ./status
 
@@ -41,8 +42,7 @@ test "an old invitation ends when any leader is disabled or made a herder" {
     removal =
       each(Server.people.set_disabled(per_id, true), Server.people.set_role(per_id, :herder))
     expect admin.send(removal).map(it => copy it.name) == ["Nils"]
-    expect admin.send(Server.people.list()).map(it => copy it.name)
-      == ["Leader", "Per", "Ann", "Ann"]
+    expect everyone(admin) == ["Leader", "Per", "Ann", "Ann"]
     expect not gets_in(code_for_nils)
   })
 }
@@ -53,5 +53,25 @@ test "an old invitation that's sent again belongs to that sender" {
     code = invite(admin, "nils")
     expect admin.send(Server.people.set_disabled(id_of(admin, "per"), true)).is_empty()
     expect gets_in(code)
+  })
+}
+
+test "two who already share a name keep it, but can't go back to it" {
+  play_on_old_data(() => {
+    ann = signed_in(each("ann", "other-ann"))
+    rename(ann, "Ann", family: "Sara")
+    details = ann.send(Server.account.me()).details
+    expect details.name == "Ann" and details.family == "Sara"
+    expect rename(signed_in("per"), "Ann") fails e and e.field == "name"
+    rename(ann, "Ann S")
+    expect rename(ann, "Ann") fails e and e.field == "name"
+  })
+}
+
+test "a new ADMIN_EMAIL on old data gets a name of its own, and ends no invitation" {
+  play_on_old_data(() => {
+    start(["ADMIN_EMAIL=new@example.com"])
+    expect everyone(signed_in("new")) == ["Leader", "Per", "Ann", "Ann", "Nils", "Leader 2"]
+    expect gets_in(code_for_nils)
   })
 }

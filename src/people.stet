@@ -22,9 +22,19 @@ pub fn add_first_leader() {
     database,
     Role.leader.rank(),
     (draft, leader) => {
-      draft.state.profiles.insert(leader.id, Profile { name: "Leader" })
+      draft.state.profiles.insert(leader.id, Profile { name: unused_leader_name(draft.state) })
     },
   )
+}
+
+fn unused_leader_name(db: State) -> UserName {
+  var name: UserName = "Leader", number = 1
+  while db.has_name(name) {
+    number += 1
+    name = "Leader {number}"
+  }
+
+  name
 }
 
 pub data Person {
@@ -74,7 +84,7 @@ Invitation is backend.Change {
   fn save(self, staff: Staff, edit db: State, edit tx: Tx) {
     member = password_reset.invite(edit tx, @email, members.as_staff(staff), database)
     members.set_role(edit tx, member.id, @role.rank(), members.as_staff(staff), database)
-    db.profiles.put(member.id, @profile)
+    db.put_profile(member.id, @profile)
     db.inviters.put(member.id, tx.user_id)
   }
 }
@@ -140,6 +150,17 @@ fn end_invitations(
   edit tx: Tx,
   sender_id: Str,
 ) -> List<EndedInvitation> {
+  // It only removes names and invitations.
+  claim identical(db.fences, (old db).fences) and identical(db.patrols, (old db).patrols)
+  claim identical(db.claims, (old db).claims) and identical(db.breaks, (old db).breaks)
+  claim every id: Text {
+    db.profiles.row(id) is none or db.profiles.row(id) == (old db).profiles.row(id)
+  }
+
+  claim every id: Text {
+    db.inviters.row(id) is none or db.inviters.row(id) == (old db).inviters.row(id)
+  }
+
   var ended = List<EndedInvitation>()
   for invitee in tx.members.list().items.filter(member => member.invited) {
     if db.inviters.get(invitee.id) is some(inviter) and inviter != sender_id { continue }

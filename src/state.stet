@@ -102,6 +102,23 @@ pub type State {
 
 pub State is store.Tables
 
+pub fn State.has_name(self, name: Str) -> Bool {
+  @profiles.count_by(it => it.name, name_key(name)) > 0
+}
+
+// Someone who already shares their name may keep it.
+pub fn State.put_profile(edit self, id: Str, take profile: Profile) {
+  keeps_name = @profiles.get(id) is some(was) and name_key(was.name) == name_key(profile.name)
+  if not keeps_name and @has_name(profile.name) {
+    fail calls.invalid(
+      "Someone else has that name. Add something to tell them apart, such as an initial.",
+      field: "name",
+    )
+  }
+
+  @profiles.put(id, profile)
+}
+
 pub fn State.add_patrol(edit self, id: Str, take patrol: Patrol) { @patrols.insert(id, patrol) }
 pub fn State.remove_patrol(edit self, id: Str) { @patrols.remove(id) }
 
