@@ -1,14 +1,10 @@
 # Notes
 
 ## Open questions
-The brief leaves these open. Each has the answer that the app gives today. REVIEWS.md says how some of them could hurt, and what could be done instead.
+Each has the answer that the app gives today.
 
-- **Is there one herd date, or one for each fence?** One for each fence, since a herd reaches its fences weeks apart.
-- **Is an inspection's age counted to today, or to the herd's arrival?** To the arrival. With the herd due on 20 March and a limit of 14 days, a patrol counts if it's from 6 March or later. Once that date has passed, or if there's none, the age is counted to today, so a fence never stays green by itself.
-- **When does a claim stop being open?** When its herder patrols it or gives it up, or a leader releases it. It doesn't run out by itself.
-- **Does one server hold several groups?** No, it holds one.
-- **Whose "today" is it?** Norway's and Sweden's. In Finland, the day turns at one in the morning.
 - **What of an old invitation whose sender was removed before senders were recorded?** Nothing says that it's theirs, so it works until any leader is next removed, or its week runs out. That's the one gap in the rule on invitations below. A leader can close it by withdrawing the invitations under People that they don't know.
+- **Should claiming a stretch again renew its day?** It doesn't if the herder's own claim already has all of it. So after a storm, that claim may go on saying "Already seen recently enough" until they release it and claim it afresh.
 
 ## Rules that always hold
 ### Who may see and do what
@@ -31,6 +27,11 @@ The brief leaves these open. Each has the answer that the app gives today. REVIE
 - Every patrol, claim and break lies on its fence, so a fence can't be shortened or removed from under one.
 
 ## Other rules
+- A server holds one group.
+- "Today" is Norway's and Sweden's day, in Finland too, where it turns at one in the morning.
+- Each fence has its own herd date.
+- An inspection's age is counted to the herd's arrival. With the herd due on 20 March and a limit of 14 days, a patrol counts if it's from 6 March or later. Once that date has passed, or if there's none, the age is counted to today.
+- A claim stays open until its herder patrols it or gives it up, or a leader releases it or disables them. It doesn't run out.
 - Marks run from km 0 to km 999.9, to the nearest hundred meters. A stretch's two marks may be given in either order.
 - Every field for a mark reads "1,5" and "1.5" alike, in any browser language. A mark with more than one decimal is refused, and never rounded. Marks are shown with a point.
 - Two claims that only meet at a mark don't overlap.

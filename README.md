@@ -6,7 +6,9 @@ A fence patrol log for one group of reindeer herding families. Herders log the s
 
     ADMIN_EMAIL=you@example.com ADMIN_PASSWORD=a-long-password stet run --watch
 
-Open http://127.0.0.1:8081 and sign in with those. You're the group's first leader. Put your name in under your account, add a fence, set its herd date, and invite the herders from People. `stet run` prints each invitation in place of mailing it. Nobody can join uninvited, and leaders can demote or disable each other.
+Open http://127.0.0.1:8081 and sign in with those. You're the group's first leader. Put your name in under your account, add a fence, set its herd date, and invite the herders from People. `stet run` prints each invitation in place of mailing it. Nobody can join uninvited, and leaders can demote or disable each other, which ends that leader's unaccepted invitations.
+
+Nobody can take a name that another account has, whatever its case or spacing. Letters that merely look alike aren't caught, such as a Latin and a Cyrillic A, and nor are invisible characters.
 
 It needs Node 22.15 or later. The tests also need Chromium and Python 3.
 
@@ -28,7 +30,7 @@ These are proved of the two queries that the page draws its fences from, in term
 | A patrol counts exactly when it's within the leader's limit both today and on the herd's date. Each piece has the color that the legend gives for its age, and a later patrol never gets a worse one | Which day today is |
 | A place is listed to claim, once, exactly when it has no patrol that counts and no claim | |
 | A fence's distances seen and left to claim are exact, and the rest of its length is what's claimed and still to see | Adding those up on the page |
-| Every open claim is sent once, and is marked as already seen exactly when all of it is | Whose name it has, and which buttons |
+| Every open claim is sent once. It's marked as already seen exactly when all of it has a patrol that counts, from the claim's day or later. If all of it has one that counts but some are older, it's sent with the oldest last inspection along it | Whose name it has, its words and their color, and which buttons |
 | Every unrepaired break is sent once, as it was saved, and no repaired one | Its reporter's name, the list of repairs, the log and the families' shares |
 
 Two of the page's functions are proved too. Each lists all that the fences were sent with, once: the stretches longest unseen first, and the breaks with gaps first and then the oldest. That the page draws those lists is only tested, as is all the rest of it.
@@ -36,7 +38,7 @@ Two of the page's functions are proved too. Each lists all that the fences were 
 ### What each mutation does
 | Proved | Only tested |
 |-|-|
-| A patrol or a report of a break is accepted exactly when it's on the fence and its day is from 2000 to today, and is saved as it was sent | That the form sends the right day and marks, that it outlasts a restart, and that it's saved once if it's sent twice |
+| A patrol or a report of a break is accepted exactly when it's on the fence and its day is from 2000 to today, and is saved as it was sent | That the form sends the right day and marks, with a comma or a point, that it outlasts a restart, and that it's saved once if it's sent twice |
 | A claim is accepted exactly when it's on the fence and overlaps no other herder's. It then adds just that stretch, so two herders never hold one place | That calls at the same time take effect one by one |
 | A patrol that counts ends just what it covers of its own herder's claims from that day or earlier. One that doesn't count ends nothing | The reminder of the open breaks that it passed |
 | Its herder or a leader can always remove a patrol or release a claim, and just that one goes | |
@@ -49,7 +51,9 @@ The compiler checks that patrols, claims and breaks change only by way of those 
 ### What no mutation can do
 These are proved for every mutation, including any that's added later, and are also checked on every save. None can:
 - let a herder change a fence, its herd date or someone else's name, take away someone else's patrol or claim, or change their report or repair
-- let anyone patrol, claim, report or repair under another's account. The page shows only names, though, and two people may choose the same one
+- let anyone patrol, claim, report or repair under another's account
+- give someone a name that another account has. Which spellings count as one name is only tested, as is that a free name is accepted. People who already shared a name may still do so
+- name someone else without being saved as their inviter
 - edit a patrol, or remove one while changing any other patrol, or a fence, a claim or a break
 - take away the claims of two other herders, or anyone else's claim while changing a fence, a patrol or a break
 - delete a break, give it another fence or reporter, change one along with a patrol, or do anything to a repaired one but reopen it
@@ -57,16 +61,17 @@ These are proved for every mutation, including any that's added later, and are a
 
 ### Where the proofs stop
 - **Checked on every save:** that someone else's claims go one at a time unless that herder is disabled, and that no change dates a repair before its break. For a repair, the second is proved too.
+- **Also checked on every save:** that each unaccepted invitation's recorded sender is a leader who isn't disabled. It's only tested that just the right invitations end, that their links then fail, and that the leader is told. Invitations from before senders were recorded are only tested too, and NOTES.md has the gap that they leave.
 - **Tested on every route:** that strangers see nothing, and that herders can't learn email addresses, even from someone's records or a refusal.
-- **Races are simulated.** Each of five runs in about 200 orders, and generated calls by three people at once are compared with a plain model.
+- **Races are simulated.** Each of seven runs in about 200 orders, and generated calls by three people at once are compared with a plain model.
 - The proofs take Stet's store and sign-in on trust, and cover only calls that don't panic. A query would panic on a record whose herder has no name saved, and it's only tested that a herder keeps theirs.
 
 ## Finding your way
 - src/state.stet has the saved data and lists its rules, whose conditions are in src/rules.stet. src/access.stet says who may do what. No table is `Private`, since everyone in the group may read every row.
 - src/coverage.stet, src/plan.stet and src/claim_book.stet are the pure, proved core. src/status.stet puts them together for the screens, and src/status_spec.stet says what a right answer is.
 - site/src/ is the page, which starts in app.stet. priorities.stet there orders its lists.
-- src/model.tests has the plain model. proofs/ has the proofs that took a long search, which Stet writes.
-- src/forms.tests has what every form about a fence must do. REVIEWS.md says what a reviewer tried, and what's left for the owner to decide.
+- src/model.tests has the plain model of a fence, and src/invitations.tests that of invitations. src/old_data.tests starts the server on data that an earlier build saved. proofs/ has the proofs that took a long search, which Stet writes.
+- src/forms.tests has what every form about a fence must do, and src/marks.tests every field for a mark. REVIEWS.md says what a reviewer tried.
 - src/season.tests has a realistic log, and shows how to take screenshots of it.
 
 The page uses Stet's look, icons, avatars, dialogs, menus, toasts and tooltips, and its data table for the log. It leaves out three parts that might fit. The range slider is too coarse for a mark to the nearest hundred meters. A zoomable picture would take over dragging on a phone, and the lists already give each stretch's exact marks. The relative time widget counts from a moment on the device's clock, where this app counts whole days on the group's calendar.

@@ -14,7 +14,7 @@ I found no wrong answer from the server, and three bugs in the page. All three h
 3. **A long word is cut off in a dialog.** Report a break with a link to a map in its note, and press "Mark repaired" on a phone. The note should wrap, as it does in the list. It ran off the dialog's side, and so did a long fence name.
 
 ### For the owner to decide
-I tried each of these. The program does what its notes say, or the spec is silent, but someone could be hurt by it.
+I tried each of these. The program does what its notes say, or the spec is silent, but someone could be hurt by it. The owner has since had the middle four fixed, and left the first and the last as they are.
 
 - **A forgotten claim hides its stretch.** With the whole fence claimed and unseen on the day that the herd comes, nothing is listed to claim, and only the claim's age hints at it. A claim could run out, or be flagged as the herd nears.
 - **A claim for a second look is marked "Already seen recently enough" at once.** After a storm, that may keep its herder at home. The mark could count only patrols from the claim's day on.
