@@ -40,7 +40,7 @@ Each has the answer that the app gives today.
 - If every part of a claim has an inspection that counts, it says "Already seen recently enough" when they're all from the claim's day or later. Otherwise it says "Last seen before it was claimed", in plain text, with the oldest last inspection along it. While any part has none that counts, it says neither.
 - Removing a patrol brings back the earlier dates, but not a claim that it finished.
 - A disabled herder's patrols, reports and repairs stay. Enabling them again brings back no claim.
-- When a leader is disabled or made a herder, their unaccepted invitations end at once, as if withdrawn, and enabling or promoting them brings none back. Whoever made the change is shown those names and addresses, until they dismiss that or reload.
+- When a leader is disabled or made a herder, their unaccepted invitations end at once, as if withdrawn, and enabling or promoting them brings none back. Whoever made the change sees those names and addresses at the top of People, until they hide them or reload.
 - An invitation belongs to the leader who sent its latest link. A link that the invitee asks for by "Forgot your password?" is still that leader's.
 - An invitation from before senders were recorded ends when any leader is disabled or made a herder, even one who is only invited or already disabled.
 - People's names are compared ignoring case and spaces at the ends, with a run of spaces as one. Accents count. A taken name is refused at its field, and an invitation under one sends no mail.

@@ -89,6 +89,8 @@ test "an invitation belongs to whoever sent its latest link, also after a restar
       "1 invitation has ended: nils (nils@example.com). You can invite them again."
     )
     expect not gets_in(nils) and not gets_in(from_per) and gets_in(from_inga)
+    tab.click("Hide this")
+    expect not tab.screen().contains("nils")
   })
 }
 

@@ -9,6 +9,9 @@ import ../../src/people { EndedInvitation, Person }
 import ../../src/roles { Role }
 import ./layout { DialogButtons, Field, Shell }
 
+// These stay until they're hidden, since their addresses are no longer anywhere else.
+var ended_invitations: List<EndedInvitation> = []
+
 view PeopleScreen() at "/people" in Shell {
   live everyone = await Server.people.list()
   var is_inviting = false
@@ -23,6 +26,7 @@ view PeopleScreen() at "/people" in Shell {
       <Icon name={icons.user_plus}/>"Invite someone"
     </button>
   </header>
+  if not @ended_invitations.is_empty() { <EndedInvitations/> }
   <ul class="list">
     for person in @everyone { <PersonRow person={person}/> }
   </ul>
@@ -65,12 +69,20 @@ view PersonMenu(person: Person) {
   </Menu>
 }
 
-// This stays until it's dismissed, since the addresses are no longer anywhere else.
 fn announce(ended: [EndedInvitation]) {
   if ended.is_empty() { return }
-  count = ended.size.with_noun("invitation has", "invitations have")
-  invitees = locale.list(ended.map(it => "{it.name} ({it.email})"))
-  toasts.show("{count} ended: {invitees}. You can invite them again.", kind: :warning, duration: 0s)
+  @ended_invitations.extend(ended)
+  toasts.show("The invitations that this ended are listed at the top of People.", duration: 10s)
+}
+
+view EndedInvitations() {
+  live count = @ended_invitations.size.with_noun("invitation has", "invitations have")
+  live invitees = locale.list(@ended_invitations.map(it => "{it.name} ({it.email})"))
+
+  <div class="card stack" role="alert">
+    <p>"{@count} ended: {@invitees}. You can invite them again."</p>
+    <div><button on.click={@ended_invitations.clear()}>"Hide this"</button></div>
+  </div>
 }
 
 view InviteDialog(on.close) {
