@@ -1,41 +1,61 @@
 # Notes
 
 ## Open questions
-Each has the answer that the app gives today.
-
-- **What of an old invitation whose sender was removed before senders were recorded?** Nothing says that it's theirs, so it works until any leader is next removed, or its week runs out. That's the one gap in the rule on invitations below. A leader can close it by withdrawing the invitations under People that they don't know.
-- **Should claiming a stretch again renew its day?** It doesn't if the herder's own claim already has all of it. So after a storm, that claim may go on saying "Already seen recently enough" until they release it and claim it afresh.
+There are none.
 
 ## Rules that always hold
 ### Who may see and do what
 - Nobody sees or changes anything without signing in, and only a leader's invitation gives an account.
-- Nobody gets in by the invitation of someone who had stopped being a leader before it was accepted.
-- Every **herder** sees all the fences, patrols, claims and breaks, and everyone's name and family. They log patrols, claim stretches, report breaks and mark any break repaired.
+- Nobody gets in by the invitation of someone who had stopped being a leader before it was accepted. The one exception is an invitation whose sender was removed before senders were recorded. That works until any leader is next removed, it's withdrawn, or its week runs out.
+- Every **herder** sees all the fences, patrols, claims and breaks, and everyone's name and family. They log patrols, claim stretches and breaks, report breaks and mark any break repaired.
 - A **leader** does all that too. Only a leader adds or changes a fence, says when the herd is expected and how recent an inspection must be, manages accounts and sees email addresses.
 - Nobody patrols, claims, reports or repairs under someone else's account.
 - No change gives someone a name that another account has, even an invited or disabled one.
-- Only its herder or a leader removes a patrol or releases a claim. Only its reporter or a leader corrects a break, and only its repairer or a leader takes back a repair.
+- Nobody but its herder changes a claim's promised day, not even a leader.
+- Only its herder or a leader removes a patrol, or releases a claim or a notice. Only its reporter or a leader corrects a break, and only its repairer or a leader takes back a repair.
 
 ### The fence
 - Every stretch takes the date of the latest patrol that covers it, in whatever order the trips were entered.
-- A stretch is listed to claim exactly when it has no recent enough inspection and nobody has claimed it. It's listed once, with the longest unseen first, and what's never been seen before that.
-- Two herders never hold claims on the same piece of fence.
+- A stretch is listed to claim exactly when it has no recent enough inspection and no claim holds it. It's listed once, with the longest unseen first, and what's never been seen before that.
+- No claim keeps a stretch off the list, or anyone from claiming, after its promised day.
+- Two herders never hold the same piece of fence, or the same break, at once.
 - A claim says "Already seen recently enough" only if all of it has been seen since the day it was claimed, that day included.
-- A patrol is never edited. A patrol or someone else's claim is only taken away on purpose and one at a time, except that disabling a herder releases all of their claims.
+- A patrol is never edited. A patrol or someone else's claim is only taken away on purpose and one at a time, except that disabling a herder releases all of their claims, and a repair ends its break's. What has run out also gives way to a new claim, or to a shorter or removed fence.
 - A patrol never clears a break. A break is never deleted, keeps its fence and its reporter, and stays open until someone marks it repaired.
+- Claiming a break, or letting that run out, never closes or hides it.
 - No patrol, break or repair is dated in the future, and no repair is dated before its break was found.
-- Every patrol, claim and break lies on its fence, so a fence can't be shortened or removed from under one.
+- Every patrol, claim and break lies on its fence, so a fence can't be shortened or removed from under one, unless it's a claim that has run out.
 
 ## Other rules
+### Promised days
+- Every claim has a day by which its herder will have been. The earliest allowed is today, or for a stretch, the first day when a patrol would count if that's later. The latest is the day before the herd comes, if it's expected after today, and otherwise 30 days from today.
+- The form suggests three days after the earliest, but never past the latest, and keeps that however late it's saved. Any other day, or a blank one, is refused at its field with the allowed range.
+- While a claim holds, its herder can move its promised day, within the limits as they then stand. It keeps the day that it was claimed on. What's left of a partly finished or replaced claim keeps both days.
+- A new herd date or limit moves no promise and ends no claim. While the herd is expected after today, a claim that's promised for its day or later warns "Too late for the herd". A claim on a stretch that's promised before patrols count warns "Too early for the herd".
+- A claim from before there were promised days is promised for 14 days after it was claimed.
+
+### Running out
+- A claim holds through its promised day, unless its herder patrols it or gives it up, or a leader releases it or disables them. From the next day it holds nothing, even if the server was off: it isn't drawn, counted as claimed or moved.
+- For the next seven days it's a notice under "Ran out", on the overview and its fence's screen. One's own come first, and then the oldest promise. A notice has no warning.
+- A new claim, by anyone, removes the part of a notice that it overlaps for good. A notice is finished by a patrol, released or cleared by disabling just as a claim is.
+- When a fence is shortened, a notice that doesn't wholly fit goes, all of it and for good.
+- A release is refused if the claim's stretch or promised day has changed since it was shown. So releasing a notice never ends a new claim on the same place.
+
+### Claims on breaks
+- Anyone can claim an open break that no other herder holds, and a refusal names the one who does. Claims on the stretch around it don't matter. Claiming one's own again makes a new claim.
+- Each list of open breaks says who has one and by when, or offers to claim it. A claimed break keeps its place, and counts as open.
+- Such a claim is moved, released, freed by disabling and runs out like any other. Correcting the report keeps it, and no patrol finishes it.
+- Anyone can mark a claimed break repaired, which ends its claim or notice. Reopening it brings back neither.
+
+### The rest
 - A server holds one group.
 - "Today" is Norway's and Sweden's day, in Finland too, where it turns at one in the morning.
 - Each fence has its own herd date.
 - An inspection's age is counted to the herd's arrival. With the herd due on 20 March and a limit of 14 days, a patrol counts if it's from 6 March or later. Once that date has passed, or if there's none, the age is counted to today.
-- A claim stays open until its herder patrols it or gives it up, or a leader releases it or disables them. It doesn't run out.
 - Marks run from km 0 to km 999.9, to the nearest hundred meters. A stretch's two marks may be given in either order.
 - Every field for a mark reads "1,5" and "1.5" alike, in any browser language. A mark with more than one decimal is refused, and never rounded. Marks are shown with a point.
 - Two claims that only meet at a mark don't overlap.
-- Any stretch may be claimed, even one that was seen lately. A herder's new claim replaces the parts of their own that it overlaps, and changes nothing if one of theirs already has all of it.
+- Any stretch may be claimed, even one that was seen lately. A herder's new claim replaces the parts of their own that it overlaps, even if it lies inside one. It's dated today, and has its own promised day.
 - A patrol finishes the part of its own herder's claim that it covers, if it counts for the herd and isn't dated before the claim. Someone else's patrol leaves the claim open.
 - If every part of a claim has an inspection that counts, it says "Already seen recently enough" when they're all from the claim's day or later. Otherwise it says "Last seen before it was claimed", in plain text, with the oldest last inspection along it. While any part has none that counts, it says neither.
 - Removing a patrol brings back the earlier dates, but not a claim that it finished.
