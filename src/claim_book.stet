@@ -1,8 +1,23 @@
-// The open claims on one fence. A claim is a herder's word that they'll patrol a stretch.
+// The open claims on one fence. A claim is a herder's word that they'll patrol a stretch by a
+// promised day.
 import time { Date }
+import server/store
 import ../share/stretch { Stretch }
 
-pub data Claim { herder_id: Text, stretch: Stretch, since: Date }
+pub data Claim { herder_id: Text, stretch: Stretch, since: Date, promised: Date }
+
+pub Claim is store.Row {
+  version = 2
+
+  fn upgrade(take old: ClaimV1) -> Claim {
+    promised = old.since.plus_days(14) else panic("the calendar goes on for two weeks")
+    Claim { herder_id: old.herder_id, stretch: old.stretch, since: old.since, promised }
+  }
+}
+
+// A claim from before there were promised days. Its day came from the server's clock.
+data ClaimV1 { herder_id: Text, stretch: Stretch, since: Date } where since.year < 9999
+pub ClaimV1 is store.Row
 
 // Nobody can make or load a book in which two herders' claims overlap.
 pub data ClaimBook { open: List<Claim> = [] } where are_apart(open)
@@ -20,9 +35,12 @@ spec fn others_are_the_same(before: ClaimBook, after: ClaimBook, herder_id: Str)
     and (every held in before.open { held.herder_id == herder_id or after.open.has(held) })
 }
 
-// What's left of a claim keeps its herder and its day.
+// What's left of a claim keeps its herder and both its days.
 pub spec fn Claim.is_part_of(self, whole: Claim) -> Bool {
-  @herder_id == whole.herder_id and @since == whole.since and whole.stretch.contains(@stretch)
+  @herder_id == whole.herder_id
+    and @since == whole.since
+    and @promised == whole.promised
+    and whole.stretch.contains(@stretch)
 }
 
 // The harm that the `where` is there to prevent: two herders are sent to the same place.
@@ -33,7 +51,7 @@ pub proof fn one_herder_to_a_step(book: ClaimBook, one: Str, other: Str, step: I
 // The claim that's in a new one's way.
 pub data Taken { by: Claim }
 
-// A herder's own claims give way to their new one, unless one of them already has all of it.
+// A herder's own claims give way to their new one.
 pub fn ClaimBook.with_claim(self, wanted: Claim) -> ClaimBook {
   claim never panics
   claim succeeds == every held in @open {
@@ -58,7 +76,7 @@ pub fn ClaimBook.with_claim(self, wanted: Claim) -> ClaimBook {
   }
 
   // No place is left under both the new claim and an earlier one.
-  claim if succeeds and result != self {
+  claim if succeeds {
     result.open.filter(held => held.stretch.overlaps(wanted.stretch)) == [wanted]
   }
 
@@ -66,12 +84,6 @@ pub fn ClaimBook.with_claim(self, wanted: Claim) -> ClaimBook {
     if held.herder_id != wanted.herder_id and held.stretch.overlaps(wanted.stretch) {
       fail Taken { by: held }
     }
-  }
-
-  if @open.any(
-    held => held.herder_id == wanted.herder_id and held.stretch.contains(wanted.stretch)
-  ) {
-    return copy self
   }
 
   var open = cut_out(@open, wanted.herder_id, wanted.stretch, made_by: none)

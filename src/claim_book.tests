@@ -2,7 +2,7 @@ import ../share/stretch { Mark }
 import ./helpers { day }
 
 fn claim_by(herder_id: Str, start: Mark, end: Mark) -> Claim {
-  Claim { herder_id, stretch: Stretch { start, end }, since: day(0) }
+  Claim { herder_id, stretch: Stretch { start, end }, since: day(0), promised: day(3) }
 }
 
 fn sample_book() -> ClaimBook {
@@ -21,7 +21,8 @@ test "a claim may meet someone else's, but not overlap it by a hundred meters" {
 }
 
 test "a herder's own claims are never counted twice" {
-  expect sample_book().with_claim(claim_by("ann", 3, 4)) == sample_book()
+  expect described(sample_book().with_claim(claim_by("ann", 3, 4)))
+    == ["ann km 2–3", "ann km 3–4", "ann km 4–10", "bo km 10–14"]
   expect described(sample_book().with_claim(claim_by("ann", 0, 10)))
     == ["ann km 0–10", "bo km 10–14"]
   expect described(sample_book().with_claim(claim_by("ann", 0, 5)))

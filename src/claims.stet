@@ -1,5 +1,6 @@
 // Claiming a stretch, and giving it up.
 import calls
+import time { Date }
 import server/backend { Tx }
 import server/store
 import ../share/stretch { is_between, Mark, Stretch }
@@ -9,14 +10,20 @@ import ./claim_book { Claim, ClaimBook }
 import ./state { State }
 
 // Any stretch may be claimed, even one that was seen lately, since a storm can call for a new look.
-export mutation add(edit db: State, edit tx: Tx, fence_id: Text, from: Mark, to: Mark) {
+// `day` is the promised one. It's optional so that a blank one is also told the allowed range.
+export mutation add(edit db: State, edit tx: Tx, fence_id: Text, from: Mark, to: Mark, day: Date?) {
   spec user_id = old tx.user_id
+  spec this_day = calendar.today(old tx.now)
   spec was = book_of(old db.claims, fence_id)
 
-  // Only a stretch that's off the fence, or partly someone else's, is refused.
+  // Only a stretch that's off the fence, or partly someone else's, or a day that isn't allowed, is
+  // refused.
   claim succeeds
     == ((old db).fences.row(fence_id) is some(fence)
       and fence.has_marks(from, to)
+      and day is some(given)
+      and fence.plan.is_in_time(given, this_day)
+      and fence.plan.counts(given, this_day)
       and every held in was.open {
         held.herder_id == user_id or every step: Int {
           not (held.stretch.has_step(step) and is_between(step, from, to))
@@ -35,15 +42,21 @@ export mutation add(edit db: State, edit tx: Tx, fence_id: Text, from: Mark, to:
 
   claim if succeeds {
     every held in book_of(db.claims, fence_id).open {
-      held.since == calendar.today(old tx.now) or any whole in was.open { held.is_part_of(whole) }
+      if held.stretch.is_between(from, to) {
+        held.since == this_day and held.promised == day
+      } else {
+        any whole in was.open { held.is_part_of(whole) }
+      }
     }
   }
 
   claim if succeeds { db.claims.differs_only_at(old db.claims, fence_id) }
 
-  caller = Caller.behind(tx)
-  stretch = access.fence(db, caller, fence_id).stretch_between(from, to)
-  wanted = Claim { herder_id: tx.user_id, stretch, since: calendar.today(tx.now) }
+  (caller, today) = (Caller.behind(tx), calendar.today(tx.now))
+  fence = access.fence(db, caller, fence_id)
+  stretch = fence.stretch_between(from, to)
+  promised = calendar.checked_promise(day, fence.plan.days_for_stretch(today))
+  wanted = Claim { herder_id: tx.user_id, stretch, since: today, promised }
   book = access.claims_on(db, caller, fence_id).with_claim(wanted) catch taken {
     name = access.profile(db, caller, taken.by.herder_id).name
     fail calls.invalid("{name} has already claimed {taken.by.stretch.label()}.")

@@ -4,7 +4,7 @@ import test_tabs { BrowserTab, css }
 import server/scenarios { TestClient, becomes_true, wait }
 import ../share/stretch { Km }
 import ./account { joined, signed_in }
-import ./helpers { add_fence, claim_stretch, drawn, expect_herd, patrol }
+import ./helpers { add_fence, claim_stretch, day, drawn, expect_herd, patrol }
 import ./main { play }
 import ./patrols
 import ./people { invited }
@@ -43,7 +43,9 @@ test "four herders race for overlapping stretches, and exactly one gets theirs" 
     herders = names.map(name => joined(name))
     simulate(only: [], () => {
       replies = tasks.map_index(herders.size, i => {
-        herders[i].post_call(Server.claims.add(north, Km.units(i * 10), Km.units(i * 10 + 50)))
+        herders[i].post_call(
+          Server.claims.add(north, Km.units(i * 10), Km.units(i * 10 + 50), day(3))
+        )
       })
 
       expect replies.count(reply => reply.status() < 300) == 1

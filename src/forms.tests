@@ -81,6 +81,16 @@ test "a form suggests the day that it's opened on, even if the page's news is ol
   })
 }
 
+test "a promise is suggested from the day that its form is opened on, too" {
+  play(() => {
+    leader = signed_in("admin")
+    tab = open_fence(leader, add_fence(leader))
+    stay_out_overnight(tab)
+    tab.click(Form.new_claim.button)
+    expect tab.value("Promised day") == "{day(4)}"
+  })
+}
+
 test "every form, question and screen fits a phone, with the longest words allowed" {
   set_time_limit(2m)
   play(() => {

@@ -2,7 +2,7 @@
 import calls { Edit, Seen }
 import test_tabs { BrowserTab, css }
 import time { Date }
-import server/scenarios { TestClient }
+import server/scenarios { TestClient, kill, move_clock, start }
 import ../share/stretch { Mark }
 import ./breaks { BreakFacts }
 import ./claims
@@ -50,8 +50,24 @@ pub fn drawn(tab: BrowserTab, selector: Str) -> List<Text> {
   })
 }
 
-pub fn claim_stretch(herder: TestClient, fence_id: Str, from: Mark, to: Mark) {
-  herder.send(Server.claims.add(fence_id, from, to))
+pub fn claim_stretch(herder: TestClient, fence_id: Str, from: Mark, to: Mark, until: Int = 3) {
+  herder.send(Server.claims.add(fence_id, from, to, day(until)))
+}
+
+// Gives each claim that holds as "HERDER STRETCH CLAIMED..PROMISED", with the days as `day` counts.
+pub fn promises(herder: TestClient, fence_id: Str) -> List<Text> {
+  herder.send(Server.status.one(fence_id)).claims.map(it => {
+    "{it.herder} {it.stretch.label()} {offset(it.since)}..{offset(it.promised)}"
+  })
+}
+
+pub fn offset(of: Date) -> Int { time.days_between(day(0), of) }
+
+// Leaves the server off for some days.
+pub fn skip_days(count: Int) {
+  kill()
+  move_clock(24h * count)
+  start([])
 }
 
 pub fn report_break(

@@ -82,7 +82,6 @@ fn Model.add_claim(edit self, person: Person, span: Span) -> Bool {
   if span.end > @fence.size { return false }
   holders = @fence[span.start..span.end].map(km => km.holder)
   if holders.any(it => it is some(holder) and holder.person != person) { return false }
-  if holders.all(it => it is not none and it == holders[0]) { return true }
 
   @claims_made += 1
   for km in span.start..span.end { @fence[km].holder = Holder { person, number: @claims_made } }
@@ -174,8 +173,9 @@ fn Group.answer(self, step: Step) -> Text {
   client = @clients[Int(step.by)]
   reply = match step.action {
     :look => return @picture()
-    :claim(span) =>
-      client.post_call(Server.claims.add(@fence_id, span.stretch().end, span.stretch().start))
+    :claim(span) => client.post_call(
+      Server.claims.add(@fence_id, span.stretch().end, span.stretch().start, day(3))
+    )
     :release(whose, span) =>
       client.post_call(Server.claims.release(@fence_id, @ids[Int(whose)], span.stretch()))
     :patrol(span, trip) => {

@@ -3,6 +3,7 @@
 // other-ann), a patrol by the first of those, and an invitation that Leader sent to Nils.
 import server/scenarios { start, wait }
 import ./account { signed_in }
+import ./helpers { promises }
 import ./invitations { gets_in, invite }
 import ./main { play_on }
 import ./names { everyone, rename }
@@ -73,5 +74,18 @@ test "a new ADMIN_EMAIL on old data gets a name of its own, and ends no invitati
     start(["ADMIN_EMAIL=new@example.com"])
     expect everyone(signed_in("new")) == ["Leader", "Per", "Ann", "Ann", "Nils", "Leader 2"]
     expect gets_in(code_for_nils)
+  })
+}
+
+// old_claims/ was saved in a scene by a build that had no promised days. On North, Ann claimed km
+// 0–5 on 15 February, and Bo km 5–10 on 14 February and km 10–15 on 1 January.
+const old_claims = embed "old_claims/"
+
+test "an old claim is promised for 14 days after it was claimed" {
+  play_on(old_claims, () => {
+    ann = signed_in("ann")
+    north = copy ann.send(Server.status.all())[0].id
+    expect promises(ann, north)
+      == ["ann km 0–5 -14..0", "bo km 5–10 -15..-1", "bo km 10–15 -59..-45"]
   })
 }

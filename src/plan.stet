@@ -1,5 +1,6 @@
 // When the herd is expected at a fence, and which inspections are recent enough for it.
 import time { Date, days_between }
+import ../share/promise { AllowedDays }
 
 pub type MaxAge = Int where 1 <= it <= 365, "Enter a number of days from 1 to 365."
 
@@ -27,6 +28,27 @@ pub fn Plan.counts_from(self, today: Date) -> Date {
 
   needed_on = if @herd_day is some(herd_day) and herd_day > today { herd_day } else { today }
   needed_on.plus_days(-@max_age) else panic("the calendar goes back a year from today")
+}
+
+// Whether a day is still to come, and before the herd, or within 30 days if no herd is on its way.
+pub spec fn Plan.is_in_time(self, day: Date, today: Date) -> Bool {
+  today <= day
+    and if @herd_day is some(herd_day) and herd_day > today {
+      day < herd_day
+    } else {
+      days_between(today, day) <= 30
+    }
+}
+
+pub fn Plan.days_for_stretch(self, today: Date) -> AllowedDays {
+  claim every day: Date {
+    (result.earliest <= day <= result.latest) == (@is_in_time(day, today) and @counts(day, today))
+  }
+
+  // The harm: a plan leaves no day to promise, and so nobody can claim.
+  claim result.earliest <= result.latest
+
+  promise.for_stretch(today, @herd_day, @counts_from(today))
 }
 
 // `too_early` is recent enough today, but won't be by the time that the herd comes.

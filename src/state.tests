@@ -29,7 +29,7 @@ fn found_at(at: Mark, on: Int = -2) -> Break {
 }
 
 fn claim_by(herder_id: Str, start: Mark, end: Mark) -> Claim {
-  Claim { herder_id, stretch: Stretch { start, end }, since: day(0) }
+  Claim { herder_id, stretch: Stretch { start, end }, since: day(0), promised: day(3) }
 }
 
 // Leaves Ann's claim in the book, beside a new one.

@@ -25,6 +25,7 @@ pub data OpenClaim {
   herder: Text,
   stretch: Stretch,
   since: Date,
+  promised: Date,
   is_mine: Bool,
   may_release: Bool,
   sighting: Sighting,
@@ -156,6 +157,7 @@ fn open_claim(db: State, caller: Caller, held: Claim, pieces: [Piece]) -> OpenCl
     herder: access.profile(db, caller, held.herder_id).name,
     stretch: held.stretch,
     since: held.since,
+    promised: held.promised,
     is_mine: held.herder_id == caller.id,
     may_release: caller.may_change(held.herder_id),
     sighting: sighting_of(held, pieces),

@@ -43,7 +43,7 @@ spec fn FenceStatus.has_saved_claims(self, db: State) -> Bool {
 }
 
 spec fn OpenClaim.saved(self) -> Claim {
-  Claim { herder_id: @herder_id, stretch: @stretch, since: @since }
+  Claim { herder_id: @herder_id, stretch: @stretch, since: @since, promised: @promised }
 }
 
 spec fn FenceStatus.has_open_breaks(self, db: State) -> Bool {

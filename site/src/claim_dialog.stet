@@ -4,13 +4,14 @@ import widgets/toasts
 import ../../share/stretch { Stretch }
 import ../../src/claims
 import ../../src/status { FenceStatus }
+import ./day_field { PromiseField }
 import ./layout { DialogButtons }
 import ./place_fields { StretchFields }
 import ./wording
 
 pub view ClaimDialog(fence: FenceStatus, stretch: Stretch?, on.close) {
   <Dialog aria-label="New claim" on.close={on.close()}>
-    // allow(unchecked-edit): This adds a claim, and the marks are only suggested.
+    // allow(unchecked-edit): This adds a claim, and the marks and the day are only suggested.
     <form
       on.submit={
         await Server.claims.add(fence.id, form)
@@ -23,6 +24,7 @@ pub view ClaimDialog(fence: FenceStatus, stretch: Stretch?, on.close) {
         <p>"{wording.herd_arrival(fence)} · {wording.what_counts(fence)}"</p>
       </hgroup>
       <StretchFields fence={copy fence} stretch={stretch}/>
+      <PromiseField fence={fence}/>
       <DialogButtons accept="Claim it" on.cancel={on.close()}/>
     </form>
   </Dialog>

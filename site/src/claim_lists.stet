@@ -87,6 +87,7 @@ view ClaimRow(fence: FenceStatus, held: OpenClaim) {
   <li>
     <div>
       <strong>{@place}</strong>
+      <span class="badge">{wording.promise(held.promised, fence.today)}</span>
       <small>
         if held.is_mine { "You" } else { "{held.herder}" }
         " claimed it {wording.relative_day(held.since, fence.today)}"

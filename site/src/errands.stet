@@ -55,7 +55,7 @@ pub view ErrandDialog(fences: List<FenceStatus>) {
       }
     </OpenBreak>
     :claim(fence_id, stretch) => if place_fields.find(fences, fence_id) is some(fence) {
-      <ClaimDialog fence={fence} stretch={stretch} on.close={close()}/>
+      <ClaimDialog key={fence.id} fence={fence} stretch={stretch} on.close={close()}/>
     }
     :log_patrol(fence_id, stretch) => <PatrolDialog
       fences={fences}

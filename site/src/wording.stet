@@ -22,6 +22,8 @@ pub fn short_date(day: Date, today: Date) -> Text {
   locale.date(day, if day.year == today.year { :month_and_day } else { :medium })
 }
 
+pub fn promise(day: Date, today: Date) -> Text { "Promised by {short_date(day, today)}" }
+
 pub fn last_seen(piece: Piece, today: Date) -> Text {
   day = piece.last_seen else return "Never seen"
   "Seen {relative_day(day, today)} by {locale.list(piece.seen_by)}"

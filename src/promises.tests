@@ -1,0 +1,73 @@
+// A claim's promised day, through the page and the server together.
+import test_tabs { BrowserTab, css }
+import server/scenarios { wait }
+import ./account { joined, signed_in }
+import ./helpers { add_fence, claim_stretch, day, expect_herd, offset, patrol, promises, skip_days }
+import ./main { play }
+
+with scenarios, test_tabs
+
+// Days count from 1 March, and `range` is how a refusal gives the earliest and the latest.
+table Season | herd: Int? | suggested: Int | earliest: Int | latest: Int | range: Str {
+  no_herd    | none       | 3              | 0             | 30          | "1 March 2027 to 31 March 2027"
+  herd_gone  | -1         | 3              | 0             | 30          | "1 March 2027 to 31 March 2027"
+  herd_today | 0          | 3              | 0             | 30          | "1 March 2027 to 31 March 2027"
+  herd_next  | 1          | 0              | 0             | 0           | "1 March 2027 to 1 March 2027"
+  herd_soon  | 2          | 1              | 0             | 1           | "1 March 2027 to 2 March 2027"
+  herd_later | 29         | 18             | 15            | 28          | "16 March 2027 to 29 March 2027"
+  herd_far   | 60         | 49             | 46            | 59          | "16 April 2027 to 29 April 2027"
+}
+
+fn refusal(tab: BrowserTab, typed: Str, button: Str) -> List<Text> {
+  tab.type("Promised day", typed)
+  tab.click(button)
+  expect tab.attribute("Promised day", "aria-invalid") == "true"
+  tab.texts(css(".field-error"))
+}
+
+test "a stretch's form suggests a day, takes any that's allowed, and gives the range for the rest" {
+  play(() => {
+    (leader, ann, season) =
+      (signed_in("admin"), joined("ann"), Season.all[each(0..Season.all.size)])
+    north = add_fence(leader)
+    if season.herd is some(on) { expect_herd(leader, north, on) }
+    tab = ann.open_tab("/")
+    tab.click("Claim North, km 0–20")
+    expect tab.value("Promised day") == "{day(season.suggested)}"
+    for typed in ["{day(season.earliest - 1)}", "{day(season.latest + 1)}", ""] {
+      expect refusal(tab, typed, "Claim it") == ["Choose a day from {season.range}."]
+    }
+
+    chosen = each(season.earliest, season.latest)
+    tab.type("Promised day", "{day(chosen)}")
+    tab.click("Claim it")
+    expect promises(ann, north) == ["ann km 0–20 0..{chosen}"]
+  })
+}
+
+test "everyone sees a promised day, and one that was typed and canceled isn't suggested again" {
+  play(() => {
+    (north, bo) = (add_fence(signed_in("admin")), joined("bo"))
+    claim_stretch(bo, north, 5, 10, until: 9)
+    tab = joined("ann").open_tab("/")
+    tab.click("Claim North, km 0–5")
+    tab.type("Promised day", "{day(20)}")
+    tab.click("Cancel")
+    tab.click("Claim North, km 10–20")
+    tab.click("Claim it")
+    expect tab.texts(css(".claims .badge")) == ["Promised by Mar 4", "Promised by Mar 10"]
+  })
+}
+
+test "a claim inside one's own is a new one, and what's left of a claim keeps both days" {
+  play(() => {
+    (north, bo) = (add_fence(signed_in("admin")), joined("bo"))
+    claim_stretch(bo, north, 0, 10, until: 7)
+    skip_days(2)
+    claim_stretch(bo, north, 4, 6, until: 4)
+    patrol(bo, north, 9, 12, on: 1)
+    expect promises(bo, north) == ["bo km 0–4 0..7", "bo km 4–6 2..4", "bo km 6–9 0..7"]
+    claim_stretch(bo, north, 0, 4, until: 2)
+    expect promises(bo, north) == ["bo km 0–4 2..2", "bo km 4–6 2..4", "bo km 6–9 0..7"]
+  })
+}
