@@ -1,5 +1,6 @@
-// The open claims on one fence. A claim is a herder's word that they'll patrol a stretch by a
-// promised day.
+// The claims on one fence. A claim is a herder's word that they'll patrol a stretch by a promised
+// day. Nothing is saved when that has passed, so a claim that has run out stays in the book until
+// something takes its place.
 import time { Date }
 import server/store
 import ../share/stretch { Stretch }
@@ -19,6 +20,8 @@ pub Claim is store.Row {
 data ClaimV1 { herder_id: Text, stretch: Stretch, since: Date } where since.year < 9999
 pub ClaimV1 is store.Row
 
+pub fn Claim.holds_on(self, today: Date) -> Bool { today <= @promised }
+
 // Nobody can make or load a book in which two herders' claims overlap.
 pub data ClaimBook { open: List<Claim> = [] } where are_apart(open)
 
@@ -26,7 +29,7 @@ fn are_apart(claims: [Claim]) -> Bool {
   claims.all(a => claims.all(b => a.herder_id == b.herder_id or not a.stretch.overlaps(b.stretch)))
 }
 
-pub spec fn ClaimBook.holds(self, herder_id: Str, step: Int) -> Bool {
+pub spec fn ClaimBook.covers(self, herder_id: Str, step: Int) -> Bool {
   any held in @open { held.herder_id == herder_id and held.stretch.has_step(step) }
 }
 
@@ -36,7 +39,7 @@ spec fn others_are_the_same(before: ClaimBook, after: ClaimBook, herder_id: Str)
 }
 
 // What's left of a claim keeps its herder and both its days.
-pub spec fn Claim.is_part_of(self, whole: Claim) -> Bool {
+pub fn Claim.is_part_of(self, whole: Claim) -> Bool {
   @herder_id == whole.herder_id
     and @since == whole.since
     and @promised == whole.promised
@@ -45,33 +48,45 @@ pub spec fn Claim.is_part_of(self, whole: Claim) -> Bool {
 
 // The harm that the `where` is there to prevent: two herders are sent to the same place.
 pub proof fn one_herder_to_a_step(book: ClaimBook, one: Str, other: Str, step: Int) {
-  claim if book.holds(one, step) and book.holds(other, step) { one == other }
+  claim if book.covers(one, step) and book.covers(other, step) { one == other }
 }
 
 // The claim that's in a new one's way.
 pub data Taken { by: Claim }
 
-// A herder's own claims give way to their new one.
+// A herder's own claims give way to their new one, and so does anyone's that has run out.
 pub fn ClaimBook.with_claim(self, wanted: Claim) -> ClaimBook {
   claim never panics
   claim succeeds == every held in @open {
-    held.herder_id == wanted.herder_id or not held.stretch.overlaps(wanted.stretch)
+    held.herder_id == wanted.herder_id
+      or held.promised < wanted.since
+      or not held.stretch.overlaps(wanted.stretch)
   }
 
   claim if succeeds {
     every herder_id: Text {
       every step: Int {
-        result.holds(herder_id, step)
-          == (@holds(herder_id, step)
-            or (herder_id == wanted.herder_id and wanted.stretch.has_step(step)))
+        result.covers(herder_id, step)
+          == if wanted.stretch.has_step(step) {
+            herder_id == wanted.herder_id
+          } else {
+            @covers(herder_id, step)
+          }
       }
     }
   }
 
-  claim if succeeds { others_are_the_same(self, result, wanted.herder_id) }
+  claim if succeeds {
+    every held in @open {
+      held.stretch.overlaps(wanted.stretch) or result.open.has(held)
+    }
+  }
+
   claim if succeeds {
     every held in result.open {
-      held == wanted or any was in @open { held.is_part_of(was) }
+      held == wanted or @open.has(held) or any was in @open {
+        held.is_part_of(was) and was.stretch.overlaps(wanted.stretch)
+      }
     }
   }
 
@@ -81,12 +96,11 @@ pub fn ClaimBook.with_claim(self, wanted: Claim) -> ClaimBook {
   }
 
   for held in @open {
-    if held.herder_id != wanted.herder_id and held.stretch.overlaps(wanted.stretch) {
-      fail Taken { by: held }
-    }
+    gives_way = held.herder_id == wanted.herder_id or not held.holds_on(wanted.since)
+    if not gives_way and held.stretch.overlaps(wanted.stretch) { fail Taken { by: held } }
   }
 
-  var open = cut_out(@open, wanted.herder_id, wanted.stretch, made_by: none)
+  var open = cut_out(@open, wanted.stretch, held => held.stretch.overlaps(wanted.stretch))
   open.push(wanted)
   ClaimBook { open }
 }
@@ -97,7 +111,7 @@ pub fn ClaimBook.after_patrol(self, herder_id: Str, patrolled: Stretch, day: Dat
   claim never panics
   claim every someone: Text {
     every step: Int {
-      result.holds(someone, step) == any held in @open {
+      result.covers(someone, step) == any held in @open {
         held.herder_id == someone
           and held.stretch.has_step(step)
           and not (someone == herder_id and patrolled.has_step(step) and held.since <= day)
@@ -110,7 +124,9 @@ pub fn ClaimBook.after_patrol(self, herder_id: Str, patrolled: Stretch, day: Dat
     any was in @open { held.is_part_of(was) }
   }
 
-  ClaimBook { open: cut_out(@open, herder_id, patrolled, made_by: day) }
+  ClaimBook {
+    open: cut_out(@open, patrolled, held => held.herder_id == herder_id and held.since <= day),
+  }
 }
 
 pub fn ClaimBook.without(self, is_released: fn(Claim) -> Bool) -> ClaimBook {
@@ -120,12 +136,9 @@ pub fn ClaimBook.without(self, is_released: fn(Claim) -> Bool) -> ClaimBook {
   ClaimBook { open: @open.filter(held => not is_released(held)) }
 }
 
-// Takes a stretch out of one herder's claims, or just out of those that were made by a given day.
-fn cut_out(claims: [Claim], herder_id: Str, hole: Stretch, made_by: Date?) -> List<Claim> {
-  claims.flat_map(held => {
-    is_later = made_by is some(day) and held.since > day
-    if held.herder_id != herder_id or is_later { [copy held] } else { held.around(hole) }
-  })
+// Takes a stretch out of some of the claims.
+fn cut_out(claims: [Claim], hole: Stretch, is_cut: fn(Claim) -> Bool) -> List<Claim> {
+  claims.flat_map(held => if is_cut(held) { held.around(hole) } else { [copy held] })
 }
 
 fn Claim.around(self, hole: Stretch) -> List<Claim> {

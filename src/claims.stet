@@ -16,8 +16,8 @@ export mutation add(edit db: State, edit tx: Tx, fence_id: Text, from: Mark, to:
   spec this_day = calendar.today(old tx.now)
   spec was = book_of(old db.claims, fence_id)
 
-  // Only a stretch that's off the fence, or partly someone else's, or a day that isn't allowed, is
-  // refused.
+  // Only a stretch that's off the fence, or that someone else still holds part of, or a day that
+  // isn't allowed, is refused.
   claim succeeds
     == ((old db).fences.row(fence_id) is some(fence)
       and fence.has_marks(from, to)
@@ -25,17 +25,22 @@ export mutation add(edit db: State, edit tx: Tx, fence_id: Text, from: Mark, to:
       and fence.plan.is_in_time(given, this_day)
       and fence.plan.counts(given, this_day)
       and every held in was.open {
-        held.herder_id == user_id or every step: Int {
+        held.herder_id == user_id or held.promised < this_day or every step: Int {
           not (held.stretch.has_step(step) and is_between(step, from, to))
         }
       })
 
-  // The herder gains that stretch from today, and nobody gains or loses anything else.
+  // The herder gains that stretch from today, in place of whatever had run out there. Nobody gains
+  // or loses anything else.
   claim if succeeds {
     every herder_id: Text {
       every step: Int {
-        book_of(db.claims, fence_id).holds(herder_id, step)
-          == (was.holds(herder_id, step) or (herder_id == user_id and is_between(step, from, to)))
+        book_of(db.claims, fence_id).covers(herder_id, step)
+          == if is_between(step, from, to) {
+            herder_id == user_id
+          } else {
+            was.covers(herder_id, step)
+          }
       }
     }
   }
@@ -112,6 +117,35 @@ pub fn release_all(edit db: State, herder_id: Str) {
 
     book = db.claims.get(fence_id) else continue
     db.put_claims(fence_id, book.without(held => held.herder_id == herder_id))
+  }
+}
+
+// Nothing that has run out stops a fence from being shortened to `extent`, or with none, removed.
+pub fn make_room(edit db: State, fence_id: Str, extent: Stretch?, today: Date) {
+  claim drops_just_what_ran_out(fence_id, extent, today, old db.claims, db.claims)
+
+  book = db.claims.get(fence_id) else return
+  rest = book.without(held => not held.holds_on(today) and extent?.contains(held.stretch) != true)
+  if rest != book { db.put_claims(fence_id, rest) }
+}
+
+// Whether the claims that have gone are those on one fence that had run out, and don't fit
+// `extent`.
+pub spec fn drops_just_what_ran_out(
+  fence_id: Str,
+  extent: Stretch?,
+  today: Date,
+  before: store.Table<Text, ClaimBook>,
+  after: store.Table<Text, ClaimBook>,
+) -> Bool {
+  every id: Text {
+    every held: Claim {
+      is_saved(after, id, held)
+        == (is_saved(before, id, held)
+          and (id != fence_id
+            or today <= held.promised
+            or (extent is some(kept) and kept.contains(held.stretch))))
+    }
   }
 }
 

@@ -4,7 +4,7 @@ import test_tabs { BrowserTab, css }
 import server/scenarios { TestClient, becomes_true, wait }
 import ../share/stretch { Km }
 import ./account { joined, signed_in }
-import ./helpers { add_fence, claim_stretch, day, drawn, expect_herd, patrol }
+import ./helpers { add_fence, claim_stretch, day, drawn, expect_herd, left_to_claim, patrol }
 import ./main { play }
 import ./patrols
 import ./people { invited }
@@ -14,10 +14,6 @@ with scenarios
 
 fn claimed(herder: TestClient, fence_id: Str) -> List<Text> {
   herder.send(Server.status.one(fence_id)).claims.map(it => "{it.herder} {it.stretch.label()}")
-}
-
-fn left_to_claim(herder: TestClient, fence_id: Str) -> List<Text> {
-  herder.send(Server.status.one(fence_id)).to_claim.map(piece => piece.stretch.label())
 }
 
 test "a claim takes its stretch off the list, and the next herder is told whose it is" {

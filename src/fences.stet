@@ -4,6 +4,8 @@ import unicode
 import server/backend { Staff, Tx }
 import ../share/stretch { Mark, Stretch }
 import ./access { Caller }
+import ./calendar
+import ./claims
 import ./plan { Plan }
 import ./state { Fence, Landmarks, PlaceName, State }
 
@@ -39,9 +41,20 @@ export mutation update(
       and db.fences.row(id)?.plan == (old db).fences.row(id)?.plan
   }
 
+  claim if succeeds {
+    claims.drops_just_what_ran_out(
+      id,
+      db.fences.row(id)?.extent,
+      calendar.today(old tx.now),
+      (old db).claims,
+      db.claims,
+    )
+  }
+
   saved = access.fence(db, Caller.behind(tx), id)
   fence = change.over(details_of(saved)).to_fence(saved.plan)
   check_name_is_free(db, Caller.behind(tx), id, fence.name)
+  claims.make_room(edit db, id, fence.extent, calendar.today(tx.now))
   if not db.records_fit(id, fence.extent) {
     fail calls.invalid("The log has entries outside those marks, so the fence can't be that short.")
   }
@@ -52,7 +65,12 @@ export mutation update(
 
 // This is for a fence that was added by mistake. One that has a history keeps it.
 export mutation remove(_: Staff, edit db: State, edit tx: Tx, id: Text, seen: Seen<FenceDetails>) {
+  claim if succeeds {
+    claims.drops_just_what_ran_out(id, none, calendar.today(old tx.now), (old db).claims, db.claims)
+  }
+
   seen.check_unchanged(details_of(access.fence(db, Caller.behind(tx), id)))
+  claims.make_room(edit db, id, none, calendar.today(tx.now))
   if db.has_records(id) {
     fail calls.invalid("The log has entries for this fence, so it has to stay.")
   }

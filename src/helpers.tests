@@ -61,7 +61,11 @@ pub fn promises(herder: TestClient, fence_id: Str) -> List<Text> {
   })
 }
 
-pub fn offset(of: Date) -> Int { time.days_between(day(0), of) }
+pub fn left_to_claim(herder: TestClient, fence_id: Str) -> List<Text> {
+  herder.send(Server.status.one(fence_id)).to_claim.map(piece => piece.stretch.label())
+}
+
+fn offset(of: Date) -> Int { time.days_between(day(0), of) }
 
 // Leaves the server off for some days.
 pub fn skip_days(count: Int) {

@@ -17,6 +17,7 @@ import ./patrols
 import ./people
 import ./routes
 import ./state { database }
+import ./fences
 
 // Only these mutations touch the log, and each has claims that say just what it changes there.
 claim never uses state.State.add_patrol except [patrols.log]
@@ -25,6 +26,8 @@ claim never uses state.State.remove_patrol except [patrols.remove]
 claim never uses state.State.put_claims except [
   claims.add,
   claims.release,
+  fences.remove,
+  fences.update,
   patrols.log,
   people.set_disabled,
 ]

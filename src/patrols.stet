@@ -89,7 +89,7 @@ export mutation log(edit db: State, edit tx: Tx, fence_id: Text, report: PatrolR
     every id: Text {
       every herder_id: Text {
         every step: Int {
-          book_of(db.claims, id).holds(herder_id, step)
+          book_of(db.claims, id).covers(herder_id, step)
             == any held in book_of(old db.claims, id).open {
               held.herder_id == herder_id
                 and held.stretch.has_step(step)

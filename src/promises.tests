@@ -2,7 +2,7 @@
 import test_tabs { BrowserTab, css }
 import server/scenarios { wait }
 import ./account { joined, signed_in }
-import ./helpers { add_fence, claim_stretch, day, expect_herd, offset, patrol, promises, skip_days }
+import ./helpers { add_fence, claim_stretch, day, expect_herd, patrol, promises, skip_days }
 import ./main { play }
 
 with scenarios, test_tabs

@@ -1,8 +1,8 @@
 // The conditions that `State.rules` and `State.invariants` put on a change. Each compares the State
 // before it with the State after.
+import time { Date }
 import server/members { Member }
 import ../share/stretch { Stretch }
-import ./calendar
 import ./claim_book { Claim, ClaimBook }
 import ./roles
 import ./state { name_key, State }
@@ -119,29 +119,33 @@ fn leaves_patrols_alone(before: State, after: State) -> Bool {
 
 // ## Claims
 
-pub fn claims_in_own_name(before: State, after: State, user_id: Str) -> Bool {
+// So only its herder changes a claim's days. What's left of one that has run out keeps its own.
+pub fn claims_in_own_name(before: State, after: State, user_id: Str, today: Date) -> Bool {
   after.claims.all_changes(before.claims, (_, old_book, new_book) => {
-    has_others_claims(old_book else ClaimBook {}, new_book else ClaimBook {}, user_id)
+    earlier = old_book else ClaimBook {}
+    (new_book else ClaimBook {}).open.all(held => {
+      held.herder_id == user_id
+        or earlier.open.has(held)
+        or (not held.holds_on(today) and earlier.open.any(was => held.is_part_of(was)))
+    })
   })
 }
 
-pub fn only_changes_own_claims(before: State, after: State, user_id: Str) -> Bool {
-  after.claims.all_changes(before.claims, (_, old_book, new_book) => {
-    has_others_claims(new_book else ClaimBook {}, old_book else ClaimBook {}, user_id)
-  })
+pub fn only_changes_own_claims(before: State, after: State, user_id: Str, today: Date) -> Bool {
+  all_released(before, after, user_id, today, (_, _) => false)
 }
 
-// Setting up a fence, patrolling it or mending it never costs anyone else their claim.
-pub fn releases_claims_alone(before: State, after: State, user_id: Str) -> Bool {
-  only_changes_own_claims(before, after, user_id)
+// Setting up a fence, patrolling it or mending it never releases anyone else's claim.
+pub fn releases_claims_alone(before: State, after: State, user_id: Str, today: Date) -> Bool {
+  only_changes_own_claims(before, after, user_id, today)
     or (leaves_fences_alone(before, after)
       and leaves_patrols_alone(before, after)
       and leaves_breaks_alone(before, after))
 }
 
-pub fn releases_one_herder(before: State, after: State, user_id: Str) -> Bool {
-  all_released(before, after, user_id, (_, one) => {
-    all_released(before, after, user_id, (_, other) => other.herder_id == one.herder_id)
+pub fn releases_one_herder(before: State, after: State, user_id: Str, today: Date) -> Bool {
+  all_released(before, after, user_id, today, (_, one) => {
+    all_released(before, after, user_id, today, (_, other) => other.herder_id == one.herder_id)
   })
 }
 
@@ -149,33 +153,38 @@ pub fn releases_one_claim(
   before: State,
   after: State,
   user_id: Str,
+  today: Date,
   is_disabled: fn(Str) -> Bool,
 ) -> Bool {
-  all_released(before, after, user_id, (fence_id, one) => {
+  all_released(before, after, user_id, today, (fence_id, one) => {
     is_disabled(one.herder_id)
       or all_released(
         before,
         after,
         user_id,
+        today,
         (other_fence_id, other) => other_fence_id == fence_id and other.stretch == one.stretch,
       )
   })
 }
 
 // Whether `rule` is true of each claim that has gone and wasn't the user's, given its fence's id.
-fn all_released(before: State, after: State, user_id: Str, rule: fn(Str, Claim) -> Bool) -> Bool {
+// One that had run out doesn't count if it gave way to the user's claim, or no longer fits.
+fn all_released(before: State, after: State, user_id: Str, today: Date, rule: fn(Str, Claim) -> Bool) -> Bool {
   after.claims.all_changes(before.claims, (fence_id, old_book, new_book) => {
+    (later, extent) = (new_book else ClaimBook {}, after.fences.get(fence_id)?.extent)
     (old_book else ClaimBook {}).open.all(held => {
       held.herder_id == user_id
-        or (new_book else ClaimBook {}).open.has(held)
+        or later.open.has(held)
+        or (not held.holds_on(today) and has_lost_its_place(held, later, extent, user_id))
         or rule(fence_id, held)
     })
   })
 }
 
-// Whether `book` has every claim in `source` that isn't the user's.
-fn has_others_claims(book: ClaimBook, source: ClaimBook, user_id: Str) -> Bool {
-  source.open.all(held => held.herder_id == user_id or book.open.has(held))
+fn has_lost_its_place(held: Claim, book: ClaimBook, extent: Stretch?, user_id: Str) -> Bool {
+  extent?.contains(held.stretch) != true
+    or book.open.any(it => it.stretch.overlaps(held.stretch) and it.herder_id == user_id)
 }
 
 // ## Breaks
@@ -224,8 +233,7 @@ pub fn only_changes_own_breaks(before: State, after: State, user_id: Str) -> Boo
 
 // ## Days
 
-pub fn new_days_have_come(before: State, after: State, now: Moment) -> Bool {
-  today = calendar.today(now)
+pub fn new_days_have_come(before: State, after: State, today: Date) -> Bool {
   after.patrols.all_new_values(before.patrols, patrol => patrol.day, day => day <= today)
     and after.breaks.all_new_values(before.breaks, saved => saved.damage.day, day => day <= today)
     and after.breaks.all_new_values(

@@ -7,6 +7,7 @@ import server/members
 import server/saved_state
 import server/store
 import ../share/stretch { Mark, Stretch }
+import ./calendar
 import ./claim_book { ClaimBook }
 import ./plan { Plan }
 import ./roles { Role }
@@ -146,9 +147,11 @@ pub fn State.has_records(self, fence_id: Str) -> Bool {
 
   claim if not result and @claims.row(fence_id) is some(book) { book.open.is_empty() }
 
-  @patrols.count_by(it => it.fence, fence_id) > 0
-    or @breaks.count_by(it => it.fence, fence_id) > 0
-    or (@claims.get(fence_id) is some(book) and not book.open.is_empty())
+  @has_history(fence_id) or (@claims.get(fence_id) is some(book) and not book.open.is_empty())
+}
+
+pub fn State.has_history(self, fence_id: Str) -> Bool {
+  @patrols.count_by(it => it.fence, fence_id) > 0 or @breaks.count_by(it => it.fence, fence_id) > 0
 }
 
 // Whether all that's recorded for a fence lies within `extent`.
@@ -201,6 +204,7 @@ pub State is saved_state.Stored {
     // A new table won't compile until it's listed here, so give it its rules then.
     State { profiles: _, inviters: _, fences: _, patrols: _, claims: _, breaks: _ } = after
     (user_id, is_leader) = (copy tx.user_id, roles.is_leader(tx.role))
+    today = calendar.today(tx.now)
 
     kept_profiles = tx.keeps_rule(
       "only a leader names someone else",
@@ -233,7 +237,7 @@ pub State is saved_state.Stored {
     kept_names = tx.keeps_rule(
       "nobody acts in someone else's name",
       rules.patrols_in_own_name(before, after, user_id)
-        and rules.claims_in_own_name(before, after, user_id)
+        and rules.claims_in_own_name(before, after, user_id, today)
         and rules.breaks_in_own_name(before, after, user_id),
     )
     proved require kept_names
@@ -242,7 +246,7 @@ pub State is saved_state.Stored {
       "only its author or a leader takes something back",
       is_leader
         or (rules.only_changes_own_patrols(before, after, user_id)
-          and rules.only_changes_own_claims(before, after, user_id)
+          and rules.only_changes_own_claims(before, after, user_id, today)
           and rules.only_changes_own_breaks(before, after, user_id)),
     )
     proved require kept_authors
@@ -255,14 +259,19 @@ pub State is saved_state.Stored {
 
     kept_claims = tx.keeps_rule(
       "a change that releases others' claims releases one herder's, and does nothing else",
-      rules.releases_claims_alone(before, after, user_id)
-        and rules.releases_one_herder(before, after, user_id),
+      rules.releases_claims_alone(before, after, user_id, today)
+        and rules.releases_one_herder(before, after, user_id, today),
     )
     proved require kept_claims
 
     // A proof doesn't know which accounts are disabled, so this one is only checked.
-    is_one_claim =
-      rules.releases_one_claim(before, after, user_id, id => tx.members.get(id)?.disabled == true)
+    is_one_claim = rules.releases_one_claim(
+      before,
+      after,
+      user_id,
+      today,
+      id => tx.members.get(id)?.disabled == true,
+    )
     tx.guard_rule("someone else's claims go one at a time, unless they're disabled", is_one_claim)
 
     kept_breaks = tx.keeps_rule(
@@ -279,7 +288,7 @@ pub State is saved_state.Stored {
 
     kept_days = tx.keeps_rule(
       "nothing is dated in the future",
-      rules.new_days_have_come(before, after, tx.now),
+      rules.new_days_have_come(before, after, today),
     )
     proved require kept_days
   }

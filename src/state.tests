@@ -235,6 +235,63 @@ test "only its herder or a leader releases a claim" {
   expect not is_allowed("bo", db => db.claims.remove("north"))
 }
 
+// Ann's claim on km 5–10 was promised for yesterday.
+const run_out = Claim {
+  herder_id: "ann",
+  stretch: Stretch { start: 5, end: 10 },
+  since: day(-4),
+  promised: day(-1),
+}
+
+fn with_claims(open: [Claim]) -> State {
+  var db = State {}
+  db.fences.put("north", north)
+  db.claims.put("north", ClaimBook { open })
+  db
+}
+
+fn may_turn(user_id: Str, before: [Claim], into: [Claim]) -> Bool {
+  is_allowed(user_id, with_claims(before), db => db.claims.put("north", ClaimBook { open: into }))
+}
+
+test "a claim gives way to someone else's only once it has run out" {
+  taker = each("bo", "leader")
+  (wanted, rest) =
+    (claim_by(taker, 8, 12), Claim { ..run_out, stretch: Stretch { start: 5, end: 8 } })
+  expect may_turn(taker, [run_out], into: [rest, wanted])
+  expect not may_turn(taker, [Claim { ..run_out, promised: day(0) }], into: [
+    Claim { ..rest, promised: day(0) },
+    wanted,
+  ])
+  expect not may_turn("bo", [Claim { ..run_out, promised: day(0) }], into: [claim_by("bo", 5, 10)])
+}
+
+test "one that has run out is otherwise still its herder's or a leader's to release" {
+  expect may_turn(each("ann", "leader"), [run_out], into: [])
+  expect not may_turn("bo", [run_out], into: [claim_by("bo", 10, 12)])
+}
+
+test "nobody but its herder changes a promised day" {
+  held = Claim { ..run_out, promised: day(each(-1, 0)) }
+  moved = Claim { ..held, promised: day(each(-2, 5)) }
+  expect may_turn("ann", [held], into: [moved])
+  expect not may_turn(each("bo", "leader"), [held], into: [moved])
+}
+
+test "a shorter fence takes away only a claim that has run out, and no longer fits" {
+  (promised, end) = each((-1, 99), (0, 99), (-1, 100))
+  is_dropped = is_allowed(
+    "leader",
+    with_claims([Claim { ..run_out, promised: day(promised) }]),
+    db => {
+      db.fences.put("north", Fence { ..north, extent: Stretch { start: 0, end: Km.units(end) } })
+      db.claims.remove("north")
+    },
+  )
+
+  expect is_dropped == (promised < 0 and end < 100)
+}
+
 test "a leader releases just one claim of a herder who isn't disabled" {
   var before = sample_state()
   add_claim(edit before, claim_by("ann", 12, 14))

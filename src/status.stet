@@ -84,13 +84,14 @@ fn status_of(db: State, caller: Caller, id: Str, fence: Fence, today: Date) -> F
   claim result.has_ready_length()
 
   patrols = access.patrols_on(db, caller, id).map(((_, patrol)) => copy patrol)
-  claims = access.claims_on(db, caller, id).open.sorted_by(held => held.stretch.start)
+  holding = access.claims_on(db, caller, id).open.filter(held => held.holds_on(today))
+  claims = holding.sorted_by(held => held.stretch.start)
   trips = patrols.map(patrol => Trip { stretch: patrol.stretch, day: patrol.day })
   claimed = claims.map(held => held.stretch)
   counts_from = fence.plan.counts_from(today)
   prove are_trips_on(db, id, trips)
   prove every step: Int {
-    is_claimed(db, id, step) == any held in claimed { held.has_step(step) }
+    is_claimed(db, id, step, today) == any held in claimed { held.has_step(step) }
   }
 
   proof trips_stand_for_the_log(db, id, trips)
@@ -107,7 +108,7 @@ fn status_of(db: State, caller: Caller, id: Str, fence: Fence, today: Date) -> F
     name: fence.name,
     extent: fence.extent,
     details: fences.details_of(fence),
-    has_records: db.has_records(id),
+    has_records: db.has_history(id) or not claims.is_empty(),
     plan: fence.plan,
     today,
     counts_from,

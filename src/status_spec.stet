@@ -29,7 +29,7 @@ spec fn FenceStatus.has_latest_patrols(self, db: State) -> Bool {
     and every piece in @pieces { @dates_rightly(db, piece) }
 }
 
-// A place is listed, once, exactly when it has no patrol that counts and no claim.
+// A place is listed, once, exactly when it has no patrol that counts and no claim that holds.
 spec fn FenceStatus.lists_what_is_left(self, db: State) -> Bool {
   @extent.has_in_order(@to_claim.map(piece => piece.stretch))
     and (every step in @extent.start.units..@extent.end.units {
@@ -39,7 +39,7 @@ spec fn FenceStatus.lists_what_is_left(self, db: State) -> Bool {
 }
 
 spec fn FenceStatus.has_saved_claims(self, db: State) -> Bool {
-  is_permutation(@claims.map(it => it.saved()), (db.claims.row(@id) else ClaimBook {}).open)
+  is_permutation(@claims.map(it => it.saved()), (db.claims.row(@id) else ClaimBook {}).open.filter(held => @today <= held.promised))
 }
 
 spec fn OpenClaim.saved(self) -> Claim {
@@ -91,7 +91,7 @@ pub proof fn distances_are_exact(status: FenceStatus, db: State, today: Date) {
   claim status.ready.units == steps.count(step => status.is_seen(db, step))
   claim left == steps.count(step => status.is_left(db, step))
   claim status.extent.length().units - status.ready.units - left
-    == steps.count(step => is_claimed(db, status.id, step) and not status.is_seen(db, step))
+    == steps.count(step => is_claimed(db, status.id, step, today) and not status.is_seen(db, step))
 
   colors_follow_the_log(status, db, today)
   stretch.lengths_add_up(
@@ -126,7 +126,7 @@ spec fn FenceStatus.dates_rightly(self, db: State, piece: Piece) -> Bool {
 }
 
 spec fn FenceStatus.is_left(self, db: State, step: Int) -> Bool {
-  not @is_seen(db, step) and not is_claimed(db, @id, step)
+  not @is_seen(db, step) and not is_claimed(db, @id, step, @today)
 }
 
 spec fn has_step(pieces: [Piece], step: Int) -> Bool {
@@ -155,8 +155,9 @@ spec fn is_seen_since(db: State, fence_id: Str, step: Int, since: Date) -> Bool 
   }
 }
 
-spec fn is_claimed(db: State, fence_id: Str, step: Int) -> Bool {
-  db.claims.row(fence_id) is some(book) and any held in book.open { held.stretch.has_step(step) }
+// A claim holds through its promised day.
+spec fn is_claimed(db: State, fence_id: Str, step: Int, today: Date) -> Bool {
+  db.claims.row(fence_id) is some(book) and any held in book.open { held.stretch.has_step(step) and today <= held.promised }
 }
 
 // ## Lemmas

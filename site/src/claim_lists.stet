@@ -55,7 +55,7 @@ view DueRow(fence: FenceStatus, piece: Piece) {
 // A herder's own claims come first.
 pub view Claims(fences: List<FenceStatus>) {
   <section class="claims">
-    <hgroup><h2>"Open claims"</h2><p>"A claim ends when its herder logs the patrol"</p></hgroup>
+    <hgroup><h2>"Open claims"</h2><p>"A claim ends when its herder logs the patrol, or after its promised day"</p></hgroup>
     if fences.all(fence => fence.claims.is_empty()) {
       <p class="empty">"Nobody has an open claim."</p>
     }
