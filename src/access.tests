@@ -88,7 +88,9 @@ fn run_into_others_work(herder: TestClient, fence_id: Str) {
   (held, open) = (fence.claims[0], fence.open_breaks[0].facts)
   mended = copy herder.send(Server.breaks.repaired())[0].facts
   expect claim_stretch(herder, fence_id, 0, 20) fails _
-  expect herder.send(Server.claims.release(fence_id, held.herder_id, held.stretch)) fails _
+  expect herder.send(
+    Server.claims.release(fence_id, held.herder_id, held.stretch, held.promised)
+  ) fails _
   expect herder.send(Server.patrols.remove(herder.send(Server.patrols.list())[0].id)) fails _
   expect herder.send(Server.breaks.correct(open.id, Edit.of(open.damage, open.damage))) fails _
   expect mark_repaired(herder, mended, on: 0) fails _
@@ -151,5 +153,5 @@ fn fill_log(herder: TestClient, fence_id: Str) {
 fn claim_and_release(herder: TestClient, fence_id: Str) {
   claim_stretch(herder, fence_id, 5, 10)
   held = copy herder.send(Server.status.one(fence_id)).claims[0]
-  herder.send(Server.claims.release(fence_id, held.herder_id, held.stretch))
+  herder.send(Server.claims.release(fence_id, held.herder_id, held.stretch, held.promised))
 }

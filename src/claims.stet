@@ -70,30 +70,40 @@ export mutation add(edit db: State, edit tx: Tx, fence_id: Text, from: Mark, to:
   db.put_claims(fence_id, book)
 }
 
-// The claim has to be just as the person saw it, so nobody releases more than they meant to.
+// The claim has to be just as the person saw it, so nobody releases more than they meant to,
+// such as a new claim that has taken a notice's place.
 export mutation release(
   edit db: State,
   edit tx: Tx,
   fence_id: Text,
   herder_id: Text,
   stretch: Stretch,
+  promised: Date,
 ) {
   claim succeeds
     == (access.is_author_or_leader(old tx, herder_id)
       and (old db).claims.row(fence_id) is some(was)
-      and any held in was.open { held.herder_id == herder_id and held.stretch == stretch })
+      and any held in was.open {
+        held.herder_id == herder_id and held.stretch == stretch and held.promised == promised
+      })
+
   claim if succeeds {
     every id: Text {
       every held: Claim {
         is_saved(db.claims, id, held)
           == (is_saved((old db).claims, id, held)
-            and not (id == fence_id and held.herder_id == herder_id and held.stretch == stretch))
+            and not (id == fence_id
+              and held.herder_id == herder_id
+              and held.stretch == stretch
+              and held.promised == promised))
       }
     }
   }
 
   book = access.claims_to_release(db, Caller.behind(tx), fence_id, herder_id)
-  rest = book.without(held => held.herder_id == herder_id and held.stretch == stretch)
+  rest = book.without(
+    held => held.herder_id == herder_id and held.stretch == stretch and held.promised == promised
+  )
   if rest == book {
     fail calls.invalid("That claim has since been changed, finished or released.")
   }

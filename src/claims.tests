@@ -90,7 +90,7 @@ test "only its herder or a leader releases a claim, and only as they saw it" {
     north = add_fence(leader)
     claim_stretch(ann, north, 0, 10)
     claim_stretch(ann, north, 15, 20)
-    releasing = Server.claims.release(north, ann_id, Stretch { start: 0, end: 10 })
+    releasing = Server.claims.release(north, ann_id, Stretch { start: 0, end: 10 }, day(3))
     expect bo.send(releasing) fails e and e.kind is :forbidden
     each(ann, leader).send(releasing)
     expect claimed(bo, north) == ["ann km 15–20"]

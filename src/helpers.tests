@@ -61,6 +61,13 @@ pub fn promises(herder: TestClient, fence_id: Str) -> List<Text> {
   })
 }
 
+// Gives each notice as "HERDER PLACE PROMISED".
+pub fn ran_out(herder: TestClient, fence_id: Str) -> List<Text> {
+  herder.send(Server.status.one(fence_id)).ran_out.map(it => {
+    "{it.herder} {it.stretch.label()} {offset(it.promised)}"
+  })
+}
+
 pub fn left_to_claim(herder: TestClient, fence_id: Str) -> List<Text> {
   herder.send(Server.status.one(fence_id)).to_claim.map(piece => piece.stretch.label())
 }

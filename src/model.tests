@@ -177,7 +177,7 @@ fn Group.answer(self, step: Step) -> Text {
       Server.claims.add(@fence_id, span.stretch().end, span.stretch().start, day(3))
     )
     :release(whose, span) =>
-      client.post_call(Server.claims.release(@fence_id, @ids[Int(whose)], span.stretch()))
+      client.post_call(Server.claims.release(@fence_id, @ids[Int(whose)], span.stretch(), day(3)))
     :patrol(span, trip) => {
       Stretch { start: from, end: to } = span.stretch()
       client.post_call(Server.patrols.log(@fence_id, PatrolReport {

@@ -3,7 +3,7 @@
 // other-ann), a patrol by the first of those, and an invitation that Leader sent to Nils.
 import server/scenarios { start, wait }
 import ./account { signed_in }
-import ./helpers { left_to_claim, promises }
+import ./helpers { left_to_claim, promises, ran_out }
 import ./invitations { gets_in, invite }
 import ./main { play_on }
 import ./names { everyone, rename }
@@ -86,6 +86,7 @@ test "an old claim is promised for 14 days after it was claimed" {
     ann = signed_in("ann")
     north = copy ann.send(Server.status.all())[0].id
     expect promises(ann, north) == ["ann km 0–5 -14..0"]
+    expect ran_out(ann, north) == ["bo km 5–10 -1"]
     expect left_to_claim(ann, north) == ["km 5–20"]
   })
 }

@@ -2,11 +2,15 @@
 import calls { Edit, Seen }
 import test_tabs { css }
 import server/scenarios { TestClient, checkpoint, kill, move_clock, start, wait }
-import ../share/stretch { Mark }
+import ../share/stretch { Mark, Stretch }
 import ./account { joined, signed_in }
+import ./claims
 import ./fences { FenceDetails }
-import ./helpers { add_fence, claim_stretch, day, left_to_claim, promises, skip_days }
+import ./helpers {
+  add_fence, claim_stretch, day, left_to_claim, patrol, promises, ran_out, skip_days,
+}
 import ./main { play }
+import ./people { invited }
 import ./status
 
 with scenarios, test_tabs
@@ -34,8 +38,20 @@ test "a claim holds through its promised day, and runs out while the server is o
     expect tab.texts(css(".to-claim strong")) == ["North, km 0–20"]
     expect tab.texts(css(".stats dd")) == ["0 km", "0 km", "20 km", "0"]
     expect tab.count(css(".bracket")) == 0 and tab.is_visible("Nobody has an open claim.")
+    expect tab.texts(css(".ran-out li")) == ["North, km 5–10 bo promised it by Mar 4"]
     claim_stretch(ann, north, 8, 12, until: 7)
-    expect promises(ann, north) == ["ann km 8–12 4..7"]
+    expect promises(ann, north) == ["ann km 8–12 4..7"] and ran_out(ann, north) == ["bo km 5–8 3"]
+
+    tab.visit("/fences/{north}")
+    tab.click("Release North, km 8–12")
+    tab.click("Release")
+    expect promises(ann, north).is_empty()
+    expect tab.texts(css(".ran-out strong")) == ["North, km 5–8"]
+    tab.close()
+    skip_days(6)
+    expect ran_out(ann, north) == ["bo km 5–8 3"]
+    skip_days(1)
+    expect not ann.open_tab("/").is_visible("Ran out")
   })
 }
 
@@ -67,17 +83,96 @@ test "only a claim that still holds stops a fence from being shortened or remove
 
     skip_days(1)
     set_last_mark(leader, north, 12)
-    expect left_to_claim(bo, north) == ["km 5–12"]
+    expect left_to_claim(bo, north) == ["km 5–12"] and ran_out(bo, north).is_empty()
+    set_last_mark(leader, north, 20)
+    expect ran_out(bo, north).is_empty()
     fence = leader.send(Server.status.one(north))
     expect fence.has_records
     expect leader.send(Server.fences.remove(north, Seen.of(fence.details))) fails e
       and e.message.contains("has to stay")
 
-    skip_days(each(1, 9))
+    skip_days(1)
+    set_last_mark(leader, north, 5)
+    expect ran_out(bo, north) == ["bo km 0–5 1"]
+    skip_days(each(0, 9))
     tab = leader.open_tab("/fences/{north}")
     tab.click("Edit fence")
     tab.click("Remove this fence")
     tab.click("Remove")
     expect leader.send(Server.status.all()).is_empty()
+  })
+}
+
+test "a trip that's entered late settles its notice, and leaves the next herder's claim" {
+  play(() => {
+    (north, ann, bo) = (add_fence(signed_in("admin")), joined("ann"), joined("bo"))
+    claim_stretch(bo, north, 5, 10, until: 3)
+    skip_days(4)
+    claim_stretch(ann, north, 8, 12, until: 7)
+    skip_days(1)
+    tab = bo.open_tab("/")
+    tab.click("Log North, km 5–8")
+    tab.type("To km", "12")
+    tab.type("Day of the patrol", "{day(3)}")
+    tab.click("Save patrol")
+    expect tab.is_visible("Patrol logged.") and not tab.is_visible("Ran out")
+    expect promises(bo, north) == ["ann km 8–12 4..7"]
+    expect tab.texts(css(".claims small"))
+      == ["ann claimed it yesterday · Last seen before it was claimed, on Mar 4"]
+  })
+}
+
+test "a notice outlasts someone else's patrol or an older trip, but not its herder's account" {
+  play(() => {
+    (leader, ann, (bo, bo_id)) = (signed_in("admin"), joined("ann"), invited("bo"))
+    north = add_fence(leader)
+    claim_stretch(bo, north, 5, 10, until: 0)
+    skip_days(1)
+    patrol(ann, north, 0, 20, on: 1)
+    patrol(bo, north, 0, 20, on: -1)
+    patrol(bo, north, 0, 6, on: 1)
+    expect ran_out(ann, north) == ["bo km 6–10 0"]
+    for is_disabled in [true, false] {
+      _ = leader.send(Server.people.set_disabled(bo_id, is_disabled))
+      expect ran_out(ann, north).is_empty()
+    }
+  })
+}
+
+test "releasing a notice never ends the claim that has taken its place" {
+  play(() => {
+    (leader, ann, (bo, bo_id)) = (signed_in("admin"), joined("ann"), invited("bo"))
+    north = add_fence(leader)
+    claim_stretch(bo, north, 5, 10, until: 0)
+    skip_days(1)
+    releasing = Server.claims.release(north, bo_id, Stretch { start: 5, end: 10 }, day(0))
+    expect ann.send(releasing) fails e and e.kind is :forbidden
+    claim_stretch(bo, north, 5, 10, until: 3)
+    expect leader.send(releasing) fails e and e.message.contains("since been changed")
+    expect promises(bo, north) == ["bo km 5–10 1..3"] and ran_out(bo, north).is_empty()
+  })
+}
+
+test "one's own notices come first and then the oldest, and a fence's screen has just its own" {
+  play(() => {
+    (leader, ann, bo) = (signed_in("admin"), joined("ann"), joined("bo"))
+    (north, south) = (add_fence(leader), add_fence(leader, "South"))
+    claim_stretch(bo, north, 0, 1, until: 2)
+    claim_stretch(ann, north, 1, 2, until: 3)
+    claim_stretch(bo, south, 2, 3, until: 0)
+    claim_stretch(ann, south, 3, 4, until: 1)
+    skip_days(4)
+    tab = ann.open_tab("/")
+    expect tab.texts(css(".ran-out strong"))
+      == ["South, km 3–4", "North, km 1–2", "South, km 2–3", "North, km 0–1"]
+    expect tab.texts(css(".ran-out button")) == ["Release", "Log it", "Release", "Log it"]
+    tab.visit("/fences/{north}")
+    expect tab.texts(css(".ran-out small"))
+      == ["You promised it by Mar 4", "bo promised it by Mar 3"]
+
+    leaders = leader.open_tab("/")
+    leaders.click("Release North, km 0–1")
+    leaders.click("Release")
+    expect ran_out(bo, north) == ["ann km 1–2 3"]
   })
 }

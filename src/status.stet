@@ -10,6 +10,7 @@ import ./calendar
 import ./claim_book { Claim, ClaimBook }
 import ./coverage { Run, Trip }
 import ./fences { FenceDetails }
+import ./notices { Notice }
 import ./plan { Freshness, Plan }
 import ./state { Fence, Patrol, State }
 
@@ -44,6 +45,7 @@ pub data FenceStatus {
   ready: Km,
   to_claim: List<Piece>,
   claims: List<OpenClaim>,
+  ran_out: List<Notice>,
   open_breaks: List<ListedBreak>,
 }
 
@@ -78,6 +80,7 @@ fn status_of(db: State, caller: Caller, id: Str, fence: Fence, today: Date) -> F
   claim result.has_latest_patrols(db)
   claim result.lists_what_is_left(db)
   claim result.has_saved_claims(db)
+  claim result.has_notices(db)
   claim result.has_open_breaks(db)
   claim result.marks_seen_claims(db)
   claim result.spares_no_needed_trip(db)
@@ -115,6 +118,7 @@ fn status_of(db: State, caller: Caller, id: Str, fence: Fence, today: Date) -> F
     ready: pieces.filter(piece => piece.freshness is :ready).sum(piece => piece.stretch.length()),
     to_claim: pieces_of(db, caller, patrols, unclaimed, fence.plan, today),
     claims: open_claims,
+    ran_out: notices.on_fence(db, caller, id, today),
     open_breaks: breaks.open_on(db, caller, id),
     pieces,
   }

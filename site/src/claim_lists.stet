@@ -1,7 +1,6 @@
 // The stretches that still need someone, and those that have someone.
-import widgets/dialog
-import ../../src/claims
 import ../../src/status { FenceStatus, OpenClaim, Piece }
+import ./claim_buttons { LogButton, ReleaseButton }
 import ./errands
 import ./priorities { longest_unseen_first }
 import ./wording
@@ -76,14 +75,6 @@ pub view Claims(fences: List<FenceStatus>) {
 view ClaimRow(fence: FenceStatus, held: OpenClaim) {
   live place = "{fence.name}, {held.stretch.label()}"
 
-  fn release() {
-    (fence_id, herder_id, stretch) = (copy fence.id, copy held.herder_id, held.stretch)
-    detail = "Anyone can then claim it."
-    if await dialog.confirm("Release {@place}?", detail, accept: "Release", decline: "Keep it") {
-      await Server.claims.release(fence_id, herder_id, stretch)
-    }
-  }
-
   <li>
     <div>
       <strong>{@place}</strong>
@@ -101,17 +92,8 @@ view ClaimRow(fence: FenceStatus, held: OpenClaim) {
       </small>
     </div>
     if held.may_release {
-      <button class="ghost" aria-label="Release {@place}" on.click={await release()}>
-        "Release"
-      </button>
+      <ReleaseButton fence_id={fence.id} stretch={held.stretch} herder_id={held.herder_id} promised={held.promised} place={@place}/>
     }
-    if held.is_mine {
-      <button
-        aria-label="Log {@place}"
-        on.click={errands.start(:log_patrol(fence.id, held.stretch))}
-      >
-        "Log it"
-      </button>
-    }
+    if held.is_mine { <LogButton fence_id={fence.id} stretch={held.stretch} place={@place}/> }
   </li>
 }
