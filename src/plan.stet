@@ -51,6 +51,29 @@ pub fn Plan.days_for_stretch(self, today: Date) -> AllowedDays {
   promise.for_stretch(today, @herd_day, @counts_from(today))
 }
 
+// A promise stays as it is when the plan changes, so it may no longer suit the herd.
+pub type Timing = in_time | too_late | too_early
+
+pub spec fn Plan.is_right_timing(self, timing: Timing, promised: Date, today: Date) -> Bool {
+  is_late = @herd_day is some(herd_day) and today < herd_day <= promised
+  match timing {
+    :in_time => not is_late and @counts(promised, today)
+    :too_late => is_late
+    :too_early => not @counts(promised, today)
+  }
+}
+
+fn Plan.is_too_late(self, promised: Date, today: Date) -> Bool {
+  @herd_day is some(herd_day) and herd_day > today and promised >= herd_day
+}
+
+pub fn Plan.timing_of_patrol(self, promised: Date, today: Date) -> Timing {
+  claim @is_right_timing(result, promised, today)
+
+  if @is_too_late(promised, today) { return :too_late }
+  if promised < @counts_from(today) { :too_early } else { :in_time }
+}
+
 // `too_early` is recent enough today, but won't be by the time that the herd comes.
 pub type Freshness = ready | too_early | old | very_old | unseen
 

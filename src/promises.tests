@@ -2,8 +2,11 @@
 import test_tabs { BrowserTab, css }
 import server/scenarios { wait }
 import ./account { joined, signed_in }
-import ./helpers { add_fence, claim_stretch, day, expect_herd, patrol, promises, skip_days }
+import ./helpers {
+  add_fence, claim_stretch, day, expect_herd, left_to_claim, patrol, promises, skip_days,
+}
 import ./main { play }
+import ./plan { MaxAge }
 
 with scenarios, test_tabs
 
@@ -69,5 +72,32 @@ test "a claim inside one's own is a new one, and what's left of a claim keeps bo
     expect promises(bo, north) == ["bo km 0–4 0..7", "bo km 4–6 2..4", "bo km 6–9 0..7"]
     claim_stretch(bo, north, 0, 4, until: 2)
     expect promises(bo, north) == ["bo km 0–4 2..2", "bo km 4–6 2..4", "bo km 6–9 0..7"]
+  })
+}
+
+test "a new herd date or limit moves no promise, and the claims that no longer suit it warn" {
+  play(() => {
+    (leader, ann, bo) = (signed_in("admin"), joined("ann"), joined("bo"))
+    north = add_fence(leader)
+    expect_herd(leader, north, on: 19)
+    claim_stretch(ann, north, 0, 5, until: 6)
+    claim_stretch(bo, north, 5, 10, until: 14)
+    tab = leader.open_tab("/")
+    (anns, bos) = ("Promised by Mar 7", "Promised by Mar 15")
+    (late, early) = ("Too late for the herd", "Too early for the herd")
+    plans: List<(Int, MaxAge, List<Text>)> = [
+      (19, 14, [anns, bos]),
+      (14, 14, [anns, bos, late]),
+      (24, 14, [anns, early, bos]),
+      (15, 9, [anns, bos]),
+      (15, 8, [anns, early, bos]),
+      (0, 14, [anns, bos]),
+    ]
+    for (on, max_age, badges) in plans {
+      expect_herd(leader, north, on, max_age)
+      wait(3s)
+      expect tab.texts(css(".claims .badge")) == badges
+      expect left_to_claim(ann, north) == ["km 10–20"]
+    }
   })
 }

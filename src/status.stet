@@ -11,7 +11,7 @@ import ./claim_book { Claim, ClaimBook }
 import ./coverage { Run, Trip }
 import ./fences { FenceDetails }
 import ./notices { Notice }
-import ./plan { Freshness, Plan }
+import ./plan { Freshness, Plan, Timing }
 import ./state { Fence, Patrol, State }
 
 // A part of a fence that was all last seen on one day.
@@ -30,6 +30,7 @@ pub data OpenClaim {
   is_mine: Bool,
   may_release: Bool,
   sighting: Sighting,
+  timing: Timing,
 }
 
 pub data FenceStatus {
@@ -80,6 +81,7 @@ fn status_of(db: State, caller: Caller, id: Str, fence: Fence, today: Date) -> F
   claim result.has_latest_patrols(db)
   claim result.lists_what_is_left(db)
   claim result.has_saved_claims(db)
+  claim result.warns_rightly()
   claim result.has_notices(db)
   claim result.has_open_breaks(db)
   claim result.marks_seen_claims(db)
@@ -103,7 +105,7 @@ fn status_of(db: State, caller: Caller, id: Str, fence: Fence, today: Date) -> F
   unclaimed = coverage.to_claim(fence.extent, trips, claimed, counts_from)
   pieces = pieces_of(db, caller, patrols, seen, fence.plan, today)
 
-  open_claims = claims.map(held => open_claim(db, caller, held, pieces))
+  open_claims = claims.map(held => open_claim(db, caller, held, pieces, fence.plan, today))
   prove identical(open_claims.map(it => it.saved()), claims)
 
   status = FenceStatus {
@@ -153,8 +155,9 @@ fn pieces_of(
   })
 }
 
-fn open_claim(db: State, caller: Caller, held: Claim, pieces: [Piece]) -> OpenClaim {
+fn open_claim(db: State, caller: Caller, held: Claim, pieces: [Piece], plan: Plan, today: Date) -> OpenClaim {
   claim result.saved() == held
+  claim plan.is_right_timing(result.timing, held.promised, today)
   claim result.sighting.fits(pieces, held.stretch, held.since)
 
   OpenClaim {
@@ -166,6 +169,7 @@ fn open_claim(db: State, caller: Caller, held: Claim, pieces: [Piece]) -> OpenCl
     is_mine: held.herder_id == caller.id,
     may_release: caller.may_change(held.herder_id),
     sighting: sighting_of(held, pieces),
+    timing: plan.timing_of_patrol(held.promised, today),
   }
 }
 

@@ -7,6 +7,7 @@ spec fn FenceStatus.is_right(self, db: State, today: Date) -> Bool {
     and @has_latest_patrols(db)
     and @lists_what_is_left(db)
     and @has_saved_claims(db)
+    and @warns_rightly()
     and @has_notices(db)
     and @has_open_breaks(db)
     and @marks_seen_claims(db)
@@ -45,6 +46,10 @@ spec fn FenceStatus.has_saved_claims(self, db: State) -> Bool {
 
 spec fn OpenClaim.saved(self) -> Claim {
   Claim { herder_id: @herder_id, stretch: @stretch, since: @since, promised: @promised }
+}
+
+spec fn FenceStatus.warns_rightly(self) -> Bool {
+  every held in @claims { @plan.is_right_timing(held.timing, held.promised, @today) }
 }
 
 spec fn FenceStatus.has_notices(self, db: State) -> Bool {

@@ -1,6 +1,6 @@
 // The stretches that still need someone, and those that have someone.
 import ../../src/status { FenceStatus, OpenClaim, Piece }
-import ./claim_buttons { LogButton, ReleaseButton }
+import ./claim_parts { LogButton, ReleaseButton, Warning }
 import ./errands
 import ./priorities { longest_unseen_first }
 import ./wording
@@ -79,6 +79,7 @@ view ClaimRow(fence: FenceStatus, held: OpenClaim) {
     <div>
       <strong>{@place}</strong>
       <span class="badge">{wording.promise(held.promised, fence.today)}</span>
+      <Warning timing={held.timing}/>
       <small>
         if held.is_mine { "You" } else { "{held.herder}" }
         " claimed it {wording.relative_day(held.since, fence.today)}"

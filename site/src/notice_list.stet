@@ -1,7 +1,7 @@
 // The claims that ran out in the last week. It takes no room while there are none.
 import ../../src/notices { Notice }
 import ../../src/status { FenceStatus }
-import ./claim_buttons { LogButton, ReleaseButton }
+import ./claim_parts { LogButton, ReleaseButton }
 import ./priorities { own_then_oldest }
 import ./wording
 

@@ -1,9 +1,18 @@
-// The buttons that a claim and a notice share. `place` names its fence and its marks.
+// The parts of a claim's row or a notice's. `place` names its fence and its marks.
 import time { Date }
 import widgets/dialog
 import ../../share/stretch { Stretch }
 import ../../src/claims
+import ../../src/plan { Timing }
 import ./errands
+
+pub view Warning(timing: Timing) {
+  match timing {
+    :in_time => {}
+    :too_late => <span class="badge warning">"Too late for the herd"</span>
+    :too_early => <span class="badge warning">"Too early for the herd"</span>
+  }
+}
 
 pub view ReleaseButton(
   fence_id: Text,
