@@ -2,6 +2,9 @@
 // suggests one.
 import time { Date }
 
+// What the form that moves a promise edits. A blank day is sent, to be refused with the range.
+pub data Promise { day: Date? }
+
 pub data AllowedDays { earliest: Date, latest: Date }
 
 // `counts_from` is the first day on which a patrol counts.

@@ -81,6 +81,14 @@ pub fn claims_to_release(db: State, caller: Caller, fence_id: Str, herder_id: St
   claims_on(db, caller, fence_id)
 }
 
+pub fn claims_to_move(db: State, caller: Caller, fence_id: Str, herder_id: Str) -> ClaimBook {
+  if caller.id != herder_id {
+    fail calls.forbidden("Only the herder who made a claim can move its day.")
+  }
+
+  claims_on(db, caller, fence_id)
+}
+
 // ## Breaks
 
 pub fn breaks(db: State, _caller: Caller) -> List<(Text, Break)> { db.breaks.all().to_list() }

@@ -7,7 +7,9 @@ import ./account { joined, mailed_code, signed_in }
 import ./breaks
 import ./claims
 import ./fences { FenceDetails }
-import ./helpers { add_fence, claim_stretch, mark_repaired, patrol, report_break }
+import ./helpers {
+  add_fence, claim_stretch, day, mark_repaired, patrol, promise_moved, report_break,
+}
 import ./main { play }
 import ./people { invited }
 import ./state { Damage, Landmark }
@@ -91,6 +93,9 @@ fn run_into_others_work(herder: TestClient, fence_id: Str) {
   expect herder.send(
     Server.claims.release(fence_id, held.herder_id, held.stretch, held.promised)
   ) fails _
+  expect herder.send(
+    Server.claims.move(fence_id, held.herder_id, held.stretch, promise_moved(3, to: 4))
+  ) fails _
   expect herder.send(Server.patrols.remove(herder.send(Server.patrols.list())[0].id)) fails _
   expect herder.send(Server.breaks.correct(open.id, Edit.of(open.damage, open.damage))) fails _
   expect mark_repaired(herder, mended, on: 0) fails _
@@ -153,5 +158,8 @@ fn fill_log(herder: TestClient, fence_id: Str) {
 fn claim_and_release(herder: TestClient, fence_id: Str) {
   claim_stretch(herder, fence_id, 5, 10)
   held = copy herder.send(Server.status.one(fence_id)).claims[0]
-  herder.send(Server.claims.release(fence_id, held.herder_id, held.stretch, held.promised))
+  _ = herder.send(
+    Server.claims.move(fence_id, held.herder_id, held.stretch, promise_moved(3, to: 4))
+  )
+  herder.send(Server.claims.release(fence_id, held.herder_id, held.stretch, day(4)))
 }

@@ -129,6 +129,12 @@ pub fn ClaimBook.after_patrol(self, herder_id: Str, patrolled: Stretch, day: Dat
   }
 }
 
+pub fn ClaimBook.with_promise(self, moved: Claim, promised: Date) -> ClaimBook {
+  claim never panics
+
+  ClaimBook { open: @open.map(held => if held == moved { Claim { ..held, promised } } else { copy held }) }
+}
+
 pub fn ClaimBook.without(self, is_released: fn(Claim) -> Bool) -> ClaimBook {
   claim every held in result.open { @open.has(held) and not is_released(held) }
   claim every held in @open { is_released(held) or result.open.has(held) }

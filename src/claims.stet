@@ -1,13 +1,17 @@
-// Claiming a stretch, and giving it up.
-import calls
+// Claiming a stretch, moving its promised day, and giving it up.
+import calls { Edit }
 import time { Date }
 import server/backend { Tx }
 import server/store
+import ../share/promise { Promise }
 import ../share/stretch { is_between, Mark, Stretch }
 import ./access { Caller }
 import ./calendar
 import ./claim_book { Claim, ClaimBook }
 import ./state { State }
+
+pub const has_changed = "That claim has since been changed, finished or released."
+pub const has_run_out = "That claim has run out, so its day can't be moved. You can claim it again."
 
 // Any stretch may be claimed, even one that was seen lately, since a storm can call for a new look.
 // `day` is the promised one. It's optional so that a blank one is also told the allowed range.
@@ -70,6 +74,46 @@ export mutation add(edit db: State, edit tx: Tx, fence_id: Text, from: Mark, to:
   db.put_claims(fence_id, book)
 }
 
+export mutation move(
+  edit db: State,
+  edit tx: Tx,
+  fence_id: Text,
+  herder_id: Text,
+  stretch: Stretch,
+  change: Edit<Promise>,
+) -> Promise {
+  spec this_day = calendar.today(old tx.now)
+
+  // Its own herder moves one claim that still holds to a day that's allowed now, and that's all.
+  claim if succeeds {
+    herder_id == old tx.user_id
+      and result.day is some(promised)
+      and (old db).fences.row(fence_id) is some(fence)
+      and fence.plan.is_in_time(promised, this_day)
+      and fence.plan.counts(promised, this_day)
+      and any was in book_of(old db.claims, fence_id).open {
+        was.herder_id == herder_id
+          and was.stretch == stretch
+          and this_day <= was.promised
+          and result == change.over(Promise { day: was.promised })
+          and book_of(db.claims, fence_id).open == book_of(old db.claims, fence_id).open.map(held => if held == was { Claim { ..held, promised } } else { held })
+      }
+  }
+
+  claim if succeeds { db.claims.differs_only_at(old db.claims, fence_id) }
+
+  (caller, today) = (Caller.behind(tx), calendar.today(tx.now))
+  plan = access.fence(db, caller, fence_id).plan
+  book = access.claims_to_move(db, caller, fence_id, herder_id)
+  held = book.open.first_where(it => it.herder_id == herder_id and it.stretch == stretch) else fail calls.invalid(has_changed)
+  if not held.holds_on(today) { fail calls.invalid(has_run_out) }
+
+  wanted = change.over(Promise { day: held.promised })
+  promised = calendar.checked_promise(wanted.day, plan.days_for_stretch(today))
+  db.put_claims(fence_id, book.with_promise(held, promised))
+  wanted
+}
+
 // The claim has to be just as the person saw it, so nobody releases more than they meant to,
 // such as a new claim that has taken a notice's place.
 export mutation release(
@@ -104,9 +148,7 @@ export mutation release(
   rest = book.without(
     held => held.herder_id == herder_id and held.stretch == stretch and held.promised == promised
   )
-  if rest == book {
-    fail calls.invalid("That claim has since been changed, finished or released.")
-  }
+  if rest == book { fail calls.invalid(has_changed) }
 
   db.put_claims(fence_id, rest)
 }

@@ -12,15 +12,16 @@ with scenarios, test_tabs
 
 // `button` opens it from the screen that `open_fence` shows. `day_field` is blank if it has none
 // for the day on which something was seen or done.
-table Form     | button: Str            | day_field: Str {
-  new_patrol   | "Log a patrol"         | "Day of the patrol"
-  own_claim    | "Log North, km 0–5"    | "Day of the patrol"
-  new_break    | "Report a break"       | "Found on"
-  break_repair | "Repair North, km 3"   | "Repaired on"
-  correction   | "Correct North, km 3"  | ""
-  new_claim    | "Claim North, km 5–20" | ""
-  herd_date    | "Herd date"            | ""
-  fence_marks  | "Edit fence"           | ""
+table Form     | button: Str                      | day_field: Str {
+  new_patrol   | "Log a patrol"                   | "Day of the patrol"
+  own_claim    | "Log North, km 0–5"              | "Day of the patrol"
+  new_break    | "Report a break"                 | "Found on"
+  break_repair | "Repair North, km 3"             | "Repaired on"
+  correction   | "Correct North, km 3"            | ""
+  new_claim    | "Claim North, km 5–20"           | ""
+  promised_day | "Move the day for North, km 0–5" | ""
+  herd_date    | "Herd date"                      | ""
+  fence_marks  | "Edit fence"                     | ""
 }
 
 fn open_fence(leader: TestClient, fence_id: Str, break_note: Str = "") -> BrowserTab {

@@ -3,6 +3,7 @@ import calls { Edit, Seen }
 import test_tabs { BrowserTab, css }
 import time { Date }
 import server/scenarios { TestClient, kill, move_clock, start }
+import ../share/promise { Promise }
 import ../share/stretch { Mark }
 import ./breaks { BreakFacts }
 import ./claims
@@ -52,6 +53,10 @@ pub fn drawn(tab: BrowserTab, selector: Str) -> List<Text> {
 
 pub fn claim_stretch(herder: TestClient, fence_id: Str, from: Mark, to: Mark, until: Int = 3) {
   herder.send(Server.claims.add(fence_id, from, to, day(until)))
+}
+
+pub fn promise_moved(was: Int, to: Int) -> Edit<Promise> {
+  Edit.of(Promise { day: day(was) }, Promise { day: day(to) })
 }
 
 // Gives each claim that holds as "HERDER STRETCH CLAIMED..PROMISED", with the days as `day` counts.

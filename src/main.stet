@@ -25,6 +25,7 @@ claim never uses state.State.remove_patrol except [patrols.remove]
 
 claim never uses state.State.put_claims except [
   claims.add,
+  claims.move,
   claims.release,
   fences.remove,
   fences.update,

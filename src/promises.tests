@@ -1,11 +1,15 @@
 // A claim's promised day, through the page and the server together.
 import test_tabs { BrowserTab, css }
 import server/scenarios { wait }
+import ../share/stretch { Stretch }
 import ./account { joined, signed_in }
+import ./claims
 import ./helpers {
-  add_fence, claim_stretch, day, expect_herd, left_to_claim, patrol, promises, skip_days,
+  add_fence, claim_stretch, day, expect_herd, left_to_claim, patrol, promise_moved, promises,
+  ran_out, skip_days,
 }
 import ./main { play }
+import ./people { invited }
 import ./plan { MaxAge }
 
 with scenarios, test_tabs
@@ -99,5 +103,75 @@ test "a new herd date or limit moves no promise, and the claims that no longer s
       expect tab.texts(css(".claims .badge")) == badges
       expect left_to_claim(ann, north) == ["km 10–20"]
     }
+  })
+}
+
+// ## Moving the day
+
+test "a moved claim keeps the day it was claimed on, and a claim inside it starts afresh" {
+  play(() => {
+    (inga, ann, (bo, bo_id)) = (signed_in("admin"), joined("ann"), invited("bo"))
+    north = add_fence(inga)
+    claim_stretch(bo, north, 0, 10, until: 3)
+    skip_days(1)
+    patrol(ann, north, 0, 10, on: 1)
+    skip_days(1)
+    moving =
+      Server.claims.move(north, bo_id, Stretch { start: 0, end: 10 }, promise_moved(3, to: 7))
+    for other in [inga, copy ann] {
+      expect other.send(moving) fails e and e.kind is :forbidden
+      others = other.open_tab("/")
+      expect not others.is_visible("Move the day for North, km 0–10")
+      others.close()
+    }
+
+    tab = bo.open_tab("/")
+    tab.click("Move the day for North, km 0–10")
+    expect tab.value("Promised day") == "{day(3)}"
+    tab.type("Promised day", "{day(7)}")
+    tab.click("Save")
+    seen = "You claimed it 2 days ago · Already seen recently enough"
+    expect tab.texts(css(".claims small")) == [seen] and tab.count(css("dialog")) == 0
+
+    claim_stretch(bo, north, 4, 6, until: 4)
+    wait(3s)
+    expect tab.texts(css(".claims small"))
+      == [seen, "You claimed it today · Last seen before it was claimed, on Mar 2", seen]
+    expect promises(bo, north) == ["bo km 0–4 0..7", "bo km 4–6 2..4", "bo km 6–10 0..7"]
+    tab.close()
+    skip_days(3)
+    expect ran_out(ann, north) == ["bo km 4–6 4"] and left_to_claim(ann, north) == ["km 10–20"]
+  })
+}
+
+test "a day is moved within the limits as they then stand, up to its last day" {
+  play(() => {
+    (leader, ann) = (signed_in("admin"), joined("ann"))
+    north = add_fence(leader)
+    claim_stretch(ann, north, 0, 5, until: 2)
+    claim_stretch(ann, north, 5, 10, until: 2)
+    skip_days(2)
+    expect_herd(leader, north, on: 19)
+    tab = ann.open_tab("/")
+    tab.click("Move the day for North, km 5–10")
+    for typed in ["{day(2)}", "{day(4)}", "{day(19)}", ""] {
+      expect refusal(tab, typed, "Save") == ["Choose a day from 6 March 2027 to 19 March 2027."]
+    }
+
+    chosen = each(5, 18)
+    tab.type("Promised day", "{day(chosen)}")
+    tab.click("Save")
+    expect promises(ann, north) == ["ann km 0–5 0..2", "ann km 5–10 0..{chosen}"]
+  })
+}
+
+test "a move that arrives late doesn't undo a newer one" {
+  play(() => {
+    (north, (ann, ann_id)) = (add_fence(signed_in("admin")), invited("ann"))
+    claim_stretch(ann, north, 0, 5, until: 3)
+    stretch = Stretch { start: 0, end: 5 }
+    _ = ann.send(Server.claims.move(north, ann_id, stretch, promise_moved(3, to: 9)))
+    expect ann.send(Server.claims.move(north, ann_id, stretch, promise_moved(3, to: 5))) fails _
+    expect promises(ann, north) == ["ann km 0–5 0..9"]
   })
 }

@@ -7,7 +7,7 @@ import ./account { joined, signed_in }
 import ./claims
 import ./fences { FenceDetails }
 import ./helpers {
-  add_fence, claim_stretch, day, left_to_claim, patrol, promises, ran_out, skip_days,
+  add_fence, claim_stretch, day, left_to_claim, patrol, promise_moved, promises, ran_out, skip_days,
 }
 import ./main { play }
 import ./people { invited }
@@ -22,7 +22,7 @@ fn go_to_last_minute(of: Int) {
 
 test "a claim holds through its promised day, and runs out while the server is off" {
   play(() => {
-    (north, ann, bo) = (add_fence(signed_in("admin")), joined("ann"), joined("bo"))
+    (north, ann, (bo, bo_id)) = (add_fence(signed_in("admin")), joined("ann"), invited("bo"))
     claim_stretch(bo, north, 5, 10, until: 3)
     go_to_last_minute(of: 3)
     before = ann.open_tab("/")
@@ -39,6 +39,9 @@ test "a claim holds through its promised day, and runs out while the server is o
     expect tab.texts(css(".stats dd")) == ["0 km", "0 km", "20 km", "0"]
     expect tab.count(css(".bracket")) == 0 and tab.is_visible("Nobody has an open claim.")
     expect tab.texts(css(".ran-out li")) == ["North, km 5–10 bo promised it by Mar 4"]
+    moving =
+      Server.claims.move(north, bo_id, Stretch { start: 5, end: 10 }, promise_moved(3, to: 7))
+    expect bo.send(moving) fails e and e.message.contains("has run out")
     claim_stretch(ann, north, 8, 12, until: 7)
     expect promises(ann, north) == ["ann km 8–12 4..7"] and ran_out(ann, north) == ["bo km 5–8 3"]
 
@@ -62,7 +65,10 @@ test "a page that's left open sees a claim run out at midnight" {
     go_to_last_minute(of: 0)
     tab = ann.open_tab("/")
     expect tab.count(css(".bracket")) == 1
+    tab.click("Move the day for North, km 5–10")
     wait(70s)
+    expect tab.is_visible("That claim has since run out, or been changed, finished or released.")
+    tab.click("Close")
     expect tab.texts(css(".to-claim strong")) == ["North, km 0–20"]
   })
 }

@@ -95,6 +95,11 @@ view ClaimRow(fence: FenceStatus, held: OpenClaim) {
     if held.may_release {
       <ReleaseButton fence_id={fence.id} stretch={held.stretch} herder_id={held.herder_id} promised={held.promised} place={@place}/>
     }
-    if held.is_mine { <LogButton fence_id={fence.id} stretch={held.stretch} place={@place}/> }
+    if held.is_mine {
+      <button class="ghost" aria-label="Move the day for {@place}" on.click={errands.start(:move(fence.id, held.stretch))}>
+        "Move day"
+      </button>
+      <LogButton fence_id={fence.id} stretch={held.stretch} place={@place}/>
+    }
   </li>
 }

@@ -7,7 +7,7 @@ import ../../share/stretch { Stretch }
 import ../../src/breaks { BreakFacts }
 import ../../src/status { FenceStatus }
 import ./break_dialogs { CorrectionDialog, RepairDialog, ReportDialog }
-import ./claim_dialog { ClaimDialog }
+import ./claim_dialog { ClaimDialog, MoveDialog }
 import ./patrol_dialog { PatrolDialog }
 import ./place_fields
 
@@ -15,6 +15,7 @@ import ./place_fields
 pub type Errand =
   | log_patrol(fence_id: Text?, stretch: Stretch?)
   | claim(fence_id: Text, stretch: Stretch?)
+  | move(fence_id: Text, stretch: Stretch)
   | report(fence_id: Text?)
   | correct(fence_id: Text, break_id: Text)
   | repair(fence_id: Text, break_id: Text)
@@ -57,6 +58,12 @@ pub view ErrandDialog(fences: List<FenceStatus>) {
     :claim(fence_id, stretch) => if place_fields.find(fences, fence_id) is some(fence) {
       <ClaimDialog key={fence.id} fence={fence} stretch={stretch} on.close={close()}/>
     }
+    :move(fence_id, stretch) => if place_fields.find(fences, fence_id) is some(fence)
+        and fence.claims.first_where(it => it.is_mine and it.stretch == stretch) is some(held) {
+      <MoveDialog key={(fence.id, stretch.label())} fence={fence} held={held} on.close={close()}/>
+    } else {
+      <Overtaken label="Claim ended" reason="That claim has since run out, or been changed, finished or released."/>
+    }
     :log_patrol(fence_id, stretch) => <PatrolDialog
       fences={fences}
       fence_id={fence_id}
@@ -78,13 +85,18 @@ view OpenBreak(
   if fence.open_breaks.first_where(it => it.facts.id == break_id) is some(listed) {
     form(fence, listed.facts)
   } else {
-    <Dialog aria-label="Already repaired" on.close={close()}>
-      <form on.submit={close()}>
-        <p>"That break has already been marked repaired."</p>
-        <footer><button class="primary">"Close"</button></footer>
-      </form>
-    </Dialog>
+    <Overtaken label="Already repaired" reason="That break has already been marked repaired."/>
   }
+}
+
+// Takes the place of a form whose subject has gone.
+view Overtaken(label: Str, reason: Str) {
+  <Dialog aria-label={label} on.close={close()}>
+    <form on.submit={close()}>
+      <p>{reason}</p>
+      <footer><button class="primary">"Close"</button></footer>
+    </form>
+  </Dialog>
 }
 
 pub view ReportBreakButton(fence_id: Text? = none, ...button) {
