@@ -12,6 +12,11 @@ pub fn for_stretch(today: Date, herd_day: Date?, counts_from: Date) -> AllowedDa
   AllowedDays { earliest: max(today, counts_from), latest: latest_day(today, herd_day) }
 }
 
+// A repair is never too early.
+pub fn for_break(today: Date, herd_day: Date?) -> AllowedDays {
+  AllowedDays { earliest: today, latest: latest_day(today, herd_day) }
+}
+
 fn latest_day(today: Date, herd_day: Date?) -> Date {
   if herd_day is some(day) and day > today { shifted(day, -1) } else { shifted(today, 30) }
 }

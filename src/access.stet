@@ -6,7 +6,7 @@ import calls
 import server/backend { Tx, User }
 import ./claim_book { ClaimBook }
 import ./roles
-import ./state { Break, Fence, Patrol, Profile, State }
+import ./state { Break, BreakClaim, Fence, Patrol, Profile, State }
 
 // Someone who is signed in.
 pub type Caller { pub readonly id: Text, pub readonly is_leader: Bool }
@@ -74,19 +74,29 @@ pub fn claims_on(db: State, _caller: Caller, fence_id: Str) -> ClaimBook {
 }
 
 pub fn claims_to_release(db: State, caller: Caller, fence_id: Str, herder_id: Str) -> ClaimBook {
-  if not caller.may_change(herder_id) {
-    fail calls.forbidden("Only the herder who made a claim, or a leader, can release it.")
-  }
-
+  check_may_release(caller, herder_id)
   claims_on(db, caller, fence_id)
 }
 
 pub fn claims_to_move(db: State, caller: Caller, fence_id: Str, herder_id: Str) -> ClaimBook {
+  check_may_move(caller, herder_id)
+  claims_on(db, caller, fence_id)
+}
+
+pub fn claim_on_break(db: State, _caller: Caller, id: Str) -> BreakClaim? {
+  db.break_claims.get(id)
+}
+
+pub fn check_may_release(caller: Caller, herder_id: Str) {
+  if not caller.may_change(herder_id) {
+    fail calls.forbidden("Only the herder who made a claim, or a leader, can release it.")
+  }
+}
+
+pub fn check_may_move(caller: Caller, herder_id: Str) {
   if caller.id != herder_id {
     fail calls.forbidden("Only the herder who made a claim can move its day.")
   }
-
-  claims_on(db, caller, fence_id)
 }
 
 // ## Breaks
@@ -106,7 +116,7 @@ pub fn breaks_on(db: State, _caller: Caller, fence_id: Str) -> List<(Text, Break
   db.breaks.all_with_key(it => it.fence, fence_id).to_list()
 }
 
-pub type BreakAction = correct | repair | reopen
+pub type BreakAction = claim | correct | repair | reopen
 
 // Returns why the caller may not do this, or none if they may. The lists ask this too, so the page
 // offers only what the server would allow.
@@ -121,11 +131,11 @@ pub fn break_refusal(caller: Caller, saved: Break, action: BreakAction) -> Str? 
 
 // The first row that matches wins.
 table break_rules(action: BreakAction, is_repaired: Bool, may_change: Bool) -> Str? {
-  :correct or :repair | true  | _     => "That break has already been marked repaired."
-  :reopen             | false | _     => "That break is already open."
-  :correct            | _     | false => "Only the herder who reported a break, or a leader, can correct it."
-  :reopen             | _     | false => "Only the herder who marked a repair, or a leader, can take it back."
-  _                   | _     | _     => none
+  :claim or :correct or :repair | true  | _     => "That break has already been marked repaired."
+  :reopen                       | false | _     => "That break is already open."
+  :correct                      | _     | false => "Only the herder who reported a break, or a leader, can correct it."
+  :reopen                       | _     | false => "Only the herder who marked a repair, or a leader, can take it back."
+  _                             | _     | _     => none
 }
 
 pub fn break_for(db: State, caller: Caller, id: Str, action: BreakAction) -> Break {

@@ -4,11 +4,12 @@ import server/scenarios { Reply, TestClient, anonymous, checkpoint }
 import server/two_worlds
 import ../share/stretch { Km }
 import ./account { joined, mailed_code, signed_in }
-import ./breaks
+import ./break_claims
+import ./breaks { BreakFacts }
 import ./claims
 import ./fences { FenceDetails }
 import ./helpers {
-  add_fence, claim_stretch, day, mark_repaired, patrol, promise_moved, report_break,
+  add_fence, claim_break, claim_stretch, day, mark_repaired, patrol, promise_moved, report_break,
 }
 import ./main { play }
 import ./people { invited }
@@ -27,6 +28,7 @@ test "each route keeps users apart" with scenarios {
     :shared("/_calls/patrols/latest_on"),
     :shared("/_calls/patrols/list"),
     :shared("/_calls/patrols/log"),
+    :shared("/_calls/break_claims/add"),
     :shared("/_calls/breaks/report"),
     :shared("/_calls/breaks/repair"),
     :shared("/_calls/breaks/repaired"),
@@ -98,6 +100,9 @@ fn run_into_others_work(herder: TestClient, fence_id: Str) {
   ) fails _
   expect herder.send(Server.patrols.remove(herder.send(Server.patrols.list())[0].id)) fails _
   expect herder.send(Server.breaks.correct(open.id, Edit.of(open.damage, open.damage))) fails _
+  expect claim_break(herder, open) fails _
+  expect herder.send(Server.break_claims.move(open.id, promise_moved(3, to: 4))) fails _
+  expect herder.send(Server.break_claims.release(open.id, held.herder_id, day(3))) fails _
   expect mark_repaired(herder, mended, on: 0) fails _
   expect herder.send(Server.breaks.reopen(Seen.of(mended))) fails _
 }
@@ -142,14 +147,18 @@ fn fill_log(herder: TestClient, fence_id: Str) {
   claim_and_release(herder, fence_id)
   claim_stretch(herder, fence_id, 5, 10)
 
-  found = report_break(herder, fence_id, 3, on: -1)
+  found = report_break(herder, fence_id, 3, on: -1, note: "Tree down")
   _ = herder.send(Server.breaks.correct(found.id, Edit.of(found.damage, Damage {
     ..found.damage,
     at: 2,
+    severity: :weak,
   })))
 
+  claim_and_release_break(herder, found)
+  claim_break(herder, found)
+
   for at in [Km.units(40), Km.units(50)] {
-    mark_repaired(herder, report_break(herder, fence_id, at, on: -1), on: 0)
+    mark_repaired(herder, report_break(herder, fence_id, at, on: -1, note: "Elk"), on: 0)
   }
 
   herder.send(Server.breaks.reopen(Seen.of(herder.send(Server.breaks.repaired())[0].facts)))
@@ -162,4 +171,12 @@ fn claim_and_release(herder: TestClient, fence_id: Str) {
     Server.claims.move(fence_id, held.herder_id, held.stretch, promise_moved(3, to: 4))
   )
   herder.send(Server.claims.release(fence_id, held.herder_id, held.stretch, day(4)))
+}
+
+fn claim_and_release_break(herder: TestClient, found: BreakFacts) {
+  claim_break(herder, found)
+  _ = herder.send(Server.break_claims.move(found.id, promise_moved(3, to: 4)))
+  listed = herder.send(Server.status.all()).flat_map(fence => copy fence.open_breaks)
+  holder = listed.first_where(it => it.facts.id == found.id)?.holder else panic("it's claimed")
+  herder.send(Server.break_claims.release(found.id, holder.herder_id, holder.promised))
 }

@@ -3,7 +3,9 @@ import calls { Edit, Seen }
 import time { Date }
 import server/backend { Tx, User }
 import ./access { Caller }
+import ./break_claims { BreakHolder }
 import ./calendar
+import ./plan { Plan }
 import ./state { Break, Damage, Note, Repair, State }
 
 pub data ShownRepair { day: Date, herder: Text, note: Text }
@@ -17,6 +19,7 @@ pub data ListedBreak {
   reporter: Text,
   may_correct: Bool,
   may_reopen: Bool,
+  holder: BreakHolder?,
 }
 
 fn facts_of(db: State, caller: Caller, id: Str, saved: Break) -> BreakFacts {
@@ -29,8 +32,14 @@ fn facts_of(db: State, caller: Caller, id: Str, saved: Break) -> BreakFacts {
   BreakFacts { id, damage: saved.damage, repair }
 }
 
-fn listed(db: State, caller: Caller, id: Str, saved: Break) -> ListedBreak {
-  claim result.facts.id == id and result.facts.damage == saved.damage
+fn listed(
+  db: State,
+  caller: Caller,
+  id: Str,
+  saved: Break,
+  take holder: BreakHolder?,
+) -> ListedBreak {
+  claim result.facts.id == id and result.facts.damage == saved.damage and result.holder == holder
 
   ListedBreak {
     facts: facts_of(db, caller, id, saved),
@@ -38,6 +47,7 @@ fn listed(db: State, caller: Caller, id: Str, saved: Break) -> ListedBreak {
     reporter: access.profile(db, caller, saved.reporter_id).name,
     may_correct: access.break_refusal(caller, saved, :correct) is none,
     may_reopen: access.break_refusal(caller, saved, :reopen) is none,
+    holder,
   }
 }
 
@@ -59,12 +69,23 @@ pub spec fn are_open_on(db: State, fence_id: Str, shown: [ListedBreak]) -> Bool 
     }
 }
 
-pub fn open_on(db: State, caller: Caller, fence_id: Str) -> List<ListedBreak> {
+pub fn open_on(
+  db: State,
+  caller: Caller,
+  fence_id: Str,
+  plan: Plan,
+  today: Date,
+) -> List<ListedBreak> {
   claim are_open_on(db, fence_id, result)
+  claim every it in result {
+    break_claims.is_right_holder(db, it.facts.id, plan, today, it.holder)
+  }
 
   access.breaks_on(db, caller, fence_id)
     .filter(((_, saved)) => saved.repair is none)
-    .map(((id, saved)) => listed(db, caller, id, saved))
+    .map(((id, saved)) => {
+      listed(db, caller, id, saved, break_claims.holder_of(db, caller, id, plan, today))
+    })
 }
 
 // Gives the latest repairs first.
@@ -72,7 +93,7 @@ export query repaired(user: User, db: State) -> List<ListedBreak> {
   caller = Caller.of(user)
   access.breaks(db, caller)
     .filter(((_, saved)) => saved.repair is not none)
-    .map(((id, saved)) => listed(db, caller, id, saved))
+    .map(((id, saved)) => listed(db, caller, id, saved, holder: none))
     .sorted_by(it => it.facts.repair?.day.day_number() else 0)
     .reversed()
 }
@@ -126,6 +147,11 @@ export mutation repair(
       and saved.repair == Repair { day, herder_id: old tx.user_id, note }
   }
 
+  claim if succeeds {
+    db.break_claims.row(seen.value.id) is none
+      and db.break_claims.differs_only_at(old db.break_claims, seen.value.id)
+  }
+
   (caller, id) = (Caller.behind(tx), copy seen.value.id)
   saved = access.break_for(db, caller, id, :repair)
   seen.check_unchanged(facts_of(db, caller, id, saved))
@@ -135,6 +161,7 @@ export mutation repair(
   }
 
   db.put_break(id, Break { ..saved, repair: Repair { day, herder_id: tx.user_id, note } })
+  db.end_break_claim(id)
 }
 
 // This is for a break that was marked by mistake. If a mended place breaks again, that's a new

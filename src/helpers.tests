@@ -5,6 +5,7 @@ import time { Date }
 import server/scenarios { TestClient, kill, move_clock, start }
 import ../share/promise { Promise }
 import ../share/stretch { Mark }
+import ./break_claims
 import ./breaks { BreakFacts }
 import ./claims
 import ./fences { FenceDetails }
@@ -97,6 +98,10 @@ pub fn report_break(
   herder.send(Server.breaks.report(fence_id, Damage { at, severity, day: day(on), note }))
   open = herder.send(Server.status.one(fence_id)).open_breaks
   copy (open.last() else panic("it has just been reported")).facts
+}
+
+pub fn claim_break(herder: TestClient, found: BreakFacts, until: Int = 3) {
+  herder.send(Server.break_claims.add(found.id, day(until)))
 }
 
 pub fn mark_repaired(herder: TestClient, found: BreakFacts, on: Int, note: Str = "") {

@@ -111,12 +111,13 @@ export mutation log(edit db: State, edit tx: Tx, fence_id: Text, report: PatrolR
   db.add_patrol(tx.new_id(), patrol)
 
   // After a patrol that doesn't count the stretch still needs one, so its claim stays open.
-  counts = fence.plan.freshness(report.day, calendar.today(tx.now)) is :ready
+  today = calendar.today(tx.now)
+  counts = fence.plan.freshness(report.day, today) is :ready
   if counts and db.claims.get(fence_id) is some(book) {
     db.put_claims(fence_id, book.after_patrol(tx.user_id, stretch, report.day))
   }
 
-  known = breaks.open_on(db, Caller.behind(tx), fence_id)
+  known = breaks.open_on(db, Caller.behind(tx), fence_id, fence.plan, today)
   Receipt { counts, open_breaks: known.count(it => stretch.has_mark(it.facts.damage.at)) }
 }
 

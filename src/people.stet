@@ -8,6 +8,7 @@ import server/members
 import server/password_reset
 import ./access { Caller }
 import ./account_mail
+import ./break_claims
 import ./claims
 import ./roles
 import ./roles { Role }
@@ -124,11 +125,13 @@ export mutation set_disabled(
   is_disabled: Bool,
 ) -> List<EndedInvitation> {
   claim if succeeds and is_disabled { claims.frees_just(id, (old db).claims, db.claims) }
-  claim if not is_disabled { identical(db.claims, (old db).claims) }
+  claim if succeeds and is_disabled { break_claims.frees_just(id, (old db).break_claims, db.break_claims) }
+  claim if not is_disabled { identical(db.claims, (old db).claims) and identical(db.break_claims, (old db).break_claims) }
 
   if is_disabled {
     members.disable(edit tx, id, members.as_staff(staff), database)
     claims.release_all(edit db, id)
+    break_claims.release_all(edit db, id)
     if has_leaders_role(tx, id) {
       return end_invitations(staff, edit db, edit tx, sender_id: id)
     }
@@ -153,6 +156,7 @@ fn end_invitations(
   // It only removes names and invitations.
   claim identical(db.fences, (old db).fences) and identical(db.patrols, (old db).patrols)
   claim identical(db.claims, (old db).claims) and identical(db.breaks, (old db).breaks)
+  claim identical(db.break_claims, (old db).break_claims)
   claim every id: Text {
     db.profiles.row(id) is none or db.profiles.row(id) == (old db).profiles.row(id)
   }

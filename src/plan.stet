@@ -51,11 +51,22 @@ pub fn Plan.days_for_stretch(self, today: Date) -> AllowedDays {
   promise.for_stretch(today, @herd_day, @counts_from(today))
 }
 
+pub fn Plan.days_for_break(self, today: Date) -> AllowedDays {
+  claim every day: Date { (result.earliest <= day <= result.latest) == @is_in_time(day, today) }
+  claim result.earliest <= result.latest
+
+  promise.for_break(today, @herd_day)
+}
+
 // A promise stays as it is when the plan changes, so it may no longer suit the herd.
 pub type Timing = in_time | too_late | too_early
 
+pub spec fn Plan.misses_the_herd(self, promised: Date, today: Date) -> Bool {
+  @herd_day is some(herd_day) and today < herd_day <= promised
+}
+
 pub spec fn Plan.is_right_timing(self, timing: Timing, promised: Date, today: Date) -> Bool {
-  is_late = @herd_day is some(herd_day) and today < herd_day <= promised
+  is_late = @misses_the_herd(promised, today)
   match timing {
     :in_time => not is_late and @counts(promised, today)
     :too_late => is_late
@@ -63,15 +74,14 @@ pub spec fn Plan.is_right_timing(self, timing: Timing, promised: Date, today: Da
   }
 }
 
-fn Plan.is_too_late(self, promised: Date, today: Date) -> Bool {
-  @herd_day is some(herd_day) and herd_day > today and promised >= herd_day
+pub fn Plan.timing_of_repair(self, promised: Date, today: Date) -> Timing {
+  if @herd_day is some(day) and day > today and promised >= day { :too_late } else { :in_time }
 }
 
 pub fn Plan.timing_of_patrol(self, promised: Date, today: Date) -> Timing {
   claim @is_right_timing(result, promised, today)
 
-  if @is_too_late(promised, today) { return :too_late }
-  if promised < @counts_from(today) { :too_early } else { :in_time }
+  if promised < @counts_from(today) { :too_early } else { @timing_of_repair(promised, today) }
 }
 
 // `too_early` is recent enough today, but won't be by the time that the herd comes.

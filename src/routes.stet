@@ -3,6 +3,7 @@ import server/backend
 import server/http
 import ./account
 import ./account_mail
+import ./break_claims
 import ./breaks
 import ./claims
 import ./families
@@ -23,6 +24,7 @@ pub fn config() -> http.Config {
 // A file's add_routes serves its queries and mutations.
 pub fn add(edit router: backend.Router) {
   account.add_routes(edit router)
+  break_claims.add_routes(edit router)
   breaks.add_routes(edit router)
   claims.add_routes(edit router)
   families.add_routes(edit router)

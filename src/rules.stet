@@ -132,7 +132,7 @@ pub fn claims_in_own_name(before: State, after: State, user_id: Str, today: Date
 }
 
 pub fn only_changes_own_claims(before: State, after: State, user_id: Str, today: Date) -> Bool {
-  all_released(before, after, user_id, today, (_, _) => false)
+  all_released(before, after, user_id, today, (_, _, _) => false)
 }
 
 // Setting up a fence, patrolling it or mending it never releases anyone else's claim.
@@ -144,8 +144,8 @@ pub fn releases_claims_alone(before: State, after: State, user_id: Str, today: D
 }
 
 pub fn releases_one_herder(before: State, after: State, user_id: Str, today: Date) -> Bool {
-  all_released(before, after, user_id, today, (_, one) => {
-    all_released(before, after, user_id, today, (_, other) => other.herder_id == one.herder_id)
+  all_released(before, after, user_id, today, (one, _, _) => {
+    all_released(before, after, user_id, today, (other, _, _) => other == one)
   })
 }
 
@@ -156,30 +156,44 @@ pub fn releases_one_claim(
   today: Date,
   is_disabled: fn(Str) -> Bool,
 ) -> Bool {
-  all_released(before, after, user_id, today, (fence_id, one) => {
-    is_disabled(one.herder_id)
+  all_released(before, after, user_id, today, (herder_id, id, stretch) => {
+    is_disabled(herder_id)
       or all_released(
         before,
         after,
         user_id,
         today,
-        (other_fence_id, other) => other_fence_id == fence_id and other.stretch == one.stretch,
+        (_, other_id, other_stretch) => other_id == id and other_stretch == stretch,
       )
   })
 }
 
-// Whether `rule` is true of each claim that has gone and wasn't the user's, given its fence's id.
-// One that had run out doesn't count if it gave way to the user's claim, or no longer fits.
-fn all_released(before: State, after: State, user_id: Str, today: Date, rule: fn(Str, Claim) -> Bool) -> Bool {
+// Whether `rule` is true of each claim that has gone and wasn't the user's. It's given the herder's
+// id, and then the fence's id and the stretch, or the break's id and none. A claim doesn't count if
+// its break is repaired, or if it had run out and has lost its place.
+fn all_released(
+  before: State,
+  after: State,
+  user_id: Str,
+  today: Date,
+  rule: fn(Str, Str, Stretch?) -> Bool,
+) -> Bool {
   after.claims.all_changes(before.claims, (fence_id, old_book, new_book) => {
     (later, extent) = (new_book else ClaimBook {}, after.fences.get(fence_id)?.extent)
     (old_book else ClaimBook {}).open.all(held => {
       held.herder_id == user_id
         or later.open.has(held)
         or (not held.holds_on(today) and has_lost_its_place(held, later, extent, user_id))
-        or rule(fence_id, held)
+        or rule(held.herder_id, fence_id, held.stretch)
     })
   })
+    and after.break_claims.all_changes(before.break_claims, (id, old_claim, new_claim) => {
+      held = old_claim else return true
+      held.herder_id == user_id
+        or is_repaired(after, id)
+        or (not held.holds_on(today) and new_claim?.herder_id == user_id)
+        or rule(held.herder_id, id, none)
+    })
 }
 
 fn has_lost_its_place(held: Claim, book: ClaimBook, extent: Stretch?, user_id: Str) -> Bool {
@@ -229,6 +243,34 @@ pub fn only_changes_own_breaks(before: State, after: State, user_id: Str) -> Boo
     (saved.damage == was.damage or was.reporter_id == user_id)
       and (saved.repair == was.repair or was.repair is none or was.repair?.herder_id == user_id)
   })
+}
+
+// ## Claims on breaks
+
+pub fn break_claims_in_own_name(before: State, after: State, user_id: Str) -> Bool {
+  after.break_claims.all_changes(before.break_claims, (_, _, held) => {
+    held is none or held?.herder_id == user_id
+  })
+}
+
+// So claiming a break never closes it, and no patrol, correction or new plan ends its claim.
+pub fn break_claims_change_alone(before: State, after: State) -> Bool {
+  after.break_claims.all_changes(before.break_claims, (id, _, held) => {
+    leaves_fences_alone(before, after)
+      and leaves_patrols_alone(before, after)
+      and (leaves_breaks_alone(before, after) or (held is none and is_repaired(after, id)))
+  })
+}
+
+pub fn claimed_breaks_are_open(before: State, after: State) -> Bool {
+  after.break_claims.all_changes(before.break_claims, (id, _, held) => held is none or is_open(after, id))
+    and after.breaks.all_changes(before.breaks, (id, _, _) => is_open(after, id) or not after.break_claims.has(id))
+}
+
+fn is_open(db: State, id: Str) -> Bool { db.breaks.get(id) is some(saved) and saved.repair is none }
+
+fn is_repaired(db: State, id: Str) -> Bool {
+  db.breaks.get(id) is some(saved) and saved.repair is not none
 }
 
 // ## Days

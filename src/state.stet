@@ -87,6 +87,12 @@ pub BreakIndexes is store.Indexes<Text, Break> {
   fn add_keys(edit self, _id: Text, saved: Break) { @fence.add(saved.fence_id) }
 }
 
+// A herder's word that they'll repair a break. It's kept apart from the break, which it never
+// changes, and stays after it has run out until something takes its place.
+pub data BreakClaim { herder_id: Text, since: Date, promised: Date }
+
+pub fn BreakClaim.holds_on(self, today: Date) -> Bool { today <= @promised }
+
 // Everyone in the group may see all of these rows.
 pub type State {
   // By user id. Show these to others, and not email addresses.
@@ -99,6 +105,8 @@ pub type State {
   pub readonly patrols: store.Table<Text, Patrol, store.InMemory, PatrolIndexes> = store.Table(),
   pub readonly claims: store.Table<Text, ClaimBook> = store.Table(),  // by fence id
   pub readonly breaks: store.Table<Text, Break, store.InMemory, BreakIndexes> = store.Table(),
+  // By break id, so two herders can't have one.
+  pub readonly break_claims: store.Table<Text, BreakClaim> = store.Table(),
 }
 
 pub State is store.Tables
@@ -129,6 +137,12 @@ pub fn State.put_claims(edit self, fence_id: Str, take book: ClaimBook) {
 
 pub fn State.add_break(edit self, id: Str, take found: Break) { @breaks.insert(id, found) }
 pub fn State.put_break(edit self, id: Str, take saved: Break) { @breaks.put(id, saved) }
+
+pub fn State.put_break_claim(edit self, id: Str, take held: BreakClaim) {
+  @break_claims.put(id, held)
+}
+
+pub fn State.end_break_claim(edit self, id: Str) { @break_claims.remove(id) }
 
 // Its book of claims goes with it, so that has to be empty.
 pub fn State.remove_fence(edit self, id: Str) {
@@ -202,7 +216,16 @@ pub State is saved_state.Stored {
   // saved. `proved require` also has the prover show that no mutation can break the rule above it.
   fn rules(before: State, after: State, edit tx: saved_state.Tx) {
     // A new table won't compile until it's listed here, so give it its rules then.
-    State { profiles: _, inviters: _, fences: _, patrols: _, claims: _, breaks: _ } = after
+    State {
+      profiles: _,
+      inviters: _,
+      fences: _,
+      patrols: _,
+      claims: _,
+      breaks: _,
+      break_claims: _,
+    } = after
+
     (user_id, is_leader) = (copy tx.user_id, roles.is_leader(tx.role))
     today = calendar.today(tx.now)
 
@@ -238,6 +261,7 @@ pub State is saved_state.Stored {
       "nobody acts in someone else's name",
       rules.patrols_in_own_name(before, after, user_id)
         and rules.claims_in_own_name(before, after, user_id, today)
+        and rules.break_claims_in_own_name(before, after, user_id)
         and rules.breaks_in_own_name(before, after, user_id),
     )
     proved require kept_names
@@ -280,6 +304,12 @@ pub State is saved_state.Stored {
     )
     proved require kept_breaks
 
+    kept_break_claims = tx.keeps_rule(
+      "a break's claim changes by itself, unless a repair ends it",
+      rules.break_claims_change_alone(before, after),
+    )
+    proved require kept_break_claims
+
     kept_repairs = tx.keeps_rule(
       "a repaired break can only be reopened",
       rules.repaired_breaks_only_reopen(before, after),
@@ -303,5 +333,11 @@ pub State is saved_state.Stored {
         and rules.fences_hold_their_records(before, after),
     )
     proved require kept_places
+
+    kept_open = checks.keeps_rule(
+      "only an open break has a claim",
+      rules.claimed_breaks_are_open(before, after),
+    )
+    proved require kept_open
   }
 }

@@ -360,3 +360,72 @@ test "a repaired break has to be reopened before anything else about it changes"
   changed = each(Break { ..repaired_by("bo"), damage: moved }, found_at(13), repaired_by("leader"))
   expect not is_allowed("leader", db => db.breaks.put("mended", changed))
 }
+
+// ## Claims on breaks
+
+fn promised_by(herder_id: Str, on: Int = 3) -> BreakClaim {
+  BreakClaim { herder_id, since: day(-2), promised: day(on) }
+}
+
+// Ann has the open break, as well as km 5–10.
+fn with_break_claim(until: Int = 0) -> State {
+  var db = sample_state()
+  db.break_claims.put("open", promised_by("ann", on: until))
+  db
+}
+
+test "a break is claimed in one's own name, and only while it's open" {
+  expect is_allowed("bo", db => db.break_claims.put("open", promised_by("bo")))
+  expect not is_allowed(each("ann", "leader"), db => db.break_claims.put("open", promised_by("bo")))
+  expect not is_allowed("bo", db => db.break_claims.put(each("mended", "x"), promised_by("bo")))
+  expect not is_allowed("bo", with_break_claim(), db => db.breaks.put("open", repaired_by("bo")))
+}
+
+test "only its herder moves a break's day, and only they or a leader release it" {
+  (before, user_id) = (with_break_claim(until: each(-1, 0)), each("ann", "bo", "leader"))
+  expect is_allowed(user_id, before, db => db.break_claims.put("open", promised_by("ann")))
+    == (user_id == "ann")
+  expect is_allowed(user_id, before, db => db.break_claims.remove("open")) == (user_id != "bo")
+}
+
+test "another herder takes a break only once its claim has run out" {
+  until = each(-1, 0)
+  expect is_allowed(
+    "bo",
+    with_break_claim(until),
+    db => db.break_claims.put("open", promised_by("bo")),
+  ) == (until < 0)
+}
+
+test "a repair ends a break's claim, and no other work does, even its herder's" {
+  expect is_allowed("bo", with_break_claim(), db => {
+    db.breaks.put("open", repaired_by("bo"))
+    db.break_claims.remove("open")
+  })
+
+  var before = sample_state()
+  before.break_claims.put("open", promised_by("leader"))
+  expect not is_allowed("leader", before, db => {
+    each(OtherWork.plan_fence, :log_patrol, :report_break).apply(edit db)
+    db.break_claims.remove("open")
+  })
+}
+
+test "claiming a break changes nothing about it" {
+  expect not is_allowed("ann", db => {
+    db.break_claims.put("open", promised_by("ann"))
+    db.breaks.put("open", each(found_at(13), repaired_by("ann")))
+  })
+}
+
+test "a leader doesn't release a stretch and a break together" {
+  var before = with_break_claim()
+  (herder_id, rule) = each(("ann", "one at a time"), ("bo", "releases one herder's"))
+  before.break_claims.put("open", promised_by(herder_id))
+  broken = broken_rule("leader", before, db => {
+    db.claims.remove("north")
+    db.break_claims.remove("open")
+  })
+
+  expect broken is some(text) and text.contains(rule)
+}

@@ -5,6 +5,7 @@ import time { Date }
 import server/backend { Now, User }
 import ../share/stretch { Km, Stretch }
 import ./access { Caller }
+import ./break_claims
 import ./breaks { ListedBreak }
 import ./calendar
 import ./claim_book { Claim, ClaimBook }
@@ -121,7 +122,7 @@ fn status_of(db: State, caller: Caller, id: Str, fence: Fence, today: Date) -> F
     to_claim: pieces_of(db, caller, patrols, unclaimed, fence.plan, today),
     claims: open_claims,
     ran_out: notices.on_fence(db, caller, id, today),
-    open_breaks: breaks.open_on(db, caller, id),
+    open_breaks: breaks.open_on(db, caller, id, fence.plan, today),
     pieces,
   }
 

@@ -58,6 +58,7 @@ spec fn FenceStatus.has_notices(self, db: State) -> Bool {
 
 spec fn FenceStatus.has_open_breaks(self, db: State) -> Bool {
   breaks.are_open_on(db, @id, @open_breaks)
+    and every it in @open_breaks { break_claims.is_right_holder(db, it.facts.id, @plan, @today, it.holder) }
 }
 
 spec fn FenceStatus.marks_seen_claims(self, db: State) -> Bool {
