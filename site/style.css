@@ -40,7 +40,10 @@ body { overflow-wrap: anywhere }
 .list > li { column-gap: 0.75rem }
 .list strong { margin-inline-end: 0.5rem; font-weight: 600 }
 .list small { white-space: normal }
+.list .badge:has(+ .badge) { margin-inline-end: 0.35rem }
 :is(.open-breaks, .claims, .ran-out) li > div { flex: 1 1 14rem }
+:is(.open-breaks, .claims, .ran-out) li > .row { flex: 0 1 auto; justify-content: end }
+.list li > .row:empty { display: none }
 :is(.open-breaks, .claims, .ran-out) li { flex-wrap: wrap; justify-content: end }
 .age { flex: none; width: 3.25rem; padding-block: 0.3rem; border-radius: 6px; background: var(--fill); color: var(--ink); font-size: 0.75rem; font-weight: 600; text-align: center }
 

@@ -1,12 +1,13 @@
 import calls { Seen }
 import sim
 import tasks
-import server/scenarios { TestClient }
+import test_tabs { css }
+import server/scenarios { TestClient, wait }
 import ./account { joined, signed_in }
 import ./breaks
 import ./helpers {
   add_fence, claim_break, claim_stretch, day, expect_herd, mark_repaired, patrol, promise_moved,
-  report_break, skip_days,
+  ran_out, report_break, skip_days,
 }
 import ./main { play }
 import ./people { invited }
@@ -40,9 +41,20 @@ test "a break stays open and its herder's through a patrol and a correction, and
     expect claim_break(ann, gap) fails e and e.message.contains("bo has already")
 
     skip_days(1)
-    expect holders(ann, north) == ["7.4 free"]
+    expect holders(ann, north) == ["7.4 free"] and ran_out(ann, north) == ["bo km 7.4 2"]
     expect bo.send(Server.break_claims.move(gap.id, promise_moved(2, to: 5))) fails e
       and e.message == has_run_out
+    skip_days(6)
+    patrol(bo, north, 0, 20, on: 9)
+    expect ran_out(ann, north) == ["bo km 7.4 2"]
+    if each(true, false) {
+      skip_days(1)
+    } else {
+      mark_repaired(ann, bo.send(Server.status.one(north)).open_breaks[0].facts, on: 9)
+      ann.send(Server.breaks.reopen(Seen.of(ann.send(Server.breaks.repaired())[0].facts)))
+    }
+
+    expect holders(ann, north) == ["7.4 free"] and not ran_out(ann, north).has("bo km 7.4 2")
   })
 }
 
@@ -60,6 +72,7 @@ test "of two who claim a break at once, one gets it, until anyone repairs it" (_
       winner = replies.find_where(reply => reply.status() < 300) else panic("one has succeeded")
       expect replies[1 - winner].contains("{names[winner]} has already claimed that break.")
       expect holders(bo, north) == ["7.4 {names[winner]} 2027-03-07"]
+      expect ran_out(bo, north).is_empty()
     })
 
     mark_repaired(bo, gap, on: 3)
@@ -105,5 +118,71 @@ test "disabling a herder frees their breaks and nobody else's, and enabling brin
       _ = leader.send(Server.people.set_disabled(bo_id, is_disabled))
       expect holders(ann, north) == ["1.0 free", "2.0 ann 2027-03-04", "3.0 free"]
     }
+  })
+}
+
+// ## Through the page
+
+test "a herder claims a break, moves its day and releases it, and it keeps its place"
+    with test_tabs {
+  play(() => {
+    (leader, ann, bo) = (signed_in("admin"), joined("ann"), joined("bo"))
+    north = add_fence(leader)
+    _ = (report_break(bo, north, 3, on: -2), report_break(bo, north, 8, on: -1))
+    address = each("/", "/breaks", "/fences/{north}")
+    (tab, bos) = (ann.open_tab(address), bo.open_tab("/"))
+    tab.click("Claim North, km 3")
+    tab.click("Claim it")
+    expect tab.texts(css(".holder")) == ["You have it Promised by Mar 4"]
+    wait(1s)
+    tab.click("Move the day for North, km 3")
+    tab.type("Promised day", "{day(5)}")
+    tab.click("Save")
+    expect_herd(leader, north, on: 5)
+    wait(3s)
+    expect bos.texts(css(".holder .badge")) == ["Promised by Mar 6", "Too late for the herd"]
+    expect bos.texts(css(".holder"))[0].starts_with("ann has it")
+    expect bos.texts(css(".open-breaks strong")) == ["North, km 3", "North, km 8"]
+    expect bos.texts(css(".open-breaks button:not(.icon)"))
+      == ["Mark repaired", "Claim", "Mark repaired"]
+    expect bos.texts(css(".stats dd")).last() == "2" and bos.count(css(".signs .sign")) == 2
+    expect bos.is_visible("Only breaks are claimed. They're under Open breaks.")
+
+    expect_herd(leader, north, on: 60)
+    wait(3s)
+    expect bos.texts(css(".holder .badge")) == ["Promised by Mar 6"]
+    tab.click("Release North, km 3")
+    tab.click("Release")
+    expect tab.is_visible("Claim North, km 3") and tab.count(css(".holder")) == 0
+  })
+}
+
+test "a herder whose form is open is told who got the break first" with test_tabs {
+  play(() => {
+    (north, bo) = (add_fence(signed_in("admin")), joined("bo"))
+    gap = report_break(bo, north, 3, on: 0)
+    tab = joined("ann").open_tab("/")
+    tab.click("Claim North, km 3")
+    claim_break(bo, gap)
+    tab.click("Claim it")
+    expect tab.is_visible("bo has already claimed that break.")
+  })
+}
+
+test "a break whose claim ran out is offered again, and its notice is listed with the rest"
+    with test_tabs {
+  play(() => {
+    (leader, ann, bo) = (signed_in("admin"), joined("ann"), joined("bo"))
+    north = add_fence(leader)
+    claim_stretch(bo, north, 0, 5, until: 2)
+    claim_break(bo, report_break(ann, north, 3, on: 0), until: 1)
+    skip_days(3)
+    tab = leader.open_tab(each("/", "/fences/{north}"))
+    expect tab.texts(css(".ran-out strong")) == ["North, km 3", "North, km 0–5"]
+    expect tab.texts(css(".ran-out small"))[0] == "bo promised the repair by Mar 2"
+    expect tab.is_visible("Claim North, km 3")
+    tab.click("Release North, km 3")
+    tab.click("Release")
+    expect ran_out(bo, north) == ["bo km 0–5 2"] and holders(bo, north) == ["3.0 free"]
   })
 }

@@ -96,7 +96,9 @@ export mutation move(
           and was.stretch == stretch
           and this_day <= was.promised
           and result == change.over(Promise { day: was.promised })
-          and book_of(db.claims, fence_id).open == book_of(old db.claims, fence_id).open.map(held => if held == was { Claim { ..held, promised } } else { held })
+          and book_of(db.claims, fence_id).open
+            == book_of(old db.claims, fence_id).open
+              .map(held => if held == was { Claim { ..held, promised } } else { held })
       }
   }
 
@@ -105,7 +107,8 @@ export mutation move(
   (caller, today) = (Caller.behind(tx), calendar.today(tx.now))
   plan = access.fence(db, caller, fence_id).plan
   book = access.claims_to_move(db, caller, fence_id, herder_id)
-  held = book.open.first_where(it => it.herder_id == herder_id and it.stretch == stretch) else fail calls.invalid(has_changed)
+  held = book.open.first_where(it => it.herder_id == herder_id and it.stretch == stretch)
+    else fail calls.invalid(has_changed)
   if not held.holds_on(today) { fail calls.invalid(has_run_out) }
 
   wanted = change.over(Promise { day: held.promised })

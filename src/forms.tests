@@ -4,7 +4,7 @@ import test_tabs { BrowserTab, css }
 import server/scenarios { TestClient, wait }
 import ./account { joined, OwnDetails, signed_in }
 import ./fences { FenceDetails }
-import ./helpers { add_fence, claim_stretch, day, patrol, report_break }
+import ./helpers { add_fence, claim_break, claim_stretch, day, patrol, report_break, skip_days }
 import ./main { play }
 import ./state { Landmark }
 
@@ -20,6 +20,8 @@ table Form     | button: Str                      | day_field: Str {
   correction   | "Correct North, km 3"            | ""
   new_claim    | "Claim North, km 5–20"           | ""
   promised_day | "Move the day for North, km 0–5" | ""
+  break_claim  | "Claim North, km 3"              | ""
+  repair_day   | "Move the day for North, km 4"   | ""
   herd_date    | "Herd date"                      | ""
   fence_marks  | "Edit fence"                     | ""
 }
@@ -27,6 +29,7 @@ table Form     | button: Str                      | day_field: Str {
 fn open_fence(leader: TestClient, fence_id: Str, break_note: Str = "") -> BrowserTab {
   claim_stretch(leader, fence_id, 0, 5)
   _ = report_break(leader, fence_id, 3, on: -1, note: break_note)
+  claim_break(leader, report_break(leader, fence_id, 4, on: -1))
   leader.open_tab("/fences/{fence_id}")
 }
 
@@ -87,7 +90,7 @@ test "a promise is suggested from the day that its form is opened on, too" {
     leader = signed_in("admin")
     tab = open_fence(leader, add_fence(leader))
     stay_out_overnight(tab)
-    tab.click(Form.new_claim.button)
+    tab.click(each(Form.new_claim, Form.break_claim).button)
     expect tab.value("Promised day") == "{day(4)}"
   })
 }
@@ -103,6 +106,8 @@ test "every form, question and screen fits a phone, with the longest words allow
     landmarks: List<Landmark> = [Landmark { id: 1, name, at: 5 }]
     fence_id = leader.send(Server.fences.add(FenceDetails { name, last_mark: 20, landmarks }))
     patrol(leader, fence_id, 0, 2, on: -1, note: "W".repeat(500))
+    claim_stretch(leader, fence_id, 10, 12, until: 0)
+    skip_days(1)
     tab = open_fence(leader, fence_id, break_note: "W".repeat(500))
     tab.resize(360, 740)
     for button in Form.all.map(it => Text(it.button)) + ["Release North, km 0–5"] {

@@ -70,7 +70,12 @@ pub fn promises(herder: TestClient, fence_id: Str) -> List<Text> {
 // Gives each notice as "HERDER PLACE PROMISED".
 pub fn ran_out(herder: TestClient, fence_id: Str) -> List<Text> {
   herder.send(Server.status.one(fence_id)).ran_out.map(it => {
-    "{it.herder} {it.stretch.label()} {offset(it.promised)}"
+    place = match it.place {
+      :along(stretch) => stretch.label()
+      :at_break(_, at) => "km {at}"
+    }
+
+    "{it.herder} {place} {offset(it.promised)}"
   })
 }
 

@@ -1,12 +1,16 @@
 // For a week after its promised day, a claim is shown as a notice that it has run out.
 import time { Date, days_between }
-import ../share/stretch { Stretch }
+import ../share/stretch { Mark, Stretch }
 import ./access { Caller }
+import ./breaks { ListedBreak }
 import ./claim_book { ClaimBook }
 import ./state { State }
 
+// What a claim is on.
+pub type Place = along(Stretch) | at_break(id: Text, at: Mark)
+
 pub data Notice {
-  stretch: Stretch,
+  place: Place,
   herder_id: Text,
   herder: Text,
   promised: Date,
@@ -18,31 +22,32 @@ const days_shown = 7
 
 fn is_shown(promised: Date, today: Date) -> Bool { 0 < days_between(promised, today) <= days_shown }
 
-// Whether `shown` has each claim on a fence that ran out in the last seven days, once.
-pub spec fn are_due_on(db: State, fence_id: Str, today: Date, shown: [Notice]) -> Bool {
-  shown.map(it => (it.stretch, it.herder_id, it.promised))
-    == (db.claims.row(fence_id) else ClaimBook {})
-      .open
-      .filter(held => 1 <= days_between(held.promised, today) <= 7)
-      .map(held => (held.stretch, held.herder_id, held.promised))
+// Whether `shown` has each claim on a fence, or on its open breaks, that ran out in the last seven
+// days, once.
+pub spec fn are_due_on(db: State, fence_id: Str, open: [ListedBreak], today: Date, shown: [Notice]) -> Bool {
+  on_stretches = (db.claims.row(fence_id) else ClaimBook {}).open.map(held => (Place.along(held.stretch), held.herder_id, held.promised))
+  on_breaks = open.filter_map(it => db.break_claims.row(it.facts.id).map(held => (Place.at_break(it.facts.id, it.facts.damage.at), held.herder_id, held.promised)))
+  shown.map(it => (it.place, it.herder_id, it.promised))
+    == (on_stretches + on_breaks).filter(((_, _, promised)) => 1 <= days_between(promised, today) <= 7)
 }
 
-pub fn on_fence(db: State, caller: Caller, fence_id: Str, today: Date) -> List<Notice> {
-  claim are_due_on(db, fence_id, today, result)
+pub fn on_fence(db: State, caller: Caller, fence_id: Str, open: [ListedBreak], today: Date) -> List<Notice> {
+  claim are_due_on(db, fence_id, open, today, result)
 
-  access.claims_on(db, caller, fence_id)
-    .open
-    .filter(held => is_shown(held.promised, today))
-    .map(held => notice(db, caller, held.stretch, held.herder_id, held.promised))
-}
+  on_stretches = access.claims_on(db, caller, fence_id).open.map(held => (Place.along(held.stretch), copy held.herder_id, held.promised))
+  on_breaks = open.filter_map(it => {
+    held = try access.claim_on_break(db, caller, it.facts.id)
+    (Place.at_break(it.facts.id, it.facts.damage.at), held.herder_id, held.promised)
+  })
 
-fn notice(db: State, caller: Caller, stretch: Stretch, herder_id: Str, promised: Date) -> Notice {
-  Notice {
-    stretch,
-    herder_id,
-    herder: access.profile(db, caller, herder_id).name,
-    promised,
-    is_mine: herder_id == caller.id,
-    may_release: caller.may_change(herder_id),
-  }
+  (on_stretches + on_breaks)
+    .filter(((_, _, promised)) => is_shown(promised, today))
+    .map(((place, herder_id, promised)) => Notice {
+      place,
+      herder_id,
+      herder: access.profile(db, caller, herder_id).name,
+      promised,
+      is_mine: herder_id == caller.id,
+      may_release: caller.may_change(herder_id),
+    })
 }

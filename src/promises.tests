@@ -6,7 +6,7 @@ import ./account { joined, signed_in }
 import ./claims
 import ./helpers {
   add_fence, claim_stretch, day, expect_herd, left_to_claim, patrol, promise_moved, promises,
-  ran_out, skip_days,
+  ran_out, report_break, skip_days,
 }
 import ./main { play }
 import ./people { invited }
@@ -49,6 +49,28 @@ test "a stretch's form suggests a day, takes any that's allowed, and gives the r
     tab.type("Promised day", "{day(chosen)}")
     tab.click("Claim it")
     expect promises(ann, north) == ["ann km 0–20 0..{chosen}"]
+  })
+}
+
+test "a break's form has the same limits, except that it's never too early" {
+  play(() => {
+    (leader, ann) = (signed_in("admin"), joined("ann"))
+    (herd, suggested, latest) = each((29, 3, 28), (2, 1, 1), (0, 3, 30))
+    north = add_fence(leader)
+    expect_herd(leader, north, on: herd)
+    _ = report_break(ann, north, 3, on: 0)
+    tab = ann.open_tab("/")
+    tab.click("Claim North, km 3")
+    expect tab.value("Promised day") == "{day(suggested)}"
+    for typed in ["{day(-1)}", "{day(latest + 1)}", ""] {
+      expect refusal(tab, typed, "Claim it")
+        == ["Choose a day from 1 March 2027 to {latest + 1} March 2027."]
+    }
+
+    chosen = each(0, latest)
+    tab.type("Promised day", "{day(chosen)}")
+    tab.click("Claim it")
+    expect tab.texts(css(".holder .badge")) == ["Promised by Mar {chosen + 1}"]
   })
 }
 

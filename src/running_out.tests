@@ -7,7 +7,8 @@ import ./account { joined, signed_in }
 import ./claims
 import ./fences { FenceDetails }
 import ./helpers {
-  add_fence, claim_stretch, day, left_to_claim, patrol, promise_moved, promises, ran_out, skip_days,
+  add_fence, claim_break, claim_stretch, day, left_to_claim, patrol, promise_moved, promises,
+  ran_out, report_break, skip_days,
 }
 import ./main { play }
 import ./people { invited }
@@ -180,5 +181,26 @@ test "one's own notices come first and then the oldest, and a fence's screen has
     leaders.click("Release North, km 0–1")
     leaders.click("Release")
     expect ran_out(bo, north) == ["ann km 1–2 3"]
+  })
+}
+
+test "a fence is shortened past a notice, and disabling its herder frees a stretch and a break" {
+  play(() => {
+    (inga, (bo, bo_id)) = (signed_in("admin"), invited("bo"))
+    north = add_fence(inga)
+    claim_stretch(bo, north, 15, 20, until: 0)
+    claim_stretch(bo, north, 0, 5, until: 9)
+    claim_break(bo, report_break(bo, north, 3, on: 0), until: 9)
+    claim_break(bo, report_break(bo, north, 4, on: 0), until: 0)
+    expect set_last_mark(inga, north, 12) fails e and e.message.contains("can't be that short")
+    skip_days(1)
+    set_last_mark(inga, north, 12)
+    expect ran_out(inga, north) == ["bo km 4.0 0"] and promises(inga, north) == ["bo km 0–5 0..9"]
+    for is_disabled in [true, false] {
+      _ = inga.send(Server.people.set_disabled(bo_id, is_disabled))
+      expect left_to_claim(inga, north) == ["km 0–12"] and ran_out(inga, north).is_empty()
+      expect inga.send(Server.status.one(north)).open_breaks.map(it => it.holder is none)
+        == [true, true]
+    }
   })
 }

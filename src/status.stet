@@ -109,6 +109,7 @@ fn status_of(db: State, caller: Caller, id: Str, fence: Fence, today: Date) -> F
   open_claims = claims.map(held => open_claim(db, caller, held, pieces, fence.plan, today))
   prove identical(open_claims.map(it => it.saved()), claims)
 
+  open_breaks = breaks.open_on(db, caller, id, fence.plan, today)
   status = FenceStatus {
     id,
     name: fence.name,
@@ -121,8 +122,8 @@ fn status_of(db: State, caller: Caller, id: Str, fence: Fence, today: Date) -> F
     ready: pieces.filter(piece => piece.freshness is :ready).sum(piece => piece.stretch.length()),
     to_claim: pieces_of(db, caller, patrols, unclaimed, fence.plan, today),
     claims: open_claims,
-    ran_out: notices.on_fence(db, caller, id, today),
-    open_breaks: breaks.open_on(db, caller, id, fence.plan, today),
+    ran_out: notices.on_fence(db, caller, id, open_breaks, today),
+    open_breaks,
     pieces,
   }
 

@@ -53,7 +53,7 @@ spec fn FenceStatus.warns_rightly(self) -> Bool {
 }
 
 spec fn FenceStatus.has_notices(self, db: State) -> Bool {
-  notices.are_due_on(db, @id, @today, @ran_out)
+  notices.are_due_on(db, @id, @open_breaks, @today, @ran_out)
 }
 
 spec fn FenceStatus.has_open_breaks(self, db: State) -> Bool {

@@ -1,8 +1,10 @@
 // The breaks that haven't been repaired.
 import icons { Icon }
 import ../../src/breaks { ListedBreak }
+import ../../src/notices { Place }
 import ../../src/state { Severity }
 import ../../src/status { FenceStatus }
+import ./claim_parts { MoveButton, ReleaseButton, Warning }
 import ./errands
 import ./priorities { most_urgent_first }
 import ./wording
@@ -29,24 +31,52 @@ view BreakRow(fence: FenceStatus, listed: ListedBreak) {
       <strong>{@place}</strong>
       <p>{wording.damage(@damage)}</p>
       <small>"Found {wording.relative_day(@damage.day, fence.today)} by {listed.reporter}"</small>
+      if listed.holder is some(holder) {
+        <p class="holder">
+          if holder.is_mine { "You have it " } else { "{holder.herder} has it " }
+          <span class="badge">{wording.promise(holder.promised, fence.today)}</span>
+          <Warning timing={holder.timing}/>
+        </p>
+      }
     </div>
-    if listed.may_correct {
+    <div class="row">
+      if listed.may_correct {
+        <button
+          class="ghost icon"
+          aria-label="Correct {@place}"
+          data-tip="Correct the report"
+          on.click={errands.start(:correct(fence.id, listed.facts.id))}
+        >
+          <Icon name={icons.pencil}/>
+        </button>
+      }
+      <ClaimButtons fence={fence} listed={listed}/>
       <button
-        class="ghost icon"
-        aria-label="Correct {@place}"
-        data-tip="Correct the report"
-        on.click={errands.start(:correct(fence.id, listed.facts.id))}
+        aria-label="Repair {@place}"
+        on.click={errands.start(:repair(fence.id, listed.facts.id))}
       >
-        <Icon name={icons.pencil}/>
+        "Mark repaired"
       </button>
-    }
-    <button
-      aria-label="Repair {@place}"
-      on.click={errands.start(:repair(fence.id, listed.facts.id))}
-    >
-      "Mark repaired"
-    </button>
+    </div>
   </li>
+}
+
+view ClaimButtons(fence: FenceStatus, listed: ListedBreak) {
+  live place = Place.at_break(listed.facts.id, listed.facts.damage.at)
+
+  if listed.holder is some(holder) {
+    if holder.may_release {
+      <ReleaseButton fence={fence} place={@place} herder_id={holder.herder_id} promised={holder.promised}/>
+    }
+    if holder.is_mine { <MoveButton fence={fence} place={@place}/> }
+  } else {
+    <button
+      aria-label="Claim {wording.place(fence.name, @place)}"
+      on.click={errands.start(:claim_break(fence.id, listed.facts.id))}
+    >
+      "Claim"
+    </button>
+  }
 }
 
 pub view BreakSign(severity: Severity, ...span) {

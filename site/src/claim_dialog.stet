@@ -1,12 +1,16 @@
-// Claiming all of a listed stretch, or just as much as one trip will cover, and moving a
+// Claiming a break, all of a listed stretch or just as much as one trip will cover, and moving a
 // promised day.
 import editing { Draft }
+import time { Date }
 import widgets/dialog { Dialog }
 import widgets/toasts
 import ../../share/promise { Promise }
 import ../../share/stretch { Stretch }
+import ../../src/break_claims
+import ../../src/breaks { BreakFacts }
 import ../../src/claims
-import ../../src/status { FenceStatus, OpenClaim }
+import ../../src/notices { Place }
+import ../../src/status { FenceStatus }
 import ./day_field { PromiseField }
 import ./layout { DialogButtons, Field }
 import ./place_fields { StretchFields }
@@ -33,21 +37,48 @@ pub view ClaimDialog(fence: FenceStatus, stretch: Stretch?, on.close) {
   </Dialog>
 }
 
-pub view MoveDialog(fence: FenceStatus, held: OpenClaim, on.close) {
-  var draft = Draft.of(Promise { day: held.promised })
-
-  <Dialog aria-label="New promise" on.close={on.close()}>
+pub view BreakClaimDialog(fence: FenceStatus, facts: BreakFacts, on.close) {
+  <Dialog aria-label="New claim on a break" on.close={on.close()}>
+    // allow(unchecked-edit): This adds a claim, and the day is only suggested.
     <form
-      edits={edit @draft}
-      key={(fence.id, held.stretch.label())}
       on.submit={
-        await Server.claims.move(fence.id, held.herder_id, held.stretch, form)
+        await Server.break_claims.add(facts.id, form)
+        toasts.show("It's yours. Mark it repaired when you've been.", kind: :success)
         on.close()
       }
     >
       <hgroup>
-        <h2>"Move the day for {fence.name}, {held.stretch.label()}"</h2>
-        <p>"{wording.herd_arrival(fence)} · {wording.what_counts(fence)}"</p>
+        <h2>"Claim the break at {wording.spot(fence.name, facts.damage.at)}"</h2>
+        <p>{wording.damage(facts.damage)}</p>
+        <p>{wording.herd_arrival(fence)}</p>
+      </hgroup>
+      <PromiseField fence={fence} is_for_break={true}/>
+      <DialogButtons accept="Claim it" on.cancel={on.close()}/>
+    </form>
+  </Dialog>
+}
+
+pub view MoveDialog(fence: FenceStatus, place: Place, herder_id: Text, promised: Date, on.close) {
+  var draft = Draft.of(Promise { day: promised })
+
+  <Dialog aria-label="New promise" on.close={on.close()}>
+    <form
+      edits={edit @draft}
+      key={(fence.id, place)}
+      on.submit={
+        match place {
+          :along(stretch) => await Server.claims.move(fence.id, herder_id, stretch, form)
+          :at_break(id, _) => await Server.break_claims.move(id, form)
+        }
+        on.close()
+      }
+    >
+      <hgroup>
+        <h2>"Move the day for {wording.place(fence.name, place)}"</h2>
+        <p>
+          {wording.herd_arrival(fence)}
+          if place is :along(_) { " · {wording.what_counts(fence)}" }
+        </p>
       </hgroup>
       <Field label="Promised day" type="date" value={edit @draft.day} aria-required="true"/>
       <DialogButtons accept="Save" on.cancel={on.close()}/>

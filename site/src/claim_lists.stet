@@ -1,6 +1,7 @@
 // The stretches that still need someone, and those that have someone.
+import ../../src/notices { Place }
 import ../../src/status { FenceStatus, OpenClaim, Piece }
-import ./claim_parts { LogButton, ReleaseButton, Warning }
+import ./claim_parts { LogButton, MoveButton, ReleaseButton, Warning }
 import ./errands
 import ./priorities { longest_unseen_first }
 import ./wording
@@ -56,7 +57,13 @@ pub view Claims(fences: List<FenceStatus>) {
   <section class="claims">
     <hgroup><h2>"Open claims"</h2><p>"A claim ends when its herder logs the patrol, or after its promised day"</p></hgroup>
     if fences.all(fence => fence.claims.is_empty()) {
-      <p class="empty">"Nobody has an open claim."</p>
+      <p class="empty">
+        if fences.any(fence => fence.open_breaks.any(it => it.holder is not none)) {
+          "Only breaks are claimed. They're under Open breaks."
+        } else {
+          "Nobody has an open claim."
+        }
+      </p>
     }
     <ul class="list" tabindex="-1">
       for is_mine in [true, false] key is_mine {
@@ -73,11 +80,11 @@ pub view Claims(fences: List<FenceStatus>) {
 }
 
 view ClaimRow(fence: FenceStatus, held: OpenClaim) {
-  live place = "{fence.name}, {held.stretch.label()}"
+  live place = Place.along(held.stretch)
 
   <li>
     <div>
-      <strong>{@place}</strong>
+      <strong>{wording.place(fence.name, @place)}</strong>
       <span class="badge">{wording.promise(held.promised, fence.today)}</span>
       <Warning timing={held.timing}/>
       <small>
@@ -92,14 +99,14 @@ view ClaimRow(fence: FenceStatus, held: OpenClaim) {
         }
       </small>
     </div>
-    if held.may_release {
-      <ReleaseButton fence_id={fence.id} stretch={held.stretch} herder_id={held.herder_id} promised={held.promised} place={@place}/>
-    }
-    if held.is_mine {
-      <button class="ghost" aria-label="Move the day for {@place}" on.click={errands.start(:move(fence.id, held.stretch))}>
-        "Move day"
-      </button>
-      <LogButton fence_id={fence.id} stretch={held.stretch} place={@place}/>
-    }
+    <div class="row">
+      if held.may_release {
+        <ReleaseButton fence={fence} place={@place} herder_id={held.herder_id} promised={held.promised}/>
+      }
+      if held.is_mine {
+        <MoveButton fence={fence} place={@place}/>
+        <LogButton fence={fence} stretch={held.stretch}/>
+      }
+    </div>
   </li>
 }

@@ -1,10 +1,14 @@
-// The parts of a claim's row or a notice's. `place` names its fence and its marks.
+// What the rows of claims, notices and claimed breaks share.
 import time { Date }
 import widgets/dialog
 import ../../share/stretch { Stretch }
+import ../../src/break_claims
 import ../../src/claims
+import ../../src/notices { Place }
 import ../../src/plan { Timing }
+import ../../src/status { FenceStatus }
 import ./errands
+import ./wording
 
 pub view Warning(timing: Timing) {
   match timing {
@@ -15,26 +19,43 @@ pub view Warning(timing: Timing) {
 }
 
 pub view ReleaseButton(
-  fence_id: Text,
-  stretch: Stretch,
+  fence: FenceStatus,
+  place: Place,
   herder_id: Text,
   promised: Date,
-  place: Str,
   detail: Str = "Anyone can then claim it.",
 ) {
+  live name = wording.place(fence.name, place)
+
   fn release() {
     // The row may change while the question is open.
-    (id, part, herder, day) = (copy fence_id, stretch, copy herder_id, promised)
-    if await dialog.confirm("Release {place}?", detail, accept: "Release", decline: "Keep it") {
-      await Server.claims.release(id, herder, part, day)
+    (fence_id, where_seen, herder, day) = (copy fence.id, copy place, copy herder_id, promised)
+    if await dialog.confirm("Release {@name}?", detail, accept: "Release", decline: "Keep it") {
+      match where_seen {
+        :along(stretch) => await Server.claims.release(fence_id, herder, stretch, day)
+        :at_break(id, _) => await Server.break_claims.release(id, herder, day)
+      }
     }
   }
 
-  <button class="ghost" aria-label="Release {place}" on.click={await release()}>"Release"</button>
+  <button class="ghost" aria-label="Release {@name}" on.click={await release()}>"Release"</button>
 }
 
-pub view LogButton(fence_id: Text, stretch: Stretch, place: Str) {
-  <button aria-label="Log {place}" on.click={errands.start(:log_patrol(fence_id, stretch))}>
+pub view MoveButton(fence: FenceStatus, place: Place) {
+  <button
+    class="ghost"
+    aria-label="Move the day for {wording.place(fence.name, place)}"
+    on.click={errands.start(:move(fence.id, place))}
+  >
+    "Move day"
+  </button>
+}
+
+pub view LogButton(fence: FenceStatus, stretch: Stretch) {
+  <button
+    aria-label="Log {wording.place(fence.name, :along(stretch))}"
+    on.click={errands.start(:log_patrol(fence.id, stretch))}
+  >
     "Log it"
   </button>
 }

@@ -20,14 +20,20 @@ pub view DayField(label: Str, last_heard: Date) {
   <Field label={label} name="day" type="date" value={@day} required/>
 }
 
-fn suggested_promise(fence: FenceStatus, now: Moment) -> Date {
+fn suggested_promise(fence: FenceStatus, is_for_break: Bool, now: Moment) -> Date {
   today = suggested_day(fence.today, now)
-  promise.for_stretch(today, fence.plan.herd_day, fence.counts_from).suggested()
+  allowed = if is_for_break {
+    promise.for_break(today, fence.plan.herd_day)
+  } else {
+    promise.for_stretch(today, fence.plan.herd_day, fence.counts_from)
+  }
+
+  allowed.suggested()
 }
 
 // It isn't `required`, since the server answers a blank day with the range that's allowed.
-pub view PromiseField(fence: FenceStatus) {
-  var day = suggested_promise(fence, Clock.now())
+pub view PromiseField(fence: FenceStatus, is_for_break: Bool = false) {
+  var day = suggested_promise(fence, is_for_break, Clock.now())
 
   <Field label="Promised day" name="day" type="date" value={@day} aria-required="true"/>
 }

@@ -2,12 +2,14 @@
 // takes away the row that opened it.
 import icons { Icon }
 import router
+import time { Date }
 import widgets/dialog { Dialog }
 import ../../share/stretch { Stretch }
 import ../../src/breaks { BreakFacts }
+import ../../src/notices { Place }
 import ../../src/status { FenceStatus }
 import ./break_dialogs { CorrectionDialog, RepairDialog, ReportDialog }
-import ./claim_dialog { ClaimDialog, MoveDialog }
+import ./claim_dialog { BreakClaimDialog, ClaimDialog, MoveDialog }
 import ./patrol_dialog { PatrolDialog }
 import ./place_fields
 
@@ -15,7 +17,8 @@ import ./place_fields
 pub type Errand =
   | log_patrol(fence_id: Text?, stretch: Stretch?)
   | claim(fence_id: Text, stretch: Stretch?)
-  | move(fence_id: Text, stretch: Stretch)
+  | claim_break(fence_id: Text, break_id: Text)
+  | move(fence_id: Text, place: Place)
   | report(fence_id: Text?)
   | correct(fence_id: Text, break_id: Text)
   | repair(fence_id: Text, break_id: Text)
@@ -58,9 +61,13 @@ pub view ErrandDialog(fences: List<FenceStatus>) {
     :claim(fence_id, stretch) => if place_fields.find(fences, fence_id) is some(fence) {
       <ClaimDialog key={fence.id} fence={fence} stretch={stretch} on.close={close()}/>
     }
-    :move(fence_id, stretch) => if place_fields.find(fences, fence_id) is some(fence)
-        and fence.claims.first_where(it => it.is_mine and it.stretch == stretch) is some(held) {
-      <MoveDialog key={(fence.id, stretch.label())} fence={fence} held={held} on.close={close()}/>
+    :claim_break(fence_id, break_id) => <OpenBreak fences={fences} fence_id={fence_id} break_id={break_id}>
+      view form(fence, facts) {
+        <BreakClaimDialog key={facts.id} fence={fence} facts={facts} on.close={close()}/>
+      }
+    </OpenBreak>
+    :move(fence_id, place) => if place_fields.find(fences, fence_id) is some(fence) and own_promise(fence, place) is some((herder_id, promised)) {
+      <MoveDialog key={(fence.id, place)} fence={fence} place={place} herder_id={herder_id} promised={promised} on.close={close()}/>
     } else {
       <Overtaken label="Claim ended" reason="That claim has since run out, or been changed, finished or released."/>
     }
@@ -70,6 +77,20 @@ pub view ErrandDialog(fences: List<FenceStatus>) {
       stretch={stretch}
       on.close={close()}
     />
+  }
+}
+
+// The reader's id and promised day, for as long as they hold that place.
+fn own_promise(fence: FenceStatus, place: Place) -> (Text, Date)? {
+  match place {
+    :along(stretch) => {
+      held = try fence.claims.first_where(it => it.is_mine and it.stretch == stretch)
+      (held.herder_id, held.promised)
+    }
+    :at_break(id, _) => {
+      holder = try fence.open_breaks.first_where(it => it.facts.id == id)?.holder
+      if holder.is_mine { (holder.herder_id, holder.promised) } else { none }
+    }
   }
 }
 

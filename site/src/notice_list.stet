@@ -13,7 +13,7 @@ pub view RanOut(fences: List<FenceStatus>) {
   <section class="ran-out">
     <hgroup><h2>"Ran out"</h2><p>"These claims hold nothing now, and are shown for a week"</p></hgroup>
     <ul class="list" tabindex="-1">
-      for (i, notice) in @notices key (fences[i].id, notice.stretch.start) {
+      for (i, notice) in @notices key (fences[i].id, notice.place) {
         <NoticeRow fence={fences[i]} notice={notice}/>
       }
     </ul>
@@ -21,19 +21,28 @@ pub view RanOut(fences: List<FenceStatus>) {
 }
 
 view NoticeRow(fence: FenceStatus, notice: Notice) {
-  live place = "{fence.name}, {notice.stretch.label()}"
-
   <li>
     <div>
-      <strong>{@place}</strong>
+      <strong>{wording.place(fence.name, notice.place)}</strong>
       <small>
         if notice.is_mine { "You" } else { "{notice.herder}" }
-        " promised it by {wording.short_date(notice.promised, fence.today)}"
+        if notice.place is :at_break(_, _) { " promised the repair" } else { " promised it" }
+        " by {wording.short_date(notice.promised, fence.today)}"
       </small>
     </div>
-    if notice.may_release {
-      <ReleaseButton fence_id={fence.id} stretch={notice.stretch} herder_id={notice.herder_id} promised={notice.promised} place={@place} detail="It has run out, so this just takes away the notice."/>
-    }
-    if notice.is_mine { <LogButton fence_id={fence.id} stretch={notice.stretch} place={@place}/> }
+    <div class="row">
+      if notice.may_release {
+        <ReleaseButton
+          fence={fence}
+          place={notice.place}
+          herder_id={notice.herder_id}
+          promised={notice.promised}
+          detail="It has run out, so this just takes away the notice."
+        />
+      }
+      if notice.is_mine and notice.place is :along(stretch) {
+        <LogButton fence={fence} stretch={stretch}/>
+      }
+    </div>
   </li>
 }

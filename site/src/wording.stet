@@ -2,6 +2,7 @@
 import locale
 import time { Date, days_between }
 import ../../share/stretch { Km, km_text, Stretch }
+import ../../src/notices { Place }
 import ../../src/state { Damage, Severity }
 import ../../src/status { FenceStatus, Piece }
 
@@ -62,6 +63,13 @@ pub fn what_counts(fence: FenceStatus) -> Text {
 }
 
 pub fn spot(fence_name: Str, at: Km) -> Text { "{fence_name}, km {km_text(at)}" }
+
+pub fn place(fence_name: Str, claimed: Place) -> Text {
+  match claimed {
+    :along(stretch) => "{fence_name}, {stretch.label()}"
+    :at_break(_, at) => spot(fence_name, at)
+  }
+}
 
 pub table severity(of: Severity) -> Str {
   :gap  => "Animals can get through"
