@@ -1,19 +1,21 @@
 // Compares the real server with a plain model of one short fence, which is written from NOTES.md
 // and shares no code with the server. Several people call at once, and some order of their calls
-// has to explain every reply.
+// has to explain every reply. They also take turns over some weeks, while the herd's date changes.
 import calls { Edit, Seen }
 import concurrency_check { Call, Timing }
 import sim
 import tasks
-import server/scenarios { TestClient, kill, start }
+import server/scenarios { TestClient, kill, move_clock, start }
 import ../share/stretch { Km, Stretch }
 import ./account { signed_in }
+import ./break_claims
 import ./breaks { BreakFacts }
 import ./claims
 import ./fences { FenceDetails }
-import ./helpers { add_fence, day, report_break }
+import ./helpers { add_fence, day, expect_herd, promise_moved, report_break }
 import ./main { play }
 import ./names { rename }
+import ./notices { Notice }
 import ./patrols { PatrolReport }
 import ./people { invited }
 import ./status { OpenClaim }
@@ -32,14 +34,19 @@ table Span | start: Int | end: Int {
 
 table Trip | days_ago: Int {
   today    | 0
+  recent   | 2
   lately   | 14
   long_ago | 15
 }
 
 type Action =
   | claim(Span)
+  | move(whose: Person, span: Span)
   | release(whose: Person, span: Span)
   | patrol(Span, Trip)
+  | claim_break
+  | move_break
+  | release_break(whose: Person)
   | repair
   | cut_off_tip
   | disable_ann
@@ -47,18 +54,24 @@ type Action =
 
 type Actions = List<Action> where it.size <= 6
 
-data Step { by: Person, action: Action }
+// Days count from 1 March. `due` is the day that's promised, and a move is to the day after that.
+// `seen` is the day that the caller believes a claim to have.
+data Step { by: Person, action: Action, today: Int = 0, due: Int = 3, seen: Int = 3 }
 
 // ## The model
 
-// `number` tells one claim from the next. No span is long enough to be cut in two.
-data Holder { person: Person, number: Int }
-data Kilometer { holder: Holder? = none, days_ago: Int? = none }
+// `number` tells one claim from the next. No span is long enough to be cut in two. Unlike the
+// server, the model marks a claim at the midnight when it runs out, and drops it a week later.
+data Holder { person: Person, number: Int, since: Int, promised: Int, days_out: Int = 0 }
+data Kilometer { holder: Holder? = none, last_seen: Int? = none }
 
 data Model {
   fence: List<Kilometer> = List.filled(4, Kilometer {}),
+  today: Int = 0,
+  herd: Int? = none,
   claims_made: Int = 0,
   is_broken: Bool = true,
+  break_holder: Holder? = none,
   is_ann_disabled: Bool = false,
 }
 
@@ -66,10 +79,19 @@ fn Model.answer(edit self, step: Step) -> Text {
   if step.action is :look { return @picture() }
   if step.by is :ann and @is_ann_disabled { return "refused" }
   is_done = match step.action {
-    :claim(span) => @add_claim(step.by, span)
-    :release(whose, span) => (step.by == whose or step.by is :leader) and @release(whose, span)
+    :claim(span) => @add_claim(step, span)
+    :move(whose, span) => step.by == whose and @move(step, span)
+    :release(whose, span) =>
+      (step.by == whose or step.by is :leader) and @release(whose, span, step.seen)
     :patrol(span, trip) => @patrol(step.by, span, trip)
-    :repair => replace(edit @is_broken, false)
+    :claim_break => @claim_break(step)
+    :move_break => @move_break(step)
+    :release_break(whose) =>
+      (step.by == whose or step.by is :leader) and @release_break(whose, step.seen)
+    :repair => {
+      @break_holder = none
+      replace(edit @is_broken, false)
+    }
     :cut_off_tip => step.by is :leader and @cut_off_tip()
     :disable_ann => step.by is :leader and @disable_ann()
     :look => panic("that's answered above")
@@ -78,40 +100,112 @@ fn Model.answer(edit self, step: Step) -> Text {
   if is_done { "done" } else { "refused" }
 }
 
-fn Model.add_claim(edit self, person: Person, span: Span) -> Bool {
-  if span.end > @fence.size { return false }
-  holders = @fence[span.start..span.end].map(km => km.holder)
-  if holders.any(it => it is some(holder) and holder.person != person) { return false }
+fn Model.pass_midnight(edit self) {
+  for edit km in @fence { km.holder = overnight(km.holder, @today) }
+  @break_holder = overnight(@break_holder, @today)
+  @today += 1
+}
 
+fn overnight(claimed: Holder?, ending: Int) -> Holder? {
+  holder = try claimed
+  if holder.days_out == 7 { return none }
+  if holder.promised > ending { holder } else { Holder { ..holder, days_out: holder.days_out + 1 } }
+}
+
+fn Model.coming_herd(self) -> Int? {
+  if @herd is some(herd) and herd > @today { herd } else { none }
+}
+
+fn Model.counts(self, on: Int) -> Bool { (@coming_herd() else @today) - on <= 14 }
+fn Model.allows(self, due: Int) -> Bool { @today <= due < (@coming_herd() else @today + 31) }
+
+fn is_in_the_way(claimed: Holder?, of: Person) -> Bool {
+  claimed is some(holder) and holder.days_out == 0 and holder.person != of
+}
+
+fn Model.new_holder(edit self, step: Step) -> Holder {
   @claims_made += 1
-  for km in span.start..span.end { @fence[km].holder = Holder { person, number: @claims_made } }
+  Holder { person: step.by, number: @claims_made, since: @today, promised: step.due }
+}
+
+fn Model.add_claim(edit self, step: Step, span: Span) -> Bool {
+  if span.end > @fence.size or not @allows(step.due) or not @counts(step.due) { return false }
+  if @fence[span.start..span.end].any(km => is_in_the_way(km.holder, of: step.by)) { return false }
+
+  holder = @new_holder(step)
+  for km in span.start..span.end { @fence[km].holder = holder }
   true
 }
 
-fn Model.release(edit self, whose: Person, span: Span) -> Bool {
-  holder = @fence.get(span.start)?.holder else return false
-  if holder.person != whose or span.end > @fence.size { return false }
-  if @fence.count(km => km.holder == holder) != span.end - span.start { return false }
-  if @fence[span.start..span.end].any(km => km.holder != holder) { return false }
-
-  for km in span.start..span.end { @fence[km].holder = none }
-  true
+// The claim or the notice that's on just that span, if it's as the caller saw it.
+fn Model.holder_of(self, whose: Person, span: Span, seen: Int) -> Holder? {
+  holder = try @fence.get(span.start)?.holder
+  if holder.person != whose or holder.promised != seen or span.end > @fence.size { return none }
+  if @fence.count(km => km.holder == holder) != span.end - span.start { return none }
+  if @fence[span.start..span.end].any(km => km.holder != holder) { return none }
+  holder
 }
 
-// Every claim is made today, so only today's trip finishes one.
-fn Model.patrol(edit self, person: Person, span: Span, trip: Trip) -> Bool {
-  if span.end > @fence.size { return false }
-  for edit km in @fence[span.start..span.end] {
-    km.days_ago = min(km.days_ago else trip.days_ago, trip.days_ago)
-    if trip is :today and km.holder?.person == person { km.holder = none }
+fn Model.move(edit self, step: Step, span: Span) -> Bool {
+  holder = @holder_of(step.by, span, step.seen) else return false
+  if holder.days_out > 0 or not @allows(step.due + 1) or not @counts(step.due + 1) { return false }
+  for km in span.start..span.end {
+    @fence[km].holder = Holder { ..holder, promised: step.due + 1 }
   }
 
   true
 }
 
+fn Model.release(edit self, whose: Person, span: Span, seen: Int) -> Bool {
+  if @holder_of(whose, span, seen) is none { return false }
+  for km in span.start..span.end { @fence[km].holder = none }
+  true
+}
+
+fn Model.patrol(edit self, person: Person, span: Span, trip: Trip) -> Bool {
+  if span.end > @fence.size { return false }
+  on = @today - trip.days_ago
+  counts = @counts(on)
+  for edit km in @fence[span.start..span.end] {
+    km.last_seen = max(km.last_seen else on, on)
+    is_promised = km.holder is some(holder) and holder.person == person and holder.since <= on
+    if counts and is_promised { km.holder = none }
+  }
+
+  true
+}
+
+fn Model.claim_break(edit self, step: Step) -> Bool {
+  if not @is_broken or not @allows(step.due) or is_in_the_way(@break_holder, of: step.by) {
+    return false
+  }
+
+  @break_holder = @new_holder(step)
+  true
+}
+
+fn Model.move_break(edit self, step: Step) -> Bool {
+  holder = @break_holder else return false
+  if holder.person != step.by or holder.promised != step.seen { return false }
+  if holder.days_out > 0 or not @allows(step.due + 1) { return false }
+  @break_holder = Holder { ..holder, promised: step.due + 1 }
+  true
+}
+
+fn Model.release_break(edit self, whose: Person, seen: Int) -> Bool {
+  if @break_holder?.person != whose or @break_holder?.promised != seen { return false }
+  @break_holder = none
+  true
+}
+
 fn Model.cut_off_tip(edit self) -> Bool {
-  if @fence.get(3) != Kilometer {} { return false }
+  tip = copy (@fence.get(3) else return false)
+  if tip.last_seen is not none or tip.holder?.days_out == 0 { return false }
   @fence.truncate(3)
+  for edit km in @fence {
+    if km.holder == tip.holder { km.holder = none }
+  }
+
   true
 }
 
@@ -121,34 +215,46 @@ fn Model.disable_ann(edit self) -> Bool {
     if km.holder?.person == Person.ann { km.holder = none }
   }
 
+  if @break_holder?.person == Person.ann { @break_holder = none }
   true
 }
 
 fn Model.picture(self) -> Text {
   parts = @fence.map(km => {
-    is_listed = km.holder is none and (km.days_ago else 99) > 14
-    describe(km.days_ago, km.holder.map(it => @claim_of(it)) else "", is_listed)
+    is_listed = km.holder?.days_out != 0 and not @counts(km.last_seen else -99)
+    describe(km.last_seen, km.holder.map(it => @claim_of(it)) else "", is_listed)
   })
 
-  "{parts.join(", ")}; {Int(@is_broken)} open"
+  "{parts.join(", ")}; {Int(@is_broken)} open {@break_holder.map(it => @break_claim_of(it)) else ""}"
 }
 
 fn Model.claim_of(self, holder: Holder) -> Text {
-  ages = @fence.filter(km => km.holder == holder).map(km => km.days_ago else 99)
-  oldest = ages.max() else panic("a claim has a length")
-  words = if oldest > 14 {
+  if holder.days_out > 0 { return "{holder.person.name} ran out {day(holder.promised)}" }
+  days = @fence.filter(km => km.holder == holder).map(km => km.last_seen else -99)
+  oldest = days.min() else panic("a claim has a length")
+  words = if not @counts(oldest) {
     "neither"
-  } else if oldest > 0 {
-    "last seen {day(-oldest)}"
+  } else if oldest < holder.since {
+    "last seen {day(oldest)}"
   } else {
     "seen"
   }
 
-  "{holder.person.name} {words}"
+  timing = if @counts(holder.promised) { @lateness(holder) } else { "too_early" }
+  "{holder.person.name} {day(holder.since)} to {day(holder.promised)} {timing} {words}"
 }
 
-fn describe(days_ago: Int?, holder: Str, is_listed: Bool) -> Text {
-  "{days_ago else -1} {holder} {is_listed}"
+fn Model.break_claim_of(self, holder: Holder) -> Text {
+  if holder.days_out > 0 { return "{holder.person.name} ran out {day(holder.promised)}" }
+  "{holder.person.name} to {day(holder.promised)} {@lateness(holder)}"
+}
+
+fn Model.lateness(self, holder: Holder) -> Text {
+  if @coming_herd() is some(herd) and holder.promised >= herd { "too_late" } else { "in_time" }
+}
+
+fn describe(last_seen: Int?, holder: Str, is_listed: Bool) -> Text {
+  "{last_seen else -99} {holder} {is_listed}"
 }
 
 // ## The server
@@ -170,20 +276,27 @@ fn Span.stretch(self) -> Stretch {
 }
 
 fn Group.answer(self, step: Step) -> Text {
-  client = @clients[Int(step.by)]
+  (client, moved) = (@clients[Int(step.by)], promise_moved(step.seen, to: step.due + 1))
   reply = match step.action {
     :look => return @picture()
     :claim(span) => client.post_call(
-      Server.claims.add(@fence_id, span.stretch().end, span.stretch().start, day(3))
+      Server.claims.add(@fence_id, span.stretch().end, span.stretch().start, day(step.due))
     )
-    :release(whose, span) =>
-      client.post_call(Server.claims.release(@fence_id, @ids[Int(whose)], span.stretch(), day(3)))
+    :move(whose, span) =>
+      client.post_call(Server.claims.move(@fence_id, @ids[Int(whose)], span.stretch(), moved))
+    :release(whose, span) => client.post_call(
+      Server.claims.release(@fence_id, @ids[Int(whose)], span.stretch(), day(step.seen))
+    )
+    :claim_break => client.post_call(Server.break_claims.add(@found.id, day(step.due)))
+    :move_break => client.post_call(Server.break_claims.move(@found.id, moved))
+    :release_break(whose) =>
+      client.post_call(Server.break_claims.release(@found.id, @ids[Int(whose)], day(step.seen)))
     :patrol(span, trip) => {
       Stretch { start: from, end: to } = span.stretch()
       client.post_call(Server.patrols.log(@fence_id, PatrolReport {
         from,
         to,
-        day: day(-trip.days_ago),
+        day: day(step.today - trip.days_ago),
       }))
     }
     :repair => client.post_call(Server.breaks.repair(Seen.of(@found), day(0)))
@@ -207,23 +320,34 @@ fn Group.picture(self) -> Text {
   parts = List.filled_by(fence.extent.end.units / 10, km => {
     piece =
       fence.pieces.first_where(it => it.stretch.has_step(km * 10)) else panic("a piece is missing")
+    claims = fence.claims.filter(it => it.stretch.has_step(km * 10)).map(it => claim_text(it))
+    notices = fence.ran_out.filter(it => it.place is :along(part) and part.has_step(km * 10))
     describe(
-      piece.last_seen.map(seen => day(0).day_number() - seen.day_number()),
-      fence.claims.filter(it => it.stretch.has_step(km * 10)).map(it => claim_text(it)).join("+"),
+      piece.last_seen.map(seen => seen.day_number() - day(0).day_number()),
+      (claims + notices.map(it => notice_text(it))).join("+"),
       fence.to_claim.any(it => it.stretch.has_step(km * 10)),
     )
   })
 
-  "{parts.join(", ")}; {fence.open_breaks.size} open"
+  holders = fence.open_breaks.filter_map(listed => {
+    listed.holder.map(it => "{it.herder} to {it.promised} {it.timing.name}")
+  })
+
+  notices = fence.ran_out.filter(it => it.place is :at_break(_, _)).map(it => notice_text(it))
+  "{parts.join(", ")}; {fence.open_breaks.size} open {(holders + notices).join("+")}"
 }
 
 fn claim_text(held: OpenClaim) -> Text {
-  match held.sighting {
-    :incomplete => "{held.herder} neither"
-    :before_claim(oldest) => "{held.herder} last seen {oldest}"
-    :since_claim => "{held.herder} seen"
+  words = match held.sighting {
+    :incomplete => "neither"
+    :before_claim(oldest) => "last seen {oldest}"
+    :since_claim => "seen"
   }
+
+  "{held.herder} {held.since} to {held.promised} {held.timing.name} {words}"
 }
+
+fn notice_text(notice: Notice) -> Text { "{notice.herder} ran out {notice.promised}" }
 
 // ## Comparing them
 
@@ -276,4 +400,80 @@ test "a claim is released, patrolled and wanted by someone else, all at once" (_
     [:claim(:west), :patrol(:middle, :today)],
     [:repair, :claim(:middle)],
   )
+}
+
+test "a break is claimed, repaired and wanted by someone else, as its herder is disabled" (
+  _seed: sim.Seed,
+) {
+  check_at_once([:look, :disable_ann], [:claim_break, :move_break], [:claim_break, :look, :repair])
+}
+
+// ## As the days pass
+
+// Days from today, for a promise or the herd.
+table Ahead | days: Int {
+  past      | -1
+  today     | 0
+  tomorrow  | 1
+  soon      | 3
+  later     | 15
+  last      | 30
+}
+
+table Night | count: Int {
+  no_night  | 0
+  one       | 1
+  four      | 4
+}
+
+// What's done in one turn, after some nights have passed. Few actions drawn at random would find a
+// claim to act on, so each turn also has a herder claim something.
+data Turn {
+  nights: Night,
+  herd: Ahead?,
+  claimer: Person,
+  span: Span?,
+  due: Ahead,
+  by: Person,
+  action: Action,
+}
+
+// The promised day that the page would show for what an action is about.
+fn Model.day_seen(self, action: Action) -> Int {
+  holder = match action {
+    :move(_, span) | :release(_, span) => @fence.get(span.start)?.holder
+    else => @break_holder
+  }
+
+  holder?.promised else 99
+}
+
+test "as the days pass and the herd's date changes, every reply is the model's" (
+  turns: [Turn; 16],
+) {
+  set_time_limit(2m)
+  play(() => {
+    group = set_up_group()
+    var model = Model {}
+    for turn in turns {
+      // A sign-in lasts for 30 days.
+      for _ in 0..min(turn.nights.count, 29 - model.today) {
+        move_clock(24h)
+        model.pass_midnight()
+      }
+
+      (today, due) = (model.today, model.today + turn.due.days)
+      if turn.herd is some(ahead) {
+        model.herd = today + ahead.days
+        expect_herd(group.clients[0], group.fence_id, on: today + ahead.days)
+      }
+
+      claiming = turn.span.map(span => Action.claim(span)) else Action.claim_break
+      for (by, action) in [(turn.by, turn.action), (turn.claimer, claiming)] {
+        step = Step { by, action, today, due, seen: model.day_seen(action) }
+        expect group.answer(step) == model.answer(step)
+        expect group.picture() == model.picture()
+      }
+    }
+  })
 }
