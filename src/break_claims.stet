@@ -83,12 +83,15 @@ export mutation add(edit db: State, edit tx: Tx, id: Text, day: Date?) {
 export mutation move(edit db: State, edit tx: Tx, id: Text, change: Edit<Promise>) -> Promise {
   spec this_day = calendar.today(old tx.now)
 
-  claim if succeeds {
-    (old db).break_claims.row(id) is some(was)
+  claim succeeds
+    == ((old db).break_claims.row(id) is some(was)
       and was.herder_id == old tx.user_id
       and this_day <= was.promised
+      and change.over(Promise { day: was.promised }) succeeds
+      and may_promise(old db, id, change.over(Promise { day: was.promised }).day, this_day))
+  claim if succeeds {
+    (old db).break_claims.row(id) is some(was)
       and result == change.over(Promise { day: was.promised })
-      and may_promise(old db, id, result.day, this_day)
       and result.day is some(promised)
       and db.break_claims.row(id) == BreakClaim { ..was, promised }
       and db.break_claims.differs_only_at(old db.break_claims, id)

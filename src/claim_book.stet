@@ -129,10 +129,19 @@ pub fn ClaimBook.after_patrol(self, herder_id: Str, patrolled: Stretch, day: Dat
   }
 }
 
+pub spec fn moves_just(moved: Claim, promised: Date, before: [Claim], after: [Claim]) -> Bool {
+  after.size == before.size and every i, held in before {
+    after[i] == if held == moved { Claim { ..held, promised } } else { held }
+  }
+}
+
 pub fn ClaimBook.with_promise(self, moved: Claim, promised: Date) -> ClaimBook {
   claim never panics
+  claim moves_just(moved, promised, @open, result.open)
 
-  ClaimBook { open: @open.map(held => if held == moved { Claim { ..held, promised } } else { copy held }) }
+  ClaimBook {
+    open: @open.map(held => if held == moved { Claim { ..held, promised } } else { copy held }),
+  }
 }
 
 pub fn ClaimBook.without(self, is_released: fn(Claim) -> Bool) -> ClaimBook {

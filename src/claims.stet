@@ -59,6 +59,11 @@ export mutation add(edit db: State, edit tx: Tx, fence_id: Text, from: Mark, to:
     }
   }
 
+  // It's a claim of its own, even inside one that the herder already had.
+  claim if succeeds {
+    any held in book_of(db.claims, fence_id).open { held.stretch.is_between(from, to) }
+  }
+
   claim if succeeds { db.claims.differs_only_at(old db.claims, fence_id) }
 
   (caller, today) = (Caller.behind(tx), calendar.today(tx.now))
@@ -83,23 +88,26 @@ export mutation move(
   change: Edit<Promise>,
 ) -> Promise {
   spec this_day = calendar.today(old tx.now)
+  spec before = book_of(old db.claims, fence_id).open
+  spec found = before.first_where(it => it.herder_id == herder_id and it.stretch == stretch)
 
-  // Its own herder moves one claim that still holds to a day that's allowed now, and that's all.
-  claim if succeeds {
-    herder_id == old tx.user_id
-      and result.day is some(promised)
+  // Only its own herder moves a claim, while it holds, and to a day that's allowed now.
+  claim succeeds
+    == (herder_id == old tx.user_id
+      and found is some(was)
+      and this_day <= was.promised
+      and change.over(Promise { day: was.promised }) succeeds
+      and change.over(Promise { day: was.promised }).day is some(promised)
       and (old db).fences.row(fence_id) is some(fence)
       and fence.plan.is_in_time(promised, this_day)
-      and fence.plan.counts(promised, this_day)
-      and any was in book_of(old db.claims, fence_id).open {
-        was.herder_id == herder_id
-          and was.stretch == stretch
-          and this_day <= was.promised
-          and result == change.over(Promise { day: was.promised })
-          and book_of(db.claims, fence_id).open
-            == book_of(old db.claims, fence_id).open
-              .map(held => if held == was { Claim { ..held, promised } } else { held })
-      }
+      and fence.plan.counts(promised, this_day))
+
+  // That day is all that changes.
+  claim if succeeds {
+    found is some(was)
+      and result == change.over(Promise { day: was.promised })
+      and result.day is some(promised)
+      and claim_book.moves_just(was, promised, before, book_of(db.claims, fence_id).open)
   }
 
   claim if succeeds { db.claims.differs_only_at(old db.claims, fence_id) }

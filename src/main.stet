@@ -37,7 +37,12 @@ claim never uses state.State.put_claims except [
 claim never uses state.State.add_break except [breaks.report]
 claim never uses state.State.put_break except [breaks.correct, breaks.repair, breaks.reopen]
 claim never uses state.State.put_break_claim except [break_claims.add, break_claims.move]
-claim never uses state.State.end_break_claim except [break_claims.release, breaks.repair, people.set_disabled]
+
+claim never uses state.State.end_break_claim except [
+  break_claims.release,
+  breaks.repair,
+  people.set_disabled,
+]
 
 fn main() {
   system.private_file_modes()  // so that this machine's other users can't read what it saves

@@ -24,17 +24,36 @@ fn is_shown(promised: Date, today: Date) -> Bool { 0 < days_between(promised, to
 
 // Whether `shown` has each claim on a fence, or on its open breaks, that ran out in the last seven
 // days, once.
-pub spec fn are_due_on(db: State, fence_id: Str, open: [ListedBreak], today: Date, shown: [Notice]) -> Bool {
-  on_stretches = (db.claims.row(fence_id) else ClaimBook {}).open.map(held => (Place.along(held.stretch), held.herder_id, held.promised))
-  on_breaks = open.filter_map(it => db.break_claims.row(it.facts.id).map(held => (Place.at_break(it.facts.id, it.facts.damage.at), held.herder_id, held.promised)))
-  shown.map(it => (it.place, it.herder_id, it.promised))
-    == (on_stretches + on_breaks).filter(((_, _, promised)) => 1 <= days_between(promised, today) <= 7)
+pub spec fn are_due_on(
+  db: State,
+  fence_id: Str,
+  open: [ListedBreak],
+  today: Date,
+  shown: [Notice],
+) -> Bool {
+  on_stretches = (db.claims.row(fence_id) else ClaimBook {}).open.map(
+    held => (Place.along(held.stretch), held.herder_id, held.promised)
+  )
+  on_breaks = open.filter_map(
+    it => db.break_claims.row(it.facts.id)
+      .map(held => (Place.at_break(it.facts.id, it.facts.damage.at), held.herder_id, held.promised))
+  )
+  shown.map(it => (it.place, it.herder_id, it.promised)) == (on_stretches + on_breaks).filter(
+    ((_, _, promised)) => 1 <= days_between(promised, today) <= 7
+  )
 }
 
-pub fn on_fence(db: State, caller: Caller, fence_id: Str, open: [ListedBreak], today: Date) -> List<Notice> {
+pub fn on_fence(
+  db: State,
+  caller: Caller,
+  fence_id: Str,
+  open: [ListedBreak],
+  today: Date,
+) -> List<Notice> {
   claim are_due_on(db, fence_id, open, today, result)
 
-  on_stretches = access.claims_on(db, caller, fence_id).open.map(held => (Place.along(held.stretch), copy held.herder_id, held.promised))
+  on_stretches = access.claims_on(db, caller, fence_id).open
+    .map(held => (Place.along(held.stretch), copy held.herder_id, held.promised))
   on_breaks = open.filter_map(it => {
     held = try access.claim_on_break(db, caller, it.facts.id)
     (Place.at_break(it.facts.id, it.facts.damage.at), held.herder_id, held.promised)

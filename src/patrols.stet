@@ -104,6 +104,13 @@ export mutation log(edit db: State, edit tx: Tx, fence_id: Text, report: PatrolR
     }
   }
 
+  // What's left of a claim keeps both its days.
+  claim if succeeds {
+    every held in book_of(db.claims, fence_id).open {
+      any whole in book_of(old db.claims, fence_id).open { held.is_part_of(whole) }
+    }
+  }
+
   fence = access.fence(db, Caller.behind(tx), fence_id)
   stretch = fence.stretch_between(report.from, report.to)
   calendar.check_has_come(report.day, tx.now)

@@ -125,8 +125,13 @@ export mutation set_disabled(
   is_disabled: Bool,
 ) -> List<EndedInvitation> {
   claim if succeeds and is_disabled { claims.frees_just(id, (old db).claims, db.claims) }
-  claim if succeeds and is_disabled { break_claims.frees_just(id, (old db).break_claims, db.break_claims) }
-  claim if not is_disabled { identical(db.claims, (old db).claims) and identical(db.break_claims, (old db).break_claims) }
+  claim if succeeds and is_disabled {
+    break_claims.frees_just(id, (old db).break_claims, db.break_claims)
+  }
+
+  claim if not is_disabled {
+    identical(db.claims, (old db).claims) and identical(db.break_claims, (old db).break_claims)
+  }
 
   if is_disabled {
     members.disable(edit tx, id, members.as_staff(staff), database)

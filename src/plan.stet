@@ -52,7 +52,10 @@ pub fn Plan.days_for_stretch(self, today: Date) -> AllowedDays {
 }
 
 pub fn Plan.days_for_break(self, today: Date) -> AllowedDays {
-  claim every day: Date { (result.earliest <= day <= result.latest) == @is_in_time(day, today) }
+  claim every day: Date {
+    (result.earliest <= day <= result.latest) == @is_in_time(day, today)
+  }
+
   claim result.earliest <= result.latest
 
   promise.for_break(today, @herd_day)

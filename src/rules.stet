@@ -135,7 +135,8 @@ pub fn only_changes_own_claims(before: State, after: State, user_id: Str, today:
   all_released(before, after, user_id, today, (_, _, _) => false)
 }
 
-// Setting up a fence, patrolling it or mending it never releases anyone else's claim.
+// Setting up a fence, patrolling it or mending it costs nobody else a claim, apart from those that
+// `all_released` leaves out.
 pub fn releases_claims_alone(before: State, after: State, user_id: Str, today: Date) -> Bool {
   only_changes_own_claims(before, after, user_id, today)
     or (leaves_fences_alone(before, after)
@@ -263,8 +264,14 @@ pub fn break_claims_change_alone(before: State, after: State) -> Bool {
 }
 
 pub fn claimed_breaks_are_open(before: State, after: State) -> Bool {
-  after.break_claims.all_changes(before.break_claims, (id, _, held) => held is none or is_open(after, id))
-    and after.breaks.all_changes(before.breaks, (id, _, _) => is_open(after, id) or not after.break_claims.has(id))
+  after.break_claims.all_changes(
+    before.break_claims,
+    (id, _, held) => held is none or is_open(after, id),
+  )
+    and after.breaks.all_changes(
+      before.breaks,
+      (id, _, _) => is_open(after, id) or not after.break_claims.has(id),
+    )
 }
 
 fn is_open(db: State, id: Str) -> Bool { db.breaks.get(id) is some(saved) and saved.repair is none }

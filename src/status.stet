@@ -157,7 +157,14 @@ fn pieces_of(
   })
 }
 
-fn open_claim(db: State, caller: Caller, held: Claim, pieces: [Piece], plan: Plan, today: Date) -> OpenClaim {
+fn open_claim(
+  db: State,
+  caller: Caller,
+  held: Claim,
+  pieces: [Piece],
+  plan: Plan,
+  today: Date,
+) -> OpenClaim {
   claim result.saved() == held
   claim plan.is_right_timing(result.timing, held.promised, today)
   claim result.sighting.fits(pieces, held.stretch, held.since)

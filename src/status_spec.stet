@@ -41,7 +41,10 @@ spec fn FenceStatus.lists_what_is_left(self, db: State) -> Bool {
 }
 
 spec fn FenceStatus.has_saved_claims(self, db: State) -> Bool {
-  is_permutation(@claims.map(it => it.saved()), (db.claims.row(@id) else ClaimBook {}).open.filter(held => @today <= held.promised))
+  is_permutation(
+    @claims.map(it => it.saved()),
+    (db.claims.row(@id) else ClaimBook {}).open.filter(held => @today <= held.promised),
+  )
 }
 
 spec fn OpenClaim.saved(self) -> Claim {
@@ -57,8 +60,9 @@ spec fn FenceStatus.has_notices(self, db: State) -> Bool {
 }
 
 spec fn FenceStatus.has_open_breaks(self, db: State) -> Bool {
-  breaks.are_open_on(db, @id, @open_breaks)
-    and every it in @open_breaks { break_claims.is_right_holder(db, it.facts.id, @plan, @today, it.holder) }
+  breaks.are_open_on(db, @id, @open_breaks) and every it in @open_breaks {
+    break_claims.is_right_holder(db, it.facts.id, @plan, @today, it.holder)
+  }
 }
 
 spec fn FenceStatus.marks_seen_claims(self, db: State) -> Bool {
@@ -168,7 +172,8 @@ spec fn is_seen_since(db: State, fence_id: Str, step: Int, since: Date) -> Bool 
 
 // A claim holds through its promised day.
 spec fn is_claimed(db: State, fence_id: Str, step: Int, today: Date) -> Bool {
-  db.claims.row(fence_id) is some(book) and any held in book.open { held.stretch.has_step(step) and today <= held.promised }
+  db.claims.row(fence_id) is some(book)
+    and any held in book.open { held.stretch.has_step(step) and today <= held.promised }
 }
 
 // ## Lemmas

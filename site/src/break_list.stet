@@ -66,7 +66,12 @@ view ClaimButtons(fence: FenceStatus, listed: ListedBreak) {
 
   if listed.holder is some(holder) {
     if holder.may_release {
-      <ReleaseButton fence={fence} place={@place} herder_id={holder.herder_id} promised={holder.promised}/>
+      <ReleaseButton
+        fence={fence}
+        place={@place}
+        herder_id={holder.herder_id}
+        promised={holder.promised}
+      />
     }
     if holder.is_mine { <MoveButton fence={fence} place={@place}/> }
   } else {

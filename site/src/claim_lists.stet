@@ -55,7 +55,10 @@ view DueRow(fence: FenceStatus, piece: Piece) {
 // A herder's own claims come first.
 pub view Claims(fences: List<FenceStatus>) {
   <section class="claims">
-    <hgroup><h2>"Open claims"</h2><p>"A claim ends when its herder logs the patrol, or after its promised day"</p></hgroup>
+    <hgroup>
+      <h2>"Open claims"</h2>
+      <p>"A claim ends when its herder logs the patrol, or after its promised day"</p>
+    </hgroup>
     if fences.all(fence => fence.claims.is_empty()) {
       <p class="empty">
         if fences.any(fence => fence.open_breaks.any(it => it.holder is not none)) {
@@ -101,7 +104,12 @@ view ClaimRow(fence: FenceStatus, held: OpenClaim) {
     </div>
     <div class="row">
       if held.may_release {
-        <ReleaseButton fence={fence} place={@place} herder_id={held.herder_id} promised={held.promised}/>
+        <ReleaseButton
+          fence={fence}
+          place={@place}
+          herder_id={held.herder_id}
+          promised={held.promised}
+        />
       }
       if held.is_mine {
         <MoveButton fence={fence} place={@place}/>

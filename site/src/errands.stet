@@ -61,15 +61,30 @@ pub view ErrandDialog(fences: List<FenceStatus>) {
     :claim(fence_id, stretch) => if place_fields.find(fences, fence_id) is some(fence) {
       <ClaimDialog key={fence.id} fence={fence} stretch={stretch} on.close={close()}/>
     }
-    :claim_break(fence_id, break_id) => <OpenBreak fences={fences} fence_id={fence_id} break_id={break_id}>
+    :claim_break(fence_id, break_id) => <OpenBreak
+      fences={fences}
+      fence_id={fence_id}
+      break_id={break_id}
+    >
       view form(fence, facts) {
         <BreakClaimDialog key={facts.id} fence={fence} facts={facts} on.close={close()}/>
       }
     </OpenBreak>
-    :move(fence_id, place) => if place_fields.find(fences, fence_id) is some(fence) and own_promise(fence, place) is some((herder_id, promised)) {
-      <MoveDialog key={(fence.id, place)} fence={fence} place={place} herder_id={herder_id} promised={promised} on.close={close()}/>
+    :move(fence_id, place) => if place_fields.find(fences, fence_id) is some(fence)
+        and own_promise(fence, place) is some((herder_id, promised)) {
+      <MoveDialog
+        key={(fence.id, place)}
+        fence={fence}
+        place={place}
+        herder_id={herder_id}
+        promised={promised}
+        on.close={close()}
+      />
     } else {
-      <Overtaken label="Claim ended" reason="That claim has since run out, or been changed, finished or released."/>
+      <Overtaken
+        label="Claim ended"
+        reason="That claim has since run out, or been changed, finished or released."
+      />
     }
     :log_patrol(fence_id, stretch) => <PatrolDialog
       fences={fences}

@@ -11,7 +11,9 @@ pub view RanOut(fences: List<FenceStatus>) {
   if @notices.is_empty() { return }
 
   <section class="ran-out">
-    <hgroup><h2>"Ran out"</h2><p>"These claims hold nothing now, and are shown for a week"</p></hgroup>
+    <hgroup>
+      <h2>"Ran out"</h2><p>"These claims hold nothing now, and are shown for a week"</p>
+    </hgroup>
     <ul class="list" tabindex="-1">
       for (i, notice) in @notices key (fences[i].id, notice.place) {
         <NoticeRow fence={fences[i]} notice={notice}/>

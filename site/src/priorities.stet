@@ -76,9 +76,7 @@ pub fn own_then_oldest(fences: [FenceStatus]) -> List<(Int, Notice)> {
   }
 
   var all = List<(Int, Notice)>()
-  for i, fence in fences {
-    all.append(fence.ran_out.map(notice => (i, copy notice)))
-  }
+  for i, fence in fences { all.append(fence.ran_out.map(notice => (i, copy notice))) }
 
   all.sorted_by(((_, it)) => (not it.is_mine, it.promised))
 }
