@@ -1,6 +1,6 @@
 # The Fence Last Seen
 
-A fence patrol log for one group of reindeer herding families. Herders log the stretches that they've patrolled, report breaks and mark repairs. The app combines their overlapping trips, draws each fence in the colors of its last inspections, and lists what's left to claim before the herd arrives, longest unseen first.
+A fence patrol log for one group of reindeer herding families. Herders log the stretches that they've patrolled, report breaks and mark repairs. The app combines their overlapping trips, draws each fence in the colors of its last inspections, and lists what's left to claim before the herd arrives, longest unseen first. A claim on a stretch or a break has a promised day, and runs out after it.
 
 ## Starting it
 
@@ -28,49 +28,56 @@ These are proved of the two queries that the page draws its fences from, in term
 |-|-|
 | The overview has every fence once. Each fence's pieces cover it in order, with no gap or overlap, and every hundred meters has the date of the latest saved patrol over it, or none | The order of the fences, naming who patrolled, and the drawing |
 | A patrol counts exactly when it's within the leader's limit both today and on the herd's date. Each piece has the color that the legend gives for its age, and a later patrol never gets a worse one | Which day today is |
-| A place is listed to claim, once, exactly when it has no patrol that counts and no claim | |
+| A place is listed to claim, once, exactly when it has no patrol that counts and no claim that holds. A claim holds through its promised day, and no longer | That the day turns at Norway's midnight, with the server off or the page left open |
 | A fence's distances seen and left to claim are exact, and the rest of its length is what's claimed and still to see | Adding those up on the page |
-| Every open claim is sent once. It's marked as already seen exactly when all of it has a patrol that counts, from the claim's day or later. If all of it has one that counts but some are older, it's sent with the oldest last inspection along it | Whose name it has, its words and their color, and which buttons |
-| Every unrepaired break is sent once, as it was saved, and no repaired one | Its reporter's name, the list of repairs, the log and the families' shares |
+| Every claim on a stretch that holds is sent once, with both its days, and none that has run out. It's too late exactly when it's promised for a coming herd's day or later, and too early exactly when a patrol on that day wouldn't count. It's marked as already seen exactly when all of it has a patrol that counts, from the claim's day or later. If all of it has one that counts but some are older, it's sent with the oldest last inspection along it | Whose name it has, its words and their color, and which buttons |
+| Every claim that ran out in the last seven days, on a stretch or an open break, is sent once as a notice, with its place and its promised day | Whose name it has, whether it's one's own, and which buttons |
+| Every unrepaired break is sent once, as it was saved, claimed or not, and no repaired one. It comes with its claim exactly while that holds, which may be too late but never too early | Its reporter's and its holder's names, the list of repairs, the log and the families' shares |
 
-Two of the page's functions are proved too. Each lists all that the fences were sent with, once: the stretches longest unseen first, and the breaks with gaps first and then the oldest. That the page draws those lists is only tested, as is all the rest of it.
+Three of the page's functions are proved too. Each lists all that the fences were sent with, once: the stretches longest unseen first, the breaks with gaps first and then the oldest, and the notices with one's own first and then the oldest promise. That the page draws those lists is only tested, as is all the rest of it.
 
 ### What each mutation does
 | Proved | Only tested |
 |-|-|
 | A patrol or a report of a break is accepted exactly when it's on the fence and its day is from 2000 to today, and is saved as it was sent | That the form sends the right day and marks, with a comma or a point, that it outlasts a restart, and that it's saved once if it's sent twice |
-| A claim is accepted exactly when it's on the fence and overlaps no other herder's. It then adds just that stretch, so two herders never hold one place | That calls at the same time take effect one by one |
-| A patrol that counts ends just what it covers of its own herder's claims from that day or earlier. One that doesn't count ends nothing | The reminder of the open breaks that it passed |
-| Its herder or a leader can always remove a patrol or release a claim, and just that one goes | |
-| Disabling a herder frees all of their claims, and nobody else's | That they're then signed out, and all else about accounts |
-| Anyone can mark an open break repaired, as they saw it, on a day from its finding to today. A repair, a correction or a reopening changes no other break | That the right people can correct and reopen |
-| Setting the herd's date and limit changes nothing else about a fence, and editing a fence keeps them | That a leader can do those, and the limits on names, landmarks and years |
+| A claim on a stretch is accepted exactly when it's on the fence, its promised day is allowed, and no other herder's claim holds any of it. It's then dated today, and takes just that stretch, so two herders never hold one place. What's left of other claims keeps both days | That calls at the same time take effect one by one, the day that the form suggests, and the words of a refusal |
+| A claim on a break is accepted exactly when the break is open, the day is allowed, and no other herder's claim holds it. Every plan allows some day, for a stretch and for a break | The same |
+| A promised day is moved exactly when its own herder asks, the claim still holds and is as they saw it, and the new day is allowed now. Nothing else about any claim changes | |
+| A patrol that counts ends just what it covers of its own herder's claims and notices from that day or earlier, and what's left keeps both days. One that doesn't count ends nothing | The reminder of the open breaks that it passed |
+| Its herder or a leader can always remove a patrol or release a claim or a notice as they saw it, and just that one goes | |
+| Disabling a herder frees all of their claims and notices, on stretches and breaks, and nobody else's | That they're then signed out, and all else about accounts |
+| Anyone can mark an open break repaired, as they saw it, on a day from its finding to today. That ends its claim or notice, and no other. A repair, a correction or a reopening changes no other break | That the right people can correct and reopen |
+| Setting the herd's date and limit changes nothing else about a fence, and editing a fence keeps them. Editing or removing a fence takes away just those of its claims that have run out and no longer fit | That a leader can do those, whatever has run out, and the limits on names, landmarks and years |
 
 The compiler checks that patrols, claims and breaks change only by way of those mutations, apart from a removed fence's book of claims, which is proved to be empty.
 
 ### What no mutation can do
 These are proved for every mutation, including any that's added later, and are also checked on every save. None can:
-- let a herder change a fence, its herd date or someone else's name, take away someone else's patrol or claim, or change their report or repair
+- let a herder change a fence, its herd date or someone else's name, take away someone else's patrol, or change their report or repair
+- let a herder take away someone else's claim, except by repairing its break, or by claiming there once it has run out
+- let anyone change the days of someone else's claim
 - let anyone patrol, claim, report or repair under another's account
 - give someone a name that another account has. Which spellings count as one name is only tested, as is that a free name is accepted. People who already shared a name may still do so
 - name someone else without being saved as their inviter
 - edit a patrol, or remove one while changing any other patrol, or a fence, a claim or a break
-- take away the claims of two other herders, or anyone else's claim while changing a fence, a patrol or a break
+- take away the claims of two other herders, or anyone else's claim while changing a fence, a patrol or a break. That leaves out a repaired break's claim, and one that has run out and is claimed over or no longer fits
+- change a break's claim along with a fence, a patrol or a break, except that a repair ends it, or leave a claim on a repaired break
 - delete a break, give it another fence or reporter, change one along with a patrol, or do anything to a repaired one but reopen it
 - date a patrol, a break or a repair after today, or leave a record off its fence
 
 ### Where the proofs stop
 - **Checked on every save:** that someone else's claims go one at a time unless that herder is disabled, and that no change dates a repair before its break. For a repair, the second is proved too.
 - **Also checked on every save:** that each unaccepted invitation's recorded sender is a leader who isn't disabled. It's only tested that just the right invitations end, that their links then fail, and that the leader is told. Invitations from before senders were recorded are only tested too, and NOTES.md has the gap that they leave.
+- **Old claims** get their promised day as the data is read, which is only tested. An earlier release can't open the data after that, so back it up before deploying.
 - **Tested on every route:** that strangers see nothing, and that herders can't learn email addresses, even from someone's records or a refusal.
-- **Races are simulated.** Each of seven runs in about 200 orders, and generated calls by three people at once are compared with a plain model.
+- **Races are simulated.** Each of nine runs in about 200 orders, and generated calls by three people at once are compared with a plain model. So are generated weeks, in which claims run out and the herd's date changes.
 - The proofs take Stet's store and sign-in on trust, and cover only calls that don't panic. A query would panic on a record whose herder has no name saved, and it's only tested that a herder keeps theirs.
 
 ## Finding your way
 - src/state.stet has the saved data and lists its rules, whose conditions are in src/rules.stet. src/access.stet says who may do what. No table is `Private`, since everyone in the group may read every row.
-- src/coverage.stet, src/plan.stet and src/claim_book.stet are the pure, proved core. src/status.stet puts them together for the screens, and src/status_spec.stet says what a right answer is.
+- src/coverage.stet, src/plan.stet and src/claim_book.stet are the pure, proved core, and share/promise.stet has the days that may be promised. src/status.stet puts them together for the screens, with src/notices.stet for what has run out, and src/status_spec.stet says what a right answer is.
 - site/src/ is the page, which starts in app.stet. priorities.stet there orders its lists.
-- src/model.tests has the plain model of a fence, and src/invitations.tests that of invitations. src/old_data.tests starts the server on data that an earlier build saved. proofs/ has the proofs that took a long search, which Stet writes.
+- src/model.tests has the plain model of a fence, and src/invitations.tests that of invitations. src/old_data.tests starts the server on data that earlier builds saved. proofs/ has the proofs that took a long search, which Stet writes.
 - src/forms.tests has what every form about a fence must do, and src/marks.tests every field for a mark. REVIEWS.md says what a reviewer tried.
 - src/season.tests has a realistic log, and shows how to take screenshots of it.
 
