@@ -1,7 +1,8 @@
 # Notes
 
 ## Open questions
-There are none.
+- **Does a claim that's given back take the place of someone else's notice?** The ticket says only "as far as it can be". It does while it still holds, since a notice holds nothing. Otherwise a forgotten claim would cost its herder the stretch.
+- **Should disabling a herder also forget what their patrols finished?** It doesn't, since the ticket makes no such exception. One who is enabled again can remove a patrol and get its claim back, with its old promised day.
 
 ## Rules that always hold
 ### Who may see and do what
@@ -20,7 +21,8 @@ There are none.
 - No claim keeps a stretch off the list, or anyone from claiming, after its promised day.
 - Two herders never hold the same piece of fence, or the same break, at once.
 - A claim says "Already seen recently enough" only if all of it has been seen since the day it was claimed, that day included.
-- A patrol is never edited. A patrol or someone else's claim is only taken away on purpose and one at a time, except that disabling a herder releases all of their claims, and a repair ends its break's. What has run out also gives way to a new claim, or to a shorter or removed fence.
+- A patrol is never edited. A patrol or someone else's claim is only taken away on purpose and one at a time, except that disabling a herder releases all of their claims, and a repair ends its break's. What has run out also gives way to a new claim, to one that's given back, or to a shorter or removed fence.
+- Removing a patrol never gives a herder a place that they hadn't claimed, or a day that they hadn't promised for it. Every stretch then takes the date of the latest patrol that's left, and no break or its claim changes.
 - A patrol never clears a break. A break is never deleted, keeps its fence and its reporter, and stays open until someone marks it repaired.
 - Claiming a break, or letting that run out, never closes or hides it.
 - No patrol, break or repair is dated in the future, and no repair is dated before its break was found.
@@ -41,6 +43,17 @@ There are none.
 - When a fence is shortened, a notice that doesn't wholly fit goes, all of it and for good.
 - A release is refused if the claim's stretch or promised day has changed since it was shown. So releasing a notice never ends a new claim on the same place.
 
+### Giving a claim back
+- A herder who removes their own patrol gets back what it finished of their claims and notices. They're told which stretches they hold again, if any, and not of a notice.
+- Each part has the two days that it had when it was finished, and is then a claim like any other. If its promised day has passed, it's a notice for what's left of its seven days.
+- It joins any claim of theirs that it touches, if both days agree.
+- A part stays finished if another of their patrols covers it, counts for the herd now, and isn't dated before the claim. Removing that one too gives it back. Of several such patrols, it goes with the latest.
+- Nothing comes back, then or later, where a claim now holds, whether it's someone else's or their own. The rest of the part does.
+- A part that still holds takes the place of anyone's notice, as a new claim would. One that has run out leaves a notice alone.
+- If two of their claims were finished at one place, the one that was finished last comes back first.
+- A claim that has come and gone there since doesn't stop a part from coming back. Nor does its herder's having been disabled and enabled.
+- A leader who removes someone else's patrol gives nothing back. Nor does removing a patrol that was entered before claims were given back, even if it has kept a part finished.
+
 ### Claims on breaks
 - Anyone can claim an open break that no other herder holds, and a refusal names the one who does. Claims on the stretch around it don't matter. Claiming one's own again makes a new claim.
 - Each list of open breaks says who has one and by when, or offers to claim it. A claimed break keeps its place, and counts as open.
@@ -58,7 +71,6 @@ There are none.
 - Any stretch may be claimed, even one that was seen lately. A herder's new claim replaces the parts of their own that it overlaps, even if it lies inside one. It's dated today, and has its own promised day.
 - A patrol finishes the part of its own herder's claim that it covers, if it counts for the herd and isn't dated before the claim. Someone else's patrol leaves the claim open.
 - If every part of a claim has an inspection that counts, it says "Already seen recently enough" when they're all from the claim's day or later. Otherwise it says "Last seen before it was claimed", in plain text, with the oldest last inspection along it. While any part has none that counts, it says neither.
-- Removing a patrol brings back the earlier dates, but not a claim that it finished.
 - A disabled herder's patrols, reports and repairs stay. Enabling them again brings back no claim.
 - When a leader is disabled or made a herder, their unaccepted invitations end at once, as if withdrawn, and enabling or promoting them brings none back. Whoever made the change sees those names and addresses at the top of People, until they hide them or reload.
 - An invitation belongs to the leader who sent its latest link. A link that the invitee asks for by "Forgot your password?" is still that leader's.
