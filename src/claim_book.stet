@@ -46,6 +46,13 @@ pub fn Claim.is_part_of(self, whole: Claim) -> Bool {
     and whole.stretch.contains(@stretch)
 }
 
+// The part of a claim that a patrol finishes, if the patrol counts.
+pub fn Claim.finished_by(self, herder_id: Str, patrolled: Stretch, day: Date) -> Claim? {
+  if @herder_id != herder_id or @since > day or not @stretch.overlaps(patrolled) { return none }
+  (start, end) = (max(@stretch.start, patrolled.start), min(@stretch.end, patrolled.end))
+  Claim { ..self, stretch: Stretch { start, end } }
+}
+
 // The harm that the `where` is there to prevent: two herders are sent to the same place.
 pub proof fn one_herder_to_a_step(book: ClaimBook, one: Str, other: Str, step: Int) {
   claim if book.covers(one, step) and book.covers(other, step) { one == other }

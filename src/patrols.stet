@@ -6,8 +6,9 @@ import ../share/stretch { is_between, Mark, Stretch }
 import ./access { Caller }
 import ./breaks
 import ./calendar
+import ./claim_book { Claim }
 import ./claims { book_of }
-import ./state { Note, Patrol, State }
+import ./state { Finished, Note, Patrol, State }
 
 pub data PatrolReport { from: Mark, to: Mark, day: Date, note: Note = "" }
 
@@ -115,14 +116,19 @@ export mutation log(edit db: State, edit tx: Tx, fence_id: Text, report: PatrolR
   stretch = fence.stretch_between(report.from, report.to)
   calendar.check_has_come(report.day, tx.now)
   patrol = Patrol { fence_id, stretch, day: report.day, herder_id: tx.user_id, note: report.note }
-  db.add_patrol(tx.new_id(), patrol)
+  patrol_id = tx.new_id()
+  db.add_patrol(patrol_id, patrol)
 
   // After a patrol that doesn't count the stretch still needs one, so its claim stays open.
   today = calendar.today(tx.now)
   counts = fence.plan.freshness(report.day, today) is :ready
+  var parts = List<Claim>()
   if counts and db.claims.get(fence_id) is some(book) {
+    parts = book.open.filter_map(held => held.finished_by(tx.user_id, stretch, report.day))
     db.put_claims(fence_id, book.after_patrol(tx.user_id, stretch, report.day))
   }
+
+  db.put_finished(patrol_id, parts.map(part => Finished { part, first_by: patrol_id }))
 
   known = breaks.open_on(db, Caller.behind(tx), fence_id, fence.plan, today)
   Receipt { counts, open_breaks: known.count(it => stretch.has_mark(it.facts.damage.at)) }

@@ -117,6 +117,30 @@ fn leaves_patrols_alone(before: State, after: State) -> Bool {
   after.patrols.all_changes(before.patrols, (_, _, _) => false)
 }
 
+// ## What patrols have finished
+
+pub fn finishes_only_what_was_claimed(before: State, after: State) -> Bool {
+  after.finished.all_changes(before.finished, (id, _, new_parts) => {
+    parts = new_parts else return after.patrols.get(id) is none
+    patrol = after.patrols.get(id) else return false
+    claimed = (before.claims.get(patrol.fence_id) else ClaimBook {}).open
+    before.patrols.get(id) is none and parts.all(it => claimed.any(was => it.part.is_part_of(was)))
+  })
+}
+
+pub fn finished_parts_have_patrols(before: State, after: State) -> Bool {
+  after.finished.all_changes(before.finished, (id, _, new_parts) => {
+    parts = new_parts else return true
+    patrol = after.patrols.get(id) else return false
+    parts.all(it => {
+      it.part.herder_id == patrol.herder_id and patrol.stretch.contains(it.part.stretch)
+    })
+  })
+    and after.patrols.all_changes(before.patrols, (id, _, patrol) => {
+      patrol is not none or not after.finished.has(id)
+    })
+}
+
 // ## Claims
 
 // So only its herder changes a claim's days. What's left of one that has run out keeps its own.

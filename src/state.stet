@@ -8,7 +8,7 @@ import server/saved_state
 import server/store
 import ../share/stretch { Mark, Stretch }
 import ./calendar
-import ./claim_book { ClaimBook }
+import ./claim_book { Claim, ClaimBook }
 import ./plan { Plan }
 import ./roles { Role }
 import ./rules
@@ -71,6 +71,10 @@ pub PatrolIndexes is store.Indexes<Text, Patrol> {
   fn add_keys(edit self, _id: Text, patrol: Patrol) { @fence.add(patrol.fence_id) }
 }
 
+// A part of a claim, as it was when a patrol finished it. `first_by` is that patrol's id, which
+// sorts after those of the patrols that were entered before it.
+pub data Finished { part: Claim, first_by: Text }
+
 // Animals can get through a gap. A weak place still holds them.
 pub type Severity = gap | weak
 
@@ -104,6 +108,9 @@ pub type State {
   // Other modules change these by the methods below, whose callers are listed in main.stet.
   pub readonly patrols: store.Table<Text, Patrol, store.InMemory, PatrolIndexes> = store.Table(),
   pub readonly claims: store.Table<Text, ClaimBook> = store.Table(),  // by fence id
+  // What each patrol keeps finished, by its id. One that was entered before claims were given back
+  // has no row, and any other has one, even if it's empty.
+  pub readonly finished: store.Table<Text, List<Finished>> = store.Table(),
   pub readonly breaks: store.Table<Text, Break, store.InMemory, BreakIndexes> = store.Table(),
   // By break id, so two herders can't have one.
   pub readonly break_claims: store.Table<Text, BreakClaim> = store.Table(),
@@ -129,7 +136,15 @@ pub fn State.put_profile(edit self, id: Str, take profile: Profile) {
 }
 
 pub fn State.add_patrol(edit self, id: Str, take patrol: Patrol) { @patrols.insert(id, patrol) }
-pub fn State.remove_patrol(edit self, id: Str) { @patrols.remove(id) }
+
+pub fn State.remove_patrol(edit self, id: Str) {
+  @patrols.remove(id)
+  @finished.remove(id)
+}
+
+pub fn State.put_finished(edit self, patrol_id: Str, take parts: List<Finished>) {
+  @finished.put(patrol_id, parts)
+}
 
 pub fn State.put_claims(edit self, fence_id: Str, take book: ClaimBook) {
   @claims.put(fence_id, book)
@@ -222,6 +237,7 @@ pub State is saved_state.Stored {
       fences: _,
       patrols: _,
       claims: _,
+      finished: _,
       breaks: _,
       break_claims: _,
     } = after
@@ -281,6 +297,12 @@ pub State is saved_state.Stored {
     )
     proved require kept_patrols
 
+    kept_finished = tx.keeps_rule(
+      "only what was claimed is saved as finished",
+      rules.finishes_only_what_was_claimed(before, after),
+    )
+    proved require kept_finished
+
     kept_claims = tx.keeps_rule(
       "a change that releases others' claims releases one herder's, and does nothing else",
       rules.releases_claims_alone(before, after, user_id, today)
@@ -333,6 +355,12 @@ pub State is saved_state.Stored {
         and rules.fences_hold_their_records(before, after),
     )
     proved require kept_places
+
+    kept_parts = checks.keeps_rule(
+      "what a patrol keeps finished is its own herder's, and lies along it",
+      rules.finished_parts_have_patrols(before, after),
+    )
+    proved require kept_parts
 
     kept_open = checks.keeps_rule(
       "only an open break has a claim",

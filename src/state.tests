@@ -200,6 +200,48 @@ test "a patrol is removed by itself, with no other patrol and no claim" {
   })
 }
 
+fn finished(parts: [Claim]) -> List<Finished> {
+  parts.map(part => Finished { part, first_by: "2" })
+}
+
+// It overlaps Ann's claim from km 5 to km 8.
+const second_patrol = Patrol { ..anns_patrol, stretch: Stretch { start: 4, end: 8 }, day: day(0) }
+
+fn may_finish(part: Claim, by: Str = "ann") -> Bool {
+  is_allowed(by, db => {
+    db.patrols.put("2", Patrol { ..second_patrol, herder_id: by })
+    db.finished.put("2", finished([part]))
+  })
+}
+
+test "a patrol is saved as finishing only what it covers of its own herder's claims" {
+  part = claim_by("ann", 5, 8)
+  expect may_finish(part)
+  expect not may_finish(each(claim_by("ann", 4.9, 8), claim_by("ann", 5, 8.1)))
+  expect not may_finish(each(Claim { ..part, since: day(-1) }, Claim { ..part, promised: day(4) }))
+  expect not may_finish(part, by: "bo")
+}
+
+// Ann's second patrol has finished km 5–8, and she still holds km 8–10.
+fn with_finished_part() -> State {
+  var db = sample_state()
+  db.patrols.put("2", second_patrol)
+  db.finished.put("2", finished([claim_by("ann", 5, 8)]))
+  db.claims.put("north", ClaimBook { open: [claim_by("ann", 8, 10)] })
+  db
+}
+
+test "what a patrol has finished goes when the patrol does, and no sooner" {
+  (patrol_goes, parts_go) = (each(true, false), each(true, false))
+  is_done = is_allowed(each("ann", "leader"), with_finished_part(), db => {
+    if patrol_goes { db.patrols.remove("2") }
+    if parts_go { db.finished.remove("2") }
+  })
+
+  expect is_done == (patrol_goes == parts_go)
+  expect not is_allowed("ann", with_finished_part(), db => db.finished.put("2", []))
+}
+
 test "a patrol isn't dated in the future" {
   expect is_allowed("ann", db => db.patrols.put("2", Patrol { ..anns_patrol, day: day(0) }))
   expect not is_allowed("ann", db => db.patrols.put("2", Patrol { ..anns_patrol, day: day(1) }))
