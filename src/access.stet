@@ -6,7 +6,7 @@ import calls
 import server/backend { Tx, User }
 import ./claim_book { ClaimBook }
 import ./roles
-import ./state { Break, BreakClaim, Fence, Patrol, Profile, State }
+import ./state { Break, BreakClaim, Fence, Finished, Patrol, Profile, State }
 
 // Someone who is signed in.
 pub type Caller { pub readonly id: Text, pub readonly is_leader: Bool }
@@ -60,11 +60,18 @@ pub fn patrols_on(db: State, _caller: Caller, fence_id: Str) -> List<(Text, Patr
   db.patrols.all_with_key(it => it.fence, fence_id).to_list()
 }
 
-pub fn check_may_remove_patrol(db: State, caller: Caller, id: Str) {
+pub fn patrol_to_remove(db: State, caller: Caller, id: Str) -> Patrol {
   patrol = db.patrols.get(id) else fail calls.not_found("That patrol has already been removed.")
   if not caller.may_change(patrol.herder_id) {
     fail calls.forbidden("Only the herder who logged a patrol, or a leader, can remove it.")
   }
+
+  patrol
+}
+
+// What a patrol keeps finished, if it's the caller's own. Not even a leader gives back another's.
+pub fn own_finished(db: State, caller: Caller, id: Str) -> List<Finished>? {
+  if db.patrols.get(id)?.herder_id == caller.id { db.finished.get(id) } else { none }
 }
 
 // ## Claims

@@ -38,12 +38,24 @@ spec fn others_are_the_same(before: ClaimBook, after: ClaimBook, herder_id: Str)
     and (every held in before.open { held.herder_id == herder_id or after.open.has(held) })
 }
 
+// Whether two claims have the same herder and the same two days.
+pub fn Claim.agrees_with(self, other: Claim) -> Bool {
+  @herder_id == other.herder_id and @since == other.since and @promised == other.promised
+}
+
 // What's left of a claim keeps its herder and both its days.
 pub fn Claim.is_part_of(self, whole: Claim) -> Bool {
-  @herder_id == whole.herder_id
-    and @since == whole.since
-    and @promised == whole.promised
-    and whole.stretch.contains(@stretch)
+  @agrees_with(whole) and whole.stretch.contains(@stretch)
+}
+
+// Whether every step of it is under one of `claims` that agrees with it.
+pub fn Claim.is_within(self, claims: [Claim]) -> Bool {
+  if claims.has(self) { return true }
+  for step in @stretch.start.units..@stretch.end.units {
+    if not claims.any(it => it.stretch.has_step(step) and it.agrees_with(self)) { return false }
+  }
+
+  true
 }
 
 // The part of a claim that a patrol finishes, if the patrol counts.
@@ -136,6 +148,19 @@ pub fn ClaimBook.after_patrol(self, herder_id: Str, patrolled: Stretch, day: Dat
   }
 }
 
+// Puts a part in the place of whatever is there, and joins it to each neighbor that agrees with it.
+pub fn ClaimBook.with_joined(self, part: Claim) -> ClaimBook {
+  Stretch { start, end } = part.stretch
+  behind = @open.first_where(it => it.stretch.end == start and it.agrees_with(part))
+  ahead = @open.first_where(it => it.stretch.start == end and it.agrees_with(part))
+  stretch = Stretch { start: behind?.stretch.start else start, end: ahead?.stretch.end else end }
+
+  rest = @open.filter(held => held != behind and held != ahead)
+  var open = cut_out(rest, part.stretch, held => held.stretch.overlaps(part.stretch))
+  open.push(Claim { ..part, stretch })
+  ClaimBook { open }
+}
+
 pub spec fn moves_just(moved: Claim, promised: Date, before: [Claim], after: [Claim]) -> Bool {
   after.size == before.size and every i, held in before {
     after[i] == if held == moved { Claim { ..held, promised } } else { held }
@@ -161,6 +186,13 @@ pub fn ClaimBook.without(self, is_released: fn(Claim) -> Bool) -> ClaimBook {
 // Takes a stretch out of some of the claims.
 fn cut_out(claims: [Claim], hole: Stretch, is_cut: fn(Claim) -> Bool) -> List<Claim> {
   claims.flat_map(held => if is_cut(held) { held.around(hole) } else { [copy held] })
+}
+
+// The parts of a claim that none of `others` overlaps.
+pub fn Claim.outside(self, others: [Claim]) -> List<Claim> {
+  var parts: List<Claim> = [self]
+  for other in others { parts = parts.flat_map(part => part.around(other.stretch)) }
+  parts
 }
 
 fn Claim.around(self, hole: Stretch) -> List<Claim> {

@@ -53,18 +53,18 @@ test "four herders race for overlapping stretches, and exactly one gets theirs" 
   })
 }
 
-test "a patrol finishes its own herder's claim, and removing it puts the stretch back on the list" {
+test "a patrol finishes its own herder's claim, and removing it gives the claim back" {
   play(() => {
     (north, ann, bo) = (add_fence(signed_in("admin")), joined("ann"), joined("bo"))
     claim_stretch(ann, north, 0, 20)
     patrol(ann, north, 0, 6, on: 0)
     expect claimed(ann, north) == ["ann km 6–20"]
     ann.send(Server.patrols.remove(ann.send(Server.patrols.list())[0].id))
-    expect left_to_claim(ann, north) == ["km 0–6"]
+    expect left_to_claim(ann, north).is_empty()
 
     expect ann.send(Server.status.one(north)).claims[0].sighting is :incomplete
     patrol(bo, north, 0, 20, on: 0)
-    expect claimed(ann, north) == ["ann km 6–20"]
+    expect claimed(ann, north) == ["ann km 0–20"]
       and ann.send(Server.status.one(north)).claims[0].sighting is :since_claim
   })
 }

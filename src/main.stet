@@ -32,6 +32,7 @@ claim never uses state.State.put_claims except [
   fences.remove,
   fences.update,
   patrols.log,
+  patrols.remove,
   people.set_disabled,
 ]
 

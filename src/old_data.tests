@@ -3,7 +3,7 @@
 // other-ann), a patrol by the first of those, and an invitation that Leader sent to Nils.
 import server/scenarios { start, wait }
 import ./account { signed_in }
-import ./helpers { left_to_claim, promises, ran_out }
+import ./helpers { left_to_claim, promises, ran_out, remove_patrol }
 import ./invitations { gets_in, invite }
 import ./main { play_on }
 import ./names { everyone, rename }
@@ -88,5 +88,19 @@ test "an old claim is promised for 14 days after it was claimed" {
     expect promises(ann, north) == ["ann km 0–5 -14..0"]
     expect ran_out(ann, north) == ["bo km 5–10 -1"]
     expect left_to_claim(ann, north) == ["km 5–20"]
+  })
+}
+
+// old_patrols/ was saved in a scene by a build that gave no claim back. On 1 March, Bo claimed km
+// 5–10 of North by 4 March, and logged it.
+const old_patrols = embed "old_patrols/"
+
+test "removing an old patrol gives nothing back" {
+  play_on(old_patrols, () => {
+    wait(25h)
+    bo = signed_in("bo")
+    north = copy bo.send(Server.status.all())[0].id
+    remove_patrol(bo, "bo km 5–10")
+    expect promises(bo, north).is_empty() and left_to_claim(bo, north) == ["km 0–20"]
   })
 }

@@ -8,6 +8,7 @@ import ./breaks
 import ./calendar
 import ./claim_book { Claim }
 import ./claims { book_of }
+import ./giving_back
 import ./state { Finished, Note, Patrol, State }
 
 pub data PatrolReport { from: Mark, to: Mark, day: Date, note: Note = "" }
@@ -143,6 +144,10 @@ export mutation remove(edit db: State, edit tx: Tx, id: Text) {
     db.patrols.row(id) is none and db.patrols.differs_only_at(old db.patrols, id)
   }
 
-  access.check_may_remove_patrol(db, Caller.behind(tx), id)
+  caller = Caller.behind(tx)
+  patrol = access.patrol_to_remove(db, caller, id)
+  finished = access.own_finished(db, caller, id)
   db.remove_patrol(id)
+  parts = finished else return
+  giving_back.give_back(edit db, caller, patrol, parts, calendar.today(tx.now))
 }

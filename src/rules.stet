@@ -57,12 +57,14 @@ pub fn patrols_lie_on_fences(before: State, after: State) -> Bool {
   )
 }
 
-// What's left of an earlier claim needs no new look.
+// An end that lies on an earlier claim needs no new look.
 pub fn claims_lie_on_fences(before: State, after: State) -> Bool {
   after.claims.all_changes(before.claims, (fence_id, old_book, new_book) => {
     (new_book else ClaimBook {}).open.all(held => {
-      is_on_fence(after, fence_id, held.stretch)
-        or (old_book else ClaimBook {}).open.any(was => was.stretch.contains(held.stretch))
+      [held.stretch.start, held.stretch.end].all(mark => {
+        after.fences.get(fence_id)?.extent.has_mark(mark) == true
+          or (old_book else ClaimBook {}).open.any(was => was.stretch.has_mark(mark))
+      })
     })
   })
 }
@@ -107,7 +109,6 @@ pub fn removes_a_patrol_alone(before: State, after: State) -> Bool {
   after.patrols.all_changes(before.patrols, (id, _, new_patrol) => {
     new_patrol is not none
       or (after.patrols.all_changes(before.patrols, (other_id, _, _) => other_id == id)
-        and after.claims.all_changes(before.claims, (_, _, _) => false)
         and leaves_fences_alone(before, after)
         and leaves_breaks_alone(before, after))
   })
@@ -125,6 +126,31 @@ pub fn finishes_only_what_was_claimed(before: State, after: State) -> Bool {
     patrol = after.patrols.get(id) else return false
     claimed = (before.claims.get(patrol.fence_id) else ClaimBook {}).open
     before.patrols.get(id) is none and parts.all(it => claimed.any(was => it.part.is_part_of(was)))
+  })
+}
+
+// Only its own herder's removal of a patrol changes any claim. They gain nothing but what it kept
+// finished, and nobody loses anything but what had run out there.
+pub fn gives_back_only_what_was_finished(
+  before: State,
+  after: State,
+  user_id: Str,
+  today: Date,
+) -> Bool {
+  after.patrols.all_changes(before.patrols, (id, old_patrol, new_patrol) => {
+    (some(patrol), none) = (old_patrol, new_patrol) else return true
+    after.claims.all_changes(before.claims, (fence_id, old_book, new_book) => {
+      (earlier, later) = (old_book else ClaimBook {}, new_book else ClaimBook {})
+      parts = (before.finished.get(id) else []).map(it => copy it.part)
+      claimed = earlier.open + parts
+      patrol.herder_id == user_id
+        and fence_id == patrol.fence_id
+        and later.open.all(held => held.is_within(claimed))
+        and earlier.open.all(held => {
+          held.is_within(later.open)
+            or (not held.holds_on(today) and parts.any(it => it.stretch.overlaps(held.stretch)))
+        })
+    })
   })
 }
 

@@ -303,6 +303,12 @@ pub State is saved_state.Stored {
     )
     proved require kept_finished
 
+    kept_given_back = tx.keeps_rule(
+      "removing a patrol changes no claim, except to give its herder back what it finished",
+      rules.gives_back_only_what_was_finished(before, after, user_id, today),
+    )
+    proved require kept_given_back
+
     kept_claims = tx.keeps_rule(
       "a change that releases others' claims releases one herder's, and does nothing else",
       rules.releases_claims_alone(before, after, user_id, today)

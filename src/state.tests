@@ -242,6 +242,31 @@ test "what a patrol has finished goes when the patrol does, and no sooner" {
   expect not is_allowed("ann", with_finished_part(), db => db.finished.put("2", []))
 }
 
+fn may_get_back(user_id: Str, open: [Claim], before: State = with_finished_part()) -> Bool {
+  is_allowed(user_id, before, db => {
+    db.remove_patrol("2")
+    db.claims.put("north", ClaimBook { open })
+  })
+}
+
+test "removing a patrol gives its herder no other place or day than it had finished" {
+  (part, rest) = (claim_by("ann", 5, 8), claim_by("ann", 8, 10))
+  expect may_get_back("ann", [claim_by("ann", 5, 10)]) and may_get_back("ann", [part, rest])
+  expect not may_get_back("ann", [each(claim_by("ann", 4.9, 10), claim_by("ann", 5, 10.1))])
+  redated = each(Claim { ..part, since: day(-1) }, Claim { ..part, promised: day(4) })
+  expect not may_get_back("ann", [redated, rest])
+  expect not may_get_back("ann", [part])
+  expect not may_get_back("leader", [part, rest])
+}
+
+test "what's given back takes the place only of a claim that has run out" {
+  var before = with_finished_part()
+  promised = each(-1, 0)
+  bos = Claim { ..claim_by("bo", 5, 8), since: day(-1), promised: day(promised) }
+  before.claims.put("north", ClaimBook { open: [bos] })
+  expect may_get_back("ann", [claim_by("ann", 5, 8)], before) == (promised < 0)
+}
+
 test "a patrol isn't dated in the future" {
   expect is_allowed("ann", db => db.patrols.put("2", Patrol { ..anns_patrol, day: day(0) }))
   expect not is_allowed("ann", db => db.patrols.put("2", Patrol { ..anns_patrol, day: day(1) }))
