@@ -195,7 +195,7 @@ pub fn Claim.outside(self, others: [Claim]) -> List<Claim> {
   parts
 }
 
-fn Claim.around(self, hole: Stretch) -> List<Claim> {
+pub fn Claim.around(self, hole: Stretch) -> List<Claim> {
   Stretch { start, end } = @stretch
   var parts = List<Claim>()
   if start < hole.start {

@@ -12,9 +12,49 @@ pub fn give_back(edit db: State, caller: Caller, patrol: Patrol, parts: [Finishe
     panic("what a patrol has finished is its own herder's, and lies on its fence")
   }
 
+  // A later patrol counts for longer. One from before claims were given back goes last, since
+  // what's handed to it is lost.
+  others = access.patrols_on(db, caller, patrol.fence_id)
+    .filter(((_, other)) => other.herder_id == caller.id and other.stretch.overlaps(patrol.stretch))
+    .filter(((_, other)) => fence.plan.freshness(other.day, today) is :ready)
+    .sorted_by(((id, other)) => (access.own_finished(db, caller, id) is not none, other.day))
+    .reversed()
+  freed = hand_over(edit db, caller, parts, others)
+
   before = access.claims_on(db, caller, patrol.fence_id)
-  after = with_parts(before, parts.map(it => copy it.part), today)
+  last_first = freed.sorted_by(it => it.first_by[..]).reversed().map(it => copy it.part)
+  after = with_parts(before, last_first, today)
   if after != before { db.put_claims(patrol.fence_id, after) }
+}
+
+// Each of `others` in turn keeps what it would have finished. Returns what none of them does.
+fn hand_over(
+  edit db: State,
+  caller: Caller,
+  parts: [Finished],
+  others: [(Text, Patrol)],
+) -> List<Finished> {
+  var rest: List<Finished> = parts
+  for (id, other) in others {
+    kept = rest.filter_map(it => kept_by(other, it))
+    if kept.is_empty() { continue }
+    rest = rest.flat_map(it => left_by(other, it))
+    if access.own_finished(db, caller, id) is some(had) { db.put_finished(id, had + kept) }
+  }
+
+  rest
+}
+
+fn kept_by(patrol: Patrol, whole: Finished) -> Finished? {
+  Finished {
+    ..whole,
+    part: try whole.part.finished_by(patrol.herder_id, patrol.stretch, patrol.day),
+  }
+}
+
+fn left_by(patrol: Patrol, whole: Finished) -> List<Finished> {
+  if kept_by(patrol, whole) is none { return [whole] }
+  whole.part.around(patrol.stretch).map(part => Finished { ..whole, part })
 }
 
 type Standing = forgotten | notice | holding

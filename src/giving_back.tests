@@ -196,3 +196,73 @@ test "a claim that has come and gone doesn't stop it, nor does having been disab
     expect promises(ann, north) == ["bo km 5–10 0..3"]
   })
 }
+
+// ## Where another of their patrols covers it
+
+test "a part stays finished until the other patrol is removed too" {
+  play(() => {
+    Group { bo, north, .. } = after_a_mistake()
+    patrol(bo, north, 5, 8, on: 0)
+    remove_patrol(bo, "bo km 5–10")
+    expect promises(bo, north) == ["bo km 8–10 0..3"]
+    remove_patrol(bo, "bo km 5–8")
+    expect promises(bo, north) == ["bo km 5–10 0..3"]
+  })
+}
+
+test "of several such patrols, it's the last to be removed that gives it back, and just once" {
+  (first, last) = each(("bo km 0–10", "bo km 5–20"), ("bo km 5–20", "bo km 0–10"))
+  play(() => {
+    Group { bo, north, .. } = after_a_mistake()
+    patrol(bo, north, 0, 10, on: 0)
+    patrol(bo, north, 5, 20, on: 0)
+    for which in ["bo km 5–10", first] { remove_patrol(bo, which) }
+    expect promises(bo, north).is_empty()
+    remove_patrol(bo, last)
+    expect promises(bo, north) == ["bo km 5–10 0..3"]
+  })
+}
+
+test "a patrol from before the claim doesn't keep it finished, nor does one on another fence" {
+  play(() => {
+    Group { inga, bo, north, .. } = after_a_mistake()
+    patrol(bo, north, 0, 20, on: -1)
+    patrol(bo, add_fence(inga, "South"), 0, 20, on: 0)
+    remove_patrol(bo, "bo km 5–10")
+    expect promises(bo, north) == ["bo km 5–10 0..3"]
+  })
+}
+
+test "the other patrol has to count now, whether or not it did when it was logged" {
+  (herd_then, herd_now) = each((14, 15), (15, 14))
+  play(() => {
+    Group { inga, bo, north, .. } = after_a_mistake()
+    expect_herd(inga, north, on: herd_then)
+    patrol(bo, north, 0, 20, on: 0)
+    expect_herd(inga, north, on: herd_now)
+    remove_patrol(bo, "bo km 5–10")
+    expect promises(bo, north).is_empty() == (herd_now == 14)
+  })
+}
+
+test "nothing comes back if a leader removes either patrol" {
+  play(() => {
+    Group { inga, bo, north, .. } = after_a_mistake()
+    patrol(bo, north, 0, 20, on: 0)
+    (first, second) = each((inga, bo), (bo, inga))
+    remove_patrol(first, "bo km 5–10")
+    remove_patrol(second, "bo km 0–20")
+    expect promises(bo, north).is_empty()
+  })
+}
+
+test "of two claims that were finished at one place, the later comes back" {
+  (first, last) = each(("bo km 5–10", "bo km 0–20"), ("bo km 0–20", "bo km 5–10"))
+  play(() => {
+    Group { bo, north, .. } = after_a_mistake()
+    claim_stretch(bo, north, 8, 10, until: 2)
+    patrol(bo, north, 0, 20, on: 0)
+    for which in [first, last] { remove_patrol(bo, which) }
+    expect promises(bo, north) == ["bo km 5–8 0..3", "bo km 8–10 0..2"]
+  })
+}

@@ -23,7 +23,7 @@ import ./fences
 // Only these mutations touch the log, and each has claims that say just what it changes there.
 claim never uses state.State.add_patrol except [patrols.log]
 claim never uses state.State.remove_patrol except [patrols.remove]
-claim never uses state.State.put_finished except [patrols.log]
+claim never uses state.State.put_finished except [patrols.log, patrols.remove]
 
 claim never uses state.State.put_claims except [
   claims.add,

@@ -3,7 +3,7 @@
 // other-ann), a patrol by the first of those, and an invitation that Leader sent to Nils.
 import server/scenarios { start, wait }
 import ./account { signed_in }
-import ./helpers { left_to_claim, promises, ran_out, remove_patrol }
+import ./helpers { claim_stretch, left_to_claim, patrol, promises, ran_out, remove_patrol }
 import ./invitations { gets_in, invite }
 import ./main { play_on }
 import ./names { everyone, rename }
@@ -102,5 +102,23 @@ test "removing an old patrol gives nothing back" {
     north = copy bo.send(Server.status.all())[0].id
     remove_patrol(bo, "bo km 5–10")
     expect promises(bo, north).is_empty() and left_to_claim(bo, north) == ["km 0–20"]
+  })
+}
+
+test "an old patrol keeps a part finished, but only a new one gives it back" {
+  play_on(old_patrols, () => {
+    wait(1h)
+    bo = signed_in("bo")
+    north = copy bo.send(Server.status.all())[0].id
+
+    // This claim has to be from the old patrol's day, while the data still keeps the usual keys.
+    claim_stretch(bo.with_header("idempotency-key", "claim"), north, 0, 10)
+    wait(24h)
+    patrol(bo, north, 0, 20, on: 0)
+    patrol(bo, north, 9, 10, on: 0)
+    for which in ["bo km 0–20", "bo km 5–10"] { remove_patrol(bo, which) }
+    expect promises(bo, north) == ["bo km 0–5 0..3"]
+    remove_patrol(bo, "bo km 9–10")
+    expect promises(bo, north) == ["bo km 0–5 0..3", "bo km 9–10 0..3"]
   })
 }

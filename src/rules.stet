@@ -120,12 +120,27 @@ fn leaves_patrols_alone(before: State, after: State) -> Bool {
 
 // ## What patrols have finished
 
+// A new patrol takes its parts from the claims, and any other from a patrol that's being removed.
 pub fn finishes_only_what_was_claimed(before: State, after: State) -> Bool {
-  after.finished.all_changes(before.finished, (id, _, new_parts) => {
+  after.finished.all_changes(before.finished, (id, old_parts, new_parts) => {
     parts = new_parts else return after.patrols.get(id) is none
     patrol = after.patrols.get(id) else return false
-    claimed = (before.claims.get(patrol.fence_id) else ClaimBook {}).open
-    before.patrols.get(id) is none and parts.all(it => claimed.any(was => it.part.is_part_of(was)))
+    if before.patrols.get(id) is none {
+      claimed = (before.claims.get(patrol.fence_id) else ClaimBook {}).open
+      return parts.all(it => claimed.any(was => it.part.is_part_of(was)))
+    }
+
+    had = old_parts else return false
+    had.all(it => parts.has(it))
+      and parts.all(it => had.has(it) or is_handed_over(before, after, patrol.fence_id, it.part))
+  })
+}
+
+fn is_handed_over(before: State, after: State, fence_id: Str, part: Claim) -> Bool {
+  not after.patrols.all_changes(before.patrols, (id, old_patrol, new_patrol) => {
+    new_patrol is not none
+      or old_patrol?.fence_id != fence_id
+      or not (before.finished.get(id) else []).any(was => part.is_part_of(was.part))
   })
 }
 

@@ -242,6 +242,19 @@ test "what a patrol has finished goes when the patrol does, and no sooner" {
   expect not is_allowed("ann", with_finished_part(), db => db.finished.put("2", []))
 }
 
+test "another patrol takes over only what a removed one had finished" {
+  var before = with_finished_part()
+  before.patrols.put("3", Patrol { ..second_patrol, stretch: Stretch { start: 0, end: 20 } })
+  (is_removed, is_old, end) = (each(true, false), each(true, false), each(80, 81))
+  if not is_old { before.finished.put("3", []) }
+  is_done = is_allowed("ann", before, db => {
+    if is_removed { db.remove_patrol("2") }
+    db.finished.put("3", finished([claim_by("ann", 6, Km.units(end))]))
+  })
+
+  expect is_done == (is_removed and not is_old and end == 80)
+}
+
 fn may_get_back(user_id: Str, open: [Claim], before: State = with_finished_part()) -> Bool {
   is_allowed(user_id, before, db => {
     db.remove_patrol("2")
