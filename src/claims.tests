@@ -59,7 +59,7 @@ test "a patrol finishes its own herder's claim, and removing it gives the claim 
     claim_stretch(ann, north, 0, 20)
     patrol(ann, north, 0, 6, on: 0)
     expect claimed(ann, north) == ["ann km 6–20"]
-    ann.send(Server.patrols.remove(ann.send(Server.patrols.list())[0].id))
+    _ = ann.send(Server.patrols.remove(ann.send(Server.patrols.list())[0].id))
     expect left_to_claim(ann, north).is_empty()
 
     expect ann.send(Server.status.one(north)).claims[0].sighting is :incomplete

@@ -1,12 +1,20 @@
 // What becomes of the claims that a patrol finished, when its herder removes it.
 import time { Date }
+import ../share/stretch { Stretch }
 import ./access { Caller }
 import ./claim_book { Claim, ClaimBook }
 import ./notices
 import ./state { Finished, Patrol, State }
 
-// `patrol` has just been removed, and had kept `parts` finished.
-pub fn give_back(edit db: State, caller: Caller, patrol: Patrol, parts: [Finished], today: Date) {
+// `patrol` has just been removed, and had kept `parts` finished. Returns the stretches that its
+// herder holds again.
+pub fn give_back(
+  edit db: State,
+  caller: Caller,
+  patrol: Patrol,
+  parts: [Finished],
+  today: Date,
+) -> List<Stretch> {
   fence = access.fence(db, caller, patrol.fence_id)
   if parts.any(it => it.part.herder_id != caller.id or not fence.extent.contains(it.part.stretch)) {
     panic("what a patrol has finished is its own herder's, and lies on its fence")
@@ -25,6 +33,16 @@ pub fn give_back(edit db: State, caller: Caller, patrol: Patrol, parts: [Finishe
   last_first = freed.sorted_by(it => it.first_by[..]).reversed().map(it => copy it.part)
   after = with_parts(before, last_first, today)
   if after != before { db.put_claims(patrol.fence_id, after) }
+  newly_held(before, after, today)
+}
+
+fn newly_held(before: ClaimBook, after: ClaimBook, today: Date) -> List<Stretch> {
+  holding = before.open.filter(held => held.holds_on(today))
+  after.open
+    .filter(held => held.holds_on(today) and not holding.has(held))
+    .flat_map(held => held.outside(holding.filter(it => it.stretch.overlaps(held.stretch))))
+    .map(part => part.stretch)
+    .sorted_by(stretch => stretch.start)
 }
 
 // Each of `others` in turn keeps what it would have finished. Returns what none of them does.

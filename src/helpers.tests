@@ -28,11 +28,11 @@ pub fn patrol(herder: TestClient, fence_id: Str, from: Mark, to: Mark, on: Int, 
   _ = herder.send(Server.patrols.log(fence_id, PatrolReport { from, to, day: day(on), note }))
 }
 
-// Removes the first patrol in the log that reads as "HERDER STRETCH".
-pub fn remove_patrol(herder: TestClient, which: Str) {
+// Removes the first patrol in the log that reads as "HERDER STRETCH", and gives what's held again.
+pub fn remove_patrol(herder: TestClient, which: Str) -> List<Text> {
   listed = herder.send(Server.patrols.list())
   found = listed.first_where(it => "{it.herder} {it.stretch.label()}" == which)
-  herder.send(Server.patrols.remove(found?.id else panic("it's in the log")))
+  herder.send(Server.patrols.remove(found?.id else panic("it's in the log"))).map(it => it.label())
 }
 
 pub fn expect_herd(leader: TestClient, fence_id: Str, on: Int, max_age: MaxAge = 14) {

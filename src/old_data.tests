@@ -100,7 +100,7 @@ test "removing an old patrol gives nothing back" {
     wait(25h)
     bo = signed_in("bo")
     north = copy bo.send(Server.status.all())[0].id
-    remove_patrol(bo, "bo km 5–10")
+    expect remove_patrol(bo, "bo km 5–10").is_empty()
     expect promises(bo, north).is_empty() and left_to_claim(bo, north) == ["km 0–20"]
   })
 }
@@ -116,9 +116,9 @@ test "an old patrol keeps a part finished, but only a new one gives it back" {
     wait(24h)
     patrol(bo, north, 0, 20, on: 0)
     patrol(bo, north, 9, 10, on: 0)
-    for which in ["bo km 0–20", "bo km 5–10"] { remove_patrol(bo, which) }
+    for which in ["bo km 0–20", "bo km 5–10"] { _ = remove_patrol(bo, which) }
     expect promises(bo, north) == ["bo km 0–5 0..3"]
-    remove_patrol(bo, "bo km 9–10")
+    expect remove_patrol(bo, "bo km 9–10") == ["km 9–10"]
     expect promises(bo, north) == ["bo km 0–5 0..3", "bo km 9–10 0..3"]
   })
 }

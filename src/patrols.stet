@@ -135,8 +135,9 @@ export mutation log(edit db: State, edit tx: Tx, fence_id: Text, report: PatrolR
   Receipt { counts, open_breaks: known.count(it => stretch.has_mark(it.facts.damage.at)) }
 }
 
-// A patrol is never edited, so its id is enough to say which one the person saw.
-export mutation remove(edit db: State, edit tx: Tx, id: Text) {
+// A patrol is never edited, so its id is enough to say which one the person saw. Returns the
+// stretches that they hold again.
+export mutation remove(edit db: State, edit tx: Tx, id: Text) -> List<Stretch> {
   claim succeeds
     == ((old db).patrols.row(id) is some(patrol)
       and access.is_author_or_leader(old tx, patrol.herder_id))
@@ -148,6 +149,6 @@ export mutation remove(edit db: State, edit tx: Tx, id: Text) {
   patrol = access.patrol_to_remove(db, caller, id)
   finished = access.own_finished(db, caller, id)
   db.remove_patrol(id)
-  parts = finished else return
+  parts = finished else return []
   giving_back.give_back(edit db, caller, patrol, parts, calendar.today(tx.now))
 }

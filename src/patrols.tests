@@ -42,7 +42,7 @@ test "only its herder or a leader removes a patrol" {
       listed = copy bo.send(Server.patrols.list())[0]
       expect not listed.may_remove and remover.send(Server.patrols.list())[0].may_remove
       expect bo.send(Server.patrols.remove(listed.id)) fails e and e.kind is :forbidden
-      remover.send(Server.patrols.remove(listed.id))
+      expect remover.send(Server.patrols.remove(listed.id)).is_empty()
       expect logged(ann).is_empty()
     }
   })

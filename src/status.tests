@@ -53,7 +53,7 @@ test "removing a patrol brings back the one before it" {
     (north, ann) = (add_fence(signed_in("admin")), joined("ann"))
     patrol(ann, north, 0, 20, on: -30)
     patrol(ann, north, 0, 20, on: 0)
-    ann.send(Server.patrols.remove(ann.send(Server.patrols.list())[0].id))
+    _ = ann.send(Server.patrols.remove(ann.send(Server.patrols.list())[0].id))
     expect pieces(ann, north) == ["km 0–20 old ann"]
   })
 }

@@ -5,7 +5,8 @@ import locale
 import time { Date }
 import extra/data_table { DataTable }
 import widgets/dialog
-import ../../share/stretch { Km, km_text }
+import widgets/toasts
+import ../../share/stretch { Km, km_text, Stretch }
 import ../../src/patrols { LoggedPatrol }
 import ../../src/status
 import ./errands
@@ -67,10 +68,17 @@ view RemoveButton(patrol: LoggedPatrol) {
     on.click={
       detail = "The stretch goes back to the date of the patrol before it."
       if await dialog.confirm("Remove {@which}?", detail, accept: "Remove", is_destructive: true) {
-        await Server.patrols.remove(patrol.id)
+        fence_name = copy patrol.fence_name  // The row goes with its patrol.
+        announce(fence_name, await Server.patrols.remove(patrol.id))
       }
     }
   >
     <Icon name={icons.trash_2}/>
   </button>
+}
+
+fn announce(fence_name: Str, held_again: [Stretch]) {
+  if held_again.is_empty() { return }
+  stretches = locale.list(held_again.map(stretch => stretch.label()))
+  toasts.show("You hold {fence_name}, {stretches} again.", kind: :success, duration: 10s)
 }
