@@ -39,11 +39,14 @@ table Trip | days_ago: Int {
   long_ago | 15
 }
 
+type Position = Int where 0 <= it <= 5
+
 type Action =
   | claim(Span)
   | move(whose: Person, span: Span)
   | release(whose: Person, span: Span)
   | patrol(Span, Trip)
+  | remove(whose: Person, which: Position)
   | claim_break
   | move_break
   | release_break(whose: Person)
@@ -55,21 +58,27 @@ type Action =
 type Actions = List<Action> where it.size <= 6
 
 // Days count from 1 March. `due` is the day that's promised, and a move is to the day after that.
-// `seen` is the day that the caller believes a claim to have.
-data Step { by: Person, action: Action, today: Int = 0, due: Int = 3, seen: Int = 3 }
+// `seen` is the day that the caller believes a claim to have. `note` tells the patrol that's logged
+// or removed from its herder's others.
+data Step { by: Person, action: Action, today: Int = 0, due: Int = 3, seen: Int = 3, note: Int = 0 }
 
 // ## The model
 
-// `number` tells one claim from the next. No span is long enough to be cut in two. Unlike the
-// server, the model marks a claim at the midnight when it runs out, and drops it a week later.
+// `number` tells one claim from the next. Unlike the server, the model marks a claim at the
+// midnight when it runs out, and drops it a week later.
 data Holder { person: Person, number: Int, since: Int, promised: Int, days_out: Int = 0 }
 data Kilometer { holder: Holder? = none, last_seen: Int? = none }
+data Logged { person: Person, note: Int, span: Span, on: Int }
+
+// A kilometer of a claim, and the patrol that keeps it finished.
+data Done { km: Int, holder: Holder, by: Logged }
 
 data Model {
   fence: List<Kilometer> = List.filled(4, Kilometer {}),
+  log: List<Logged> = [],
+  done: List<Done> = [],  // in the order that they were finished
   today: Int = 0,
   herd: Int? = none,
-  claims_made: Int = 0,
   is_broken: Bool = true,
   break_holder: Holder? = none,
   is_ann_disabled: Bool = false,
@@ -78,12 +87,14 @@ data Model {
 fn Model.answer(edit self, step: Step) -> Text {
   if step.action is :look { return @picture() }
   if step.by is :ann and @is_ann_disabled { return "refused" }
+  holding = @kms_held_by(step.by)
   is_done = match step.action {
     :claim(span) => @add_claim(step, span)
     :move(whose, span) => step.by == whose and @move(step, span)
     :release(whose, span) =>
       (step.by == whose or step.by is :leader) and @release(whose, span, step.seen)
-    :patrol(span, trip) => @patrol(step.by, span, trip)
+    :patrol(span, trip) => @patrol(step, span, trip)
+    :remove(whose, _) => (step.by == whose or step.by is :leader) and @remove(step, whose)
     :claim_break => @claim_break(step)
     :move_break => @move_break(step)
     :release_break(whose) =>
@@ -97,11 +108,35 @@ fn Model.answer(edit self, step: Step) -> Text {
     :look => panic("that's answered above")
   }
 
-  if is_done { "done" } else { "refused" }
+  @number_claims()
+  if not is_done { return "refused" }
+  if step.action is not :remove(_, _) { return "done" }
+  told(@kms_held_by(step.by).filter(km => not holding.has(km)))
+}
+
+const all_kms: List<Int> = [0, 1, 2, 3]
+
+fn told(kms: [Int]) -> Text { "holds again {kms.map(km => "{km}").join(" ")}" }
+
+fn Model.kms_held_by(self, person: Person) -> List<Int> {
+  all_kms.filter(
+    km => @fence.get(km)?.holder is some(it) and it.person == person and it.days_out == 0
+  )
+}
+
+// Numbers each claim by its first kilometer, so one that was cut in two is two claims.
+fn Model.number_claims(edit self) {
+  was = @fence.map(km => km.holder)
+  var first = 0
+  for i, edit km in @fence {
+    if i > 0 and was[i] != was[i - 1] { first = i }
+    if edit km.holder is some(holder) { holder.number = first }
+  }
 }
 
 fn Model.pass_midnight(edit self) {
   for edit km in @fence { km.holder = overnight(km.holder, @today) }
+  @done = @done.filter_map(it => Done { ..it, holder: try overnight(it.holder, @today) })
   @break_holder = overnight(@break_holder, @today)
   @today += 1
 }
@@ -123,9 +158,10 @@ fn is_in_the_way(claimed: Holder?, of: Person) -> Bool {
   claimed is some(holder) and holder.days_out == 0 and holder.person != of
 }
 
-fn Model.new_holder(edit self, step: Step) -> Holder {
-  @claims_made += 1
-  Holder { person: step.by, number: @claims_made, since: @today, promised: step.due }
+const new_number = -1
+
+fn Model.new_holder(self, step: Step) -> Holder {
+  Holder { person: step.by, number: new_number, since: @today, promised: step.due }
 }
 
 fn Model.add_claim(edit self, step: Step, span: Span) -> Bool {
@@ -162,17 +198,64 @@ fn Model.release(edit self, whose: Person, span: Span, seen: Int) -> Bool {
   true
 }
 
-fn Model.patrol(edit self, person: Person, span: Span, trip: Trip) -> Bool {
+fn Model.patrol(edit self, step: Step, span: Span, trip: Trip) -> Bool {
   if span.end > @fence.size { return false }
-  on = @today - trip.days_ago
-  counts = @counts(on)
-  for edit km in @fence[span.start..span.end] {
-    km.last_seen = max(km.last_seen else on, on)
-    is_promised = km.holder is some(holder) and holder.person == person and holder.since <= on
-    if counts and is_promised { km.holder = none }
+  logged = Logged { person: step.by, note: step.note, span, on: @today - trip.days_ago }
+  @log.push(logged)
+  for km in span.start..span.end {
+    @fence[km].last_seen = max(@fence[km].last_seen else logged.on, logged.on)
+    holder = copy (@fence[km].holder else continue)
+    if @finishes(logged, km, holder) {
+      @done.push(Done { km, holder, by: logged })
+      @fence[km].holder = none
+    }
   }
 
   true
+}
+
+fn Logged.covers(self, km: Int) -> Bool { @span.start <= km < @span.end }
+
+fn Model.finishes(self, logged: Logged, km: Int, holder: Holder) -> Bool {
+  logged.covers(km)
+    and logged.person == holder.person
+    and logged.on >= holder.since
+    and @counts(logged.on)
+}
+
+fn Model.remove(edit self, step: Step, whose: Person) -> Bool {
+  at = @log.find_where(it => it.person == whose and it.note == step.note) else return false
+  removed = @log.remove(at)
+  for km in 0..@fence.size {
+    @fence[km].last_seen = @log.filter(it => it.covers(km)).map(it => it.on).max()
+  }
+
+  for i in reverse 0..@done.size {
+    Done { km, holder, by } = copy @done[i]
+    if by != removed or step.by != whose { continue }
+    others = @log.filter(it => @finishes(it, km, holder)).sorted_by(it => it.on)
+    if others.last() is some(latest) { @done[i].by = latest } else { @give_back(km, holder) }
+  }
+
+  @done.retain(it => it.by != removed)
+  true
+}
+
+fn Model.give_back(edit self, km: Int, holder: Holder) {
+  if @fence[km].holder is some(there) and (there.days_out == 0 or holder.days_out > 0) { return }
+  returned = Holder { ..holder, number: new_number }
+  @fence[km].holder = returned
+  @number_claims()
+  touched = [km - 1, km, km + 1].filter_map(it => @fence.get(it)?.holder)
+  for edit other in @fence {
+    if other.holder is some(it)
+        and touched.has(it)
+        and Holder { ..it, number: new_number } == returned {
+      other.holder = returned
+    }
+  }
+
+  @number_claims()
 }
 
 fn Model.claim_break(edit self, step: Step) -> Bool {
@@ -222,7 +305,7 @@ fn Model.disable_ann(edit self) -> Bool {
 fn Model.picture(self) -> Text {
   parts = @fence.map(km => {
     is_listed = km.holder?.days_out != 0 and not @counts(km.last_seen else -99)
-    describe(km.last_seen, km.holder.map(it => @claim_of(it)) else "", is_listed)
+    describe(km.last_seen, km.holder.map(it => "{it.number} {@claim_of(it)}") else "", is_listed)
   })
 
   "{parts.join(", ")}; {Int(@is_broken)} open {@break_holder.map(it => @break_claim_of(it)) else ""}"
@@ -297,8 +380,10 @@ fn Group.answer(self, step: Step) -> Text {
         from,
         to,
         day: day(step.today - trip.days_ago),
+        note: "{step.note}",
       }))
     }
+    :remove(whose, _) => return @remove(step, whose)
     :repair => client.post_call(Server.breaks.repair(Seen.of(@found), day(0)))
     :cut_off_tip => {
       whole = FenceDetails { name: "North", last_mark: 4 }
@@ -312,6 +397,18 @@ fn Group.answer(self, step: Step) -> Text {
 
   expect reply.status() < 500
   if reply.status() < 300 { "done" } else { "refused" }
+}
+
+fn Group.remove(self, step: Step, whose: Person) -> Text {
+  listed = @clients[Int(Person.bo)].send(Server.patrols.list())
+  found = listed.first_where(it => it.herder == whose.name and it.note == "{step.note}")
+  id = found?.id else return "refused"
+  held = @clients[Int(step.by)].send(Server.patrols.remove(id)) catch e {
+    expect e.kind is :forbidden | :not_found | :signed_out
+    return "refused"
+  }
+
+  told(held.flat_map(stretch => all_kms.filter(km => stretch.has_step(km * 10))))
 }
 
 // It's Bo who looks, since he's never disabled.
@@ -344,10 +441,14 @@ fn claim_text(held: OpenClaim) -> Text {
     :since_claim => "seen"
   }
 
-  "{held.herder} {held.since} to {held.promised} {held.timing.name} {words}"
+  first = held.stretch.start.units / 10
+  "{first} {held.herder} {held.since} to {held.promised} {held.timing.name} {words}"
 }
 
-fn notice_text(notice: Notice) -> Text { "{notice.herder} ran out {notice.promised}" }
+fn notice_text(notice: Notice) -> Text {
+  first = if notice.place is :along(stretch) { "{stretch.start.units / 10} " } else { "" }
+  "{first}{notice.herder} ran out {notice.promised}"
+}
 
 // ## Comparing them
 
@@ -357,7 +458,11 @@ fn check_at_once(leaders: [Action], anns: [Action], bos: [Action]) {
     (group, actions) = (set_up_group(), [leaders, anns, bos])
     var history = simulate(only: [], () => {
       tasks.map_index(3, i => {
-        actions[i].map(action => group.call(Step { by: Person.all[i], action }))
+        List.filled_by(actions[i].size, at => {
+          action = actions[i][at]
+          note = if action is :remove(_, which) { which } else { at }
+          group.call(Step { by: Person.all[i], action, note })
+        })
       })
     })
 
@@ -408,6 +513,16 @@ test "a break is claimed, repaired and wanted by someone else, as its herder is 
   check_at_once([:look, :disable_ann], [:claim_break, :move_break], [:claim_break, :look, :repair])
 }
 
+test "a patrol is removed by its herder and a leader, as someone else claims its stretch" (
+  _seed: sim.Seed,
+) {
+  check_at_once(
+    [:look, :look, :remove(:ann, 1)],
+    [:claim(:west), :patrol(:west, :today), :remove(:ann, 1)],
+    [:look, :claim(:middle), :claim(:middle)],
+  )
+}
+
 // ## As the days pass
 
 // Days from today, for a promise or the herd.
@@ -448,6 +563,38 @@ fn Model.day_seen(self, action: Action) -> Int {
   holder?.promised else 99
 }
 
+// A new note for a patrol, or that of one of its herder's, counting from the last.
+fn Model.note_for(self, action: Action) -> Int {
+  :remove(whose, which) = action else return (@log.last()?.note else 0) + 1
+  theirs = @log.filter(it => it.person == whose).reversed()
+  if theirs.is_empty() { 0 } else { theirs[which % theirs.size].note }
+}
+
+fn Group.compare(self, edit model: Model, by: Person, action: Action, due: Int = 0) {
+  (seen, note) = (model.day_seen(action), model.note_for(action))
+  step = Step { by, action, today: model.today, due, seen, note }
+  expect @answer(step) == model.answer(step)
+  expect @picture() == model.picture()
+}
+
+fn Group.take_turn(self, edit model: Model, turn: Turn) {
+  // A sign-in lasts for 30 days.
+  for _ in 0..min(turn.nights.count, 29 - model.today) {
+    move_clock(24h)
+    model.pass_midnight()
+  }
+
+  if turn.herd is some(ahead) {
+    model.herd = model.today + ahead.days
+    expect_herd(@clients[0], @fence_id, on: model.today + ahead.days)
+  }
+
+  claiming = turn.span.map(span => Action.claim(span)) else Action.claim_break
+  for (by, action) in [(turn.by, turn.action), (turn.claimer, claiming)] {
+    @compare(edit model, by, action, due: model.today + turn.due.days)
+  }
+}
+
 test "as the days pass and the herd's date changes, every reply is the model's" (
   turns: [Turn; 16],
 ) {
@@ -455,25 +602,32 @@ test "as the days pass and the herd's date changes, every reply is the model's" 
   play(() => {
     group = set_up_group()
     var model = Model {}
-    for turn in turns {
-      // A sign-in lasts for 30 days.
-      for _ in 0..min(turn.nights.count, 29 - model.today) {
-        move_clock(24h)
-        model.pass_midnight()
+    for turn in turns { group.take_turn(edit model, turn) }
+  })
+}
+
+// Few removals drawn at random would find anything to give back. So after each turn, Bo may remove
+// some patrols and claim a span, and then logs two more.
+data Slip { turn: Turn, removes: [Position?; 3], claims: Span?, logs: [Span; 2] }
+
+test "a herder who keeps logging and removing patrols gets back what the model does" (
+  slips: [Slip; 10],
+) {
+  set_time_limit(2m)
+  play(() => {
+    group = set_up_group()
+    var model = Model {}
+    for slip in slips {
+      group.take_turn(edit model, slip.turn)
+      for removal in slip.removes {
+        if removal is some(which) { group.compare(edit model, :bo, :remove(:bo, which)) }
       }
 
-      (today, due) = (model.today, model.today + turn.due.days)
-      if turn.herd is some(ahead) {
-        model.herd = today + ahead.days
-        expect_herd(group.clients[0], group.fence_id, on: today + ahead.days)
+      if slip.claims is some(span) {
+        group.compare(edit model, :bo, :claim(span), due: model.today + 2)
       }
 
-      claiming = turn.span.map(span => Action.claim(span)) else Action.claim_break
-      for (by, action) in [(turn.by, turn.action), (turn.claimer, claiming)] {
-        step = Step { by, action, today, due, seen: model.day_seen(action) }
-        expect group.answer(step) == model.answer(step)
-        expect group.picture() == model.picture()
-      }
+      for span in slip.logs { group.compare(edit model, :bo, :patrol(span, :today)) }
     }
   })
 }
