@@ -148,19 +148,6 @@ pub fn ClaimBook.after_patrol(self, herder_id: Str, patrolled: Stretch, day: Dat
   }
 }
 
-// Puts a part in the place of whatever is there, and joins it to each neighbor that agrees with it.
-pub fn ClaimBook.with_joined(self, part: Claim) -> ClaimBook {
-  Stretch { start, end } = part.stretch
-  behind = @open.first_where(it => it.stretch.end == start and it.agrees_with(part))
-  ahead = @open.first_where(it => it.stretch.start == end and it.agrees_with(part))
-  stretch = Stretch { start: behind?.stretch.start else start, end: ahead?.stretch.end else end }
-
-  rest = @open.filter(held => held != behind and held != ahead)
-  var open = cut_out(rest, part.stretch, held => held.stretch.overlaps(part.stretch))
-  open.push(Claim { ..part, stretch })
-  ClaimBook { open }
-}
-
 pub spec fn moves_just(moved: Claim, promised: Date, before: [Claim], after: [Claim]) -> Bool {
   after.size == before.size and every i, held in before {
     after[i] == if held == moved { Claim { ..held, promised } } else { held }
@@ -181,6 +168,19 @@ pub fn ClaimBook.without(self, is_released: fn(Claim) -> Bool) -> ClaimBook {
   claim every held in @open { is_released(held) or result.open.has(held) }
 
   ClaimBook { open: @open.filter(held => not is_released(held)) }
+}
+
+// Puts a part in the place of whatever is there, and joins it to each neighbor that agrees with it.
+pub fn put_joined(edit claims: List<Claim>, part: Claim) {
+  Stretch { start, end } = part.stretch
+  behind = claims.first_where(it => it.stretch.end == start and it.agrees_with(part))
+  ahead = claims.first_where(it => it.stretch.start == end and it.agrees_with(part))
+  stretch = Stretch { start: behind?.stretch.start else start, end: ahead?.stretch.end else end }
+
+  under = claims.filter(held => held.stretch.overlaps(part.stretch))
+  claims.retain(held => not held.stretch.overlaps(part.stretch) and held != behind and held != ahead)
+  claims.append(under.flat_map(held => held.around(part.stretch)))
+  claims.push(Claim { ..part, stretch })
 }
 
 // Takes a stretch out of some of the claims.

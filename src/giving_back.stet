@@ -15,6 +15,7 @@ pub fn give_back(
   parts: [Finished],
   today: Date,
 ) -> List<Stretch> {
+  if parts.is_empty() { return [] }
   fence = access.fence(db, caller, patrol.fence_id)
   if parts.any(it => it.part.herder_id != caller.id or not fence.extent.contains(it.part.stretch)) {
     panic("what a patrol has finished is its own herder's, and lies on its fence")
@@ -89,13 +90,13 @@ fn gives_way(held: Claim, to: Claim, today: Date) -> Bool {
 
 // Puts back each part in turn, wherever there's room for it.
 fn with_parts(book: ClaimBook, parts: [Claim], today: Date) -> ClaimBook {
-  var later = copy book
+  var open = copy book.open
   for part in parts {
-    in_the_way = later.open.filter(
+    in_the_way = open.filter(
       held => held.stretch.overlaps(part.stretch) and not gives_way(held, to: part, today)
     )
-    for piece in part.outside(in_the_way) { later = later.with_joined(piece) }
+    for piece in part.outside(in_the_way) { claim_book.put_joined(edit open, piece) }
   }
 
-  later
+  ClaimBook { open }
 }

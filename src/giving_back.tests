@@ -224,6 +224,18 @@ test "of several such patrols, it's the last to be removed that gives it back, a
   })
 }
 
+test "the latest of them gives it back once the others no longer count" {
+  play(() => {
+    Group { inga, bo, north, .. } = after_a_mistake()
+    skip_days(1)
+    patrol(bo, north, 0, 10, on: 1)
+    patrol(bo, north, 5, 20, on: 0)
+    expect remove_patrol(bo, "bo km 5–10").is_empty()
+    expect_herd(inga, north, on: 15)
+    expect remove_patrol(bo, "bo km 0–10") == ["km 5–10"]
+  })
+}
+
 test "a patrol from before the claim doesn't keep it finished, nor does one on another fence" {
   play(() => {
     Group { inga, bo, north, .. } = after_a_mistake()

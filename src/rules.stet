@@ -60,9 +60,10 @@ pub fn patrols_lie_on_fences(before: State, after: State) -> Bool {
 // An end that lies on an earlier claim needs no new look.
 pub fn claims_lie_on_fences(before: State, after: State) -> Bool {
   after.claims.all_changes(before.claims, (fence_id, old_book, new_book) => {
+    extent = after.fences.get(fence_id)?.extent
     (new_book else ClaimBook {}).open.all(held => {
       [held.stretch.start, held.stretch.end].all(mark => {
-        after.fences.get(fence_id)?.extent.has_mark(mark) == true
+        extent?.has_mark(mark) == true
           or (old_book else ClaimBook {}).open.any(was => was.stretch.has_mark(mark))
       })
     })
