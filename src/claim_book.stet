@@ -29,6 +29,9 @@ fn are_apart(claims: [Claim]) -> Bool {
   claims.all(a => claims.all(b => a.herder_id == b.herder_id or not a.stretch.overlaps(b.stretch)))
 }
 
+// Whether these claims could be a book's.
+pub spec fn fit_in_a_book(claims: [Claim]) -> Bool { are_apart(claims) }
+
 pub spec fn ClaimBook.covers(self, herder_id: Str, step: Int) -> Bool {
   any held in @open { held.herder_id == herder_id and held.stretch.has_step(step) }
 }
@@ -48,11 +51,23 @@ pub fn Claim.is_part_of(self, whole: Claim) -> Bool {
   @agrees_with(whole) and whole.stretch.contains(@stretch)
 }
 
+// Whether one of `claims` has that step, with the herder and the days of `like`.
+pub spec fn has_promise(claims: [Claim], like: Claim, step: Int) -> Bool {
+  any held in claims { held.stretch.has_step(step) and held.agrees_with(like) }
+}
+
 // Whether every step of it is under one of `claims` that agrees with it.
 pub fn Claim.is_within(self, claims: [Claim]) -> Bool {
+  claim result == every step: Int {
+    if @stretch.has_step(step) { has_promise(claims, self, step) }
+  }
+
   if claims.has(self) { return true }
   for step in @stretch.start.units..@stretch.end.units {
-    if not claims.any(it => it.stretch.has_step(step) and it.agrees_with(self)) { return false }
+    if not claims.any(it => it.stretch.has_step(step) and it.agrees_with(self)) {
+      prove @stretch.has_step(step) and not has_promise(claims, self, step)
+      return false
+    }
   }
 
   true
@@ -172,14 +187,67 @@ pub fn ClaimBook.without(self, is_released: fn(Claim) -> Bool) -> ClaimBook {
 
 // Puts a part in the place of whatever is there, and joins it to each neighbor that agrees with it.
 pub fn put_joined(edit claims: List<Claim>, part: Claim) {
+  claim every like: Claim {
+    every step: Int {
+      has_promise(claims, like, step)
+        == if part.stretch.has_step(step) {
+          part.agrees_with(like)
+        } else {
+          has_promise(old claims, like, step)
+        }
+    }
+  }
+
+  claim if fit_in_a_book(old claims) { fit_in_a_book(claims) }
+  claim every held in old claims {
+    held.herder_id == part.herder_id or held.stretch.overlaps(part.stretch) or claims.has(held)
+  }
+
+  claim every held in claims {
+    held.herder_id == part.herder_id
+      or (old claims).has(held)
+      or any was in old claims { held.is_part_of(was) and was.stretch.overlaps(part.stretch) }
+  }
+
   Stretch { start, end } = part.stretch
   behind = claims.first_where(it => it.stretch.end == start and it.agrees_with(part))
   ahead = claims.first_where(it => it.stretch.start == end and it.agrees_with(part))
   stretch = Stretch { start: behind?.stretch.start else start, end: ahead?.stretch.end else end }
 
   under = claims.filter(held => held.stretch.overlaps(part.stretch))
-  claims.retain(held => not held.stretch.overlaps(part.stretch) and held != behind and held != ahead)
-  claims.append(under.flat_map(held => held.around(part.stretch)))
+  remains = under.flat_map(held => held.around(part.stretch))
+  prove every was in under {
+    every step: Int {
+      if was.stretch.has_step(step) and not part.stretch.has_step(step) {
+        has_promise(remains, was, step)
+      }
+    }
+  }
+
+  claims.retain(
+    held => not held.stretch.overlaps(part.stretch) and held != behind and held != ahead
+  )
+  claims.extend(remains)
+  prove every held in claims {
+    not held.stretch.overlaps(part.stretch)
+      and ((old claims).has(held)
+        or any was in old claims { held.is_part_of(was) and was.stretch.overlaps(part.stretch) })
+  }
+
+  prove every was in old claims {
+    every step: Int {
+      if was.stretch.has_step(step) and not part.stretch.has_step(step) {
+        has_promise(claims, was, step) or (was.agrees_with(part) and stretch.has_step(step))
+      }
+    }
+  }
+
+  prove if fit_in_a_book(old claims) {
+    fit_in_a_book(claims) and every held in claims {
+      held.herder_id == part.herder_id or not held.stretch.overlaps(stretch)
+    }
+  }
+
   claims.push(Claim { ..part, stretch })
 }
 
@@ -190,8 +258,24 @@ fn cut_out(claims: [Claim], hole: Stretch, is_cut: fn(Claim) -> Bool) -> List<Cl
 
 // The parts of a claim that none of `others` overlaps.
 pub fn Claim.outside(self, others: [Claim]) -> List<Claim> {
+  claim every part in result { part.is_part_of(self) }
+  claim every step: Int {
+    (any part in result { part.stretch.has_step(step) })
+      == (@stretch.has_step(step) and every other in others { not other.stretch.has_step(step) })
+  }
+
   var parts: List<Claim> = [self]
-  for other in others { parts = parts.flat_map(part => part.around(other.stretch)) }
+  for done, other in others {
+    invariant every part in parts { part.is_part_of(self) }
+    invariant every step: Int {
+      (any part in parts { part.stretch.has_step(step) })
+        == (@stretch.has_step(step)
+          and every it in others[..done] { not it.stretch.has_step(step) })
+    }
+
+    if other.stretch.overlaps(@stretch) { parts = parts.flat_map(it => it.around(other.stretch)) }
+  }
+
   parts
 }
 

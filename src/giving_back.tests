@@ -2,7 +2,6 @@ import test_tabs { BrowserTab, css }
 import server/scenarios { TestClient, kill, start, wait }
 import ../share/stretch { Stretch }
 import ./account { joined, signed_in }
-import ./break_claims
 import ./claims
 import ./helpers {
   add_fence, claim_break, claim_stretch, day, expect_herd, left_to_claim, patrol, promise_moved,

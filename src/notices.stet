@@ -20,7 +20,9 @@ pub data Notice {
 
 const days_shown = 7
 
-pub fn is_shown(promised: Date, today: Date) -> Bool { 0 < days_between(promised, today) <= days_shown }
+pub fn is_shown(promised: Date, today: Date) -> Bool {
+  0 < days_between(promised, today) <= days_shown
+}
 
 // Whether `shown` has each claim on a fence, or on its open breaks, that ran out in the last seven
 // days, once.

@@ -6,7 +6,7 @@ import ../share/stretch { is_between, Mark, Stretch }
 import ./access { Caller }
 import ./breaks
 import ./calendar
-import ./claim_book { Claim }
+import ./claim_book { Claim, has_promise }
 import ./claims { book_of }
 import ./giving_back
 import ./state { Finished, Note, Patrol, State }
@@ -113,6 +113,26 @@ export mutation log(edit db: State, edit tx: Tx, fence_id: Text, report: PatrolR
     }
   }
 
+  // What it ends is saved with it, as it was, and nothing else is.
+  claim if succeeds {
+    any id: Text {
+      (old db).patrols.row(id) is none
+        and db.patrols.row(id) is not none
+        and db.finished.differs_only_at(old db.finished, id)
+        and db.finished.row(id) is some(parts)
+        and every like: Claim {
+          every step: Int {
+            giving_back.has_part(parts, like, step)
+              == (has_promise(book_of(old db.claims, fence_id).open, like, step)
+                and result.counts
+                and like.herder_id == user_id
+                and is_between(step, report.from, report.to)
+                and like.since <= report.day)
+          }
+        }
+    }
+  }
+
   fence = access.fence(db, Caller.behind(tx), fence_id)
   stretch = fence.stretch_between(report.from, report.to)
   calendar.check_has_come(report.day, tx.now)
@@ -145,10 +165,27 @@ export mutation remove(edit db: State, edit tx: Tx, id: Text) -> List<Stretch> {
     db.patrols.row(id) is none and db.patrols.differs_only_at(old db.patrols, id)
   }
 
+  // Its own herder gets back what it kept finished, and is told what they hold again.
+  claim if succeeds and (old db).patrols.row(id) is some(patrol) {
+    (fence_id, today) = (patrol.fence_id, calendar.today(old tx.now))
+    (was, now) = (book_of((old db).claims, fence_id).open, book_of(db.claims, fence_id).open)
+    if patrol.herder_id == old tx.user_id and (old db).finished.row(id) is some(parts) {
+      giving_back.are_given_back(parts, was, db, fence_id, today)
+        and giving_back.keeps_the_rest_finished(parts, db, fence_id, today)
+        and giving_back.are_newly_held(result, was, now, today)
+        and db.claims.differs_only_at(old db.claims, fence_id)
+    } else {
+      identical(db.claims, (old db).claims)
+        and db.finished.differs_only_at(old db.finished, id)
+        and result.is_empty()
+    }
+  }
+
   caller = Caller.behind(tx)
   patrol = access.patrol_to_remove(db, caller, id)
   finished = access.own_finished(db, caller, id)
   db.remove_patrol(id)
   parts = finished else return []
+  if parts.is_empty() { return [] }
   giving_back.give_back(edit db, caller, patrol, parts, calendar.today(tx.now))
 }

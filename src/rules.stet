@@ -3,9 +3,10 @@
 import time { Date }
 import server/members { Member }
 import ../share/stretch { Stretch }
-import ./claim_book { Claim, ClaimBook }
+import ./claim_book { Claim, ClaimBook, has_promise }
+import ./giving_back
 import ./roles
-import ./state { name_key, State }
+import ./state { Finished, name_key, State }
 
 pub fn only_changes_own_profile(before: State, after: State, user_id: Str) -> Bool {
   after.profiles.all_changes(before.profiles, (id, _, _) => id == user_id)
@@ -157,25 +158,38 @@ pub fn gives_back_only_what_was_finished(
     (some(patrol), none) = (old_patrol, new_patrol) else return true
     after.claims.all_changes(before.claims, (fence_id, old_book, new_book) => {
       (earlier, later) = (old_book else ClaimBook {}, new_book else ClaimBook {})
-      parts = (before.finished.get(id) else []).map(it => copy it.part)
-      claimed = earlier.open + parts
       patrol.herder_id == user_id
         and fence_id == patrol.fence_id
-        and later.open.all(held => held.is_within(claimed))
-        and earlier.open.all(held => {
-          held.is_within(later.open)
-            or (not held.holds_on(today) and parts.any(it => it.stretch.overlaps(held.stretch)))
-        })
+        and only_gains(before.finished.get(id) else [], earlier.open, later.open, today)
     })
   })
 }
 
+fn only_gains(parts: [Finished], earlier: [Claim], later: [Claim], today: Date) -> Bool {
+  claim result == giving_back.stay_within(parts, earlier, later, today)
+
+  claimed = earlier + parts.map(it => copy it.part)
+  prove every like: Claim {
+    every step: Int {
+      has_promise(claimed, like, step)
+        == (has_promise(earlier, like, step) or giving_back.has_part(parts, like, step))
+    }
+  }
+
+  later.all(held => held.is_within(claimed)) and earlier.all(held => {
+    held.is_within(later)
+      or (not held.holds_on(today) and parts.any(it => it.part.stretch.overlaps(held.stretch)))
+  })
+}
+
+// A part that was there before needs no new look.
 pub fn finished_parts_have_patrols(before: State, after: State) -> Bool {
-  after.finished.all_changes(before.finished, (id, _, new_parts) => {
+  after.finished.all_changes(before.finished, (id, old_parts, new_parts) => {
     parts = new_parts else return true
     patrol = after.patrols.get(id) else return false
     parts.all(it => {
-      it.part.herder_id == patrol.herder_id and patrol.stretch.contains(it.part.stretch)
+      (it.part.herder_id == patrol.herder_id and patrol.stretch.contains(it.part.stretch))
+        or (old_parts else []).has(it)
     })
   })
     and after.patrols.all_changes(before.patrols, (id, _, patrol) => {
