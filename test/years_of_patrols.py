@@ -1,9 +1,10 @@
 #!/usr/bin/env python3
 """Gives the built server ten years of patrols in no order, on the longest fence that it allows,
-restarts it, and compares every hundred meters with an answer that's worked out here."""
+restarts it, and compares every hundred meters with an answer that's worked out here. Then it
+has one patrol finish a thousand claims, and give them back."""
 import contextlib, datetime, http.cookiejar, json, os, random, subprocess, time, urllib.request
 
-STEPS, PATROLS = 9999, 3000
+STEPS, PATROLS, CLAIMS = 9999, 3000, 1000
 URL = os.environ["URL"]
 LEADER = {"email": "leader@example.com", "password": "a-password"}
 browser = urllib.request.build_opener(
@@ -14,7 +15,7 @@ browser = urllib.request.build_opener(
 def call(name, **arguments):
     headers = {"content-type": "application/json", "origin": URL}
     request = urllib.request.Request(f"{URL}/_calls/{name}", json.dumps(arguments).encode(), headers)
-    return json.load(browser.open(request, timeout=30))
+    return json.loads(browser.open(request, timeout=30).read() or "null")
 
 
 @contextlib.contextmanager
@@ -48,6 +49,20 @@ def length_in_steps(piece):
     return round((piece["stretch"]["end"] - piece["stretch"]["start"]) * 10)
 
 
+def give_back_many():
+    fence_id = call("fences/add", details={"name": "Claimed", "last_mark": STEPS / 10})
+    today = datetime.date.fromisoformat(call("status/one", id=fence_id)["today"])
+    for km in range(CLAIMS):
+        marks = {"from": km, "to": (km * 10 + 9) / 10}
+        call("claims/add", fence_id=fence_id, day=str(today + datetime.timedelta(3)), **marks)
+    fence = call("status/one", id=fence_id)
+    call("patrols/log", fence_id=fence_id, report={"from": 0, "to": STEPS / 10, "day": fence["today"]})
+    assert call("status/one", id=fence_id)["claims"] == []
+    [patrol] = call("patrols/latest_on", fence_id=fence_id)
+    assert call("patrols/remove", id=patrol["id"]) == [it["stretch"] for it in fence["claims"]]
+    assert call("status/one", id=fence_id)["claims"] == fence["claims"]
+
+
 with server():
     fence_id = call("fences/add", details={"name": "Long", "last_mark": STEPS / 10})
     expected = log_patrols(fence_id)
@@ -60,3 +75,4 @@ with server():
     assert shown == expected
     assert sum(map(length_in_steps, fence["to_claim"])) == sum(day < fence["counts_from"] for day in expected)
     assert len(call("patrols/list")) == PATROLS
+    give_back_many()
