@@ -1,6 +1,6 @@
 # The Fence Last Seen
 
-A fence patrol log for one group of reindeer herding families. Herders log the stretches that they've patrolled, report breaks and mark repairs. The app combines their overlapping trips, draws each fence in the colors of its last inspections, and lists what's left to claim before the herd arrives, longest unseen first. A claim on a stretch or a break has a promised day, and runs out after it.
+A fence patrol log for one group of reindeer herding families. Herders log the stretches that they've patrolled, report breaks and mark repairs. The app combines their overlapping trips, draws each fence in the colors of its last inspections, and lists what's left to claim before the herd arrives, longest unseen first. A claim on a stretch or a break has a promised day, and runs out after it. A herder who logs a patrol by mistake can remove it, and gets back the claims that it finished.
 
 ## Starting it
 
@@ -17,6 +17,8 @@ It needs Node 22.15 or later. The tests also need Chromium and Python 3.
     stet accept                       # records the saved types, after they change
 
 The app needs a connection to save anything. A trip that was made out of coverage is entered afterward, under its own date. A form that's left open keeps its day until it's saved.
+
+Two things about promised days are meant to be as they are. With the herd months away, a stretch can't be promised for tomorrow, since that trip wouldn't count. And "Too late for the herd" ends on the herd's own day, though the claim still holds.
 
 ## What's proved, and what's only tested
 NOTES.md has the rules in full.
@@ -43,8 +45,11 @@ Three of the page's functions are proved too. Each lists all that the fences wer
 | A claim on a stretch is accepted exactly when it's on the fence, its promised day is allowed, and no other herder's claim holds any of it. It's then dated today, and takes just that stretch, so two herders never hold one place. What's left of other claims keeps both days | That calls at the same time take effect one by one, the day that the form suggests, and the words of a refusal |
 | A claim on a break is accepted exactly when the break is open, the day is allowed, and no other herder's claim holds it. Every plan allows some day, for a stretch and for a break | The same |
 | A promised day is moved exactly when its own herder asks, the claim still holds and is as they saw it, and the new day is allowed now. Nothing else about any claim changes | |
-| A patrol that counts ends just what it covers of its own herder's claims and notices from that day or earlier, and what's left keeps both days. One that doesn't count ends nothing | The reminder of the open breaks that it passed |
+| A patrol that counts ends just what it covers of its own herder's claims and notices from that day or earlier, and what's left keeps both days. One that doesn't count ends nothing. Just what it ends is saved with it, with both days | The reminder of the open breaks that it passed |
 | Its herder or a leader can always remove a patrol or release a claim or a notice as they saw it, and just that one goes | |
+| A herder who removes their own patrol gets back each place that it kept finished, with the two days that it had, and nothing else. That leaves out a place that another of their patrols covers, if that counts now and isn't dated before the claim. It also leaves out a place where a claim holds, or for a part that has run out, where there's a notice. No claim that holds loses any ground or changes its days | That parts are joined, and which comes back if two claims were finished at one place |
+| What stays finished is saved with a patrol that covers it, unless it goes to one from before claims were given back. Removing such an old patrol, or someone else's, changes no claim | Which patrol takes it if several could, and that old data is told from new |
+| The reply has just the places that are held now and weren't before | Their order, and the message on the page |
 | Disabling a herder frees all of their claims and notices, on stretches and breaks, and nobody else's | That they're then signed out, and all else about accounts |
 | Anyone can mark an open break repaired, as they saw it, on a day from its finding to today. That ends its claim or notice, and no other. A repair, a correction or a reopening changes no other break | That the right people can correct and reopen |
 | Setting the herd's date and limit changes nothing else about a fence, and editing a fence keeps them. Editing or removing a fence takes away just those of its claims that have run out and no longer fit | That a leader can do those, whatever has run out, and the limits on names, landmarks and years |
@@ -59,7 +64,9 @@ These are proved for every mutation, including any that's added later, and are a
 - let anyone patrol, claim, report or repair under another's account
 - give someone a name that another account has. Which spellings count as one name is only tested, as is that a free name is accepted. People who already shared a name may still do so
 - name someone else without being saved as their inviter
-- edit a patrol, or remove one while changing any other patrol, or a fence, a claim or a break
+- edit a patrol, or remove one while changing any other patrol, or a fence, a break or a break's claim
+- remove a patrol and change a claim, unless it's the caller's own patrol. Then nobody gains a place or a day but what it kept finished, and nobody loses anything but what had run out there
+- save a place or a day as finished that the patrol's herder hadn't claimed
 - take away the claims of two other herders, or anyone else's claim while changing a fence, a patrol or a break. That leaves out a repaired break's claim, and one that has run out and is claimed over or no longer fits
 - change a break's claim along with a fence, a patrol or a break, except that a repair ends it, or leave a claim on a repaired break
 - delete a break, give it another fence or reporter, change one along with a patrol, or do anything to a repaired one but reopen it
@@ -68,14 +75,17 @@ These are proved for every mutation, including any that's added later, and are a
 ### Where the proofs stop
 - **Checked on every save:** that someone else's claims go one at a time unless that herder is disabled, and that no change dates a repair before its break. For a repair, the second is proved too.
 - **Also checked on every save:** that each unaccepted invitation's recorded sender is a leader who isn't disabled. It's only tested that just the right invitations end, that their links then fail, and that the leader is told. Invitations from before senders were recorded are only tested too, and NOTES.md has the gap that they leave.
+- **Checked on every removal that has something to give back:** that the saved parts are the patrol's herder's and lie along it, on its fence. It's proved that no change saves any other, but the removal's own proof doesn't use that.
+- **Old patrols** have no record of what they finished, so removing one gives nothing back. An earlier release refuses data that has such records, so back it up before deploying.
 - **Old claims** get their promised day as the data is read, which is only tested. An earlier release can't open the data after that, so back it up before deploying.
 - **Tested on every route:** that strangers see nothing, and that herders can't learn email addresses, even from someone's records or a refusal.
-- **Races are simulated.** Each of nine runs in about 200 orders, and generated calls by three people at once are compared with a plain model. So are generated weeks, in which claims run out and the herd's date changes.
+- **Races are simulated.** Each of ten runs in about 200 orders, and generated calls by three people at once are compared with a plain model. So are generated weeks, in which claims run out, patrols are removed and the herd's date changes.
 - The proofs take Stet's store and sign-in on trust, and cover only calls that don't panic. A query would panic on a record whose herder has no name saved, and it's only tested that a herder keeps theirs.
 
 ## Finding your way
 - src/state.stet has the saved data and lists its rules, whose conditions are in src/rules.stet. src/access.stet says who may do what. No table is `Private`, since everyone in the group may read every row.
 - src/coverage.stet, src/plan.stet and src/claim_book.stet are the pure, proved core, and share/promise.stet has the days that may be promised. src/status.stet puts them together for the screens, with src/notices.stet for what has run out, and src/status_spec.stet says what a right answer is.
+- src/giving_back.stet works out what a removed patrol gives back, and src/giving_back_spec.stet says what's right there.
 - site/src/ is the page, which starts in app.stet. priorities.stet there orders its lists.
 - src/model.tests has the plain model of a fence, and src/invitations.tests that of invitations. src/old_data.tests starts the server on data that earlier builds saved. proofs/ has the proofs that took a long search, which Stet writes.
 - src/forms.tests has what every form about a fence must do, and src/marks.tests every field for a mark. REVIEWS.md says what a reviewer tried.
