@@ -22,3 +22,22 @@ I tried each of these. The program does what its notes say, or the spec is silen
 - **A disabled leader's invitations still work.** One who had invited a second address as a leader got back in by it. It shows under People as invited, and can be withdrawn there. Disabling could withdraw them.
 - **"1,5" is refused when the browser's language is Sami or plain English,** with a message that asks for "1.5". It's understood in Norwegian, Swedish and Finnish. A phone whose number pad has only a comma couldn't enter a decimal. The marks could get a full keyboard.
 - **In Finland, the new day's date is refused until one in the morning.** The time zone could be a setting.
+
+## 9 January 2027: a second independent review
+I read the spec, the code and the claims, and tried the program as it was committed. I found no bug.
+
+- **Giving claims back:** 60 generated histories, of about 75 steps each, against a model of my own. They had claims, patrols, 1,150 removals, releases, new herd dates and restarts on later days. Every claim, notice and stretch that was held again agreed.
+- **The built server:** strangers, odd dates, and 100 races of a removal against a leader's removal and a rival claim. Also a removal that's repeated after a kill, a second server on the same data, and a data file cut short. With 6,000 patrols and 2,200 breaks on six fences, each list came in under 20 ms.
+- **The page, in scenes:** lost replies, outages of up to three days, a reload with a form open, and someone else's change under a form or a question. Also odd marks, blank and far dates, removing a landmark among others, and pictures at a phone's size.
+- **The page, in Chromium:** half-typed and impossible dates, and removing a patrol as its row moves. The proved orders held for 364 stretches and 200 breaks there, and for five notices in a scene.
+
+### For the owner to decide
+I tried each of these. The program does what its notes say, or they're silent, but someone could be hurt by it.
+
+- **A slip in the herd's year can hide a fence for a year.** Inga enters 10 March 2028 for 2027, and Bo claims all of North with the suggested day, 28 February 2028. She corrects the year. His claim warns until 9 March, and then holds with no warning, while nothing is listed to claim. Someone has to notice and release it. A promise that's further off than is now allowed could keep a warning.
+- **A claim for a second look isn't given back if its herder was out earlier on the day of the claim.** Bo logs North on 1 March, and after a storm that day claims km 5–10. On 2 March he logs that by mistake, and removes it. The trip from before the storm keeps the claim finished, as the ticket's rule says. He's told nothing, and the stretch is green and unlisted.
+- **A herder isn't told what didn't come back.** If Ann has claimed the stretch meanwhile, Bo's removal shows no message. It's the same where a patrol from before claims were given back covers it, and then removing that one too gives nothing back.
+- **It matters which patrol a leader removes.** Bo claims km 5–10, logs it three times on one day, and removes the first. If Inga removes the second and he the third, he gets his claim back. If she removes the third and he the second, he doesn't. Nothing shows which patrol has it.
+- **A repair that's marked by mistake costs someone their claim.** Ann marks Bo's claimed break repaired, and reopens it at once. Nobody has it now, and Bo isn't told. Reopening could give it back, as removing a patrol does.
+- **Names can still look the same.** Beside "ann", a herder can be "аnn" with a Cyrillic letter, or have an invisible character in it. One can also be called "You". And a leader can add "West fence" again with two spaces in it, which the page shows as one, so patrols could go to the wrong fence.
+- **NOTES.md's two open questions** are as it says. A claim that comes back wipes out someone else's notice, and a herder who was disabled and enabled gets theirs back.
