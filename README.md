@@ -21,7 +21,7 @@ The app needs a connection to save anything. A trip that was made out of coverag
 Two things about promised days are meant to be as they are. With the herd months away, a stretch can't be promised for tomorrow, since that trip wouldn't count. And "Too late for the herd" ends on the herd's own day, though the claim still holds.
 
 ## What's proved, and what's only tested
-NOTES.md has the rules in full.
+NOTES.md has the rules in full. Here a claim *holds* through its promised day. It has then *run out*, and is shown as a *notice* for seven days. Its *two days* are the day that it was claimed and the promised one. A patrol *counts* if it's recent enough for the herd, and it then *finishes* what it covers of its own herder's claims.
 
 ### What the server answers
 These are proved of the two queries that the page draws its fences from, in terms of the saved rows.
@@ -32,24 +32,29 @@ These are proved of the two queries that the page draws its fences from, in term
 | A patrol counts exactly when it's within the leader's limit both today and on the herd's date. Each piece has the color that the legend gives for its age, and a later patrol never gets a worse one | Which day today is |
 | A place is listed to claim, once, exactly when it has no patrol that counts and no claim that holds. A claim holds through its promised day, and no longer | That the day turns at Norway's midnight, with the server off or the page left open |
 | A fence's distances seen and left to claim are exact, and the rest of its length is what's claimed and still to see | Adding those up on the page |
-| Every claim on a stretch that holds is sent once, with both its days, and none that has run out. It's too late exactly when it's promised for a coming herd's day or later, and too early exactly when a patrol on that day wouldn't count. It's marked as already seen exactly when all of it has a patrol that counts, from the claim's day or later. If all of it has one that counts but some are older, it's sent with the oldest last inspection along it | Whose name it has, its words and their color, and which buttons |
-| Every claim that ran out in the last seven days, on a stretch or an open break, is sent once as a notice, with its place and its promised day | Whose name it has, whether it's one's own, and which buttons |
+| Every claim on a stretch is sent once while it holds, with both its days. It's too late exactly when it's promised for a coming herd's day or later, and too early exactly when a patrol on its promised day wouldn't count | Whose name it has, its words and their color, and which buttons |
+| A claim is marked as already seen exactly when all of it has a patrol that counts, from the day that it was claimed or later. If all of it counts but some was last seen before that day, it comes with the oldest of those dates | The words and their color |
+| Every claim that ran out in the last seven days is sent once as a notice, with its place and its promised day. That leaves out what has since been ended, as by a patrol, a repair, a release or a new claim | Whose name it has, whether it's one's own, and which buttons |
 | Every unrepaired break is sent once, as it was saved, claimed or not, and no repaired one. It comes with its claim exactly while that holds, which may be too late but never too early | Its reporter's and its holder's names, the list of repairs, the log and the families' shares |
 
-Three of the page's functions are proved too. Each lists all that the fences were sent with, once: the stretches longest unseen first, the breaks with gaps first and then the oldest, and the notices with one's own first and then the oldest promise. That the page draws those lists is only tested, as is all the rest of it.
+The page's sorting of three lists is proved too, and it drops and repeats nothing. Stretches go longest unseen first. Breaks go gaps first, and then the oldest. Notices go one's own first, and then the oldest promise. That the page draws those lists is only tested, as is all the rest of it.
 
 ### What each mutation does
+A mutation is a call that saves something.
+
 | Proved | Only tested |
 |-|-|
-| A patrol or a report of a break is accepted exactly when it's on the fence and its day is from 2000 to today, and is saved as it was sent | That the form sends the right day and marks, with a comma or a point, that it outlasts a restart, and that it's saved once if it's sent twice |
+| A patrol or a report of a break is accepted exactly when it's on the fence and its day is from 2000 to today, and is saved as it was sent | That the form sends the right day and marks, with a comma or a point, and that it outlasts a restart |
 | A claim on a stretch is accepted exactly when it's on the fence, its promised day is allowed, and no other herder's claim holds any of it. It's then dated today, and takes just that stretch, so two herders never hold one place. What's left of other claims keeps both days | That calls at the same time take effect one by one, the day that the form suggests, and the words of a refusal |
-| A claim on a break is accepted exactly when the break is open, the day is allowed, and no other herder's claim holds it. Every plan allows some day, for a stretch and for a break | The same |
+| A claim on a break is accepted exactly when the break is open, the day is allowed, and no other herder's claim holds it. Whatever the herd's date and limit, some day is allowed, for a stretch and for a break | The same as for a stretch |
 | A promised day is moved exactly when its own herder asks, the claim still holds and is as they saw it, and the new day is allowed now. Nothing else about any claim changes | |
-| A patrol that counts ends just what it covers of its own herder's claims and notices from that day or earlier, and what's left keeps both days. One that doesn't count ends nothing. Just what it ends is saved with it, with both days | The reminder of the open breaks that it passed |
+| A patrol that counts finishes just what it covers of its own herder's claims and notices, unless it's dated before they were claimed. What's left keeps both days. One that doesn't count finishes nothing. Just what a patrol finishes is saved with it, with both days | The reminder of the open breaks that it passed |
 | Its herder or a leader can always remove a patrol or release a claim or a notice as they saw it, and just that one goes | |
-| A herder who removes their own patrol gets back each place that it kept finished, with the two days that it had, and nothing else. That leaves out a place that another of their patrols covers, if that counts now and isn't dated before the claim. It also leaves out a place where a claim holds, or for a part that has run out, where there's a notice. No claim that holds loses any ground or changes its days | That parts are joined, and which comes back if two claims were finished at one place |
-| What stays finished is saved with a patrol that covers it, unless it goes to one from before claims were given back. Removing such an old patrol, or someone else's, changes no claim | Which patrol takes it if several could, and that old data is told from new |
-| The reply has just the places that are held now and weren't before | Their order, and the message on the page |
+| A herder who removes their own patrol gets back what's saved with it, with both days, and nothing else. All of that comes back, except where it stays finished or a claim now holds. A part that has run out also gives way to a notice | That parts are joined, and which comes back if two claims were finished at one place |
+| Nothing comes back on top of someone else's claim that holds, and a part that has run out leaves their notice alone. No claim that holds loses any ground or changes its days | That nothing comes back on top of the herder's own newer claim or notice |
+| A place stays finished if another of their patrols covers it, counts now and isn't dated before the claim. It's then saved with a patrol of theirs that covers it, unless an old patrol covers it too (see below) | Which patrol it's saved with, if several cover it |
+| Removing an old patrol, or someone else's, changes no claim | That old patrols are told from new ones |
+| After a removal, the server names just the places that are held now and weren't before | Their order, and the message on the page |
 | Disabling a herder frees all of their claims and notices, on stretches and breaks, and nobody else's | That they're then signed out, and all else about accounts |
 | Anyone can mark an open break repaired, as they saw it, on a day from its finding to today. That ends its claim or notice, and no other. A repair, a correction or a reopening changes no other break | That the right people can correct and reopen |
 | Setting the herd's date and limit changes nothing else about a fence, and editing a fence keeps them. Editing or removing a fence takes away just those of its claims that have run out and no longer fit | That a leader can do those, whatever has run out, and the limits on names, landmarks and years |
@@ -59,15 +64,16 @@ The compiler checks that patrols, claims and breaks change only by way of those 
 ### What no mutation can do
 These are proved for every mutation, including any that's added later, and are also checked on every save. None can:
 - let a herder change a fence, its herd date or someone else's name, take away someone else's patrol, or change their report or repair
-- let a herder take away someone else's claim, except by repairing its break, or by claiming there once it has run out
+- let a herder take away someone else's claim, except by repairing its break. Once it has run out, they can also claim there, or get a claim back there
 - let anyone change the days of someone else's claim
 - let anyone patrol, claim, report or repair under another's account
 - give someone a name that another account has. Which spellings count as one name is only tested, as is that a free name is accepted. People who already shared a name may still do so
 - name someone else without being saved as their inviter
 - edit a patrol, or remove one while changing any other patrol, or a fence, a break or a break's claim
-- remove a patrol and change a claim, unless it's the caller's own patrol. Then nobody gains a place or a day but what it kept finished, and nobody loses anything but what had run out there
+- change a claim while removing someone else's patrol
+- let a herder who removes their own patrol gain a place or a day that wasn't saved with it, or cost anyone a claim that holds
 - save a place or a day as finished that the patrol's herder hadn't claimed
-- take away the claims of two other herders, or anyone else's claim while changing a fence, a patrol or a break. That leaves out a repaired break's claim, and one that has run out and is claimed over or no longer fits
+- take away two other herders' claims at once, or anyone else's claim while changing a fence, a patrol or a break. The exceptions are a repaired break's claim, and a claim that has run out and has lost its place to another claim, or to a shorter or removed fence
 - change a break's claim along with a fence, a patrol or a break, except that a repair ends it, or leave a claim on a repaired break
 - delete a break, give it another fence or reporter, change one along with a patrol, or do anything to a repaired one but reopen it
 - date a patrol, a break or a repair after today, or leave a record off its fence
@@ -76,10 +82,10 @@ These are proved for every mutation, including any that's added later, and are a
 - **Checked on every save:** that someone else's claims go one at a time unless that herder is disabled, and that no change dates a repair before its break. For a repair, the second is proved too.
 - **Also checked on every save:** that each unaccepted invitation's recorded sender is a leader who isn't disabled. It's only tested that just the right invitations end, that their links then fail, and that the leader is told. Invitations from before senders were recorded are only tested too, and NOTES.md has the gap that they leave.
 - **Checked on every removal that has something to give back:** that the saved parts are the patrol's herder's and lie along it, on its fence. It's proved that no change saves any other, but the removal's own proof doesn't use that.
-- **Old patrols** have no record of what they finished, so removing one gives nothing back. An earlier release refuses data that has such records, so back it up before deploying.
-- **Old claims** get their promised day as the data is read, which is only tested. An earlier release can't open the data after that, so back it up before deploying.
+- **Old data.** An old patrol is one that was entered before claims were given back. Nothing is saved with it, so removing it gives nothing back. A claim from before there were promised days gets one as the data is read, which is only tested. An earlier release can't open the data once this one has used it, so back it up before deploying.
+- **A form that's sent twice within 23 hours is saved once,** which is only tested. After a longer outage, the page says that it may have been saved, and asks the herder to check.
 - **Tested on every route:** that strangers see nothing, and that herders can't learn email addresses, even from someone's records or a refusal.
-- **Races are simulated.** Each of ten runs in about 200 orders, and generated calls by three people at once are compared with a plain model. So are generated weeks, in which claims run out, patrols are removed and the herd's date changes.
+- **Races are simulated.** Each of ten races is run in about 200 orders, and generated calls by three people at once are compared with a plain model. So are generated weeks, in which claims run out, patrols are removed and the herd's date changes.
 - The proofs take Stet's store and sign-in on trust, and cover only calls that don't panic. A query would panic on a record whose herder has no name saved, and it's only tested that a herder keeps theirs.
 
 ## Finding your way
