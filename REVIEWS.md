@@ -41,3 +41,29 @@ I tried each of these. The program does what its notes say, or they're silent, b
 - **A repair that's marked by mistake costs someone their claim.** Ann marks Bo's claimed break repaired, and reopens it at once. Nobody has it now, and Bo isn't told. Reopening could give it back, as removing a patrol does.
 - **Names can still look the same.** Beside "ann", a herder can be "аnn" with a Cyrillic letter, or have an invisible character in it. One can also be called "You". And a leader can add "West fence" again with two spaces in it, which the page shows as one, so patrols could go to the wrong fence.
 - **NOTES.md's two open questions** are as it says. A claim that comes back wipes out someone else's notice, and a herder who was disabled and enabled gets theirs back.
+
+## 9 January 2027: a third independent review
+I read the spec, the code and the two reviews above, and tried what they hadn't, on the program as it was committed. I found no wrong answer from the server, and two bugs in the page. Both need a reply to be lost.
+
+- **Bad coverage:** undoing a change whose reply was lost and then making it again, Cancel and Back during a save, and a reload with a form unsent. I used scenes, and Chromium at a phone's size behind a proxy that cut the connection. I used no real phone.
+- **Accounts and mail:** a second person signing in on the same phone, a session that ends under a form, odd addresses and names, and an expired invitation. Also a restart with a disabled leader's or a herder's address as ADMIN_EMAIL, and a mail relay that's down or refuses an address.
+- **The screens:** two leaders editing one fence or herd date, a fence that's removed under a form, devices in far time zones, and a page left open as summer time begins. Also the log's filter, the dark look and printing.
+- **Size:** with 10,000 patrols and 1,500 breaks, the four screens that list or count them each loaded in about two seconds or less, with Chromium slowed four times.
+
+### Bugs, worst first
+1. **After a lost reply, doing the same thing again on purpose is reported as done, and isn't saved.** Inga invites Cy. Her connection drops just after the server gets that, and stays down for a minute, so the page says "This may or may not have been saved". She presses Cancel, withdraws Cy's invitation, and invites Cy again with the same details. Cy should be invited, since it's a new form and the first invitation has gone. The form closed with "The invitation is on its way" and "it's been saved only once", but Cy wasn't under People and no mail was sent. A third try worked.
+
+   Claims, patrols and breaks do the same, but it takes a rarer fault: a minute in which the save's replies are lost while other calls get through. An ordinary outage didn't cause it. In a scene, use `tab.set_network(:lost_reply(100))`, then `:ok`, then Cancel, and stay on that screen.
+   - Bo claims km 0–20 in that way, and releases it. An hour later he claims it again, just after Ann has. He should be told that Ann has it. He was told "It's yours", and Ann held it. With no rival he was told the same, and nobody held it.
+   - Bo reports a gap at km 3 in that way, and marks it repaired. Three hours later it has broken again, and he reports it, again with no note. It should be open. The page said "Break reported", and there was no open break.
+   - Bo logs km 1–2 in that way. It's removed from another device, and he logs it again. The page said "Patrol logged", and the log was empty.
+2. **On a phone, the message about an outage hides what a herder holds again.** Bo claims km 5–10, logs it, and removes the patrol on a screen 390 pixels wide. His connection drops just after the server gets that, and comes back a minute later. He should be told "You hold North, km 5–10 again", as NOTES.md says. That lay wholly behind "The change that this page was checking on was saved after all" for its ten seconds, and then went. So he holds a stretch and hasn't been told. "Patrol logged" was hidden in the same way. The outage's message also stays over the bar of links until it's dismissed. On a wide screen both messages show.
+
+### For the owner to decide
+I tried each of these. The program does what its notes say, or they're silent, but someone could be hurt by it.
+
+- **An unsent report is lost if the page is reloaded,** as a phone may do to a tab in a pocket. Bo reports a gap at km 7.3 out of coverage, and is told to try again. After a reload the form has gone. Its note is quoted for a day, without its mark or its day, and with no note there's no sign of it. A patrol goes in the same way. The forms could keep their drafts.
+- **"Disable" doesn't ask first.** It's right under "Make leader", and one tap frees all of that herder's claims. Enabling them brings none back, and the leader isn't shown which went. Releasing a single claim does ask.
+- **A leader can't tell that an invitation has failed.** One whose mail the relay refused, and one that has expired, both still show as "Invited". The refusal is only in the server's log.
+- **An invitation doesn't say what it's for.** Its subject is "You're invited", and its text names neither the app nor the leader. It ends by saying to ignore it if it wasn't expected.
+- **The question before removing a patrol leaves out its day.** Every trip by one herder over one stretch gets the same question, which can cover the row on a phone. A leader can't put back the wrong one, since nobody logs under another's name.
