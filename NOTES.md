@@ -1,9 +1,5 @@
 # Notes
 
-## Open questions
-- **Does a claim that's given back take the place of someone else's notice?** The ticket says only "as far as it can be". It does while it still holds, since a notice holds nothing. Otherwise a forgotten claim would cost its herder the stretch.
-- **Should disabling a herder also forget what their patrols finished?** It doesn't, since the ticket makes no such exception. One who is enabled again can remove a patrol and get its claim back, with its old promised day.
-
 ## Rules that always hold
 ### Who may see and do what
 - Nobody sees or changes anything without signing in, and only a leader's invitation gives an account.
@@ -49,9 +45,10 @@
 - It joins any claim of theirs that it touches, if both days agree.
 - A part stays finished if another of their patrols covers it, counts for the herd now, and isn't dated before the claim. Removing that one too gives it back. Of several such patrols, it goes with the latest.
 - Nothing comes back, then or later, where a claim now holds, whether it's someone else's or their own. The rest of the part does.
-- A part that still holds takes the place of anyone's notice, as a new claim would. One that has run out leaves a notice alone.
+- A part that still holds takes the place of anyone's notice, as a new claim would, since a notice holds nothing. One that has run out leaves a notice alone.
 - If two of their claims were finished at one place, the one that was finished last comes back first.
-- A claim that has come and gone there since doesn't stop a part from coming back. Nor does its herder's having been disabled and enabled.
+- A claim that has come and gone there since doesn't stop a part from coming back.
+- Disabling a herder doesn't forget what their patrols finished. Once they're enabled again, removing one gives its claim back, with its old promised day.
 - A leader who removes someone else's patrol gives nothing back. Nor does removing a patrol that was entered before claims were given back, even if it has kept a part finished.
 
 ### Claims on breaks
