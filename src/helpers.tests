@@ -2,7 +2,7 @@
 import calls { Edit, Seen }
 import test_tabs { BrowserTab, css }
 import time { Date }
-import server/scenarios { TestClient, kill, move_clock, start }
+import server/scenarios { TestClient, kill, move_clock, start, wait }
 import ../share/promise { Promise }
 import ../share/stretch { Mark }
 import ./break_claims
@@ -118,4 +118,23 @@ pub fn claim_break(herder: TestClient, found: BreakFacts, until: Int = 3) {
 
 pub fn mark_repaired(herder: TestClient, found: BreakFacts, on: Int, note: Str = "") {
   herder.send(Server.breaks.repair(Seen.of(found), day(on), note))
+}
+
+// The save reaches the server, and the page hears nothing of it until it has given up.
+pub fn press_with_replies_lost(tab: BrowserTab, button: Str) {
+  tab.set_network(:lost_reply(100))
+  tab.click(button)
+  wait(1m)
+  expect tab.screen().contains("may or may not have been saved")
+  tab.set_network(:ok)
+  wait(5s)
+}
+
+// The page may stop one press to warn of an earlier try, if it reports nothing as done.
+pub fn press_past_warning(tab: BrowserTab, button: Str) {
+  tab.click(button)
+  if tab.count(css("button", text: button)) == 0 { return }
+  expect tab.count(css(".toast")) == 0
+  wait(1s)
+  tab.click(button)
 }

@@ -1,0 +1,89 @@
+// A form is one entry, which is saved once, and a form that's opened afresh is another.
+import test_tabs { BrowserTab, css }
+import server/scenarios { TestClient, checkpoint, wait }
+import ./account { joined, mailed_code, signed_in }
+import ./breaks
+import ./helpers {
+  add_fence, claim_stretch, mark_repaired, press_past_warning, press_with_replies_lost, promises,
+}
+import ./invitations { gets_in }
+import ./main { play }
+import ./status
+
+with scenarios, test_tabs
+
+fn fill_in_gap(tab: BrowserTab) {
+  tab.click("Report a break")
+  tab.type("At km", "3")
+}
+
+fn open_and_repaired(herder: TestClient) -> (Int, Int) {
+  (herder.send(Server.status.all())[0].open_breaks.size, herder.send(Server.breaks.repaired()).size)
+}
+
+test "a gap that's reported again in a new form, after lost replies, is a new break" {
+  play(() => {
+    (north, bo) = (add_fence(signed_in("admin")), joined("bo"))
+    tab = bo.open_tab("/")
+    fill_in_gap(tab)
+    press_with_replies_lost(tab, "Send report")
+    tab.click("Cancel")
+    mark_repaired(bo, bo.send(Server.status.one(north)).open_breaks[0].facts, on: 0)
+    wait(3h)
+    fill_in_gap(tab)
+    press_past_warning(tab, "Send report")
+    expect open_and_repaired(bo) == (1, 1)
+  })
+}
+
+test "a gap that's sent again in the same form is one break" {
+  play(() => {
+    (_, bo) = (add_fence(signed_in("admin")), joined("bo"))
+    tab = bo.open_tab("/")
+    fill_in_gap(tab)
+    press_with_replies_lost(tab, "Send report")
+    tab.click("Send report")
+    expect open_and_repaired(bo) == (1, 0) and tab.count(css("dialog")) == 0
+  })
+}
+
+test "a claim that's made again in a new form is refused if someone else now has it" {
+  play(() => {
+    (north, ann, bo) = (add_fence(signed_in("admin")), joined("ann"), joined("bo"))
+    tab = bo.open_tab("/")
+    tab.click("Claim North, km 0–20")
+    press_with_replies_lost(tab, "Claim it")
+    tab.click("Cancel")
+    tab.click("Release North, km 0–20")
+    tab.click("Release")
+    wait(1h)
+    tab.click("Claim North, km 0–20")
+    claim_stretch(ann, north, 0, 20)
+    wait(3s)
+    press_past_warning(tab, "Claim it")
+    expect tab.texts(css(".form-error")) == ["ann has already claimed km 0–20."]
+    expect tab.count(css(".toast")) == 0 and promises(bo, north) == ["ann km 0–20 0..3"]
+  })
+}
+
+fn fill_in_invitation(tab: BrowserTab) {
+  tab.click("Invite someone")
+  tab.type("Their name", "cy")
+  tab.type("Their email", "cy@example.com")
+}
+
+test "someone who is invited again in a new form gets a new link" {
+  play(() => {
+    tab = signed_in("admin").open_tab("/people")
+    fill_in_invitation(tab)
+    press_with_replies_lost(tab, "Invite")
+    tab.click("Cancel")
+    tab.click("Manage cy@example.com")
+    tab.click("Withdraw invitation")
+    since = checkpoint()
+    fill_in_invitation(tab)
+    press_past_warning(tab, "Invite")
+    expect tab.texts(css(".list small")) == ["admin@example.com", "cy@example.com"]
+    expect gets_in(mailed_code("cy", since))
+  })
+}
