@@ -125,7 +125,7 @@ pub fn press_with_replies_lost(tab: BrowserTab, button: Str) {
   tab.set_network(:lost_reply(100))
   tab.click(button)
   wait(1m)
-  expect tab.screen().contains("may or may not have been saved")
+  expect tab.has_text(css(".form-error, #notices"), "may or may not have been saved")
   tab.set_network(:ok)
   wait(5s)
 }
