@@ -11,6 +11,9 @@
 - Nobody but its herder changes a claim's promised day, not even a leader.
 - Only its herder or a leader removes a patrol, or releases a claim or a notice. Only its reporter or a leader corrects a break, and only its repairer or a leader takes back a repair.
 
+### Saving
+- The page never reports an entry as saved unless it was, and one entry is never saved twice.
+
 ### The fence
 - Every stretch takes the date of the latest patrol that covers it, in whatever order the trips were entered.
 - A stretch is listed to claim exactly when it has no recent enough inspection and no claim holds it. It's listed once, with the longest unseen first, and what's never been seen before that.
@@ -56,6 +59,11 @@
 - Each list of open breaks says who has one and by when, or offers to claim it. A claimed break keeps its place, and counts as open.
 - Such a claim is moved, released, freed by disabling and runs out like any other. Correcting the report keeps it, and no patrol finishes it.
 - Anyone can mark a claimed break repaired, which ends its claim or notice. Reopening it brings back neither.
+
+### Entries
+- A form that adds a patrol, a break, a repair, a claim, an invitation or a fence is one entry for as long as it's open. If it's altered after a try that arrived, it's refused, and says that the earlier try was saved.
+- Any other form that's opened afresh, and each press of a button, is also judged as things then stand.
+- "It's yours" is only said of a claim that the herder still holds when the answer comes.
 
 ### The rest
 - A server holds one group.

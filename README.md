@@ -18,6 +18,8 @@ It needs Node 22.15 or later. The tests also need Chromium and Python 3.
 
 The app needs a connection to save anything. A trip that was made out of coverage is entered afterward, under its own date. A form that's left open keeps its day until it's saved.
 
+Saving again in the same form is one entry, which is saved once, however much later that is. A form that's opened afresh is a new entry, even with the same details, and is saved or refused as things then stand. The page may stop its first press to warn of an earlier try. The form then stays open, and nothing is reported as saved.
+
 Two things about promised days are meant to be as they are. With the herd months away, a stretch can't be promised for tomorrow, since that trip wouldn't count. And "Too late for the herd" ends on the herd's own day, though the claim still holds.
 
 ## What's proved, and what's only tested

@@ -133,10 +133,9 @@ fn set_up_fence(leader: TestClient, name: Str) -> Text {
   landmarks = [Landmark { id: 1, name: "Gate", at: 1 }, Landmark { id: 2, name: "Ford", at: 2 }]
   details = FenceDetails { name, last_mark: 20, landmarks }
   id = leader.send(Server.fences.add(details))
-  _ = leader.send(Server.fences.update(id, Edit.of(details, FenceDetails {
-    ..details,
-    last_mark: 25,
-  })))
+  _ = leader.send(
+    Server.fences.update(id, Edit.of(details, FenceDetails { ..details, last_mark: 25 }), "1")
+  )
 
   id
 }
@@ -148,11 +147,13 @@ fn fill_log(herder: TestClient, fence_id: Str) {
   claim_stretch(herder, fence_id, 5, 10)
 
   found = report_break(herder, fence_id, 3, on: -1, note: "Tree down")
-  _ = herder.send(Server.breaks.correct(found.id, Edit.of(found.damage, Damage {
-    ..found.damage,
-    at: 2,
-    severity: :weak,
-  })))
+  _ = herder.send(
+    Server.breaks.correct(
+      found.id,
+      Edit.of(found.damage, Damage { ..found.damage, at: 2, severity: :weak }),
+      "1",
+    )
+  )
 
   claim_and_release_break(herder, found)
   claim_break(herder, found)
@@ -168,14 +169,14 @@ fn claim_and_release(herder: TestClient, fence_id: Str) {
   claim_stretch(herder, fence_id, 5, 10)
   held = copy herder.send(Server.status.one(fence_id)).claims[0]
   _ = herder.send(
-    Server.claims.move(fence_id, held.herder_id, held.stretch, promise_moved(3, to: 4))
+    Server.claims.move(fence_id, held.herder_id, held.stretch, promise_moved(3, to: 4), "1")
   )
   herder.send(Server.claims.release(fence_id, held.herder_id, held.stretch, day(4)))
 }
 
 fn claim_and_release_break(herder: TestClient, found: BreakFacts) {
   claim_break(herder, found)
-  _ = herder.send(Server.break_claims.move(found.id, promise_moved(3, to: 4)))
+  _ = herder.send(Server.break_claims.move(found.id, promise_moved(3, to: 4), "1"))
   listed = herder.send(Server.status.all()).flat_map(fence => copy fence.open_breaks)
   holder = listed.first_where(it => it.facts.id == found.id)?.holder else panic("it's claimed")
   herder.send(Server.break_claims.release(found.id, holder.herder_id, holder.promised))

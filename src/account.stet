@@ -5,7 +5,7 @@ import server/backend { Password, Session, User }
 import ../share/joining { anyone_may_join }
 import ./access { Caller }
 import ./account_mail
-import ./state { database, FamilyName, Profile, State, UserName }
+import ./state { database, EntryId, FamilyName, Profile, State, UserName }
 
 pub data OwnDetails { name: UserName, family: FamilyName }
 pub data Me { details: OwnDetails, is_leader: Bool }
@@ -19,7 +19,12 @@ export query me(user: User, db: State) -> Me {
   Me { details: own_details(db, user), is_leader: Caller.of(user).is_leader }
 }
 
-export mutation edit_details(user: User, edit db: State, change: Edit<OwnDetails>) -> OwnDetails {
+export mutation edit_details(
+  user: User,
+  edit db: State,
+  change: Edit<OwnDetails>,
+  _entry: EntryId? = none,
+) -> OwnDetails {
   details = change.over(own_details(db, user))
   db.put_profile(user.id, Profile { name: details.name, family: details.family })
   details

@@ -7,8 +7,9 @@ import ../share/promise { Promise }
 import ./access { Caller }
 import ./calendar
 import ./claims { has_changed, has_run_out }
+import ./entries
 import ./plan { Plan, Timing }
-import ./state { BreakClaim, State }
+import ./state { BreakClaim, EntryId, State }
 
 // Who has a break, and by when.
 pub data BreakHolder {
@@ -54,15 +55,18 @@ pub fn holder_of(db: State, caller: Caller, id: Str, plan: Plan, today: Date) ->
   }
 }
 
-export mutation add(edit db: State, edit tx: Tx, id: Text, day: Date?) {
+export mutation add(edit db: State, edit tx: Tx, id: Text, day: Date?, entry: EntryId? = none) {
   spec user_id = old tx.user_id
   spec this_day = calendar.today(old tx.now)
 
   claim succeeds
-    == (may_promise(old db, id, day, this_day)
+    == (entries.is_new(old db, user_id, entry)
+      and may_promise(old db, id, day, this_day)
       and if (old db).break_claims.row(id) is some(was) {
         was.herder_id == user_id or was.promised < this_day
       })
+
+  claim if succeeds { entries.is_used_up(db, user_id, entry) }
 
   claim if succeeds {
     day is some(promised)
@@ -70,6 +74,7 @@ export mutation add(edit db: State, edit tx: Tx, id: Text, day: Date?) {
       and db.break_claims.differs_only_at(old db.break_claims, id)
   }
 
+  entries.use_up(edit db, tx, entry, (id, day))
   (caller, today) = (Caller.behind(tx), calendar.today(tx.now))
   plan = plan_for(db, caller, id)
   if holder_of(db, caller, id, plan, today) is some(holder) and not holder.is_mine {
@@ -80,7 +85,13 @@ export mutation add(edit db: State, edit tx: Tx, id: Text, day: Date?) {
   db.put_break_claim(id, BreakClaim { herder_id: tx.user_id, since: today, promised })
 }
 
-export mutation move(edit db: State, edit tx: Tx, id: Text, change: Edit<Promise>) -> Promise {
+export mutation move(
+  edit db: State,
+  edit tx: Tx,
+  id: Text,
+  change: Edit<Promise>,
+  _entry: EntryId? = none,
+) -> Promise {
   spec this_day = calendar.today(old tx.now)
 
   claim succeeds
@@ -110,7 +121,14 @@ export mutation move(edit db: State, edit tx: Tx, id: Text, change: Edit<Promise
 }
 
 // As with a stretch, the claim has to be just as the person saw it.
-export mutation release(edit db: State, edit tx: Tx, id: Text, herder_id: Text, promised: Date) {
+export mutation release(
+  edit db: State,
+  edit tx: Tx,
+  id: Text,
+  herder_id: Text,
+  promised: Date,
+  _entry: EntryId? = none,
+) {
   claim succeeds
     == (access.is_author_or_leader(old tx, herder_id)
       and (old db).break_claims.row(id) is some(was)

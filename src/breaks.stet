@@ -5,8 +5,9 @@ import server/backend { Tx, User }
 import ./access { Caller }
 import ./break_claims { BreakHolder }
 import ./calendar
+import ./entries
 import ./plan { Plan }
-import ./state { Break, Damage, Note, Repair, State }
+import ./state { Break, Damage, EntryId, Note, Repair, State }
 
 pub data ShownRepair { day: Date, herder: Text, note: Text }
 
@@ -98,8 +99,17 @@ export query repaired(user: User, db: State) -> List<ListedBreak> {
     .reversed()
 }
 
-export mutation report(edit db: State, edit tx: Tx, fence_id: Text, damage: Damage) {
-  claim succeeds == is_possible(old db, fence_id, damage, old tx.now)
+export mutation report(
+  edit db: State,
+  edit tx: Tx,
+  fence_id: Text,
+  damage: Damage,
+  entry: EntryId? = none,
+) {
+  claim succeeds
+    == (entries.is_new(old db, old tx.user_id, entry)
+      and is_possible(old db, fence_id, damage, old tx.now))
+  claim if succeeds { entries.is_used_up(db, old tx.user_id, entry) }
   claim if succeeds {
     any id: Text {
       (old db).breaks.row(id) is none
@@ -107,11 +117,18 @@ export mutation report(edit db: State, edit tx: Tx, fence_id: Text, damage: Dama
     }
   }
 
+  entries.use_up(edit db, tx, entry, (fence_id, damage))
   check_damage(db, tx, fence_id, damage)
   db.add_break(tx.new_id(), Break { fence_id, damage, reporter_id: tx.user_id })
 }
 
-export mutation correct(edit db: State, edit tx: Tx, id: Text, change: Edit<Damage>) -> Damage {
+export mutation correct(
+  edit db: State,
+  edit tx: Tx,
+  id: Text,
+  change: Edit<Damage>,
+  _entry: EntryId? = none,
+) -> Damage {
   claim if succeeds {
     (old db).breaks.row(id) is some(was)
       and was.repair is none
@@ -132,14 +149,17 @@ export mutation repair(
   seen: Seen<BreakFacts>,
   day: Date,
   note: Note = "",
+  entry: EntryId? = none,
 ) {
   claim succeeds
-    == ((old db).breaks.row(seen.value.id) is some(was)
+    == (entries.is_new(old db, old tx.user_id, entry)
+      and (old db).breaks.row(seen.value.id) is some(was)
       and was.repair is none
       and seen.value.repair is none
       and seen.value.damage == was.damage
       and was.damage.day <= day
       and calendar.has_come(day, old tx.now))
+  claim if succeeds { entries.is_used_up(db, old tx.user_id, entry) }
   claim if succeeds {
     db.breaks.differs_only_at(old db.breaks, seen.value.id)
       and db.breaks.row(seen.value.id) is some(saved)
@@ -153,6 +173,7 @@ export mutation repair(
   }
 
   (caller, id) = (Caller.behind(tx), copy seen.value.id)
+  entries.use_up(edit db, tx, entry, (id, day, note))
   saved = access.break_for(db, caller, id, :repair)
   seen.check_unchanged(facts_of(db, caller, id, saved))
   calendar.check_has_come(day, tx.now)
@@ -166,7 +187,12 @@ export mutation repair(
 
 // This is for a break that was marked by mistake. If a mended place breaks again, that's a new
 // break.
-export mutation reopen(edit db: State, edit tx: Tx, seen: Seen<BreakFacts>) {
+export mutation reopen(
+  edit db: State,
+  edit tx: Tx,
+  seen: Seen<BreakFacts>,
+  _entry: EntryId? = none,
+) {
   claim if succeeds {
     (old db).breaks.row(seen.value.id) is some(was)
       and saves_just(old db, db, seen.value.id, Break { ..was, repair: none })

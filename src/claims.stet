@@ -8,22 +8,32 @@ import ../share/stretch { is_between, Mark, Stretch }
 import ./access { Caller }
 import ./calendar
 import ./claim_book { Claim, ClaimBook }
-import ./state { State }
+import ./entries
+import ./state { EntryId, State }
 
 pub const has_changed = "That claim has since been changed, finished or released."
 pub const has_run_out = "That claim has run out, so its day can't be moved. You can claim it again."
 
 // Any stretch may be claimed, even one that was seen lately, since a storm can call for a new look.
 // `day` is the promised one. It's optional so that a blank one is also told the allowed range.
-export mutation add(edit db: State, edit tx: Tx, fence_id: Text, from: Mark, to: Mark, day: Date?) {
+export mutation add(
+  edit db: State,
+  edit tx: Tx,
+  fence_id: Text,
+  from: Mark,
+  to: Mark,
+  day: Date?,
+  entry: EntryId? = none,
+) {
   spec user_id = old tx.user_id
   spec this_day = calendar.today(old tx.now)
   spec was = book_of(old db.claims, fence_id)
 
   // Only a stretch that's off the fence, or that someone else still holds part of, or a day that
-  // isn't allowed, is refused.
+  // isn't allowed, or an entry that has been saved, is refused.
   claim succeeds
-    == ((old db).fences.row(fence_id) is some(fence)
+    == (entries.is_new(old db, user_id, entry)
+      and (old db).fences.row(fence_id) is some(fence)
       and fence.has_marks(from, to)
       and day is some(given)
       and fence.plan.is_in_time(given, this_day)
@@ -33,6 +43,8 @@ export mutation add(edit db: State, edit tx: Tx, fence_id: Text, from: Mark, to:
           not (held.stretch.has_step(step) and is_between(step, from, to))
         }
       })
+
+  claim if succeeds { entries.is_used_up(db, user_id, entry) }
 
   // The herder gains that stretch from today, in place of whatever had run out there. Nobody gains
   // or loses anything else.
@@ -66,6 +78,7 @@ export mutation add(edit db: State, edit tx: Tx, fence_id: Text, from: Mark, to:
 
   claim if succeeds { db.claims.differs_only_at(old db.claims, fence_id) }
 
+  entries.use_up(edit db, tx, entry, (fence_id, from, to, day))
   (caller, today) = (Caller.behind(tx), calendar.today(tx.now))
   fence = access.fence(db, caller, fence_id)
   stretch = fence.stretch_between(from, to)
@@ -86,6 +99,7 @@ export mutation move(
   herder_id: Text,
   stretch: Stretch,
   change: Edit<Promise>,
+  _entry: EntryId? = none,
 ) -> Promise {
   spec this_day = calendar.today(old tx.now)
   spec before = book_of(old db.claims, fence_id).open
@@ -134,6 +148,7 @@ export mutation release(
   herder_id: Text,
   stretch: Stretch,
   promised: Date,
+  _entry: EntryId? = none,
 ) {
   claim succeeds
     == (access.is_author_or_leader(old tx, herder_id)

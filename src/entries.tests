@@ -1,13 +1,17 @@
 // A form is one entry, which is saved once, and a form that's opened afresh is another.
+import sim
+import tasks
 import test_tabs { BrowserTab, css }
 import server/scenarios { TestClient, checkpoint, wait }
 import ./account { joined, mailed_code, signed_in }
 import ./breaks
 import ./helpers {
-  add_fence, claim_stretch, mark_repaired, press_past_warning, press_with_replies_lost, promises,
+  add_fence, claim_stretch, day, mark_repaired, press_past_warning, press_with_replies_lost,
+  promises, skip_days,
 }
 import ./invitations { gets_in }
 import ./main { play }
+import ./state { Damage }
 import ./status
 
 with scenarios, test_tabs
@@ -85,5 +89,26 @@ test "someone who is invited again in a new form gets a new link" {
     press_past_warning(tab, "Invite")
     expect tab.texts(css(".list small")) == ["admin@example.com", "cy@example.com"]
     expect gets_in(mailed_code("cy", since))
+  })
+}
+
+test "an entry that two tabs send at once is saved once, and is still known after a month" (
+  _seed: sim.Seed,
+) {
+  play(() => {
+    (north, ann, bo) = (add_fence(signed_in("admin")), joined("ann"), joined("bo"))
+    reporting = Server.breaks.report(north, Damage { at: 3, severity: :gap, day: day(0) }, "1")
+    simulate(only: [], () => {
+      replies = tasks.map_index(2, _ => bo.post_call(reporting))
+      expect replies.count(reply => reply.status() < 300) == 1
+    })
+
+    skip_days(29)
+    expect bo.send(reporting) fails e and e.message.contains("had already saved this")
+    expect open_and_repaired(bo) == (1, 0)
+
+    // Nobody's id is in anyone else's way.
+    ann.send(reporting)
+    expect open_and_repaired(bo) == (2, 0)
   })
 }

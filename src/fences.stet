@@ -1,13 +1,15 @@
 // The group's fences, which its leaders set up.
 import calls { Edit, Seen }
+import json { Json }
 import unicode
 import server/backend { Staff, Tx }
 import ../share/stretch { Mark, Stretch }
 import ./access { Caller }
 import ./calendar
 import ./claims
+import ./entries
 import ./plan { Plan }
-import ./state { Fence, Landmarks, PlaceName, State }
+import ./state { EntryId, Fence, Landmarks, PlaceName, State }
 
 pub data FenceDetails {
   name: PlaceName,
@@ -16,12 +18,21 @@ pub data FenceDetails {
   landmarks: Landmarks = [],
 }
 
+pub FenceDetails is Json
+
 pub fn details_of(fence: Fence) -> FenceDetails {
   Stretch { start, end } = fence.extent
   FenceDetails { name: fence.name, first_mark: start, last_mark: end, landmarks: fence.landmarks }
 }
 
-export mutation add(_: Staff, edit db: State, edit tx: Tx, details: FenceDetails) -> Text {
+export mutation add(
+  _: Staff,
+  edit db: State,
+  edit tx: Tx,
+  details: FenceDetails,
+  entry: EntryId? = none,
+) -> Text {
+  entries.use_up(edit db, tx, entry, details)
   id = tx.new_id()
   check_name_is_free(db, Caller.behind(tx), id, details.name)
   db.fences.insert(id, details.to_fence(Plan {}))
@@ -34,6 +45,7 @@ export mutation update(
   edit tx: Tx,
   id: Text,
   change: Edit<FenceDetails>,
+  _entry: EntryId? = none,
 ) -> FenceDetails {
   // Renaming a fence doesn't lose the herd's date.
   claim if succeeds {
@@ -85,6 +97,7 @@ export mutation set_plan(
   edit tx: Tx,
   id: Text,
   change: Edit<Plan>,
+  _entry: EntryId? = none,
 ) -> Plan {
   claim if succeeds {
     (old db).fences.row(id) is some(was)

@@ -1,5 +1,6 @@
 // The log of patrols.
 import calls
+import json { Json }
 import time { Date }
 import server/backend { Tx, User }
 import ../share/stretch { is_between, Mark, Stretch }
@@ -8,10 +9,13 @@ import ./breaks
 import ./calendar
 import ./claim_book { Claim, has_promise }
 import ./claims { book_of }
+import ./entries
 import ./giving_back
-import ./state { Finished, Note, Patrol, State }
+import ./state { EntryId, Finished, Note, Patrol, State }
 
 pub data PatrolReport { from: Mark, to: Mark, day: Date, note: Note = "" }
+
+pub PatrolReport is Json
 
 spec fn PatrolReport.describes(self, patrol: Patrol) -> Bool {
   patrol.stretch.is_between(@from, @to) and patrol.day == @day and patrol.note == @note
@@ -61,15 +65,23 @@ export query latest_on(user: User, db: State, fence_id: Text) -> List<LoggedPatr
   logged
 }
 
-export mutation log(edit db: State, edit tx: Tx, fence_id: Text, report: PatrolReport) -> Receipt {
+export mutation log(
+  edit db: State,
+  edit tx: Tx,
+  fence_id: Text,
+  report: PatrolReport,
+  entry: EntryId? = none,
+) -> Receipt {
   spec user_id = old tx.user_id
   spec now = old tx.now
 
-  // Any trip that can have happened is accepted, and added to the log as it was entered.
+  // Any trip that can have happened is accepted once, and added to the log as it was entered.
   claim succeeds
-    == ((old db).fences.row(fence_id) is some(fence)
+    == (entries.is_new(old db, user_id, entry)
+      and (old db).fences.row(fence_id) is some(fence)
       and fence.has_marks(report.from, report.to)
       and calendar.has_come(report.day, now))
+  claim if succeeds { entries.is_used_up(db, user_id, entry) }
   claim if succeeds {
     any id: Text {
       (old db).patrols.row(id) is none
@@ -133,6 +145,7 @@ export mutation log(edit db: State, edit tx: Tx, fence_id: Text, report: PatrolR
     }
   }
 
+  entries.use_up(edit db, tx, entry, (fence_id, report))
   fence = access.fence(db, Caller.behind(tx), fence_id)
   stretch = fence.stretch_between(report.from, report.to)
   calendar.check_has_come(report.day, tx.now)

@@ -10,9 +10,10 @@ import ./access { Caller }
 import ./account_mail
 import ./break_claims
 import ./claims
+import ./entries
 import ./roles
 import ./roles { Role }
-import ./state { database, FamilyName, Profile, State, UserName }
+import ./state { database, EntryId, FamilyName, Profile, State, UserName }
 
 // If the role went to whoever joined first, a stranger could take over a new server. If no leader
 // can sign in, a new ADMIN_EMAIL adds another, who can then disable the old ones.
@@ -74,15 +75,17 @@ export mutation invite(
   family: FamilyName,
   email: Text,
   role: Role,
+  entry: EntryId? = none,
 ) -> After<Invitation, ()> {
   account_mail.check_can_send()
-  After(Invitation { profile: Profile { name, family }, email, role })
+  After(Invitation { profile: Profile { name, family }, email, role, entry })
 }
 
-data Invitation { profile: Profile, email: Text, role: Role }
+data Invitation { profile: Profile, email: Text, role: Role, entry: EntryId? }
 
 Invitation is backend.Change {
   fn save(self, staff: Staff, edit db: State, edit tx: Tx) {
+    entries.use_up(edit db, tx, @entry, (@profile.name, @profile.family, @email, @role.name))
     member = password_reset.invite(edit tx, @email, members.as_staff(staff), database)
     members.set_role(edit tx, member.id, @role.rank(), members.as_staff(staff), database)
     db.put_profile(member.id, @profile)
@@ -110,6 +113,7 @@ export mutation set_role(
   edit tx: Tx,
   id: Text,
   role: Role,
+  _entry: EntryId? = none,
 ) -> List<EndedInvitation> {
   is_demoted = has_leaders_role(tx, id) and role is not :leader
   members.set_role(edit tx, id, role.rank(), members.as_staff(staff), database)
@@ -123,6 +127,7 @@ export mutation set_disabled(
   edit tx: Tx,
   id: Text,
   is_disabled: Bool,
+  _entry: EntryId? = none,
 ) -> List<EndedInvitation> {
   claim if succeeds and is_disabled { claims.frees_just(id, (old db).claims, db.claims) }
   claim if succeeds and is_disabled {

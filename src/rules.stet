@@ -371,3 +371,9 @@ pub fn new_days_have_come(before: State, after: State, today: Date) -> Bool {
       day => (day else today) <= today,
     )
 }
+
+// ## Entries
+
+pub fn only_adds_own_entries(before: State, after: State, user_id: Str) -> Bool {
+  after.entries.all_changes(before.entries, (key, was, _) => was is none and key.0 == user_id)
+}

@@ -1,6 +1,7 @@
 // What the server saves, and the rules that it follows. Rows are held in memory, and each change is
 // synced to a log on disk before the reply is sent.
 import calls
+import json { Json }
 import time { Date }
 import unicode
 import server/members
@@ -36,6 +37,9 @@ pub type PlaceName = Text
   where not it.is_blank() and it.char_count() <= 60, "Enter a name of up to 60 characters."
 
 pub data Landmark { key id: Int, name: PlaceName, at: Mark }
+
+pub Landmark is Json
+
 pub type Landmarks = List<Landmark> where it.size <= 30, "A fence can have up to 30 landmarks."
 
 pub data Fence { name: PlaceName, extent: Stretch, landmarks: Landmarks = [], plan: Plan = Plan {} }
@@ -78,8 +82,13 @@ pub data Finished { part: Claim, first_by: Text }
 // Animals can get through a gap. A weak place still holds them.
 pub type Severity = gap | weak
 
+pub Severity is Json
+
 // `day` is when it was found.
 pub data Damage { at: Mark, severity: Severity, day: Date, note: Note = "" }
+
+pub Damage is Json
+
 pub data Repair { day: Date, herder_id: Text, note: Note }
 
 pub data Break { fence_id: Text, damage: Damage, reporter_id: Text, repair: Repair? = none }
@@ -97,7 +106,10 @@ pub data BreakClaim { herder_id: Text, since: Date, promised: Date }
 
 pub fn BreakClaim.holds_on(self, today: Date) -> Bool { today <= @promised }
 
-// Everyone in the group may see all of these rows.
+// Tells one form, or one press of a button, from any other that has the same details.
+pub type EntryId = Text where it.size <= 64
+
+// Everyone in the group may see all of these rows, apart from the entries, which nobody is shown.
 pub type State {
   // By user id. Show these to others, and not email addresses.
   pub profiles: store.Table<Text, Profile, store.InMemory, ProfileIndexes> = store.Table(),
@@ -114,6 +126,8 @@ pub type State {
   pub readonly breaks: store.Table<Text, Break, store.InMemory, BreakIndexes> = store.Table(),
   // By break id, so two herders can't have one.
   pub readonly break_claims: store.Table<Text, BreakClaim> = store.Table(),
+  // A hash of what each saved form said, by its user's id and its own.
+  pub readonly entries: store.Table<(Text, Text), u64> = store.Table(),
 }
 
 pub State is store.Tables
@@ -158,6 +172,10 @@ pub fn State.put_break_claim(edit self, id: Str, take held: BreakClaim) {
 }
 
 pub fn State.end_break_claim(edit self, id: Str) { @break_claims.remove(id) }
+
+pub fn State.add_entry(edit self, user_id: Str, id: Str, digest: u64) {
+  @entries.insert((user_id, id), digest)
+}
 
 // Its book of claims goes with it, so that has to be empty.
 pub fn State.remove_fence(edit self, id: Str) {
@@ -240,6 +258,7 @@ pub State is saved_state.Stored {
       finished: _,
       breaks: _,
       break_claims: _,
+      entries: _,
     } = after
 
     (user_id, is_leader) = (copy tx.user_id, roles.is_leader(tx.role))
@@ -349,6 +368,12 @@ pub State is saved_state.Stored {
       rules.new_days_have_come(before, after, today),
     )
     proved require kept_days
+
+    kept_entries = tx.keeps_rule(
+      "a saved entry is remembered for ever, under its own user's name",
+      rules.only_adds_own_entries(before, after, user_id),
+    )
+    proved require kept_entries
   }
 
   // These are also tested on the rows that a new release starts with.

@@ -509,3 +509,12 @@ test "a leader doesn't release a stretch and a break together" {
 
   expect broken is some(text) and text.contains(rule)
 }
+
+test "nobody forgets or changes a saved entry, or uses up someone else's" {
+  var before = sample_state()
+  before.entries.put(("leader", "1"), 7)
+  expect is_allowed("leader", before, db => db.entries.put(("leader", "2"), 7))
+  expect not is_allowed("leader", before, db => db.entries.put(("leader", "1"), 8))
+  expect not is_allowed("leader", before, db => { db.entries.remove(("leader", "1")) })
+  expect not is_allowed("leader", before, db => db.entries.put(("ann", "2"), 7))
+}

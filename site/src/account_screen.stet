@@ -1,5 +1,6 @@
 // A user's own account.
 import editing { Draft }
+import page
 import widgets/toasts
 import ../../src/account { OwnDetails }
 import ./layout { Field, Shell }
@@ -26,7 +27,7 @@ view DetailsForm(details: OwnDetails) {
     edits={edit @draft}
     key={1}
     on.submit={
-      await Server.account.edit_details(form)
+      await Server.account.edit_details(form, _entry: page.uuid())
       toasts.show("Saved.", kind: :success)
     }
   >

@@ -1,6 +1,7 @@
 // Every break: those that are waiting, and then the repairs.
 import calls
 import icons { Icon }
+import page
 import widgets/dialog
 import ../../src/breaks { ListedBreak }
 import ../../src/status { FenceStatus }
@@ -46,7 +47,7 @@ view RepairRow(fence: FenceStatus, listed: ListedBreak) {
   fn reopen() {
     detail = "This takes back the repair. If the place has broken again, report a new break."
     if await dialog.confirm("Reopen the break at {@place}?", detail, accept: "Reopen") {
-      await Server.breaks.reopen(@decision.seen)
+      await Server.breaks.reopen(@decision.seen, page.uuid())
     }
   }
 

@@ -5,11 +5,12 @@ import time { Date }
 import widgets/dialog { Dialog }
 import widgets/toasts
 import ../../share/promise { Promise }
-import ../../share/stretch { Stretch }
+import ../../share/stretch { Mark, Stretch }
 import ../../src/break_claims
 import ../../src/breaks { BreakFacts }
 import ../../src/claims
 import ../../src/notices { Place }
+import ../../src/state { EntryId }
 import ../../src/status { FenceStatus }
 import ./day_field { PromiseField }
 import ./layout { DialogButtons, Field }
@@ -17,15 +18,18 @@ import ./place_fields { StretchFields }
 import ./wording
 
 pub view ClaimDialog(fence: FenceStatus, stretch: Stretch?, on.close) {
+  live own = fence.claims.filter(held => held.is_mine).map(held => held.stretch)
+
+  fn send(from: Mark, to: Mark, day: Date?, entry: EntryId) {
+    await Server.claims.add(fence.id, from, to, day, entry)
+    is_held = Stretch.between(from, to) is some(asked) and @own.any(it => it.contains(asked))
+    announce(is_held, "Log the patrol when you've been.")
+    on.close()
+  }
+
   <Dialog aria-label="New claim" on.close={on.close()}>
     // allow(unchecked-edit): This adds a claim, and the marks and the day are only suggested.
-    <form
-      on.submit={
-        await Server.claims.add(fence.id, form)
-        toasts.show("It's yours. Log the patrol when you've been.", kind: :success)
-        on.close()
-      }
-    >
+    <form on.submit={await send(form)}>
       <hgroup>
         <h2>"Claim a stretch of {fence.name}"</h2>
         <p>"{wording.herd_arrival(fence)} · {wording.what_counts(fence)}"</p>
@@ -38,12 +42,14 @@ pub view ClaimDialog(fence: FenceStatus, stretch: Stretch?, on.close) {
 }
 
 pub view BreakClaimDialog(fence: FenceStatus, facts: BreakFacts, on.close) {
+  live is_held = fence.open_breaks.any(it => it.facts.id == facts.id and it.holder?.is_mine == true)
+
   <Dialog aria-label="New claim on a break" on.close={on.close()}>
     // allow(unchecked-edit): This adds a claim, and the day is only suggested.
     <form
       on.submit={
         await Server.break_claims.add(facts.id, form)
-        toasts.show("It's yours. Mark it repaired when you've been.", kind: :success)
+        announce(@is_held, "Mark it repaired when you've been.")
         on.close()
       }
     >
@@ -56,6 +62,15 @@ pub view BreakClaimDialog(fence: FenceStatus, facts: BreakFacts, on.close) {
       <DialogButtons accept="Claim it" on.cancel={on.close()}/>
     </form>
   </Dialog>
+}
+
+// The answer may be to a try from hours ago, whose claim has since run out or been released.
+fn announce(is_held: Bool, next_step: Str) {
+  if is_held {
+    toasts.show("It's yours. {next_step}", kind: :success)
+  } else {
+    toasts.show("That claim was saved, but may since have ended. Check who has it.", duration: 10s)
+  }
 }
 
 pub view MoveDialog(fence: FenceStatus, place: Place, herder_id: Text, promised: Date, on.close) {

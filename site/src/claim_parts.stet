@@ -1,4 +1,5 @@
 // What the rows of claims, notices and claimed breaks share.
+import page
 import time { Date }
 import widgets/dialog
 import ../../share/stretch { Stretch }
@@ -32,8 +33,8 @@ pub view ReleaseButton(
     (fence_id, where_seen, herder, day) = (copy fence.id, copy place, copy herder_id, promised)
     if await dialog.confirm("Release {@name}?", detail, accept: "Release", decline: "Keep it") {
       match where_seen {
-        :along(stretch) => await Server.claims.release(fence_id, herder, stretch, day)
-        :at_break(id, _) => await Server.break_claims.release(id, herder, day)
+        :along(stretch) => await Server.claims.release(fence_id, herder, stretch, day, page.uuid())
+        :at_break(id, _) => await Server.break_claims.release(id, herder, day, page.uuid())
       }
     }
   }

@@ -1,6 +1,7 @@
 // What the screens share.
 import avatar { Avatar }
 import icons { Icon }
+import page
 import router
 import widgets/dialog
 import widgets/toasts
@@ -78,8 +79,11 @@ view NavLink(is_current: Bool, children: view(), ...a) {
 // the div.
 pub view Field(label: Str, ...input) {<div><label>{label} <input .../></label></div>}
 
-// The buttons at the end of a dialog's form.
+// The buttons at the end of a dialog's form, and the id that makes it an entry of its own.
 pub view DialogButtons(accept: Str, on.cancel) {
+  var entry = page.uuid()
+
+  <input type="hidden" name="entry" value={@entry}/>
   <footer>
     <button type="button" on.click={on.cancel()}>"Cancel"</button>
     <button class="primary">{accept}</button>

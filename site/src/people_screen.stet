@@ -2,6 +2,7 @@
 import avatar { Avatar }
 import icons { Icon }
 import locale
+import page
 import widgets/dialog { Dialog }
 import widgets/menus { Menu, MenuItem }
 import widgets/toasts
@@ -54,12 +55,14 @@ view PersonMenu(person: Person) {
   <Menu class="ghost icon" aria-label="Manage {person.email}">
     view label() { <Icon name={icons.ellipsis}/> }
     for role in Role.all.filter(it => it != person.role) key role {
-      <MenuItem on.click={announce(await Server.people.set_role(person.id, role))}>
+      <MenuItem on.click={announce(await Server.people.set_role(person.id, role, page.uuid()))}>
         "Make {role.name}"
       </MenuItem>
     }
     <MenuItem
-      on.click={announce(await Server.people.set_disabled(person.id, not person.is_disabled))}
+      on.click={announce(
+        await Server.people.set_disabled(person.id, not person.is_disabled, page.uuid())
+      )}
     >
       if person.is_disabled { "Enable" } else { "Disable" }
     </MenuItem>
