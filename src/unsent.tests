@@ -120,3 +120,136 @@ test "a patrol that arrived unheard is in the log once, after a reload" {
     expect tab.count(css("dialog")) == 0 and unsent(tab).is_empty()
   })
 }
+
+// ## Whatever comes between typing and saving
+
+type Trouble = never_sent | offline | lost_requests | lost_replies | still_sending
+type Interruption = reload | closed_tab | sign_out | escape
+type Kilometer = Int where 1 <= it <= 9
+type Days = Int where 0 <= it <= 2
+
+// `is_noted_late` is whether the note is only typed after the try.
+data Trip {
+  is_patrol: Bool,
+  is_south: Bool,
+  km: Kilometer,
+  days_ago: Days,
+  is_noted_late: Bool,
+  trouble: Trouble,
+  interruption: Interruption,
+}
+
+fn Trip.button(self) -> Str {
+  if @is_patrol { "Save patrol" } else { "Send report" }
+}
+
+// The note comes last.
+fn Trip.fields(self, fence_id: Str, note: Str) -> List<(Text, Text)> {
+  (mark, on) = ("{@km},5", "{day(-@days_ago)}")
+  if @is_patrol {
+    [
+      ("Fence", fence_id),
+      ("From km", mark),
+      ("To km", "0"),
+      ("Day of the patrol", on),
+      ("Note", note),
+    ]
+  } else {
+    [("Fence", fence_id), ("At km", mark), ("Found on", on), ("What's wrong", note)]
+  }
+}
+
+fn Trip.as_saved(self, note: Str) -> Text {
+  place = if @is_patrol { "km 0–{@km}.5" } else { "{@km}.5 gap" }
+  "{if @is_south { "South" } else { "North" }} {place} {day(-@days_ago)} {note}"
+}
+
+fn Trip.enter(self, tab: BrowserTab, fields: [(Text, Text)]) {
+  tab.click(if @is_patrol { "Log a patrol" } else { "Report a break" })
+  is_late = @is_noted_late and @trouble is :offline | :lost_requests
+  count = if is_late { fields.size - 1 } else { fields.size }
+  for (label, text) in fields[..count] { tab.type(label, text) }
+  match @trouble {
+    :never_sent => {}
+    :offline => press_offline(tab, @button())
+    :lost_replies => press_with_replies_lost(tab, @button())
+    :lost_requests => {
+      tab.set_network(:lost_request(100))
+      tab.click(@button())
+      wait(1m)
+    }
+    :still_sending => {
+      tab.set_network(:lost_reply(100))
+      tab.click(@button())
+    }
+  }
+
+  for (label, text) in fields[count..] { tab.type(label, text) }
+}
+
+// Gives the tab that's open afterward, on the overview.
+fn Trip.interrupt(self, herder: TestClient, tab: BrowserTab) -> BrowserTab {
+  if @interruption is :escape and @trouble is not :still_sending { tab.press("escape") }
+  if @interruption is :closed_tab {
+    other = herder.open_tab("/healthz")
+    tab.close()
+    other.set_network(:ok)
+    other.visit("/")
+    return other
+  }
+
+  tab.set_network(:ok)
+  tab.reload()
+  if @interruption is :sign_out {
+    tab.visit("/account")
+    tab.click("Sign out")
+    sign_in_by_form(tab, "bo", "a-password")
+  }
+
+  tab
+}
+
+const screens: List<Text> = ["/", "/breaks", "/log", "/families", "/account", "/people", "/nowhere"]
+
+type Screen = Int where 0 <= it < 7
+
+test "each entry waits as it was typed, and is saved once when its button is pressed" (
+  trips: [Trip; 2],
+  days_later: Days,
+  screen: Screen,
+) {
+  set_time_limit(5m)
+  play(() => {
+    (leader, bo) = (signed_in("admin"), joined("bo"))
+    (north, south) = (add_fence(leader), add_fence(leader, "South", 10))
+    notes = ["Deep snow", " Elk, \"twice\" "]
+    typed = List.filled_by(
+      2,
+      i => trips[i].fields(if trips[i].is_south { south } else { north }, notes[i]),
+    )
+    var tab = bo.open_tab("/")
+    for i, trip in trips {
+      trip.enter(tab, typed[i])
+      tab = trip.interrupt(bo, tab)
+      wait(15s)  // Until the page has asked what became of a save, the next one would wait.
+    }
+
+    skip_days(days_later)
+    tab.visit(screens[screen])
+    wait(1m)
+    reader = signed_in("bo")
+    expect saved(reader).size == trips.count(it => it.trouble is :lost_replies | :still_sending)
+    if tab.count(css(".shell")) == 0 { tab.click(css(".unsent a")) }
+    for i, trip in trips {
+      expect unsent(tab).size == trips.size - i
+      tab.click(css(".unsent li:first-child button"))
+      expect typed[i].all(((label, text)) => tab.value(label) == text)
+      tab.click(trip.button())
+      wait(1s)
+    }
+
+    tab.reload()
+    expect unsent(tab).is_empty()
+    expect saved(reader).sorted() == List.filled_by(2, i => trips[i].as_saved(notes[i])).sorted()
+  })
+}
