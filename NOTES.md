@@ -13,6 +13,7 @@
 
 ### Saving
 - The page never reports an entry as saved unless it was, and one entry is never saved twice.
+- A reload never loses a patrol or a report of a break that its herder has tried to send.
 
 ### The fence
 - Every stretch takes the date of the latest patrol that covers it, in whatever order the trips were entered.
@@ -64,6 +65,9 @@
 - A form that adds a patrol, a break, a repair, a claim, an invitation or a fence is one entry for as long as it's open. If it's altered after a try that arrived, it's refused, and says that the earlier try was saved.
 - Any other form that's opened afresh, and each press of a button, is also judged as things then stand.
 - "It's yours" is only said of a claim that the herder still holds when the answer comes.
+- A patrol or a new report of a break is kept on the device from its first change or try, until it's saved or Cancel is pressed. Closing its form in any other way keeps it, as with Escape, Back or a tap outside. So does signing out.
+- What's kept is listed at the top of every screen, oldest first, for its own account alone. "Open" brings back its form, as the same entry and with every field as it was, and nothing is sent until its button is pressed. If its fence has been removed, none is chosen.
+- It's listed as unsent even if a try had arrived. Sending it then says so, and saves nothing more. Canceling it doesn't take back what had arrived.
 
 ### The rest
 - A server holds one group.

@@ -16,7 +16,7 @@ It needs Node 22.15 or later. The tests also need Chromium and Python 3.
     stet test --thorough --scripts    # runs every test, and then the built server
     stet accept                       # records the saved types, after they change
 
-The app needs a connection to save anything. A trip that was made out of coverage is entered afterward, under its own date. A form that's left open keeps its day until it's saved.
+The app needs a connection to open, and to save anything. A trip that was made out of coverage is entered afterward, under its own date. A form that's left open keeps its day until it's saved. An unsaved patrol or report of a break stays on the device until it's saved or canceled, even through a reload or a closed tab, and every screen leads its herder back to it.
 
 Saving again in the same form is one entry, which is saved once, however much later that is. A form that's opened afresh is a new entry, even with the same details, and is saved or refused as things then stand. The page may stop its first press to warn of an earlier try. The form then stays open, and nothing is reported as saved.
 

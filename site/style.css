@@ -16,6 +16,10 @@
 .account-link { color: inherit; text-decoration: none; flex-wrap: nowrap }
 body { overflow-wrap: anywhere }
 
+/* What's unsent stays in sight, wherever a reload leaves the page scrolled to. */
+.unsent { border: 2px solid var(--warning) }
+.shell .unsent { position: sticky; top: 4rem; z-index: 2; max-height: 30dvh; overflow-y: auto; padding-block: 0.25rem }
+
 /* Fences */
 .fence-card { display: grid; gap: 0.75rem; grid-template-columns: minmax(0, 1fr) }
 .fence-card > header { display: flex; flex-wrap: wrap; gap: 0.25rem 1rem; justify-content: space-between; align-items: baseline }

@@ -8,6 +8,7 @@ import calls
 import json { Json }
 import xxh
 import server/backend { Tx }
+import ../share/repeats
 import ./state { EntryId, State }
 
 // A call with no id, as from a script or an earlier release's page, is an entry by itself.
@@ -29,6 +30,7 @@ pub fn use_up<T: Json>(edit db: State, tx: Tx, entry: EntryId?, details: T) {
   if db.entries.get((tx.user_id, id)) is some(saved) {
     if saved == digest {
       fail calls.invalid("An earlier try had already saved this, so it wasn't saved again.")
+        .with_code(repeats.same_entry)
     }
 
     fail calls.invalid(

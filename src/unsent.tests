@@ -1,8 +1,10 @@
 // A patrol or a report of a break stays on the device until it's saved or canceled.
+import calls { Seen }
 import test_tabs { BrowserTab, css }
 import server/scenarios { TestClient, wait }
 import ./account { joined, sign_in_by_form, signed_in }
-import ./helpers { add_fence, day, press_with_replies_lost, skip_days }
+import ./fences
+import ./helpers { add_fence, claim_stretch, day, press_with_replies_lost, skip_days }
 import ./main { play }
 import ./patrols
 import ./status
@@ -118,6 +120,83 @@ test "a patrol that arrived unheard is in the log once, after a reload" {
     tab.click("Save patrol")
     expect saved(bo) == ["North km 2–9 2027-03-01 Deep snow"]
     expect tab.count(css("dialog")) == 0 and unsent(tab).is_empty()
+  })
+}
+
+test "a form that's only opened leaves nothing behind, and nor does one that's saved" {
+  play(() => {
+    (_, bo) = (add_fence(signed_in("admin")), joined("bo"))
+    tab = bo.open_tab("/")
+    tab.click(each("Log a patrol", "Report a break"))
+    tab.press("escape")
+    fill_in_patrol(tab)
+    expect unsent(tab).is_empty()
+    tab.click("Save patrol")
+    expect unsent(tab).is_empty() and tab.stored(:unsent, "unsent") == "\{\}"
+  })
+}
+
+test "a patrol that's sent just as it was suggested is kept too" {
+  play(() => {
+    (north, bo) = (add_fence(signed_in("admin")), joined("bo"))
+    claim_stretch(bo, north, 5, 10)
+    tab = bo.open_tab("/")
+    tab.click("Log North, km 5–10")
+    press_offline(tab, "Save patrol")
+    tab.set_network(:ok)
+    tab.reload()
+    expect unsent(tab) == ["Unsent patrol North, km 5–10, Mar 1, 2027"]
+  })
+}
+
+test "a save that's answered after its form has closed takes only its own entry away" {
+  play(() => {
+    (_, bo) = (add_fence(signed_in("admin")), joined("bo"))
+    tab = bo.open_tab("/")
+    fill_in_patrol(tab)
+    tab.set_network(:lost_reply(100))
+    tab.click("Save patrol")
+    press_offline(tab, "Save patrol")
+    tab.press("escape")
+    tab.click("Log a patrol")
+    tab.type("From km", "12")
+    tab.set_network(:ok)
+    wait(30s)
+    expect tab.value("From km") == "12"
+    tab.reload()
+    expect unsent(tab) == ["Unsent patrol North, Mar 1, 2027"]
+    expect saved(bo) == ["North km 2–9 2027-03-01 Deep snow"]
+  })
+}
+
+test "a report whose fence has been removed can be sent for another" {
+  play(() => {
+    (leader, bo) = (signed_in("admin"), joined("bo"))
+    (north, south) = (add_fence(leader), add_fence(leader, "South"))
+    tab = bo.open_tab("/fences/{south}")
+    tab.click("Report a break")
+    tab.type("At km", "3")
+    press_offline(tab, "Send report")
+    leader.send(Server.fences.remove(south, Seen.of(leader.send(Server.status.one(south)).details)))
+    tab.set_network(:ok)
+    tab.reload()
+    tab.click(css(".unsent button"))
+    tab.click("Send report")
+    expect saved(bo).is_empty() and tab.attribute("Fence", "aria-invalid") == "true"
+    tab.type("Fence", north)
+    tab.click("Send report")
+    expect saved(bo) == ["North 3.0 gap 2027-03-01 "]
+  })
+}
+
+test "two tabs that both have an entry open save it once" {
+  play(() => {
+    (bo, first) = after_a_closed_tab()
+    second = bo.open_tab("/log")
+    for tab in [first, second] { tab.click(css(".unsent button")) }
+    for tab in [first, second] { tab.click("Save patrol") }
+    expect second.is_visible("An earlier try had already saved this, so it wasn't saved again.")
+    expect saved(bo).size == 1 and unsent(first).is_empty() and unsent(second).is_empty()
   })
 }
 

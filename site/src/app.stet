@@ -2,6 +2,8 @@
 // import that file here.
 import calls { CallError }
 import site
+import ../../src/breaks
+import ../../src/patrols
 import ./account_screen
 import ./breaks_screen
 import ./families_screen
@@ -12,6 +14,11 @@ import ./overview_screen
 import ./people_screen
 import ./reset_screens
 import ./sign_in { SignInForm }
+import ./unsent
+
+// Nothing is sent that a reload could lose.
+claim before Server.patrols.log() { unsent.keep called }
+claim before Server.breaks.report() { unsent.keep called }
 
 // The page's settings, which an ordinary app leaves as they are.
 const config = site.Config {}

@@ -6,35 +6,66 @@ import widgets/toasts
 import ../../src/breaks { BreakFacts }
 import ../../src/state { Damage, Severity }
 import ../../src/status { FenceStatus }
-import ./day_field { DayField, suggested_day }
+import ./day_field { DayField, suggested_day_text }
 import ./fence_drawing { FenceDrawing }
 import ./layout { DialogButtons, Field }
-import ./mark_field { MarkField }
+import ./mark_field { MarkField, typed_mark }
 import ./place_fields { FenceSelect, KnownMarks }
+import ./unsent { KeepChanges, ReportForm, Unsent }
 import ./wording
 
-pub view ReportDialog(fences: List<FenceStatus>, fence_id: Text?, on.close) {
-  var chosen_id = place_fields.first_choice(fences, fence_id)
-  var found_on = fences.first().map(fence => suggested_day(fence.today, Clock.now()))
+// It begins as it was `kept`, or else with the fence that's given.
+pub view ReportDialog(
+  entry: Text,
+  fences: List<FenceStatus>,
+  fence_id: Text? = none,
+  kept: ReportForm? = none,
+  on.close,
+) {
+  var chosen_id = place_fields.first_choice(fences, kept?.fence_id else fence_id)
+  var at_first = kept
+    else ReportForm { fence_id: @chosen_id, day: suggested_day_text(fences, Clock.now()) }
   var draft = Draft<Damage>.blank().preset((edit new) => {
-    new.severity.set(:gap)
-    if @found_on is some(day) { new.day.set(day) }
+    new.at = typed_mark(@at_first.at)
+    editing.enter(edit new.day, @at_first.day)
+    new.severity.set(@at_first.severity)
+    editing.enter(edit new.note, @at_first.note)
   })
+
+  live shown = Unsent.report(ReportForm {
+    fence_id: @chosen_id,
+    at: @draft.at.text(),
+    day: @draft.day.text(),
+    severity: @draft.severity.value() else @at_first.severity,
+    note: @draft.note.text(),
+  })
+
+  fn finish() {
+    unsent.forget(entry)
+    on.close()
+  }
 
   <Dialog aria-label="New break" on.close={on.close()}>
     <form
       edits={edit @draft}
-      key={1}
+      key={entry}
+      data-never-store=""
       on.submit={
-        await Server.breaks.report(@chosen_id, form)
-        toasts.show("Break reported. It stays open until someone repairs it.", kind: :success)
-        on.close()
+        unsent.keep(entry, @shown)
+        {
+          await Server.breaks.report(@chosen_id, form)
+          toasts.show("Break reported. It stays open until someone repairs it.", kind: :success)
+        } catch error {
+          unsent.accept_repeat(error)
+        }
+        finish()
       }
     >
       <h2>"Report a break"</h2>
       <FenceSelect fences={fences} chosen_id={edit @chosen_id}/>
       <DamageFields fence={place_fields.find(fences, @chosen_id)} damage={edit @draft}/>
-      <DialogButtons accept="Send report" on.cancel={on.close()}/>
+      <KeepChanges entry={entry} shown={@shown}/>
+      <DialogButtons accept="Send report" entry={entry} on.cancel={finish()}/>
     </form>
   </Dialog>
 }

@@ -18,6 +18,8 @@ import ./place_fields { StretchFields }
 import ./wording
 
 pub view ClaimDialog(fence: FenceStatus, stretch: Stretch?, on.close) {
+  var from_mark = place_fields.suggested(stretch?.start)
+  var to_mark = place_fields.suggested(stretch?.end)
   live own = fence.claims.filter(held => held.is_mine).map(held => held.stretch)
 
   fn send(from: Mark, to: Mark, day: Date?, entry: EntryId) {
@@ -34,7 +36,7 @@ pub view ClaimDialog(fence: FenceStatus, stretch: Stretch?, on.close) {
         <h2>"Claim a stretch of {fence.name}"</h2>
         <p>"{wording.herd_arrival(fence)} · {wording.what_counts(fence)}"</p>
       </hgroup>
-      <StretchFields fence={copy fence} stretch={stretch}/>
+      <StretchFields fence={copy fence} from={edit @from_mark} to={edit @to_mark}/>
       <PromiseField fence={fence}/>
       <DialogButtons accept="Claim it" on.cancel={on.close()}/>
     </form>

@@ -13,6 +13,11 @@ pub fn suggested_day(last_heard: Date, now: Moment) -> Date {
   max(last_heard, locale.local_date(now, zone: home_zone_name) else last_heard)
 }
 
+// The same as a date field's text, for a form whose fence may not have been chosen.
+pub fn suggested_day_text(fences: [FenceStatus], now: Moment) -> Text {
+  if fences is [fence, ..] { "{suggested_day(fence.today, now)}" } else { "" }
+}
+
 pub view DayField(label: Str, last_heard: Date) {
   // A field's default follows its `value`, so this mustn't be live.
   var day = suggested_day(last_heard, Clock.now())

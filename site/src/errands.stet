@@ -1,6 +1,7 @@
 // The dialog that's open, if any. The layout draws it, so that it stays when someone else's change
 // takes away the row that opened it.
 import icons { Icon }
+import page
 import router
 import time { Date }
 import widgets/dialog { Dialog }
@@ -12,6 +13,7 @@ import ./break_dialogs { CorrectionDialog, RepairDialog, ReportDialog }
 import ./claim_dialog { BreakClaimDialog, ClaimDialog, MoveDialog }
 import ./patrol_dialog { PatrolDialog }
 import ./place_fields
+import ./unsent { Unsent }
 
 // With no fence's id, the person picks one.
 pub type Errand =
@@ -22,12 +24,27 @@ pub type Errand =
   | report(fence_id: Text?)
   | correct(fence_id: Text, break_id: Text)
   | repair(fence_id: Text, break_id: Text)
+  | resume(Unsent)
 
 var current: Errand? = none
 
-pub fn start(errand: Errand) { @current = errand }
+// The id under which the open form is kept on the device, if it's of a kind that is.
+pub var entry = ""
 
-fn close() { @current = none }
+pub fn start(errand: Errand) {
+  @current = errand
+  @entry = page.uuid()
+}
+
+pub fn resume(kept_entry: Str, kept: Unsent) {
+  @current = :resume(kept)
+  @entry = kept_entry
+}
+
+fn close() {
+  @current = none
+  @entry = ""
+}
 
 pub view ErrandDialog(fences: List<FenceStatus>) {
   task close_on_leaving {
@@ -39,7 +56,12 @@ pub view ErrandDialog(fences: List<FenceStatus>) {
   errand = @current else return
 
   match errand {
-    :report(fence_id) => <ReportDialog fences={fences} fence_id={fence_id} on.close={close()}/>
+    :report(fence_id) => <ReportDialog
+      entry={@entry}
+      fences={fences}
+      fence_id={fence_id}
+      on.close={close()}
+    />
     :correct(fence_id, break_id) => <OpenBreak
       fences={fences}
       fence_id={fence_id}
@@ -87,9 +109,22 @@ pub view ErrandDialog(fences: List<FenceStatus>) {
       />
     }
     :log_patrol(fence_id, stretch) => <PatrolDialog
+      entry={@entry}
       fences={fences}
       fence_id={fence_id}
       stretch={stretch}
+      on.close={close()}
+    />
+    :resume(:patrol(kept)) => <PatrolDialog
+      entry={@entry}
+      fences={fences}
+      kept={kept}
+      on.close={close()}
+    />
+    :resume(:report(kept)) => <ReportDialog
+      entry={@entry}
+      fences={fences}
+      kept={kept}
       on.close={close()}
     />
   }

@@ -10,6 +10,7 @@ import ../../src/account
 import ../../src/status
 import ./errands { ErrandDialog }
 import ./sign_in { SignInAgain }
+import ./unsent_list { UnsentLink, UnsentList }
 
 // Goes around every screen.
 pub view Layout(children: view()) {
@@ -27,7 +28,9 @@ pub view Layout(children: view()) {
 }
 
 // Goes around the screens that a visitor can reach.
-pub view Plain(children: view()) in Layout { <main class="flow narrow">children()</main> }
+pub view Plain(children: view()) in Layout {
+  <main class="flow narrow"><UnsentLink/>children()</main>
+}
 
 // Goes around the screens that need an account.
 pub view Shell(children: view()) in Layout {
@@ -64,7 +67,7 @@ pub view Shell(children: view()) in Layout {
         <span class="wide-only">{@me.details.name}</span>
       </a>
     </header>
-    <main class="flow">children()</main>
+    <main class="flow"><UnsentList fences={@fences}/>children()</main>
   </div>
   <ErrandDialog fences={@fences}/>
 }
@@ -80,10 +83,11 @@ view NavLink(is_current: Bool, children: view(), ...a) {
 pub view Field(label: Str, ...input) {<div><label>{label} <input .../></label></div>}
 
 // The buttons at the end of a dialog's form, and the id that makes it an entry of its own.
-pub view DialogButtons(accept: Str, on.cancel) {
-  var entry = page.uuid()
+// A form that can outlast its page brings an `entry` of its own.
+pub view DialogButtons(accept: Str, entry: Text? = none, on.cancel) {
+  var id = entry else page.uuid()
 
-  <input type="hidden" name="entry" value={@entry}/>
+  <input type="hidden" name="entry" value={@id}/>
   <footer>
     <button type="button" on.click={on.cancel()}>"Cancel"</button>
     <button class="primary">{accept}</button>

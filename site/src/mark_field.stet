@@ -22,4 +22,11 @@ pub view MarkInput(edit mark: Draft<Mark>, ...input) {
   />
 }
 
+// A field's draft, as if this had been typed in it.
+pub fn typed_mark(typed: Str) -> Draft<Mark> {
+  var mark = Draft<Mark>.blank()
+  editing.enter(edit mark, with_point(typed), shown: typed)
+  mark
+}
+
 fn with_point(typed: Str) -> Text { typed.trim().replace(",", ".") }

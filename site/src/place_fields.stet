@@ -6,9 +6,11 @@ import ./fence_drawing { Along, FenceDrawing }
 import ./mark_field { MarkField }
 import ./wording
 
-// With several fences none is chosen for them, since a wrong one would be easy to overlook.
+// With several fences none is chosen for them, since a wrong one would be easy to overlook. Nor is
+// another chosen in place of one that has been removed.
 pub fn first_choice(fences: [FenceStatus], fence_id: Text?) -> Text {
-  fence_id else if fences is [only] { copy only.id } else { "" }
+  if fence_id is some(id) { return find(fences, id)?.id else "" }
+  if fences is [only] { copy only.id } else { "" }
 }
 
 pub fn find(fences: [FenceStatus], id: Str) -> FenceStatus? {
@@ -28,10 +30,7 @@ pub view FenceSelect(fences: List<FenceStatus>, edit chosen_id: Text) {
 }
 
 // Shows what's typed under the fence, so that a slip of the finger is seen before it's saved.
-pub view StretchFields(fence: FenceStatus?, stretch: Stretch?) {
-  var from = suggested(stretch?.start)
-  var to = suggested(stretch?.end)
-
+pub view StretchFields(fence: FenceStatus?, edit from: Draft<Mark>, edit to: Draft<Mark>) {
   <div class="pair">
     <MarkField label="From km" name="from" list="marks" mark={edit @from}/>
     <MarkField label="To km" name="to" list="marks" mark={edit @to}/>
@@ -48,7 +47,7 @@ pub view StretchFields(fence: FenceStatus?, stretch: Stretch?) {
   }
 }
 
-fn suggested(mark: Mark?) -> Draft<Mark> {
+pub fn suggested(mark: Mark?) -> Draft<Mark> {
   if mark is some(known) { Draft.of(known) } else { Draft<Mark>.blank() }
 }
 
