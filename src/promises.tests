@@ -5,8 +5,8 @@ import ../share/stretch { Stretch }
 import ./account { joined, signed_in }
 import ./claims
 import ./helpers {
-  add_fence, claim_stretch, day, expect_herd, left_to_claim, patrol, promise_moved, promises,
-  ran_out, report_break, skip_days,
+  add_fence, claim_break, claim_stretch, day, expect_herd, left_to_claim, patrol, promise_moved,
+  promises, ran_out, report_break, skip_days,
 }
 import ./main { play }
 import ./people { invited }
@@ -125,6 +125,58 @@ test "a new herd date or limit moves no promise, and the claims that no longer s
       expect tab.texts(css(".claims .badge")) == badges
       expect left_to_claim(ann, north) == ["km 10–20"]
     }
+  })
+}
+
+test "a promise from a slip in the herd's year still warns once the herd has come" {
+  play(() => {
+    (inga, bo) = (signed_in("admin"), joined("bo"))
+    north = add_fence(inga)
+    expect_herd(inga, north, on: 375)
+    claim_stretch(bo, north, 0, 20, until: 364)
+    expect_herd(inga, north, on: 9)
+    (late, far) = ("Too late for the herd", "Promised too far ahead")
+    for (nights, warning) in [(0, late), (8, late), (1, far), (5, far)] {
+      skip_days(nights)
+      tab = bo.open_tab("/")
+      expect tab.texts(css(".claims .badge")) == ["Promised by Feb 28, 2028", warning]
+      expect left_to_claim(bo, north).is_empty()
+      tab.close()
+    }
+
+    tab = bo.open_tab("/")
+    tab.click("Move the day for North, km 0–20")
+    tab.type("Promised day", "2027-03-18")
+    tab.click("Save")
+    expect tab.texts(css(".claims .badge")) == ["Promised by Mar 18"]
+  })
+}
+
+test "with no herd to come, a claim warns for as long as its day is over 30 days off" {
+  play(() => {
+    (inga, ann, bo) = (signed_in("admin"), joined("ann"), joined("bo"))
+    north = add_fence(inga)
+    expect_herd(inga, north, on: 40)
+    claim_stretch(ann, north, 5, 10, until: 30)
+    claim_stretch(bo, north, 0, 5, until: 31)
+    claim_break(ann, report_break(ann, north, 3, on: 0), until: 32)
+    tab = inga.open_tab("/fences/{north}")
+    (bos, anns, breaks) = ("Promised by Apr 1", "Promised by Mar 31", "Promised by Apr 2")
+    (badges, far) = (css(".claims .badge, .holder .badge"), "Promised too far ahead")
+    expect tab.texts(badges) == [bos, anns, breaks]
+
+    tab.click("Herd date")
+    tab.type("Expected on", "")
+    tab.click("Save")
+    expect tab.texts(badges) == [bos, far, anns, breaks, far]
+    tab.visit("/breaks")
+    expect tab.texts(badges) == [breaks, far]
+    skip_days(1)
+    tab.visit("/")
+    expect tab.texts(badges) == [bos, anns, breaks, far]
+    skip_days(1)
+    tab.reload()
+    expect tab.texts(badges) == [bos, anns, breaks]
   })
 }
 
