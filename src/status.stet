@@ -83,6 +83,7 @@ fn status_of(db: State, caller: Caller, id: Str, fence: Fence, today: Date) -> F
   claim result.lists_what_is_left(db)
   claim result.has_saved_claims(db)
   claim result.warns_rightly()
+  claim result.warns_of_every_late_promise()
   claim result.has_notices(db)
   claim result.has_open_breaks(db)
   claim result.marks_seen_claims(db)

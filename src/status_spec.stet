@@ -8,6 +8,7 @@ spec fn FenceStatus.is_right(self, db: State, today: Date) -> Bool {
     and @lists_what_is_left(db)
     and @has_saved_claims(db)
     and @warns_rightly()
+    and @warns_of_every_late_promise()
     and @has_notices(db)
     and @has_open_breaks(db)
     and @marks_seen_claims(db)
@@ -53,6 +54,18 @@ spec fn OpenClaim.saved(self) -> Claim {
 
 spec fn FenceStatus.warns_rightly(self) -> Bool {
   every held in @claims { @plan.is_right_timing(held.timing, held.promised, @today) }
+}
+
+// The harm: a claim hides its place for longer than anyone could now promise, and nobody is told.
+spec fn FenceStatus.warns_of_every_late_promise(self) -> Bool {
+  (every held in @claims { @allows_or_warns(held.promised, held.timing) })
+    and every it in @open_breaks {
+      if it.holder is some(holder) { @allows_or_warns(holder.promised, holder.timing) }
+    }
+}
+
+spec fn FenceStatus.allows_or_warns(self, promised: Date, timing: Timing) -> Bool {
+  promised < @today or @plan.is_in_time(promised, @today) or timing is not :in_time
 }
 
 spec fn FenceStatus.has_notices(self, db: State) -> Bool {
