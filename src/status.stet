@@ -11,6 +11,7 @@ import ./calendar
 import ./claim_book { Claim, ClaimBook }
 import ./coverage { Run, Trip }
 import ./fences { FenceDetails }
+import ./lengths
 import ./notices { Notice }
 import ./plan { Freshness, Plan, Timing }
 import ./state { Fence, Patrol, State }

@@ -122,12 +122,12 @@ pub proof fn distances_are_exact(status: FenceStatus, db: State, today: Date) {
     == steps.count(step => is_claimed(db, status.id, step, today) and not status.is_seen(db, step))
 
   colors_follow_the_log(status, db, today)
-  stretch.lengths_add_up(
+  lengths.lengths_add_up(
     status.extent,
     status.to_claim.map(piece => piece.stretch),
     step => status.is_left(db, step),
   )
-  stretch.lengths_add_up(
+  lengths.lengths_add_up(
     status.extent,
     status.pieces.filter(piece => piece.freshness is :ready).map(piece => piece.stretch),
     step => status.is_seen(db, step),
