@@ -19,6 +19,7 @@
 - Every stretch takes the date of the latest patrol that covers it, in whatever order the trips were entered.
 - A stretch is listed to claim exactly when it has no recent enough inspection and no claim holds it. It's listed once, with the longest unseen first, and what's never been seen before that.
 - No claim keeps a stretch off the list, or anyone from claiming, after its promised day.
+- Every open claim that's promised for later than would now be allowed has a warning.
 - Two herders never hold the same piece of fence, or the same break, at once.
 - A claim says "Already seen recently enough" only if all of it has been seen since the day it was claimed, that day included.
 - A patrol is never edited. A patrol or someone else's claim is only taken away on purpose and one at a time, except that disabling a herder releases all of their claims, and a repair ends its break's. What has run out also gives way to a new claim, to one that's given back, or to a shorter or removed fence.
@@ -34,6 +35,7 @@
 - The form suggests three days after the earliest, but never past the latest, and keeps that however late it's saved. Any other day, or a blank one, is refused at its field with the allowed range.
 - While a claim holds, its herder can move its promised day, within the limits as they then stand. It keeps the day that it was claimed on. What's left of a partly finished or replaced claim keeps both days.
 - A new herd date or limit moves no promise and ends no claim. While the herd is expected after today, a claim that's promised for its day or later warns "Too late for the herd". A claim on a stretch that's promised before patrols count warns "Too early for the herd".
+- While no herd is expected after today, a claim that's promised for more than 30 days from today warns "Promised too far ahead". It still holds.
 - A claim from before there were promised days is promised for 14 days after it was claimed.
 
 ### Running out

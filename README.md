@@ -20,7 +20,7 @@ The app needs a connection to open, and to save anything. A trip that was made o
 
 Saving again in the same form is one entry, which is saved once, however much later that is. A form that's opened afresh is a new entry, even with the same details, and is saved or refused as things then stand. The page may stop its first press to warn of an earlier try. The form then stays open, and nothing is reported as saved.
 
-Two things about promised days are meant to be as they are. With the herd months away, a stretch can't be promised for tomorrow, since that trip wouldn't count. And "Too late for the herd" ends on the herd's own day, though the claim still holds.
+Two things about promised days are meant to be as they are. With the herd months away, a stretch can't be promised for tomorrow, since that trip wouldn't count. And "Too late for the herd" ends on the herd's own day, though the claim still holds. From then on it warns only while its day is more than 30 days off.
 
 ## What's proved, and what's only tested
 NOTES.md has the rules in full. Here a claim *holds* through its promised day. It has then *run out*, and is shown as a *notice* for seven days. Its *two days* are the day that it was claimed and the promised one. A patrol *counts* if it's recent enough for the herd, and it then *finishes* what it covers of its own herder's claims.
@@ -34,10 +34,11 @@ These are proved of the two queries that the page draws its fences from, in term
 | A patrol counts exactly when it's within the leader's limit both today and on the herd's date. Each piece has the color that the legend gives for its age, and a later patrol never gets a worse one | Which day today is |
 | A place is listed to claim, once, exactly when it has no patrol that counts and no claim that holds. A claim holds through its promised day, and no longer | That the day turns at Norway's midnight, with the server off or the page left open |
 | A fence's distances seen and left to claim are exact, and the rest of its length is what's claimed and still to see | Adding those up on the page |
-| Every claim on a stretch is sent once while it holds, with both its days. It's too late exactly when it's promised for a coming herd's day or later, and too early exactly when a patrol on its promised day wouldn't count | Whose name it has, its words and their color, and which buttons |
+| Every claim on a stretch is sent once while it holds, with both its days. It's too late exactly when it's promised for a coming herd's day or later, and too early exactly when a patrol on its promised day wouldn't count. It's too far ahead exactly when no herd is expected after today and its day is more than 30 days off | Whose name it has, its words and their color, and which buttons |
 | A claim is marked as already seen exactly when all of it has a patrol that counts, from the day that it was claimed or later. If all of it counts but some was last seen before that day, it comes with the oldest of those dates | The words and their color |
 | Every claim that ran out in the last seven days is sent once as a notice, with its place and its promised day. That leaves out what has since been ended, as by a patrol, a repair, a release or a new claim | Whose name it has, whether it's one's own, and which buttons |
-| Every unrepaired break is sent once, as it was saved, claimed or not, and no repaired one. It comes with its claim exactly while that holds, which may be too late but never too early | Its reporter's and its holder's names, the list of repairs, the log and the families' shares |
+| Every unrepaired break is sent once, as it was saved, claimed or not, and no repaired one. It comes with its claim exactly while that holds, which may be too late or too far ahead, but never too early | Its reporter's and its holder's names, the list of repairs, the log and the families' shares |
+| Every claim that holds, on a stretch or a break, has a warning if it's promised for later than a new one could be | That the page shows it |
 
 The page's sorting of three lists is proved too, and it drops and repeats nothing. Stretches go longest unseen first. Breaks go gaps first, and then the oldest. Notices go one's own first, and then the oldest promise. That the page draws those lists is only tested, as is all the rest of it.
 

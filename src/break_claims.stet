@@ -37,6 +37,7 @@ pub spec fn is_right_holder(
       and holder.promised == held.promised
       and holder.timing is not :too_early
       and (holder.timing is :too_late) == plan.misses_the_herd(held.promised, today)
+      and (holder.timing is :too_far_ahead) == plan.is_too_far_ahead(held.promised, today)
   }
 }
 

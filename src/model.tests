@@ -333,7 +333,11 @@ fn Model.break_claim_of(self, holder: Holder) -> Text {
 }
 
 fn Model.lateness(self, holder: Holder) -> Text {
-  if @coming_herd() is some(herd) and holder.promised >= herd { "too_late" } else { "in_time" }
+  match @coming_herd() {
+    some(herd) if holder.promised >= herd => "too_late"
+    none if holder.promised > @today + 30 => "too_far_ahead"
+    else => "in_time"
+  }
 }
 
 fn describe(last_seen: Int?, holder: Str, is_listed: Bool) -> Text {
@@ -602,6 +606,19 @@ test "as the days pass and the herd's date changes, every reply is the model's" 
   play(() => {
     group = set_up_group()
     var model = Model {}
+    for turn in turns { group.take_turn(edit model, turn) }
+  })
+}
+
+// No turn puts the herd far enough off for these promises.
+test "promises that were made for a distant herd warn as the model's do" (turns: [Turn; 6]) {
+  set_time_limit(2m)
+  play(() => {
+    group = set_up_group()
+    var model = Model { herd: 45 }
+    expect_herd(group.clients[0], group.fence_id, on: 45)
+    group.compare(edit model, :ann, :claim(:west), due: 33)
+    group.compare(edit model, :bo, :claim_break, due: 36)
     for turn in turns { group.take_turn(edit model, turn) }
   })
 }

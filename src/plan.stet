@@ -61,24 +61,31 @@ pub fn Plan.days_for_break(self, today: Date) -> AllowedDays {
   promise.for_break(today, @herd_day)
 }
 
-// A promise stays as it is when the plan changes, so it may no longer suit the herd.
-pub type Timing = in_time | too_late | too_early
+// A promise stays as it is when the plan changes, so it may no longer suit the herd, or be
+// further off than is allowed with none to come.
+pub type Timing = in_time | too_late | too_early | too_far_ahead
 
 pub spec fn Plan.misses_the_herd(self, promised: Date, today: Date) -> Bool {
   @herd_day is some(herd_day) and today < herd_day <= promised
 }
 
+pub spec fn Plan.is_too_far_ahead(self, promised: Date, today: Date) -> Bool {
+  (@herd_day else today) <= today and days_between(today, promised) > 30
+}
+
 pub spec fn Plan.is_right_timing(self, timing: Timing, promised: Date, today: Date) -> Bool {
-  is_late = @misses_the_herd(promised, today)
+  (is_late, is_far) = (@misses_the_herd(promised, today), @is_too_far_ahead(promised, today))
   match timing {
-    :in_time => not is_late and @counts(promised, today)
+    :in_time => not is_late and not is_far and @counts(promised, today)
     :too_late => is_late
     :too_early => not @counts(promised, today)
+    :too_far_ahead => is_far
   }
 }
 
 pub fn Plan.timing_of_repair(self, promised: Date, today: Date) -> Timing {
-  if @herd_day is some(day) and day > today and promised >= day { :too_late } else { :in_time }
+  if promised <= @days_for_break(today).latest { return :in_time }
+  if @herd_day is some(day) and day > today { :too_late } else { :too_far_ahead }
 }
 
 pub fn Plan.timing_of_patrol(self, promised: Date, today: Date) -> Timing {

@@ -131,6 +131,10 @@ fn status_of(db: State, caller: Caller, id: Str, fence: Fence, today: Date) -> F
 
   prove status.has_saved_plan(db, today)
   prove status.has_latest_patrols(db)
+  prove every step in fence.extent.start.units..fence.extent.end.units {
+    (any run in unclaimed { run.stretch.has_step(step) }) == status.is_left(db, step)
+  }
+
   proof ready_pieces_mark_claims(status, db, today)
   status
 }

@@ -16,6 +16,7 @@ pub view Warning(timing: Timing) {
     :in_time => {}
     :too_late => <span class="badge warning">"Too late for the herd"</span>
     :too_early => <span class="badge warning">"Too early for the herd"</span>
+    :too_far_ahead => <span class="badge warning">"Promised too far ahead"</span>
   }
 }
 
