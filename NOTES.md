@@ -73,6 +73,7 @@
 
 ### The rest
 - A server holds one group.
+- On screens from 360 pixels wide, messages that show together can each be read, and none covers the bar of links. They stack at the foot of the window, or at its top while a dialog is open.
 - "Today" is Norway's and Sweden's day, in Finland too, where it turns at one in the morning.
 - Each fence has its own herd date.
 - An inspection's age is counted to the herd's arrival. With the herd due on 20 March and a limit of 14 days, a patrol counts if it's from 6 March or later. Once that date has passed, or if there's none, the age is counted to today.

@@ -62,6 +62,35 @@ body { overflow-wrap: anywhere }
 .preview { --lane-color: var(--primary); display: grid; gap: 0.15rem; padding-inline: 0.5rem }
 .preview output { color: var(--muted-foreground); font-size: 0.8125rem }
 
+/* Messages keep clear of the bar of links, which is at the bottom on a phone. In a browser that has
+   no anchors, Stet's notices and the toasts each get an edge of their own. */
+:root { --messages-top: 4rem; --messages-bottom: 1rem }
+@media (width <= 48rem) {
+  :root { --messages-top: 0.5rem; --messages-bottom: calc(4rem + env(safe-area-inset-bottom)) }
+}
+#notices { inset-block: var(--from-top) var(--from-bottom); --from-top: auto; --from-bottom: var(--messages-bottom) }
+.toasts { --toasts-inset: var(--from-top) 1rem var(--from-bottom) auto; --from-top: var(--messages-top); --from-bottom: auto }
+
+/* They're two popovers, so just the one that opened later finds its anchor, and stacks on the other. */
+@supports (anchor-name: --notices) {
+  #notices { anchor-name: --notices; --other: --toasts }
+  .toasts:has(.toast) { anchor-name: --toasts; --other: --notices }
+  #notices, .toasts:has(.toast) {
+    --from-top: auto;
+    --from-bottom: calc(anchor(var(--other) top, calc(var(--messages-bottom) - 0.5rem)) + 0.5rem);
+  }
+
+  /* A dialog's own message is at its foot, so the others move to the top. */
+  :root:has(:modal) :is(#notices, .toasts:has(.toast)) {
+    --from-top: calc(anchor(var(--other) bottom, calc(var(--messages-top) - 0.5rem)) + 0.5rem);
+    --from-bottom: auto;
+  }
+}
+
+/* On a screen, a form's own message is scrolled clear of them, with room below it to allow that. */
+main .card :is(.form-error, .field-error) { scroll-margin-bottom: 14rem }
+main:has(.card :is(.form-error, .field-error)) { padding-bottom: 14rem }
+
 /* Signing in */
 .sign-in { width: 100%; max-width: 25rem; margin: 8vh auto 0; border-top: 0; padding-top: 2rem; background: var(--woven-band) top / 100% 9px no-repeat, var(--card) }
 .signed-out { visibility: hidden }
