@@ -1,8 +1,8 @@
-import test_tabs { open_tab }
+import test_tabs { BrowserTab, css, open_tab }
 import server/scenarios { TestClient, anonymous, checkpoint, wait }
 import ./account { mailed_code, signed_in }
 import ./families
-import ./helpers { add_fence, claim_stretch, patrol, report_break }
+import ./helpers { add_fence, claim_break, claim_stretch, patrol, report_break }
 import ./main { play }
 import ./people
 import ./reset
@@ -103,5 +103,44 @@ test "a disabled herder's work stays under their name, and enabling them brings 
 
     _ = leader.send(Server.people.set_disabled(ann_id, false))
     expect signed_in("ann").send(Server.status.one(north)).claims.is_empty()
+  })
+}
+
+// ## Asking before disabling
+
+fn choose_disable(tab: BrowserTab, name: Str) {
+  tab.click("Manage {name}@example.com")
+  tab.click("Disable")
+}
+
+fn question(tab: BrowserTab) -> Text { tab.texts(css("dialog h2, dialog p")).join(" ") }
+
+fn claims_held(herder: TestClient) -> Int {
+  herder.send(Server.status.all())
+    .sum(fence => fence.claims.size + fence.open_breaks.count(it => it.holder is not none))
+}
+
+test "a leader is asked before disabling someone, and told how many claims that ends"
+    with scenarios, test_tabs {
+  play(() => {
+    (inga, (bo, _)) = (signed_in("admin"), invited("bo"))
+    north = add_fence(inga)
+    claim_stretch(bo, north, 0, 5)
+    claim_stretch(bo, north, 8, 10)
+    claim_break(bo, report_break(bo, north, 3, on: 0))
+    tab = inga.open_tab("/people")
+    choose_disable(tab, "bo")
+    expect question(tab)
+      == "Disable bo? They hold 3 claims on stretches and breaks, which will end and won't come back."
+    tab.click("Cancel")
+    expect claims_held(bo) == 3
+
+    choose_disable(tab, "bo")
+    tab.click("Disable")
+    expect claims_held(bo) fails e and e.kind is :signed_out
+    expect claims_held(inga) == 0
+    tab.click("Manage bo@example.com")
+    tab.click("Enable")
+    expect tab.count(css("dialog")) == 0 and claims_held(signed_in("bo")) == 0
   })
 }
