@@ -2,8 +2,13 @@
 // import that file here.
 import calls { CallError }
 import site
+import widgets/dialog
+import ../../src/break_claims
 import ../../src/breaks
+import ../../src/claims
+import ../../src/fences
 import ../../src/patrols
+import ../../src/people
 import ./account_screen
 import ./breaks_screen
 import ./families_screen
@@ -19,6 +24,16 @@ import ./unsent
 // Nothing is sent that a reload could lose.
 claim before Server.patrols.log() { unsent.keep called }
 claim before Server.breaks.report() { unsent.keep called }
+
+// Nothing that takes away a claim, a patrol or a fence for good is sent without asking first.
+claim before Server.people.set_disabled(is_disabled: is_disabled) {
+  not is_disabled or dialog.confirm returned true
+}
+
+claim before Server.claims.release() { dialog.confirm returned true }
+claim before Server.break_claims.release() { dialog.confirm returned true }
+claim before Server.patrols.remove() { dialog.confirm returned true }
+claim before Server.fences.remove() { dialog.confirm returned true }
 
 // The page's settings, which an ordinary app leaves as they are.
 const config = site.Config {}
