@@ -6,8 +6,8 @@ import server/scenarios { TestClient, checkpoint, wait }
 import ./account { joined, mailed_code, signed_in }
 import ./breaks
 import ./helpers {
-  add_fence, claim_stretch, day, mark_repaired, press_past_warning, press_with_replies_lost,
-  promises, skip_days,
+  add_fence, claim_stretch, day, leave_in_pocket, report_break, mark_repaired, press_past_warning,
+  press_with_replies_lost, promises, skip_days,
 }
 import ./invitations { gets_in }
 import ./main { play }
@@ -67,6 +67,37 @@ test "a claim that's made again in a new form is refused if someone else now has
     press_past_warning(tab, "Claim it")
     expect tab.texts(css(".form-error")) == ["ann has already claimed km 0–20."]
     expect tab.count(css(".toast")) == 0 and promises(bo, north) == ["ann km 0–20 0..3"]
+  })
+}
+
+test "a herder is told that a stretch or a break is theirs" {
+  play(() => {
+    (north, bo) = (add_fence(signed_in("admin")), joined("bo"))
+    _ = report_break(bo, north, 3, on: 0)
+    tab = bo.open_tab("/")
+    if each(false, true) { tab.set_network(:offline) }
+    tab.click(each("Claim North, km 0–20", "Claim North, km 3"))
+    wait(1m)
+    tab.set_network(each(:ok, :lost_reply(1)))
+    tab.click("Claim it")
+    wait(4s)
+    expect tab.texts(css(".toast")) is [toast] and toast.starts_with("It's yours.")
+  })
+}
+
+test "they aren't told that of a claim that has ended since it was saved" {
+  play(() => {
+    (north, bo) = (add_fence(signed_in("admin")), joined("bo"))
+    _ = report_break(bo, north, 3, on: 0)
+    tab = bo.open_tab("/")
+    tab.click(each("Claim North, km 0–20", "Claim North, km 3"))
+    tab.type("Promised day", "{day(0)}")
+    press_with_replies_lost(tab, "Claim it")
+    (time, news) =
+      each((1m, "It's yours."), (15h, "That claim was saved, but may since have ended."))
+    leave_in_pocket(tab, time)
+    tab.click("Claim it")
+    expect tab.texts(css(".toast")) is [toast] and toast.starts_with(news)
   })
 }
 

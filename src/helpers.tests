@@ -138,3 +138,13 @@ pub fn press_past_warning(tab: BrowserTab, button: Str) {
   wait(1s)
   tab.click(button)
 }
+
+// Out of coverage, so that the time passes quickly.
+pub fn leave_in_pocket(tab: BrowserTab, time: Duration) {
+  tab.hide()
+  tab.set_network(:offline)
+  wait(time)
+  tab.set_network(:ok)
+  tab.show()
+  wait(10s)
+}

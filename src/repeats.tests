@@ -4,8 +4,8 @@ import test_tabs { BrowserTab, css, open_tab }
 import server/scenarios { TestClient, wait }
 import ./account { joined, sign_in_by_form, signed_in }
 import ./helpers {
-  add_fence, claim_break, claim_stretch, mark_repaired, press_past_warning, press_with_replies_lost,
-  report_break,
+  add_fence, claim_break, claim_stretch, leave_in_pocket, mark_repaired, press_past_warning,
+  press_with_replies_lost, report_break,
 }
 import ./main { play }
 import ./patrols
@@ -134,16 +134,7 @@ const alterations: List<(Change, Text)> = [
   (:new_fence, "Name=West"),
 ]
 
-// Stet remembers a try for less than a day.
-fn leave_in_pocket(tab: BrowserTab, time: Duration) {
-  tab.hide()
-  tab.set_network(:offline)
-  wait(time)
-  tab.set_network(:ok)
-  tab.show()
-  wait(10s)
-}
-
+// Stet itself remembers a try for less than a day.
 test "a form is saved once, however much later it's sent again" {
   set_time_limit(5m)
   play(() => {

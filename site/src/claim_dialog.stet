@@ -20,11 +20,13 @@ import ./wording
 pub view ClaimDialog(fence: FenceStatus, stretch: Stretch?, on.close) {
   var from_mark = place_fields.suggested(stretch?.start)
   var to_mark = place_fields.suggested(stretch?.end)
-  live own = fence.claims.filter(held => held.is_mine).map(held => held.stretch)
+  live latest = Server.status.all()  // Code that waits keeps `fence` as it was.
 
   fn send(from: Mark, to: Mark, day: Date?, entry: EntryId) {
     await Server.claims.add(fence.id, from, to, day, entry)
-    is_held = Stretch.between(from, to) is some(asked) and @own.any(it => it.contains(asked))
+    is_held = place_fields.find(@latest else [], fence.id) is some(now)
+      and Stretch.between(from, to) is some(asked)
+      and now.claims.any(held => held.is_mine and held.stretch.contains(asked))
     announce(is_held, "Log the patrol when you've been.")
     on.close()
   }
@@ -44,7 +46,9 @@ pub view ClaimDialog(fence: FenceStatus, stretch: Stretch?, on.close) {
 }
 
 pub view BreakClaimDialog(fence: FenceStatus, facts: BreakFacts, on.close) {
-  live is_held = fence.open_breaks.any(it => it.facts.id == facts.id and it.holder?.is_mine == true)
+  live latest = Server.status.all()
+  live is_held = place_fields.find(@latest else [], fence.id) is some(now)
+    and now.open_breaks.any(it => it.facts.id == facts.id and it.holder?.is_mine == true)
 
   <Dialog aria-label="New claim on a break" on.close={on.close()}>
     // allow(unchecked-edit): This adds a claim, and the day is only suggested.
