@@ -83,6 +83,7 @@
 - Any stretch may be claimed, even one that was seen lately. A herder's new claim replaces the parts of their own that it overlaps, even if it lies inside one. It's dated today, and has its own promised day.
 - A patrol finishes the part of its own herder's claim that it covers, if it counts for the herd and isn't dated before the claim. Someone else's patrol leaves the claim open.
 - If every part of a claim has an inspection that counts, it says "Already seen recently enough" when they're all from the claim's day or later. Otherwise it says "Last seen before it was claimed", in plain text, with the oldest last inspection along it. While any part has none that counts, it says neither.
+- "Disable" asks first. The question names the person, counts the claims that they hold on stretches and breaks, without notices, and says that these won't come back. For a leader it adds that their unaccepted invitations end. If any of that changes while it's open, it's asked again. "Enable" doesn't ask.
 - A disabled herder's patrols, reports and repairs stay. Enabling them again brings back no claim.
 - When a leader is disabled or made a herder, their unaccepted invitations end at once, as if withdrawn, and enabling or promoting them brings none back. Whoever made the change sees those names and addresses at the top of People, until they hide them or reload.
 - An invitation belongs to the leader who sent its latest link. A link that the invitee asks for by "Forgot your password?" is still that leader's.

@@ -48,6 +48,7 @@ test "disabling a leader ends just his unaccepted invitations, and says whose th
     tab = inga.open_tab("/people")
     tab.click("Manage per@example.com")
     tab.click("Disable")
+    tab.click("Disable")
     wait(11m)  // By now, a lost invitation could be mailed again.
     expect tab.is_visible(
       "2 invitations have ended: nils (nils@example.com) and sara (sara@example.com). You can invite them again."

@@ -2,7 +2,7 @@ import test_tabs { BrowserTab, css, open_tab }
 import server/scenarios { TestClient, anonymous, checkpoint, wait }
 import ./account { mailed_code, signed_in }
 import ./families
-import ./helpers { add_fence, claim_break, claim_stretch, patrol, report_break }
+import ./helpers { add_fence, claim_break, claim_stretch, patrol, report_break, skip_days }
 import ./main { play }
 import ./people
 import ./reset
@@ -40,6 +40,7 @@ test "a leader invites someone as a leader, demotes them, and disables them"
     office.click("Make herder")
     expect ann.send(Server.people.list()) fails e and e.kind is :forbidden
     office.click("Manage ann@example.com")
+    office.click("Disable")
     office.click("Disable")
     expect ann.send(Server.people.list()) fails e and e.kind is :signed_out
   })
@@ -142,5 +143,31 @@ test "a leader is asked before disabling someone, and told how many claims that 
     tab.click("Manage bo@example.com")
     tab.click("Enable")
     expect tab.count(css("dialog")) == 0 and claims_held(signed_in("bo")) == 0
+  })
+}
+
+test "the question counts just what they hold now, on every fence, and a leader's invitations"
+    with scenarios, test_tabs {
+  play(() => {
+    (inga, (per, _), (ann, _)) = (signed_in("admin"), invited("per", :leader), invited("ann"))
+    (north, south) = (add_fence(inga), add_fence(inga, "South"))
+    claim_stretch(per, north, 0, 5, until: 0)
+    claim_break(per, report_break(per, north, 3, on: 0), until: 0)
+    claim_stretch(ann, north, 5, 10)
+    claim_break(ann, report_break(per, north, 4, on: 0))
+    skip_days(1)
+    tab = inga.open_tab("/people")
+    choose_disable(tab, "per")
+    expect question(tab) == "Disable per? They hold no claims. Their unaccepted invitations end."
+
+    claim_stretch(per, south, 0, 5)
+    wait(3s)
+    tab.click("Disable")
+    expect question(tab)
+      == "Disable per? They hold 1 claim on stretches and breaks, which will end and won't come back. Their unaccepted invitations end."
+    expect claims_held(per) == 3
+    wait(1s)
+    tab.click("Disable")
+    expect claims_held(inga) == 2
   })
 }

@@ -33,7 +33,7 @@ table Change    | steps: Str                                         | undone_by
   break_release | "/; Release North, km 4; Release"                  | "/; Claim North, km 4; Claim it"
   reopening     | "/breaks; Reopen North, km 9; Reopen"              | "/; Repair North, km 9; Save repair"
   promotion     | "/people; Manage bo@example.com; Make leader"      | "/people; Manage bo@example.com; Make herder"
-  disabling     | "/people; Manage bo@example.com; Disable"          | "/people; Manage bo@example.com; Enable"
+  disabling     | "/people; Manage bo@example.com; Disable; Disable" | "/people; Manage bo@example.com; Enable"
 }
 
 fn steps_of(script: Str) -> List<Text> { script.split(';').list().map(it => Text(it.trim())) }

@@ -8,6 +8,7 @@ import widgets/menus { Menu, MenuItem }
 import widgets/toasts
 import ../../src/people { EndedInvitation, Person }
 import ../../src/roles { Role }
+import ../../src/status { FenceStatus }
 import ./layout { DialogButtons, Field, Shell }
 
 // These stay until they're hidden, since their addresses are no longer anywhere else.
@@ -15,7 +16,25 @@ var ended_invitations: List<EndedInvitation> = []
 
 view PeopleScreen() at "/people" in Shell {
   live everyone = await Server.people.list()
+  live fences = await Server.status.all()
   var is_inviting = false
+
+  fn losses_now(person: Person) -> Text {
+    losses_of(@everyone.first_where(it => it.id == person.id) else person, @fences)
+  }
+
+  // If what they'd lose changes while the question is open, it's asked again.
+  action disable(person: Person) {
+    overlap if running
+
+    loop {
+      (title, told) = ("Disable {person.name}?", losses_now(person))
+      if not await dialog.confirm(title, told, accept: "Disable", is_destructive: true) { return }
+      if told == losses_now(person) {
+        return announce(await Server.people.set_disabled(person.id, true, page.uuid()))
+      }
+    }
+  }
 
   <title>"People"</title>
   <header>
@@ -29,12 +48,12 @@ view PeopleScreen() at "/people" in Shell {
   </header>
   if not @ended_invitations.is_empty() { <EndedInvitations/> }
   <ul class="list">
-    for person in @everyone { <PersonRow person={person}/> }
+    for person in @everyone { <PersonRow person={person} on.disable={disable(person)}/> }
   </ul>
   if @is_inviting { <InviteDialog on.close={@is_inviting = false}/> }
 }
 
-view PersonRow(person: Person) {
+view PersonRow(person: Person, on.disable) {
   <li tabindex="-1">
     <Avatar name={person.name}/>
     <div>
@@ -47,11 +66,11 @@ view PersonRow(person: Person) {
     if person.is_invited { <span class="badge warning">"Invited"</span> }
     if person.is_disabled { <span class="badge danger">"Disabled"</span> }
     if person.role is :leader { <span class="badge primary">"Leader"</span> }
-    if person.may_change { <PersonMenu person={person}/> }
+    if person.may_change { <PersonMenu person={person} on.disable={on.disable()}/> }
   </li>
 }
 
-view PersonMenu(person: Person) {
+view PersonMenu(person: Person, on.disable) {
   <Menu class="ghost icon" aria-label="Manage {person.email}">
     view label() { <Icon name={icons.ellipsis}/> }
     for role in Role.all.filter(it => it != person.role) key role {
@@ -59,17 +78,31 @@ view PersonMenu(person: Person) {
         "Make {role.name}"
       </MenuItem>
     }
-    <MenuItem
-      on.click={announce(
-        await Server.people.set_disabled(person.id, not person.is_disabled, page.uuid())
-      )}
-    >
-      if person.is_disabled { "Enable" } else { "Disable" }
-    </MenuItem>
+    if person.is_disabled {
+      <MenuItem on.click={announce(await Server.people.set_disabled(person.id, false, page.uuid()))}>"Enable"</MenuItem>
+    } else {
+      <MenuItem on.click={on.disable()}>"Disable"</MenuItem>
+    }
     if person.is_invited {
       <MenuItem on.click={await Server.people.withdraw(person.id)}>"Withdraw invitation"</MenuItem>
     }
   </Menu>
+}
+
+// A notice holds nothing, so it isn't counted.
+fn losses_of(person: Person, fences: [FenceStatus]) -> Text {
+  count = fences.sum(fence => {
+    fence.claims.count(held => held.herder_id == person.id)
+      + fence.open_breaks.count(it => it.holder?.herder_id == person.id)
+  })
+
+  claims = if count == 0 {
+    "They hold no claims."
+  } else {
+    "They hold {count.with_noun("claim", "claims")} on stretches and breaks, which will end and won't come back."
+  }
+
+  if person.role is :leader { "{claims} Their unaccepted invitations end." } else { claims }
 }
 
 fn announce(ended: [EndedInvitation]) {
