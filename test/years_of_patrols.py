@@ -36,13 +36,23 @@ def log_patrols(fence_id):
     """Returns the day that each step should show."""
     today = datetime.date.fromisoformat(call("status/one", id=fence_id)["today"])
     chance, latest = random.Random(1), [""] * STEPS
-    for _ in range(PATROLS):
+    for entry in range(PATROLS):
         start = chance.randrange(STEPS)
         end = min(STEPS, start + chance.randint(1, 300))
         day = str(today - datetime.timedelta(chance.randrange(3650)))
-        call("patrols/log", fence_id=fence_id, report={"from": start / 10, "to": end / 10, "day": day})
+        report = {"from": start / 10, "to": end / 10, "day": day}
+        call("patrols/log", fence_id=fence_id, report=report, entry=f"{entry:064}")
         latest[start:end] = [max(day, known) for known in latest[start:end]]
     return latest
+
+
+def is_refused_as_saved(fence, entry):
+    report = {"from": 0, "to": 1, "day": fence["today"]}
+    try:
+        call("patrols/log", fence_id=fence["id"], report=report, entry=f"{entry:064}")
+    except urllib.error.HTTPError as refusal:
+        return b"An earlier try" in refusal.read()
+    return False
 
 
 def length_in_steps(piece):
@@ -74,5 +84,6 @@ with server():
     shown = [it.get("last_seen", "") for it in fence["pieces"] for _ in range(length_in_steps(it))]
     assert shown == expected
     assert sum(map(length_in_steps, fence["to_claim"])) == sum(day < fence["counts_from"] for day in expected)
+    assert all(is_refused_as_saved(fence, entry) for entry in (0, PATROLS - 1))
     assert len(call("patrols/list")) == PATROLS
     give_back_many()
