@@ -40,13 +40,16 @@ These are proved of the two queries that the page draws its fences from, in term
 | Every unrepaired break is sent once, as it was saved, claimed or not, and no repaired one. It comes with its claim exactly while that holds, which may be too late or too far ahead, but never too early | Its reporter's and its holder's names, the list of repairs, the log and the families' shares |
 | Every claim that holds, on a stretch or a break, has a warning if it's promised for later than a new one could be | That the page shows it |
 
-The page's sorting of three lists is proved too, and it drops and repeats nothing. Stretches go longest unseen first. Breaks go gaps first, and then the oldest. Notices go one's own first, and then the oldest promise. That the page draws those lists is only tested, as is all the rest of it.
+The page's sorting of three lists is proved too, and it drops and repeats nothing. Stretches go longest unseen first. Breaks go gaps first, and then the oldest. Notices go one's own first, and then the oldest promise. That the page draws those lists is only tested.
+
+It's also proved that the page never disables someone, releases a claim, or removes a patrol or a fence, until a question has been answered with yes. What the question says is only tested. Nor does it send a patrol or a report before it has asked the device to keep one. That the right one is kept, comes back whole and is shown to nobody else is only tested, as is all the rest of the page.
 
 ### What each mutation does
-A mutation is a call that saves something.
+A mutation is a call that saves something. The first row is an exception to what the others say is accepted.
 
 | Proved | Only tested |
 |-|-|
+| A patrol, a report, a repair or a claim is refused if its herder has already saved an entry with the same id, and saving one uses up its id | The same for invitations and new fences, that each form sends an id of its own and keeps it, and what the page then says |
 | A patrol or a report of a break is accepted exactly when it's on the fence and its day is from 2000 to today, and is saved as it was sent | That the form sends the right day and marks, with a comma or a point, and that it outlasts a restart |
 | A claim on a stretch is accepted exactly when it's on the fence, its promised day is allowed, and no other herder's claim holds any of it. It's then dated today, and takes just that stretch, so two herders never hold one place. What's left of other claims keeps both days | That calls at the same time take effect one by one, the day that the form suggests, and the words of a refusal |
 | A claim on a break is accepted exactly when the break is open, the day is allowed, and no other herder's claim holds it. Whatever the herd's date and limit, some day is allowed, for a stretch and for a break | The same as for a stretch |
@@ -80,13 +83,16 @@ These are proved for every mutation, including any that's added later, and are a
 - change a break's claim along with a fence, a patrol or a break, except that a repair ends it, or leave a claim on a repaired break
 - delete a break, give it another fence or reporter, change one along with a patrol, or do anything to a repaired one but reopen it
 - date a patrol, a break or a repair after today, or leave a record off its fence
+- forget that an entry was saved, or use up someone else's id
 
 ### Where the proofs stop
 - **Checked on every save:** that someone else's claims go one at a time unless that herder is disabled, and that no change dates a repair before its break. For a repair, the second is proved too.
 - **Also checked on every save:** that each unaccepted invitation's recorded sender is a leader who isn't disabled. It's only tested that just the right invitations end, that their links then fail, and that the leader is told. Invitations from before senders were recorded are only tested too, and NOTES.md has the gap that they leave.
 - **Checked on every removal that has something to give back:** that the saved parts are the patrol's herder's and lie along it, on its fence. It's proved that no change saves any other, but the removal's own proof doesn't use that.
 - **Old data.** An old patrol is one that was entered before claims were given back. Nothing is saved with it, so removing it gives nothing back. A claim from before there were promised days gets one as the data is read, which is only tested. An earlier release can't open the data once this one has used it, so back it up before deploying.
-- **A form that's sent twice within 23 hours is saved once,** which is only tested. After a longer outage, the page says that it may have been saved, and asks the herder to check.
+- **A call with no entry's id,** as from a script, is a new entry each time. The page always sends one, which is only tested.
+- **What's unsent is in the browser's storage,** so it's lost if that's cleared, and isn't kept if that's full.
+- **Where messages lie is only tested,** in Chromium at five widths. In a browser with no CSS anchors, toasts go to the top of the window. One may then cover the list of what's unsent for a few seconds, and a notice may cover the foot of a dialog until it's dismissed.
 - **Tested on every route:** that strangers see nothing, and that herders can't learn email addresses, even from someone's records or a refusal.
 - **Races are simulated.** Each of ten races is run in about 200 orders, and generated calls by three people at once are compared with a plain model. So are generated weeks, in which claims run out, patrols are removed and the herd's date changes.
 - The proofs take Stet's store and sign-in on trust, and cover only calls that don't panic. A query would panic on a record whose herder has no name saved, and it's only tested that a herder keeps theirs.
@@ -95,12 +101,13 @@ These are proved for every mutation, including any that's added later, and are a
 - src/state.stet has the saved data and lists its rules, whose conditions are in src/rules.stet. src/access.stet says who may do what. No table is `Private`, since everyone in the group may read every row.
 - src/coverage.stet, src/plan.stet and src/claim_book.stet are the pure, proved core, and share/promise.stet has the days that may be promised. src/status.stet puts them together for the screens, with src/notices.stet for what has run out, and src/status_spec.stet says what a right answer is.
 - src/giving_back.stet works out what a removed patrol gives back, and src/giving_back_spec.stet says what's right there.
-- site/src/ is the page, which starts in app.stet. priorities.stet there orders its lists.
+- src/entries.stet sees that each form is saved once.
+- site/src/ is the page, which starts in app.stet. priorities.stet there orders its lists, and unsent.stet keeps patrols and reports on the device.
 - src/model.tests has the plain model of a fence, and src/invitations.tests that of invitations. src/old_data.tests starts the server on data that earlier builds saved. proofs/ has the proofs that took a long search, which Stet writes.
-- src/forms.tests has what every form about a fence must do, and src/marks.tests every field for a mark. REVIEWS.md says what a reviewer tried.
+- src/forms.tests has what every form about a fence must do, src/repeats.tests every change whose replies are lost, and src/marks.tests every field for a mark. REVIEWS.md says what a reviewer tried.
 - src/season.tests has a realistic log, and shows how to take screenshots of it.
 
-The page uses Stet's look, icons, avatars, dialogs, menus, toasts and tooltips, and its data table for the log. It leaves out three parts that might fit. The range slider is too coarse for a mark to the nearest hundred meters. A zoomable picture would take over dragging on a phone, and the lists already give each stretch's exact marks. The relative time widget counts from a moment on the device's clock, where this app counts whole days on the group's calendar.
+The page uses Stet's look, icons, avatars, dialogs, menus, toasts and tooltips, and its data table for the log. It leaves out four parts that might fit. The range slider is too coarse for a mark to the nearest hundred meters. A zoomable picture would take over dragging on a phone, and the lists already give each stretch's exact marks. The relative time widget counts from a moment on the device's clock, where this app counts whole days on the group's calendar. And `drafts.Autosave` would hold back a draft from an earlier day behind a form with today's date, so unsent entries are in a storage slot.
 
 ## Putting it online
 Stet's pages are experimental, and `stet doc KNOWN.pages` lists their known bugs.

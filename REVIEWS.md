@@ -43,7 +43,7 @@ I tried each of these. The program does what its notes say, or they're silent, b
 - **NOTES.md's two open questions** are as it says. A claim that comes back wipes out someone else's notice, and a herder who was disabled and enabled gets theirs back.
 
 ## 9 January 2027: a third independent review
-I read the spec, the code and the two reviews above, and tried what they hadn't, on the program as it was committed. I found no wrong answer from the server, and two bugs in the page. Both need a reply to be lost.
+I read the spec, the code and the two reviews above, and tried what they hadn't, on the program as it was committed. I found no wrong answer from the server, and two bugs in the page. Both need a reply to be lost. Both have since been fixed, as have the first two of this review's points for the owner, and the first of the second review's.
 
 - **Bad coverage:** undoing a change whose reply was lost and then making it again, Cancel and Back during a save, and a reload with a form unsent. I used scenes, and Chromium at a phone's size behind a proxy that cut the connection. I used no real phone.
 - **Accounts and mail:** a second person signing in on the same phone, a session that ends under a form, odd addresses and names, and an expired invitation. Also a restart with a disabled leader's or a herder's address as ADMIN_EMAIL, and a mail relay that's down or refuses an address.
