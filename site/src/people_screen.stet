@@ -48,7 +48,9 @@ view PeopleScreen() at "/people" in Shell {
   </header>
   if not @ended_invitations.is_empty() { <EndedInvitations/> }
   <ul class="list">
-    for person in @everyone { <PersonRow person={person} on.disable={disable(person)}/> }
+    for person in @everyone {
+      <PersonRow person={person} on.disable={disable(person)}/>
+    }
   </ul>
   if @is_inviting { <InviteDialog on.close={@is_inviting = false}/> }
 }
@@ -79,7 +81,11 @@ view PersonMenu(person: Person, on.disable) {
       </MenuItem>
     }
     if person.is_disabled {
-      <MenuItem on.click={announce(await Server.people.set_disabled(person.id, false, page.uuid()))}>"Enable"</MenuItem>
+      <MenuItem
+        on.click={announce(await Server.people.set_disabled(person.id, false, page.uuid()))}
+      >
+        "Enable"
+      </MenuItem>
     } else {
       <MenuItem on.click={on.disable()}>"Disable"</MenuItem>
     }
