@@ -80,8 +80,8 @@ body { overflow-wrap: anywhere }
     --from-bottom: calc(anchor(var(--other) top, calc(var(--messages-bottom) - 0.5rem)) + 0.5rem);
   }
 
-  /* A dialog's own message is at its foot, so the others move to the top. */
-  :root:has(:modal) :is(#notices, .toasts:has(.toast)) {
+  /* Stet moves them into an open dialog. Its own message is at its foot, so they go to the top. */
+  :modal :is(#notices, .toasts:has(.toast)) {
     --from-top: calc(anchor(var(--other) bottom, calc(var(--messages-top) - 0.5rem)) + 0.5rem);
     --from-bottom: auto;
   }
