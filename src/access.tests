@@ -3,20 +3,20 @@ import server/access_test { Customer }
 import server/scenarios { Reply, TestClient, anonymous, checkpoint }
 import server/two_worlds
 import ../share/stretch { Km }
-import ./account { joined, mailed_code, signed_in }
+import ./account
 import ./break_claims
 import ./breaks { BreakFacts }
 import ./claims
 import ./fences { FenceDetails }
 import ./helpers {
-  add_fence, claim_break, claim_stretch, day, mark_repaired, patrol, promise_moved, report_break,
+  add_fence, claim_break, claim_stretch, day, id_of, invited, mark_repaired, patrol, promise_moved,
+  report_break, signed_in,
 }
 import ./main { play }
-import ./people { invited }
+import ./patrols
+import ./people
 import ./state { Damage, Landmark }
 import ./status
-import ./reset
-import ./patrols
 
 // This fails if a herder can change what's another's, or use what's only for leaders. It finds each
 // export by itself. What the group is meant to share is listed here.
@@ -43,7 +43,7 @@ test "each route keeps users apart" with scenarios {
 test "only a leader can tell what a herder's email address is" with scenarios {
   set_time_limit(5m)
   two_worlds.run(play, worlds => {
-    (admin, (bo, _)) = (signed_in("admin"), invited("bo"))
+    (admin, bo) = (signed_in("admin"), invited("bo"))
     _ = worlds.secretly_either(
       owner: admin,
       outsiders: [bo, anonymous()],
@@ -60,13 +60,13 @@ test "nor does a herder's work give away their address" with scenarios {
   two_worlds.run(
     play,
     worlds => {
-      (admin, (bo, _)) = (signed_in("admin"), invited("bo"))
+      (admin, bo) = (signed_in("admin"), invited("bo"))
       north = add_fence(admin)
       _ = worlds.secretly_either(
         owner: admin,
         outsiders: [bo, anonymous()],
-        () => join_and_work(admin, "ann", north),
-        () => join_and_work(admin, "amy", north),
+        () => invite_ann_to_work(admin, "ann", north),
+        () => invite_ann_to_work(admin, "amy", north),
       )
       run_into_others_work(bo, north)
 
@@ -78,13 +78,10 @@ test "nor does a herder's work give away their address" with scenarios {
   )
 }
 
-// The herder goes by Ann, whatever her address is.
-fn join_and_work(admin: TestClient, login: Str, fence_id: Str) -> Reply {
-  since = checkpoint()
-  reply = admin.post_call(Server.people.invite("Ann", "", "{login}@example.com", :herder))
-  anonymous().send(Server.reset.set_password(mailed_code(login, since), "a-password"))
-  fill_log(signed_in(login), fence_id)
-  reply
+// The herder goes by Ann, whatever her address is. Returns the leader's list, which has that.
+fn invite_ann_to_work(admin: TestClient, login: Str, fence_id: Str) -> Reply {
+  fill_log(invited(login, name: "Ann"), fence_id)
+  admin.post_call(Server.people.list())
 }
 
 fn run_into_others_work(herder: TestClient, fence_id: Str) {
@@ -113,12 +110,17 @@ const needs_an_account = """
   /_calls/sign_out
   """
 
+// The test tries each parameter, and can't make up an Edit that works. So each edit below passes an
+// entry's id too, for it to copy. Those mutations don't save the id, so one does for all of them.
+const an_entry_id = "1"
+
 // This is called for each of two users, on one server. If the test can't make an export work, it
 // prints a line to add here, and a release waits for that.
 fn set_up_users(name: Str) -> Customer {
-  (user, signed_out, admin) = (joined(name), joined("old-{name}"), signed_in("admin"))
+  (user, signed_out, admin) = (invited(name), invited("old-{name}"), signed_in("admin"))
   expect signed_out.post("/_calls/sign_out", "").status() == 204
-  (leaver, leaver_id) = invited("left-{name}", :leader)
+  leaver = invited("left-{name}", :leader)
+  leaver_id = id_of(admin, "left-{name}")
   fill_log(user, set_up_fence(admin, "{name}'s fence"))
   Customer {
     people: [user],
@@ -134,7 +136,11 @@ fn set_up_fence(leader: TestClient, name: Str) -> Text {
   details = FenceDetails { name, last_mark: 20, landmarks }
   id = leader.send(Server.fences.add(details))
   _ = leader.send(
-    Server.fences.update(id, Edit.of(details, FenceDetails { ..details, last_mark: 25 }), "1")
+    Server.fences.update(
+      id,
+      Edit.of(details, FenceDetails { ..details, last_mark: 25 }),
+      an_entry_id,
+    )
   )
 
   id
@@ -151,7 +157,7 @@ fn fill_log(herder: TestClient, fence_id: Str) {
     Server.breaks.correct(
       found.id,
       Edit.of(found.damage, Damage { ..found.damage, at: 2, severity: :weak }),
-      "1",
+      an_entry_id,
     )
   )
 
@@ -169,14 +175,14 @@ fn claim_and_release(herder: TestClient, fence_id: Str) {
   claim_stretch(herder, fence_id, 5, 10)
   held = copy herder.send(Server.status.one(fence_id)).claims[0]
   _ = herder.send(
-    Server.claims.move(fence_id, held.herder_id, held.stretch, promise_moved(3, to: 4), "1")
+    Server.claims.move(fence_id, held.herder_id, held.stretch, promise_moved(3, to: 4), an_entry_id)
   )
   herder.send(Server.claims.release(fence_id, held.herder_id, held.stretch, day(4)))
 }
 
 fn claim_and_release_break(herder: TestClient, found: BreakFacts) {
   claim_break(herder, found)
-  _ = herder.send(Server.break_claims.move(found.id, promise_moved(3, to: 4), "1"))
+  _ = herder.send(Server.break_claims.move(found.id, promise_moved(3, to: 4), an_entry_id))
   listed = herder.send(Server.status.all()).flat_map(fence => copy fence.open_breaks)
   holder = listed.first_where(it => it.facts.id == found.id)?.holder else panic("it's claimed")
   herder.send(Server.break_claims.release(found.id, holder.herder_id, holder.promised))

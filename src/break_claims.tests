@@ -3,14 +3,13 @@ import sim
 import tasks
 import test_tabs { css }
 import server/scenarios { TestClient, wait }
-import ./account { joined, signed_in }
 import ./breaks
 import ./helpers {
-  add_fence, claim_break, claim_stretch, day, expect_herd, mark_repaired, patrol, promise_moved,
-  ran_out, report_break, skip_days,
+  add_fence, claim_break, claim_stretch, day, expect_herd, id_of, invited, mark_repaired, patrol,
+  promise_moved, ran_out, report_break, signed_in, skip_days,
 }
 import ./main { play }
-import ./people { invited }
+import ./people
 import ./state { Damage }
 import ./status
 
@@ -25,7 +24,7 @@ fn holders(herder: TestClient, fence_id: Str) -> List<Text> {
 
 test "a break stays open and its herder's through a patrol and a correction, and open once that runs out" {
   play(() => {
-    (north, ann, bo) = (add_fence(signed_in("admin")), joined("ann"), joined("bo"))
+    (north, ann, bo) = (add_fence(signed_in("admin")), invited("ann"), invited("bo"))
     gap = report_break(ann, north, 7.3, on: 0)
     claim_stretch(ann, north, 5, 10, until: 9)
     claim_break(bo, gap, until: 2)
@@ -60,7 +59,7 @@ test "a break stays open and its herder's through a patrol and a correction, and
 
 test "of two who claim a break at once, one gets it, until anyone repairs it" (_seed: sim.Seed) {
   play(() => {
-    (inga, ann, bo) = (signed_in("admin"), joined("ann"), joined("bo"))
+    (inga, ann, bo) = (signed_in("admin"), invited("ann"), invited("bo"))
     north = add_fence(inga)
     gap = report_break(ann, north, 7.4, on: 0)
     claim_break(bo, gap, until: 2)
@@ -84,8 +83,8 @@ test "of two who claim a break at once, one gets it, until anyone repairs it" (_
 
 test "only its herder moves a break's day, and they or a leader release it, as they saw it" {
   play(() => {
-    (leader, ann, (bo, bo_id)) = (signed_in("admin"), joined("ann"), invited("bo"))
-    north = add_fence(leader)
+    (leader, ann, bo) = (signed_in("admin"), invited("ann"), invited("bo"))
+    (north, bo_id) = (add_fence(leader), id_of(leader, "bo"))
     expect_herd(leader, north, on: 29)
     gap = report_break(ann, north, 3, on: 0)
     claim_break(bo, gap, until: 3)
@@ -109,8 +108,8 @@ test "only its herder moves a break's day, and they or a leader release it, as t
 
 test "disabling a herder frees their breaks and nobody else's, and enabling brings none back" {
   play(() => {
-    (leader, ann, (bo, bo_id)) = (signed_in("admin"), joined("ann"), invited("bo"))
-    north = add_fence(leader)
+    (leader, ann, bo) = (signed_in("admin"), invited("ann"), invited("bo"))
+    (north, bo_id) = (add_fence(leader), id_of(leader, "bo"))
     claim_break(bo, report_break(ann, north, 1, on: 0))
     claim_break(ann, report_break(ann, north, 2, on: 0))
     claim_break(bo, report_break(ann, north, 3, on: 0))
@@ -126,7 +125,7 @@ test "disabling a herder frees their breaks and nobody else's, and enabling brin
 test "a herder claims a break, moves its day and releases it, and it keeps its place"
     with test_tabs {
   play(() => {
-    (leader, ann, bo) = (signed_in("admin"), joined("ann"), joined("bo"))
+    (leader, ann, bo) = (signed_in("admin"), invited("ann"), invited("bo"))
     north = add_fence(leader)
     _ = (report_break(bo, north, 3, on: -2), report_break(bo, north, 8, on: -1))
     address = each("/", "/breaks", "/fences/{north}")
@@ -159,9 +158,9 @@ test "a herder claims a break, moves its day and releases it, and it keeps its p
 
 test "a herder whose form is open is told who got the break first" with test_tabs {
   play(() => {
-    (north, bo) = (add_fence(signed_in("admin")), joined("bo"))
+    (north, bo) = (add_fence(signed_in("admin")), invited("bo"))
     gap = report_break(bo, north, 3, on: 0)
-    tab = joined("ann").open_tab("/")
+    tab = invited("ann").open_tab("/")
     tab.click("Claim North, km 3")
     claim_break(bo, gap)
     tab.click("Claim it")
@@ -172,7 +171,7 @@ test "a herder whose form is open is told who got the break first" with test_tab
 test "a break whose claim ran out is offered again, and its notice is listed with the rest"
     with test_tabs {
   play(() => {
-    (leader, ann, bo) = (signed_in("admin"), joined("ann"), joined("bo"))
+    (leader, ann, bo) = (signed_in("admin"), invited("ann"), invited("bo"))
     north = add_fence(leader)
     claim_stretch(bo, north, 0, 5, until: 2)
     claim_break(bo, report_break(ann, north, 3, on: 0), until: 1)

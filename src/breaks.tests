@@ -2,8 +2,7 @@ import sim
 import tasks
 import test_tabs { css }
 import server/scenarios { TestClient, kill, start, wait }
-import ./account { joined, signed_in }
-import ./helpers { add_fence, day, drawn, mark_repaired, patrol, report_break }
+import ./helpers { add_fence, day, drawn, invited, mark_repaired, patrol, report_break, signed_in }
 import ./main { play }
 import ./patrols { PatrolReport }
 import ./status
@@ -16,7 +15,7 @@ fn open_marks(herder: TestClient, fence_id: Str) -> List<Text> {
 
 test "a break stays open through later patrols and a restart, until anyone repairs it" {
   play(() => {
-    (leader, ann, bo) = (signed_in("admin"), joined("ann"), joined("bo"))
+    (leader, ann, bo) = (signed_in("admin"), invited("ann"), invited("bo"))
     (north, south) = (add_fence(leader), add_fence(leader, "South"))
     found = report_break(ann, north, 7.3, on: -5)
     for herder in [copy ann, copy bo, leader] { patrol(herder, north, 0, 20, on: 0) }
@@ -32,7 +31,7 @@ test "a break stays open through later patrols and a restart, until anyone repai
 
 test "a herder is reminded of just the open breaks that they passed" {
   play(() => {
-    (north, ann) = (add_fence(signed_in("admin")), joined("ann"))
+    (north, ann) = (add_fence(signed_in("admin")), invited("ann"))
     _ = (report_break(ann, north, 5, on: -1), report_break(ann, north, 5.1, on: -1))
     mark_repaired(ann, report_break(ann, north, 3, on: -1), on: 0)
     logging = Server.patrols.log(north, PatrolReport { from: 0, to: 5, day: day(0) })
@@ -42,7 +41,7 @@ test "a herder is reminded of just the open breaks that they passed" {
 
 test "a break or a repair that can't have happened is refused, with the reason" {
   play(() => {
-    (north, ann) = (add_fence(signed_in("admin")), joined("ann"))
+    (north, ann) = (add_fence(signed_in("admin")), invited("ann"))
     expect report_break(ann, north, 20.1, on: 0) fails e
       and e.message == "This fence covers km 0–20."
     expect report_break(ann, north, 5, on: 1) fails e and e.message == "That day hasn't come yet."
@@ -55,7 +54,7 @@ test "a break or a repair that can't have happened is refused, with the reason" 
 
 test "only its reporter or a leader corrects a break, and a repair has to follow the correction" {
   play(() => {
-    (leader, ann, bo) = (signed_in("admin"), joined("ann"), joined("bo"))
+    (leader, ann, bo) = (signed_in("admin"), invited("ann"), invited("bo"))
     north = add_fence(leader)
     found = report_break(ann, north, 7.3, on: 0)
     moving =
@@ -69,7 +68,7 @@ test "only its reporter or a leader corrects a break, and a repair has to follow
 
 test "only its repairer or a leader takes back a repair" {
   play(() => {
-    (leader, ann, bo) = (signed_in("admin"), joined("ann"), joined("bo"))
+    (leader, ann, bo) = (signed_in("admin"), invited("ann"), invited("bo"))
     north = add_fence(leader)
     mark_repaired(bo, report_break(ann, north, 7.3, on: 0), on: 0)
     reopening = Server.breaks.reopen(Seen.of(ann.send(Server.breaks.repaired())[0].facts))
@@ -83,7 +82,7 @@ test "of three herders who mark one break at once, one is recorded" (_seed: sim.
   play(() => {
     north = add_fence(signed_in("admin"))
     names = ["ann", "bo", "cy"]
-    herders = names.map(name => joined(name))
+    herders = names.map(name => invited(name))
     repairing = Server.breaks.repair(Seen.of(report_break(herders[0], north, 3, on: 0)), day(0))
     simulate(only: [], () => {
       replies = tasks.map_index(herders.size, i => herders[i].post_call(repairing))
@@ -98,7 +97,7 @@ test "of three herders who mark one break at once, one is recorded" (_seed: sim.
 
 test "a break is saved once, even if the server crashes or its disk fails" {
   play(() => {
-    (north, ann) = (add_fence(signed_in("admin")), joined("ann"))
+    (north, ann) = (add_fence(signed_in("admin")), invited("ann"))
     same_call = ann.with_header("idempotency-key", "k1")
     reporting = Server.breaks.report(north, Damage { at: 3, severity: :gap, day: day(0) })
     _ = simulate(() => same_call.post_call(reporting))
@@ -113,7 +112,7 @@ test "a herder reports a break, corrects it, patrols past it, repairs it and reo
     with test_tabs {
   play(() => {
     _ = add_fence(signed_in("admin"))
-    tab = joined("ann").open_tab("/breaks")
+    tab = invited("ann").open_tab("/breaks")
     tab.click("Report a break")
     tab.type("At km", "25")
     tab.type("What's wrong", "Tree on the wire")
@@ -152,7 +151,7 @@ test "a herder reports a break, corrects it, patrols past it, repairs it and reo
 
 test "the worst breaks are listed first, and only the open ones are counted" with test_tabs {
   play(() => {
-    (leader, ann, bo) = (signed_in("admin"), joined("ann"), joined("bo"))
+    (leader, ann, bo) = (signed_in("admin"), invited("ann"), invited("bo"))
     (north, south) = (add_fence(leader), add_fence(leader, "South"))
     _ = report_break(bo, north, 1, on: -30, severity: :weak)
     _ = report_break(ann, north, 2, on: -1)
@@ -173,9 +172,9 @@ test "the worst breaks are listed first, and only the open ones are counted" wit
 
 test "a herder whose form is open is told when someone else has repaired the break" with test_tabs {
   play(() => {
-    (north, bo) = (add_fence(signed_in("admin")), joined("bo"))
+    (north, bo) = (add_fence(signed_in("admin")), invited("bo"))
     found = report_break(bo, north, 3, on: 0)
-    tab = joined("ann").open_tab("/")
+    tab = invited("ann").open_tab("/")
     tab.click("Repair North, km 3")
     mark_repaired(bo, found, on: 0)
     wait(3s)
@@ -185,7 +184,7 @@ test "a herder whose form is open is told when someone else has repaired the bre
 
 test "a link in a break's note wraps in the repair's form, on a phone" with test_tabs {
   play(() => {
-    (north, ann) = (add_fence(signed_in("admin")), joined("ann"))
+    (north, ann) = (add_fence(signed_in("admin")), invited("ann"))
     note = "https://maps.example.com/?lat=69.012345&lon=23.041234&zoom=15&layers=topographic"
     _ = report_break(ann, north, 3, on: 0, note: note)
     tab = ann.open_tab("/breaks")

@@ -3,11 +3,13 @@ import tasks
 import test_tabs { BrowserTab, css }
 import server/scenarios { TestClient, becomes_true, wait }
 import ../share/stretch { Km }
-import ./account { joined, signed_in }
-import ./helpers { add_fence, claim_stretch, day, drawn, expect_herd, left_to_claim, patrol }
+import ./helpers {
+  add_fence, claim_stretch, day, drawn, expect_herd, id_of, invited, left_to_claim, patrol,
+  signed_in,
+}
 import ./main { play }
 import ./patrols
-import ./people { invited }
+import ./people
 import ./status
 
 with scenarios
@@ -18,7 +20,7 @@ fn claimed(herder: TestClient, fence_id: Str) -> List<Text> {
 
 test "a claim takes its stretch off the list, and the next herder is told whose it is" {
   play(() => {
-    (leader, ann, bo) = (signed_in("admin"), joined("ann"), joined("bo"))
+    (leader, ann, bo) = (signed_in("admin"), invited("ann"), invited("bo"))
     (north, south) = (add_fence(leader), add_fence(leader, "South"))
     claim_stretch(ann, north, 10, 5)
     expect left_to_claim(bo, north) == ["km 0–5", "km 10–20"]
@@ -36,7 +38,7 @@ test "four herders race for overlapping stretches, and exactly one gets theirs" 
   play(() => {
     north = add_fence(signed_in("admin"))
     names = ["ann", "bo", "cy", "di"]
-    herders = names.map(name => joined(name))
+    herders = names.map(name => invited(name))
     simulate(only: [], () => {
       replies = tasks.map_index(herders.size, i => {
         herders[i].post_call(
@@ -55,7 +57,7 @@ test "four herders race for overlapping stretches, and exactly one gets theirs" 
 
 test "a patrol finishes its own herder's claim, and removing it gives the claim back" {
   play(() => {
-    (north, ann, bo) = (add_fence(signed_in("admin")), joined("ann"), joined("bo"))
+    (north, ann, bo) = (add_fence(signed_in("admin")), invited("ann"), invited("bo"))
     claim_stretch(ann, north, 0, 20)
     patrol(ann, north, 0, 6, on: 0)
     expect claimed(ann, north) == ["ann km 6–20"]
@@ -71,7 +73,7 @@ test "a patrol finishes its own herder's claim, and removing it gives the claim 
 
 test "a claim stays open after an older trip, or one that's too early for the herd" {
   play(() => {
-    (leader, ann) = (signed_in("admin"), joined("ann"))
+    (leader, ann) = (signed_in("admin"), invited("ann"))
     north = add_fence(leader)
     claim_stretch(ann, north, 0, 10)
     patrol(ann, north, 0, 10, on: -1)
@@ -86,8 +88,8 @@ test "a claim stays open after an older trip, or one that's too early for the he
 
 test "only its herder or a leader releases a claim, and only as they saw it" {
   play(() => {
-    (leader, (ann, ann_id), bo) = (signed_in("admin"), invited("ann"), joined("bo"))
-    north = add_fence(leader)
+    (leader, ann, bo) = (signed_in("admin"), invited("ann"), invited("bo"))
+    (north, ann_id) = (add_fence(leader), id_of(leader, "ann"))
     claim_stretch(ann, north, 0, 10)
     claim_stretch(ann, north, 15, 20)
     releasing = Server.claims.release(north, ann_id, Stretch { start: 0, end: 10 }, day(3))
@@ -102,7 +104,8 @@ test "only its herder or a leader releases a claim, and only as they saw it" {
 
 test "disabling a herder frees their claims on every fence, and nobody else's" {
   play(() => {
-    (leader, (ann, ann_id)) = (signed_in("admin"), invited("ann"))
+    (leader, ann) = (signed_in("admin"), invited("ann"))
+    ann_id = id_of(leader, "ann")
     (north, south) = (add_fence(leader), add_fence(leader, "South"))
     claim_stretch(ann, north, 0, 10)
     claim_stretch(ann, south, 0, 10)
@@ -117,7 +120,7 @@ test "disabling a herder frees their claims on every fence, and nobody else's" {
 test "the list has every fence's stretches, longest unseen first, and the figures add up"
     with test_tabs {
   play(() => {
-    (leader, ann, bo) = (signed_in("admin"), joined("ann"), joined("bo"))
+    (leader, ann, bo) = (signed_in("admin"), invited("ann"), invited("bo"))
     (north, south) = (add_fence(leader), add_fence(leader, "South", 10))
     expect_herd(leader, south, on: 10)
     patrol(ann, north, 0, 4, on: -1)
@@ -151,7 +154,7 @@ test "the list has every fence's stretches, longest unseen first, and the figure
 
 test "a herder claims a part, patrols some of that, and releases the rest" with test_tabs {
   play(() => {
-    tab = joined("ann").open_tab("/fences/{add_fence(signed_in("admin"))}")
+    tab = invited("ann").open_tab("/fences/{add_fence(signed_in("admin"))}")
     tab.click("Claim North, km 0–20")
     tab.type("To km", "8")
     tab.click("Claim it")
@@ -171,8 +174,8 @@ test "a herder claims a part, patrols some of that, and releases the rest" with 
 test "of two herders who both see a stretch as free, the second is told, and takes the rest"
     with test_tabs {
   play(() => {
-    (north, bo) = (add_fence(signed_in("admin")), joined("bo"))
-    tab = joined("ann").open_tab("/")
+    (north, bo) = (add_fence(signed_in("admin")), invited("bo"))
+    tab = invited("ann").open_tab("/")
     tab.click("Claim North, km 0–20")
     claim_stretch(bo, north, 0, 12)
     expect becomes_true(5s, () => tab.count(css("dialog .bracket")) == 1)
@@ -187,7 +190,7 @@ test "of two herders who both see a stretch as free, the second is told, and tak
 
 test "marks that were typed and canceled don't turn up in the next claim" with test_tabs {
   play(() => {
-    (north, ann) = (add_fence(signed_in("admin")), joined("ann"))
+    (north, ann) = (add_fence(signed_in("admin")), invited("ann"))
     patrol(ann, north, 8, 12, on: 0)
     tab = ann.open_tab("/")
     tab.click("Claim North, km 0–8")
@@ -203,7 +206,7 @@ test "marks that were typed and canceled don't turn up in the next claim" with t
 
 test "a claim for a second look isn't called needless by the patrol before it" with test_tabs {
   play(() => {
-    (north, ann, bo) = (add_fence(signed_in("admin")), joined("ann"), joined("bo"))
+    (north, ann, bo) = (add_fence(signed_in("admin")), invited("ann"), invited("bo"))
     patrol(ann, north, 0, 20, on: -3)
     claim_stretch(bo, north, 5, 10)
     expect not bo.open_tab("/").texts(css(".claims small"))[0].contains("Already seen")
@@ -218,7 +221,7 @@ fn claim_shown(tab: BrowserTab) -> (Text, Bool) {
 
 test "a claim gives its oldest last inspection until all of it has been seen again" with test_tabs {
   play(() => {
-    (north, ann, bo) = (add_fence(signed_in("admin")), joined("ann"), joined("bo"))
+    (north, ann, bo) = (add_fence(signed_in("admin")), invited("ann"), invited("bo"))
     patrol(ann, north, 0, 20, on: -3)
     patrol(ann, north, 0, 7, on: -1)
     claim_stretch(bo, north, 5, 10)
@@ -241,7 +244,7 @@ test "a claim gives its oldest last inspection until all of it has been seen aga
 
 test "a claim says neither while any part of it has no inspection that counts" with test_tabs {
   play(() => {
-    (north, ann, bo) = (add_fence(signed_in("admin")), joined("ann"), joined("bo"))
+    (north, ann, bo) = (add_fence(signed_in("admin")), invited("ann"), invited("bo"))
     claim_stretch(bo, north, 5, 10)
     tab = bo.open_tab("/")
     patrol(ann, north, 0, 9, on: -2)

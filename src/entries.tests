@@ -3,13 +3,11 @@ import sim
 import tasks
 import test_tabs { BrowserTab, css }
 import server/scenarios { TestClient, checkpoint, wait }
-import ./account { joined, mailed_code, signed_in }
 import ./breaks
 import ./helpers {
-  add_fence, claim_stretch, day, leave_in_pocket, report_break, mark_repaired, press_past_warning,
-  press_with_replies_lost, promises, skip_days,
+  add_fence, claim_stretch, day, gets_in, invited, leave_in_pocket, mailed_code, mark_repaired,
+  press_past_warning, press_with_replies_lost, promises, report_break, signed_in, skip_days,
 }
-import ./invitations { gets_in }
 import ./main { play }
 import ./state { Damage }
 import ./status
@@ -27,7 +25,7 @@ fn open_and_repaired(herder: TestClient) -> (Int, Int) {
 
 test "a gap that's reported again in a new form, after lost replies, is a new break" {
   play(() => {
-    (north, bo) = (add_fence(signed_in("admin")), joined("bo"))
+    (north, bo) = (add_fence(signed_in("admin")), invited("bo"))
     tab = bo.open_tab("/")
     fill_in_gap(tab)
     press_with_replies_lost(tab, "Send report")
@@ -42,7 +40,7 @@ test "a gap that's reported again in a new form, after lost replies, is a new br
 
 test "a gap that's sent again in the same form is one break" {
   play(() => {
-    (_, bo) = (add_fence(signed_in("admin")), joined("bo"))
+    (_, bo) = (add_fence(signed_in("admin")), invited("bo"))
     tab = bo.open_tab("/")
     fill_in_gap(tab)
     press_with_replies_lost(tab, "Send report")
@@ -53,7 +51,7 @@ test "a gap that's sent again in the same form is one break" {
 
 test "a claim that's made again in a new form is refused if someone else now has it" {
   play(() => {
-    (north, ann, bo) = (add_fence(signed_in("admin")), joined("ann"), joined("bo"))
+    (north, ann, bo) = (add_fence(signed_in("admin")), invited("ann"), invited("bo"))
     tab = bo.open_tab("/")
     tab.click("Claim North, km 0–20")
     press_with_replies_lost(tab, "Claim it")
@@ -72,7 +70,7 @@ test "a claim that's made again in a new form is refused if someone else now has
 
 test "a herder is told that a stretch or a break is theirs" {
   play(() => {
-    (north, bo) = (add_fence(signed_in("admin")), joined("bo"))
+    (north, bo) = (add_fence(signed_in("admin")), invited("bo"))
     _ = report_break(bo, north, 3, on: 0)
     tab = bo.open_tab("/")
     if each(false, true) { tab.set_network(:offline) }
@@ -87,7 +85,7 @@ test "a herder is told that a stretch or a break is theirs" {
 
 test "they aren't told that of a claim that has ended since it was saved" {
   play(() => {
-    (north, bo) = (add_fence(signed_in("admin")), joined("bo"))
+    (north, bo) = (add_fence(signed_in("admin")), invited("bo"))
     _ = report_break(bo, north, 3, on: 0)
     tab = bo.open_tab("/")
     tab.click(each("Claim North, km 0–20", "Claim North, km 3"))
@@ -127,7 +125,7 @@ test "an entry that two tabs send at once is saved once, and is still known afte
   _seed: sim.Seed,
 ) {
   play(() => {
-    (north, ann, bo) = (add_fence(signed_in("admin")), joined("ann"), joined("bo"))
+    (north, ann, bo) = (add_fence(signed_in("admin")), invited("ann"), invited("bo"))
     reporting = Server.breaks.report(north, Damage { at: 3, severity: :gap, day: day(0) }, "1")
     simulate(only: [], () => {
       replies = tasks.map_index(2, _ => bo.post_call(reporting))

@@ -1,16 +1,14 @@
 import test_tabs { css }
 import server/scenarios
-import ./account { signed_in }
-import ./helpers { add_fence, mark_repaired, patrol, placed, report_break }
+import ./helpers { add_fence, invited, mark_repaired, patrol, placed, report_break, signed_in }
 import ./main { play }
-import ./people { invited }
 
 test "each family has its members' patrols and repairs from the past year"
     with scenarios, test_tabs {
   play(() => {
     north = add_fence(signed_in("admin"))
-    ((ann, _), (bo, _)) = (invited("ann", family: "Sara"), invited("bo", family: "sara "))
-    (cy, _) = invited("cy", family: "Eira")
+    (ann, bo) = (invited("ann", family: "Sara"), invited("bo", family: "sara "))
+    cy = invited("cy", family: "Eira")
     patrol(ann, north, 0, 10, on: 0)
     patrol(ann, north, 0, 2.5, on: -364)
     patrol(ann, north, 0, 20, on: -365)

@@ -1,8 +1,9 @@
 import test_tabs { css }
 import server/scenarios { wait }
 import ../share/stretch { Km }
-import ./account { joined, signed_in }
-import ./helpers { add_fence, claim_stretch, day, expect_herd, patrol, placed, report_break }
+import ./helpers {
+  add_fence, claim_stretch, day, expect_herd, invited, patrol, placed, report_break, signed_in,
+}
 import ./main { play }
 import ./plan { MaxAge }
 import ./state { Landmark }
@@ -14,7 +15,7 @@ const north_details = FenceDetails { name: "North", last_mark: 20 }
 
 test "a herder can't add, change or remove a fence, or say when the herd comes" {
   play(() => {
-    (north, ann) = (add_fence(signed_in("admin")), joined("ann"))
+    (north, ann) = (add_fence(signed_in("admin")), invited("ann"))
     renaming = Edit.of(north_details, FenceDetails { ..north_details, name: "Mine" })
     expect add_fence(ann, "South") fails e and e.kind is :forbidden
     expect ann.send(Server.fences.update(north, renaming)) fails e and e.kind is :forbidden
@@ -146,7 +147,7 @@ test "a leader sets up a fence, and a herder sees it but isn't offered the forms
     tab.type("Name", "Far north")
     tab.click("Save")
 
-    herder = joined("ann").open_tab("/")
+    herder = invited("ann").open_tab("/")
     expect not herder.is_visible("Add a fence")
     herder.click("Far north")
     expect herder.texts(css(".fence-card hgroup > *"))

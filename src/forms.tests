@@ -1,10 +1,11 @@
 // What has to be true of every form about a fence. List a new form here.
-import calls { Edit }
 import test_tabs { BrowserTab, css }
 import server/scenarios { TestClient, wait }
-import ./account { joined, OwnDetails, signed_in }
 import ./fences { FenceDetails }
-import ./helpers { add_fence, claim_break, claim_stretch, day, patrol, report_break, skip_days }
+import ./helpers {
+  add_fence, claim_break, claim_stretch, day, invited, patrol, rename, report_break, signed_in,
+  skip_days,
+}
 import ./main { play }
 import ./state { Landmark }
 
@@ -55,7 +56,7 @@ fn fields_shown(tab: BrowserTab) -> List<Text> {
 test "an open form stays as it is, when the day turns and others go on working" {
   set_time_limit(2m)
   play(() => {
-    (leader, ann) = (signed_in("admin"), joined("ann"))
+    (leader, ann) = (signed_in("admin"), invited("ann"))
     north = add_fence(leader)
     tab = open_fence(leader, north)
     tab.click(Form.all[each(0..Form.all.size)].button)
@@ -99,10 +100,7 @@ test "every form, question and screen fits a phone, with the longest words allow
   set_time_limit(2m)
   play(() => {
     (leader, name) = (signed_in("admin"), "W".repeat(60))
-    longest = OwnDetails { name: "W".repeat(100), family: name }
-    _ = leader.send(
-      Server.account.edit_details(Edit.of(leader.send(Server.account.me()).details, longest))
-    )
+    rename(leader, "W".repeat(100), family: name)
     landmarks: List<Landmark> = [Landmark { id: 1, name, at: 5 }]
     fence_id = leader.send(Server.fences.add(FenceDetails { name, last_mark: 20, landmarks }))
     patrol(leader, fence_id, 0, 2, on: -1, note: "W".repeat(500))

@@ -1,14 +1,13 @@
 import test_tabs { BrowserTab, css }
 import server/scenarios { TestClient, kill, start, wait }
 import ../share/stretch { Stretch }
-import ./account { joined, signed_in }
 import ./claims
 import ./helpers {
-  add_fence, claim_break, claim_stretch, day, expect_herd, left_to_claim, patrol, promise_moved,
-  promises, ran_out, remove_patrol, report_break, skip_days,
+  add_fence, claim_break, claim_stretch, day, expect_herd, id_of, invited, left_to_claim, patrol,
+  promise_moved, promises, ran_out, remove_patrol, report_break, signed_in, skip_days,
 }
 import ./main { play }
-import ./people { invited }
+import ./people
 import ./status
 
 with scenarios
@@ -16,8 +15,9 @@ with scenarios
 data Group { inga: TestClient, ann: TestClient, bo: TestClient, bo_id: Text, north: Text }
 
 fn set_up() -> Group {
-  (inga, (bo, bo_id)) = (signed_in("admin"), invited("bo"))
-  Group { north: add_fence(inga), inga, ann: joined("ann"), bo, bo_id }
+  (inga, bo) = (signed_in("admin"), invited("bo"))
+  (north, bo_id) = (add_fence(inga), id_of(inga, "bo"))
+  Group { inga, ann: invited("ann"), bo, bo_id, north }
 }
 
 // Bo claims km 5–10, and logs it for 1 March.

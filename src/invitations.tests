@@ -3,34 +3,19 @@ import sim
 import tasks
 import test_tabs { css }
 import server/scenarios { TestClient, anonymous, checkpoint, kill, start, wait }
-import ./account { mailed_code, signed_in }
+import ./account
+import ./helpers { gets_in, id_of, invite, invited, mailed_code, signed_in }
 import ./main { play }
-import ./people { id_of, invited }
+import ./people
 import ./reset
 import ./roles { Role }
 
 with scenarios
 
-// Returns the code in their link.
-pub fn invite(sender: TestClient, name: Str, role: Role = :herder) -> Text {
-  since = checkpoint()
-  sender.send(Server.people.invite(name, "", "{name}@example.com", role))
-  mailed_code(name, since)
-}
-
-// Tries to accept an invitation.
-pub fn gets_in(code: Str) -> Bool {
-  anonymous().send(Server.reset.set_password(code, "a-password")) catch e {
-    expect e.kind is :invalid
-    return false
-  }
-
-  true
-}
-
 test "a disabled leader doesn't get back in by inviting a second address" {
   play(() => {
-    ((inga, _), (per, per_id)) = (invited("inga", :leader), invited("per", :leader))
+    (inga, per) = (invited("inga", :leader), invited("per", :leader))
+    per_id = id_of(inga, "per")
     code = invite(per, "per-again", :leader)
     _ = inga.send(Server.people.set_disabled(per_id, true))
     expect not gets_in(code)
@@ -40,7 +25,7 @@ test "a disabled leader doesn't get back in by inviting a second address" {
 test "disabling a leader ends just his unaccepted invitations, and says whose they were"
     with test_tabs {
   play(() => {
-    (inga, (per, _)) = (signed_in("admin"), invited("per", :leader))
+    (inga, per) = (signed_in("admin"), invited("per", :leader))
     (nils, sara) = (invite(per, "nils", :leader), invite(per, "sara"))
     risten = invite(inga, "risten")
     expect gets_in(invite(per, "jon"))
@@ -76,7 +61,7 @@ test "disabling a leader ends just his unaccepted invitations, and says whose th
 
 test "an invitation belongs to whoever sent its latest link, also after a restart" with test_tabs {
   play(() => {
-    (inga, (per, _)) = (signed_in("admin"), invited("per", :leader))
+    (inga, per) = (signed_in("admin"), invited("per", :leader))
     (nils, from_per) = (invite(per, "nils"), invite(per, "sara"))
     from_inga = invite(inga, "sara")
     start([])
@@ -97,7 +82,8 @@ test "an invitation belongs to whoever sent its latest link, also after a restar
 
 test "a link that the invitee has asked for again still ends with its leader" {
   play(() => {
-    (inga, (per, per_id)) = (signed_in("admin"), invited("per", :leader))
+    (inga, per) = (signed_in("admin"), invited("per", :leader))
+    per_id = id_of(inga, "per")
     _ = invite(per, "nils", :leader)
     wait(11m)
     since = checkpoint()
@@ -215,7 +201,8 @@ test "a leader is removed while he invites one person and another accepts" (
   is_demoted: Bool,
 ) {
   play(() => {
-    (inga, (per, per_id)) = (signed_in("admin"), invited("per", :leader))
+    (inga, per) = (signed_in("admin"), invited("per", :leader))
+    per_id = id_of(inga, "per")
     code = invite(per, "nils", :leader)
     simulate(only: [], () => {
       (has_accepted, _, _) = tasks.all(

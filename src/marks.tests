@@ -2,8 +2,7 @@
 import test_tabs { BrowserTab, css, open_blank_tab }
 import server/scenarios { TestClient }
 import ../share/stretch { Km, Mark }
-import ./account { sign_in_by_form, signed_in }
-import ./helpers { add_fence, report_break }
+import ./helpers { add_fence, report_break, sign_in_by_form, signed_in }
 import ./main { play }
 import ./patrols
 import ./status
@@ -15,7 +14,7 @@ fn open_in(language: Str, address: Str) -> BrowserTab {
   tab = open_blank_tab()
   tab.set_language(language)
   tab.visit(address)
-  sign_in_by_form(tab, "admin", "a-password")
+  sign_in_by_form(tab, "admin")
   tab
 }
 

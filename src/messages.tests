@@ -2,8 +2,9 @@
 // laid out shows that, so these run in Chromium.
 import test_tabs { BrowserTab, css }
 import server/scenarios { wait }
-import ./account { joined, signed_in }
-import ./helpers { add_fence, claim_stretch, patrol, press_with_replies_lost, report_break }
+import ./helpers {
+  add_fence, claim_stretch, invited, patrol, press_with_replies_lost, report_break, signed_in,
+}
 import ./main { play }
 
 with scenarios, test_tabs
@@ -22,7 +23,7 @@ fn press_before_outage(tab: BrowserTab, button: Str) {
 test "a herder can read what they hold again, beside the message about an outage" {
   set_time_limit(2m)
   play(() => {
-    (north, bo) = (add_fence(signed_in("admin")), joined("bo"))
+    (north, bo) = (add_fence(signed_in("admin")), invited("bo"))
     claim_stretch(bo, north, 5, 10)
     patrol(bo, north, 5, 10, on: 0)
     tab = bo.open_tab("/log")

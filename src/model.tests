@@ -7,17 +7,18 @@ import sim
 import tasks
 import server/scenarios { TestClient, kill, move_clock, start }
 import ../share/stretch { Km, Stretch }
-import ./account { signed_in }
 import ./break_claims
 import ./breaks { BreakFacts }
 import ./claims
 import ./fences { FenceDetails }
-import ./helpers { add_fence, day, expect_herd, promise_moved, report_break }
+import ./helpers {
+  add_fence, day, expect_herd, id_of, invited, patrol, promise_moved, rename, report_break,
+  signed_in,
+}
 import ./main { play }
-import ./names { rename }
 import ./notices { Notice }
 import ./patrols { PatrolReport }
-import ./people { invited }
+import ./people
 import ./status { OpenClaim }
 
 with scenarios
@@ -351,11 +352,10 @@ data Group { clients: List<TestClient>, ids: List<Text>, fence_id: Text, found: 
 fn set_up_group() -> Group {
   admin = signed_in("admin")
   rename(admin, "admin")  // The model's own leader needs the name that this one starts with.
-  (leader, leader_id) = invited("leader", :leader)
-  ((ann, ann_id), (bo, bo_id)) = (invited("ann"), invited("bo"))
+  clients: List<TestClient> = [invited("leader", :leader), invited("ann"), invited("bo")]
   fence_id = add_fence(admin, "North", 4)
   found = report_break(admin, fence_id, 1.5, on: -20)
-  Group { clients: [leader, ann, bo], ids: [leader_id, ann_id, bo_id], fence_id, found }
+  Group { clients, ids: Person.all.map(it => id_of(admin, it.name)), fence_id, found }
 }
 
 fn Span.stretch(self) -> Stretch {

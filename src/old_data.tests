@@ -2,12 +2,13 @@
 // people share a name. It has the leaders Leader (admin) and Per, two herders called Ann (ann and
 // other-ann), a patrol by the first of those, and an invitation that Leader sent to Nils.
 import server/scenarios { start, wait }
-import ./account { signed_in }
-import ./helpers { claim_stretch, left_to_claim, patrol, promises, ran_out, remove_patrol }
-import ./invitations { gets_in, invite }
+import ./account
+import ./helpers {
+  all_names, claim_stretch, gets_in, id_of, invite, left_to_claim, patrol, promises, ran_out,
+  remove_patrol, rename, signed_in,
+}
 import ./main { play_on }
-import ./names { everyone, rename }
-import ./people { id_of }
+import ./people
 import ./status
 
 with scenarios
@@ -43,7 +44,7 @@ test "an old invitation ends when any leader is disabled or made a herder" {
     removal =
       each(Server.people.set_disabled(per_id, true), Server.people.set_role(per_id, :herder))
     expect admin.send(removal).map(it => copy it.name) == ["Nils"]
-    expect everyone(admin) == ["Leader", "Per", "Ann", "Ann"]
+    expect all_names(admin) == ["Leader", "Per", "Ann", "Ann"]
     expect not gets_in(code_for_nils)
   })
 }
@@ -72,7 +73,7 @@ test "two who already share a name keep it, but can't go back to it" {
 test "a new ADMIN_EMAIL on old data gets a name of its own, and ends no invitation" {
   play_on_old_data(() => {
     start(["ADMIN_EMAIL=new@example.com"])
-    expect everyone(signed_in("new")) == ["Leader", "Per", "Ann", "Ann", "Nils", "Leader 2"]
+    expect all_names(signed_in("new")) == ["Leader", "Per", "Ann", "Ann", "Nils", "Leader 2"]
     expect gets_in(code_for_nils)
   })
 }

@@ -1,7 +1,6 @@
 import test_tabs { BrowserTab, css, open_blank_tab }
 import server/scenarios { TestClient, anonymous, kill, start, wait }
-import ./account { joined, sign_in_by_form, signed_in }
-import ./helpers { add_fence, day, patrol }
+import ./helpers { add_fence, invited, patrol, sign_in_by_form, signed_in }
 import ./main { play }
 
 with scenarios
@@ -12,7 +11,7 @@ fn logged(herder: TestClient) -> List<Text> {
 
 test "the log is in order of the trips' days, and a trip may go either way" {
   play(() => {
-    (north, ann, bo) = (add_fence(signed_in("admin")), joined("ann"), joined("bo"))
+    (north, ann, bo) = (add_fence(signed_in("admin")), invited("ann"), invited("bo"))
     patrol(ann, north, 12.5, 3, on: 0)
     patrol(bo, north, 0, 20, on: -3)
     expect logged(bo) == ["2027-03-01 km 3–12.5 ann", "2027-02-26 km 0–20 bo"]
@@ -22,7 +21,7 @@ test "the log is in order of the trips' days, and a trip may go either way" {
 
 test "a patrol that can't have happened is refused, with the reason" {
   play(() => {
-    (north, ann) = (add_fence(signed_in("admin")), joined("ann"))
+    (north, ann) = (add_fence(signed_in("admin")), invited("ann"))
     expect patrol(ann, north, 0, 5, on: 1) fails e and e.message == "That day hasn't come yet."
     expect patrol(ann, north, 0, 5, on: -20_000) fails e and e.message.contains("Check the year")
     expect patrol(ann, north, 5, 20.1, on: 0) fails e and e.message == "This fence covers km 0–20."
@@ -35,7 +34,7 @@ test "a patrol that can't have happened is refused, with the reason" {
 
 test "only its herder or a leader removes a patrol" {
   play(() => {
-    (leader, ann, bo) = (signed_in("admin"), joined("ann"), joined("bo"))
+    (leader, ann, bo) = (signed_in("admin"), invited("ann"), invited("bo"))
     north = add_fence(leader)
     for remover in [copy ann, leader] {
       patrol(ann, north, 0, 5, on: 0)
@@ -50,7 +49,7 @@ test "only its herder or a leader removes a patrol" {
 
 test "a patrol is logged once, even if it's sent again after the server is killed" {
   play(() => {
-    (north, ann) = (add_fence(signed_in("admin")), joined("ann"))
+    (north, ann) = (add_fence(signed_in("admin")), invited("ann"))
     same_call = ann.with_header("idempotency-key", "k1")
     patrol(same_call, north, 0, 5, on: 0)
     kill()
@@ -70,7 +69,7 @@ fn fill_in_patrol(tab: BrowserTab, from: Str, to: Str) {
 
 test "a herder picks the fence, is told of a wrong day, and keeps what they typed" with test_tabs {
   play(() => {
-    (leader, ann) = (signed_in("admin"), joined("ann"))
+    (leader, ann) = (signed_in("admin"), invited("ann"))
     (_, south) = (add_fence(leader), add_fence(leader, "South"))
     tab = ann.open_tab("/")
     fill_in_patrol(tab, "12.5", "4")
@@ -93,7 +92,7 @@ test "a herder picks the fence, is told of a wrong day, and keeps what they type
 
 test "a herder is told when their patrol doesn't count" with test_tabs {
   play(() => {
-    tab = joined("ann").open_tab("/fences/{add_fence(signed_in("admin"))}")
+    tab = invited("ann").open_tab("/fences/{add_fence(signed_in("admin"))}")
     fill_in_patrol(tab, "0", "4")
     tab.type("Day of the patrol", "2027-02-14")
     tab.click("Save patrol")
@@ -103,7 +102,7 @@ test "a herder is told when their patrol doesn't count" with test_tabs {
 
 test "a patrol is logged once, whatever the network does" with test_tabs {
   play(() => {
-    (north, ann) = (add_fence(signed_in("admin")), joined("ann"))
+    (north, ann) = (add_fence(signed_in("admin")), invited("ann"))
     tab = ann.open_tab("/fences/{north}")
     fill_in_patrol(tab, "0", "4")
     tab.set_network(each(:lost_request(1), :lost_reply(1), :repeat(5s)))
@@ -115,7 +114,7 @@ test "a patrol is logged once, whatever the network does" with test_tabs {
 
 test "the log lists every patrol, and offers a herder to remove just their own" with test_tabs {
   play(() => {
-    (north, ann, bo) = (add_fence(signed_in("admin")), joined("ann"), joined("bo"))
+    (north, ann, bo) = (add_fence(signed_in("admin")), invited("ann"), invited("bo"))
     patrol(ann, north, 3, 12.5, on: -4)
     patrol(bo, north, 0, 20, on: -1, note: "Wolf tracks")
     tab = ann.open_tab("/log")
@@ -132,10 +131,10 @@ test "the log lists every patrol, and offers a herder to remove just their own" 
 
 test "a Norwegian phone's decimal comma is understood" with test_tabs {
   play(() => {
-    (_, ann, tab) = (add_fence(signed_in("admin")), joined("ann"), open_blank_tab())
+    (_, ann, tab) = (add_fence(signed_in("admin")), invited("ann"), open_blank_tab())
     tab.set_language("nb")
     tab.visit("/")
-    sign_in_by_form(tab, "ann", "a-password")
+    sign_in_by_form(tab, "ann")
     fill_in_patrol(tab, "2,5", "4.5")
     tab.click("Save patrol")
     expect logged(ann) == ["2027-03-01 km 2.5–4.5 ann"]
@@ -145,7 +144,7 @@ test "a Norwegian phone's decimal comma is understood" with test_tabs {
 test "a patrol that's filled in out of coverage keeps its day when it's saved later"
     with test_tabs {
   play(() => {
-    (north, ann) = (add_fence(signed_in("admin")), joined("ann"))
+    (north, ann) = (add_fence(signed_in("admin")), invited("ann"))
     tab = ann.open_tab("/fences/{north}")
     fill_in_patrol(tab, "0", "4")
     tab.set_network(:offline)

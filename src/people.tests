@@ -1,26 +1,14 @@
 import test_tabs { BrowserTab, css, open_tab }
 import server/scenarios { TestClient, anonymous, checkpoint, wait }
-import ./account { mailed_code, signed_in }
+import ./account
 import ./families
-import ./helpers { add_fence, claim_break, claim_stretch, patrol, report_break, skip_days }
+import ./helpers {
+  add_fence, claim_break, claim_stretch, gets_in, id_of, invite, invited, mailed_code, patrol,
+  report_break, signed_in, skip_days,
+}
 import ./main { play }
 import ./people
-import ./reset
-import ./roles { Role }
 import ./status
-
-// Returns someone whom the first leader has invited, and their account's id.
-pub fn invited(name: Str, role: Role = :herder, family: Str = "") -> (TestClient, Text) {
-  (admin, since) = (signed_in("admin"), checkpoint())
-  admin.send(Server.people.invite(name, family, "{name}@example.com", role))
-  anonymous().send(Server.reset.set_password(mailed_code(name, since), "a-password"))
-  (signed_in(name), id_of(admin, name))
-}
-
-pub fn id_of(staff: TestClient, name: Str) -> Text {
-  everyone = staff.send(Server.people.list())
-  copy (everyone.first_where(it => it.email == "{name}@example.com") else panic("not listed")).id
-}
 
 test "a leader invites someone as a leader, demotes them, and disables them"
     with scenarios, test_tabs {
@@ -31,7 +19,7 @@ test "a leader invites someone as a leader, demotes them, and disables them"
     office.type("Their email", "ann@example.com")
     office.type("Their role", "leader")
     office.click("Invite")
-    anonymous().send(Server.reset.set_password(mailed_code("ann", since), "a-password"))
+    expect gets_in(mailed_code("ann", since))
 
     ann = signed_in("ann")
     expect ann.send(Server.people.list()).size == 2
@@ -48,7 +36,8 @@ test "a leader invites someone as a leader, demotes them, and disables them"
 
 test "a herder can't invite anyone, give a role or disable an account" with scenarios {
   play(() => {
-    ((ann, ann_id), (_, bo_id)) = (invited("ann"), invited("bo"))
+    (leader, ann, _) = (signed_in("admin"), invited("ann"), invited("bo"))
+    (ann_id, bo_id) = (id_of(leader, "ann"), id_of(leader, "bo"))
     inviting = Server.people.invite("cy", "", "cy@example.com", :herder)
     expect ann.send(inviting) fails e and e.kind is :forbidden
     expect ann.send(Server.people.set_role(ann_id, :leader)) fails e and e.kind is :forbidden
@@ -58,7 +47,8 @@ test "a herder can't invite anyone, give a role or disable an account" with scen
 
 test "a leader can disable another, even the first, but not themselves" with scenarios {
   play(() => {
-    ((ann, ann_id), first) = (invited("ann", :leader), signed_in("admin"))
+    (ann, first) = (invited("ann", :leader), signed_in("admin"))
+    ann_id = id_of(first, "ann")
     _ = ann.send(Server.people.set_disabled(id_of(ann, "admin"), true))
     expect first.send(Server.people.list()) fails e and e.kind is :signed_out
     expect ann.send(Server.people.set_disabled(ann_id, true)) fails e and e.kind is :forbidden
@@ -68,7 +58,8 @@ test "a leader can disable another, even the first, but not themselves" with sce
 test "a herder who has joined can't be invited again or withdrawn, so their name stays"
     with scenarios {
   play(() => {
-    (leader, (ann, ann_id)) = (signed_in("admin"), invited("ann"))
+    (leader, ann) = (signed_in("admin"), invited("ann"))
+    ann_id = id_of(leader, "ann")
     expect leader.send(Server.people.invite("Other", "", "ann@example.com", :herder)) fails _
     expect leader.send(Server.people.withdraw(ann_id)) fails _
     expect ann.send(Server.account.me()).details.name == "ann"
@@ -77,12 +68,10 @@ test "a herder who has joined can't be invited again or withdrawn, so their name
 
 test "a withdrawn invitation gives no account, and leaves no name behind" with scenarios {
   play(() => {
-    (leader, since) = (signed_in("admin"), checkpoint())
-    leader.send(Server.people.invite("ann", "Sara", "ann@example.com", :herder))
-    code = mailed_code("ann", since)
+    leader = signed_in("admin")
+    code = invite(leader, "ann", family: "Sara")
     leader.send(Server.people.withdraw(id_of(leader, "ann")))
-    expect anonymous().send(Server.reset.set_password(code, "a-password")) fails e
-      and e.kind is :invalid
+    expect not gets_in(code)
     expect leader.send(Server.people.list()).size == 1
     expect leader.send(Server.families.shares())
         .flat_map(it => it.members.map(member => copy member.name))
@@ -93,8 +82,8 @@ test "a withdrawn invitation gives no account, and leaves no name behind" with s
 test "a disabled herder's work stays under their name, and enabling them brings back no claim"
     with scenarios {
   play(() => {
-    (leader, (ann, ann_id)) = (signed_in("admin"), invited("ann"))
-    north = add_fence(leader)
+    (leader, ann) = (signed_in("admin"), invited("ann"))
+    (north, ann_id) = (add_fence(leader), id_of(leader, "ann"))
     patrol(ann, north, 0, 5, on: 0)
     claim_stretch(ann, north, 5, 10)
     _ = report_break(ann, north, 3, on: 0)
@@ -124,7 +113,7 @@ fn claims_held(herder: TestClient) -> Int {
 test "a leader is asked before disabling someone, and told how many claims that ends"
     with scenarios, test_tabs {
   play(() => {
-    (inga, (bo, _)) = (signed_in("admin"), invited("bo"))
+    (inga, bo) = (signed_in("admin"), invited("bo"))
     north = add_fence(inga)
     claim_stretch(bo, north, 0, 5)
     claim_stretch(bo, north, 8, 10)
@@ -149,7 +138,7 @@ test "a leader is asked before disabling someone, and told how many claims that 
 test "the question counts just what they hold now, on every fence, and a leader's invitations"
     with scenarios, test_tabs {
   play(() => {
-    (inga, (per, _), (ann, _)) = (signed_in("admin"), invited("per", :leader), invited("ann"))
+    (inga, per, ann) = (signed_in("admin"), invited("per", :leader), invited("ann"))
     (north, south) = (add_fence(inga), add_fence(inga, "South"))
     claim_stretch(per, north, 0, 5, until: 0)
     claim_break(per, report_break(per, north, 3, on: 0), until: 0)

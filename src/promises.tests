@@ -2,14 +2,12 @@
 import test_tabs { BrowserTab, css }
 import server/scenarios { wait }
 import ../share/stretch { Stretch }
-import ./account { joined, signed_in }
 import ./claims
 import ./helpers {
-  add_fence, claim_break, claim_stretch, day, expect_herd, left_to_claim, patrol, promise_moved,
-  promises, ran_out, report_break, skip_days,
+  add_fence, claim_break, claim_stretch, day, expect_herd, id_of, invited, left_to_claim, patrol,
+  promise_moved, promises, ran_out, report_break, signed_in, skip_days,
 }
 import ./main { play }
-import ./people { invited }
 import ./plan { MaxAge }
 
 with scenarios, test_tabs
@@ -35,7 +33,7 @@ fn refusal(tab: BrowserTab, typed: Str, button: Str) -> List<Text> {
 test "a stretch's form suggests a day, takes any that's allowed, and gives the range for the rest" {
   play(() => {
     (leader, ann, season) =
-      (signed_in("admin"), joined("ann"), Season.all[each(0..Season.all.size)])
+      (signed_in("admin"), invited("ann"), Season.all[each(0..Season.all.size)])
     north = add_fence(leader)
     if season.herd is some(on) { expect_herd(leader, north, on) }
     tab = ann.open_tab("/")
@@ -54,7 +52,7 @@ test "a stretch's form suggests a day, takes any that's allowed, and gives the r
 
 test "a break's form has the same limits, except that it's never too early" {
   play(() => {
-    (leader, ann) = (signed_in("admin"), joined("ann"))
+    (leader, ann) = (signed_in("admin"), invited("ann"))
     (herd, suggested, latest) = each((29, 3, 28), (2, 1, 1), (0, 3, 30))
     north = add_fence(leader)
     expect_herd(leader, north, on: herd)
@@ -76,9 +74,9 @@ test "a break's form has the same limits, except that it's never too early" {
 
 test "everyone sees a promised day, and one that was typed and canceled isn't suggested again" {
   play(() => {
-    (north, bo) = (add_fence(signed_in("admin")), joined("bo"))
+    (north, bo) = (add_fence(signed_in("admin")), invited("bo"))
     claim_stretch(bo, north, 5, 10, until: 9)
-    tab = joined("ann").open_tab("/")
+    tab = invited("ann").open_tab("/")
     tab.click("Claim North, km 0–5")
     tab.type("Promised day", "{day(20)}")
     tab.click("Cancel")
@@ -90,7 +88,7 @@ test "everyone sees a promised day, and one that was typed and canceled isn't su
 
 test "a claim inside one's own is a new one, and what's left of a claim keeps both days" {
   play(() => {
-    (north, bo) = (add_fence(signed_in("admin")), joined("bo"))
+    (north, bo) = (add_fence(signed_in("admin")), invited("bo"))
     claim_stretch(bo, north, 0, 10, until: 7)
     skip_days(2)
     claim_stretch(bo, north, 4, 6, until: 4)
@@ -103,7 +101,7 @@ test "a claim inside one's own is a new one, and what's left of a claim keeps bo
 
 test "a new herd date or limit moves no promise, and the claims that no longer suit it warn" {
   play(() => {
-    (leader, ann, bo) = (signed_in("admin"), joined("ann"), joined("bo"))
+    (leader, ann, bo) = (signed_in("admin"), invited("ann"), invited("bo"))
     north = add_fence(leader)
     expect_herd(leader, north, on: 19)
     claim_stretch(ann, north, 0, 5, until: 6)
@@ -130,7 +128,7 @@ test "a new herd date or limit moves no promise, and the claims that no longer s
 
 test "a promise from a slip in the herd's year still warns once the herd has come" {
   play(() => {
-    (inga, bo) = (signed_in("admin"), joined("bo"))
+    (inga, bo) = (signed_in("admin"), invited("bo"))
     north = add_fence(inga)
     expect_herd(inga, north, on: 375)
     claim_stretch(bo, north, 0, 20, until: 364)
@@ -154,7 +152,7 @@ test "a promise from a slip in the herd's year still warns once the herd has com
 
 test "with no herd to come, a claim warns for as long as its day is over 30 days off" {
   play(() => {
-    (inga, ann, bo) = (signed_in("admin"), joined("ann"), joined("bo"))
+    (inga, ann, bo) = (signed_in("admin"), invited("ann"), invited("bo"))
     north = add_fence(inga)
     expect_herd(inga, north, on: 40)
     claim_stretch(ann, north, 5, 10, until: 30)
@@ -184,8 +182,8 @@ test "with no herd to come, a claim warns for as long as its day is over 30 days
 
 test "a moved claim keeps the day it was claimed on, and a claim inside it starts afresh" {
   play(() => {
-    (inga, ann, (bo, bo_id)) = (signed_in("admin"), joined("ann"), invited("bo"))
-    north = add_fence(inga)
+    (inga, ann, bo) = (signed_in("admin"), invited("ann"), invited("bo"))
+    (north, bo_id) = (add_fence(inga), id_of(inga, "bo"))
     claim_stretch(bo, north, 0, 10, until: 3)
     skip_days(1)
     patrol(ann, north, 0, 10, on: 1)
@@ -220,7 +218,7 @@ test "a moved claim keeps the day it was claimed on, and a claim inside it start
 
 test "a day is moved within the limits as they then stand, up to its last day" {
   play(() => {
-    (leader, ann) = (signed_in("admin"), joined("ann"))
+    (leader, ann) = (signed_in("admin"), invited("ann"))
     north = add_fence(leader)
     claim_stretch(ann, north, 0, 5, until: 2)
     claim_stretch(ann, north, 5, 10, until: 2)
@@ -241,7 +239,8 @@ test "a day is moved within the limits as they then stand, up to its last day" {
 
 test "a move that arrives late doesn't undo a newer one" {
   play(() => {
-    (north, (ann, ann_id)) = (add_fence(signed_in("admin")), invited("ann"))
+    (leader, ann) = (signed_in("admin"), invited("ann"))
+    (north, ann_id) = (add_fence(leader), id_of(leader, "ann"))
     claim_stretch(ann, north, 0, 5, until: 3)
     stretch = Stretch { start: 0, end: 5 }
     _ = ann.send(Server.claims.move(north, ann_id, stretch, promise_moved(3, to: 9)))

@@ -2,10 +2,9 @@
 // lost. List a new form or button here.
 import test_tabs { BrowserTab, css, open_tab }
 import server/scenarios { TestClient, wait }
-import ./account { joined, sign_in_by_form, signed_in }
 import ./helpers {
-  add_fence, claim_break, claim_stretch, leave_in_pocket, mark_repaired, press_past_warning,
-  press_with_replies_lost, report_break,
+  add_fence, claim_break, claim_stretch, invited, leave_in_pocket, mark_repaired,
+  press_past_warning, press_with_replies_lost, report_break, sign_in_by_form, signed_in,
 }
 import ./main { play }
 import ./patrols
@@ -79,7 +78,7 @@ data Doubt {
 }
 
 fn Change.make_unheard(self) -> Doubt {
-  (leader, _) = (signed_in("admin"), joined("bo"))
+  (leader, _) = (signed_in("admin"), invited("bo"))
   north = add_fence(leader)
   claim_stretch(leader, north, 0, 5)
   _ = report_break(leader, north, 3, on: 0)
@@ -97,7 +96,7 @@ fn Change.make_unheard(self) -> Doubt {
 
 fn Change.undo(self, doubt: Doubt) {
   other = open_tab("/", browser: "another device")
-  sign_in_by_form(other, "admin", "a-password")
+  sign_in_by_form(other, "admin")
   take_steps(other, steps_of(@undone_by))
   other.close()
   wait(5s)

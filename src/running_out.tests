@@ -3,15 +3,14 @@ import calls { Edit, Seen }
 import test_tabs { css }
 import server/scenarios { TestClient, checkpoint, kill, move_clock, start, wait }
 import ../share/stretch { Mark, Stretch }
-import ./account { joined, signed_in }
 import ./claims
 import ./fences { FenceDetails }
 import ./helpers {
-  add_fence, claim_break, claim_stretch, day, left_to_claim, patrol, promise_moved, promises,
-  ran_out, report_break, skip_days,
+  add_fence, claim_break, claim_stretch, day, id_of, invited, left_to_claim, patrol, promise_moved,
+  promises, ran_out, report_break, signed_in, skip_days,
 }
 import ./main { play }
-import ./people { invited }
+import ./people
 import ./status
 
 with scenarios, test_tabs
@@ -23,7 +22,8 @@ fn go_to_last_minute(of: Int) {
 
 test "a claim holds through its promised day, and runs out while the server is off" {
   play(() => {
-    (north, ann, (bo, bo_id)) = (add_fence(signed_in("admin")), joined("ann"), invited("bo"))
+    (leader, ann, bo) = (signed_in("admin"), invited("ann"), invited("bo"))
+    (north, bo_id) = (add_fence(leader), id_of(leader, "bo"))
     claim_stretch(bo, north, 5, 10, until: 3)
     go_to_last_minute(of: 3)
     before = ann.open_tab("/")
@@ -61,7 +61,7 @@ test "a claim holds through its promised day, and runs out while the server is o
 
 test "a page that's left open sees a claim run out at midnight" {
   play(() => {
-    (north, ann) = (add_fence(signed_in("admin")), joined("ann"))
+    (north, ann) = (add_fence(signed_in("admin")), invited("ann"))
     claim_stretch(ann, north, 5, 10, until: 0)
     go_to_last_minute(of: 0)
     tab = ann.open_tab("/")
@@ -81,7 +81,7 @@ fn set_last_mark(leader: TestClient, fence_id: Str, last_mark: Mark) {
 
 test "only a claim that still holds stops a fence from being shortened or removed" {
   play(() => {
-    (leader, ann, bo) = (signed_in("admin"), joined("ann"), joined("bo"))
+    (leader, ann, bo) = (signed_in("admin"), invited("ann"), invited("bo"))
     north = add_fence(leader)
     claim_stretch(bo, north, 15, 20, until: 0)
     claim_stretch(ann, north, 10, 15, until: 0)
@@ -112,7 +112,7 @@ test "only a claim that still holds stops a fence from being shortened or remove
 
 test "a trip that's entered late settles its notice, and leaves the next herder's claim" {
   play(() => {
-    (north, ann, bo) = (add_fence(signed_in("admin")), joined("ann"), joined("bo"))
+    (north, ann, bo) = (add_fence(signed_in("admin")), invited("ann"), invited("bo"))
     claim_stretch(bo, north, 5, 10, until: 3)
     skip_days(4)
     claim_stretch(ann, north, 8, 12, until: 7)
@@ -131,8 +131,8 @@ test "a trip that's entered late settles its notice, and leaves the next herder'
 
 test "a notice outlasts someone else's patrol or an older trip, but not its herder's account" {
   play(() => {
-    (leader, ann, (bo, bo_id)) = (signed_in("admin"), joined("ann"), invited("bo"))
-    north = add_fence(leader)
+    (leader, ann, bo) = (signed_in("admin"), invited("ann"), invited("bo"))
+    (north, bo_id) = (add_fence(leader), id_of(leader, "bo"))
     claim_stretch(bo, north, 5, 10, until: 0)
     skip_days(1)
     patrol(ann, north, 0, 20, on: 1)
@@ -148,8 +148,8 @@ test "a notice outlasts someone else's patrol or an older trip, but not its herd
 
 test "releasing a notice never ends the claim that has taken its place" {
   play(() => {
-    (leader, ann, (bo, bo_id)) = (signed_in("admin"), joined("ann"), invited("bo"))
-    north = add_fence(leader)
+    (leader, ann, bo) = (signed_in("admin"), invited("ann"), invited("bo"))
+    (north, bo_id) = (add_fence(leader), id_of(leader, "bo"))
     claim_stretch(bo, north, 5, 10, until: 0)
     skip_days(1)
     releasing = Server.claims.release(north, bo_id, Stretch { start: 5, end: 10 }, day(0))
@@ -162,7 +162,7 @@ test "releasing a notice never ends the claim that has taken its place" {
 
 test "one's own notices come first and then the oldest, and a fence's screen has just its own" {
   play(() => {
-    (leader, ann, bo) = (signed_in("admin"), joined("ann"), joined("bo"))
+    (leader, ann, bo) = (signed_in("admin"), invited("ann"), invited("bo"))
     (north, south) = (add_fence(leader), add_fence(leader, "South"))
     claim_stretch(bo, north, 0, 1, until: 2)
     claim_stretch(ann, north, 1, 2, until: 3)
@@ -186,8 +186,8 @@ test "one's own notices come first and then the oldest, and a fence's screen has
 
 test "a fence is shortened past a notice, and disabling its herder frees a stretch and a break" {
   play(() => {
-    (inga, (bo, bo_id)) = (signed_in("admin"), invited("bo"))
-    north = add_fence(inga)
+    (inga, bo) = (signed_in("admin"), invited("bo"))
+    (north, bo_id) = (add_fence(inga), id_of(inga, "bo"))
     claim_stretch(bo, north, 15, 20, until: 0)
     claim_stretch(bo, north, 0, 5, until: 9)
     claim_break(bo, report_break(bo, north, 3, on: 0), until: 9)

@@ -1,12 +1,12 @@
 // A group's log as it might look a few weeks before the herd moves. It's also for screenshots:
 //
 //     stet eval src/main.stet 'a_season().0.open_tab("/").screenshot("overview")'
-import calls { Edit }
 import test_tabs { css }
 import server/scenarios { TestClient }
-import ./account { joined, OwnDetails, signed_in }
 import ./fences { FenceDetails }
-import ./helpers { add_fence, claim_stretch, expect_herd, mark_repaired, patrol, report_break }
+import ./helpers {
+  add_fence, claim_stretch, expect_herd, invited, mark_repaired, patrol, report_break, signed_in,
+}
 import ./main { play }
 import ./state { Landmark }
 
@@ -23,18 +23,13 @@ const border_fence = FenceDetails {
   ],
 }
 
-fn herder(login: Str, name: Str, family: Str) -> TestClient {
-  client = joined(login)
-  naming = Edit.of(client.send(Server.account.me()).details, OwnDetails { name, family })
-  _ = client.send(Server.account.edit_details(naming))
-  client
-}
-
 // Returns a herder, a leader and the longest fence's id.
 pub fn a_season() -> (TestClient, TestClient, Text) {
   leader = signed_in("admin")
-  (elle, mikkel) = (herder("elle", "Elle Márjá", "Sara"), herder("mikkel", "Mihkkal", "Eira"))
-  (risten, nils) = (herder("risten", "Risten", "Gaup"), herder("nils", "Nils Ánte", "Sara"))
+  elle = invited("elle", name: "Elle Márjá", family: "Sara")
+  mikkel = invited("mikkel", name: "Mihkkal", family: "Eira")
+  risten = invited("risten", name: "Risten", family: "Gaup")
+  nils = invited("nils", name: "Nils Ánte", family: "Sara")
 
   border = leader.send(Server.fences.add(border_fence))
   expect_herd(leader, border, on: 9)

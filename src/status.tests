@@ -1,8 +1,7 @@
 import test_tabs { css }
 import server/scenarios { TestClient, wait }
 import ../share/stretch { Km }
-import ./account { joined, signed_in }
-import ./helpers { add_fence, day, drawn, expect_herd, patrol, placed }
+import ./helpers { add_fence, day, drawn, expect_herd, invited, patrol, placed, signed_in }
 import ./main { play }
 import ./patrols
 
@@ -16,7 +15,7 @@ fn pieces(herder: TestClient, fence_id: Str) -> List<Text> {
 
 test "each piece has its latest patrol's herders, and another fence's patrols don't count" {
   play(() => {
-    (leader, ann, bo) = (signed_in("admin"), joined("ann"), joined("bo"))
+    (leader, ann, bo) = (signed_in("admin"), invited("ann"), invited("bo"))
     (north, south) = (add_fence(leader), add_fence(leader, "South"))
     patrol(bo, north, 4, 8, on: 0)
     patrol(ann, north, 6, 10, on: 0)
@@ -30,7 +29,7 @@ test "each piece has its latest patrol's herders, and another fence's patrols do
 
 test "a herder who was elsewhere on the same day isn't named" {
   play(() => {
-    (north, ann, bo) = (add_fence(signed_in("admin")), joined("ann"), joined("bo"))
+    (north, ann, bo) = (add_fence(signed_in("admin")), invited("ann"), invited("bo"))
     patrol(ann, north, 0, 4, on: 0)
     patrol(bo, north, 6, 20, on: 0)
     expect pieces(ann, north) == ["km 0–4 ready ann", "km 4–6 unseen ", "km 6–20 ready bo"]
@@ -50,7 +49,7 @@ test "a fence's screen gets just its own eight latest trips" {
 
 test "removing a patrol brings back the one before it" {
   play(() => {
-    (north, ann) = (add_fence(signed_in("admin")), joined("ann"))
+    (north, ann) = (add_fence(signed_in("admin")), invited("ann"))
     patrol(ann, north, 0, 20, on: -30)
     patrol(ann, north, 0, 20, on: 0)
     _ = ann.send(Server.patrols.remove(ann.send(Server.patrols.list())[0].id))
@@ -87,7 +86,7 @@ test "the fences come in the order that the herd reaches them" {
 
 test "the drawing shows each piece in its place and its color" with test_tabs {
   play(() => {
-    (leader, ann, bo) = (signed_in("admin"), joined("ann"), joined("bo"))
+    (leader, ann, bo) = (signed_in("admin"), invited("ann"), invited("bo"))
     details = FenceDetails { name: "North", first_mark: 10, last_mark: 30 }
     north = leader.send(Server.fences.add(details))
     expect_herd(leader, north, on: 10)

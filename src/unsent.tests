@@ -2,9 +2,11 @@
 import calls { Seen }
 import test_tabs { BrowserTab, css }
 import server/scenarios { TestClient, wait }
-import ./account { joined, sign_in_by_form, signed_in }
 import ./fences
-import ./helpers { add_fence, claim_stretch, day, press_with_replies_lost, skip_days }
+import ./helpers {
+  add_fence, claim_stretch, day, invited, press_with_replies_lost, sign_in_by_form, signed_in,
+  skip_days,
+}
 import ./main { play }
 import ./patrols
 import ./status
@@ -34,7 +36,7 @@ fn saved(herder: TestClient) -> List<Text> {
 
 test "a report that couldn't be sent is offered again two days later, just as it was" {
   play(() => {
-    (leader, bo) = (signed_in("admin"), joined("bo"))
+    (leader, bo) = (signed_in("admin"), invited("bo"))
     (_, south) = (add_fence(leader), add_fence(leader, "South", 10))
     tab = bo.open_tab("/")
     tab.click("Report a break")
@@ -70,7 +72,7 @@ fn fill_in_patrol(tab: BrowserTab) {
 
 // Gives Bo, and his overview on the next day.
 fn after_a_closed_tab() -> (TestClient, BrowserTab) {
-  (north, bo) = (add_fence(signed_in("admin")), joined("bo"))
+  (north, bo) = (add_fence(signed_in("admin")), invited("bo"))
   first = bo.open_tab("/fences/{north}")
   fill_in_patrol(first)
   press_offline(first, "Save patrol")
@@ -96,12 +98,12 @@ test "a patrol outlasts its tab, keeps its day, and goes when it's canceled" {
 
 test "whoever signs in next is shown nothing of it, and it waits for its own herder" {
   play(() => {
-    (_, (_, tab)) = (joined("ann"), after_a_closed_tab())
+    (_, (_, tab)) = (invited("ann"), after_a_closed_tab())
     for (name, count) in [("ann", 0), ("bo", 1)] {
       tab.visit("/account")
       tab.click("Sign out")
       expect tab.count(css(".unsent")) == 0
-      sign_in_by_form(tab, name, "a-password")
+      sign_in_by_form(tab, name)
       expect unsent(tab).size == count and tab.count(css("#notices")) == 0
       tab.click("Log a patrol")
       expect tab.value("Note") == "" and tab.value("From km") == ""
@@ -111,7 +113,7 @@ test "whoever signs in next is shown nothing of it, and it waits for its own her
 
 test "a patrol that arrived unheard is in the log once, after a reload" {
   play(() => {
-    (_, bo) = (add_fence(signed_in("admin")), joined("bo"))
+    (_, bo) = (add_fence(signed_in("admin")), invited("bo"))
     tab = bo.open_tab("/")
     fill_in_patrol(tab)
     press_with_replies_lost(tab, "Save patrol")
@@ -125,7 +127,7 @@ test "a patrol that arrived unheard is in the log once, after a reload" {
 
 test "a form that's only opened leaves nothing behind, and nor does one that's saved" {
   play(() => {
-    (_, bo) = (add_fence(signed_in("admin")), joined("bo"))
+    (_, bo) = (add_fence(signed_in("admin")), invited("bo"))
     tab = bo.open_tab("/")
     tab.click(each("Log a patrol", "Report a break"))
     tab.press("escape")
@@ -138,7 +140,7 @@ test "a form that's only opened leaves nothing behind, and nor does one that's s
 
 test "a patrol that's sent just as it was suggested is kept too" {
   play(() => {
-    (north, bo) = (add_fence(signed_in("admin")), joined("bo"))
+    (north, bo) = (add_fence(signed_in("admin")), invited("bo"))
     claim_stretch(bo, north, 5, 10)
     tab = bo.open_tab("/")
     tab.click("Log North, km 5–10")
@@ -151,7 +153,7 @@ test "a patrol that's sent just as it was suggested is kept too" {
 
 test "a save that's answered after its form has closed takes only its own entry away" {
   play(() => {
-    (_, bo) = (add_fence(signed_in("admin")), joined("bo"))
+    (_, bo) = (add_fence(signed_in("admin")), invited("bo"))
     tab = bo.open_tab("/")
     fill_in_patrol(tab)
     tab.set_network(:lost_reply(100))
@@ -171,7 +173,7 @@ test "a save that's answered after its form has closed takes only its own entry 
 
 test "a report whose fence has been removed can be sent for another" {
   play(() => {
-    (leader, bo) = (signed_in("admin"), joined("bo"))
+    (leader, bo) = (signed_in("admin"), invited("bo"))
     (north, south) = (add_fence(leader), add_fence(leader, "South"))
     tab = bo.open_tab("/fences/{south}")
     tab.click("Report a break")
@@ -282,7 +284,7 @@ fn Trip.interrupt(self, herder: TestClient, tab: BrowserTab) -> BrowserTab {
   if @interruption is :sign_out {
     tab.visit("/account")
     tab.click("Sign out")
-    sign_in_by_form(tab, "bo", "a-password")
+    sign_in_by_form(tab, "bo")
   }
 
   tab
@@ -299,7 +301,7 @@ test "each entry waits as it was typed, and is saved once when its button is pre
 ) {
   set_time_limit(5m)
   play(() => {
-    (leader, bo) = (signed_in("admin"), joined("bo"))
+    (leader, bo) = (signed_in("admin"), invited("bo"))
     (north, south) = (add_fence(leader), add_fence(leader, "South", 10))
     notes = ["Deep snow", " Elk, \"twice\" "]
     typed = List.filled_by(
