@@ -1,12 +1,13 @@
 // A form is one entry, which is saved once, and a form that's opened afresh is another.
 import sim
 import tasks
-import test_tabs { BrowserTab, css }
+import test_tabs { css }
 import server/scenarios { TestClient, checkpoint, wait }
 import ./breaks
 import ./helpers {
   add_fence, claim_stretch, day, gets_in, invited, leave_in_pocket, mailed_code, mark_repaired,
   press_past_warning, press_with_replies_lost, promises, report_break, signed_in, skip_days,
+  take_steps,
 }
 import ./main { play }
 import ./state { Damage }
@@ -14,10 +15,7 @@ import ./status
 
 with scenarios, test_tabs
 
-fn fill_in_gap(tab: BrowserTab) {
-  tab.click("Report a break")
-  tab.type("At km", "3")
-}
+const a_gap: List<Text> = ["Report a break", "At km=3"]
 
 fn open_and_repaired(herder: TestClient) -> (Int, Int) {
   (herder.send(Server.status.all())[0].open_breaks.size, herder.send(Server.breaks.repaired()).size)
@@ -27,12 +25,12 @@ test "a gap that's reported again in a new form, after lost replies, is a new br
   play(() => {
     (north, bo) = (add_fence(signed_in("admin")), invited("bo"))
     tab = bo.open_tab("/")
-    fill_in_gap(tab)
+    take_steps(tab, a_gap)
     press_with_replies_lost(tab, "Send report")
     tab.click("Cancel")
     mark_repaired(bo, bo.send(Server.status.one(north)).open_breaks[0].facts, on: 0)
     wait(3h)
-    fill_in_gap(tab)
+    take_steps(tab, a_gap)
     press_past_warning(tab, "Send report")
     expect open_and_repaired(bo) == (1, 1)
   })
@@ -42,7 +40,7 @@ test "a gap that's sent again in the same form is one break" {
   play(() => {
     (_, bo) = (add_fence(signed_in("admin")), invited("bo"))
     tab = bo.open_tab("/")
-    fill_in_gap(tab)
+    take_steps(tab, a_gap)
     press_with_replies_lost(tab, "Send report")
     tab.click("Send report")
     expect open_and_repaired(bo) == (1, 0) and tab.count(css("dialog")) == 0
@@ -99,22 +97,18 @@ test "they aren't told that of a claim that has ended since it was saved" {
   })
 }
 
-fn fill_in_invitation(tab: BrowserTab) {
-  tab.click("Invite someone")
-  tab.type("Their name", "cy")
-  tab.type("Their email", "cy@example.com")
-}
+const an_invitation: List<Text> = ["Invite someone", "Their name=cy", "Their email=cy@example.com"]
 
 test "someone who is invited again in a new form gets a new link" {
   play(() => {
     tab = signed_in("admin").open_tab("/people")
-    fill_in_invitation(tab)
+    take_steps(tab, an_invitation)
     press_with_replies_lost(tab, "Invite")
     tab.click("Cancel")
     tab.click("Manage cy@example.com")
     tab.click("Withdraw invitation")
     since = checkpoint()
-    fill_in_invitation(tab)
+    take_steps(tab, an_invitation)
     press_past_warning(tab, "Invite")
     expect tab.texts(css(".list small")) == ["admin@example.com", "cy@example.com"]
     expect gets_in(mailed_code("cy", since))

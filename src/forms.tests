@@ -3,8 +3,8 @@ import test_tabs { BrowserTab, css }
 import server/scenarios { TestClient, wait }
 import ./fences { FenceDetails }
 import ./helpers {
-  add_fence, claim_break, claim_stretch, day, invited, patrol, rename, report_break, signed_in,
-  skip_days,
+  add_fence, claim_break, claim_stretch, day, invited, leave_in_pocket, patrol, rename,
+  report_break, signed_in, skip_days,
 }
 import ./main { play }
 import ./state { Landmark }
@@ -34,19 +34,9 @@ fn open_fence(leader: TestClient, fence_id: Str, break_note: Str = "") -> Browse
   leader.open_tab("/fences/{fence_id}")
 }
 
-// Leaves the phone in a pocket, with no coverage, until just after the group's midnight. In UTC
-// it's then still the day before.
-fn stay_out_overnight(tab: BrowserTab) {
-  tab.hide()
-  tab.set_network(:offline)
-  wait(14h)
-  tab.show()
-}
-
-fn reconnect(tab: BrowserTab) {
-  tab.set_network(:ok)
-  wait(10s)
-}
+// From a scene's start until just after the group's midnight. In UTC it's then still the day
+// before.
+const overnight = 14h
 
 // A screen's text has each field as <LABEL: "VALUE">.
 fn fields_shown(tab: BrowserTab) -> List<Text> {
@@ -63,10 +53,11 @@ test "an open form stays as it is, when the day turns and others go on working" 
     at_first = fields_shown(tab)
     expect not at_first.is_empty()
 
-    stay_out_overnight(tab)
+    leave_in_pocket(tab, overnight, then: :offline)
     patrol(ann, north, 0, 8, on: 1)
     claim_stretch(ann, north, 15, 20)
-    reconnect(tab)
+    tab.set_network(:ok)
+    wait(10s)
     expect tab.count(css("dialog")) == 1 and tab.screen().contains("Seen today by ann")
     expect fields_shown(tab) == at_first
   })
@@ -77,7 +68,7 @@ test "a form suggests the day that it's opened on, even if the page's news is ol
   play(() => {
     leader = signed_in("admin")
     tab = open_fence(leader, add_fence(leader))
-    stay_out_overnight(tab)
+    leave_in_pocket(tab, overnight, then: :offline)
     for form in Form.all.filter(it => not it.day_field.is_empty()) {
       tab.click(form.button)
       expect tab.value(form.day_field) == "{day(1)}"
@@ -90,7 +81,7 @@ test "a promise is suggested from the day that its form is opened on, too" {
   play(() => {
     leader = signed_in("admin")
     tab = open_fence(leader, add_fence(leader))
-    stay_out_overnight(tab)
+    leave_in_pocket(tab, overnight, then: :offline)
     tab.click(each(Form.new_claim, Form.break_claim).button)
     expect tab.value("Promised day") == "{day(4)}"
   })

@@ -1,6 +1,7 @@
 // What the scenes share. `Server.FILE.NAME(…)` makes the call that the page would, and a client's
 // `send` returns its result, or fails as it would on the page. `post_call` returns the whole reply.
 import calls { Edit, Seen }
+import test_server { NetworkMode }
 import test_tabs { BrowserTab, css }
 import time { Date }
 import server/scenarios {
@@ -188,6 +189,20 @@ pub fn mark_repaired(herder: TestClient, found: BreakFacts, on: Int, note: Str =
 
 // ## The page
 
+// A step is a button to press, "FIELD=TEXT" to type, or the address of a screen to visit.
+pub fn take_steps(tab: BrowserTab, steps: [Text], pause: Duration? = none) {
+  for step in steps {
+    if pause is some(time) { wait(time) }
+    if step.starts_with("/") {
+      tab.visit(step)
+    } else if step.cut('=') is (label, some(text)) {
+      tab.type(label, text)
+    } else {
+      tab.click(step)
+    }
+  }
+}
+
 // Reads back where one element is drawn, as "LEFT+WIDTH" in percent, with whichever of those it
 // has.
 pub fn placed(tab: BrowserTab, selector: Str) -> Text {
@@ -204,14 +219,34 @@ pub fn drawn(tab: BrowserTab, selector: Str) -> List<Text> {
   })
 }
 
-// The save reaches the server, and the page hears nothing of it until it has given up.
-pub fn press_with_replies_lost(tab: BrowserTab, button: Str) {
-  tab.set_network(:lost_reply(100))
+// ## Bad coverage
+
+// Presses a button on a bad network, and waits for as long as the page keeps trying. The network
+// stays bad.
+pub fn press_while(tab: BrowserTab, network: NetworkMode, button: Str) {
+  tab.set_network(network)
   tab.click(button)
   wait(1m)
+}
+
+// The save reaches the server, and the page hears nothing of it until it has given up.
+pub fn press_with_replies_lost(tab: BrowserTab, button: Str) {
+  press_while(tab, :lost_reply(100), button)
   expect tab.has_text(css(".form-error, #notices"), "may or may not have been saved")
   tab.set_network(:ok)
   wait(5s)
+}
+
+// The connection drops just after the server gets the save. It comes back after `meanwhile`, and
+// this returns once the page has announced the answer.
+pub fn press_before_outage(tab: BrowserTab, button: Str, meanwhile: fn()) {
+  tab.set_network(:lost_reply(100), only: "/_calls/")
+  tab.click(button)
+  tab.set_network(:offline)
+  meanwhile()
+  tab.set_network(:ok)
+  expect test_tabs.becomes_true(30s, () => tab.count(css(".toast")) > 0)
+  wait(1s)
 }
 
 // The page may stop one press to warn of an earlier try, if it reports nothing as done.
@@ -223,12 +258,12 @@ pub fn press_past_warning(tab: BrowserTab, button: Str) {
   tab.click(button)
 }
 
-// Out of coverage, so that the time passes quickly.
-pub fn leave_in_pocket(tab: BrowserTab, time: Duration) {
+// The tab is hidden and out of coverage for that long, and then comes out to the network `then`.
+pub fn leave_in_pocket(tab: BrowserTab, time: Duration, then: NetworkMode = :ok) {
   tab.hide()
   tab.set_network(:offline)
   wait(time)
-  tab.set_network(:ok)
+  tab.set_network(then)
   tab.show()
   wait(10s)
 }

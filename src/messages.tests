@@ -3,22 +3,12 @@
 import test_tabs { BrowserTab, css }
 import server/scenarios { wait }
 import ./helpers {
-  add_fence, claim_stretch, invited, patrol, press_with_replies_lost, report_break, signed_in,
+  add_fence, claim_stretch, invited, patrol, press_before_outage, press_while,
+  press_with_replies_lost, report_break, signed_in, take_steps,
 }
 import ./main { play }
 
 with scenarios, test_tabs
-
-// The connection drops just after the server gets the save, and comes back a minute later.
-fn press_before_outage(tab: BrowserTab, button: Str) {
-  tab.set_network(:lost_reply(100), only: "/_calls/")
-  tab.click(button)
-  tab.set_network(:offline)
-  wait(1m)
-  tab.set_network(:ok)
-  expect test_tabs.becomes_true(30s, () => tab.count(css(".toast")) > 0)
-  wait(1s)
-}
 
 test "a herder can read what they hold again, beside the message about an outage" {
   set_time_limit(2m)
@@ -29,7 +19,7 @@ test "a herder can read what they hold again, beside the message about an outage
     tab = bo.open_tab("/log")
     tab.resize(each(390, 360), 740)
     tab.click("Remove bo's patrol of North, km 5–10")
-    press_before_outage(tab, "Remove")
+    press_before_outage(tab, "Remove", () => wait(1m))
     expect tab.is_visible("You hold North, km 5–10 again.")
     expect tab.has_text(css("#notices"), "was saved after all")
     (toast, notice) = (tab.bounding_box(css(".toast")), tab.bounding_box(css("#notices")))
@@ -55,58 +45,46 @@ table Situation      | count: Int {
   refusal_in_a_crowd | 3
 }
 
-fn fill_in(tab: BrowserTab, button: Str, fields: [(Str, Str)]) {
-  tab.click(button)
-  for (label, text) in fields { tab.type(label, text) }
-}
+const a_gap: List<Text> = ["Report a break", "At km=7"]
+const a_patrol_past_a_break: List<Text> = ["Log a patrol", "From km=0", "To km=5"]
 
 fn leave_a_doubt(tab: BrowserTab) {
-  fill_in(tab, "Report a break", [("At km", "7")])
+  take_steps(tab, a_gap)
   press_with_replies_lost(tab, "Send report")
   tab.press("escape")
-}
-
-fn log_past_break(tab: BrowserTab) {
-  fill_in(tab, "Log a patrol", [("From km", "0"), ("To km", "5")])
 }
 
 fn Situation.bring_about(self, tab: BrowserTab) {
   match self {
     :late_patrol => {
-      log_past_break(tab)
-      press_before_outage(tab, "Save patrol")
+      take_steps(tab, a_patrol_past_a_break)
+      press_before_outage(tab, "Save patrol", () => wait(1m))
     }
     :toast_after_notice => {
       leave_a_doubt(tab)
-      fill_in(tab, "Log a patrol", [("From km", "10"), ("To km", "15")])
-      tab.click("Save patrol")
+      take_steps(tab, ["Log a patrol", "From km=10", "To km=15", "Save patrol"])
     }
     :notice_after_toast => {
-      log_past_break(tab)
+      take_steps(tab, a_patrol_past_a_break)
       tab.click("Save patrol")
       tab.set_network(:offline)
       wait(5s)
       expect test_tabs.becomes_true(4s, () => tab.count(css("#notices")) > 0)
     }
     :failed_report => {
-      fill_in(tab, "Report a break", [("At km", "7")])
-      tab.set_network(:offline)
-      tab.click("Send report")
-      wait(1m)
+      take_steps(tab, a_gap)
+      press_while(tab, :offline, "Send report")
     }
     :failed_password => {
       tab.visit("/account")
       tab.type("Current password", "a-password")
       tab.type("New password", "another-password")
-      tab.set_network(:offline)
-      tab.click("Change password")
-      wait(1m)
+      press_while(tab, :offline, "Change password")
     }
     :refusal_in_a_crowd => {
       Situation.toast_after_notice.bring_about(tab)
       wait(1s)
-      fill_in(tab, "Report a break", [("At km", "25")])
-      tab.click("Send report")
+      take_steps(tab, ["Report a break", "At km=25", "Send report"])
       wait(1s)
       tab.click("Send report")
     }

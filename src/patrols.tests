@@ -1,6 +1,8 @@
-import test_tabs { BrowserTab, css, open_blank_tab }
+import test_tabs { css, open_blank_tab }
 import server/scenarios { TestClient, anonymous, kill, start, wait }
-import ./helpers { add_fence, invited, patrol, sign_in_by_form, signed_in }
+import ./helpers {
+  add_fence, invited, leave_in_pocket, patrol, press_while, sign_in_by_form, signed_in, take_steps,
+}
 import ./main { play }
 
 with scenarios
@@ -61,18 +63,12 @@ test "a patrol is logged once, even if it's sent again after the server is kille
 
 // ## Through the page
 
-fn fill_in_patrol(tab: BrowserTab, from: Str, to: Str) {
-  tab.click("Log a patrol")
-  tab.type("From km", from)
-  tab.type("To km", to)
-}
-
 test "a herder picks the fence, is told of a wrong day, and keeps what they typed" with test_tabs {
   play(() => {
     (leader, ann) = (signed_in("admin"), invited("ann"))
     (_, south) = (add_fence(leader), add_fence(leader, "South"))
     tab = ann.open_tab("/")
-    fill_in_patrol(tab, "12.5", "4")
+    take_steps(tab, ["Log a patrol", "From km=12.5", "To km=4"])
     expect tab.value("Day of the patrol") == "2027-03-01"
     tab.click("Save patrol")
     expect logged(ann).is_empty()
@@ -93,7 +89,7 @@ test "a herder picks the fence, is told of a wrong day, and keeps what they type
 test "a herder is told when their patrol doesn't count" with test_tabs {
   play(() => {
     tab = invited("ann").open_tab("/fences/{add_fence(signed_in("admin"))}")
-    fill_in_patrol(tab, "0", "4")
+    take_steps(tab, ["Log a patrol", "From km=0", "To km=4"])
     tab.type("Day of the patrol", "2027-02-14")
     tab.click("Save patrol")
     expect tab.is_visible("Patrol logged. It's from too early a day to count for the herd.")
@@ -104,7 +100,7 @@ test "a patrol is logged once, whatever the network does" with test_tabs {
   play(() => {
     (north, ann) = (add_fence(signed_in("admin")), invited("ann"))
     tab = ann.open_tab("/fences/{north}")
-    fill_in_patrol(tab, "0", "4")
+    take_steps(tab, ["Log a patrol", "From km=0", "To km=4"])
     tab.set_network(each(:lost_request(1), :lost_reply(1), :repeat(5s)))
     tab.click("Save patrol")
     wait(45s)
@@ -135,7 +131,7 @@ test "a Norwegian phone's decimal comma is understood" with test_tabs {
     tab.set_language("nb")
     tab.visit("/")
     sign_in_by_form(tab, "ann")
-    fill_in_patrol(tab, "2,5", "4.5")
+    take_steps(tab, ["Log a patrol", "From km=2,5", "To km=4.5"])
     tab.click("Save patrol")
     expect logged(ann) == ["2027-03-01 km 2.5–4.5 ann"]
   })
@@ -146,15 +142,9 @@ test "a patrol that's filled in out of coverage keeps its day when it's saved la
   play(() => {
     (north, ann) = (add_fence(signed_in("admin")), invited("ann"))
     tab = ann.open_tab("/fences/{north}")
-    fill_in_patrol(tab, "0", "4")
-    tab.set_network(:offline)
-    tab.click("Save patrol")
-    wait(1m)
-    tab.hide()
-    wait(24h)
-    tab.set_network(:ok)
-    tab.show()
-    wait(5s)
+    take_steps(tab, ["Log a patrol", "From km=0", "To km=4"])
+    press_while(tab, :offline, "Save patrol")
+    leave_in_pocket(tab, 24h)
     tab.click("Save patrol")
     expect logged(ann) == ["2027-03-01 km 0–4 ann"]
   })

@@ -4,7 +4,7 @@ import test_tabs { BrowserTab, css, open_tab }
 import server/scenarios { TestClient, wait }
 import ./helpers {
   add_fence, claim_break, claim_stretch, invited, leave_in_pocket, mark_repaired,
-  press_past_warning, press_with_replies_lost, report_break, sign_in_by_form, signed_in,
+  press_past_warning, press_with_replies_lost, report_break, sign_in_by_form, signed_in, take_steps,
 }
 import ./main { play }
 import ./patrols
@@ -13,7 +13,7 @@ import ./status
 
 with scenarios, test_tabs
 
-// A step is a button, "FIELD=TEXT" or a screen's address. Each change is undone on another device.
+// The steps are for `take_steps`. Each change is undone on another device.
 table Change    | steps: Str                                         | undone_by: Str {
   new_patrol    | "/; Log a patrol; From km=6; To km=7; Save patrol" | "/log; Remove Leader's patrol of North, km 6–7; Remove"
   new_break     | "/; Report a break; At km=7; Send report"          | "/; Repair North, km 7; Save repair"
@@ -35,20 +35,10 @@ table Change    | steps: Str                                         | undone_by
   disabling     | "/people; Manage bo@example.com; Disable; Disable" | "/people; Manage bo@example.com; Enable"
 }
 
-fn steps_of(script: Str) -> List<Text> { script.split(';').list().map(it => Text(it.trim())) }
+// Between steps, so that the page takes none for half of a double click.
+const pause = 1s
 
-fn take_steps(tab: BrowserTab, steps: [Text]) {
-  for step in steps {
-    wait(1s)
-    if step.starts_with("/") {
-      tab.visit(step)
-    } else if step.cut('=') is (label, some(text)) {
-      tab.type(label, text)
-    } else {
-      tab.click(step)
-    }
-  }
-}
+fn steps_of(script: Str) -> List<Text> { script.split(';').list().map(it => Text(it.trim())) }
 
 // All that those changes touch, without the ids.
 fn all_saved(leader: TestClient) -> List<Text> {
@@ -87,7 +77,7 @@ fn Change.make_unheard(self) -> Doubt {
 
   var steps = steps_of(@steps.replace("NORTH", north))
   (button, before, tab) = (steps.pop() else "", all_saved(leader), leader.open_tab("/"))
-  take_steps(tab, steps)
+  take_steps(tab, steps, pause)
   press_with_replies_lost(tab, button)
   after = all_saved(leader)
   expect after != before
@@ -97,7 +87,7 @@ fn Change.make_unheard(self) -> Doubt {
 fn Change.undo(self, doubt: Doubt) {
   other = open_tab("/", browser: "another device")
   sign_in_by_form(other, "admin")
-  take_steps(other, steps_of(@undone_by))
+  take_steps(other, steps_of(@undone_by), pause)
   other.close()
   wait(5s)
   expect all_saved(doubt.leader) == doubt.before
@@ -113,10 +103,14 @@ test "a change that's made afresh is saved, whatever became of one like it" {
 
     // The page mustn't be loaded again, or it would forget the first try.
     steps = steps_of(change.steps).filter(it => not it.starts_with("/"))
-    take_steps(doubt.tab, steps)
+    take_steps(doubt.tab, steps, pause)
     if doubt.tab.count(css(".form-error, #notices"), showing: "so this one wasn't sent") > 0 {
       expect doubt.tab.count(css(".toast")) == 0
-      take_steps(doubt.tab, if doubt.tab.count(css("form")) > 0 { [doubt.button] } else { steps })
+      take_steps(
+        doubt.tab,
+        if doubt.tab.count(css("form")) > 0 { [doubt.button] } else { steps },
+        pause,
+      )
     }
 
     expect all_saved(doubt.leader) == doubt.after
@@ -152,7 +146,7 @@ test "a form that's altered after it was saved isn't saved again, or said to be"
   play(() => {
     (change, alteration) = alterations[each(0..alterations.size)]
     doubt = change.make_unheard()
-    take_steps(doubt.tab, [alteration])
+    take_steps(doubt.tab, [alteration], pause)
     press_past_warning(doubt.tab, doubt.button)
     expect all_saved(doubt.leader) == doubt.after and doubt.tab.count(css(".toast")) == 0
     expect doubt.tab.has_text(css(".form-error"), "these changes can't be saved")

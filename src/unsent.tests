@@ -4,20 +4,14 @@ import test_tabs { BrowserTab, css }
 import server/scenarios { TestClient, wait }
 import ./fences
 import ./helpers {
-  add_fence, claim_stretch, day, invited, press_with_replies_lost, sign_in_by_form, signed_in,
-  skip_days,
+  add_fence, claim_stretch, day, invited, press_while, press_with_replies_lost, sign_in_by_form,
+  signed_in, skip_days, take_steps,
 }
 import ./main { play }
 import ./patrols
 import ./status
 
 with scenarios, test_tabs
-
-fn press_offline(tab: BrowserTab, button: Str) {
-  tab.set_network(:offline)
-  tab.click(button)
-  wait(1m)
-}
 
 fn unsent(tab: BrowserTab) -> List<Text> { tab.texts(css(".unsent li > div")) }
 
@@ -44,7 +38,7 @@ test "a report that couldn't be sent is offered again two days later, just as it
     tab.type("At km", "7.3")
     tab.click("Weak, but holding")
     tab.type("Found on", "{day(-1)}")
-    press_offline(tab, "Send report")
+    press_while(tab, :offline, "Send report")
     skip_days(2)
     tab.set_network(:ok)
     tab.reload()
@@ -63,19 +57,14 @@ test "a report that couldn't be sent is offered again two days later, just as it
   })
 }
 
-fn fill_in_patrol(tab: BrowserTab) {
-  tab.click("Log a patrol")
-  tab.type("From km", "2")
-  tab.type("To km", "9")
-  tab.type("Note", "Deep snow")
-}
+const a_patrol: List<Text> = ["Log a patrol", "From km=2", "To km=9", "Note=Deep snow"]
 
 // Gives Bo, and his overview on the next day.
 fn after_a_closed_tab() -> (TestClient, BrowserTab) {
   (north, bo) = (add_fence(signed_in("admin")), invited("bo"))
   first = bo.open_tab("/fences/{north}")
-  fill_in_patrol(first)
-  press_offline(first, "Save patrol")
+  take_steps(first, a_patrol)
+  press_while(first, :offline, "Save patrol")
   first.set_network(:ok)
   first.close()
   skip_days(1)
@@ -115,7 +104,7 @@ test "a patrol that arrived unheard is in the log once, after a reload" {
   play(() => {
     (_, bo) = (add_fence(signed_in("admin")), invited("bo"))
     tab = bo.open_tab("/")
-    fill_in_patrol(tab)
+    take_steps(tab, a_patrol)
     press_with_replies_lost(tab, "Save patrol")
     tab.reload()
     tab.click(css(".unsent button"))
@@ -131,7 +120,7 @@ test "a form that's only opened leaves nothing behind, and nor does one that's s
     tab = bo.open_tab("/")
     tab.click(each("Log a patrol", "Report a break"))
     tab.press("escape")
-    fill_in_patrol(tab)
+    take_steps(tab, a_patrol)
     expect unsent(tab).is_empty()
     tab.click("Save patrol")
     expect unsent(tab).is_empty() and tab.stored(:unsent, "unsent") == "\{\}"
@@ -144,7 +133,7 @@ test "a patrol that's sent just as it was suggested is kept too" {
     claim_stretch(bo, north, 5, 10)
     tab = bo.open_tab("/")
     tab.click("Log North, km 5–10")
-    press_offline(tab, "Save patrol")
+    press_while(tab, :offline, "Save patrol")
     tab.set_network(:ok)
     tab.reload()
     expect unsent(tab) == ["Unsent patrol North, km 5–10, Mar 1, 2027"]
@@ -155,10 +144,10 @@ test "a save that's answered after its form has closed takes only its own entry 
   play(() => {
     (_, bo) = (add_fence(signed_in("admin")), invited("bo"))
     tab = bo.open_tab("/")
-    fill_in_patrol(tab)
+    take_steps(tab, a_patrol)
     tab.set_network(:lost_reply(100))
     tab.click("Save patrol")
-    press_offline(tab, "Save patrol")
+    press_while(tab, :offline, "Save patrol")
     tab.press("escape")
     tab.click("Log a patrol")
     tab.type("From km", "12")
@@ -178,7 +167,7 @@ test "a report whose fence has been removed can be sent for another" {
     tab = bo.open_tab("/fences/{south}")
     tab.click("Report a break")
     tab.type("At km", "3")
-    press_offline(tab, "Send report")
+    press_while(tab, :offline, "Send report")
     leader.send(Server.fences.remove(south, Seen.of(leader.send(Server.status.one(south)).details)))
     tab.set_network(:ok)
     tab.reload()
@@ -252,13 +241,9 @@ fn Trip.enter(self, tab: BrowserTab, fields: [(Text, Text)]) {
   for (label, text) in fields[..count] { tab.type(label, text) }
   match @trouble {
     :never_sent => {}
-    :offline => press_offline(tab, @button())
+    :offline => press_while(tab, :offline, @button())
     :lost_replies => press_with_replies_lost(tab, @button())
-    :lost_requests => {
-      tab.set_network(:lost_request(100))
-      tab.click(@button())
-      wait(1m)
-    }
+    :lost_requests => press_while(tab, :lost_request(100), @button())
     :still_sending => {
       tab.set_network(:lost_reply(100))
       tab.click(@button())
