@@ -1,4 +1,4 @@
-import test_tabs { open_tab }
+import test_tabs { css, open_tab }
 import server/scenarios { anonymous }
 import ./helpers { invited, sign_in_by_form }
 import ./main { play }
@@ -17,10 +17,20 @@ test "signing in takes the right password, which its owner can change" with scen
   })
 }
 
+test "a visitor is offered no way to create an account" with scenarios, test_tabs {
+  play(() => {
+    tab = open_tab("/")
+    expect tab.texts(css("label, button, a"))
+      == ["Email", "Password", "Sign in", "Forgot your password?"]
+    expect tab.is_visible("New here? Ask your group's leader to invite you.")
+  })
+}
+
 test "nobody joins without an invitation" with scenarios {
   play(() => {
     joining = Server.account.join("bo", "bo@example.com", "a-password", each(none, some("")))
-    expect anonymous().post_call(joining).contains("You need an invitation")
+    reply = anonymous().post_call(joining)
+    expect reply.status() == 403 and reply.text_at("message") == "You need an invitation to join."
     expect anonymous().send(Server.account.sign_in("bo@example.com", "a-password")) fails _
   })
 }

@@ -1,14 +1,22 @@
 // old_data/ was saved in a scene by a build that didn't record who sent an invitation, and let
 // people share a name. It has the leaders Leader (admin) and Per, two herders called Ann (ann and
 // other-ann), a patrol by the first of those, and an invitation that Leader sent to Nils.
-import server/scenarios { start, wait }
+import calls { Seen }
+import time { Date }
+import server/scenarios { Call, checkpoint, start, stored_rows, wait }
 import ./account
+import ./break_claims
+import ./breaks
+import ./claims
+import ./fences { FenceDetails }
 import ./helpers {
-  all_names, claim_stretch, gets_in, id_of, invite, left_to_claim, patrol, promises, ran_out,
+  all_names, claim_stretch, day, gets_in, id_of, invite, left_to_claim, patrol, promises, ran_out,
   remove_patrol, rename, signed_in,
 }
 import ./main { play_on }
+import ./patrols { PatrolReport }
 import ./people
+import ./state { Damage }
 import ./status
 
 with scenarios
@@ -121,5 +129,45 @@ test "an old patrol keeps a part finished, but only a new one gives it back" {
     expect promises(bo, north) == ["bo km 0–5 0..3"]
     expect remove_patrol(bo, "bo km 9–10") == ["km 9–10"]
     expect promises(bo, north) == ["bo km 0–5 0..3", "bo km 9–10 0..3"]
+  })
+}
+
+// old_entries/ was saved in a scene by an earlier build, and shows whether an entry is still known
+// by its details. It has the seven that `entry_calls` sends again, and a break at km 4 to repair.
+const old_entries = embed "old_entries/"
+
+// With `is_changed`, each has one detail that differs from what was saved.
+fn entry_calls(is_changed: Bool) -> List<Call> {
+  (admin, bo) = (signed_in("admin"), signed_in("bo"))
+  north = copy bo.send(Server.status.all())[0]
+  mended = Seen.of(bo.send(Server.breaks.repaired())[0].facts)
+  (note, due): (Text, Date) = if is_changed { ("Elk", day(4)) } else { ("", day(3)) }
+  report = PatrolReport { from: 2, to: 9, day: day(0), note }
+  damage = Damage { at: 3, severity: :gap, day: day(0), note }
+  [
+    bo.new_call(Server.patrols.log(north.id, report, "patrol")),
+    bo.new_call(Server.breaks.report(north.id, damage, "report")),
+    bo.new_call(Server.breaks.repair(mended, day(0), note, "repair")),
+    bo.new_call(Server.claims.add(north.id, 10, 15, due, "claim")),
+    bo.new_call(Server.break_claims.add(north.open_breaks[0].facts.id, due, "break claim")),
+    admin.new_call(Server.fences.add(FenceDetails { name: "North{note}", last_mark: 20 }, "fence")),
+    admin.new_call(Server.people.invite("cy", note, "cy@example.com", :herder, "invitation")),
+  ]
+}
+
+test "an entry of each kind that an earlier build saved isn't saved again" {
+  (is_changed, refusal) = each(
+    (false, "An earlier try had already saved this, so it wasn't saved again."),
+    (true, "An earlier try saved this form as it was then"),
+  )
+  play_on(old_entries, () => {
+    wait(25h)
+    (entries, since) = (entry_calls(is_changed), checkpoint())
+    at_first = stored_rows().filter(row => not row.table.starts_with("kit_"))
+    for entry in entries { expect entry.send().text_at("message").starts_with(refusal) }
+    wait(1m)
+    expect stored_rows().filter(row => not row.table.starts_with("kit_")) == at_first
+    expect at_first.count(row => row.table == "entries") == 7
+    expect since.outgoing_calls("MAIL").is_empty()
   })
 }

@@ -4,7 +4,7 @@ import ./account
 import ./families
 import ./helpers {
   add_fence, claim_break, claim_stretch, gets_in, id_of, invite, invited, mailed_code, patrol,
-  report_break, signed_in, skip_days,
+  promises, report_break, signed_in, skip_days,
 }
 import ./main { play }
 import ./people
@@ -158,5 +158,23 @@ test "the question counts just what they hold now, on every fence, and a leader'
     wait(1s)
     tab.click("Disable")
     expect claims_held(inga) == 2
+  })
+}
+
+test "the question counts both parts of a claim that a patrol has cut, and Escape changes nothing"
+    with scenarios, test_tabs {
+  play(() => {
+    (inga, per) = (signed_in("admin"), invited("per", :leader))
+    north = add_fence(inga)
+    claim_stretch(per, north, 0, 10, until: 3)
+    patrol(per, north, 4, 6, on: 0)
+    claim_break(per, report_break(per, north, 3, on: 0))
+    tab = inga.open_tab("/people")
+    choose_disable(tab, "per")
+    expect question(tab)
+      == "Disable per? They hold 3 claims on stretches and breaks, which will end and won't come back. Their unaccepted invitations end."
+    tab.press("escape")
+    expect promises(per, north) == ["per km 0–4 0..3", "per km 6–10 0..3"]
+    expect claims_held(per) == 3
   })
 }

@@ -204,3 +204,46 @@ test "a fence is shortened past a notice, and disabling its herder frees a stret
     }
   })
 }
+
+// Gives the buttons of each row on the overview, apart from the one that corrects a report.
+fn buttons_offered(person: TestClient) -> List<Text> {
+  tab = person.open_tab("/")
+  [".claims", ".ran-out", ".open-breaks"].flat_map(list => {
+    List.filled_by(tab.count(css("{list} li")), i => {
+      tab.texts(css("{list} li:nth-child({i + 1}) :is(strong, button:not(.icon))")).join("; ")
+    })
+  })
+}
+
+test "each row offers a claim's herder, a leader and anyone else just what they may do" {
+  play(() => {
+    (inga, ann, bo) = (signed_in("admin"), invited("ann"), invited("bo"))
+    north = add_fence(inga)
+    claim_stretch(bo, north, 0, 5, until: 3)
+    claim_break(bo, report_break(ann, north, 3, on: 0), until: 3)
+    claim_stretch(bo, north, 8, 10, until: 0)
+    claim_break(bo, report_break(ann, north, 12, on: 0), until: 0)
+    skip_days(1)
+    expect buttons_offered(bo) == [
+      "North, km 0–5; Release; Move day; Log it",
+      "North, km 8–10; Release; Log it",
+      "North, km 12; Release",
+      "North, km 3; Release; Move day; Mark repaired",
+      "North, km 12; Claim; Mark repaired",
+    ]
+    expect buttons_offered(inga) == [
+      "North, km 0–5; Release",
+      "North, km 8–10; Release",
+      "North, km 12; Release",
+      "North, km 3; Release; Mark repaired",
+      "North, km 12; Claim; Mark repaired",
+    ]
+    expect buttons_offered(ann) == [
+      "North, km 0–5",
+      "North, km 8–10",
+      "North, km 12",
+      "North, km 3; Mark repaired",
+      "North, km 12; Claim; Mark repaired",
+    ]
+  })
+}

@@ -4,8 +4,8 @@ import test_tabs { BrowserTab, css }
 import server/scenarios { TestClient, wait }
 import ./fences
 import ./helpers {
-  add_fence, claim_stretch, day, invited, press_while, press_with_replies_lost, sign_in_by_form,
-  signed_in, skip_days, take_steps,
+  add_fence, claim_stretch, day, invited, press_before_outage, press_while, press_with_replies_lost,
+  sign_in_by_form, signed_in, skip_days, take_steps,
 }
 import ./main { play }
 import ./patrols
@@ -188,6 +188,96 @@ test "two tabs that both have an entry open save it once" {
     for tab in [first, second] { tab.click("Save patrol") }
     expect second.is_visible("An earlier try had already saved this, so it wasn't saved again.")
     expect saved(bo).size == 1 and unsent(first).is_empty() and unsent(second).is_empty()
+  })
+}
+
+test "half-filled forms come back as they were, and a change doesn't alter their order" {
+  play(() => {
+    (_, bo) = (add_fence(signed_in("admin")), invited("bo"))
+    tab = bo.open_tab("/")
+    take_steps(tab, ["Report a break", "At km=7,35", "Found on=", "Weak, but holding"])
+    tab.press("escape")
+    take_steps(tab, ["Log a patrol", "From km=9", "To km=2,5"])
+    tab.press("escape")
+    skip_days(1)
+    tab.reload()
+    patrol = "Unsent patrol North, km 2.5–9, Mar 1, 2027"
+    expect unsent(tab) == ["Unsent report of a break North", patrol]
+
+    tab.click(css(".unsent li:first-child button"))
+    expect tab.value("At km") == "7,35" and tab.value("Found on") == ""
+    expect tab.is_checked("Weak, but holding")
+    tab.type("At km", "7,3")
+    tab.press("escape")
+    tab.reload()
+    expect unsent(tab) == ["Unsent report of a break North, km 7.3", patrol]
+    expect saved(bo).is_empty()
+  })
+}
+
+test "a patrol that was refused is kept, and is saved once it's put right" {
+  play(() => {
+    (_, bo) = (add_fence(signed_in("admin")), invited("bo"))
+    tab = bo.open_tab("/")
+    take_steps(tab, ["Log a patrol", "From km=2", "To km=25", "Save patrol"])
+    expect tab.texts(css(".field-error")) == ["This fence covers km 0–20."]
+    expect tab.attribute("To km", "aria-invalid") == "true"
+    tab.reload()
+    expect unsent(tab) == ["Unsent patrol North, km 2–25, Mar 1, 2027"]
+    take_steps(tab, [css(".unsent button"), "To km=15", "Save patrol"])
+    expect tab.is_visible("Patrol logged.")
+    expect saved(bo) == ["North km 2–15 2027-03-01 "] and unsent(tab).is_empty()
+  })
+}
+
+test "canceling a report that arrived unheard doesn't take it back" {
+  play(() => {
+    (_, bo) = (add_fence(signed_in("admin")), invited("bo"))
+    tab = bo.open_tab("/")
+    take_steps(tab, ["Report a break", "At km=3"])
+    press_with_replies_lost(tab, "Send report")
+    tab.reload()
+    expect unsent(tab) == ["Unsent report of a break North, km 3, Mar 1, 2027"]
+    take_steps(tab, [css(".unsent button"), "Cancel"])
+    tab.reload()
+    expect unsent(tab).is_empty() and saved(bo) == ["North 3.0 gap 2027-03-01 "]
+  })
+}
+
+test "a form takes no typing while it waits out an outage, and is then saved once" {
+  play(() => {
+    (_, bo) = (add_fence(signed_in("admin")), invited("bo"))
+    tab = bo.open_tab("/")
+    take_steps(tab, ["Log a patrol", "From km=2", "To km=19"])
+    press_before_outage(tab, "Save patrol", () => {
+      wait(2m)
+      expect tab.count(css("form[aria-busy]")) == 1
+      tab.type("To km", "9")
+      expect tab.value("To km") == "19"
+    })
+
+    expect tab.is_visible("Patrol logged.")
+    expect saved(bo) == ["North km 2–19 2027-03-01 "] and unsent(tab).is_empty()
+  })
+}
+
+test "what an earlier build kept on the device is listed and sent" {
+  play(() => {
+    (north, bo) = (add_fence(signed_in("admin")), invited("bo"))
+    tab = bo.open_tab("/")
+    report = `{"fence_id":"NORTH","at":"7,3","day":"2027-02-28","severity":"weak","note":"Elk"}`
+    patrol = `{"fence_id":"NORTH","from":"9","to":"2,5","day":"2027-02-27","note":""}`
+    kept = `{"b":{"report":REPORT},"a":{"patrol":PATROL}}`
+    tab.store(
+      :unsent,
+      "unsent",
+      kept.replace("REPORT", report).replace("PATROL", patrol).replace("NORTH", north),
+    )
+    tab.reload()
+    first = css(".unsent li:first-child button")
+    take_steps(tab, [first, "Send report", first, "Save patrol"], pause: 1s)
+    expect saved(bo) == ["North km 2.5–9 2027-02-27 ", "North 7.3 weak 2027-02-28 Elk"]
+    expect unsent(tab).is_empty()
   })
 }
 
