@@ -104,7 +104,7 @@ These are proved for every mutation, including any that's added later, and are a
 - src/entries.stet sees that each form is saved once.
 - site/src/ is the page, which starts in app.stet. priorities.stet there orders its lists, and unsent.stet keeps patrols and reports on the device.
 - src/model.tests has the plain model of a fence, and src/invitations.tests that of invitations. src/old_data.tests starts the server on data that earlier builds saved. proofs/ has the proofs that took a long search, which Stet writes.
-- src/forms.tests has what every form about a fence must do, src/repeats.tests every change whose replies are lost, and src/marks.tests every field for a mark. REVIEWS.md says what a reviewer tried.
+- src/forms.tests has what every form about a fence must do, src/entries.tests every change whose replies are lost, and src/marks.tests every field for a mark. REVIEWS.md says what a reviewer tried.
 - src/season.tests has a realistic log, and shows how to take screenshots of it.
 
 The page uses Stet's look, icons, avatars, dialogs, menus, toasts and tooltips, and its data table for the log. It leaves out four parts that might fit. The range slider is too coarse for a mark to the nearest hundred meters. A zoomable picture would take over dragging on a phone, and the lists already give each stretch's exact marks. The relative time widget counts from a moment on the device's clock, where this app counts whole days on the group's calendar. And `drafts.Autosave` would hold back a draft from an earlier day behind a form with today's date, so unsent entries are in a storage slot.

@@ -111,7 +111,7 @@ const needs_an_account = """
   """
 
 // The test tries each parameter, and can't make up an Edit that works. So each edit below passes an
-// entry's id too, for it to copy. Those mutations don't save the id, so one does for all of them.
+// entry's id too, for it to copy. It's an `UnsavedEntryId`, so one does for all of them.
 const an_entry_id = "1"
 
 // This is called for each of two users, on one server. If the test can't make an export work, it

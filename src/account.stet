@@ -5,7 +5,8 @@ import server/backend { Password, Session, User }
 import ../share/joining { anyone_may_join }
 import ./access { Caller }
 import ./account_mail
-import ./state { database, EntryId, FamilyName, Profile, State, UserName }
+import ./entries { UnsavedEntryId }
+import ./state { database, FamilyName, Profile, State, UserName }
 
 pub data OwnDetails { name: UserName, family: FamilyName }
 pub data Me { details: OwnDetails, is_leader: Bool }
@@ -23,7 +24,7 @@ export mutation edit_details(
   user: User,
   edit db: State,
   change: Edit<OwnDetails>,
-  _entry: EntryId? = none,
+  _entry: UnsavedEntryId? = none,
 ) -> OwnDetails {
   details = change.over(own_details(db, user))
   db.put_profile(user.id, Profile { name: details.name, family: details.family })

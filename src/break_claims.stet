@@ -7,9 +7,9 @@ import ../share/promise { Promise }
 import ./access { Caller }
 import ./calendar
 import ./claims { has_changed, has_run_out }
-import ./entries
+import ./entries { EntryId, UnsavedEntryId }
 import ./plan { Plan, Timing }
-import ./state { BreakClaim, EntryId, State }
+import ./state { BreakClaim, State }
 
 // Who has a break, and by when.
 pub data BreakHolder {
@@ -91,7 +91,7 @@ export mutation move(
   edit tx: Tx,
   id: Text,
   change: Edit<Promise>,
-  _entry: EntryId? = none,
+  _entry: UnsavedEntryId? = none,
 ) -> Promise {
   spec this_day = calendar.today(old tx.now)
 
@@ -128,7 +128,7 @@ export mutation release(
   id: Text,
   herder_id: Text,
   promised: Date,
-  _entry: EntryId? = none,
+  _entry: UnsavedEntryId? = none,
 ) {
   claim succeeds
     == (access.is_author_or_leader(old tx, herder_id)

@@ -5,9 +5,9 @@ import server/backend { Tx, User }
 import ./access { Caller }
 import ./break_claims { BreakHolder }
 import ./calendar
-import ./entries
+import ./entries { EntryId, UnsavedEntryId }
 import ./plan { Plan }
-import ./state { Break, Damage, EntryId, Note, Repair, State }
+import ./state { Break, Damage, Note, Repair, State }
 
 pub data ShownRepair { day: Date, herder: Text, note: Text }
 
@@ -127,7 +127,7 @@ export mutation correct(
   edit tx: Tx,
   id: Text,
   change: Edit<Damage>,
-  _entry: EntryId? = none,
+  _entry: UnsavedEntryId? = none,
 ) -> Damage {
   claim if succeeds {
     (old db).breaks.row(id) is some(was)
@@ -191,7 +191,7 @@ export mutation reopen(
   edit db: State,
   edit tx: Tx,
   seen: Seen<BreakFacts>,
-  _entry: EntryId? = none,
+  _entry: UnsavedEntryId? = none,
 ) {
   claim if succeeds {
     (old db).breaks.row(seen.value.id) is some(was)

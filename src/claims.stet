@@ -8,8 +8,8 @@ import ../share/stretch { is_between, Mark, Stretch }
 import ./access { Caller }
 import ./calendar
 import ./claim_book { Claim, ClaimBook }
-import ./entries
-import ./state { EntryId, State }
+import ./entries { EntryId, UnsavedEntryId }
+import ./state { State }
 
 pub const has_changed = "That claim has since been changed, finished or released."
 pub const has_run_out = "That claim has run out, so its day can't be moved. You can claim it again."
@@ -99,7 +99,7 @@ export mutation move(
   herder_id: Text,
   stretch: Stretch,
   change: Edit<Promise>,
-  _entry: EntryId? = none,
+  _entry: UnsavedEntryId? = none,
 ) -> Promise {
   spec this_day = calendar.today(old tx.now)
   spec before = book_of(old db.claims, fence_id).open
@@ -148,7 +148,7 @@ export mutation release(
   herder_id: Text,
   stretch: Stretch,
   promised: Date,
-  _entry: EntryId? = none,
+  _entry: UnsavedEntryId? = none,
 ) {
   claim succeeds
     == (access.is_author_or_leader(old tx, herder_id)

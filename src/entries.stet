@@ -1,15 +1,23 @@
-// A form that adds something is one entry, with an id that the page makes as the form opens. Each
-// id is saved for good, since a form may be sent again long after Stet has forgotten the first try.
-//
-// Stet's page also takes any call for a retry if it has the same arguments as one that's in doubt.
-// So a mutation that can be undone and made again needs an id even if it adds nothing. That's its
-// `_entry`, which isn't saved.
+// An entry is one form, for as long as it's open, or one press of a button. The page makes up an id
+// for it, which tells it from any other with the same details. A button passes that itself. In a
+// dialog it's the hidden field called "entry" that `DialogButtons` draws, and `form` reads a field
+// into the parameter with its name, with or without a leading underscore.
 import calls
 import json { Json }
 import xxh
 import server/backend { Tx }
-import ../share/repeats
-import ./state { EntryId, State }
+import ../share/entry_refusals
+import ./state { State }
+
+// A mutation that adds something takes `entry: EntryId?`, and passes it to `use_up`. The id is
+// saved for good, since a form may be sent again long after Stet has forgotten the first try.
+pub type EntryId = Text where it.size <= 64
+
+// Any other mutation that can be undone and made again takes `_entry: UnsavedEntryId?`, and never
+// reads it. It only has to be among the arguments: Stet's page takes a call for a retry if those
+// are the same as in one that's in doubt, and would then report a new change as done without making
+// it.
+pub type UnsavedEntryId = EntryId
 
 // A call with no id, as from a script or an earlier release's page, is an entry by itself.
 pub spec fn is_new(db: State, user_id: Str, entry: EntryId?) -> Bool {
@@ -30,7 +38,7 @@ pub fn use_up<T: Json>(edit db: State, tx: Tx, entry: EntryId?, details: T) {
   if db.entries.get((tx.user_id, id)) is some(saved) {
     if saved == digest {
       fail calls.invalid("An earlier try had already saved this, so it wasn't saved again.")
-        .with_code(repeats.same_entry)
+        .with_code(entry_refusals.already_saved)
     }
 
     fail calls.invalid(

@@ -7,9 +7,9 @@ import ../share/stretch { Mark, Stretch }
 import ./access { Caller }
 import ./calendar
 import ./claims
-import ./entries
+import ./entries { EntryId, UnsavedEntryId }
 import ./plan { Plan }
-import ./state { EntryId, Fence, Landmarks, PlaceName, State }
+import ./state { Fence, Landmarks, PlaceName, State }
 
 pub data FenceDetails {
   name: PlaceName,
@@ -45,7 +45,7 @@ export mutation update(
   edit tx: Tx,
   id: Text,
   change: Edit<FenceDetails>,
-  _entry: EntryId? = none,
+  _entry: UnsavedEntryId? = none,
 ) -> FenceDetails {
   // Renaming a fence doesn't lose the herd's date.
   claim if succeeds {
@@ -97,7 +97,7 @@ export mutation set_plan(
   edit tx: Tx,
   id: Text,
   change: Edit<Plan>,
-  _entry: EntryId? = none,
+  _entry: UnsavedEntryId? = none,
 ) -> Plan {
   claim if succeeds {
     (old db).fences.row(id) is some(was)

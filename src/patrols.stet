@@ -9,9 +9,9 @@ import ./breaks
 import ./calendar
 import ./claim_book { Claim, has_promise }
 import ./claims { book_of }
-import ./entries
+import ./entries { EntryId }
 import ./giving_back
-import ./state { EntryId, Finished, Note, Patrol, State }
+import ./state { Finished, Note, Patrol, State }
 
 pub data PatrolReport { from: Mark, to: Mark, day: Date, note: Note = "" }
 

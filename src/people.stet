@@ -10,10 +10,10 @@ import ./access { Caller }
 import ./account_mail
 import ./break_claims
 import ./claims
-import ./entries
+import ./entries { EntryId, UnsavedEntryId }
 import ./roles
 import ./roles { Role }
-import ./state { database, EntryId, FamilyName, Profile, State, UserName }
+import ./state { database, FamilyName, Profile, State, UserName }
 
 // If the role went to whoever joined first, a stranger could take over a new server. If no leader
 // can sign in, a new ADMIN_EMAIL adds another, who can then disable the old ones.
@@ -113,7 +113,7 @@ export mutation set_role(
   edit tx: Tx,
   id: Text,
   role: Role,
-  _entry: EntryId? = none,
+  _entry: UnsavedEntryId? = none,
 ) -> List<EndedInvitation> {
   is_demoted = has_leaders_role(tx, id) and role is not :leader
   members.set_role(edit tx, id, role.rank(), members.as_staff(staff), database)
@@ -127,7 +127,7 @@ export mutation set_disabled(
   edit tx: Tx,
   id: Text,
   is_disabled: Bool,
-  _entry: EntryId? = none,
+  _entry: UnsavedEntryId? = none,
 ) -> List<EndedInvitation> {
   claim if succeeds and is_disabled { claims.frees_just(id, (old db).claims, db.claims) }
   claim if succeeds and is_disabled {

@@ -106,9 +106,6 @@ pub data BreakClaim { herder_id: Text, since: Date, promised: Date }
 
 pub fn BreakClaim.holds_on(self, today: Date) -> Bool { today <= @promised }
 
-// Tells one form, or one press of a button, from any other that has the same details.
-pub type EntryId = Text where it.size <= 64
-
 // Everyone in the group may see all of these rows, apart from the entries, which nobody is shown.
 pub type State {
   // By user id. Show these to others, and not email addresses.
@@ -126,7 +123,7 @@ pub type State {
   pub readonly breaks: store.Table<Text, Break, store.InMemory, BreakIndexes> = store.Table(),
   // By break id, so two herders can't have one.
   pub readonly break_claims: store.Table<Text, BreakClaim> = store.Table(),
-  // A hash of what each saved form said, by its user's id and its own.
+  // A hash of what each saved entry said, by its user's id and its own (entries.stet).
   pub readonly entries: store.Table<(Text, Text), u64> = store.Table(),
 }
 

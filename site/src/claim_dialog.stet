@@ -9,8 +9,8 @@ import ../../share/stretch { Mark, Stretch }
 import ../../src/break_claims
 import ../../src/breaks { BreakFacts }
 import ../../src/claims
+import ../../src/entries { EntryId }
 import ../../src/notices { Place }
-import ../../src/state { EntryId }
 import ../../src/status { FenceStatus }
 import ./day_field { PromiseField }
 import ./layout { DialogButtons, Field }

@@ -4,7 +4,7 @@ import calls { CallError }
 import json { Json }
 import storage
 import widgets/toasts
-import ../../share/repeats
+import ../../share/entry_refusals
 import ../../src/state { Severity }
 
 // What the fields showed, whether or not it makes sense yet.
@@ -51,6 +51,6 @@ pub view KeepChanges(entry: Text, shown: Unsent) {
 
 // Passes on any failure but the one that says that an earlier try has done the job.
 pub fn accept_repeat(error: CallError) {
-  if error.code != repeats.same_entry { fail error }
+  if error.code != entry_refusals.already_saved { fail error }
   toasts.show(error.message, kind: :success, duration: 10s)
 }

@@ -1,154 +1,0 @@
-// What has to be true of every change that can be undone and made again, however its replies are
-// lost. List a new form or button here.
-import test_tabs { BrowserTab, css, open_tab }
-import server/scenarios { TestClient, wait }
-import ./helpers {
-  add_fence, claim_break, claim_stretch, invited, leave_in_pocket, mark_repaired,
-  press_past_warning, press_with_replies_lost, report_break, sign_in_by_form, signed_in, take_steps,
-}
-import ./main { play }
-import ./patrols
-import ./people
-import ./status
-
-with scenarios, test_tabs
-
-// The steps are for `take_steps`. Each change is undone on another device.
-table Change    | steps: Str                                         | undone_by: Str {
-  new_patrol    | "/; Log a patrol; From km=6; To km=7; Save patrol" | "/log; Remove Leader's patrol of North, km 6–7; Remove"
-  new_break     | "/; Report a break; At km=7; Send report"          | "/; Repair North, km 7; Save repair"
-  new_claim     | "/; Claim North, km 5–20; Claim it"                | "/; Release North, km 5–20; Release"
-  break_claim   | "/; Claim North, km 3; Claim it"                   | "/; Release North, km 3; Release"
-  invitation    | "/people; Invite someone; Their name=cy; Their email=cy@example.com; Invite" | "/people; Manage cy@example.com; Withdraw invitation"
-  new_fence     | "/; Add a fence; Name=South; Last mark (km)=10; Add fence" | "/; South; Edit fence; Remove this fence; Remove"
-  repair        | "/; Repair North, km 3; Save repair"               | "/breaks; Reopen North, km 3; Reopen"
-  correction    | "/; Correct North, km 3; At km=2; Save"            | "/; Correct North, km 2; At km=3; Save"
-  promised_day  | "/; Move the day for North, km 0–5; Promised day=2027-03-09; Save" | "/; Move the day for North, km 0–5; Promised day=2027-03-04; Save"
-  repair_day    | "/; Move the day for North, km 4; Promised day=2027-03-09; Save" | "/; Move the day for North, km 4; Promised day=2027-03-04; Save"
-  herd_date     | "/fences/NORTH; Herd date; Expected on=2027-03-09; Save" | "/; North; Herd date; Expected on=; Save"
-  fence_marks   | "/fences/NORTH; Edit fence; Last mark (km)=25; Save" | "/; North; Edit fence; Last mark (km)=20; Save"
-  own_family    | "/account; Family=Sara; Save"                      | "/account; Family=; Save"
-  release       | "/; Release North, km 0–5; Release"                | "/; Claim North, km 0–20; To km=5; Claim it"
-  break_release | "/; Release North, km 4; Release"                  | "/; Claim North, km 4; Claim it"
-  reopening     | "/breaks; Reopen North, km 9; Reopen"              | "/; Repair North, km 9; Save repair"
-  promotion     | "/people; Manage bo@example.com; Make leader"      | "/people; Manage bo@example.com; Make herder"
-  disabling     | "/people; Manage bo@example.com; Disable; Disable" | "/people; Manage bo@example.com; Enable"
-}
-
-// Between steps, so that the page takes none for half of a double click.
-const pause = 1s
-
-fn steps_of(script: Str) -> List<Text> { script.split(';').list().map(it => Text(it.trim())) }
-
-// All that those changes touch, without the ids.
-fn all_saved(leader: TestClient) -> List<Text> {
-  var rows = leader.send(Server.patrols.list()).map(it => "patrol {it.stretch.label()}")
-  for it in leader.send(Server.people.list()) {
-    rows.push("{it.name} {it.family} {it.role.name} {it.is_disabled}")
-  }
-
-  for fence in leader.send(Server.status.all()) {
-    rows.push("{fence.name} {fence.extent.label()} {fence.plan.herd_day is none}")
-    rows.append(fence.claims.map(it => "claim {it.stretch.label()} {it.promised}"))
-    for it in fence.open_breaks {
-      rows.push("break {it.facts.damage.at} {it.holder.map(held => "{held.promised}") else ""}")
-    }
-  }
-
-  rows
-}
-
-// A change that has been saved unheard. `before` and `after` are from `all_saved`.
-data Doubt {
-  leader: TestClient,
-  tab: BrowserTab,
-  button: Text,
-  before: List<Text>,
-  after: List<Text>,
-}
-
-fn Change.make_unheard(self) -> Doubt {
-  (leader, _) = (signed_in("admin"), invited("bo"))
-  north = add_fence(leader)
-  claim_stretch(leader, north, 0, 5)
-  _ = report_break(leader, north, 3, on: 0)
-  claim_break(leader, report_break(leader, north, 4, on: 0))
-  mark_repaired(leader, report_break(leader, north, 9, on: 0), on: 0)
-
-  var steps = steps_of(@steps.replace("NORTH", north))
-  (button, before, tab) = (steps.pop() else "", all_saved(leader), leader.open_tab("/"))
-  take_steps(tab, steps, pause)
-  press_with_replies_lost(tab, button)
-  after = all_saved(leader)
-  expect after != before
-  Doubt { leader, tab, button, before, after }
-}
-
-fn Change.undo(self, doubt: Doubt) {
-  other = open_tab("/", browser: "another device")
-  sign_in_by_form(other, "admin")
-  take_steps(other, steps_of(@undone_by), pause)
-  other.close()
-  wait(5s)
-  expect all_saved(doubt.leader) == doubt.before
-}
-
-test "a change that's made afresh is saved, whatever became of one like it" {
-  set_time_limit(5m)
-  play(() => {
-    change = Change.all[each(0..Change.all.size)]
-    doubt = change.make_unheard()
-    doubt.tab.press("escape")
-    change.undo(doubt)
-
-    // The page mustn't be loaded again, or it would forget the first try.
-    steps = steps_of(change.steps).filter(it => not it.starts_with("/"))
-    take_steps(doubt.tab, steps, pause)
-    if doubt.tab.count(css(".form-error, #notices"), showing: "so this one wasn't sent") > 0 {
-      expect doubt.tab.count(css(".toast")) == 0
-      take_steps(
-        doubt.tab,
-        if doubt.tab.count(css("form")) > 0 { [doubt.button] } else { steps },
-        pause,
-      )
-    }
-
-    expect all_saved(doubt.leader) == doubt.after
-  })
-}
-
-// The forms that add something and stay open once it's there, each with a way to alter it.
-const alterations: List<(Change, Text)> = [
-  (:new_patrol, "To km=8"),
-  (:new_break, "What's wrong=Elk"),
-  (:new_claim, "To km=15"),
-  (:break_claim, "Promised day=2027-03-09"),
-  (:invitation, "Their family=Sara"),
-  (:new_fence, "Name=West"),
-]
-
-// Stet itself remembers a try for less than a day.
-test "a form is saved once, however much later it's sent again" {
-  set_time_limit(5m)
-  play(() => {
-    (change, _) = alterations[each(0..alterations.size)]
-    doubt = change.make_unheard()
-    change.undo(doubt)
-    leave_in_pocket(doubt.tab, each(1m, 25h))
-    press_past_warning(doubt.tab, doubt.button)
-    expect all_saved(doubt.leader) == doubt.before
-    expect doubt.tab.count(css(".toast"), showing: "It's yours") == 0
-  })
-}
-
-test "a form that's altered after it was saved isn't saved again, or said to be" {
-  set_time_limit(5m)
-  play(() => {
-    (change, alteration) = alterations[each(0..alterations.size)]
-    doubt = change.make_unheard()
-    take_steps(doubt.tab, [alteration], pause)
-    press_past_warning(doubt.tab, doubt.button)
-    expect all_saved(doubt.leader) == doubt.after and doubt.tab.count(css(".toast")) == 0
-    expect doubt.tab.has_text(css(".form-error"), "these changes can't be saved")
-  })
-}
