@@ -8,10 +8,10 @@ import ../../src/state { Damage, Severity }
 import ../../src/status { FenceStatus }
 import ./day_field { DayField, suggested_day_text }
 import ./fence_drawing { FenceDrawing }
-import ./layout { DialogButtons, Field }
+import ./layout { DialogButtons, DialogFooter, Field }
 import ./mark_field { MarkField, typed_mark }
 import ./place_fields { FenceSelect, KnownMarks }
-import ./unsent { KeepChanges, ReportForm, Unsent }
+import ./unsent { kept_entry, ReportForm }
 import ./wording
 
 // It begins as it was `kept`, or else with the fence that's given.
@@ -32,17 +32,21 @@ pub view ReportDialog(
     editing.enter(edit new.note, @at_first.note)
   })
 
-  live shown = Unsent.report(ReportForm {
+  live shown = ReportForm {
     fence_id: @chosen_id,
     at: @draft.at.text(),
     day: @draft.day.text(),
     severity: @draft.severity.value() else @at_first.severity,
     note: @draft.note.text(),
-  })
+  }
 
-  fn finish() {
-    unsent.forget(entry)
-    on.close()
+  live keeper = kept_entry(entry, :report(@shown), on.close: on.close())
+
+  fn send(damage: Damage) {
+    await @keeper.send(() => {
+      await Server.breaks.report(@chosen_id, damage, entry)
+      toasts.show("Break reported. It stays open until someone repairs it.", kind: :success)
+    })
   }
 
   <Dialog aria-label="New break" on.close={on.close()}>
@@ -51,21 +55,14 @@ pub view ReportDialog(
       key={entry}
       data-never-store=""
       on.submit={
-        unsent.keep(entry, @shown)
-        {
-          await Server.breaks.report(@chosen_id, form)
-          toasts.show("Break reported. It stays open until someone repairs it.", kind: :success)
-        } catch error {
-          unsent.accept_repeat(error)
-        }
-        finish()
+        @keeper.begin_try()
+        await send(form)
       }
     >
       <h2>"Report a break"</h2>
       <FenceSelect fences={fences} chosen_id={edit @chosen_id}/>
       <DamageFields fence={place_fields.find(fences, @chosen_id)} damage={edit @draft}/>
-      <KeepChanges entry={entry} shown={@shown}/>
-      <DialogButtons accept="Send report" entry={entry} on.cancel={finish()}/>
+      <DialogFooter accept="Send report" on.cancel={@keeper.forget_and_close()}/>
     </form>
   </Dialog>
 }

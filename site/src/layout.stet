@@ -82,12 +82,17 @@ view NavLink(is_current: Bool, children: view(), ...a) {
 // the div.
 pub view Field(label: Str, ...input) {<div><label>{label} <input .../></label></div>}
 
-// The buttons at the end of a dialog's form, and the id that makes it an entry of its own.
-// A form that can outlast its page brings an `entry` of its own.
-pub view DialogButtons(accept: Str, entry: Text? = none, on.cancel) {
-  var id = entry else page.uuid()
+// The buttons at the end of a dialog's form, and the id that makes it an entry of its own. `form`
+// passes that to a mutation's `entry` or `_entry` (src/entries.stet).
+pub view DialogButtons(accept: Str, on.cancel) {
+  var entry = page.uuid()
 
-  <input type="hidden" name="entry" value={@id}/>
+  <input type="hidden" name="entry" value={@entry}/>
+  <DialogFooter accept={accept} on.cancel={on.cancel()}/>
+}
+
+// Just the buttons, for a form that's kept on the device, and so already has an id.
+pub view DialogFooter(accept: Str, on.cancel) {
   <footer>
     <button type="button" on.click={on.cancel()}>"Cancel"</button>
     <button class="primary">{accept}</button>

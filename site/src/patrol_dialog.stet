@@ -1,14 +1,15 @@
 // Logging a patrol, on the day or long afterward.
+import editing { Draft }
 import widgets/dialog { Dialog }
 import widgets/toasts
 import ../../share/stretch { Stretch }
 import ../../src/patrols { PatrolReport, Receipt }
 import ../../src/status { FenceStatus }
 import ./day_field { suggested_day_text }
-import ./layout { DialogButtons, Field }
+import ./layout { DialogFooter, Field }
 import ./mark_field { typed_mark }
 import ./place_fields { FenceSelect, StretchFields }
-import ./unsent { KeepChanges, PatrolForm, Unsent }
+import ./unsent { kept_entry, PatrolForm }
 
 // It begins as it was `kept`, or else with the fence and the stretch that are given.
 pub view PatrolDialog(
@@ -20,51 +21,62 @@ pub view PatrolDialog(
   on.close,
 ) {
   var chosen_id = place_fields.first_choice(fences, kept?.fence_id else fence_id)
-  var from = kept.map(it => typed_mark(it.from)) else place_fields.suggested(stretch?.start)
-  var to = kept.map(it => typed_mark(it.to)) else place_fields.suggested(stretch?.end)
-  var day = kept?.day else suggested_day_text(fences, Clock.now())
-  var note = kept?.note else ""
-  live shown = Unsent.patrol(PatrolForm {
+  var at_first = kept else PatrolForm {
     fence_id: @chosen_id,
-    from: @from.text(),
-    to: @to.text(),
-    day: @day,
-    note: @note,
+    from: place_fields.suggested(stretch?.start).text(),
+    to: place_fields.suggested(stretch?.end).text(),
+    day: suggested_day_text(fences, Clock.now()),
+  }
+
+  var draft = Draft<PatrolReport>.blank().preset((edit new) => {
+    new.from = typed_mark(@at_first.from)
+    new.to = typed_mark(@at_first.to)
+    editing.enter(edit new.day, @at_first.day)
+    editing.enter(edit new.note, @at_first.note)
   })
 
-  fn finish() {
-    unsent.forget(entry)
-    on.close()
+  live shown = PatrolForm {
+    fence_id: @chosen_id,
+    from: @draft.from.text(),
+    to: @draft.to.text(),
+    day: @draft.day.text(),
+    note: @draft.note.text(),
+  }
+
+  live keeper = kept_entry(entry, :patrol(@shown), on.close: on.close())
+
+  fn send(report: PatrolReport) {
+    await @keeper.send(() => announce(await Server.patrols.log(@chosen_id, report, entry)))
   }
 
   <Dialog aria-label="New patrol" on.close={on.close()}>
-    // allow(unchecked-edit): This adds a patrol, and the marks and the day are only suggested.
     <form
+      edits={edit @draft}
+      key={entry}
       data-never-store=""
       on.submit={
-        unsent.keep(entry, @shown)
-        announce(await Server.patrols.log(@chosen_id, form)) catch error {
-          unsent.accept_repeat(error)
-        }
-        finish()
+        @keeper.begin_try()
+        await send(form)
       }
     >
       <h2>"Log a patrol"</h2>
       <FenceSelect fences={fences} chosen_id={edit @chosen_id}/>
-      <StretchFields fence={place_fields.find(fences, @chosen_id)} from={edit @from} to={edit @to}/>
-      <Field label="Day of the patrol" name="day" type="date" value={edit @day} required/>
+      <StretchFields
+        fence={place_fields.find(fences, @chosen_id)}
+        from={edit @draft.from}
+        to={edit @draft.to}
+      />
+      <Field label="Day of the patrol" type="date" value={edit @draft.day} required/>
       <div>
         <label>
           "Note"
           <textarea
-            name="note"
             placeholder="Snow, tracks, anything worth knowing"
-            value={edit @note}
+            value={edit @draft.note}
           ></textarea>
         </label>
       </div>
-      <KeepChanges entry={entry} shown={@shown}/>
-      <DialogButtons accept="Save patrol" entry={entry} on.cancel={finish()}/>
+      <DialogFooter accept="Save patrol" on.cancel={@keeper.forget_and_close()}/>
     </form>
   </Dialog>
 }

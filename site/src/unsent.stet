@@ -34,10 +34,11 @@ pub fn keep(entry: Str, shown: Unsent) {
   @kept.change(it => { it[entry] = shown })
 }
 
-pub fn forget(entry: Str) { @kept.change(it => it.retain((id, _) => id != entry)) }
+fn forget(entry: Str) { @kept.change(it => it.retain((id, _) => id != entry)) }
 
-// Keeps a form each time that it's changed. One that's only opened leaves nothing behind.
-pub view KeepChanges(entry: Text, shown: Unsent) {
+// Looks after a form whose fields now have `shown`, from its first change or try until it's saved
+// or canceled. One that's only opened leaves nothing behind.
+pub helper kept_entry(entry: Text, shown: Unsent, on.close) {
   var last = shown
 
   task keep_changes {
@@ -47,10 +48,22 @@ pub view KeepChanges(entry: Text, shown: Unsent) {
     @last = shown
     keep(entry, shown)
   }
-}
 
-// Passes on any failure but the one that says that an earlier try has done the job.
-pub fn accept_repeat(error: CallError) {
-  if error.code != entry_refusals.already_saved { fail error }
-  toasts.show(error.message, kind: :success, duration: 10s)
+  // Call this before `form` is read, since a field that doesn't fit ends the handler there.
+  pub fn begin_try() { keep(entry, shown) }
+
+  // If `save` fails, the form stays open and kept, unless an earlier try has done the job.
+  pub fn send(save: fn() fails CallError) {
+    await save() catch error {
+      if error.code != entry_refusals.already_saved { fail error }
+      toasts.show(error.message, kind: :success, duration: 10s)
+    }
+
+    forget_and_close()
+  }
+
+  pub fn forget_and_close() {
+    forget(entry)
+    on.close()
+  }
 }
