@@ -74,12 +74,16 @@ test "a herder is told that a stretch or a break is theirs" {
     _ = report_break(bo, north, 3, on: 0)
     tab = bo.open_tab("/")
     if each(false, true) { tab.set_network(:offline) }
-    tab.click(each("Claim North, km 0–20", "Claim North, km 3"))
+    (button, next_step) = each(
+      ("Claim North, km 0–20", "Log the patrol when you've been."),
+      ("Claim North, km 3", "Mark it repaired when you've been."),
+    )
+    tab.click(button)
     wait(1m)
     tab.set_network(each(:ok, :lost_reply(1)))
     tab.click("Claim it")
     wait(4s)
-    expect tab.texts(css(".toast")) is [toast] and toast.starts_with("It's yours.")
+    expect tab.texts(css(".toast")) is [toast] and toast.starts_with("It's yours. {next_step}")
   })
 }
 

@@ -20,14 +20,11 @@ import ./wording
 pub view ClaimDialog(fence: FenceStatus, stretch: Stretch?, on.close) {
   var from_mark = place_fields.suggested(stretch?.start)
   var to_mark = place_fields.suggested(stretch?.end)
-  live latest = Server.status.all()  // Code that waits keeps `fence` as it was.
+  live news = claim_news(fence.id)
 
   fn send(from: Mark, to: Mark, day: Date?, entry: EntryId) {
     await Server.claims.add(fence.id, from, to, day, entry)
-    is_held = place_fields.find(@latest else [], fence.id) is some(now)
-      and Stretch.between(from, to) is some(asked)
-      and now.claims.any(held => held.is_mine and held.stretch.contains(asked))
-    announce(is_held, "Log the patrol when you've been.")
+    @news.announce(:along(Stretch.between(from, to) else panic("the server took those marks")))
     on.close()
   }
 
@@ -46,16 +43,14 @@ pub view ClaimDialog(fence: FenceStatus, stretch: Stretch?, on.close) {
 }
 
 pub view BreakClaimDialog(fence: FenceStatus, facts: BreakFacts, on.close) {
-  live latest = Server.status.all()
-  live is_held = place_fields.find(@latest else [], fence.id) is some(now)
-    and now.open_breaks.any(it => it.facts.id == facts.id and it.holder?.is_mine == true)
+  live news = claim_news(fence.id)
 
   <Dialog aria-label="New claim on a break" on.close={on.close()}>
     // allow(unchecked-edit): This adds a claim, and the day is only suggested.
     <form
       on.submit={
         await Server.break_claims.add(facts.id, form)
-        announce(@is_held, "Mark it repaired when you've been.")
+        @news.announce(:at_break(facts.id, facts.damage.at))
         on.close()
       }
     >
@@ -70,13 +65,34 @@ pub view BreakClaimDialog(fence: FenceStatus, facts: BreakFacts, on.close) {
   </Dialog>
 }
 
-// The answer may be to a try from hours ago, whose claim has since run out or been released.
-fn announce(is_held: Bool, next_step: Str) {
-  if is_held {
-    toasts.show("It's yours. {next_step}", kind: :success)
-  } else {
-    toasts.show("That claim was saved, but may since have ended. Check who has it.", duration: 10s)
+// Tells a herder that their claim was saved. The answer may be to a try from hours ago, whose claim
+// has since run out or been released, so this looks whether they still hold the place.
+helper claim_news(fence_id: Text) {
+  live latest = Server.status.all()  // Code that waits keeps a dialog's `fence` as it was.
+
+  pub fn announce(place: Place) {
+    if place_fields.find(@latest else [], fence_id) is some(fence) and holds(fence, place) {
+      toasts.show("It's yours. {next_step(place)}", kind: :success)
+    } else {
+      toasts.show(
+        "That claim was saved, but may since have ended. Check who has it.",
+        duration: 10s,
+      )
+    }
   }
+}
+
+fn holds(fence: FenceStatus, place: Place) -> Bool {
+  match place {
+    :along(stretch) => fence.claims.any(held => held.is_mine and held.stretch.contains(stretch))
+    :at_break(id, _) =>
+      fence.open_breaks.any(it => it.facts.id == id and it.holder?.is_mine == true)
+  }
+}
+
+table next_step(place: Place) -> Str {
+  :along(_)       => "Log the patrol when you've been."
+  :at_break(_, _) => "Mark it repaired when you've been."
 }
 
 pub view MoveDialog(fence: FenceStatus, place: Place, herder_id: Text, promised: Date, on.close) {

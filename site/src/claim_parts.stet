@@ -56,7 +56,7 @@ pub view MoveButton(fence: FenceStatus, place: Place) {
 pub view LogButton(fence: FenceStatus, stretch: Stretch) {
   <button
     aria-label="Log {wording.place(fence.name, :along(stretch))}"
-    on.click={errands.start(:log_patrol(fence.id, stretch))}
+    on.click={errands.start(:log_patrol(page.uuid(), fence.id, stretch))}
   >
     "Log it"
   </button>

@@ -15,35 +15,27 @@ import ./patrol_dialog { PatrolDialog }
 import ./place_fields
 import ./unsent { Unsent }
 
-// With no fence's id, the person picks one.
+// A patrol or a report is kept on the device under the id `entry`. With no fence's id, the person
+// picks one.
 pub type Errand =
-  | log_patrol(fence_id: Text?, stretch: Stretch?)
+  | log_patrol(entry: Text, fence_id: Text?, stretch: Stretch?)
+  | report(entry: Text, fence_id: Text?)
+  | resume(entry: Text, kept: Unsent)
   | claim(fence_id: Text, stretch: Stretch?)
   | claim_break(fence_id: Text, break_id: Text)
   | move(fence_id: Text, place: Place)
-  | report(fence_id: Text?)
   | correct(fence_id: Text, break_id: Text)
   | repair(fence_id: Text, break_id: Text)
-  | resume(Unsent)
 
 var current: Errand? = none
 
-// The id under which the open form is kept on the device, if it's of a kind that is.
-pub var entry = ""
+pub fn start(errand: Errand) { @current = errand }
 
-pub fn start(errand: Errand) {
-  @current = errand
-  @entry = page.uuid()
-}
+fn close() { @current = none }
 
-pub fn resume(kept_entry: Str, kept: Unsent) {
-  @current = :resume(kept)
-  @entry = kept_entry
-}
-
-fn close() {
-  @current = none
-  @entry = ""
+// Whether the open form is the one that's kept under this id.
+pub fn is_open(entry: Str) -> Bool {
+  @current is some(:log_patrol(id, _, _) | :report(id, _) | :resume(id, _)) and id == entry
 }
 
 pub view ErrandDialog(fences: List<FenceStatus>) {
@@ -56,10 +48,29 @@ pub view ErrandDialog(fences: List<FenceStatus>) {
   errand = @current else return
 
   match errand {
-    :report(fence_id) => <ReportDialog
-      entry={@entry}
+    :log_patrol(entry, fence_id, stretch) => <PatrolDialog
+      entry={entry}
       fences={fences}
       fence_id={fence_id}
+      stretch={stretch}
+      on.close={close()}
+    />
+    :report(entry, fence_id) => <ReportDialog
+      entry={entry}
+      fences={fences}
+      fence_id={fence_id}
+      on.close={close()}
+    />
+    :resume(entry, :patrol(kept)) => <PatrolDialog
+      entry={entry}
+      fences={fences}
+      kept={kept}
+      on.close={close()}
+    />
+    :resume(entry, :report(kept)) => <ReportDialog
+      entry={entry}
+      fences={fences}
+      kept={kept}
       on.close={close()}
     />
     :correct(fence_id, break_id) => <OpenBreak
@@ -108,25 +119,6 @@ pub view ErrandDialog(fences: List<FenceStatus>) {
         reason="That claim has since run out, or been changed, finished or released."
       />
     }
-    :log_patrol(fence_id, stretch) => <PatrolDialog
-      entry={@entry}
-      fences={fences}
-      fence_id={fence_id}
-      stretch={stretch}
-      on.close={close()}
-    />
-    :resume(:patrol(kept)) => <PatrolDialog
-      entry={@entry}
-      fences={fences}
-      kept={kept}
-      on.close={close()}
-    />
-    :resume(:report(kept)) => <ReportDialog
-      entry={@entry}
-      fences={fences}
-      kept={kept}
-      on.close={close()}
-    />
   }
 }
 
@@ -171,13 +163,13 @@ view Overtaken(label: Str, reason: Str) {
 }
 
 pub view ReportBreakButton(fence_id: Text? = none, ...button) {
-  <button on.click={start(:report(fence_id))} ...>
+  <button on.click={start(:report(page.uuid(), fence_id))} ...>
     <Icon name={icons.triangle_alert}/>"Report a break"
   </button>
 }
 
 pub view LogPatrolButton(fence_id: Text? = none) {
-  <button class="primary" on.click={start(:log_patrol(fence_id, none))}>
+  <button class="primary" on.click={start(:log_patrol(page.uuid(), fence_id, none))}>
     <Icon name={icons.footprints}/>"Log a patrol"
   </button>
 }

@@ -9,7 +9,7 @@ import ./place_fields
 import ./unsent { PatrolForm, ReportForm, Unsent }
 
 pub view UnsentList(fences: List<FenceStatus>) {
-  live waiting = unsent.all.filter((entry, _) => entry != errands.entry)
+  live waiting = unsent.all.filter((entry, _) => not errands.is_open(entry))
 
   if @waiting.is_empty() { return }
 
@@ -19,7 +19,10 @@ pub view UnsentList(fences: List<FenceStatus>) {
         (title, details) = described(kept, fences)
         <li>
           <div><strong>{title}</strong><small>{details}</small></div>
-          <button aria-label="Open {title}, {details}" on.click={errands.resume(entry, kept)}>
+          <button
+            aria-label="Open {title}, {details}"
+            on.click={errands.start(:resume(entry, kept))}
+          >
             "Open"
           </button>
         </li>
