@@ -12,6 +12,7 @@ import ./helpers {
   add_fence, claim_break, claim_stretch, day, id_of, invited, mark_repaired, patrol, promise_moved,
   report_break, signed_in,
 }
+import ./holders { Holder }
 import ./main { play }
 import ./patrols
 import ./people
@@ -87,19 +88,18 @@ fn invite_ann_to_work(admin: TestClient, login: Str, fence_id: Str) -> Reply {
 fn run_into_others_work(herder: TestClient, fence_id: Str) {
   fence = herder.send(Server.status.one(fence_id))
   (held, open) = (fence.claims[0], fence.open_breaks[0].facts)
+  Holder { herder_id, promised, .. } = held.by.value
   mended = copy herder.send(Server.breaks.repaired())[0].facts
   expect claim_stretch(herder, fence_id, 0, 20) fails _
+  expect herder.send(Server.claims.release(fence_id, herder_id, held.stretch, promised)) fails _
   expect herder.send(
-    Server.claims.release(fence_id, held.herder_id, held.stretch, held.promised)
-  ) fails _
-  expect herder.send(
-    Server.claims.move(fence_id, held.herder_id, held.stretch, promise_moved(3, to: 4))
+    Server.claims.move(fence_id, herder_id, held.stretch, promise_moved(3, to: 4))
   ) fails _
   expect herder.send(Server.patrols.remove(herder.send(Server.patrols.list())[0].id)) fails _
   expect herder.send(Server.breaks.correct(open.id, Edit.of(open.damage, open.damage))) fails _
   expect claim_break(herder, open) fails _
   expect herder.send(Server.break_claims.move(open.id, promise_moved(3, to: 4))) fails _
-  expect herder.send(Server.break_claims.release(open.id, held.herder_id, day(3))) fails _
+  expect herder.send(Server.break_claims.release(open.id, herder_id, day(3))) fails _
   expect mark_repaired(herder, mended, on: 0) fails _
   expect herder.send(Server.breaks.reopen(Seen.of(mended))) fails _
 }
@@ -174,16 +174,18 @@ fn fill_log(herder: TestClient, fence_id: Str) {
 fn claim_and_release(herder: TestClient, fence_id: Str) {
   claim_stretch(herder, fence_id, 5, 10)
   held = copy herder.send(Server.status.one(fence_id)).claims[0]
+  herder_id = held.by.value.herder_id
   _ = herder.send(
-    Server.claims.move(fence_id, held.herder_id, held.stretch, promise_moved(3, to: 4), an_entry_id)
+    Server.claims.move(fence_id, herder_id, held.stretch, promise_moved(3, to: 4), an_entry_id)
   )
-  herder.send(Server.claims.release(fence_id, held.herder_id, held.stretch, day(4)))
+  herder.send(Server.claims.release(fence_id, herder_id, held.stretch, day(4)))
 }
 
 fn claim_and_release_break(herder: TestClient, found: BreakFacts) {
   claim_break(herder, found)
   _ = herder.send(Server.break_claims.move(found.id, promise_moved(3, to: 4), an_entry_id))
   listed = herder.send(Server.status.all()).flat_map(fence => copy fence.open_breaks)
-  holder = listed.first_where(it => it.facts.id == found.id)?.holder else panic("it's claimed")
+  holder =
+    listed.first_where(it => it.facts.id == found.id)?.holder?.by.value else panic("it's claimed")
   herder.send(Server.break_claims.release(found.id, holder.herder_id, holder.promised))
 }

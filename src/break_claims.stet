@@ -8,18 +8,11 @@ import ./access { Caller }
 import ./calendar
 import ./claims { has_changed, has_run_out }
 import ./entries { EntryId, UnsavedEntryId }
+import ./holders { FlatHolder }
 import ./plan { Plan, Timing }
 import ./state { BreakClaim, State }
 
-// Who has a break, and by when.
-pub data BreakHolder {
-  herder_id: Text,
-  herder: Text,
-  promised: Date,
-  is_mine: Bool,
-  may_release: Bool,
-  timing: Timing,
-}
+pub data BreakHolder { by: FlatHolder, timing: Timing }
 
 // Whether a break is shown as held exactly while its saved claim holds, with the right warning.
 pub spec fn is_right_holder(
@@ -33,8 +26,8 @@ pub spec fn is_right_holder(
     none => not (db.break_claims.row(id) is some(held) and today <= held.promised)
     some(holder) => db.break_claims.row(id) is some(held)
       and today <= held.promised
-      and holder.herder_id == held.herder_id
-      and holder.promised == held.promised
+      and holder.by.value.herder_id == held.herder_id
+      and holder.by.value.promised == held.promised
       and holder.timing is not :too_early
       and (holder.timing is :too_late) == plan.misses_the_herd(held.promised, today)
       and (holder.timing is :too_far_ahead) == plan.is_too_far_ahead(held.promised, today)
@@ -47,11 +40,7 @@ pub fn holder_of(db: State, caller: Caller, id: Str, plan: Plan, today: Date) ->
   held = try access.claim_on_break(db, caller, id)
   if not held.holds_on(today) { return none }
   BreakHolder {
-    herder_id: held.herder_id,
-    herder: access.profile(db, caller, held.herder_id).name,
-    promised: held.promised,
-    is_mine: held.herder_id == caller.id,
-    may_release: caller.may_change(held.herder_id),
+    by: holders.shown(db, caller, held.herder_id, held.promised),
     timing: plan.timing_of_repair(held.promised, today),
   }
 }
@@ -78,7 +67,7 @@ export mutation add(edit db: State, edit tx: Tx, id: Text, day: Date?, entry: En
   entries.use_up(edit db, tx, entry, (id, day))
   (caller, today) = (Caller.behind(tx), calendar.today(tx.now))
   plan = plan_for(db, caller, id)
-  if holder_of(db, caller, id, plan, today) is some(holder) and not holder.is_mine {
+  if holder_of(db, caller, id, plan, today)?.by.value is some(holder) and not holder.is_mine {
     fail calls.invalid("{holder.herder} has already claimed that break.")
   }
 

@@ -18,7 +18,7 @@ with scenarios
 // Gives each open break's mark, and who has it by when.
 fn holders(herder: TestClient, fence_id: Str) -> List<Text> {
   herder.send(Server.status.one(fence_id)).open_breaks.map(it => {
-    "{it.facts.damage.at} {it.holder.map(held => "{held.herder} {held.promised}") else "free"}"
+    "{it.facts.damage.at} {it.holder.map(held => "{held.by.value.herder} {held.by.value.promised}") else "free"}"
   })
 }
 

@@ -15,7 +15,8 @@ import ./status
 with scenarios
 
 fn claimed(herder: TestClient, fence_id: Str) -> List<Text> {
-  herder.send(Server.status.one(fence_id)).claims.map(it => "{it.herder} {it.stretch.label()}")
+  herder.send(Server.status.one(fence_id)).claims
+    .map(it => "{it.by.value.herder} {it.stretch.label()}")
 }
 
 test "a claim takes its stretch off the list, and the next herder is told whose it is" {

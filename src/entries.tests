@@ -181,9 +181,11 @@ fn all_saved(leader: TestClient) -> List<Text> {
 
   for fence in leader.send(Server.status.all()) {
     rows.push("{fence.name} {fence.extent.label()} {fence.plan.herd_day is none}")
-    rows.append(fence.claims.map(it => "claim {it.stretch.label()} {it.promised}"))
+    rows.append(fence.claims.map(it => "claim {it.stretch.label()} {it.by.value.promised}"))
     for it in fence.open_breaks {
-      rows.push("break {it.facts.damage.at} {it.holder.map(held => "{held.promised}") else ""}")
+      rows.push(
+        "break {it.facts.damage.at} {it.holder.map(held => "{held.by.value.promised}") else ""}"
+      )
     }
   }
 

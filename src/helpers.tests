@@ -146,7 +146,7 @@ pub fn promise_moved(was: Int, to: Int) -> Edit<Promise> {
 // Gives each claim that holds as "HERDER STRETCH CLAIMED..PROMISED", with the days as `day` counts.
 pub fn promises(herder: TestClient, fence_id: Str) -> List<Text> {
   herder.send(Server.status.one(fence_id)).claims.map(it => {
-    "{it.herder} {it.stretch.label()} {offset(it.since)}..{offset(it.promised)}"
+    "{it.by.value.herder} {it.stretch.label()} {offset(it.since)}..{offset(it.by.value.promised)}"
   })
 }
 
@@ -158,7 +158,7 @@ pub fn ran_out(herder: TestClient, fence_id: Str) -> List<Text> {
       :at_break(_, at) => "km {at}"
     }
 
-    "{it.herder} {place} {offset(it.promised)}"
+    "{it.by.value.herder} {place} {offset(it.by.value.promised)}"
   })
 }
 

@@ -431,7 +431,7 @@ fn Group.picture(self) -> Text {
   })
 
   holders = fence.open_breaks.filter_map(listed => {
-    listed.holder.map(it => "{it.herder} to {it.promised} {it.timing.name}")
+    listed.holder.map(it => "{it.by.value.herder} to {it.by.value.promised} {it.timing.name}")
   })
 
   notices = fence.ran_out.filter(it => it.place is :at_break(_, _)).map(it => notice_text(it))
@@ -445,13 +445,13 @@ fn claim_text(held: OpenClaim) -> Text {
     :since_claim => "seen"
   }
 
-  first = held.stretch.start.units / 10
-  "{first} {held.herder} {held.since} to {held.promised} {held.timing.name} {words}"
+  (first, by) = (held.stretch.start.units / 10, held.by.value)
+  "{first} {by.herder} {held.since} to {by.promised} {held.timing.name} {words}"
 }
 
 fn notice_text(notice: Notice) -> Text {
   first = if notice.place is :along(stretch) { "{stretch.start.units / 10} " } else { "" }
-  "{first}{notice.herder} ran out {notice.promised}"
+  "{first}{notice.by.value.herder} ran out {notice.by.value.promised}"
 }
 
 // ## Comparing them

@@ -1,22 +1,12 @@
 // For a week after its promised day, a claim is shown as a notice that it has run out.
 import time { Date, days_between }
-import ../share/stretch { Mark, Stretch }
 import ./access { Caller }
 import ./breaks { ListedBreak }
 import ./claim_book { ClaimBook }
+import ./holders { FlatHolder, Place }
 import ./state { State }
 
-// What a claim is on.
-pub type Place = along(Stretch) | at_break(id: Text, at: Mark)
-
-pub data Notice {
-  place: Place,
-  herder_id: Text,
-  herder: Text,
-  promised: Date,
-  is_mine: Bool,
-  may_release: Bool,
-}
+pub data Notice { place: Place, by: FlatHolder }
 
 const days_shown = 7
 
@@ -40,9 +30,10 @@ pub spec fn are_due_on(
     it => db.break_claims.row(it.facts.id)
       .map(held => (Place.at_break(it.facts.id, it.facts.damage.at), held.herder_id, held.promised))
   )
-  shown.map(it => (it.place, it.herder_id, it.promised)) == (on_stretches + on_breaks).filter(
-    ((_, _, promised)) => 1 <= days_between(promised, today) <= 7
-  )
+  shown.map(it => (it.place, it.by.value.herder_id, it.by.value.promised))
+    == (on_stretches + on_breaks).filter(
+      ((_, _, promised)) => 1 <= days_between(promised, today) <= 7
+    )
 }
 
 pub fn on_fence(
@@ -63,12 +54,7 @@ pub fn on_fence(
 
   (on_stretches + on_breaks)
     .filter(((_, _, promised)) => is_shown(promised, today))
-    .map(((place, herder_id, promised)) => Notice {
-      place,
-      herder_id,
-      herder: access.profile(db, caller, herder_id).name,
-      promised,
-      is_mine: herder_id == caller.id,
-      may_release: caller.may_change(herder_id),
+    .map(((place, herder_id, promised)) => {
+      Notice { place, by: holders.shown(db, caller, herder_id, promised) }
     })
 }

@@ -11,6 +11,7 @@ import ./calendar
 import ./claim_book { Claim, ClaimBook }
 import ./coverage { Run, Trip }
 import ./fences { FenceDetails }
+import ./holders { FlatHolder }
 import ./lengths
 import ./notices { Notice }
 import ./plan { Freshness, Plan, Timing }
@@ -24,13 +25,9 @@ pub data Piece { stretch: Stretch, last_seen: Date?, seen_by: List<Text>, freshn
 pub type Sighting = incomplete | before_claim(oldest: Date) | since_claim
 
 pub data OpenClaim {
-  herder_id: Text,
-  herder: Text,
   stretch: Stretch,
+  by: FlatHolder,
   since: Date,
-  promised: Date,
-  is_mine: Bool,
-  may_release: Bool,
   sighting: Sighting,
   timing: Timing,
 }
@@ -176,13 +173,9 @@ fn open_claim(
   claim result.sighting.fits(pieces, held.stretch, held.since)
 
   OpenClaim {
-    herder_id: held.herder_id,
-    herder: access.profile(db, caller, held.herder_id).name,
     stretch: held.stretch,
+    by: holders.shown(db, caller, held.herder_id, held.promised),
     since: held.since,
-    promised: held.promised,
-    is_mine: held.herder_id == caller.id,
-    may_release: caller.may_change(held.herder_id),
     sighting: sighting_of(held, pieces),
     timing: plan.timing_of_patrol(held.promised, today),
   }

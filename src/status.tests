@@ -1,7 +1,10 @@
 import test_tabs { css }
 import server/scenarios { TestClient, wait }
 import ../share/stretch { Km }
-import ./helpers { add_fence, day, drawn, expect_herd, invited, patrol, placed, signed_in }
+import ./helpers {
+  add_fence, claim_break, claim_stretch, day, drawn, expect_herd, id_of, invited, patrol, placed,
+  report_break, signed_in, skip_days,
+}
 import ./main { play }
 import ./patrols
 
@@ -79,6 +82,23 @@ test "the fences come in the order that the herd reaches them" {
     }
 
     expect leader.send(Server.status.all()).map(it => copy it.name) == ["D", "C", "A", "B"]
+  })
+}
+
+test "a reply says who has a claim, a notice or a break in the fields that open pages read" {
+  play(() => {
+    (leader, bo) = (signed_in("admin"), invited("bo"))
+    (north, bo_id) = (add_fence(leader), id_of(leader, "bo"))
+    claim_stretch(bo, north, 0, 5, until: 3)
+    claim_stretch(bo, north, 5, 10, until: 0)
+    claim_break(bo, report_break(bo, north, 3, on: 0), until: 2)
+    skip_days(1)
+    reply = leader.post_call(Server.status.one(north))
+    for (row, until) in [("claims.0", 3), ("ran_out.0", 0), ("open_breaks.0.holder", 2)] {
+      expect ["herder_id", "herder", "promised"].map(field => reply.text_at("{row}.{field}"))
+        == [bo_id, "bo", "{day(until)}"]
+      expect not reply.bool_at("{row}.is_mine") and reply.bool_at("{row}.may_release")
+    }
   })
 }
 

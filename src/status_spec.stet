@@ -49,18 +49,25 @@ spec fn FenceStatus.has_saved_claims(self, db: State) -> Bool {
 }
 
 spec fn OpenClaim.saved(self) -> Claim {
-  Claim { herder_id: @herder_id, stretch: @stretch, since: @since, promised: @promised }
+  Claim {
+    herder_id: @by.value.herder_id,
+    stretch: @stretch,
+    since: @since,
+    promised: @by.value.promised,
+  }
 }
 
 spec fn FenceStatus.warns_rightly(self) -> Bool {
-  every held in @claims { @plan.is_right_timing(held.timing, held.promised, @today) }
+  every held in @claims {
+    @plan.is_right_timing(held.timing, held.by.value.promised, @today)
+  }
 }
 
 // The harm: a claim hides its place for longer than anyone could now promise, and nobody is told.
 spec fn FenceStatus.warns_of_every_late_promise(self) -> Bool {
-  (every held in @claims { @allows_or_warns(held.promised, held.timing) })
+  (every held in @claims { @allows_or_warns(held.by.value.promised, held.timing) })
     and every it in @open_breaks {
-      if it.holder is some(holder) { @allows_or_warns(holder.promised, holder.timing) }
+      if it.holder is some(holder) { @allows_or_warns(holder.by.value.promised, holder.timing) }
     }
 }
 

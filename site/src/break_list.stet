@@ -1,7 +1,7 @@
 // The breaks that haven't been repaired.
 import icons { Icon }
 import ../../src/breaks { ListedBreak }
-import ../../src/notices { Place }
+import ../../src/holders { Place }
 import ../../src/state { Severity }
 import ../../src/status { FenceStatus }
 import ./claim_parts { MoveButton, ReleaseButton, Warning }
@@ -31,11 +31,12 @@ view BreakRow(fence: FenceStatus, listed: ListedBreak) {
       <strong>{@place}</strong>
       <p>{wording.damage(@damage)}</p>
       <small>"Found {wording.relative_day(@damage.day, fence.today)} by {listed.reporter}"</small>
-      if listed.holder is some(holder) {
+      if listed.holder is some(held) {
+        holder = held.by.value
         <p class="holder">
           if holder.is_mine { "You have it " } else { "{holder.herder} has it " }
           <span class="badge">{wording.promise(holder.promised, fence.today)}</span>
-          <Warning timing={holder.timing}/>
+          <Warning timing={held.timing}/>
         </p>
       }
     </div>
@@ -64,15 +65,8 @@ view BreakRow(fence: FenceStatus, listed: ListedBreak) {
 view ClaimButtons(fence: FenceStatus, listed: ListedBreak) {
   live place = Place.at_break(listed.facts.id, listed.facts.damage.at)
 
-  if listed.holder is some(holder) {
-    if holder.may_release {
-      <ReleaseButton
-        fence={fence}
-        place={@place}
-        herder_id={holder.herder_id}
-        promised={holder.promised}
-      />
-    }
+  if listed.holder?.by.value is some(holder) {
+    <ReleaseButton fence={fence} place={@place} holder={holder}/>
     if holder.is_mine { <MoveButton fence={fence} place={@place}/> }
   } else {
     <button

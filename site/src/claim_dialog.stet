@@ -10,7 +10,7 @@ import ../../src/break_claims
 import ../../src/breaks { BreakFacts }
 import ../../src/claims
 import ../../src/entries { EntryId }
-import ../../src/notices { Place }
+import ../../src/holders { Holder, Place }
 import ../../src/status { FenceStatus }
 import ./day_field { PromiseField }
 import ./layout { DialogButtons, Field }
@@ -84,9 +84,10 @@ helper claim_news(fence_id: Text) {
 
 fn holds(fence: FenceStatus, place: Place) -> Bool {
   match place {
-    :along(stretch) => fence.claims.any(held => held.is_mine and held.stretch.contains(stretch))
+    :along(stretch) =>
+      fence.claims.any(held => held.by.value.is_mine and held.stretch.contains(stretch))
     :at_break(id, _) =>
-      fence.open_breaks.any(it => it.facts.id == id and it.holder?.is_mine == true)
+      fence.open_breaks.any(it => it.facts.id == id and it.holder?.by.value.is_mine == true)
   }
 }
 
@@ -95,8 +96,8 @@ table next_step(place: Place) -> Str {
   :at_break(_, _) => "Mark it repaired when you've been."
 }
 
-pub view MoveDialog(fence: FenceStatus, place: Place, herder_id: Text, promised: Date, on.close) {
-  var draft = Draft.of(Promise { day: promised })
+pub view MoveDialog(fence: FenceStatus, place: Place, holder: Holder, on.close) {
+  var draft = Draft.of(Promise { day: holder.promised })
 
   <Dialog aria-label="New promise" on.close={on.close()}>
     <form
@@ -104,7 +105,7 @@ pub view MoveDialog(fence: FenceStatus, place: Place, herder_id: Text, promised:
       key={(fence.id, place)}
       on.submit={
         match place {
-          :along(stretch) => await Server.claims.move(fence.id, herder_id, stretch, form)
+          :along(stretch) => await Server.claims.move(fence.id, holder.herder_id, stretch, form)
           :at_break(id, _) => await Server.break_claims.move(id, form)
         }
         on.close()

@@ -1,5 +1,5 @@
 // The stretches that still need someone, and those that have someone.
-import ../../src/notices { Place }
+import ../../src/holders { Place }
 import ../../src/status { FenceStatus, OpenClaim, Piece }
 import ./claim_parts { LogButton, MoveButton, ReleaseButton, Warning }
 import ./errands
@@ -72,8 +72,8 @@ pub view Claims(fences: List<FenceStatus>) {
       for is_mine in [true, false] key is_mine {
         for fence in fences {
           for held in fence.claims
-              if held.is_mine == is_mine
-              key (held.herder_id, held.stretch.start) {
+              if held.by.value.is_mine == is_mine
+              key (held.by.value.herder_id, held.stretch.start) {
             <ClaimRow fence={fence} held={held}/>
           }
         }
@@ -84,14 +84,15 @@ pub view Claims(fences: List<FenceStatus>) {
 
 view ClaimRow(fence: FenceStatus, held: OpenClaim) {
   live place = Place.along(held.stretch)
+  live holder = held.by.value
 
   <li>
     <div>
       <strong>{wording.place(fence.name, @place)}</strong>
-      <span class="badge">{wording.promise(held.promised, fence.today)}</span>
+      <span class="badge">{wording.promise(@holder.promised, fence.today)}</span>
       <Warning timing={held.timing}/>
       <small>
-        if held.is_mine { "You" } else { "{held.herder}" }
+        if @holder.is_mine { "You" } else { "{@holder.herder}" }
         " claimed it {wording.relative_day(held.since, fence.today)}"
         match held.sighting {
           :incomplete => {}
@@ -103,15 +104,8 @@ view ClaimRow(fence: FenceStatus, held: OpenClaim) {
       </small>
     </div>
     <div class="row">
-      if held.may_release {
-        <ReleaseButton
-          fence={fence}
-          place={@place}
-          herder_id={held.herder_id}
-          promised={held.promised}
-        />
-      }
-      if held.is_mine {
+      <ReleaseButton fence={fence} place={@place} holder={@holder}/>
+      if @holder.is_mine {
         <MoveButton fence={fence} place={@place}/>
         <LogButton fence={fence} stretch={held.stretch}/>
       }

@@ -1,11 +1,10 @@
 // What the rows of claims, notices and claimed breaks share.
 import page
-import time { Date }
 import widgets/dialog
 import ../../share/stretch { Stretch }
 import ../../src/break_claims
 import ../../src/claims
-import ../../src/notices { Place }
+import ../../src/holders { Holder, Place }
 import ../../src/plan { Timing }
 import ../../src/status { FenceStatus }
 import ./errands
@@ -20,18 +19,19 @@ pub view Warning(timing: Timing) {
   }
 }
 
+// It's only drawn for someone who may release the claim.
 pub view ReleaseButton(
   fence: FenceStatus,
   place: Place,
-  herder_id: Text,
-  promised: Date,
+  holder: Holder,
   detail: Str = "Anyone can then claim it.",
 ) {
   live name = wording.place(fence.name, place)
 
   fn release() {
     // The row may change while the question is open.
-    (fence_id, where_seen, herder, day) = (copy fence.id, copy place, copy herder_id, promised)
+    (fence_id, where_seen, herder, day) =
+      (copy fence.id, copy place, copy holder.herder_id, holder.promised)
     if await dialog.confirm("Release {@name}?", detail, accept: "Release", decline: "Keep it") {
       match where_seen {
         :along(stretch) => await Server.claims.release(fence_id, herder, stretch, day, page.uuid())
@@ -39,6 +39,8 @@ pub view ReleaseButton(
       }
     }
   }
+
+  if not holder.may_release { return }
 
   <button class="ghost" aria-label="Release {@name}" on.click={await release()}>"Release"</button>
 }

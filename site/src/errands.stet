@@ -3,11 +3,10 @@
 import icons { Icon }
 import page
 import router
-import time { Date }
 import widgets/dialog { Dialog }
 import ../../share/stretch { Stretch }
 import ../../src/breaks { BreakFacts }
-import ../../src/notices { Place }
+import ../../src/holders { Holder, Place }
 import ../../src/status { FenceStatus }
 import ./break_dialogs { CorrectionDialog, RepairDialog, ReportDialog }
 import ./claim_dialog { BreakClaimDialog, ClaimDialog, MoveDialog }
@@ -104,13 +103,13 @@ pub view ErrandDialog(fences: List<FenceStatus>) {
       }
     </OpenBreak>
     :move(fence_id, place) => if place_fields.find(fences, fence_id) is some(fence)
-        and own_promise(fence, place) is some((herder_id, promised)) {
+        and holder_of(fence, place) is some(holder)
+        and holder.is_mine {
       <MoveDialog
         key={(fence.id, place)}
         fence={fence}
         place={place}
-        herder_id={herder_id}
-        promised={promised}
+        holder={holder}
         on.close={close()}
       />
     } else {
@@ -122,17 +121,11 @@ pub view ErrandDialog(fences: List<FenceStatus>) {
   }
 }
 
-// The reader's id and promised day, for as long as they hold that place.
-fn own_promise(fence: FenceStatus, place: Place) -> (Text, Date)? {
+// Whoever holds that break, or has a claim on just that stretch.
+fn holder_of(fence: FenceStatus, place: Place) -> Holder? {
   match place {
-    :along(stretch) => {
-      held = try fence.claims.first_where(it => it.is_mine and it.stretch == stretch)
-      (held.herder_id, held.promised)
-    }
-    :at_break(id, _) => {
-      holder = try fence.open_breaks.first_where(it => it.facts.id == id)?.holder
-      if holder.is_mine { (holder.herder_id, holder.promised) } else { none }
-    }
+    :along(stretch) => fence.claims.first_where(it => it.stretch == stretch)?.by.value
+    :at_break(id, _) => fence.open_breaks.first_where(it => it.facts.id == id)?.holder?.by.value
   }
 }
 

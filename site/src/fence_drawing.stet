@@ -42,17 +42,18 @@ view BreakSigns(fence: FenceStatus) {
 
 view ClaimBrackets(fence: FenceStatus) {
   <div class="brackets">
-    for held in fence.claims key (held.herder_id, held.stretch.start) {
-      description = "{held.stretch.label()}: Claimed by {held.herder}"
+    for held in fence.claims key (held.by.value.herder_id, held.stretch.start) {
+      holder = held.by.value
+      description = "{held.stretch.label()}: Claimed by {holder.herder}"
       <Along
         extent={fence.extent}
         part={held.stretch}
-        class={if held.is_mine { "bracket mine" } else { "bracket" }}
+        class={if holder.is_mine { "bracket mine" } else { "bracket" }}
         role="img"
         aria-label={description}
         data-tip={description}
       >
-        if held.is_mine { "You" } else { "{held.herder}" }
+        if holder.is_mine { "You" } else { "{holder.herder}" }
       </Along>
     }
   </div>

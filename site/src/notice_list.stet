@@ -23,26 +23,25 @@ pub view RanOut(fences: List<FenceStatus>) {
 }
 
 view NoticeRow(fence: FenceStatus, notice: Notice) {
+  live holder = notice.by.value
+
   <li>
     <div>
       <strong>{wording.place(fence.name, notice.place)}</strong>
       <small>
-        if notice.is_mine { "You" } else { "{notice.herder}" }
+        if @holder.is_mine { "You" } else { "{@holder.herder}" }
         if notice.place is :at_break(_, _) { " promised the repair" } else { " promised it" }
-        " by {wording.short_date(notice.promised, fence.today)}"
+        " by {wording.short_date(@holder.promised, fence.today)}"
       </small>
     </div>
     <div class="row">
-      if notice.may_release {
-        <ReleaseButton
-          fence={fence}
-          place={notice.place}
-          herder_id={notice.herder_id}
-          promised={notice.promised}
-          detail="It has run out, so this just takes away the notice."
-        />
-      }
-      if notice.is_mine and notice.place is :along(stretch) {
+      <ReleaseButton
+        fence={fence}
+        place={notice.place}
+        holder={@holder}
+        detail="It has run out, so this just takes away the notice."
+      />
+      if @holder.is_mine and notice.place is :along(stretch) {
         <LogButton fence={fence} stretch={stretch}/>
       }
     </div>

@@ -98,8 +98,8 @@ view PersonMenu(person: Person, on.disable) {
 // A notice holds nothing, so it isn't counted.
 fn losses_of(person: Person, fences: [FenceStatus]) -> Text {
   count = fences.sum(fence => {
-    fence.claims.count(held => held.herder_id == person.id)
-      + fence.open_breaks.count(it => it.holder?.herder_id == person.id)
+    fence.claims.count(held => held.by.value.herder_id == person.id)
+      + fence.open_breaks.count(it => it.holder?.by.value.herder_id == person.id)
   })
 
   claims = if count == 0 {

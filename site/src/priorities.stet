@@ -1,5 +1,6 @@
 // The order in which the work on several fences is listed. Each row has its fence's position.
 import ../../src/breaks { ListedBreak }
+import ../../src/holders { Holder }
 import ../../src/notices { Notice }
 import ../../src/state { Damage }
 import ../../src/status { FenceStatus, Piece }
@@ -61,7 +62,7 @@ pub fn most_urgent_first(fences: [FenceStatus]) -> List<(Int, ListedBreak)> {
   open.sorted_by(((_, it)) => (it.facts.damage.severity is :weak, it.facts.damage.day))
 }
 
-spec fn comes_before(one: Notice, other: Notice) -> Bool {
+spec fn comes_before(one: Holder, other: Holder) -> Bool {
   if one.is_mine == other.is_mine { one.promised < other.promised } else { one.is_mine }
 }
 
@@ -72,11 +73,13 @@ pub fn own_then_oldest(fences: [FenceStatus]) -> List<(Int, Notice)> {
     range_list(0, fences.size).flat_map(i => fences[i].ran_out.map(notice => (i, notice))),
   )
   claim every later in 0..result.size {
-    every earlier in 0..later { not comes_before(result[later].1, result[earlier].1) }
+    every earlier in 0..later {
+      not comes_before(result[later].1.by.value, result[earlier].1.by.value)
+    }
   }
 
   var all = List<(Int, Notice)>()
   for i, fence in fences { all.append(fence.ran_out.map(notice => (i, copy notice))) }
 
-  all.sorted_by(((_, it)) => (not it.is_mine, it.promised))
+  all.sorted_by(((_, it)) => (not it.by.value.is_mine, it.by.value.promised))
 }

@@ -2,7 +2,7 @@
 import locale
 import time { Date, days_between }
 import ../../share/stretch { Km, km_text, Stretch }
-import ../../src/notices { Place }
+import ../../src/holders { Place }
 import ../../src/state { Damage, Severity }
 import ../../src/status { FenceStatus, Piece }
 
