@@ -98,4 +98,3 @@ main:has(.card :is(.form-error, .field-error)) { padding-bottom: 14rem }
 .sign-in-again[open] { display: grid; gap: 1rem }
 .sign-in-again > .row { order: -1 }
 .sign-in-again::backdrop { background: var(--background) }
-fieldset[name=code] { display: contents }

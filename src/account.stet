@@ -1,10 +1,7 @@
-// Joining, signing in, and a user's own account.
+// Signing in, and a user's own account.
 import calls { Edit }
-import error
 import server/backend { Password, Session, User }
-import ../share/joining { anyone_may_join }
 import ./access { Caller }
-import ./account_mail
 import ./entries { UnsavedEntryId }
 import ./state { database, FamilyName, Profile, State, UserName }
 
@@ -31,26 +28,11 @@ export mutation edit_details(
   details
 }
 
-// The page calls this twice: the first call mails a code, and the second brings it. Without that, a
-// stranger could take someone's address, and be given their records by a leader who goes by it. The
-// function that's passed last runs in the transaction that adds the user. It can refuse them or
-// save rows.
-export mutation join(
-  edit session: Session,
-  name: UserName,
-  email: Text,
-  password: Password,
-  code: Text?,
-) by anyone {
-  safe to repeat
-
-  if not anyone_may_join { fail calls.forbidden("You need an invitation to join.") }
-  account_mail.check_can_send()
-  backend.sign_up_with_code(edit session, email, password, code, database, (draft, user) => {
-    draft.state.put_profile(user.id, Profile { name }) catch _ {
-      fail error.conflict("Someone else has that name.")
-    }
-  })
+// Every account sees the whole log, so only a leader's invitation gives one. The page never calls
+// this. It keeps its parameters, or a caller who sent them would be told that they aren't known.
+export mutation join(name: UserName, email: Text, password: Password, code: Text?) by anyone {
+  _ = (name, email, password, code)
+  fail calls.forbidden("You need an invitation to join.")
 }
 
 export mutation sign_in(edit session: Session, email: Text, password: Password) by anyone {
