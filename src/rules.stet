@@ -1,12 +1,20 @@
 // The conditions that `State.rules` and `State.invariants` put on a change. Each compares the State
-// before it with the State after.
+// before it with the State after, by a test of each row that has changed. The prover can follow
+// such a test, but not a list that's gathered from those rows.
 import time { Date }
 import server/members { Member }
 import ../share/stretch { Stretch }
 import ./claim_book { Claim, ClaimBook, has_promise }
 import ./giving_back
 import ./roles
-import ./state { Finished, name_key, State }
+import ./state { Finished, name_key, Patrol, State }
+
+// A fence has no book until someone has claimed there.
+fn claims_in(book: ClaimBook?) -> [Claim] {
+  if book is some(found) { found.open } else { [] }
+}
+
+// ## Names
 
 pub fn only_changes_own_profile(before: State, after: State, user_id: Str) -> Bool {
   after.profiles.all_changes(before.profiles, (id, _, _) => id == user_id)
@@ -62,10 +70,9 @@ pub fn patrols_lie_on_fences(before: State, after: State) -> Bool {
 pub fn claims_lie_on_fences(before: State, after: State) -> Bool {
   after.claims.all_changes(before.claims, (fence_id, old_book, new_book) => {
     extent = after.fences.get(fence_id)?.extent
-    (new_book else ClaimBook {}).open.all(held => {
+    claims_in(new_book).all(held => {
       [held.stretch.start, held.stretch.end].all(mark => {
-        extent?.has_mark(mark) == true
-          or (old_book else ClaimBook {}).open.any(was => was.stretch.has_mark(mark))
+        extent?.has_mark(mark) == true or claims_in(old_book).any(was => was.stretch.has_mark(mark))
       })
     })
   })
@@ -120,6 +127,16 @@ fn leaves_patrols_alone(before: State, after: State) -> Bool {
   after.patrols.all_changes(before.patrols, (_, _, _) => false)
 }
 
+// A table has `all_changes` but no `any_changes`, so this asks whether it's false that none passes.
+fn any_removed_patrol(before: State, after: State, test: fn(Str, Patrol) -> Bool) -> Bool {
+  none_passes = after.patrols.all_changes(before.patrols, (id, old_patrol, new_patrol) => {
+    (some(removed), none) = (old_patrol, new_patrol) else return true
+    not test(id, removed)
+  })
+
+  not none_passes
+}
+
 // ## What patrols have finished
 
 // A new patrol takes its parts from the claims, and any other from a patrol that's being removed.
@@ -128,7 +145,7 @@ pub fn finishes_only_what_was_claimed(before: State, after: State) -> Bool {
     parts = new_parts else return after.patrols.get(id) is none
     patrol = after.patrols.get(id) else return false
     if before.patrols.get(id) is none {
-      claimed = (before.claims.get(patrol.fence_id) else ClaimBook {}).open
+      claimed = claims_in(before.claims.get(patrol.fence_id))
       return parts.all(it => claimed.any(was => it.part.is_part_of(was)))
     }
 
@@ -139,10 +156,9 @@ pub fn finishes_only_what_was_claimed(before: State, after: State) -> Bool {
 }
 
 fn is_handed_over(before: State, after: State, fence_id: Str, part: Claim) -> Bool {
-  not after.patrols.all_changes(before.patrols, (id, old_patrol, new_patrol) => {
-    new_patrol is not none
-      or old_patrol?.fence_id != fence_id
-      or not (before.finished.get(id) else []).any(was => part.is_part_of(was.part))
+  any_removed_patrol(before, after, (id, patrol) => {
+    patrol.fence_id == fence_id
+      and (before.finished.get(id) else []).any(was => part.is_part_of(was.part))
   })
 }
 
@@ -157,10 +173,10 @@ pub fn gives_back_only_what_was_finished(
   after.patrols.all_changes(before.patrols, (id, old_patrol, new_patrol) => {
     (some(patrol), none) = (old_patrol, new_patrol) else return true
     after.claims.all_changes(before.claims, (fence_id, old_book, new_book) => {
-      (earlier, later) = (old_book else ClaimBook {}, new_book else ClaimBook {})
+      (earlier, later) = (claims_in(old_book), claims_in(new_book))
       patrol.herder_id == user_id
         and fence_id == patrol.fence_id
-        and only_gains(before.finished.get(id) else [], earlier.open, later.open, today)
+        and only_gains(before.finished.get(id) else [], earlier, later, today)
     })
   })
 }
@@ -202,17 +218,17 @@ pub fn finished_parts_have_patrols(before: State, after: State) -> Bool {
 // So only its herder changes a claim's days. What's left of one that has run out keeps its own.
 pub fn claims_in_own_name(before: State, after: State, user_id: Str, today: Date) -> Bool {
   after.claims.all_changes(before.claims, (_, old_book, new_book) => {
-    earlier = old_book else ClaimBook {}
-    (new_book else ClaimBook {}).open.all(held => {
+    earlier = claims_in(old_book)
+    claims_in(new_book).all(held => {
       held.herder_id == user_id
-        or earlier.open.has(held)
-        or (not held.holds_on(today) and earlier.open.any(was => held.is_part_of(was)))
+        or earlier.has(held)
+        or (not held.holds_on(today) and earlier.any(was => held.is_part_of(was)))
     })
   })
 }
 
 pub fn only_changes_own_claims(before: State, after: State, user_id: Str, today: Date) -> Bool {
-  all_released(before, after, user_id, today, (_, _, _) => false)
+  all_released(before, after, user_id, today, _ => false)
 }
 
 // Setting up a fence, patrolling it or mending it costs nobody else a claim, apart from those that
@@ -225,8 +241,8 @@ pub fn releases_claims_alone(before: State, after: State, user_id: Str, today: D
 }
 
 pub fn releases_one_herder(before: State, after: State, user_id: Str, today: Date) -> Bool {
-  all_released(before, after, user_id, today, (one, _, _) => {
-    all_released(before, after, user_id, today, (other, _, _) => other == one)
+  all_released(before, after, user_id, today, gone => {
+    releases_only_from(gone.herder_id, before, after, user_id, today)
   })
 }
 
@@ -237,35 +253,54 @@ pub fn releases_one_claim(
   today: Date,
   is_disabled: fn(Str) -> Bool,
 ) -> Bool {
-  all_released(before, after, user_id, today, (herder_id, id, stretch) => {
-    is_disabled(herder_id)
-      or all_released(
-        before,
-        after,
-        user_id,
-        today,
-        (_, other_id, other_stretch) => other_id == id and other_stretch == stretch,
-      )
+  all_released(before, after, user_id, today, gone => {
+    is_disabled(gone.herder_id) or releases_only_at(gone.place, before, after, user_id, today)
   })
 }
 
-// Whether `rule` is true of each claim that has gone and wasn't the user's. It's given the herder's
-// id, and then the fence's id and the stretch, or the break's id and none. A claim doesn't count if
-// its break is repaired, or if it had run out and has lost its place.
+// With no list of the released claims to count, the two rules above say "just one" by taking each
+// in turn, and asking one of these whether all the others are like it.
+fn releases_only_from(
+  herder_id: Str,
+  before: State,
+  after: State,
+  user_id: Str,
+  today: Date,
+) -> Bool {
+  all_released(before, after, user_id, today, gone => gone.herder_id == herder_id)
+}
+
+fn releases_only_at(
+  place: SavedPlace,
+  before: State,
+  after: State,
+  user_id: Str,
+  today: Date,
+) -> Bool {
+  all_released(before, after, user_id, today, gone => gone.place == place)
+}
+
+type SavedPlace = along(fence_id: Str, stretch: Stretch) | at_break(break_id: Str)
+
+// A claim that has gone, and wasn't the user's.
+type Released { herder_id: Str, place: SavedPlace }
+
+// Whether `rule` is true of each released claim. One doesn't count if its break is repaired, or if
+// it had run out and has lost its place.
 fn all_released(
   before: State,
   after: State,
   user_id: Str,
   today: Date,
-  rule: fn(Str, Str, Stretch?) -> Bool,
+  rule: fn(Released) -> Bool,
 ) -> Bool {
   after.claims.all_changes(before.claims, (fence_id, old_book, new_book) => {
-    (later, extent) = (new_book else ClaimBook {}, after.fences.get(fence_id)?.extent)
-    (old_book else ClaimBook {}).open.all(held => {
+    (later, extent) = (claims_in(new_book), after.fences.get(fence_id)?.extent)
+    claims_in(old_book).all(held => {
       held.herder_id == user_id
-        or later.open.has(held)
+        or later.has(held)
         or (not held.holds_on(today) and has_lost_its_place(held, later, extent, user_id))
-        or rule(held.herder_id, fence_id, held.stretch)
+        or rule(Released { herder_id: held.herder_id, place: :along(fence_id, held.stretch) })
     })
   })
     and after.break_claims.all_changes(before.break_claims, (id, old_claim, new_claim) => {
@@ -273,13 +308,13 @@ fn all_released(
       held.herder_id == user_id
         or is_repaired(after, id)
         or (not held.holds_on(today) and new_claim?.herder_id == user_id)
-        or rule(held.herder_id, id, none)
+        or rule(Released { herder_id: held.herder_id, place: :at_break(id) })
     })
 }
 
-fn has_lost_its_place(held: Claim, book: ClaimBook, extent: Stretch?, user_id: Str) -> Bool {
+fn has_lost_its_place(held: Claim, later: [Claim], extent: Stretch?, user_id: Str) -> Bool {
   extent?.contains(held.stretch) != true
-    or book.open.any(it => it.stretch.overlaps(held.stretch) and it.herder_id == user_id)
+    or later.any(it => it.stretch.overlaps(held.stretch) and it.herder_id == user_id)
 }
 
 // ## Breaks
