@@ -1,5 +1,6 @@
-// Who may see and do what. Queries and mutations get their rows from these functions, and don't
-// test the user themselves.
+// Who may see and do what. Queries and mutations don't test the user themselves, and get from these
+// functions the rows that they show or act on. The tables are only read directly by what's just for
+// `Staff`, by entries.stet, and by State's own yes-or-no questions, such as `has_history`.
 //
 // The group shares its whole log, so reading a row only takes someone who is signed in.
 import calls

@@ -164,7 +164,7 @@ spec fn may_promise(db: State, id: Str, day: Date?, today: Date) -> Bool {
     and saved.repair is none
     and db.fences.row(saved.fence_id) is some(fence)
     and day is some(promised)
-    and fence.plan.is_in_time(promised, today)
+    and fence.plan.is_soon_enough(promised, today)
 }
 
 // Refuses a break that's repaired.

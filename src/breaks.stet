@@ -2,6 +2,7 @@
 import calls { Edit, Seen }
 import time { Date }
 import server/backend { Tx, User }
+import ../share/stretch { Stretch }
 import ./access { Caller }
 import ./break_claims { BreakHolder }
 import ./calendar
@@ -87,6 +88,11 @@ pub fn open_on(
     .map(((id, saved)) => {
       listed(db, caller, id, saved, break_claims.holder_of(db, caller, id, plan, today))
     })
+}
+
+pub fn count_open_along(db: State, caller: Caller, fence_id: Str, stretch: Stretch) -> Int {
+  access.breaks_on(db, caller, fence_id)
+    .count(((_, saved)) => saved.repair is none and stretch.has_mark(saved.damage.at))
 }
 
 // Gives the latest repairs first.

@@ -36,7 +36,7 @@ export mutation add(
       and (old db).fences.row(fence_id) is some(fence)
       and fence.has_marks(from, to)
       and day is some(given)
-      and fence.plan.is_in_time(given, this_day)
+      and fence.plan.is_soon_enough(given, this_day)
       and fence.plan.counts(given, this_day)
       and every held in was.open {
         held.herder_id == user_id or held.promised < this_day or every step: Int {
@@ -113,7 +113,7 @@ export mutation move(
       and change.over(Promise { day: was.promised }) succeeds
       and change.over(Promise { day: was.promised }).day is some(promised)
       and (old db).fences.row(fence_id) is some(fence)
-      and fence.plan.is_in_time(promised, this_day)
+      and fence.plan.is_soon_enough(promised, this_day)
       and fence.plan.counts(promised, this_day))
 
   // That day is all that changes.

@@ -83,7 +83,7 @@ export mutation remove(_: Staff, edit db: State, edit tx: Tx, id: Text, seen: Se
 
   seen.check_unchanged(details_of(access.fence(db, Caller.behind(tx), id)))
   claims.make_room(edit db, id, none, calendar.today(tx.now))
-  if db.has_records(id) {
+  if db.has_saved_rows(id) {
     fail calls.invalid("The log has entries for this fence, so it has to stay.")
   }
 

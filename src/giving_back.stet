@@ -28,7 +28,7 @@ pub fn give_back(
   claim only_gain_pieces(parts, (old db).finished, db, fence_id)
   claim spares_others(caller.id, was, book_of(db.claims, fence_id).open, today)
   claim are_newly_held(result, was, book_of(db.claims, fence_id).open, today)
-  claim db.claims.differs_only_at(old db.claims, fence_id) and have_the_same_log(db, old db)
+  claim db.claims.differs_only_at(old db.claims, fence_id) and differ_only_in_claims(db, old db)
 
   // The rest say the same in the terms of `State.rules`.
   claim stay_within(parts, was, book_of(db.claims, fence_id).open, today)
@@ -87,7 +87,7 @@ fn hand_over(
 
   claim keeps_the_rest_finished(parts, db, patrol.fence_id, today)
   claim only_gain_pieces(parts, (old db).finished, db, patrol.fence_id)
-  claim identical(db.claims, (old db).claims) and have_the_same_log(db, old db)
+  claim identical(db.claims, (old db).claims) and differ_only_in_claims(db, old db)
 
   others = keepers(db, caller, patrol, plan, today)
   prove every like: Claim {

@@ -76,13 +76,14 @@ pub spec fn keeps_the_rest_finished(
 }
 
 // Whether nothing differs but claims on stretches, and what's finished of them.
-spec fn have_the_same_log(db: State, other: State) -> Bool {
+spec fn differ_only_in_claims(db: State, other: State) -> Bool {
   identical(db.profiles, other.profiles)
     and identical(db.inviters, other.inviters)
     and identical(db.fences, other.fences)
     and identical(db.patrols, other.patrols)
     and identical(db.breaks, other.breaks)
     and identical(db.break_claims, other.break_claims)
+    and identical(db.entries, other.entries)
 }
 
 // ## What comes back

@@ -146,7 +146,8 @@ export mutation log(
   }
 
   entries.use_up(edit db, tx, entry, (fence_id, report))
-  fence = access.fence(db, Caller.behind(tx), fence_id)
+  (caller, today) = (Caller.behind(tx), calendar.today(tx.now))
+  fence = access.fence(db, caller, fence_id)
   stretch = fence.stretch_between(report.from, report.to)
   calendar.check_has_come(report.day, tx.now)
   patrol = Patrol { fence_id, stretch, day: report.day, herder_id: tx.user_id, note: report.note }
@@ -154,18 +155,18 @@ export mutation log(
   db.add_patrol(patrol_id, patrol)
 
   // After a patrol that doesn't count the stretch still needs one, so its claim stays open.
-  today = calendar.today(tx.now)
-  counts = fence.plan.freshness(report.day, today) is :ready
+  counts = report.day >= fence.plan.counts_from(today)
   var parts = List<Claim>()
-  if counts and db.claims.get(fence_id) is some(book) {
+  if counts {
+    book = access.claims_on(db, caller, fence_id)
     parts = book.open.filter_map(held => held.finished_by(tx.user_id, stretch, report.day))
-    db.put_claims(fence_id, book.after_patrol(tx.user_id, stretch, report.day))
+    if not book.open.is_empty() {
+      db.put_claims(fence_id, book.after_patrol(tx.user_id, stretch, report.day))
+    }
   }
 
   db.put_finished(patrol_id, parts.map(part => Finished { part, first_by: patrol_id }))
-
-  known = breaks.open_on(db, Caller.behind(tx), fence_id, fence.plan, today)
-  Receipt { counts, open_breaks: known.count(it => stretch.has_mark(it.facts.damage.at)) }
+  Receipt { counts, open_breaks: breaks.count_open_along(db, caller, fence_id, stretch) }
 }
 
 // A patrol is never edited, so its id is enough to say which one the person saw. Returns the

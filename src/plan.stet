@@ -31,7 +31,8 @@ pub fn Plan.counts_from(self, today: Date) -> Date {
 }
 
 // Whether a day is still to come, and before the herd, or within 30 days if no herd is on its way.
-pub spec fn Plan.is_in_time(self, day: Date, today: Date) -> Bool {
+// That's all that a repair's promise needs. A patrol's also has to be for a day that `counts`.
+pub spec fn Plan.is_soon_enough(self, day: Date, today: Date) -> Bool {
   today <= day
     and if @herd_day is some(herd_day) and herd_day > today {
       day < herd_day
@@ -42,7 +43,8 @@ pub spec fn Plan.is_in_time(self, day: Date, today: Date) -> Bool {
 
 pub fn Plan.days_for_stretch(self, today: Date) -> AllowedDays {
   claim every day: Date {
-    (result.earliest <= day <= result.latest) == (@is_in_time(day, today) and @counts(day, today))
+    (result.earliest <= day <= result.latest)
+      == (@is_soon_enough(day, today) and @counts(day, today))
   }
 
   // The harm: a plan leaves no day to promise, and so nobody can claim.
@@ -53,7 +55,7 @@ pub fn Plan.days_for_stretch(self, today: Date) -> AllowedDays {
 
 pub fn Plan.days_for_break(self, today: Date) -> AllowedDays {
   claim every day: Date {
-    (result.earliest <= day <= result.latest) == @is_in_time(day, today)
+    (result.earliest <= day <= result.latest) == @is_soon_enough(day, today)
   }
 
   claim result.earliest <= result.latest

@@ -89,7 +89,7 @@ pub fn breaks_lie_on_fences(before: State, after: State) -> Bool {
 pub fn fences_hold_their_records(before: State, after: State) -> Bool {
   after.fences.all_changes(before.fences, (id, old_fence, new_fence) => {
     was = old_fence else return true
-    fence = new_fence else return not after.has_records(id)
+    fence = new_fence else return not after.has_saved_rows(id)
     fence.extent == was.extent or after.records_fit(id, fence.extent)
   })
 }

@@ -182,7 +182,8 @@ pub fn State.remove_fence(edit self, id: Str) {
   @claims.remove(id)
 }
 
-pub fn State.has_records(self, fence_id: Str) -> Bool {
+// A claim that has run out counts here, since it's still saved. `claims.make_room` drops those.
+pub fn State.has_saved_rows(self, fence_id: Str) -> Bool {
   claim if not result {
     every id: Text {
       @patrols.row(id)?.fence_id != fence_id and @breaks.row(id)?.fence_id != fence_id
@@ -198,7 +199,7 @@ pub fn State.has_history(self, fence_id: Str) -> Bool {
   @patrols.count_by(it => it.fence, fence_id) > 0 or @breaks.count_by(it => it.fence, fence_id) > 0
 }
 
-// Whether all that's recorded for a fence lies within `extent`.
+// Whether all that's saved for a fence lies within `extent`, even a claim that has run out.
 pub fn State.records_fit(self, fence_id: Str, extent: Stretch) -> Bool {
   // The invariant and the mutation both call this, so only these claims would notice a mistake in
   // it.
@@ -267,11 +268,11 @@ pub State is saved_state.Stored {
     )
     proved require kept_profiles
 
-    kept_names_apart = tx.keeps_rule(
+    kept_unique_names = tx.keeps_rule(
       "nobody is given a name that another account has",
       rules.new_names_are_unique(before, after),
     )
-    proved require kept_names_apart
+    proved require kept_unique_names
 
     kept_inviters = tx.keeps_rule(
       "an invitation is saved under its sender's name",
@@ -289,14 +290,14 @@ pub State is saved_state.Stored {
     )
     proved require kept_fences
 
-    kept_names = tx.keeps_rule(
+    kept_own_accounts = tx.keeps_rule(
       "nobody acts in someone else's name",
       rules.patrols_in_own_name(before, after, user_id)
         and rules.claims_in_own_name(before, after, user_id, today)
         and rules.break_claims_in_own_name(before, after, user_id)
         and rules.breaks_in_own_name(before, after, user_id),
     )
-    proved require kept_names
+    proved require kept_own_accounts
 
     kept_authors = tx.keeps_rule(
       "only its author or a leader takes something back",

@@ -37,6 +37,7 @@ pub data FenceStatus {
   name: Text,
   extent: Stretch,
   details: FenceDetails,
+  // Whether a patrol, a break or a claim that still holds keeps it from being removed.
   has_records: Bool,
   plan: Plan,
   today: Date,

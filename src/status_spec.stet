@@ -72,7 +72,7 @@ spec fn FenceStatus.warns_of_every_late_promise(self) -> Bool {
 }
 
 spec fn FenceStatus.allows_or_warns(self, promised: Date, timing: Timing) -> Bool {
-  promised < @today or @plan.is_in_time(promised, @today) or timing is not :in_time
+  promised < @today or @plan.is_soon_enough(promised, @today) or timing is not :in_time
 }
 
 spec fn FenceStatus.has_notices(self, db: State) -> Bool {
