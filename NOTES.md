@@ -30,7 +30,6 @@
 
 ## Other rules
 ### Days and marks
-- "Today" is Norway's and Sweden's day.
 - A form for a patrol, a break or a repair suggests the day that it's opened on. That's the group's day by the device's clock, or the last one that the server gave if that's later. Every form keeps the day that it suggested, however late it's saved.
 - A date before 2000, or a herd date after 2099, is refused as a slip in the year.
 - Marks run from km 0 to km 999.9, to the nearest hundred meters. A stretch's two marks may be given in either order.
@@ -70,7 +69,7 @@ A claim on a stretch or a break **holds** through its promised day. From the nex
 
 Nothing else ends a claim or a notice but these. What's left of one that ends in part keeps both its days.
 - Its herder's patrol **finishes** the part of a stretch that it covers, if it counts and isn't dated before the claim.
-- Anyone's repair ends its break's claim or notice. Reopening the break brings back neither.
+- Anyone's repair ends its break's claim or notice.
 - Its herder or a leader releases it. That's refused if its stretch or promised day has changed since it was shown, so releasing a notice never ends a new claim on the same place.
 - Its herder is disabled.
 - A new claim replaces, for good, the part that it overlaps of its own herder's claims and of anyone's notices. A part that's given back replaces a notice too, as the next section says.
@@ -107,6 +106,5 @@ Nothing else ends a claim or a notice but these. What's left of one that ends in
 - A leader who is added by ADMIN_EMAIL is called "Leader", or else the first of "Leader 2", "Leader 3" and so on that nobody has.
 - Families are grouped by the name that each herder gives, ignoring case. Their shares cover the last 365 days, and count a stretch each time that it's patrolled.
 
-### The site
-- A server holds one group, and its day turns at one in the morning in Finland.
+### Messages
 - On screens from 360 pixels wide, messages that show together can each be read, and none covers the bar of links. They stack at the foot of the window, or at its top while a dialog is open.
